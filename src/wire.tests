@@ -1,0 +1,59 @@
+import ./samples { packet, station }
+
+fn with_checksum(body: [u8]) -> List<u8> { concat([body, crc.crc32(0, body).be_bytes()]) }
+
+fn sample_broadcast() -> Frame {
+  mix = Mix.of([packet(1, 2, "ab"), packet(2, 1, "c")])
+  :broadcast(Broadcast { mix, receipts: [packet(3, 1, number: 9).id] })
+}
+
+test "frames have the documented layout" {
+  expect encode(:hello(station(3))) == with_checksum([1, 3, 0, 0, 0, 7])
+  expect encode(:holding(station(3), packet(1, 2, number: 9).id))
+    == with_checksum([2, 3, 0, 0, 0, 7, 1, 0, 0, 0, 7, 2, 0, 0, 0, 9])
+  expect encode(:offer(Offer { packet: packet(1, 2, "hi"), max_wait_ms: 258 }))
+    == with_checksum([3, 1, 0, 0, 0, 7, 2, 0, 0, 0, 0, 1, 2, 'h', 'i'])
+  expect encode(sample_broadcast()) == with_checksum(concat([
+    [4, 2, 1],
+    [1, 0, 0, 0, 7, 2, 0, 0, 0, 0, 0, 2],
+    [2, 0, 0, 0, 7, 1, 0, 0, 0, 0, 0, 1],
+    [3, 0, 0, 0, 7, 1, 0, 0, 0, 9],
+    [2, 'b'],
+  ]))
+}
+
+test "a village's frames read back as they were written" (from: Station, offer: Offer) {
+  frame = each(Frame.hello(from), Frame.holding(from, offer.packet.id), Frame.offer(offer))
+  expect decode(encode(frame)) == frame
+}
+
+test "a broadcast reads back as it was written" (packets: List<Packet>, ids: List<PacketId>) {
+  mix = Mix.of(packets.first_items(max_labels))
+  frame = Frame.broadcast(Broadcast { mix, receipts: ids.first_items(max_receipts) })
+  expect decode(encode(frame)) == frame
+}
+
+test "the largest frame fits in one datagram" {
+  packets = List.filled(max_labels, packet(1, 2, List.filled(max_payload_bytes, u8(1))))
+  receipts = List.filled(max_receipts, packets[0].id)
+  frame = Frame.broadcast(Broadcast { mix: Mix.of(packets), receipts })
+  expect encode(frame).size == 1383 and max_frame_bytes == 1383
+  expect decode(encode(frame)) == frame
+}
+
+test "a frame that's damaged or cut short is dropped" {
+  var bytes = encode(sample_broadcast())
+  position = each(0..bytes.size)
+  expect decode(bytes[..position]) is none
+  bytes[position] ^= each(u8(1), u8(0xff))
+  expect decode(bytes) is none
+}
+
+test "a good checksum doesn't excuse a malformed frame" {
+  id = [u8(1); 10]
+  expect decode(with_checksum([9])) is none
+  expect decode(with_checksum([1, 3, 0, 0, 0, 7, 0])) is none
+  expect decode(with_checksum(concat([[3], id, [0, 0], [u8(0); 1025]]))) is none
+  expect decode(with_checksum(concat([[4, 1, 0], id, [0, 3], "ab"]))) is none
+  expect decode(with_checksum(concat([[4, 0, 17], [u8(0); 170]]))) is none
+}
