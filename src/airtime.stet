@@ -1,0 +1,122 @@
+// Decides when the relay may next transmit.
+//
+// The radio is free only when the allowance has room for the largest frame. So whether a packet can
+// leave never depends on its partners. If the smallest frame that fitted were sent at once, a relay
+// that's short of airtime would never have room for a mix, just when mixing matters most.
+import ./wire { max_frame_bytes }
+
+pub type BitRate = Int where 300 <= it <= 1_000_000_000
+pub type FrameSize = Int where 0 <= it <= max_frame_bytes
+
+// The relay may transmit for `airtime` in any `period`.
+pub data Allowance { airtime: Duration, period: Duration, bit_rate: BitRate }
+  where time_on_air(max_frame_bytes, bit_rate) <= airtime <= period
+
+// With more than this used, the largest frame wouldn't fit.
+fn Allowance.most_used(self) -> Duration { @airtime - time_on_air(max_frame_bytes, @bit_rate) }
+
+// This rounds up, so that the allowance isn't overspent.
+pub fn time_on_air(size: FrameSize, bit_rate: BitRate) -> Duration {
+  claim 0s <= result <= 1m
+  claim result.micros() * bit_rate >= size * 8 * 1_000_000
+
+  (size * 8 * 1_000_000).ceil_div(bit_rate) * 1us
+}
+
+data Burst { start: MonotonicTime, length: Duration } where length >= 0s
+
+// Claims count in microseconds, since arithmetic on times is clamped.
+spec fn micros(time: MonotonicTime) -> Int { (time - MonotonicTime.distant_past()).micros() }
+
+spec fn Burst.end(self) -> Int { micros(@start) + @length.micros() }
+
+// A burst counts in full if any of it is in the period that begins at `from`.
+spec fn Burst.charge(self, from: Int, period: Duration) -> Int {
+  if @end() > from and micros(@start) <= from + period.micros() { @length.micros() } else { 0 }
+}
+
+spec fn total_length(bursts: [Burst]) -> Int { bursts.sum(burst => burst.length.micros()) }
+
+spec fn are_past(bursts: [Burst], period: Duration, time: MonotonicTime) -> Bool {
+  time == MonotonicTime.distant_future()
+    or every burst in bursts { burst.end() + period.micros() <= micros(time) }
+}
+
+spec fn charged(bursts: [Burst], from: Int, period: Duration) -> Int {
+  bursts.sum(burst => burst.charge(from, period))
+}
+
+pub type Airtime {
+  pub readonly allowance: Allowance,
+  pub readonly free_at: MonotonicTime = MonotonicTime.distant_past(),
+  recent: Deque<Burst> = Deque(),  // These may be within a period of the next burst.
+  used: Duration = 0s,
+  history: ProofOnly<List<Burst>> = proof_only([]),
+}
+  // No period, wherever it starts, has more transmission in it than is allowed.
+  claim every from: Int {
+    charged(@history, from, @allowance.period) <= @allowance.airtime.micros()
+  }
+
+  claim @recent.size <= @history.size
+    and every i in 0..@recent.size { @recent[i] == @history[@history.size - @recent.size + i] }
+    and @used.micros() == total_length(@history[@history.size - @recent.size..])
+    and are_past(@history[..@history.size - @recent.size], @allowance.period, @free_at)
+  claim 0s <= @used <= @allowance.most_used()
+
+pub fn Airtime.new(allowance: Allowance) -> Airtime { Airtime { allowance } }
+
+pub fn Airtime.is_free(self, now: MonotonicTime) -> Bool { now >= @free_at }
+
+// Accounts for a frame that starts now, and returns the time that it takes.
+pub fn Airtime.spend(edit self, size: FrameSize, now: MonotonicTime) -> Duration {
+  require @is_free(now), now < MonotonicTime.distant_future()
+  claim result == time_on_air(size, @allowance.bit_rate)
+  claim @history == old @history + [Burst { start: now, length: result }]
+
+  burst = Burst { start: now, length: time_on_air(size, @allowance.bit_rate) }
+  prove every from: Int {
+    charged(@history + [burst], from, @allowance.period) <= @allowance.airtime.micros()
+  } by {
+    burst_fits(self, burst, from)
+  }
+
+  @history = proof_only(@history + [burst])
+  @recent.push_back(burst)
+  @used += burst.length
+  @free_at = now + burst.length
+
+  while @used > @allowance.most_used() {
+    invariant @recent.size <= @history.size
+    invariant every i in 0..@recent.size {
+      @recent[i] == @history[@history.size - @recent.size + i]
+    }
+
+    invariant @used.micros() == total_length(@history[@history.size - @recent.size..])
+    invariant are_past(@history[..@history.size - @recent.size], @allowance.period, @free_at)
+
+    oldest = @recent.pop_front() else panic("the time used is that of the recent bursts")
+    @used -= oldest.length
+    @free_at = max(@free_at, oldest.start + oldest.length + @allowance.period)
+  }
+
+  burst.length
+}
+
+// A period that a new burst touches can only have recent bursts in it, and those leave room.
+proof fn burst_fits(airtime: Airtime, burst: Burst, from: Int) {
+  require airtime.free_at <= burst.start < MonotonicTime.distant_future()
+  require airtime.used.micros() + burst.length.micros() <= airtime.allowance.airtime.micros()
+  claim charged(airtime.history + [burst], from, airtime.allowance.period)
+    <= airtime.allowance.airtime.micros()
+
+  period = airtime.allowance.period
+  past = airtime.history[..airtime.history.size - airtime.recent.size]
+  recent = airtime.history[past.size..]
+  prove charged(airtime.history, from, period) <= airtime.allowance.airtime.micros()
+  if burst.charge(from, period) > 0 {
+    prove airtime.history == past + recent
+    prove charged(past, from, period) <= 0
+    prove charged(recent, from, period) <= total_length(recent)
+  }
+}

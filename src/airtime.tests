@@ -1,0 +1,42 @@
+import ./samples { at }
+
+// At this rate a byte takes a millisecond, and the largest frame takes 1,383 ms.
+fn three_seconds_a_minute() -> Airtime {
+  Airtime.new(Allowance { airtime: 3s, period: 1m, bit_rate: 8000 })
+}
+
+expect time_on_air(120, 9600) == 100ms
+expect time_on_air(1, 1_000_000_000) == 1us
+
+test "the radio is busy until its frame has ended" {
+  var airtime = three_seconds_a_minute()
+  expect airtime.spend(500, at(0s)) == 500ms
+  expect not airtime.is_free(at(499ms)) and airtime.is_free(at(500ms))
+}
+
+test "a spent allowance comes back a period after its oldest frame" {
+  var airtime = three_seconds_a_minute()
+  _ = airtime.spend(1000, at(0s))
+  _ = airtime.spend(617, at(10s))
+  expect airtime.free_at == at(10s + 617ms)  // There's just room for the largest frame.
+  _ = airtime.spend(20, at(20s))
+  expect airtime.free_at == at(61s)
+}
+
+test "the radio is free as soon as the largest frame would fit" (frames: List<(FrameSize, u16)>) {
+  var airtime = three_seconds_a_minute(), now = at(0s), sent = List<(MonotonicTime, Int)>()
+  for (size, pause_ms) in frames {
+    now = max(now + Int(pause_ms) * 1ms, airtime.free_at)
+    _ = airtime.spend(size, now)
+    end = now + size * 1ms
+    sent.push((end, size))
+
+    free_at = airtime.free_at
+    expect free_at >= end and bytes_since(sent, free_at - 1m) + 1383 <= 3000
+    expect free_at == end or bytes_since(sent, free_at - 1m - 1us) + 1383 > 3000
+  }
+}
+
+fn bytes_since(sent: [(MonotonicTime, Int)], since: MonotonicTime) -> Int {
+  sent.sum(((end, size)) => if end > since { size } else { 0 })
+}
