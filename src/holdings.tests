@@ -1,0 +1,30 @@
+import ./samples { at, packet, station }
+
+const id = packet(1, 2).id
+
+fn after_village_3_reports() -> Holdings {
+  var holdings = Holdings.new()
+  holdings.record(station(3), id, at(0s))
+  holdings
+}
+
+test "only the village that reported a packet is known to hold it" {
+  holdings = after_village_3_reports()
+  expect holdings.holds(3, id, at(1s))
+  expect not holdings.holds(4, id, at(1s))
+  expect not holdings.holds(3, packet(1, 2, number: 1).id, at(1s))
+}
+
+test "a report is trusted for five minutes" {
+  var holdings = after_village_3_reports()
+  holdings.forget_expired(at(5m - 1us))
+  expect holdings.holds(3, id, at(5m - 1us)) and not holdings.holds(3, id, at(5m))
+  holdings.forget_expired(at(5m))
+  expect holdings.trusted_until.is_empty()
+}
+
+test "a village that has restarted holds nothing" {
+  var holdings = after_village_3_reports()
+  holdings.heard_from(Station { village: 3, session: 8 })
+  expect not holdings.holds(3, id, at(1s))
+}
