@@ -1,6 +1,6 @@
-import ./samples { at, packet, station }
+import ./samples { at, sample, station }
 
-const id = packet(1, 2).id
+const id = sample(1, 2).id
 
 fn after_village_3_reports() -> Holdings {
   var holdings = Holdings.new()
@@ -12,7 +12,7 @@ test "only the village that reported a packet is known to hold it" {
   holdings = after_village_3_reports()
   expect holdings.holds(3, id, at(1s))
   expect not holdings.holds(4, id, at(1s))
-  expect not holdings.holds(3, packet(1, 2, number: 1).id, at(1s))
+  expect not holdings.holds(3, sample(1, 2, number: 1).id, at(1s))
 }
 
 test "a report is trusted for five minutes" {

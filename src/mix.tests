@@ -1,4 +1,4 @@
-import ./samples { at, packet }
+import ./samples { at, sample }
 
 fn pool_of(packets: [Packet]) -> Pool {
   var pool = Pool.new()
@@ -7,24 +7,24 @@ fn pool_of(packets: [Packet]) -> Pool {
 }
 
 test "a mix is the exclusive-or of its packets, and as long as the longest" {
-  expect Mix.of([packet(1, 2, [0x0f, 0xff]), packet(2, 1, [0xff, 0x01, 0x07])]).bytes
+  expect Mix.of([sample(1, 2, [0x0f, 0xff]), sample(2, 1, [0xff, 0x01, 0x07])]).bytes
     == [0xf0, 0xfe, 0x07]
 }
 
 test "a packet's own trailing zeros are kept, and the padding isn't" {
-  short = packet(1, 2, [5, 0, 0])
-  long = packet(2, 1, "a longer packet")
+  short = sample(1, 2, [5, 0, 0])
+  long = sample(2, 1, "a longer packet")
   expect Mix.of([short, long]).extract(0, pool_of([long])) == short
   expect Mix.of([short, long]).extract(1, pool_of([short])) == long
 }
 
 test "nothing comes out unless all the other packets are held" {
-  packets = [packet(1, 2), packet(2, 3), packet(3, 1)]
+  packets = [sample(1, 2), sample(2, 3), sample(3, 1)]
   expect Mix.of(packets).extract(0, pool_of([packets[each(1, 2)]])) is none
 }
 
 test "each packet comes back out of a mix" (payloads: List<Payload>) {
-  packets = List.filled_by(payloads.size, i => packet(1, 2, payloads[i], u32(i)))
+  packets = List.filled_by(payloads.size, i => sample(1, 2, payloads[i], u32(i)))
   mix = Mix.of(packets)
   for i, original in packets {
     expect mix.extract(i, pool_of(packets.filter(other => other.id != original.id))) == original
@@ -32,9 +32,9 @@ test "each packet comes back out of a mix" (payloads: List<Payload>) {
 }
 
 test "a packet is kept for the promised time, and then forgotten" {
-  var pool = pool_of([packet(1, 2)])
+  var pool = pool_of([sample(1, 2)])
   pool.forget_expired(at(10m - 1us))
-  expect pool.has(packet(1, 2).id)
+  expect pool.has(sample(1, 2).id)
   pool.forget_expired(at(10m))
-  expect not pool.has(packet(1, 2).id)
+  expect not pool.has(sample(1, 2).id)
 }

@@ -5,6 +5,6 @@ pub fn at(elapsed: Duration) -> MonotonicTime { MonotonicTime.distant_past() + 2
 
 pub fn station(village: VillageId) -> Station { Station { village, session: 7 } }
 
-pub fn packet(from: VillageId, to: VillageId, payload: [u8] = "hello", number: u32 = 0) -> Packet {
+pub fn sample(from: VillageId, to: VillageId, payload: [u8] = "hello", number: u32 = 0) -> Packet {
   Packet { id: PacketId { from: station(from), to, number }, payload }
 }

@@ -1,17 +1,17 @@
-import ./samples { packet, station }
+import ./samples { sample, station }
 
 fn with_checksum(body: [u8]) -> List<u8> { concat([body, crc.crc32(0, body).be_bytes()]) }
 
 fn sample_broadcast() -> Frame {
-  mix = Mix.of([packet(1, 2, "ab"), packet(2, 1, "c")])
-  :broadcast(Broadcast { mix, receipts: [packet(3, 1, number: 9).id] })
+  mix = Mix.of([sample(1, 2, "ab"), sample(2, 1, "c")])
+  :broadcast(Broadcast { mix, receipts: [sample(3, 1, number: 9).id] })
 }
 
 test "frames have the documented layout" {
   expect encode(:hello(station(3))) == with_checksum([1, 3, 0, 0, 0, 7])
-  expect encode(:holding(station(3), packet(1, 2, number: 9).id))
+  expect encode(:holding(station(3), sample(1, 2, number: 9).id))
     == with_checksum([2, 3, 0, 0, 0, 7, 1, 0, 0, 0, 7, 2, 0, 0, 0, 9])
-  expect encode(:offer(Offer { packet: packet(1, 2, "hi"), max_wait_ms: 258 }))
+  expect encode(:offer(Offer { packet: sample(1, 2, "hi"), max_wait_ms: 258 }))
     == with_checksum([3, 1, 0, 0, 0, 7, 2, 0, 0, 0, 0, 1, 2, 'h', 'i'])
   expect encode(sample_broadcast()) == with_checksum(concat([
     [4, 2, 1],
@@ -34,7 +34,7 @@ test "a broadcast reads back as it was written" (packets: List<Packet>, ids: Lis
 }
 
 test "the largest frame fits in one datagram" {
-  packets = List.filled(max_labels, packet(1, 2, List.filled(max_payload_bytes, u8(1))))
+  packets = List.filled(max_labels, sample(1, 2, List.filled(max_payload_bytes, u8(1))))
   receipts = List.filled(max_receipts, packets[0].id)
   frame = Frame.broadcast(Broadcast { mix: Mix.of(packets), receipts })
   expect encode(frame).size == 1383 and max_frame_bytes == 1383

@@ -1,0 +1,77 @@
+// Chooses the packets for the next broadcast.
+import ./holdings { Holdings }
+import ./queues { Queues, Waiting }
+import ./wire { max_labels }
+
+// Packets that were broadcast together aren't mixed again. The mix may be why one didn't arrive.
+fn can_mix(a: Waiting, b: Waiting, holdings: Holdings, now: MonotonicTime) -> Bool {
+  a.packet.id.to != b.packet.id.to
+    and holdings.holds(a.packet.id.to, b.packet.id, now)
+    and holdings.holds(b.packet.id.to, a.packet.id, now)
+    and not a.mixed_with.has(b.packet.id)
+    and not b.mixed_with.has(a.packet.id)
+}
+
+// Each receiver is known to hold all the other packets.
+pub spec fn is_decodable(group: [Waiting], holdings: Holdings, now: MonotonicTime) -> Bool {
+  every i in 0..group.size, j in 0..group.size {
+    i == j or holdings.holds(group[i].packet.id.to, group[j].packet.id, now)
+  }
+}
+
+spec fn is_new_combination(group: [Waiting]) -> Bool {
+  every i in 0..group.size, j in 0..group.size {
+    i == j or not group[i].mixed_with.has(group[j].packet.id)
+  }
+}
+
+// Returns the lead, followed by the oldest packet in each queue that suits all those before it.
+// Finding the largest group would be a search for a clique, so this is greedy.
+fn gather(lead: Waiting, queues: Queues, holdings: Holdings, now: MonotonicTime) -> List<Waiting> {
+  claim 1 <= result.size <= max_labels and result[0] == lead
+  claim is_decodable(result, holdings, now) and is_new_combination(result)
+
+  var group: List<Waiting> = [lead]
+  for destination, queue in queues.by_destination {
+    invariant 1 <= group.size <= max_labels and group[0] == lead
+    invariant is_decodable(group, holdings, now) and is_new_combination(group)
+
+    if group.size == max_labels { break }
+
+    // Most villages don't hold the lead, and then their queues needn't be searched.
+    if not holdings.holds(destination, lead.packet.id, now) { continue }
+    partner = queue.first_where(waiting => {
+      waiting.is_ready(now) and group.all(member => can_mix(member, waiting, holdings, now))
+    }) else continue
+
+    group.push(partner)
+  }
+
+  group
+}
+
+// Returns the packets to send now, or an empty list if it's better to wait.
+pub fn choose(queues: Queues, holdings: Holdings, now: MonotonicTime) -> List<Waiting> {
+  claim result.size <= max_labels
+  claim is_decodable(result, holdings, now) and is_new_combination(result)
+
+  // Once any packet's wait has ended, it goes, or else one whose wait ended no later.
+  claim every _, queue in queues.by_destination {
+    every waiting in queue {
+      if waiting.due <= now { result.size > 0 and result[0].due <= waiting.due }
+    }
+  }
+
+  if queues.most_urgent() is some(lead) and lead.due <= now {
+    return gather(lead, queues, holdings, now)
+  }
+
+  // The oldest new packet in a queue leaves early if it has a partner.
+  for _, queue in queues.by_destination {
+    lead = queue.first_where(waiting => waiting.attempts == 0) else continue
+    group = gather(lead, queues, holdings, now)
+    if group.size > 1 { return group }
+  }
+
+  []
+}

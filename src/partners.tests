@@ -1,0 +1,77 @@
+import ./packet { Packet, VillageId }
+import ./samples { at, sample, station }
+
+type Scene { queues: Queues, holdings: Holdings }
+
+// Each packet is held by its sender, and may wait until 1 s.
+fn scene_with(packets: [Packet]) -> Scene {
+  var scene = Scene { queues: Queues.new(), holdings: Holdings.new() }
+  for sent in packets {
+    expect scene.queues.add(sent, at(1s))
+    scene.overhear(sent.id.from.village, sent)
+  }
+
+  scene
+}
+
+fn Scene.overhear(edit self, village: VillageId, heard: Packet) {
+  @holdings.record(station(village), heard.id, at(0s))
+}
+
+fn Scene.chosen(self, elapsed: Duration) -> List<Packet> {
+  choose(@queues, @holdings, at(elapsed)).map(waiting => waiting.packet)
+}
+
+test "a packet with no partner waits exactly until its limit" {
+  scene = scene_with([sample(1, 2)])
+  expect scene.chosen(1s - 1us).is_empty() and scene.chosen(1s) == [sample(1, 2)]
+}
+
+test "packets that cross go together at once" {
+  expect scene_with([sample(1, 2), sample(2, 1)]).chosen(0s) == [sample(1, 2), sample(2, 1)]
+}
+
+test "both receivers have to have overheard the other's packet" {
+  var scene = scene_with([sample(1, 2), sample(3, 4)])
+  scene.overhear(4, sample(1, 2))
+  expect scene.chosen(0s).is_empty() and scene.chosen(1s) == [sample(1, 2)]
+  scene.overhear(2, sample(3, 4))
+  expect scene.chosen(0s) == [sample(1, 2), sample(3, 4)]
+}
+
+test "a third packet has to suit both of the others" {
+  ring = [sample(1, 2), sample(2, 3), sample(3, 1)]
+  var scene = scene_with(ring)
+  scene.overhear(3, ring[0])
+  scene.overhear(2, ring[2])
+  expect scene.chosen(0s) == ring[..2]
+  scene.overhear(1, ring[1])
+  expect scene.chosen(0s) == ring
+}
+
+test "a partner is found behind a packet that doesn't suit" {
+  scene = scene_with([sample(1, 2), sample(3, 1), sample(2, 1)])
+  expect scene.chosen(0s) == [sample(1, 2), sample(2, 1)]
+}
+
+test "a retry takes a new partner, or else goes alone" {
+  var scene = scene_with([sample(1, 2), sample(2, 1)])
+  scene.queues.mark_sent([sample(1, 2).id, sample(2, 1).id], at(2s))
+  expect scene.chosen(2s) == [sample(1, 2)]
+
+  later = sample(2, 1, number: 1)
+  expect scene.queues.add(later, at(3s))
+  scene.overhear(2, later)
+  expect scene.chosen(2s - 1us).is_empty()  // The acknowledgment may still come.
+  expect scene.chosen(2s) == [sample(1, 2), later]
+}
+
+test "a mix stops growing when the frame is full" {
+  packets = List.filled_by(20, i => sample(100, u8(i)))
+  var scene = scene_with(packets)
+  for village in 0..20 {
+    for heard in packets { scene.overhear(u8(village), heard) }
+  }
+
+  expect scene.chosen(0s) == packets[..16]
+}
