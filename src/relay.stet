@@ -1,0 +1,152 @@
+// The relay's rules. The caller passes in each frame and the time, and does the transmitting.
+import ./airtime { Airtime, Allowance }
+import ./holdings { Holdings }
+import ./mix { Mix }
+import ./packet { PacketId, Station }
+import ./partners
+import ./queues { Queues }
+import ./seen { Seen }
+import ./wire { Broadcast, Frame, Offer, max_receipts }
+
+const sweep_interval = 1m
+
+pub type Attempts = Int where it >= 1
+
+pub data Policy {
+  max_wait: Duration,     // for a partner. A packet may set a shorter limit for itself.
+  ack_timeout: Duration,  // from the end of a broadcast
+  max_attempts: Attempts,
+}
+
+pub data Totals {
+  taken: Size = 0,
+  delivered: Size = 0,
+  given_up: Size = 0,
+  carried: Size = 0,     // A packet counts once for each broadcast that it's in.
+  broadcasts: Size = 0,  // those that carried packets
+  receipt_frames: Size = 0,
+  airtime: Duration = 0s,
+}
+
+// Without mixing, each packet that was carried would have needed a broadcast of its own.
+pub fn Totals.saved(self) -> Int { @carried - @broadcasts }
+
+pub type Relay {
+  pub readonly policy: Policy,
+  pub readonly airtime: Airtime,
+  pub readonly queues: Queues = Queues.new(),
+  pub readonly holdings: Holdings = Holdings.new(),
+  pub readonly totals: Totals = Totals {},
+  taken: Seen = Seen.new(),
+  owed_receipts: List<PacketId> = [],
+  next_sweep: MonotonicTime = MonotonicTime.distant_past(),
+}
+
+pub fn Relay.new(policy: Policy, allowance: Allowance) -> Relay {
+  Relay { policy, airtime: Airtime.new(allowance) }
+}
+
+pub fn Relay.hear(edit self, frame: Frame, now: MonotonicTime) {
+  if now >= @next_sweep {
+    @holdings.forget_expired(now)
+    @next_sweep = now + sweep_interval
+  }
+
+  match frame {
+    :hello(station) => @holdings.heard_from(station)
+    :holding(station, id) if station.village == id.to => @acknowledge(station, id)
+    :holding(station, id) => @holdings.record(station, id, now)
+    :offer(offer) => @consider(offer, now)
+    :broadcast(_) => {}  // Its own echo, or another relay.
+  }
+}
+
+fn Relay.acknowledge(edit self, station: Station, id: PacketId) {
+  @holdings.heard_from(station)
+  if @queues.remove(id) { @totals.delivered += 1 }
+}
+
+fn Relay.consider(edit self, offer: Offer, now: MonotonicTime) {
+  // A packet that's taken is due within both the relay's limit and its own.
+  claim if @totals.taken > old @totals.taken {
+    @queues.by_destination.get(offer.packet.id.to) is some(queue)
+      and queue.last() is some(waiting)
+      and waiting.packet == offer.packet
+      and waiting.due <= now + @policy.max_wait
+      and waiting.due <= now + Int(offer.max_wait_ms) * 1ms
+  }
+
+  id = offer.packet.id
+  @holdings.record(id.from, id, now)
+  if @taken.has(id) {
+    // Hearing its packet in a broadcast is the sender's usual receipt, and costs no airtime.
+    is_yet_to_go = @queues.find(id) is some(waiting) and waiting.attempts == 0
+    if not is_yet_to_go { @owed_receipts.push_unique(id) }
+    return
+  }
+
+  limit = min(@policy.max_wait, Int(offer.max_wait_ms) * 1ms)
+  if @queues.add(offer.packet, now + limit) {
+    _ = @taken.add(id)
+    @totals.taken += 1
+  }
+}
+
+// Drops the packets that have used up their attempts. Call this before `transmit`.
+pub fn Relay.give_up(edit self, now: MonotonicTime) -> List<PacketId> {
+  ids = @queues.give_up(@policy.max_attempts, now)
+  @totals.given_up += ids.size
+  ids
+}
+
+// Returns the frame to put on the air now, if there is one, and counts it as sent.
+pub fn Relay.transmit(edit self, now: MonotonicTime) -> Broadcast? {
+  // Each receiver is known to hold all the other packets.
+  claim if result is some(sent) {
+    every i in 0..sent.mix.labels.size, j in 0..sent.mix.labels.size {
+      i == j or @holdings.holds(sent.mix.labels[i].id.to, sent.mix.labels[j].id, now)
+    }
+  }
+
+  // Once any packet's wait has ended, only the airtime can keep the relay from sending packets.
+  claim every _, queue in old @queues.by_destination {
+    every waiting in queue {
+      if waiting.due <= now and (old @airtime).is_free(now) {
+        result is some(sent) and sent.mix.labels.size > 0
+      }
+    }
+  }
+
+  // A broadcast saves a transmission for each packet after its first.
+  claim @totals.saved() - (old @totals).saved()
+    == if result is some(sent) { max(sent.mix.labels.size - 1, 0) } else { 0 }
+
+  if not @airtime.is_free(now) { return none }
+  group = partners.choose(@queues, @holdings, now)
+  if group.is_empty() and @owed_receipts.is_empty() { return none }
+
+  receipts = copy @owed_receipts.first_items(max_receipts)
+  @owed_receipts.remove_range(0, receipts.size)
+  broadcast = Broadcast { mix: Mix.of(group.map(waiting => waiting.packet)), receipts }
+  time_on_air = @airtime.spend(broadcast.size(), now)
+  @queues.mark_sent(
+    group.map(waiting => waiting.packet.id),
+    now + time_on_air + @policy.ack_timeout,
+  )
+
+  @totals.airtime += time_on_air
+  @totals.carried += group.size
+  if group.is_empty() { @totals.receipt_frames += 1 } else { @totals.broadcasts += 1 }
+  broadcast
+}
+
+// After `transmit`, returns when to call it again if no frame is heard first.
+pub fn Relay.next_wake(self, now: MonotonicTime) -> MonotonicTime {
+  // The relay never sleeps through the end of a packet's wait, unless it can't transmit then.
+  claim every _, queue in @queues.by_destination {
+    every waiting in queue { result <= max(waiting.due, @airtime.free_at) }
+  }
+
+  if not @airtime.is_free(now) { return @airtime.free_at }
+  @queues.most_urgent()?.due else MonotonicTime.distant_future()
+}

@@ -1,0 +1,111 @@
+import ./packet { Packet }
+import ./samples { at, sample, station }
+
+// A byte takes a millisecond, so a broadcast of one sample takes 24 ms.
+fn new_relay(allowed: Duration = 1m) -> Relay {
+  policy = Policy { max_wait: 500ms, ack_timeout: 2s, max_attempts: 3 }
+  Relay.new(policy, Allowance { airtime: allowed, period: 1m, bit_rate: 8000 })
+}
+
+fn Relay.offer(edit self, offered: Packet, elapsed: Duration = 0s, max_wait_ms: u16 = 60_000) {
+  @hear(:offer(Offer { packet: offered, max_wait_ms }), at(elapsed))
+}
+
+fn Relay.sends(edit self, elapsed: Duration, packets: [Packet]) -> Bool {
+  @transmit(at(elapsed)) == Broadcast { mix: Mix.of(packets), receipts: [] }
+}
+
+test "two packets that cross take one broadcast" {
+  var relay = new_relay()
+  relay.offer(sample(1, 2))
+  expect relay.transmit(at(0s)) is none
+  relay.offer(sample(2, 1), 100ms)
+  expect relay.sends(100ms, [sample(1, 2), sample(2, 1)])
+
+  relay.hear(:holding(station(2), sample(1, 2).id), at(200ms))
+  relay.hear(:holding(station(1), sample(2, 1).id), at(200ms))
+  expect relay.totals == Totals { taken: 2, delivered: 2, carried: 2, broadcasts: 1, airtime: 36ms }
+  expect relay.totals.saved() == 1
+  expect relay.next_wake(at(200ms)) == MonotonicTime.distant_future()
+}
+
+test "a lone packet waits for the shorter of the relay's limit and its own" {
+  (own_ms, limit) = each((u16(0), 0s), (u16(80), 80ms), (u16(9000), 500ms))
+  var relay = new_relay()
+  relay.offer(sample(1, 2), max_wait_ms: own_ms)
+  expect relay.next_wake(at(0s)) == at(limit) and relay.sends(limit, [sample(1, 2)])
+}
+
+test "offering a packet again doesn't queue it twice or extend its wait" {
+  var relay = new_relay()
+  relay.offer(sample(1, 2))
+  relay.offer(sample(1, 2), 400ms)
+  expect relay.queues.size() == 1 and relay.sends(500ms, [sample(1, 2)])
+}
+
+test "only its destination can acknowledge a packet" {
+  var relay = new_relay()
+  relay.offer(sample(1, 2))
+  relay.hear(:holding(station(3), sample(1, 2).id), at(0s))
+  expect relay.sends(500ms, [sample(1, 2)])
+}
+
+test "the unacknowledged half of a mix is retried with a new partner" {
+  var relay = new_relay()
+  relay.offer(sample(1, 2))
+  relay.offer(sample(2, 1))
+  expect relay.sends(0s, [sample(1, 2), sample(2, 1)])
+  relay.hear(:holding(station(1), sample(2, 1).id), at(100ms))
+  relay.offer(sample(2, 1, number: 1), 2s)
+  expect relay.next_wake(at(2s)) == at(2036ms)
+  expect relay.sends(2036ms, [sample(1, 2), sample(2, 1, number: 1)])
+}
+
+test "a packet is given up after its last attempt" {
+  var relay = new_relay()
+  relay.offer(sample(1, 2))
+  for elapsed in [500ms, 2524ms, 4548ms] {
+    expect relay.give_up(at(elapsed)).is_empty() and relay.sends(elapsed, [sample(1, 2)])
+  }
+
+  expect relay.give_up(at(6572ms)) == [sample(1, 2).id] and relay.transmit(at(6572ms)) is none
+  expect relay.totals.given_up == 1 and relay.totals.saved() == 0
+}
+
+test "a village that has restarted gets no mix of its old packets" {
+  var relay = new_relay()
+  relay.offer(sample(1, 2))
+  relay.hear(:hello(Station { village: 1, session: 8 }), at(0s))
+  relay.offer(sample(2, 1))
+  expect relay.transmit(at(0s)) is none and relay.sends(500ms, [sample(1, 2)])
+}
+
+test "a sender that missed the broadcast gets a receipt, and its packet isn't forwarded again" {
+  var relay = new_relay()
+  relay.offer(sample(1, 2))
+  expect relay.sends(500ms, [sample(1, 2)])
+  relay.hear(:holding(station(2), sample(1, 2).id), at(600ms))
+  relay.offer(sample(1, 2), 5s)
+  expect relay.transmit(at(5s)) == Broadcast { mix: Mix.of([]), receipts: [sample(1, 2).id] }
+  expect relay.transmit(at(6s)) is none and relay.totals.receipt_frames == 1
+}
+
+test "packets that wait for airtime are mixed when it comes back" {
+  var relay = new_relay(allowed: 1400ms)
+  relay.offer(sample(3, 4), max_wait_ms: 0)
+  expect relay.sends(0s, [sample(3, 4)])
+  relay.hear(:holding(station(4), sample(3, 4).id), at(100ms))
+  relay.offer(sample(1, 2), 1s)
+  relay.offer(sample(2, 1), 30s)
+  expect relay.transmit(at(60s)) is none and relay.next_wake(at(60s)) == at(60_024ms)
+  expect relay.sends(60_024ms, [sample(1, 2), sample(2, 1)])
+}
+
+test "a packet that found its queue full is taken when it's offered again" {
+  var relay = new_relay()
+  for number in 0..=1024 { relay.offer(sample(1, 2, number: u32(number))) }
+  expect relay.totals.taken == 1024
+  relay.hear(:holding(station(2), sample(1, 2).id), at(0s))
+  relay.offer(sample(1, 2, number: 1024))
+  expect relay.totals.taken == 1025
+}
