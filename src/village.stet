@@ -1,0 +1,135 @@
+// A village's rules: it offers packets to the relay, keeps what it overhears, and decodes mixes.
+// The caller passes in each frame and the time, and does the transmitting.
+import ./mix { Mix }
+import ./packet { Packet, PacketId, Payload, Station, VillageId }
+import ./pool { Pool }
+import ./seen { Seen }
+import ./wire { Frame, Offer }
+
+// A village takes no more input while this many packets are unconfirmed, so that it doesn't run
+// ahead of the relay's airtime.
+const max_unconfirmed = 16
+const max_backoff = 8
+const sweep_interval = 1m
+
+// A line of the village's input.
+pub data Message { to: VillageId, payload: Payload, max_wait_ms: u16 = u16.max_value() }
+
+// A packet that the relay isn't yet known to have forwarded.
+pub data Unconfirmed { offer: Offer, offer_at: MonotonicTime, backoff: Int = 1 }
+
+// The delivery has to be handed over before the reply is sent, since that acknowledges it.
+pub data Reaction { delivery: Packet? = none, reply: Frame? = none }
+
+pub type Village {
+  pub readonly station: Station,
+  pub readonly unconfirmed: List<Unconfirmed> = [],
+  pub readonly pool: Pool = Pool.new(),
+  pub readonly delivered: Seen = Seen.new(),
+  resend_after: Duration,
+  next_numbers: Map<VillageId, u32> = Map(),
+  next_sweep: MonotonicTime = MonotonicTime.distant_past(),
+}
+
+pub fn Village.new(station: Station, resend_after: Duration) -> Village {
+  Village { station, resend_after }
+}
+
+pub fn Village.has_room(self) -> Bool { @unconfirmed.size < max_unconfirmed }
+
+pub fn Village.submit(edit self, message: Message, now: MonotonicTime) {
+  edit number = @next_numbers.get_or_insert(message.to, 0)
+  id = PacketId { from: @station, to: message.to, number }
+  number += 1
+
+  offer = Offer {
+    packet: Packet { id, payload: message.payload },
+    max_wait_ms: message.max_wait_ms,
+  }
+
+  @unconfirmed.push(Unconfirmed { offer, offer_at: now })
+}
+
+// Returns the offers to put on the air now. It never gives up, since a solar relay may be down all
+// night.
+pub fn Village.transmit(edit self, now: MonotonicTime) -> List<Offer> {
+  if now >= @next_sweep {
+    @pool.forget_expired(now)
+    @next_sweep = now + sweep_interval
+  }
+
+  var offers = List<Offer>()
+  for edit pending in @unconfirmed {
+    if pending.offer_at > now { continue }
+    pending.offer_at = now + @resend_after * pending.backoff
+    pending.backoff = min(pending.backoff * 2, max_backoff)
+    @pool.keep(pending.offer.packet, now)  // Each offer renews the promise to hold the packet.
+    offers.push(pending.offer)
+  }
+
+  offers
+}
+
+pub fn Village.next_wake(self) -> MonotonicTime {
+  @unconfirmed.map(pending => pending.offer_at).min() else MonotonicTime.distant_future()
+}
+
+pub fn Village.hear(edit self, frame: Frame, now: MonotonicTime) -> Reaction {
+  // Only its own packets are delivered, and none of them twice.
+  claim if result.delivery is some(packet) {
+    packet.id.to == @station.village and not (old @delivered).has(packet.id)
+  }
+
+  claim every id: PacketId {
+    @delivered.has(id) == ((old @delivered).has(id) or result.delivery?.id == id)
+  }
+
+  // It only acknowledges what it has delivered, and only reports what it holds.
+  claim if result.reply is some(:holding(_, id)) {
+    if id.to == @station.village { @delivered.has(id) } else { @pool.has(id) }
+  }
+
+  match frame {
+    :offer(offer) if offer.packet.id.from != @station => @receive(offer.packet, now)
+    :holding(station, id) if station.village == id.to => {
+      @confirm([id])
+      Reaction {}
+    }
+    :broadcast(broadcast) => {
+      @confirm(broadcast.mix.labels.map(label => label.id) + broadcast.receipts)
+      @decode(broadcast.mix, now)
+    }
+    :hello(_) | :holding(_, _) | :offer(_) => Reaction {}
+  }
+}
+
+fn Village.confirm(edit self, ids: [PacketId]) {
+  @unconfirmed.retain(pending => not ids.has(pending.offer.packet.id))
+}
+
+fn Village.decode(edit self, mix: Mix, now: MonotonicTime) -> Reaction {
+  if mix.labels.find_where(label => label.id.to == @station.village) is some(own) {
+    id = mix.labels[own].id
+    if @delivered.has(id) { return Reaction { reply: :holding(@station, id) } }
+
+    // The relay can only be wrong about what this village holds if it has missed a restart.
+    packet = mix.extract(own, @pool) else return Reaction { reply: :hello(@station) }
+    return @receive(packet, now)
+  }
+
+  // Another village's packet is worth keeping, since its retry could then share a broadcast.
+  unknown = mix.labels.find_where(label => not @pool.has(label.id)) else return Reaction {}
+  packet = mix.extract(unknown, @pool) else return Reaction {}
+  @receive(packet, now)
+}
+
+fn Village.receive(edit self, packet: Packet, now: MonotonicTime) -> Reaction {
+  var reaction = Reaction { reply: :holding(@station, packet.id) }
+  if packet.id.to != @station.village {
+    @pool.keep(packet, now)
+  } else if @delivered.add(packet.id) {
+    reaction.delivery = packet
+  }
+
+  reaction
+}
