@@ -1,0 +1,38 @@
+// The air, as UDP: a transmission is the same datagram sent to every address in range.
+import error
+import net
+import settings
+import tasks
+import ./wire { Frame }
+
+pub type Radio { socket: net.Socket, in_range: List<settings.Peer> }
+
+pub fn Radio.open(address: net.Address, take in_range: List<settings.Peer>) -> Radio {
+  Radio { socket: net.listen_udp(address.host, address.port), in_range }
+}
+
+// A frame that can't be sent is as good as lost on the air, and the same retries make up for it.
+pub fn Radio.send(self, frame: Frame) {
+  bytes = wire.encode(frame)
+  for peer in @in_range {
+    match Udp.send(@socket, peer.host, peer.port, bytes) {
+      :sent | :canceled => {}
+      :refused | :timed_out | :malformed => Log.line("couldn't send to {peer.host}:{peer.port}")
+      :closed => fail error.other("the socket has closed")
+    }
+  }
+}
+
+// Returns none at the deadline, after a cancel, or if what arrived isn't a frame.
+pub fn Radio.receive(self, deadline: MonotonicTime) -> Frame? {
+  var bytes = List<u8>()
+  outcome = tasks.limit_waits(deadline - Clock.monotonic(), () => {
+    Udp.receive(@socket, edit bytes, wire.max_frame_bytes)
+  })
+
+  match outcome {
+    :ok(_, _) => wire.decode(bytes)
+    :refused | :timed_out | :canceled => none
+    :closed | :malformed => fail error.other("the socket has failed")
+  }
+}

@@ -1,0 +1,92 @@
+// mixer relay: runs the relay's rules on a radio, and prints its reports.
+import cli
+import io
+import net
+import queue
+import settings
+import tasks
+import ./airtime { Allowance, BitRate, time_on_air }
+import ./radio { Radio }
+import ./relay { Attempts, Policy, Relay }
+import ./wire { max_frame_bytes }
+
+const max_unread_reports = 1024
+
+type Addresses = List<settings.Peer> where it.size > 0, "is needed at least once"
+type Interval = Duration where it > 0s, "has to be more than 0s"
+
+// A packet that sets no limit of its own carries one of about 65 s.
+type Wait = Duration where 0s <= it <= 1m, "has to be from 0s to 1m"
+
+pub data Options {
+  listen: net.Address,          // where frames arrive
+  in_range: Addresses,          // an address that hears this relay. Give one for each
+  max_wait: Wait = 500ms,       // the longest that a packet waits for a partner
+  ack_timeout: Interval = 3s,   // how long after a broadcast to retry
+  attempts: Attempts = 8,       // how many times to broadcast a packet before giving up
+  bit_rate: BitRate = 9600,     // the radio's speed, in bits a second
+  airtime: Interval = 6s,       // how long it may transmit in each period
+  period: Interval = 1m,        // the period that the allowance is for
+  report_every: Interval = 1m,  // how often to print the totals
+}
+  where airtime <= period, "--airtime is longer than --period",
+    time_on_air(max_frame_bytes, bit_rate) <= airtime,
+    "--airtime is too short for the largest frame, 1,383 bytes, at this --bit-rate"
+
+pub Options is cli.Cli
+
+fn summary(relay: Relay) -> Text {
+  totals = relay.totals
+  "saved={totals.saved()} carried={totals.carried} broadcasts={totals.broadcasts}"
+    + " receipt_frames={totals.receipt_frames} airtime={totals.airtime} taken={totals.taken}"
+    + " delivered={totals.delivered} given_up={totals.given_up} queued={relay.queues.size()}"
+}
+
+// Runs until it's canceled.
+fn forward(edit relay: Relay, radio: Radio, report_every: Duration, report: fn(take Text)) {
+  var next_report = Clock.monotonic() + report_every
+  while not tasks.is_canceled() {
+    now = Clock.monotonic()
+    for id in relay.give_up(now) { report("gave up on {id}") }
+    if relay.transmit(now) is some(broadcast) { radio.send(:broadcast(broadcast)) }
+    if now >= next_report {
+      report(summary(relay))
+      next_report = now + report_every
+    }
+
+    frame = radio.receive(min(relay.next_wake(now), next_report)) else continue
+    relay.hear(frame, Clock.monotonic())
+  }
+}
+
+// A full disk is no reason to stop forwarding.
+fn print_report(line: Str) {
+  io.write_stdout("{line}\n") catch e { Log.line("a report was lost: {e}") }
+}
+
+pub fn run(options: Options) {
+  Options { max_wait, ack_timeout, attempts, airtime, period, bit_rate, .. } = options
+  var relay = Relay.new(
+    Policy { max_wait, ack_timeout, max_attempts: attempts },
+    Allowance { airtime, period, bit_rate },
+  )
+  radio = Radio.open(options.listen, options.in_range)
+  Log.line("the relay is listening on {options.listen}")
+
+  // Reports are printed by a task of their own, so that a slow reader can't hold up a packet. If
+  // they pile up, the newest are dropped, and the next totals still count everything.
+  unprinted = queue.Queue<Text>.new(max_unread_reports).with_handle(reports => {
+    _ = tasks.all(
+      () => forward(edit relay, radio, options.report_every, line => {
+        _ = queue.try_put(reports, line)
+      }),
+      () => {
+        while queue.pop(reports) is :ok(line) { print_report(line) }
+      },
+    )
+    queue.drain(reports)
+  })
+
+  last_lines = unprinted + [summary(relay)]
+  as_cleanup(() => io.write_stdout("{last_lines.join("\n")}\n"))
+}
