@@ -2,26 +2,32 @@ import cli
 import io
 import sockets
 import ./relay_command
+import ./village_command
 
 // Saves a relay's airtime by combining packets for different villages into one broadcast.
 type Command =
-  | relay(relay_command.Options)  // forward packets among the villages
+  | relay(relay_command.Options)      // forward packets among the villages
+  | village(village_command.Options)  // send the lines of standard input, and print what arrives
 
 Command is cli.Cli
 
 const shutdown_grace = 5s
 
-fn run(command: Command) {
+fn run(command: Command) -> u8 {
   match command {
-    :relay(options) => relay_command.run(options)
+    :relay(options) => {
+      relay_command.run(options)
+      0
+    }
+    :village(options) => village_command.run(options)
   }
 }
 
 fn main() -> u8 {
   command = cli.read<Command>("mixer") catch e { return cli.report(e) }
-  _ = sockets.until_signal([:int, :term, :hup], shutdown_grace, () => run(command)) catch e {
-    return io.report(1, "mixer: {e}")
-  }
+  (exit_code, _) = sockets.until_signal([:int, :term, :hup], shutdown_grace, () => {
+    run(command) catch e { io.report(1, "mixer: {e}") }
+  })
 
-  0
+  exit_code
 }

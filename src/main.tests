@@ -101,3 +101,120 @@ test "options that can't work are refused, and so is a port that's in use" {
     expect result.exit_code == exit_code and result.stderr.contains(message)
   })
 }
+
+// Village N listens on port 700N, and is heard by the relay and by these neighbors.
+fn start_village(id: Int, neighbors: [Int] = []) -> HostProcess {
+  in_range = neighbors.map(neighbor => " --in-range 127.0.0.1:700{neighbor}").join("")
+  village = start_command(
+    "village --id {id} --listen 127.0.0.1:700{id} --in-range 127.0.0.1:7000{in_range}"
+  )
+  wait(100ms)
+  village
+}
+
+fn start_relay(options: Str = "") -> HostProcess {
+  in_range = [2, 3, 4].map(id => " --in-range 127.0.0.1:700{id}").join("")
+  relay = start_command("{relay_line}{in_range} {options}")
+  wait(100ms)
+  relay
+}
+
+fn in_valley(scene: fn()) { scenarios.run(main, autostart: false, scene) }
+
+test "two villages exchange packets in one broadcast, even after their input has ended" {
+  in_valley(() => {
+    (relay, first, second) = (start_relay(), start_village(1), start_village(2))
+    first.type_text("2 Is the pass open?\n")
+    first.close_input()
+    second.type_text("1 चामल\\x00\n")
+    wait(1m - 1s)
+    expect stop(first) == "2 चामल\\x00\n" and stop(second) == "1 Is the pass open?\n"
+    expect stop(relay).starts_with("saved=1 carried=2 broadcasts=1 receipt_frames=0")
+  })
+}
+
+test "villages that overhear their neighbors share a broadcast" {
+  in_valley(() => {
+    relay = start_relay()
+    villages = [start_village(1, [4]), start_village(2), start_village(3, [2]), start_village(4)]
+    villages[0].type_text("2 salt\n")
+    villages[2].type_text("4 kerosene\n")
+    wait(10s)
+    expect villages.map(village => stop(village)) == ["", "1 salt\n", "", "3 kerosene\n"]
+    expect stop(relay).starts_with("saved=1 carried=2 broadcasts=1 ")
+  })
+}
+
+test "a packet waits at its village until the relay comes up" {
+  in_valley(() => {
+    (first, second) = (start_village(1), start_village(2))
+    first.type_text("2 good morning\n")
+    wait(9m)
+    _ = start_relay()
+    wait(1m)
+    expect stop(second) == "1 good morning\n" and stop(first) == ""
+  })
+}
+
+test "a village that has restarted gets its packet, and its new ones aren't taken for repeats" {
+  in_valley(() => {
+    (relay, first, second) = (start_relay("--max-wait 5s"), start_village(1), start_village(2))
+    first.type_text("2 before\n")
+    wait(100ms)
+    first.signal(:kill)
+    restarted = start_village(1)
+    second.type_text("1 answer\n")
+    wait(20s)
+    restarted.type_text("2 after\n")
+    wait(20s)
+    expect stop(restarted) == "2 answer\n" and stop(second) == "1 before\n1 after\n"
+    expect stop(relay).starts_with("saved=0 carried=3 broadcasts=3 ")
+  })
+}
+
+test "a packet that can't be printed isn't acknowledged" {
+  in_valley(() => {
+    (_, first, second) = (start_relay(), start_village(1), start_village(2))
+    second.close_output()
+    first.type_text("2 important\n")
+    expect second.wait_for_exit(2s) == 1
+    restarted = start_village(2)
+    wait(10s)
+    expect stop(restarted) == "1 important\n"
+  })
+}
+
+test "a village says what it didn't send, and exits with 1" {
+  in_valley(() => {
+    (input, message) = each(
+      ("\nhello\n", "line 2 wasn't sent: it has to begin with a village's number"),
+      ("2 anyone?\n", "the relay hadn't confirmed 1 of the packets"),
+    )
+    village = start_village(1)
+    village.type_text(input)
+    wait(1s)
+    village.signal(:int)
+    expect village.wait_for_exit(1s) == 1 and village.stderr().contains(message)
+  })
+}
+
+test "villages that all send at once get each packet once, in any order of events" {
+  in_valley(() => {
+    _ = start_relay()
+    villages = [start_village(1, [2]), start_village(2, [3]), start_village(3)]
+    simulate(only: [], () => {
+      for i, village in villages {
+        for n in 0..4 { village.type_text("{(i + 1) % 3 + 1} packet {n}\n") }
+      }
+
+      wait(20s)
+    })
+
+    wait(2m)
+    for i, village in villages {
+      expected = List.filled_by(4, n => "{(i + 2) % 3 + 1} packet {n}")
+      output = stop(village)
+      expect output.lines().sorted().join("\n") == expected.join("\n")
+    }
+  })
+}

@@ -5,9 +5,13 @@ import settings
 import tasks
 import ./wire { Frame }
 
-pub type Radio { socket: net.Socket, in_range: List<settings.Peer> }
+// Both commands have options of these types.
+pub type Addresses = List<settings.Peer> where it.size > 0, "is needed at least once"
+pub type Interval = Duration where it > 0s, "has to be more than 0s"
 
-pub fn Radio.open(address: net.Address, take in_range: List<settings.Peer>) -> Radio {
+pub type Radio { socket: net.Socket, in_range: Addresses }
+
+pub fn Radio.open(address: net.Address, take in_range: Addresses) -> Radio {
   Radio { socket: net.listen_udp(address.host, address.port), in_range }
 }
 

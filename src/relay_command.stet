@@ -3,17 +3,13 @@ import cli
 import io
 import net
 import queue
-import settings
 import tasks
 import ./airtime { Allowance, BitRate, time_on_air }
-import ./radio { Radio }
+import ./radio { Addresses, Interval, Radio }
 import ./relay { Attempts, Policy, Relay }
 import ./wire { max_frame_bytes }
 
 const max_unread_reports = 1024
-
-type Addresses = List<settings.Peer> where it.size > 0, "is needed at least once"
-type Interval = Duration where it > 0s, "has to be more than 0s"
 
 // A packet that sets no limit of its own carries one of about 65 s.
 type Wait = Duration where 0s <= it <= 1m, "has to be from 0s to 1m"

@@ -1,0 +1,96 @@
+// mixer village: sends each line of standard input as a packet, and prints those that arrive.
+import cli
+import io
+import net
+import queue
+import tasks
+import ./lines
+import ./packet { Station, VillageId }
+import ./radio { Addresses, Interval, Radio }
+import ./village { Message, Village }
+import ./wire { Frame }
+
+pub data Options {
+  id: VillageId,                // this village's number
+  listen: net.Address,          // where frames arrive
+  in_range: Addresses,          // an address that hears this village. Give one for each
+  resend_after: Interval = 5s,  // when to first repeat a packet that the relay hasn't forwarded
+}
+
+pub Options is cli.Cli
+
+// Runs until the input ends or it's canceled, and returns how many lines it refused.
+fn read_messages(own_village: VillageId, submit: fn(take Message) -> Bool) -> Int {
+  var input = io.stdin(), line_number = 0, refused = 0
+  loop {
+    line = (input.read_line() catch io.Error { reason: :canceled, .. } { none }) else break
+    line_number += 1
+    if line.is_empty() { continue }
+    message = lines.parse(line, own_village) catch problem {
+      Log.line("line {line_number} wasn't sent: {problem.message}")
+      refused += 1
+      continue
+    }
+
+    if not submit(message) { break }
+  }
+
+  refused
+}
+
+fn react(edit village: Village, radio: Radio, frame: Frame) {
+  reaction = village.hear(frame, Clock.monotonic())
+
+  // If the packet can't be printed, this fails, and it's never acknowledged.
+  if reaction.delivery is some(packet) { io.write_stdout(lines.format(packet)) }
+  if reaction.reply is some(reply) { radio.send(reply) }
+}
+
+// Runs until it's canceled, since packets may arrive long after the input has ended.
+fn exchange(
+  edit village: Village,
+  radio: Radio,
+  messages: concurrent fn(take queue.Request<Message>) -> queue.Response<Message>,
+) {
+  radio.send(:hello(village.station))
+  while not tasks.is_canceled() {
+    if village.has_room() and queue.try_pop(messages) is :ok(message) {
+      village.submit(message, Clock.monotonic())
+    }
+
+    for offer in village.transmit(Clock.monotonic()) { radio.send(:offer(offer)) }
+
+    has_room = village.has_room()
+    heard = tasks.cancel_when(
+      () => radio.receive(village.next_wake()),
+      () => {
+        if has_room { _ = queue.wait_for_item(messages) } else { _ = tasks.sleep(forever) }
+      },
+    )
+
+    if heard is some(frame) { react(edit village, radio, frame) }
+  }
+}
+
+// Returns the exit code, which is 1 if some of the input may not have been sent.
+pub fn run(options: Options) -> u8 {
+  station = Station { village: options.id, session: u32(Random.below(1 << 32)) }
+  var village = Village.new(station, options.resend_after)
+  radio = Radio.open(options.listen, options.in_range)
+  Log.line("village {options.id} is listening on {options.listen}")
+
+  // The queue is never closed, so once the input has ended, `exchange` only listens.
+  (_, refused) = queue.Queue<Message>.new(1).with_handle(
+    messages => tasks.all(
+      () => exchange(edit village, radio, messages),
+      () => read_messages(options.id, message => queue.put(messages, message)),
+    )
+  )
+
+  unconfirmed = village.unconfirmed.size
+  if unconfirmed > 0 {
+    Log.line("the relay hadn't confirmed {unconfirmed} of the packets")
+  }
+
+  if refused > 0 or unconfirmed > 0 { 1 } else { 0 }
+}
