@@ -23,7 +23,7 @@ pub fn time_on_air(size: FrameSize, bit_rate: BitRate) -> Duration {
   (size * 8 * 1_000_000).ceil_div(bit_rate) * 1us
 }
 
-data Burst { start: MonotonicTime, length: Duration } where length >= 0s
+pub data Burst { start: MonotonicTime, length: Duration } where length >= 0s
 
 // Claims count in microseconds, since arithmetic on times is clamped.
 spec fn micros(time: MonotonicTime) -> Int { (time - MonotonicTime.distant_past()).micros() }
@@ -51,7 +51,7 @@ pub type Airtime {
   pub readonly free_at: MonotonicTime = MonotonicTime.distant_past(),
   recent: Deque<Burst> = Deque(),  // These may be within a period of the next burst.
   used: Duration = 0s,
-  history: ProofOnly<List<Burst>> = proof_only([]),
+  pub readonly history: ProofOnly<List<Burst>> = proof_only([]),
 }
   // No period, wherever it starts, has more transmission in it than is allowed.
   claim every from: Int {

@@ -7,6 +7,7 @@ pub data Label { id: PacketId, size: PayloadSize }
 
 // One or more packets, in as many bytes as the longest of them.
 pub data Mix { labels: List<Label>, bytes: Payload }
+  where every label in labels { label.size <= bytes.size }
 
 spec fn padded(bytes: [u8], at: Int) -> u8 {
   if 0 <= at < bytes.size { bytes[at] } else { 0 }
@@ -56,15 +57,15 @@ pub fn Mix.extract(self, wanted: Size, pool: Pool) -> Packet? {
     == every i in 0..@labels.size { i == wanted or pool.has(@labels[i].id) }
   claim if result is some(packet) {
     packet.id == @labels[wanted].id
-      and packet.payload.size == min(@labels[wanted].size, @bytes.size)
+      and packet.payload.size == @labels[wanted].size
       and every at in 0..packet.payload.size {
         packet.payload[at] == @bytes[at] ^ @held_column(wanted, pool, @labels.size, at)
       }
   }
 
-  var payload = copy @bytes.first_items(@labels[wanted].size)
+  var payload = copy @bytes[..@labels[wanted].size]
   for done, label in @labels {
-    invariant payload.size == min(@labels[wanted].size, @bytes.size)
+    invariant payload.size == @labels[wanted].size
     invariant every i in 0..done { i == wanted or pool.has(@labels[i].id) }
     invariant every at in 0..payload.size {
       payload[at] == @bytes[at] ^ @held_column(wanted, pool, done, at)
@@ -92,11 +93,10 @@ spec fn holds_all_but(pool: Pool, packets: [Packet], wanted: Int) -> Bool {
 }
 
 // Whoever holds the other packets in a mix gets back the original, with its exact bytes and length.
-pub proof fn decoding_is_exact(packets: [Packet], wanted: Size, pool: Pool) {
-  require wanted < packets.size, holds_all_but(pool, packets, wanted)
-  claim Mix.of(packets).extract(wanted, pool) == packets[wanted]
+pub proof fn decoding_is_exact(mix: Mix, packets: [Packet], wanted: Size, pool: Pool) {
+  require mix.is_mix_of(packets), wanted < packets.size, holds_all_but(pool, packets, wanted)
+  claim mix.extract(wanted, pool) == packets[wanted]
 
-  mix = Mix.of(packets)
   prove every at in 0..mix.bytes.size {
     mix.bytes[at] ^ mix.held_column(wanted, pool, packets.size, at)
       == padded(packets[wanted].payload, at)

@@ -28,11 +28,13 @@ spec fn is_new_combination(group: [Waiting]) -> Bool {
 // Returns the lead, followed by the oldest packet in each queue that suits all those before it.
 // Finding the largest group would be a search for a clique, so this is greedy.
 fn gather(lead: Waiting, queues: Queues, holdings: Holdings, now: MonotonicTime) -> List<Waiting> {
+  claim every i in 1..result.size { queues.has(result[i]) }
   claim 1 <= result.size <= max_labels and result[0] == lead
   claim is_decodable(result, holdings, now) and is_new_combination(result)
 
   var group: List<Waiting> = [lead]
   for destination, queue in queues.by_destination {
+    invariant every i in 1..group.size { queues.has(group[i]) }
     invariant 1 <= group.size <= max_labels and group[0] == lead
     invariant is_decodable(group, holdings, now) and is_new_combination(group)
 
@@ -52,7 +54,7 @@ fn gather(lead: Waiting, queues: Queues, holdings: Holdings, now: MonotonicTime)
 
 // Returns the packets to send now, or an empty list if it's better to wait.
 pub fn choose(queues: Queues, holdings: Holdings, now: MonotonicTime) -> List<Waiting> {
-  claim result.size <= max_labels
+  claim result.size <= max_labels and every member in result { queues.has(member) }
   claim is_decodable(result, holdings, now) and is_new_combination(result)
 
   // Once any packet's wait has ended, it goes, or else one whose wait ended no later.

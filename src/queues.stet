@@ -22,6 +22,10 @@ pub type Queues { pub readonly by_destination: Map<VillageId, List<Waiting>> = M
 
 pub fn Queues.new() -> Queues { Queues {} }
 
+pub spec fn Queues.has(self, waiting: Waiting) -> Bool {
+  any _, queue in @by_destination { queue.has(waiting) }
+}
+
 pub fn Queues.size(self) -> Int { @by_destination.map((_, queue) => queue.size).sum() }
 
 pub fn Queues.find(self, id: PacketId) -> read Waiting? {
@@ -30,6 +34,7 @@ pub fn Queues.find(self, id: PacketId) -> read Waiting? {
 
 // Returns the packet whose wait ends first.
 pub fn Queues.most_urgent(self) -> read Waiting? {
+  claim if result is some(first) { @has(first) }
   claim every _, queue in @by_destination {
     every waiting in queue { result is some(first) and first.due <= waiting.due }
   }

@@ -1,10 +1,10 @@
 // The relay's rules. The caller passes in each frame and the time, and does the transmitting.
-import ./airtime { Airtime, Allowance }
+import ./airtime { Airtime, Allowance, Burst, time_on_air }
 import ./holdings { Holdings }
 import ./mix { Mix }
 import ./packet { PacketId, Station }
 import ./partners
-import ./queues { Queues }
+import ./queues { Queues, Waiting }
 import ./seen { Seen }
 import ./wire { Broadcast, Frame, Offer, max_receipts }
 
@@ -108,6 +108,21 @@ pub fn Relay.transmit(edit self, now: MonotonicTime) -> Broadcast? {
     }
   }
 
+  // What's sent is a mix of queued packets, which is what `mix.decoding_is_exact` is about.
+  claim if result is some(sent) {
+    any chosen: [Waiting] {
+      sent.mix.is_mix_of(chosen.map(waiting => waiting.packet))
+        and every waiting in chosen { (old @queues).has(waiting) }
+    }
+  }
+
+  // Every frame is charged to the allowance.
+  claim if result is some(sent) {
+    @airtime.history
+      == old @airtime.history
+        + [Burst { start: now, length: time_on_air(sent.size(), @airtime.allowance.bit_rate) }]
+  }
+
   // Once any packet's wait has ended, only the airtime can keep the relay from sending packets.
   claim every _, queue in old @queues.by_destination {
     every waiting in queue {
@@ -128,13 +143,10 @@ pub fn Relay.transmit(edit self, now: MonotonicTime) -> Broadcast? {
   receipts = copy @owed_receipts.first_items(max_receipts)
   @owed_receipts.remove_range(0, receipts.size)
   broadcast = Broadcast { mix: Mix.of(group.map(waiting => waiting.packet)), receipts }
-  time_on_air = @airtime.spend(broadcast.size(), now)
-  @queues.mark_sent(
-    group.map(waiting => waiting.packet.id),
-    now + time_on_air + @policy.ack_timeout,
-  )
+  length = @airtime.spend(broadcast.size(), now)
+  @queues.mark_sent(group.map(waiting => waiting.packet.id), now + length + @policy.ack_timeout)
 
-  @totals.airtime += time_on_air
+  @totals.airtime += length
   @totals.carried += group.size
   if group.is_empty() { @totals.receipt_frames += 1 } else { @totals.broadcasts += 1 }
   broadcast
