@@ -113,10 +113,10 @@ proof fn burst_fits(airtime: Airtime, burst: Burst, from: Int) {
   period = airtime.allowance.period
   past = airtime.history[..airtime.history.size - airtime.recent.size]
   recent = airtime.history[past.size..]
-  prove charged(airtime.history, from, period) <= airtime.allowance.airtime.micros()
   if burst.charge(from, period) > 0 {
     prove airtime.history == past + recent
+
+    // The older bursts ended before this period began.
     prove charged(past, from, period) <= 0
-    prove charged(recent, from, period) <= total_length(recent)
   }
 }

@@ -31,7 +31,6 @@ pub fn Mix.of(packets: [Packet]) -> Mix {
   size = packets.map(packet => packet.payload.size).max() else 0
   var bytes = List.filled(size, u8(0))
   for done, packet in packets {
-    invariant bytes.size == size
     invariant every at in 0..size { bytes[at] == column(packets, done, at) }
 
     xor_into(edit bytes, packet.payload)

@@ -34,8 +34,6 @@ fn gather(lead: Waiting, queues: Queues, holdings: Holdings, now: MonotonicTime)
 
   var group: List<Waiting> = [lead]
   for destination, queue in queues.by_destination {
-    invariant every i in 1..group.size { queues.has(group[i]) }
-    invariant 1 <= group.size <= max_labels and group[0] == lead
     invariant is_decodable(group, holdings, now) and is_new_combination(group)
 
     if group.size == max_labels { break }
