@@ -6,6 +6,7 @@
   checksum but no signature, so every station in range is trusted.
 - **What if a packet's limit ends while the allowance is spent?** The allowance wins, since it may
   be the law or the battery. The packet then waits for airtime, and no longer for a partner.
+  The same goes if the radio is busy, even with a mix that left while this packet was waiting.
 - **For how long is a packet retried?** The relay gives up after `--attempts` broadcasts and reports
   it, so that a dead village can't use up the airtime. The sender isn't told.
 - **Must anything outlast a restart?** Nothing is saved. A restarted relay has a fresh allowance,

@@ -123,11 +123,15 @@ pub fn Relay.transmit(edit self, now: MonotonicTime) -> Broadcast? {
         + [Burst { start: now, length: time_on_air(sent.size(), @airtime.allowance.bit_rate) }]
   }
 
-  // Once any packet's wait has ended, only the airtime can keep the relay from sending packets.
+  // Once any packet's wait has ended, it goes if the radio is free, or one that's as late does.
   claim every _, queue in old @queues.by_destination {
     every waiting in queue {
       if waiting.due <= now and (old @airtime).is_free(now) {
-        result is some(sent) and sent.mix.labels.size > 0
+        result is some(sent) and sent.mix.labels.size > 0 and any lead: Waiting {
+          (old @queues).has(lead)
+            and lead.due <= waiting.due
+            and sent.mix.labels[0].id == lead.packet.id
+        }
       }
     }
   }
