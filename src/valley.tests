@@ -1,16 +1,12 @@
 // Runs a relay and its villages on a radio that loses frames, and judges the rules by what's on the
 // air and what the villages really hold.
 import random
-import ./airtime { Allowance }
+import ./airtime { Allowance, BitRate }
 import ./packet { Packet, PacketId, Station, VillageId }
 import ./relay { Policy, Relay }
 import ./samples { at }
 import ./village { Message, Village }
 import ./wire { Broadcast, Frame }
-
-const policy = Policy { max_wait: 2s, ack_timeout: 1s, max_attempts: 4 }
-const period = 20s
-const bit_rate = 8000  // A byte takes a millisecond.
 
 type Percent = Int where 0 <= it <= 100
 
@@ -18,7 +14,15 @@ data Conditions {
   villages: Int,
   loss: Percent = 0,
   overhearing: Percent = 0,  // the chance that one village hears another's frame
-  allowed: Duration = period,
+  off: VillageId? = none,    // a village that hears nothing
+  policy: Policy = Policy { max_wait: 2s, ack_timeout: 1s, max_attempts: 4 },
+  allowed: Duration = 20s,
+  period: Duration = 20s,
+  bit_rate: BitRate = 8000,  // A byte takes a millisecond.
+}
+
+fn Conditions.length_of(self, bytes: Int) -> Duration {
+  (bytes * 8_000_000).ceil_div(@bit_rate) * 1us
 }
 
 data Transmission { start: MonotonicTime, length: Duration, ids: List<PacketId> }
@@ -37,7 +41,8 @@ type Valley {
 }
 
 fn Valley.new(conditions: Conditions, seed: u64) -> Valley {
-  relay = Relay.new(policy, Allowance { airtime: conditions.allowed, period, bit_rate })
+  Conditions { policy, allowed, period, bit_rate, .. } = conditions
+  relay = Relay.new(policy, Allowance { airtime: allowed, period, bit_rate })
   villages = List.filled_by(conditions.villages, i => {
     Village.new(Station { village: u8(i), session: 1 }, 5s)
   })
@@ -51,7 +56,8 @@ fn Valley.village_sends(edit self, from: Int, frame: Frame) {
   if not @happens(@conditions.loss) {
     @relay.hear(frame, @now)
     if frame is :offer(offer) and not @limits.has(offer.packet.id) {
-      @limits[offer.packet.id] = @now + min(policy.max_wait, Int(offer.max_wait_ms) * 1ms)
+      @limits[offer.packet.id] =
+        @now + min(@conditions.policy.max_wait, Int(offer.max_wait_ms) * 1ms)
     }
   }
 
@@ -61,6 +67,7 @@ fn Valley.village_sends(edit self, from: Int, frame: Frame) {
 }
 
 fn Valley.village_hears(edit self, village: Int, frame: Frame) {
+  if @conditions.off == u8(village) { return }
   reaction = @villages[village].hear(frame, @now)
   if reaction.delivery is some(delivery) {
     expect delivery == @offered[delivery.id] and delivery.id.to == village
@@ -75,13 +82,14 @@ fn Valley.relay_sends(edit self, broadcast: Broadcast) {
   for id in ids {
     expect ids.all(other => other == id or @villages[id.to].pool.has(other))
     earlier = @transmissions.filter(sent => sent.ids.has(id))
-    expect earlier.size < policy.max_attempts
+    expect earlier.size < @conditions.policy.max_attempts
     expect earlier.all(sent => sent.ids.count(other => ids.has(other)) == 1)
   }
 
   bytes = wire.encode(:broadcast(broadcast))
-  @transmissions.push(Transmission { start: @now, length: bytes.size * 1ms, ids })
-  expect @airtime_since(@now + bytes.size * 1ms - period) <= @conditions.allowed
+  length = @conditions.length_of(bytes.size)
+  @transmissions.push(Transmission { start: @now, length, ids })
+  expect @airtime_since(@now + length - @conditions.period) <= @conditions.allowed
 
   frame = wire.decode(bytes) else panic("the frame was just encoded")
   for village in 0..@villages.size {
@@ -90,13 +98,17 @@ fn Valley.relay_sends(edit self, broadcast: Broadcast) {
 }
 
 fn Valley.airtime_since(self, since: MonotonicTime) -> Duration {
-  @transmissions.sum(sent => if sent.start + sent.length > since { sent.length.ms() } else { 0 })
-    * 1ms
+  @transmissions.sum(sent => if sent.start + sent.length > since {
+    sent.length.micros()
+  } else {
+    0
+  }) * 1us
 }
 
 fn Valley.could_transmit(self, time: MonotonicTime) -> Bool {
   @airtime_since(time) == 0s
-    and @airtime_since(time - period) + wire.max_frame_bytes * 1ms <= @conditions.allowed
+    and @airtime_since(time - @conditions.period) + @conditions.length_of(wire.max_frame_bytes)
+      <= @conditions.allowed
 }
 
 // Does all that's due now, and returns when something will next be.
@@ -163,7 +175,7 @@ test "the rules hold whatever is lost or overheard" (
   is_short_of_airtime: Bool,
   has_lulls: Bool,
 ) {
-  allowed = if is_short_of_airtime { 1500ms } else { period }
+  allowed = if is_short_of_airtime { 1500ms } else { 20s }
   var valley = Valley.new(Conditions { villages, loss, overhearing, allowed }, seed)
   for _ in 0..30 {
     valley.send_at_random()
@@ -190,4 +202,98 @@ test "an even exchange between two villages takes half the transmissions" {
 
   valley.finish()
   expect valley.printed.size == 40 and valley.transmissions.size == 20
+}
+
+// The relay has its default settings, and the villages hear only the relay and lose nothing.
+fn quiet_valley(max_wait: Duration = 500ms, off: VillageId? = none) -> Valley {
+  policy = Policy { max_wait, ack_timeout: 3s, max_attempts: 8 }
+  Valley.new(Conditions { villages: 5, off, policy, allowed: 6s, period: 1m, bit_rate: 9600 }, 1)
+}
+
+// This takes 869.2 ms alone, and two mixed take 879.2 ms. "help" takes 19.2 ms.
+const long = List.filled(1024, u8('x'))
+
+// Runs until `elapsed`, when the relay takes the packet and may act on it at once.
+fn Valley.send(
+  edit self,
+  elapsed: Duration,
+  from: Int,
+  to: VillageId,
+  payload: [u8],
+  max_wait_ms: u16 = u16.max_value(),
+) -> PacketId {
+  @run_for(at(elapsed) - @now)
+  @villages[from].submit(Message { to, payload, max_wait_ms }, @now)
+  pending = @villages[from].unconfirmed.last() else panic("it was just submitted")
+  id = pending.offer.packet.id
+  _ = @step()
+  id
+}
+
+// Returns when each of the packet's broadcasts started.
+fn Valley.starts(self, id: PacketId) -> List<Duration> {
+  @transmissions.filter(sent => sent.ids.has(id)).map(sent => sent.start - at(0s))
+}
+
+test "a waiting packet goes ahead of a mix that would keep the radio past its limit" {
+  var valley = quiet_valley()
+  help = valley.send(0s, 3, 4, "help")
+  pair = [valley.send(300ms, 1, 2, long), valley.send(300ms, 2, 1, long)]
+  valley.finish()
+  expect valley.starts(help) == [300ms]
+  expect pair.all(id => valley.starts(id) == [319_167us]) and valley.relay.totals.saved() == 1
+}
+
+test "a waiting packet goes ahead of a mix that would spend the allowance" {
+  var valley = quiet_valley()
+  for elapsed in [0s, 1.2s, 2.4s, 3.6s, 4.8s] {
+    _ = [valley.send(elapsed, 1, 2, long), valley.send(elapsed, 2, 1, long)]
+  }
+
+  help = valley.send(6s, 3, 4, "help")
+  pair = [valley.send(6.3s, 1, 2, long), valley.send(6.3s, 2, 1, long)]
+  valley.finish()
+  expect valley.starts(help) == [6.3s]
+  expect pair.all(id => valley.starts(id) == [6_319_167us]) and valley.relay.totals.saved() == 6
+}
+
+test "a waiting packet leaves early enough for the one behind it" {
+  var valley = quiet_valley(max_wait: 2s)
+  first = valley.send(0s, 1, 2, long)
+  help = valley.send(100ms, 3, 4, "help")
+  valley.finish()
+  expect valley.starts(help) == [2.1s] and valley.starts(first) == [2.1s - 869_167us]
+}
+
+test "a waiting packet goes ahead of a retry" {
+  var valley = quiet_valley(off: 2)
+  unheard = valley.send(0s, 1, 2, long, max_wait_ms: 0)
+  help = valley.send(3.6s, 3, 4, "help")
+  valley.finish()
+  expect valley.starts(help) == [3_869_167us] and valley.starts(unheard)[1] == 3_888_334us
+}
+
+test "a waiting packet goes ahead of a newcomer with an earlier limit" {
+  var valley = quiet_valley()
+  help = valley.send(0s, 3, 4, "help")
+  newcomer = valley.send(300ms, 1, 2, long, max_wait_ms: 0)
+  valley.finish()
+  expect valley.starts(help) == [300ms] and valley.starts(newcomer) == [319_167us]
+}
+
+test "a packet goes on waiting through a mix that doesn't put its limit at risk" {
+  var valley = quiet_valley()
+  help = valley.send(0s, 3, 4, "help")
+  pair = [valley.send(100ms, 1, 2, "salt"), valley.send(100ms, 2, 1, "rice")]
+  here = valley.send(400ms, 4, 3, "here")
+  valley.finish()
+  expect pair.all(id => valley.starts(id) == [100ms])
+  expect [help, here].all(id => valley.starts(id) == [400ms]) and valley.relay.totals.saved() == 2
+}
+
+test "a long packet with nothing behind it waits until its limit" {
+  var valley = quiet_valley()
+  only = valley.send(0s, 1, 2, long)
+  valley.finish()
+  expect valley.starts(only) == [500ms]
 }
