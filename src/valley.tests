@@ -35,6 +35,7 @@ type Valley {
   now: MonotonicTime = at(0s),
   offered: Map<PacketId, Packet> = Map(),
   limits: Map<PacketId, MonotonicTime> = Map(),  // from when the relay first heard each packet
+  waited: Set<PacketId> = Set(),  // for a partner, while the relay could have sent them
   printed: Set<PacketId> = Set(),
   given_up: Set<PacketId> = Set(),
   transmissions: List<Transmission> = [],
@@ -82,6 +83,7 @@ fn Valley.relay_sends(edit self, broadcast: Broadcast) {
   for id in ids {
     expect ids.all(other => other == id or @villages[id.to].pool.has(other))
     earlier = @transmissions.filter(sent => sent.ids.has(id))
+    if earlier.is_empty() and @waited.has(id) { expect @now <= @limits[id] }
     expect earlier.size < @conditions.policy.max_attempts
     expect earlier.all(sent => sent.ids.count(other => ids.has(other)) == 1)
   }
@@ -121,7 +123,11 @@ fn Valley.step(edit self) -> MonotonicTime {
   }
 
   @given_up.extend(@relay.give_up(@now))
-  if @relay.transmit(@now) is some(broadcast) { @relay_sends(broadcast) }
+  if @relay.transmit(@now) is some(broadcast) {
+    @relay_sends(broadcast)
+  } else {
+    @judge_silence(@now)
+  }
 
   var wake = @relay.next_wake(@now)
   for village in @villages { wake = min(wake, village.next_wake()) }
@@ -133,22 +139,25 @@ fn Valley.run_for(edit self, time: Duration) {
   end = @now + time
   while @now < end {
     @now = min(@step(), end)
-    @expect_none_held_too_long(@now - 1us)
+    @judge_silence(@now - 1us)
   }
 }
 
-// No packet was past its limit while the radio stood idle.
-fn Valley.expect_none_held_too_long(self, time: MonotonicTime) {
+// If the radio stood idle, every packet that's yet to go was waiting for a partner, and none of
+// them may have been past its limit.
+fn Valley.judge_silence(edit self, time: MonotonicTime) {
+  if not @could_transmit(time) { return }
   for id, limit in @limits {
-    if limit > time or @printed.has(id) { continue }
-    expect @transmissions.any(sent => sent.ids.has(id)) or not @could_transmit(time)
+    if @printed.has(id) or @transmissions.any(sent => sent.ids.has(id)) { continue }
+    expect time < limit
+    _ = @waited.add(id)
   }
 }
 
-fn Valley.send_at_random(edit self) {
+fn Valley.send_at_random(edit self, size: Int) {
   from = @rng.below(@villages.size)
   to = VillageId((from + 1 + @rng.below(@villages.size - 1)) % @villages.size)
-  var message = Message { to, payload: List.filled_by(@rng.below(200), _ => u8(@rng.below(3))) }
+  var message = Message { to, payload: List.filled_by(size, _ => u8(@rng.below(3))) }
   if @happens(20) { message.max_wait_ms = u16(@rng.below(3000)) }
   @villages[from].submit(message, @now)
 }
@@ -178,7 +187,7 @@ test "the rules hold whatever is lost or overheard" (
   allowed = if is_short_of_airtime { 1500ms } else { 20s }
   var valley = Valley.new(Conditions { villages, loss, overhearing, allowed }, seed)
   for _ in 0..30 {
-    valley.send_at_random()
+    valley.send_at_random(valley.rng.below(200))
 
     // A lull outlasts what the villages keep.
     is_lull = has_lulls and valley.happens(10)
@@ -189,6 +198,48 @@ test "the rules hold whatever is lost or overheard" (
   if loss == 0 {
     expect valley.printed.size == 30 and valley.given_up.is_empty()
   }
+}
+
+// With a short period, frames stop counting against the allowance while a packet waits.
+table Budget | allowed: Duration | period: Duration {
+  unlimited  | 20s               | 20s
+  usual      | 6s                | 1m
+  scarce     | 1500ms            | 20s
+  brief      | 2s                | 2500ms
+}
+
+type WaitSeconds = Int where 1 <= it <= 8
+
+test "a packet that waited starts by its limit, whatever competes for the radio and the allowance" (
+  seed: u64,
+  villages: VillageCount,
+  loss: Loss,
+  overhearing: Percent,
+  budget: Budget,
+  wait_seconds: WaitSeconds,
+) {
+  policy = Policy { max_wait: wait_seconds * 1s, ack_timeout: 1s, max_attempts: 4 }
+  conditions = Conditions {
+    villages,
+    loss,
+    overhearing,
+    policy,
+    allowed: budget.allowed,
+    period: budget.period,
+  }
+
+  var valley = Valley.new(conditions, seed)
+  for _ in 0..30 {
+    valley.send_at_random(
+      if valley.happens(30) { 1024 - valley.rng.below(600) } else { valley.rng.below(40) }
+    )
+
+    // Packets come together, in quick succession, and after the queues have drained.
+    longest_pause_ms = [1, 50, 1000, 10_000][valley.rng.below(4)]
+    valley.run_for(valley.rng.below(longest_pause_ms) * 1ms)
+  }
+
+  valley.finish()
 }
 
 test "an even exchange between two villages takes half the transmissions" {
