@@ -1,29 +1,31 @@
 # Notes
 
 ## Open questions
-- **What is the radio?** SPEC.md names none. Each frame is one UDP datagram, sent to every address
-  given by `--in-range`: a modem's UDP bridge, or the other stations themselves. Frames have a
-  checksum but no signature, so every station in range is trusted.
-- **What if a packet's limit ends while the allowance is spent?** The allowance wins, since it may
-  be the law or the battery. The packet then waits for airtime, and no longer for a partner.
-  The same goes if the radio is busy, even with a mix that left while this packet was waiting.
-- **For how long is a packet retried?** The relay gives up after `--attempts` broadcasts and reports
-  it, so that a dead village can't use up the airtime. The sender isn't told.
-- **Must anything outlast a restart?** Nothing is saved. A restarted relay has a fresh allowance,
-  and doesn't retry what it had already broadcast. A restarted village forgets what it had yet to
-  send, and prints a packet again if the relay never heard its acknowledgment.
+None.
 
 ## Rules that must always hold
 1. Packets are combined only when each receiver is known to hold all the others in the mix.
 2. Decoding gives back the original bytes and length exactly.
-3. Waiting for a partner never holds a packet beyond its limit.
+3. A packet that has waited for a partner starts by its limit, whatever arrives later, give or take
+   the clock waking the relay late. It has waited if, between taking it and first broadcasting it,
+   the relay was ever silent when the radio was free and the allowance let it transmit.
 4. The relay never uses more than its allowance of airtime, in any period.
 5. A packet that the relay takes is retried until it's acknowledged or reported as given up, and a
    retry never repeats a combination.
 6. A running village prints each packet once, however often it hears it.
 7. The reported saving is the number of packets carried, less the broadcasts that carried them.
+8. The relay is never silent while it may transmit and a packet is past its limit.
 
 ## Other rules
+- UDP stands for the radio. Frames have a checksum but no signature, so every station in range is
+  trusted.
+- The allowance wins over a limit: a packet that has only waited for the radio or for airtime may be
+  late.
+- The relay waits only while all its new packets could still go alone, in order of their limits, and
+  each start in time. Otherwise the first of them leaves early, with any partners that it has.
+- If a mix, a retry, a newcomer or a frame of receipts would make a packet that has waited late, the
+  one with the earliest limit among those that have waited goes instead. It goes alone if its
+  partners would make another late, and receipts stay for a later frame if they would.
 - A packet's wait is counted from when the relay first takes it, and a retry doesn't wait again.
 - The oldest new packet in a queue leaves as soon as it has a partner, without waiting for a third.
   A mix has at most 16 packets, each for a different village.
@@ -31,6 +33,11 @@
   (1,383 bytes). Airtime is a frame's bits over `--bit-rate`, with nothing for a modem's preamble.
   Only the relay has an allowance.
 - Packets may arrive out of order.
+- The relay gives up after `--attempts` broadcasts and reports it, so that a dead village can't use
+  up the airtime. The sender isn't told.
+- Nothing is saved. A restarted relay has a fresh allowance, and doesn't retry what it had already
+  broadcast. A restarted village forgets what it had yet to send, and prints a packet again if the
+  relay never heard its acknowledgment.
 - A village keeps what it sends or overhears for 10 minutes, and the relay counts on that for 5. If
   the relay hasn't yet heard of a restart, it may send a mix that the village can't decode. The
   village then says hello, and the packet is retried.

@@ -103,6 +103,28 @@ pub fn Airtime.spend(edit self, size: FrameSize, now: MonotonicTime) -> Duration
   burst.length
 }
 
+// Returns when frames of these lengths would start, if each went as soon as it could from `now` on.
+// It reads the recent bursts in place, since a fast radio has too many to copy and call `spend` on.
+pub fn Airtime.forecast(self, lengths: [Duration], now: MonotonicTime) -> List<MonotonicTime> {
+  most_used = @allowance.most_used()
+  var starts = List<MonotonicTime>(), free_at = max(now, @free_at), used = @used, expired = 0
+  for length in lengths {
+    starts.push(free_at)
+    used += length
+    free_at += length
+
+    while used > most_used {
+      planned = expired - @recent.size
+      oldest = @recent.get(expired) else Burst { start: starts[planned], length: lengths[planned] }
+      expired += 1
+      used -= oldest.length
+      free_at = max(free_at, oldest.start + oldest.length + @allowance.period)
+    }
+  }
+
+  starts
+}
+
 // A period that a new burst touches can only have recent bursts in it, and those leave room.
 proof fn burst_fits(airtime: Airtime, burst: Burst, from: Int) {
   require airtime.free_at <= burst.start < MonotonicTime.distant_future()

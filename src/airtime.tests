@@ -37,6 +37,26 @@ test "the radio is free as soon as the largest frame would fit" (frames: List<(F
   }
 }
 
+test "a forecast is what spending would do" (
+  sent: List<(FrameSize, u16)>,
+  planned: List<FrameSize>,
+  pause_ms: u16,
+) {
+  var airtime = three_seconds_a_minute(), now = at(0s)
+  for (size, gap_ms) in sent {
+    now = max(now + Int(gap_ms) * 1ms, airtime.free_at)
+    _ = airtime.spend(size, now)
+  }
+
+  now += Int(pause_ms) * 1ms
+  starts = airtime.forecast(planned.map(size => size * 1ms), now)
+  expect starts.size == planned.size
+  for i, size in planned {
+    expect starts[i] == max(now, airtime.free_at)
+    _ = airtime.spend(size, starts[i])
+  }
+}
+
 fn bytes_since(sent: [(MonotonicTime, Int)], since: MonotonicTime) -> Int {
   sent.sum(((end, size)) => if end > since { size } else { 0 })
 }

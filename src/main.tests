@@ -62,6 +62,15 @@ test "a lone packet leaves at its limit, is retried, and is then given up" {
   })
 }
 
+test "the relay wakes early, so that a long packet doesn't make the next one late" {
+  with_relay("--max-wait 2s", _ => {
+    (long, help) = (sample(1, 2, List.filled(1024, u8(0))), sample(3, 4, "help"))
+    expect send(offer_of(long), 100ms) is none and send(offer_of(help), 1100ms) is none
+    expect listen(60ms) == broadcast_of([long])
+    expect listen(840ms) is none and listen(60ms) == broadcast_of([help])
+  })
+}
+
 test "the relay is silent while its allowance is spent" {
   with_relay("--max-wait 0s --airtime 1160ms --period 30s", _ => {
     expect send(offer_of(sample(1, 2)), 100ms) == broadcast_of([sample(1, 2)])

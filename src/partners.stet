@@ -27,7 +27,12 @@ spec fn is_new_combination(group: [Waiting]) -> Bool {
 
 // Returns the lead, followed by the oldest packet in each queue that suits all those before it.
 // Finding the largest group would be a search for a clique, so this is greedy.
-fn gather(lead: Waiting, queues: Queues, holdings: Holdings, now: MonotonicTime) -> List<Waiting> {
+pub fn gather(
+  lead: Waiting,
+  queues: Queues,
+  holdings: Holdings,
+  now: MonotonicTime,
+) -> List<Waiting> {
   claim every i in 1..result.size { queues.has(result[i]) }
   claim 1 <= result.size <= max_labels and result[0] == lead
   claim is_decodable(result, holdings, now) and is_new_combination(result)

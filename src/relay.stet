@@ -2,11 +2,12 @@
 import ./airtime { Airtime, Allowance, Burst, time_on_air }
 import ./holdings { Holdings }
 import ./mix { Mix }
-import ./packet { PacketId, Station }
+import ./packet { PacketId, PayloadSize, Station }
 import ./partners
 import ./queues { Queues, Waiting }
+import ./schedule { Schedule }
 import ./seen { Seen }
-import ./wire { Broadcast, Frame, Offer, max_receipts }
+import ./wire { Broadcast, Frame, Offer, broadcast_size, max_receipts }
 
 const sweep_interval = 1m
 
@@ -35,6 +36,7 @@ pub type Relay {
   pub readonly policy: Policy,
   pub readonly airtime: Airtime,
   pub readonly queues: Queues = Queues.new(),
+  pub readonly schedule: Schedule = Schedule.new(),
   pub readonly holdings: Holdings = Holdings.new(),
   pub readonly totals: Totals = Totals {},
   taken: Seen = Seen.new(),
@@ -63,6 +65,7 @@ pub fn Relay.hear(edit self, frame: Frame, now: MonotonicTime) {
 
 fn Relay.acknowledge(edit self, station: Station, id: PacketId) {
   @holdings.heard_from(station)
+  @schedule.remove(id)
   if @queues.remove(id) { @totals.delivered += 1 }
 }
 
@@ -87,9 +90,14 @@ fn Relay.consider(edit self, offer: Offer, now: MonotonicTime) {
 
   limit = min(@policy.max_wait, Int(offer.max_wait_ms) * 1ms)
   if @queues.add(offer.packet, now + limit) {
+    @schedule.add(id, now + limit, @length_of(1, 0, offer.packet.payload.size))
     _ = @taken.add(id)
     @totals.taken += 1
   }
+}
+
+fn Relay.length_of(self, labels: u8, receipts: u8, mixed_bytes: PayloadSize) -> Duration {
+  time_on_air(broadcast_size(labels, receipts, mixed_bytes), @airtime.allowance.bit_rate)
 }
 
 // Drops the packets that have used up their attempts. Call this before `transmit`.
@@ -97,6 +105,36 @@ pub fn Relay.give_up(edit self, now: MonotonicTime) -> List<PacketId> {
   ids = @queues.give_up(@policy.max_attempts, now)
   @totals.given_up += ids.size
   ids
+}
+
+// Says whether this frame would leave every packet that has waited time to start by its limit.
+fn Relay.has_room_for(self, group: [Waiting], receipts: Size, now: MonotonicTime) -> Bool {
+  mixed_bytes = group.map(waiting => waiting.packet.payload.size).max() else 0
+  length = @length_of(u8(group.size), u8(receipts), mixed_bytes)
+  @schedule.has_room_for(group.map(waiting => waiting.packet.id), length, @airtime, now)
+}
+
+fn Relay.with_partners(self, at_risk: PacketId?, now: MonotonicTime) -> List<Waiting> {
+  id = at_risk else panic("only a packet in the schedule can be at risk")
+  lead = @queues.find(id) else panic("a packet in the schedule is queued")
+  partners.gather(lead, @queues, @holdings, now)
+}
+
+// Returns the group, unless it would make a packet that has waited late. The first of those then
+// goes instead, and alone if it has to. An empty group stands for a frame of receipts.
+fn Relay.give_way(self, take group: List<Waiting>, now: MonotonicTime) -> List<Waiting> {
+  receipts = if group.is_empty() { min(@owed_receipts.size, max_receipts) } else { 0 }
+  if @has_room_for(group, receipts, now) { return group }
+
+  var instead = @with_partners(@schedule.first_that_waited(), now)
+  if not @has_room_for(instead, 0, now) { instead.truncate(1) }
+  instead
+}
+
+// Receipts lengthen a frame, so they may have to stay for a later one.
+fn Relay.receipts_for(self, group: [Waiting], now: MonotonicTime) -> List<PacketId> {
+  owed = @owed_receipts.first_items(max_receipts)
+  if owed.is_empty() or @has_room_for(group, owed.size, now) { copy owed } else { [] }
 }
 
 // Returns the frame to put on the air now, if there is one, and counts it as sent.
@@ -123,13 +161,14 @@ pub fn Relay.transmit(edit self, now: MonotonicTime) -> Broadcast? {
         + [Burst { start: now, length: time_on_air(sent.size(), @airtime.allowance.bit_rate) }]
   }
 
-  // Once any packet's wait has ended, it goes if the radio is free, or one that's as late does.
+  // Once any packet's wait has ended, it goes if the radio is free, or one that's as late does, or
+  // the first of those that have waited for a partner.
   claim every _, queue in old @queues.by_destination {
     every waiting in queue {
       if waiting.due <= now and (old @airtime).is_free(now) {
         result is some(sent) and sent.mix.labels.size > 0 and any lead: Waiting {
           (old @queues).has(lead)
-            and lead.due <= waiting.due
+            and (lead.due <= waiting.due or (old @schedule).first_that_waited() == lead.packet.id)
             and sent.mix.labels[0].id == lead.packet.id
         }
       }
@@ -141,14 +180,19 @@ pub fn Relay.transmit(edit self, now: MonotonicTime) -> Broadcast? {
     == if result is some(sent) { max(sent.mix.labels.size - 1, 0) } else { 0 }
 
   if not @airtime.is_free(now) { return none }
-  group = partners.choose(@queues, @holdings, now)
-  if group.is_empty() and @owed_receipts.is_empty() { return none }
+  var wanted = partners.choose(@queues, @holdings, now)
+  if wanted.is_empty() and @owed_receipts.is_empty() {
+    if @schedule.wait(@airtime, now) { return none }
+    wanted = @with_partners(@schedule.first(), now)
+  }
 
-  receipts = copy @owed_receipts.first_items(max_receipts)
+  group = @give_way(wanted, now)
+  receipts = @receipts_for(group, now)
   @owed_receipts.remove_range(0, receipts.size)
   broadcast = Broadcast { mix: Mix.of(group.map(waiting => waiting.packet)), receipts }
   length = @airtime.spend(broadcast.size(), now)
   @queues.mark_sent(group.map(waiting => waiting.packet.id), now + length + @policy.ack_timeout)
+  for sent in group { @schedule.remove(sent.packet.id) }
 
   @totals.airtime += length
   @totals.carried += group.size
@@ -164,5 +208,6 @@ pub fn Relay.next_wake(self, now: MonotonicTime) -> MonotonicTime {
   }
 
   if not @airtime.is_free(now) { return @airtime.free_at }
-  @queues.most_urgent()?.due else MonotonicTime.distant_future()
+  leave_by = @schedule.leave_by(@airtime, now)
+  min(@queues.most_urgent()?.due else leave_by, leave_by)
 }

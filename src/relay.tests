@@ -109,3 +109,57 @@ test "a packet that found its queue full is taken when it's offered again" {
   relay.offer(sample(1, 2, number: 1024))
   expect relay.totals.taken == 1025
 }
+
+test "a receipt doesn't hold up a packet that has waited, by itself or in another's frame" {
+  var relay = new_relay()
+  relay.offer(sample(5, 6), max_wait_ms: 0)
+  expect relay.sends(0s, [sample(5, 6)])
+  relay.offer(sample(1, 2), 1s)
+  relay.offer(sample(3, 4), 1s)
+  expect relay.transmit(at(1s)) is none and relay.next_wake(at(1s)) == at(1476ms)
+
+  // A receipt takes 17 ms by itself, and adds 10 ms to a packet's frame.
+  relay.offer(sample(5, 6), 1470ms)
+  expect relay.sends(1470ms, [sample(1, 2)])
+  expect relay.transmit(at(1494ms))
+    == Broadcast { mix: Mix.of([sample(3, 4)]), receipts: [sample(5, 6).id] }
+}
+
+test "a packet leaves without its partner only if the mix would make another late" {
+  (partner_size, is_mixed) = each((369, true), (370, false))
+  partner = sample(2, 1, List.filled(partner_size, u8(0)))
+  var relay = new_relay()
+  relay.offer(sample(1, 2))
+  relay.offer(sample(3, 4))
+  expect relay.transmit(at(0s)) is none
+  relay.offer(partner, 100ms)
+  expect relay.sends(100ms, if is_mixed { [sample(1, 2), partner] } else { [sample(1, 2)] })
+}
+
+test "a packet that goes ahead of a newcomer takes its partner along" {
+  var relay = new_relay()
+  relay.offer(sample(1, 2))
+  expect relay.transmit(at(0s)) is none
+  relay.offer(sample(3, 4, List.filled(1024, u8(0))), 100ms, max_wait_ms: 0)
+  relay.offer(sample(2, 1), 100ms)
+  expect relay.sends(100ms, [sample(1, 2), sample(2, 1)])
+}
+
+test "a packet that its destination overheard no longer hurries the others" {
+  var relay = new_relay()
+  relay.offer(sample(1, 2))
+  relay.offer(sample(3, 4))
+  expect relay.transmit(at(0s)) is none and relay.next_wake(at(0s)) == at(476ms)
+  relay.hear(:holding(station(4), sample(3, 4).id), at(100ms))
+  expect relay.transmit(at(100ms)) is none and relay.next_wake(at(100ms)) == at(500ms)
+}
+
+test "after a late wake, the packets that have waited still go first" {
+  var relay = new_relay()
+  relay.offer(sample(1, 2))
+  relay.offer(sample(3, 4))
+  expect relay.transmit(at(0s)) is none
+  relay.offer(sample(5, 6), 480ms, max_wait_ms: 0)
+  expect relay.sends(510ms, [sample(1, 2)]) and relay.sends(534ms, [sample(3, 4)])
+  expect relay.sends(558ms, [sample(5, 6)])
+}
