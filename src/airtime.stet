@@ -103,6 +103,18 @@ pub fn Airtime.spend(edit self, size: FrameSize, now: MonotonicTime) -> Duration
   burst.length
 }
 
+// Says whether the radio could transmit for this long from `now`, without waiting for the
+// allowance.
+pub fn Airtime.has_room_for(self, length: Duration, now: MonotonicTime) -> Bool {
+  var excess = @used + length - @allowance.most_used()
+  for burst in @recent {
+    if excess <= 0s or burst.start + burst.length + @allowance.period > now { break }
+    excess -= burst.length
+  }
+
+  @is_free(now) and excess <= 0s
+}
+
 // Returns when frames of these lengths would start, if each went as soon as it could from `now` on.
 // It reads the recent bursts in place, since a fast radio has too many to copy and call `spend` on.
 pub fn Airtime.forecast(self, lengths: [Duration], now: MonotonicTime) -> List<MonotonicTime> {

@@ -208,6 +208,6 @@ pub fn Relay.next_wake(self, now: MonotonicTime) -> MonotonicTime {
   }
 
   if not @airtime.is_free(now) { return @airtime.free_at }
-  leave_by = @schedule.leave_by(@airtime, now)
+  leave_by = @schedule.leave_by(@airtime.allowance)
   min(@queues.most_urgent()?.due else leave_by, leave_by)
 }

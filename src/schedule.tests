@@ -38,7 +38,7 @@ test "the schedule objects exactly when a packet would be late" (steps: List<Ste
         can_wait = are_on_time(model, airtime, now + 1us)
         expect schedule.wait(airtime, now) == can_wait
         if can_wait and not model.is_empty() {
-          leave_by = schedule.leave_by(airtime, now)
+          leave_by = schedule.leave_by(allowance)
           expect are_on_time(model, airtime, leave_by)
           expect not are_on_time(model, airtime, leave_by + 1us)
           for edit packet in model { packet.has_waited = true }
