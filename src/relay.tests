@@ -119,9 +119,9 @@ test "a receipt doesn't hold up a packet that has waited, by itself or in anothe
   expect relay.transmit(at(1s)) is none and relay.next_wake(at(1s)) == at(1476ms)
 
   // A receipt takes 17 ms by itself, and adds 10 ms to a packet's frame.
-  relay.offer(sample(5, 6), 1470ms)
-  expect relay.sends(1470ms, [sample(1, 2)])
-  expect relay.transmit(at(1494ms))
+  relay.offer(sample(5, 6), 1467ms)
+  expect relay.sends(1467ms, [sample(1, 2)])
+  expect relay.transmit(at(1491ms))
     == Broadcast { mix: Mix.of([sample(3, 4)]), receipts: [sample(5, 6).id] }
 }
 
