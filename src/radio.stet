@@ -30,9 +30,12 @@ pub fn Radio.send(self, frame: Frame) {
 // Returns none at the deadline, after a cancel, or if what arrived isn't a frame.
 pub fn Radio.receive(self, deadline: MonotonicTime) -> Frame? {
   var bytes = List<u8>()
-  outcome = tasks.limit_waits(deadline - Clock.monotonic(), () => {
-    Udp.receive(@socket, edit bytes, wire.max_frame_bytes)
-  })
+
+  // A task's own deadline may be a millisecond late, which adds up over frames sent back to back.
+  outcome = tasks.cancel_when(
+    () => Udp.receive(@socket, edit bytes, wire.max_frame_bytes),
+    () => { _ = Timer.sleep(deadline - Clock.monotonic()) },
+  )
 
   match outcome {
     :ok(_, _) => wire.decode(bytes)
