@@ -118,9 +118,20 @@ pub fn Airtime.has_room_for(self, length: Duration, now: MonotonicTime) -> Bool 
 // Returns when frames of these lengths would start, if each went as soon as it could from `now` on.
 // It reads the recent bursts in place, since a fast radio has too many to copy and call `spend` on.
 pub fn Airtime.forecast(self, lengths: [Duration], now: MonotonicTime) -> List<MonotonicTime> {
+  require every length in lengths { length >= 0s }
+  claim result.size == lengths.size
+
+  // Each frame starts after those before it have ended.
+  claim every i in 0..result.size, j in i + 1..result.size { result[i] + lengths[i] <= result[j] }
+  claim every start in result { start >= now }
+
   most_used = @allowance.most_used()
   var starts = List<MonotonicTime>(), free_at = max(now, @free_at), used = @used, expired = 0
-  for length in lengths {
+  for done, length in lengths {
+    invariant starts.size == done and free_at >= now and every start in starts { start >= now }
+    invariant every i in 0..done { starts[i] + lengths[i] <= free_at }
+    invariant every i in 0..done, j in i + 1..done { starts[i] + lengths[i] <= starts[j] }
+
     starts.push(free_at)
     used += length
     free_at += length

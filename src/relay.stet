@@ -7,7 +7,7 @@ import ./partners
 import ./queues { Queues, Waiting }
 import ./schedule { Schedule }
 import ./seen { Seen }
-import ./wire { Broadcast, Frame, Offer, broadcast_size, max_receipts }
+import ./wire { Broadcast, Frame, Offer, broadcast_size, max_labels, max_receipts }
 
 const sweep_interval = 1m
 
@@ -123,6 +123,13 @@ fn Relay.with_partners(self, at_risk: PacketId?, now: MonotonicTime) -> List<Wai
 // Returns the group, unless it would make a packet that has waited late. The first of those then
 // goes instead, and alone if it has to. An empty group stands for a frame of receipts.
 fn Relay.give_way(self, take group: List<Waiting>, now: MonotonicTime) -> List<Waiting> {
+  claim result.size <= max_labels or result == old group
+  claim result == old group
+    or (result.size > 0
+      and @schedule.first_that_waited() == result[0].packet.id
+      and partners.is_decodable(result, @holdings, now)
+      and every member in result { @queues.has(member) })
+
   receipts = if group.is_empty() { min(@owed_receipts.size, max_receipts) } else { 0 }
   if @has_room_for(group, receipts, now) { return group }
 
@@ -175,6 +182,23 @@ pub fn Relay.transmit(edit self, now: MonotonicTime) -> Broadcast? {
     }
   }
 
+  // No frame keeps the radio past the limit of a packet that has waited, unless it only carries the
+  // first of those. That one's time was set aside when the relay chose to wait.
+  claim if result is some(sent) {
+    (old @schedule).is_cleared_by(
+      sent.mix.labels.map(label => label.id),
+      now + time_on_air(sent.size(), @airtime.allowance.bit_rate),
+    )
+      or (sent.mix.labels.size == 1
+        and sent.receipts.is_empty()
+        and (old @schedule).first_that_waited() == sent.mix.labels[0].id)
+  }
+
+  // If it's silent when it could transmit, every packet in the schedule counts as having waited.
+  claim if result is none and (old @airtime).is_free(now) {
+    every departure in @schedule.departures { departure.has_waited }
+  }
+
   // A broadcast saves a transmission for each packet after its first.
   claim @totals.saved() - (old @totals).saved()
     == if result is some(sent) { max(sent.mix.labels.size - 1, 0) } else { 0 }
@@ -190,6 +214,8 @@ pub fn Relay.transmit(edit self, now: MonotonicTime) -> Broadcast? {
   receipts = @receipts_for(group, now)
   @owed_receipts.remove_range(0, receipts.size)
   broadcast = Broadcast { mix: Mix.of(group.map(waiting => waiting.packet)), receipts }
+  prove broadcast.mix.labels.map(label => label.id) == group.map(waiting => waiting.packet.id)
+  prove broadcast.mix.bytes.size == (group.map(waiting => waiting.packet.payload.size).max() else 0)
   length = @airtime.spend(broadcast.size(), now)
   @queues.mark_sent(group.map(waiting => waiting.packet.id), now + length + @policy.ack_timeout)
   for sent in group { @schedule.remove(sent.packet.id) }

@@ -12,24 +12,25 @@ pub data Departure {
   limit: MonotonicTime,
   length: Duration,  // of a frame that carries it alone
   has_waited: Bool = false,
-}
+} where length >= 0s
 
-pub type Schedule {
-  pub readonly departures: List<Departure> = [],  // in order of their limits
-  total_length: Duration = 0s,
-}
+pub type Schedule { pub readonly departures: List<Departure> = [], total_micros: Int = 0 }
+  claim every i in 0..@departures.size, j in i..@departures.size {
+    @departures[i].limit <= @departures[j].limit
+  }
+  claim @total_micros == @departures.sum(departure => departure.length.micros())
 
 pub fn Schedule.new() -> Schedule { Schedule {} }
 
 pub fn Schedule.add(edit self, id: PacketId, limit: MonotonicTime, length: Duration) {
   position = @departures.partition_point(departure => departure.limit <= limit)
   @departures.insert(position, Departure { id, limit, length })
-  @total_length += length
+  @total_micros += length.micros()
 }
 
 pub fn Schedule.remove(edit self, id: PacketId) {
   position = @departures.find_where(departure => departure.id == id) else return
-  @total_length -= @departures.remove(position).length
+  @total_micros -= @departures.remove(position).length.micros()
 }
 
 pub fn Schedule.first(self) -> PacketId? { @departures.first()?.id }
@@ -47,21 +48,34 @@ fn Schedule.lateness(
   now: MonotonicTime,
   is_chosen: fn(Departure) -> Bool,
 ) -> Duration {
+  require ahead >= 0s
+  claim result >= 0s
+  claim every departure in @departures {
+    if result == 0s and is_chosen(departure) { now + ahead <= departure.limit }
+  }
+
   // This runs for every frame that's heard, so it skips the packets that could go last of all.
-  total = ahead + @total_length
+  total = ahead + @total_micros * 1us
   all_done = if airtime.has_room_for(total, now) {
     now + total
   } else {
     MonotonicTime.distant_future()
   }
 
-  pressed = @departures[
-    ..@departures.partition_point(departure => departure.limit < all_done)
-  ].filter(departure => is_chosen(departure))
+  at_risk = @departures.partition_point(departure => departure.limit < all_done)
+  pressed = @departures[..at_risk].filter(departure => is_chosen(departure))
+
+  prove every departure in @departures[at_risk..] { now + ahead <= departure.limit }
 
   starts = airtime.forecast([ahead] + pressed.map(departure => departure.length), now)
   var latest = 0s
-  for i, departure in pressed { latest = max(latest, starts[i + 1] - departure.limit) }
+  for i, departure in pressed {
+    invariant latest >= 0s
+    invariant latest > 0s or every done in pressed[..i] { now + ahead <= done.limit }
+
+    latest = max(latest, starts[i + 1] - departure.limit)
+  }
+
   latest
 }
 
@@ -74,9 +88,20 @@ pub fn Schedule.leave_by(self, allowance: Allowance) -> MonotonicTime {
 
 // Returns false if a packet has to leave now. Otherwise they all count as having waited.
 pub fn Schedule.wait(edit self, airtime: Airtime, now: MonotonicTime) -> Bool {
+  claim if result {
+    every departure in @departures { departure.has_waited }
+  }
+
   if @lateness(0s, airtime, now + 1us, _ => true) > 0s { return false }
   for edit departure in @departures { departure.has_waited = true }
   true
+}
+
+// Each packet that has waited is either in the frame, or within its limit when the frame ends.
+pub spec fn Schedule.is_cleared_by(self, carried: [PacketId], end: MonotonicTime) -> Bool {
+  every departure in @departures {
+    if departure.has_waited { carried.has(departure.id) or end <= departure.limit }
+  }
 }
 
 // Says whether a frame can start now, and all the packets that have waited, apart from those that
@@ -88,5 +113,8 @@ pub fn Schedule.has_room_for(
   airtime: Airtime,
   now: MonotonicTime,
 ) -> Bool {
+  require length >= 0s
+  claim if result { @is_cleared_by(carried, now + length) }
+
   @lateness(length, airtime, now, other => other.has_waited and not carried.has(other.id)) == 0s
 }
