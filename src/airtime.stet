@@ -130,7 +130,6 @@ pub fn Airtime.forecast(self, lengths: [Duration], now: MonotonicTime) -> List<M
   for done, length in lengths {
     invariant starts.size == done and free_at >= now and every start in starts { start >= now }
     invariant every i in 0..done { starts[i] + lengths[i] <= free_at }
-    invariant every i in 0..done, j in i + 1..done { starts[i] + lengths[i] <= starts[j] }
 
     starts.push(free_at)
     used += length

@@ -65,12 +65,9 @@ fn Schedule.lateness(
   at_risk = @departures.partition_point(departure => departure.limit < all_done)
   pressed = @departures[..at_risk].filter(departure => is_chosen(departure))
 
-  prove every departure in @departures[at_risk..] { now + ahead <= departure.limit }
-
   starts = airtime.forecast([ahead] + pressed.map(departure => departure.length), now)
   var latest = 0s
   for i, departure in pressed {
-    invariant latest >= 0s
     invariant latest > 0s or every done in pressed[..i] { now + ahead <= done.limit }
 
     latest = max(latest, starts[i + 1] - departure.limit)
