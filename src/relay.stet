@@ -123,9 +123,8 @@ fn Relay.with_partners(self, at_risk: PacketId?, now: MonotonicTime) -> List<Wai
 // Returns the group, unless it would make a packet that has waited late. The first of those then
 // goes instead, and alone if it has to. An empty group stands for a frame of receipts.
 fn Relay.give_way(self, take group: List<Waiting>, now: MonotonicTime) -> List<Waiting> {
-  claim result.size <= max_labels or result == old group
   claim result == old group
-    or (result.size > 0
+    or (1 <= result.size <= max_labels
       and @schedule.first_that_waited() == result[0].packet.id
       and partners.is_decodable(result, @holdings, now)
       and every member in result { @queues.has(member) })
@@ -180,6 +179,12 @@ pub fn Relay.transmit(edit self, now: MonotonicTime) -> Broadcast? {
         }
       }
     }
+  }
+
+  // The usual choice is only set aside if it would make a packet that has waited late.
+  spec usual = partners.choose(old @queues, old @holdings, now)
+  claim if result is some(sent) and usual.size > 0 and (old self).has_room_for(usual, 0, now) {
+    sent.mix.labels.map(label => label.id) == usual.map(waiting => waiting.packet.id)
   }
 
   // No frame keeps the radio past the limit of a packet that has waited, unless it only carries the

@@ -15,9 +15,11 @@ pub data Departure {
 } where length >= 0s
 
 pub type Schedule { pub readonly departures: List<Departure> = [], total_micros: Int = 0 }
+  // The departures are in order of their limits.
   claim every i in 0..@departures.size, j in i..@departures.size {
     @departures[i].limit <= @departures[j].limit
   }
+
   claim @total_micros == @departures.sum(departure => departure.length.micros())
 
 pub fn Schedule.new() -> Schedule { Schedule {} }
@@ -54,7 +56,7 @@ fn Schedule.lateness(
     if result == 0s and is_chosen(departure) { now + ahead <= departure.limit }
   }
 
-  // This runs for every frame that's heard, so it skips the packets that could go last of all.
+  // This runs for every frame that's heard, so it skips any packet that would be on time even last.
   total = ahead + @total_micros * 1us
   all_done = if airtime.has_room_for(total, now) {
     now + total
