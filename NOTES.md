@@ -27,6 +27,7 @@ None.
   one with the earliest limit among those that have waited goes instead. It goes alone if its
   partners would make another late, and receipts stay for a later frame if they would.
 - A packet's wait is counted from when the relay first takes it, and a retry doesn't wait again.
+- No time is set aside for waking late, so those delays add up over packets that go back to back.
 - The oldest new packet in a queue leaves as soon as it has a partner, without waiting for a third.
   A mix has at most 16 packets, each for a different village.
 - The relay sends one frame at a time, and only while the allowance has room for the largest frame

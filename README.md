@@ -32,6 +32,8 @@ Village 1 prints `2 Send rice`, village 2 prints `1 Is the pass open?`, and the 
 - **The relay** by default waits 500 ms for a partner (`--max-wait`), and transmits for at most 6 s in
   any minute at 9,600 bits a second (`--airtime`, `--period`, `--bit-rate`). `mixer relay --help` has
   the rest. It prints its totals every minute and when it stops.
+- **A packet that has waited for a partner** starts by its limit, even if it has to leave early and
+  alone. One that has only waited for the radio or for airtime may be late.
 - **In the totals,** `saved` is `carried` less `broadcasts`, with retries counted in both.
   `receipt_frames` carried no packet, and only told a sender to stop repeating one.
 
@@ -44,9 +46,14 @@ src/wire.stet describes the frames, and NOTES.md has the open questions and the 
 - Each broadcast is a mix of queued packets, and whoever holds the others gets back the original
   bytes and length. That a frame survives being written and read is only tested.
 - A packet is queued with a deadline within both the relay's limit and its own. Once a deadline has
-  passed, the relay's rules send packets whenever the airtime lets them, earliest deadline first, and
-  never ask to sleep past that time. That a deadline stays as it was set until the packet is sent,
-  and that the program wakes when asked, are only tested.
+  passed, the relay's rules send packets whenever the airtime lets them, and never ask to sleep past
+  that time. The earliest deadline goes first, unless the relay's schedule says that this would make
+  a packet that has waited late. That a deadline stays as it was set until the packet is sent, and
+  that the program wakes when asked, are only tested.
+- If the relay is silent when it could transmit, every packet in its schedule is marked as having
+  waited. A frame ends by the limit of each marked packet that it leaves behind, unless it carries
+  only the most urgent of them. That the schedule matches the queues, that there's time for all the
+  marked packets in turn, and that the allowance lasts for them, are only tested.
 - Each frame that the relay's rules return is charged for all its bytes, and no period, wherever it
   starts, is charged more than the allowance in one run of the relay. The rules also check on every
   call that the radio is free.
@@ -56,7 +63,8 @@ src/wire.stet describes the frames, and NOTES.md has the open questions and the 
 - No datagram can crash the code that reads frames.
 
 ## What's only tested
-That every packet is delivered or reported as given up, that a retry never repeats a combination, and
-that partners are found at all. src/valley.tests judges these and the rules above on a radio that
-loses frames, src/main.tests runs the commands together, with restarts, and test/run.sh sends 6,000
-of the largest packets through real sockets.
+That a packet that has waited for a partner starts by its limit, that every packet is delivered or
+reported as given up, that a retry never repeats a combination, and that partners are found at all.
+src/valley.tests judges these and the rules above on a radio that loses frames, src/schedule.tests
+compares the schedule with a slow model, src/main.tests runs the commands together, with restarts,
+and test/run.sh sends 6,000 of the largest packets through real sockets.
