@@ -42,6 +42,10 @@ None.
 - A village keeps what it sends or overhears for 10 minutes, and the relay counts on that for 5. If
   the relay hasn't yet heard of a restart, it may send a mix that the village can't decode. The
   village then says hello, and the packet is retried.
+- The relay orders a village's runs by when it first heard each. For 5 minutes after a new one, a
+  frame from an earlier one stops all mixes for that village until the new one is heard again. A
+  late frame from a run that the relay had never heard looks like a restart, so it may cost an
+  undecodable mix, and up to 5 minutes without mixes.
 - A village repeats a packet until it hears it forwarded, acknowledged or receipted, after
   `--resend-after` and then at doubling intervals of up to 8 times that. It reads no further input
   while 16 packets are unconfirmed.

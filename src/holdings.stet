@@ -2,29 +2,30 @@
 // never guesses that a packet was overheard.
 import ./packet { PacketId, Station, VillageId }
 import ./pool { keep_time }
+import ./sessions { Sessions }
 
 // The rest of the village's promise is a margin, for its report and then the mix to cross the air.
 const trust_time = keep_time / 2
 
 pub type Holdings {
-  pub readonly sessions: Map<VillageId, u32> = Map(),  // the latest that was heard
+  pub readonly sessions: Sessions = Sessions.new(),
   pub readonly trusted_until: Map<(Station, PacketId), MonotonicTime> = Map(),
 }
 
 pub fn Holdings.new() -> Holdings { Holdings {} }
 
 pub fn Holdings.holds(self, village: VillageId, id: PacketId, now: MonotonicTime) -> Bool {
-  session = @sessions.get(village) else return false
+  session = @sessions.running.get(village) else return false
   @trusted_until.get((Station { village, session }, id)) is some(until) and now < until
 }
 
 // If the village has restarted, what it said in its earlier session no longer counts.
-pub fn Holdings.heard_from(edit self, station: Station) {
+pub fn Holdings.heard_from(edit self, station: Station, now: MonotonicTime) {
   claim every id: PacketId, time: MonotonicTime {
     if @holds(station.village, id, time) { (old @trusted_until).has((station, id)) }
   }
 
-  @sessions[station.village] = station.session
+  @sessions.heard_from(station, now)
 }
 
 // Notes that the station has just sent the packet, or reported that it holds it.
@@ -37,7 +38,7 @@ pub fn Holdings.record(edit self, station: Station, id: PacketId, now: Monotonic
     key == (station, id) or @trusted_until.get(key) == (old @trusted_until).get(key)
   }
 
-  @heard_from(station)
+  @heard_from(station, now)
   @trusted_until[(station, id)] = now + trust_time
 }
 

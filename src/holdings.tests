@@ -25,6 +25,6 @@ test "a report is trusted for five minutes" {
 
 test "a village that has restarted holds nothing" {
   var holdings = after_village_3_reports()
-  holdings.heard_from(Station { village: 3, session: 8 })
+  holdings.heard_from(Station { village: 3, session: 8 }, at(1s))
   expect not holdings.holds(3, id, at(1s))
 }

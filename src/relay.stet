@@ -55,16 +55,16 @@ pub fn Relay.hear(edit self, frame: Frame, now: MonotonicTime) {
   }
 
   match frame {
-    :hello(station) => @holdings.heard_from(station)
-    :holding(station, id) if station.village == id.to => @acknowledge(station, id)
+    :hello(station) => @holdings.heard_from(station, now)
+    :holding(station, id) if station.village == id.to => @acknowledge(station, id, now)
     :holding(station, id) => @holdings.record(station, id, now)
     :offer(offer) => @consider(offer, now)
     :broadcast(_) => {}  // Its own echo, or another relay.
   }
 }
 
-fn Relay.acknowledge(edit self, station: Station, id: PacketId) {
-  @holdings.heard_from(station)
+fn Relay.acknowledge(edit self, station: Station, id: PacketId, now: MonotonicTime) {
+  @holdings.heard_from(station, now)
   @schedule.remove(id)
   if @queues.remove(id) { @totals.delivered += 1 }
 }

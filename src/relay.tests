@@ -80,6 +80,22 @@ test "a village that has restarted gets no mix of its old packets" {
   expect relay.transmit(at(0s)) is none and relay.sends(500ms, [sample(1, 2)])
 }
 
+test "a late frame from before a restart doesn't bring the old packets back into a mix" {
+  late = each(
+    Frame.hello(station(1)),
+    Frame.holding(station(1), sample(3, 4).id),
+    Frame.holding(station(1), sample(3, 1).id),
+    Frame.offer(Offer { packet: sample(1, 2), max_wait_ms: 60_000 }),
+  )
+
+  var relay = new_relay()
+  relay.offer(sample(1, 2))
+  relay.hear(:hello(Station { village: 1, session: 8 }), at(10ms))
+  relay.hear(late, at(20ms))
+  relay.offer(sample(2, 1), 30ms)
+  expect relay.transmit(at(30ms)) is none and relay.sends(500ms, [sample(1, 2)])
+}
+
 test "a sender that missed the broadcast gets a receipt, and its packet isn't forwarded again" {
   var relay = new_relay()
   relay.offer(sample(1, 2))
