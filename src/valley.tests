@@ -27,6 +27,8 @@ fn Conditions.length_of(self, bytes: Int) -> Duration {
 
 data Transmission { start: MonotonicTime, length: Duration, ids: List<PacketId> }
 
+fn Transmission.end(self) -> MonotonicTime { @start + @length }
+
 type Valley {
   conditions: Conditions,
   rng: random.Rng,
@@ -35,6 +37,7 @@ type Valley {
   now: MonotonicTime = at(0s),
   offered: Map<PacketId, Packet> = Map(),
   limits: Map<PacketId, MonotonicTime> = Map(),  // from when the relay first heard each packet
+  owed: Set<PacketId> = Set(),  // Those that it has heard no acknowledgment of, and not given up.
   waited: Set<PacketId> = Set(),  // for a partner, while the relay could have sent them
   printed: Set<PacketId> = Set(),
   given_up: Set<PacketId> = Set(),
@@ -53,17 +56,33 @@ fn Valley.new(conditions: Conditions, seed: u64) -> Valley {
 
 fn Valley.happens(edit self, chance: Percent) -> Bool { @rng.below(100) < chance }
 
-fn Valley.village_sends(edit self, from: Int, frame: Frame) {
-  if not @happens(@conditions.loss) {
-    @relay.hear(frame, @now)
-    if frame is :offer(offer) and not @limits.has(offer.packet.id) {
-      @limits[offer.packet.id] =
-        @now + min(@conditions.policy.max_wait, Int(offer.max_wait_ms) * 1ms)
-    }
-  }
+fn Valley.broadcasts_of(self, id: PacketId) -> List<Transmission> {
+  @transmissions.filter(sent => sent.ids.has(id))
+}
 
+// Returns when the packet has to be broadcast, or given up, if it hasn't been acknowledged.
+fn Valley.due(self, id: PacketId) -> MonotonicTime {
+  last = @transmissions.last_where(sent => sent.ids.has(id)) else return @limits[id]
+  last.end() + @conditions.policy.ack_timeout
+}
+
+fn Valley.village_sends(edit self, from: Int, frame: Frame) {
+  if not @happens(@conditions.loss) { @relay_hears(frame) }
   for to in 0..@villages.size {
     if to != from and @happens(@conditions.overhearing) { @village_hears(to, frame) }
+  }
+}
+
+fn Valley.relay_hears(edit self, frame: Frame) {
+  @relay.hear(frame, @now)
+  match frame {
+    :offer(offer) if not @limits.has(offer.packet.id) => {
+      @limits[offer.packet.id] =
+        @now + min(@conditions.policy.max_wait, Int(offer.max_wait_ms) * 1ms)
+      _ = @owed.add(offer.packet.id)
+    }
+    :holding(station, id) if station.village == id.to => _ = @owed.swap_remove(id)
+    else => {}
   }
 }
 
@@ -82,10 +101,17 @@ fn Valley.relay_sends(edit self, broadcast: Broadcast) {
   ids = broadcast.mix.labels.map(label => label.id)
   for id in ids {
     expect ids.all(other => other == id or @villages[id.to].pool.has(other))
-    earlier = @transmissions.filter(sent => sent.ids.has(id))
+    expect @owed.has(id)
+    earlier = @broadcasts_of(id)
     if earlier.is_empty() and @waited.has(id) { expect @now <= @limits[id] }
+    if not earlier.is_empty() { expect @now >= @due(id) }
     expect earlier.size < @conditions.policy.max_attempts
     expect earlier.all(sent => sent.ids.count(other => ids.has(other)) == 1)
+  }
+
+  // A receipt makes the sender forget a packet, so it mustn't come before the packet's first try.
+  for id in broadcast.receipts {
+    expect @limits.has(id) and not (@owed.has(id) and @broadcasts_of(id).is_empty())
   }
 
   bytes = wire.encode(:broadcast(broadcast))
@@ -100,11 +126,7 @@ fn Valley.relay_sends(edit self, broadcast: Broadcast) {
 }
 
 fn Valley.airtime_since(self, since: MonotonicTime) -> Duration {
-  @transmissions.sum(sent => if sent.start + sent.length > since {
-    sent.length.micros()
-  } else {
-    0
-  }) * 1us
+  @transmissions.sum(sent => if sent.end() > since { sent.length.micros() } else { 0 }) * 1us
 }
 
 fn Valley.could_transmit(self, time: MonotonicTime) -> Bool {
@@ -122,7 +144,14 @@ fn Valley.step(edit self) -> MonotonicTime {
     }
   }
 
-  @given_up.extend(@relay.give_up(@now))
+  for id in @relay.give_up(@now) {
+    expect @broadcasts_of(id).size == @conditions.policy.max_attempts and @now >= @due(id)
+    expect @owed.has(id)
+    _ = @owed.swap_remove(id)
+    _ = @given_up.add(id)
+  }
+
+  expect @relay.queues.size() == @owed.size
   if @relay.transmit(@now) is some(broadcast) {
     @relay_sends(broadcast)
   } else {
@@ -143,14 +172,13 @@ fn Valley.run_for(edit self, time: Duration) {
   }
 }
 
-// If the radio stood idle, every packet that's yet to go was waiting for a partner, and none of
-// them may have been past its limit.
+// If the radio stood idle, every packet that's yet to go was waiting for a partner. No packet may
+// have been past its limit, or due to be retried or given up.
 fn Valley.judge_silence(edit self, time: MonotonicTime) {
   if not @could_transmit(time) { return }
-  for id, limit in @limits {
-    if @printed.has(id) or @transmissions.any(sent => sent.ids.has(id)) { continue }
-    expect time < limit
-    _ = @waited.add(id)
+  for id in @owed {
+    expect time < @due(id)
+    if @broadcasts_of(id).is_empty() { _ = @waited.add(id) }
   }
 }
 
@@ -168,6 +196,7 @@ fn Valley.finish(edit self) {
   expect @offered.all((id, _) => @printed.has(id) or @given_up.has(id))
 
   totals = @relay.totals
+  expect totals.taken == @limits.size and totals.given_up == @given_up.size
   expect totals.taken == totals.delivered + totals.given_up
   expect totals.saved() == @transmissions.sum(sent => max(sent.ids.size - 1, 0))
   expect totals.airtime == @airtime_since(at(0s))
@@ -283,7 +312,7 @@ fn Valley.send(
 
 // Returns when each of the packet's broadcasts started.
 fn Valley.starts(self, id: PacketId) -> List<Duration> {
-  @transmissions.filter(sent => sent.ids.has(id)).map(sent => sent.start - at(0s))
+  @broadcasts_of(id).map(sent => sent.start - at(0s))
 }
 
 test "a waiting packet goes ahead of a mix that would keep the radio past its limit" {
