@@ -1,5 +1,5 @@
-// Runs a relay and its villages on a radio that loses frames, and judges the rules by what's on the
-// air and what the villages really hold.
+// Runs a relay and its villages on a radio that loses, delays and repeats frames, and judges the
+// rules by what's on the air and what the villages really hold.
 import random
 import ./airtime { Allowance, BitRate }
 import ./packet { Packet, PacketId, Station, VillageId }
@@ -14,7 +14,10 @@ data Conditions {
   villages: Int,
   loss: Percent = 0,
   overhearing: Percent = 0,  // the chance that one village hears another's frame
-  off: VillageId? = none,    // a village that hears nothing
+  delays: Percent = 0,       // the chance that a frame arrives late, and so perhaps out of order
+  echoes: Percent = 0,       // the chance that it arrives again, later
+  longest_delay: Duration = 1s,
+  off: VillageId? = none,  // a village that hears nothing
   policy: Policy = Policy { max_wait: 2s, ack_timeout: 1s, max_attempts: 4 },
   allowed: Duration = 20s,
   period: Duration = 20s,
@@ -29,12 +32,17 @@ data Transmission { start: MonotonicTime, length: Duration, ids: List<PacketId> 
 
 fn Transmission.end(self) -> MonotonicTime { @start + @length }
 
+type Listener = relay | village(Int)
+
+data LateFrame { arrives: MonotonicTime, listener: Listener, frame: Frame }
+
 type Valley {
   conditions: Conditions,
   rng: random.Rng,
   relay: Relay,
   villages: List<Village>,
   now: MonotonicTime = at(0s),
+  late_frames: List<LateFrame> = [],
   offered: Map<PacketId, Packet> = Map(),
   limits: Map<PacketId, MonotonicTime> = Map(),  // from when the relay first heard each packet
   owed: Set<PacketId> = Set(),  // Those that it has heard no acknowledgment of, and not given up.
@@ -66,10 +74,27 @@ fn Valley.due(self, id: PacketId) -> MonotonicTime {
   last.end() + @conditions.policy.ack_timeout
 }
 
+fn Valley.carry(edit self, frame: Frame, listener: Listener) {
+  if @happens(@conditions.echoes) { @delay(frame, listener) }
+  if @happens(@conditions.delays) { @delay(frame, listener) } else { @arrive(frame, listener) }
+}
+
+fn Valley.delay(edit self, frame: Frame, listener: Listener) {
+  arrives = @now + (1 + @rng.below(@conditions.longest_delay.ms())) * 1ms
+  @late_frames.push(LateFrame { arrives, listener, frame })
+}
+
+fn Valley.arrive(edit self, frame: Frame, listener: Listener) {
+  match listener {
+    :relay => @relay_hears(frame)
+    :village(village) => @village_hears(village, frame)
+  }
+}
+
 fn Valley.village_sends(edit self, from: Int, frame: Frame) {
-  if not @happens(@conditions.loss) { @relay_hears(frame) }
+  if not @happens(@conditions.loss) { @carry(frame, :relay) }
   for to in 0..@villages.size {
-    if to != from and @happens(@conditions.overhearing) { @village_hears(to, frame) }
+    if to != from and @happens(@conditions.overhearing) { @carry(frame, :village(to)) }
   }
 }
 
@@ -94,6 +119,8 @@ fn Valley.village_hears(edit self, village: Int, frame: Frame) {
     expect @printed.add(delivery.id)
   }
 
+  // A mix can still be decoded when it arrives, however late.
+  expect reaction.reply is not some(:hello(_))
   if reaction.reply is some(reply) { @village_sends(village, reply) }
 }
 
@@ -121,7 +148,7 @@ fn Valley.relay_sends(edit self, broadcast: Broadcast) {
 
   frame = wire.decode(bytes) else panic("the frame was just encoded")
   for village in 0..@villages.size {
-    if not @happens(@conditions.loss) { @village_hears(village, frame) }
+    if not @happens(@conditions.loss) { @carry(frame, :village(village)) }
   }
 }
 
@@ -137,6 +164,11 @@ fn Valley.could_transmit(self, time: MonotonicTime) -> Bool {
 
 // Does all that's due now, and returns when something will next be.
 fn Valley.step(edit self) -> MonotonicTime {
+  while @late_frames.find_where(late => late.arrives <= @now) is some(position) {
+    late = @late_frames.remove(position)
+    @arrive(late.frame, late.listener)
+  }
+
   for village in 0..@villages.size {
     for offer in @villages[village].transmit(@now) {
       @offered[offer.packet.id] = offer.packet
@@ -160,6 +192,7 @@ fn Valley.step(edit self) -> MonotonicTime {
 
   var wake = @relay.next_wake(@now)
   for village in @villages { wake = min(wake, village.next_wake()) }
+  for late in @late_frames { wake = min(wake, late.arrives) }
   expect wake > @now
   wake
 }
@@ -191,7 +224,7 @@ fn Valley.send_at_random(edit self, size: Int) {
 }
 
 fn Valley.finish(edit self) {
-  @run_for(2h)
+  @run_for(24h)
   expect @villages.all(village => village.unconfirmed.is_empty()) and @relay.queues.size() == 0
   expect @offered.all((id, _) => @printed.has(id) or @given_up.has(id))
 
@@ -235,6 +268,7 @@ table Budget | allowed: Duration | period: Duration {
   usual      | 6s                | 1m
   scarce     | 1500ms            | 20s
   brief      | 2s                | 2500ms
+  starved    | 1500ms            | 4m  // Packets stay queued until the villages forget them.
 }
 
 type WaitSeconds = Int where 1 <= it <= 8
@@ -258,17 +292,55 @@ test "a packet that waited starts by its limit, whatever competes for the radio 
   }
 
   var valley = Valley.new(conditions, seed)
-  for _ in 0..30 {
-    valley.send_at_random(
-      if valley.happens(30) { 1024 - valley.rng.below(600) } else { valley.rng.below(40) }
-    )
-
-    // Packets come together, in quick succession, and after the queues have drained.
-    longest_pause_ms = [1, 50, 1000, 10_000][valley.rng.below(4)]
-    valley.run_for(valley.rng.below(longest_pause_ms) * 1ms)
-  }
-
+  for _ in 0..30 { valley.send_and_pause() }
   valley.finish()
+}
+
+fn Valley.send_and_pause(edit self) {
+  @send_at_random(if @happens(30) { 1024 - @rng.below(600) } else { @rng.below(40) })
+
+  // Packets come together, in quick succession, and after the queues have drained.
+  longest_pause_ms = [1, 50, 1000, 10_000][@rng.below(4)]
+  @run_for(@rng.below(longest_pause_ms) * 1ms)
+}
+
+// A report and then a mix have five minutes between them to cross the air.
+table Lag | longest: Duration {
+  slight  | 50ms
+  seconds | 8s
+  utmost  | 150s
+}
+
+data Weather {
+  villages: VillageCount,
+  loss: Loss,
+  overhearing: Percent,
+  delays: Percent,
+  echoes: Loss,
+  lag: Lag,
+  budget: Budget,
+  wait_seconds: WaitSeconds,
+}
+
+fn Weather.conditions(self) -> Conditions {
+  Conditions {
+    villages: @villages,
+    loss: @loss,
+    overhearing: @overhearing,
+    delays: @delays,
+    echoes: @echoes,
+    longest_delay: @lag.longest,
+    policy: Policy { max_wait: @wait_seconds * 1s, ack_timeout: 1s, max_attempts: 4 },
+    allowed: @budget.allowed,
+    period: @budget.period,
+  }
+}
+
+test "the rules hold when frames come late, twice and out of order" (seed: u64, weather: Weather) {
+  var valley = Valley.new(weather.conditions(), seed)
+  for _ in 0..30 { valley.send_and_pause() }
+  valley.finish()
+  if weather.loss == 0 { expect valley.printed.size == 30 }
 }
 
 test "an even exchange between two villages takes half the transmissions" {
