@@ -1,5 +1,5 @@
-// Runs a relay and its villages on a radio that loses, delays and repeats frames, and judges the
-// rules by what's on the air and what the villages really hold.
+// Runs a relay and its villages, with restarts, on a radio that loses, delays and repeats frames.
+// It judges the rules by what's on the air and what the villages really hold.
 import random
 import ./airtime { Allowance, BitRate }
 import ./packet { Packet, PacketId, Station, VillageId }
@@ -36,6 +36,16 @@ type Listener = relay | village(Int)
 
 data LateFrame { arrives: MonotonicTime, listener: Listener, frame: Frame }
 
+// What the relay has heard and sent since it last started.
+type Run {
+  stations: List<Station> = [],                  // in the order that it first heard them
+  limits: Map<PacketId, MonotonicTime> = Map(),  // from when it first heard each packet
+  owed: Set<PacketId> = Set(),                   // neither acknowledged nor given up
+  waited: Set<PacketId> = Set(),                 // for a partner, while it could have sent them
+  given_up: Set<PacketId> = Set(),
+  transmissions: List<Transmission> = [],
+}
+
 type Valley {
   conditions: Conditions,
   rng: random.Rng,
@@ -43,34 +53,55 @@ type Valley {
   villages: List<Village>,
   now: MonotonicTime = at(0s),
   late_frames: List<LateFrame> = [],
+  run: Run = Run {},
+  stopped: List<Village> = [],  // each as it was when it restarted
   offered: Map<PacketId, Packet> = Map(),
-  limits: Map<PacketId, MonotonicTime> = Map(),  // from when the relay first heard each packet
-  owed: Set<PacketId> = Set(),  // Those that it has heard no acknowledgment of, and not given up.
-  waited: Set<PacketId> = Set(),  // for a partner, while the relay could have sent them
   printed: Set<PacketId> = Set(),
-  given_up: Set<PacketId> = Set(),
-  transmissions: List<Transmission> = [],
+  printed_by: Set<(Station, PacketId)> = Set(),
+  excused: Set<PacketId> = Set(),  // NOTES.md lets a restart lose these.
+
+  // The mixes that each station has to be able to decode, whenever they arrive.
+  decodable: Set<(Station, List<PacketId>)> = Set(),
+}
+
+fn Conditions.start_relay(self) -> Relay {
+  Relay.new(@policy, Allowance { airtime: @allowed, period: @period, bit_rate: @bit_rate })
+}
+
+fn start_village(village: Int, session: u32) -> Village {
+  Village.new(Station { village: u8(village), session }, 5s)
 }
 
 fn Valley.new(conditions: Conditions, seed: u64) -> Valley {
-  Conditions { policy, allowed, period, bit_rate, .. } = conditions
-  relay = Relay.new(policy, Allowance { airtime: allowed, period, bit_rate })
-  villages = List.filled_by(conditions.villages, i => {
-    Village.new(Station { village: u8(i), session: 1 }, 5s)
-  })
+  villages = List.filled_by(conditions.villages, village => start_village(village, 1))
+  Valley { conditions, rng: random.new(seed), relay: conditions.start_relay(), villages }
+}
 
-  Valley { conditions, rng: random.new(seed), relay, villages }
+fn Valley.restart_village(edit self, village: Int) {
+  // Sessions differ, and are in no order.
+  session = u32(@rng.below(1000) * 1000 + @stopped.size + 2)
+  stopped = replace(edit @villages[village], start_village(village, session))
+  for pending in stopped.unconfirmed { _ = @excused.add(pending.offer.packet.id) }
+  @stopped.push(stopped)
+  @village_sends(village, :hello(@villages[village].station))
+}
+
+fn Valley.restart_relay(edit self) {
+  @judge_totals()
+  @excused.extend(@run.transmissions.flat_map(sent => sent.ids))
+  @relay = @conditions.start_relay()
+  @run = Run {}
 }
 
 fn Valley.happens(edit self, chance: Percent) -> Bool { @rng.below(100) < chance }
 
 fn Valley.broadcasts_of(self, id: PacketId) -> List<Transmission> {
-  @transmissions.filter(sent => sent.ids.has(id))
+  @run.transmissions.filter(sent => sent.ids.has(id))
 }
 
 // Returns when the packet has to be broadcast, or given up, if it hasn't been acknowledged.
 fn Valley.due(self, id: PacketId) -> MonotonicTime {
-  last = @transmissions.last_where(sent => sent.ids.has(id)) else return @limits[id]
+  last = @run.transmissions.last_where(sent => sent.ids.has(id)) else return @run.limits[id]
   last.end() + @conditions.policy.ack_timeout
 }
 
@@ -101,36 +132,67 @@ fn Valley.village_sends(edit self, from: Int, frame: Frame) {
 fn Valley.relay_hears(edit self, frame: Frame) {
   @relay.hear(frame, @now)
   match frame {
-    :offer(offer) if not @limits.has(offer.packet.id) => {
-      @limits[offer.packet.id] =
-        @now + min(@conditions.policy.max_wait, Int(offer.max_wait_ms) * 1ms)
-      _ = @owed.add(offer.packet.id)
+    :hello(station) => @run.stations.push_unique(station)
+    :holding(station, id) => {
+      @run.stations.push_unique(station)
+      if station.village == id.to { _ = @run.owed.swap_remove(id) }
     }
-    :holding(station, id) if station.village == id.to => _ = @owed.swap_remove(id)
-    else => {}
+    :offer(offer) => {
+      id = offer.packet.id
+      @run.stations.push_unique(id.from)
+      if @run.limits.has(id) { return }
+      @run.limits[id] = @now + min(@conditions.policy.max_wait, Int(offer.max_wait_ms) * 1ms)
+      _ = @run.owed.add(id)
+    }
+    :broadcast(_) => {}
   }
 }
 
 fn Valley.village_hears(edit self, village: Int, frame: Frame) {
   if @conditions.off == u8(village) { return }
+  station = @villages[village].station
   reaction = @villages[village].hear(frame, @now)
   if reaction.delivery is some(delivery) {
     expect delivery == @offered[delivery.id] and delivery.id.to == village
-    expect @printed.add(delivery.id)
+    expect @printed_by.add((station, delivery.id))
+    _ = @printed.add(delivery.id)
   }
 
-  // A mix can still be decoded when it arrives, however late.
-  expect reaction.reply is not some(:hello(_))
+  if frame is :broadcast(broadcast) {
+    ids = broadcast.mix.labels.map(label => label.id)
+    if @decodable.has((station, ids)) {
+      expect ids.all(id => id.to != village or @printed_by.has((station, id)))
+    }
+  }
+
   if reaction.reply is some(reply) { @village_sends(village, reply) }
+}
+
+// The receiver has to hold the other packets. The one excuse is a restart that the relay hasn't
+// heard of, or has heard out of order, and then a run that it did hear has to have held them.
+fn Valley.judge_mix(edit self, id: PacketId, ids: [PacketId]) {
+  others = ids.filter(other => other != id)
+  receiver = @villages[id.to]
+  if others.all(other => receiver.pool.has(other)) {
+    _ = @decodable.add((receiver.station, ids))
+    return
+  }
+
+  expect @run.stations.last_where(station => station.village == id.to) != receiver.station
+  expect @stopped.any(stopped => {
+    stopped.station.village == id.to
+      and @run.stations.has(stopped.station)
+      and others.all(other => stopped.pool.has(other))
+  })
 }
 
 fn Valley.relay_sends(edit self, broadcast: Broadcast) {
   ids = broadcast.mix.labels.map(label => label.id)
   for id in ids {
-    expect ids.all(other => other == id or @villages[id.to].pool.has(other))
-    expect @owed.has(id)
+    @judge_mix(id, ids)
+    expect @run.owed.has(id)
     earlier = @broadcasts_of(id)
-    if earlier.is_empty() and @waited.has(id) { expect @now <= @limits[id] }
+    if earlier.is_empty() and @run.waited.has(id) { expect @now <= @run.limits[id] }
     if not earlier.is_empty() { expect @now >= @due(id) }
     expect earlier.size < @conditions.policy.max_attempts
     expect earlier.all(sent => sent.ids.count(other => ids.has(other)) == 1)
@@ -138,12 +200,12 @@ fn Valley.relay_sends(edit self, broadcast: Broadcast) {
 
   // A receipt makes the sender forget a packet, so it mustn't come before the packet's first try.
   for id in broadcast.receipts {
-    expect @limits.has(id) and not (@owed.has(id) and @broadcasts_of(id).is_empty())
+    expect @run.limits.has(id) and not (@run.owed.has(id) and @broadcasts_of(id).is_empty())
   }
 
   bytes = wire.encode(:broadcast(broadcast))
   length = @conditions.length_of(bytes.size)
-  @transmissions.push(Transmission { start: @now, length, ids })
+  @run.transmissions.push(Transmission { start: @now, length, ids })
   expect @airtime_since(@now + length - @conditions.period) <= @conditions.allowed
 
   frame = wire.decode(bytes) else panic("the frame was just encoded")
@@ -153,7 +215,7 @@ fn Valley.relay_sends(edit self, broadcast: Broadcast) {
 }
 
 fn Valley.airtime_since(self, since: MonotonicTime) -> Duration {
-  @transmissions.sum(sent => if sent.end() > since { sent.length.micros() } else { 0 }) * 1us
+  @run.transmissions.sum(sent => if sent.end() > since { sent.length.micros() } else { 0 }) * 1us
 }
 
 fn Valley.could_transmit(self, time: MonotonicTime) -> Bool {
@@ -178,12 +240,12 @@ fn Valley.step(edit self) -> MonotonicTime {
 
   for id in @relay.give_up(@now) {
     expect @broadcasts_of(id).size == @conditions.policy.max_attempts and @now >= @due(id)
-    expect @owed.has(id)
-    _ = @owed.swap_remove(id)
-    _ = @given_up.add(id)
+    expect @run.owed.has(id)
+    _ = @run.owed.swap_remove(id)
+    _ = @run.given_up.add(id)
   }
 
-  expect @relay.queues.size() == @owed.size
+  expect @relay.queues.size() == @run.owed.size
   if @relay.transmit(@now) is some(broadcast) {
     @relay_sends(broadcast)
   } else {
@@ -209,9 +271,9 @@ fn Valley.run_for(edit self, time: Duration) {
 // have been past its limit, or due to be retried or given up.
 fn Valley.judge_silence(edit self, time: MonotonicTime) {
   if not @could_transmit(time) { return }
-  for id in @owed {
+  for id in @run.owed {
     expect time < @due(id)
-    if @broadcasts_of(id).is_empty() { _ = @waited.add(id) }
+    if @broadcasts_of(id).is_empty() { _ = @run.waited.add(id) }
   }
 }
 
@@ -226,12 +288,15 @@ fn Valley.send_at_random(edit self, size: Int) {
 fn Valley.finish(edit self) {
   @run_for(24h)
   expect @villages.all(village => village.unconfirmed.is_empty()) and @relay.queues.size() == 0
-  expect @offered.all((id, _) => @printed.has(id) or @given_up.has(id))
+  expect @offered.all((id, _) => @printed.has(id) or @run.given_up.has(id) or @excused.has(id))
+  @judge_totals()
+}
 
+fn Valley.judge_totals(self) {
   totals = @relay.totals
-  expect totals.taken == @limits.size and totals.given_up == @given_up.size
-  expect totals.taken == totals.delivered + totals.given_up
-  expect totals.saved() == @transmissions.sum(sent => max(sent.ids.size - 1, 0))
+  expect totals.taken == @run.limits.size and totals.given_up == @run.given_up.size
+  expect totals.taken == totals.delivered + totals.given_up + @run.owed.size
+  expect totals.saved() == @run.transmissions.sum(sent => max(sent.ids.size - 1, 0))
   expect totals.airtime == @airtime_since(at(0s))
 }
 
@@ -258,7 +323,7 @@ test "the rules hold whatever is lost or overheard" (
 
   valley.finish()
   if loss == 0 {
-    expect valley.printed.size == 30 and valley.given_up.is_empty()
+    expect valley.printed.size == 30 and valley.run.given_up.is_empty()
   }
 }
 
@@ -343,6 +408,23 @@ test "the rules hold when frames come late, twice and out of order" (seed: u64, 
   if weather.loss == 0 { expect valley.printed.size == 30 }
 }
 
+type Restarts = Int where 1 <= it <= 30
+
+test "the rules hold when villages and the relay restart" (
+  seed: u64,
+  weather: Weather,
+  restarts: Restarts,
+) {
+  var valley = Valley.new(weather.conditions(), seed)
+  for _ in 0..30 {
+    valley.send_and_pause()
+    if valley.happens(restarts) { valley.restart_village(valley.rng.below(weather.villages)) }
+    if valley.happens(restarts / 3) { valley.restart_relay() }
+  }
+
+  valley.finish()
+}
+
 test "an even exchange between two villages takes half the transmissions" {
   var valley = Valley.new(Conditions { villages: 2 }, 1)
   for _ in 0..20 {
@@ -353,7 +435,7 @@ test "an even exchange between two villages takes half the transmissions" {
   }
 
   valley.finish()
-  expect valley.printed.size == 40 and valley.transmissions.size == 20
+  expect valley.printed.size == 40 and valley.run.transmissions.size == 20
 }
 
 // The relay has its default settings, and the villages hear only the relay and lose nothing.
