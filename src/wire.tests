@@ -55,5 +55,6 @@ test "a good checksum doesn't excuse a malformed frame" {
   expect decode(with_checksum([1, 3, 0, 0, 0, 7, 0])) is none
   expect decode(with_checksum(concat([[3], id, [0, 0], [u8(0); 1025]]))) is none
   expect decode(with_checksum(concat([[4, 1, 0], id, [0, 3], "ab"]))) is none
+  expect decode(with_checksum(concat([[4, 1, 0], id, [4, 1], [u8(0); 1024]]))) is none
   expect decode(with_checksum(concat([[4, 0, 17], [u8(0); 170]]))) is none
 }
