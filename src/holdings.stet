@@ -2,46 +2,110 @@
 // never guesses that a packet was overheard.
 import ./packet { PacketId, Station, VillageId }
 import ./pool { keep_time }
-import ./sessions { Sessions }
+import ./sessions { Sessions, Sighting, is_running }
+import ./wire { Frame }
 
 // The rest of the village's promise is a margin, for its report and then the mix to cross the air.
 const trust_time = keep_time / 2
 
+pub data Heard { frame: Frame, time: MonotonicTime }
+
+spec fn Heard.sighting(self) -> Sighting? {
+  match @frame {
+    :hello(station) | :holding(station, _) => Sighting { station, time: @time }
+    :offer(offer) => Sighting { station: offer.packet.id.from, time: @time }
+    :broadcast(_) => none
+  }
+}
+
+// The station offered the packet, or reported it. An acknowledgment promises nothing, since a
+// village doesn't keep the packets that are for it.
+pub spec fn is_promise(frame: Frame, station: Station, id: PacketId) -> Bool {
+  match frame {
+    :offer(offer) => offer.packet.id == id and id.from == station
+    :holding(holder, held) => holder == station and held == id and id.to != station.village
+    :hello(_) | :broadcast(_) => false
+  }
+}
+
+// Going only by the frames that were heard, the village's running session has promised to keep the
+// packet, less than five minutes ago.
+pub spec fn is_vouched_for(
+  frames: [Heard],
+  village: VillageId,
+  id: PacketId,
+  now: MonotonicTime,
+) -> Bool {
+  opaque
+  any station: Station {
+    station.village == village
+      and is_running(frames.filter_map(heard => heard.sighting()), station)
+      and any heard in frames {
+        is_promise(heard.frame, station, id) and now < heard.time + 5m
+      }
+  }
+}
+
 pub type Holdings {
   pub readonly sessions: Sessions = Sessions.new(),
   pub readonly trusted_until: Map<(Station, PacketId), MonotonicTime> = Map(),
+  pub readonly frames: ProofOnly<List<Heard>> = proof_only([]),
 }
+  claim @sessions.sightings == @frames.filter_map(heard => heard.sighting())
+  claim every station: Station, id: PacketId {
+    if @trusted_until.get((station, id)) is some(until) {
+      any heard in @frames {
+        is_promise(heard.frame, station, id) and until == heard.time + trust_time
+      }
+    }
+  }
 
 pub fn Holdings.new() -> Holdings { Holdings {} }
 
 pub fn Holdings.holds(self, village: VillageId, id: PacketId, now: MonotonicTime) -> Bool {
+  claim if result { is_vouched_for(@frames, village, id, now) }
+
   session = @sessions.running.get(village) else return false
   @trusted_until.get((Station { village, session }, id)) is some(until) and now < until
 }
 
-// If the village has restarted, what it said in its earlier session no longer counts.
-pub fn Holdings.heard_from(edit self, station: Station, now: MonotonicTime) {
-  claim every id: PacketId, time: MonotonicTime {
-    if @holds(station.village, id, time) { (old @trusted_until).has((station, id)) }
+pub fn Holdings.hear(edit self, frame: Frame, now: MonotonicTime) {
+  claim @frames == old @frames + [Heard { frame, time: now }]
+
+  // A running station's promise is believed, but not for as long as the village keeps the packet.
+  claim every station: Station, id: PacketId {
+    if is_promise(frame, station, id) {
+      not @holds(station.village, id, now + keep_time)
+        and if is_running(@sessions.sightings, station) and now < MonotonicTime.distant_future() {
+          @holds(station.village, id, now)
+        }
+    }
   }
-
-  @sessions.heard_from(station, now)
-}
-
-// Notes that the station has just sent the packet, or reported that it holds it.
-pub fn Holdings.record(edit self, station: Station, id: PacketId, now: MonotonicTime) {
-  // It isn't trusted for longer than the village keeps the packet.
-  claim not @holds(station.village, id, now + keep_time)
 
   // Nothing is concluded about any other packet or station.
-  claim every key: (Station, PacketId) {
-    key == (station, id) or @trusted_until.get(key) == (old @trusted_until).get(key)
+  claim every station: Station, id: PacketId {
+    is_promise(frame, station, id)
+      or @trusted_until.get((station, id)) == (old @trusted_until).get((station, id))
   }
 
-  @heard_from(station, now)
-  @trusted_until[(station, id)] = now + trust_time
+  @frames = proof_only(@frames + [Heard { frame, time: now }])
+  match frame {
+    :hello(station) => @sessions.heard_from(station, now)
+    :holding(station, id) => {
+      @sessions.heard_from(station, now)
+      if station.village != id.to { @trusted_until[(station, id)] = now + trust_time }
+    }
+    :offer(offer) => {
+      id = offer.packet.id
+      @sessions.heard_from(id.from, now)
+      @trusted_until[(id.from, id)] = now + trust_time
+    }
+    :broadcast(_) => {}
+  }
 }
 
 pub fn Holdings.forget_expired(edit self, now: MonotonicTime) {
+  claim @frames == old @frames
+
   @trusted_until.retain((_, until) => now < until)
 }

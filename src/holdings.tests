@@ -4,7 +4,7 @@ const id = sample(1, 2).id
 
 fn after_village_3_reports() -> Holdings {
   var holdings = Holdings.new()
-  holdings.record(station(3), id, at(0s))
+  holdings.hear(:holding(station(3), id), at(0s))
   holdings
 }
 
@@ -25,6 +25,12 @@ test "a report is trusted for five minutes" {
 
 test "a village that has restarted holds nothing" {
   var holdings = after_village_3_reports()
-  holdings.heard_from(Station { village: 3, session: 8 }, at(1s))
+  holdings.hear(:hello(Station { village: 3, session: 8 }), at(1s))
   expect not holdings.holds(3, id, at(1s))
+}
+
+test "an acknowledgment doesn't say that its village holds the packet" {
+  var holdings = Holdings.new()
+  holdings.hear(:holding(station(2), id), at(0s))
+  expect not holdings.holds(2, id, at(0s))
 }

@@ -15,7 +15,7 @@ fn scene_with(packets: [Packet]) -> Scene {
 }
 
 fn Scene.overhear(edit self, village: VillageId, heard: Packet) {
-  @holdings.record(station(village), heard.id, at(0s))
+  @holdings.hear(:holding(station(village), heard.id), at(0s))
 }
 
 fn Scene.chosen(self, elapsed: Duration) -> List<Packet> {

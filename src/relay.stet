@@ -1,8 +1,8 @@
 // The relay's rules. The caller passes in each frame and the time, and does the transmitting.
 import ./airtime { Airtime, Allowance, Burst, time_on_air }
-import ./holdings { Holdings }
+import ./holdings { Heard, Holdings, is_vouched_for }
 import ./mix { Mix }
-import ./packet { PacketId, PayloadSize, Station }
+import ./packet { PacketId, PayloadSize }
 import ./partners
 import ./queues { Queues, Waiting }
 import ./schedule { Schedule }
@@ -43,28 +43,31 @@ pub type Relay {
   owed_receipts: List<PacketId> = [],
   next_sweep: MonotonicTime = MonotonicTime.distant_past(),
 }
+  // It learns what villages hold only from the frames that it hears.
+  claim every method except [hear] { identical(@holdings, old @holdings) }
 
 pub fn Relay.new(policy: Policy, allowance: Allowance) -> Relay {
   Relay { policy, airtime: Airtime.new(allowance) }
 }
 
 pub fn Relay.hear(edit self, frame: Frame, now: MonotonicTime) {
+  claim @holdings.frames == old @holdings.frames + [Heard { frame, time: now }]
+
   if now >= @next_sweep {
     @holdings.forget_expired(now)
     @next_sweep = now + sweep_interval
   }
 
+  @holdings.hear(frame, now)
   match frame {
-    :hello(station) => @holdings.heard_from(station, now)
-    :holding(station, id) if station.village == id.to => @acknowledge(station, id, now)
-    :holding(station, id) => @holdings.record(station, id, now)
+    :holding(station, id) if station.village == id.to => @acknowledge(id)
     :offer(offer) => @consider(offer, now)
+    :hello(_) | :holding(_, _) => {}
     :broadcast(_) => {}  // Its own echo, or another relay.
   }
 }
 
-fn Relay.acknowledge(edit self, station: Station, id: PacketId, now: MonotonicTime) {
-  @holdings.heard_from(station, now)
+fn Relay.acknowledge(edit self, id: PacketId) {
   @schedule.remove(id)
   if @queues.remove(id) { @totals.delivered += 1 }
 }
@@ -80,7 +83,6 @@ fn Relay.consider(edit self, offer: Offer, now: MonotonicTime) {
   }
 
   id = offer.packet.id
-  @holdings.record(id.from, id, now)
   if @taken.has(id) {
     // Hearing its packet in a broadcast is the sender's usual receipt, and costs no airtime.
     is_yet_to_go = @queues.find(id) is some(waiting) and waiting.attempts == 0
@@ -145,10 +147,17 @@ fn Relay.receipts_for(self, group: [Waiting], now: MonotonicTime) -> List<Packet
 
 // Returns the frame to put on the air now, if there is one, and counts it as sent.
 pub fn Relay.transmit(edit self, now: MonotonicTime) -> Broadcast? {
-  // Each receiver is known to hold all the other packets.
+  // Each receiver is known to hold all the other packets, because it has said so itself.
   claim if result is some(sent) {
     every i in 0..sent.mix.labels.size, j in 0..sent.mix.labels.size {
-      i == j or @holdings.holds(sent.mix.labels[i].id.to, sent.mix.labels[j].id, now)
+      i == j
+        or (@holdings.holds(sent.mix.labels[i].id.to, sent.mix.labels[j].id, now)
+          and is_vouched_for(
+            @holdings.frames,
+            sent.mix.labels[i].id.to,
+            sent.mix.labels[j].id,
+            now,
+          ))
     }
   }
 

@@ -1,4 +1,4 @@
-import ./packet { Packet }
+import ./packet { Packet, Station }
 import ./samples { at, sample, station }
 
 // A byte takes a millisecond, so a broadcast of one sample takes 24 ms.
