@@ -12,6 +12,23 @@ pub fn Pool.new() -> Pool { Pool {} }
 
 pub fn Pool.has(self, id: PacketId) -> Bool { @kept.has(id) }
 
+// The packet is held, and won't be forgotten by this time.
+pub spec fn Pool.keeps(self, id: PacketId, time: MonotonicTime) -> Bool {
+  @kept.get(id) is some(kept) and time < kept.until
+}
+
+// Every promise that the earlier pool had made for the next ten minutes still stands.
+pub spec fn Pool.honors(self, earlier: Pool, now: MonotonicTime) -> Bool {
+  every id: PacketId, time: MonotonicTime {
+    if now <= time < now + 10m and earlier.keeps(id, time) { @keeps(id, time) }
+  }
+}
+
+// The packet will be kept for the next ten minutes.
+pub spec fn Pool.promises(self, id: PacketId, now: MonotonicTime) -> Bool {
+  @kept.get(id) is some(kept) and kept.until == now + 10m
+}
+
 pub fn Pool.payload(self, id: PacketId) -> read Payload? { (try @kept.get(id)).payload }
 
 pub fn Pool.keep(edit self, packet: Packet, now: MonotonicTime) {

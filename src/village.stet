@@ -30,6 +30,24 @@ pub type Village {
   next_numbers: Map<VillageId, u32> = Map(),
   next_sweep: MonotonicTime = MonotonicTime.distant_past(),
 }
+  // It offers only its own packets, and never gives two of them the same id.
+  claim every pending in @unconfirmed {
+    pending.offer.packet.id.from == @station
+      and pending.offer.packet.id.number < (@next_numbers.get(pending.offer.packet.id.to) else 0)
+  }
+
+  claim every i in 0..@unconfirmed.size, j in 0..i {
+    @unconfirmed[i].offer.packet.id != @unconfirmed[j].offer.packet.id
+  }
+
+  claim every method { @station == old @station }
+  claim every method {
+    every to, number in old @next_numbers { (@next_numbers.get(to) else 0) >= number }
+  }
+
+  // `hear` and `transmit` have their own claims about these.
+  claim every pub method except [hear, transmit] { identical(@pool, old @pool) }
+  claim every pub method except [hear] { identical(@delivered, old @delivered) }
 
 pub fn Village.new(station: Station, resend_after: Duration) -> Village {
   Village { station, resend_after }
@@ -53,6 +71,21 @@ pub fn Village.submit(edit self, message: Message, now: MonotonicTime) {
 // Returns the offers to put on the air now. It never gives up, since a solar relay may be down all
 // night.
 pub fn Village.transmit(edit self, now: MonotonicTime) -> List<Offer> {
+  // The relay takes an offer as a promise to keep the packet, so it has to be one.
+  claim every offer in result {
+    offer.packet.id.from == @station
+      and @pool.promises(offer.packet.id, now)
+      and @pool.kept[offer.packet.id].payload == offer.packet.payload
+  }
+
+  claim @pool.honors(old @pool, now)
+
+  // Exactly the offers that are due are made, and none is dropped.
+  claim result
+    == (old @unconfirmed).filter(pending => pending.offer_at <= now).map(pending => pending.offer)
+  claim @unconfirmed.map(pending => pending.offer)
+    == (old @unconfirmed).map(pending => pending.offer)
+
   if now >= @next_sweep {
     @pool.forget_expired(now)
     @next_sweep = now + sweep_interval
@@ -74,6 +107,15 @@ pub fn Village.next_wake(self) -> MonotonicTime {
   @unconfirmed.map(pending => pending.offer_at).min() else MonotonicTime.distant_future()
 }
 
+spec fn confirms(frame: Frame, id: PacketId) -> Bool {
+  match frame {
+    :holding(station, held) => held == id and station.village == id.to
+    :broadcast(broadcast) => broadcast.receipts.has(id)
+      or any label in broadcast.mix.labels { label.id == id }
+    :hello(_) | :offer(_) => false
+  }
+}
+
 pub fn Village.hear(edit self, frame: Frame, now: MonotonicTime) -> Reaction {
   // Only its own packets are delivered, and none of them twice.
   claim if result.delivery is some(packet) {
@@ -84,10 +126,20 @@ pub fn Village.hear(edit self, frame: Frame, now: MonotonicTime) -> Reaction {
     @delivered.has(id) == ((old @delivered).has(id) or result.delivery?.id == id)
   }
 
-  // It only acknowledges what it has delivered, and only reports what it holds.
-  claim if result.reply is some(:holding(_, id)) {
-    if id.to == @station.village { @delivered.has(id) } else { @pool.has(id) }
+  // It only acknowledges what it has delivered, and only reports what it will keep.
+  claim match result.reply {
+    some(:holding(station, id)) => station == @station
+      and if id.to == @station.village { @delivered.has(id) } else { @pool.promises(id, now) }
+    some(:hello(station)) => station == @station
+    some(:offer(_) | :broadcast(_)) => false
+    none => true
   }
+
+  claim @pool.honors(old @pool, now)
+
+  // It goes on offering a packet until it hears that the packet has got further.
+  claim @unconfirmed
+    == (old @unconfirmed).filter(pending => not confirms(frame, pending.offer.packet.id))
 
   match frame {
     :offer(offer) if offer.packet.id.from != @station => @receive(offer.packet, now)
