@@ -1,5 +1,5 @@
 // Combines packets by exclusive-or, and takes one back out.
-import ./packet { Packet, PacketId, Payload, PayloadSize }
+import ./packet { Originals, Packet, PacketId, Payload, PayloadSize }
 import ./pool { Pool }
 
 // The size is needed because shorter packets are padded with zeros.
@@ -47,6 +47,12 @@ pub spec fn Mix.is_mix_of(self, packets: [Packet]) -> Bool {
         and @labels[i].size <= @bytes.size
     }
     and every at in 0..@bytes.size { @bytes[at] == column(packets, packets.size, at) }
+}
+
+pub spec fn Mix.is_of_originals(self, originals: Originals) -> Bool {
+  any packets: [Packet] {
+    @is_mix_of(packets) and every packet in packets { originals.get(packet.id) == packet.payload }
+  }
 }
 
 // Returns the packet whose label is at `wanted`, or none if the pool lacks one of the others.
@@ -101,6 +107,20 @@ pub proof fn decoding_is_exact(mix: Mix, packets: [Packet], wanted: Size, pool: 
       == padded(packets[wanted].payload, at)
   } by {
     others_cancel(mix, packets, wanted, pool, packets.size, at)
+  }
+}
+
+// So if the pool's copies are right, whatever comes out of a mix is.
+pub proof fn extracts_original(mix: Mix, wanted: Size, pool: Pool, originals: Originals) {
+  require wanted < mix.labels.size, mix.is_of_originals(originals), pool.has_only(originals)
+  claim if mix.extract(wanted, pool) is some(packet) { originals.get(packet.id) == packet.payload }
+
+  prove every packets: [Packet] {
+    if mix.is_mix_of(packets) and holds_all_but(pool, packets, wanted) {
+      mix.extract(wanted, pool) == packets[wanted]
+    }
+  } by {
+    decoding_is_exact(mix, packets, wanted, pool)
   }
 }
 

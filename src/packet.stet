@@ -16,6 +16,9 @@ pub data PacketId { from: Station, to: VillageId, number: u32 }
 
 pub data Packet { id: PacketId, payload: Payload }
 
+// For claims: the bytes that each packet had when its village sent it.
+pub type Originals = Map<PacketId, Payload>
+
 PacketId is Shown {
   fn text(self) -> LogLine { "packet {@number} from {@from.village} to {@to}" }
 }

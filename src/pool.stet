@@ -1,5 +1,5 @@
 // The packets that a village has sent or overheard, which it keeps to decode mixes with.
-import ./packet { Packet, PacketId, Payload }
+import ./packet { Originals, Packet, PacketId, Payload }
 
 // A village that says it holds a packet promises to keep it for this long.
 pub const keep_time = 10m
@@ -27,6 +27,10 @@ pub spec fn Pool.honors(self, earlier: Pool, now: MonotonicTime) -> Bool {
 // The packet will be kept for the next ten minutes.
 pub spec fn Pool.promises(self, id: PacketId, now: MonotonicTime) -> Bool {
   @kept.get(id) is some(kept) and kept.until == now + 10m
+}
+
+pub spec fn Pool.has_only(self, originals: Originals) -> Bool {
+  every id, kept in @kept { originals.get(id) == kept.payload }
 }
 
 pub fn Pool.payload(self, id: PacketId) -> read Payload? { (try @kept.get(id)).payload }

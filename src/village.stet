@@ -1,7 +1,7 @@
 // A village's rules: it offers packets to the relay, keeps what it overhears, and decodes mixes.
 // The caller passes in each frame and the time, and does the transmitting.
-import ./mix { Mix }
-import ./packet { Packet, PacketId, Payload, Station, VillageId }
+import ./mix { Mix, extracts_original }
+import ./packet { Originals, Packet, PacketId, Payload, Station, VillageId }
 import ./pool { Pool }
 import ./seen { Seen }
 import ./wire { Frame, Offer }
@@ -79,6 +79,12 @@ pub fn Village.transmit(edit self, now: MonotonicTime) -> List<Offer> {
   }
 
   claim @pool.honors(old @pool, now)
+  claim every originals: Originals {
+    if (old @pool).has_only(originals)
+        and every offer in result { is_faithful(:offer(offer), originals) } {
+      @pool.has_only(originals)
+    }
+  }
 
   // Exactly the offers that are due are made, and none is dropped.
   claim result
@@ -116,7 +122,44 @@ spec fn confirms(frame: Frame, id: PacketId) -> Bool {
   }
 }
 
+// Whatever packets the frame carries are the originals, alone or in a mix.
+spec fn is_faithful(frame: Frame, originals: Originals) -> Bool {
+  match frame {
+    :offer(offer) => originals.get(offer.packet.id) == offer.packet.payload
+    :broadcast(broadcast) => broadcast.mix.is_of_originals(originals)
+    :hello(_) | :holding(_, _) => true
+  }
+}
+
+// The label is the mix's only one for this village, which holds all the others.
+spec fn Village.can_decode(self, mix: Mix, own: Int) -> Bool {
+  0 <= own < mix.labels.size and every i, label in mix.labels {
+    if i == own {
+      label.id.to == @station.village
+    } else {
+      label.id.to != @station.village and @pool.has(label.id)
+    }
+  }
+}
+
 pub fn Village.hear(edit self, frame: Frame, now: MonotonicTime) -> Reaction {
+  // What it delivers has the original bytes and length, and so has what it keeps to decode with.
+  claim every originals: Originals {
+    if (old @pool).has_only(originals) and is_faithful(frame, originals) {
+      @pool.has_only(originals)
+        and if result.delivery is some(packet) { originals.get(packet.id) == packet.payload }
+    }
+  }
+
+  // If it holds the rest of a mix, it does deliver its packet, and acknowledges it.
+  claim if frame is :broadcast(broadcast) {
+    every own, label in broadcast.mix.labels {
+      if (old self).can_decode(broadcast.mix, own) {
+        @delivered.has(label.id) and result.reply == Frame.holding(@station, label.id)
+      }
+    }
+  }
+
   // Only its own packets are delivered, and none of them twice.
   claim if result.delivery is some(packet) {
     packet.id.to == @station.village and not (old @delivered).has(packet.id)
@@ -160,6 +203,14 @@ fn Village.confirm(edit self, ids: [PacketId]) {
 }
 
 fn Village.decode(edit self, mix: Mix, now: MonotonicTime) -> Reaction {
+  prove every wanted in 0..mix.labels.size, originals: Originals {
+    if mix.is_of_originals(originals) and @pool.has_only(originals) {
+      if mix.extract(wanted, @pool) is some(packet) { originals.get(packet.id) == packet.payload }
+    }
+  } by {
+    extracts_original(mix, wanted, @pool, originals)
+  }
+
   if mix.labels.find_where(label => label.id.to == @station.village) is some(own) {
     id = mix.labels[own].id
     if @delivered.has(id) { return Reaction { reply: :holding(@station, id) } }
