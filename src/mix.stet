@@ -27,6 +27,7 @@ fn xor_into(edit bytes: [u8], other: [u8]) {
 
 pub fn Mix.of(packets: [Packet]) -> Mix {
   claim result.is_mix_of(packets)
+  claim result.bytes.size == (packets.map(packet => packet.payload.size).max() else 0)
 
   size = packets.map(packet => packet.payload.size).max() else 0
   var bytes = List.filled(size, u8(0))

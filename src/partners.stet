@@ -19,9 +19,17 @@ pub spec fn is_decodable(group: [Waiting], holdings: Holdings, now: MonotonicTim
   }
 }
 
-spec fn is_new_combination(group: [Waiting]) -> Bool {
+pub spec fn is_new_combination(group: [Waiting]) -> Bool {
   every i in 0..group.size, j in 0..group.size {
     i == j or not group[i].mixed_with.has(group[j].packet.id)
+  }
+}
+
+// Each packet is for a different village, and none is still waiting to be acknowledged.
+pub spec fn is_sendable(group: [Waiting], now: MonotonicTime) -> Bool {
+  every i in 0..group.size {
+    (group[i].attempts == 0 or group[i].due <= now)
+      and every j in 0..i { group[i].packet.id.to != group[j].packet.id.to }
   }
 }
 
@@ -36,10 +44,12 @@ pub fn gather(
   claim every i in 1..result.size { queues.has(result[i]) }
   claim 1 <= result.size <= max_labels and result[0] == lead
   claim is_decodable(result, holdings, now) and is_new_combination(result)
+  claim if lead.is_ready(now) { is_sendable(result, now) }
 
   var group: List<Waiting> = [lead]
   for destination, queue in queues.by_destination {
     invariant is_decodable(group, holdings, now) and is_new_combination(group)
+    invariant if lead.is_ready(now) { is_sendable(group, now) }
 
     if group.size == max_labels { break }
 
@@ -59,6 +69,7 @@ pub fn gather(
 pub fn choose(queues: Queues, holdings: Holdings, now: MonotonicTime) -> List<Waiting> {
   claim result.size <= max_labels and every member in result { queues.has(member) }
   claim is_decodable(result, holdings, now) and is_new_combination(result)
+  claim is_sendable(result, now)
 
   // Once any packet's wait has ended, it goes, or else one whose wait ended no later.
   claim every _, queue in queues.by_destination {

@@ -7,7 +7,7 @@ pub const max_queue_size = 1024
 pub data Waiting {
   packet: Packet,
   due: MonotonicTime,  // when its wait ends: at first for a partner, and then for an acknowledgment
-  attempts: Int = 0,
+  attempts: Size = 0,
   mixed_with: List<PacketId> = [],  // all that its broadcasts have carried
 }
 
@@ -18,17 +18,60 @@ pub fn Waiting.is_hopeless(self, max_attempts: Int, now: MonotonicTime) -> Bool 
   @attempts >= max_attempts and @due <= now
 }
 
+// The packet as it is after one more broadcast.
+pub spec fn Waiting.follows(
+  self,
+  earlier: Waiting,
+  ids: [PacketId],
+  retry_at: MonotonicTime,
+) -> Bool {
+  @packet == earlier.packet
+    and @due == retry_at
+    and @attempts == earlier.attempts + 1
+    and @mixed_with == earlier.mixed_with + ids
+}
+
+pub spec fn are_distinct(ids: [PacketId]) -> Bool {
+  every i in 0..ids.size, j in 0..i { ids[i] != ids[j] }
+}
+
 pub type Queues { pub readonly by_destination: Map<VillageId, List<Waiting>> = Map() }
+  // Each packet is in its destination's queue, once.
+  claim every destination, queue in @by_destination {
+    every i, waiting in queue {
+      waiting.packet.id.to == destination
+        and every j in 0..i { queue[j].packet.id != waiting.packet.id }
+    }
+  }
 
 pub fn Queues.new() -> Queues { Queues {} }
 
 pub spec fn Queues.has(self, waiting: Waiting) -> Bool {
+  claim result == (@get(waiting.packet.id) == waiting)
+
   any _, queue in @by_destination { queue.has(waiting) }
 }
 
-pub fn Queues.size(self) -> Int { @by_destination.map((_, queue) => queue.size).sum() }
+// Claims see the queues as a map from ids to packets.
+pub spec fn Queues.get(self, id: PacketId) -> Waiting? {
+  opaque
+
+  claim if result is some(waiting) { waiting.packet.id == id }
+
+  (try @by_destination.get(id.to)).first_where(waiting => waiting.packet.id == id)
+}
+
+pub spec fn Queues.count(self) -> Int { @by_destination.values().sum(queue => queue.size) }
+
+pub fn Queues.size(self) -> Int {
+  claim result == @count()
+
+  @by_destination.map((_, queue) => queue.size).sum()
+}
 
 pub fn Queues.find(self, id: PacketId) -> read Waiting? {
+  claim result == @get(id)
+
   (try @by_destination.get(id.to)).first_where(waiting => waiting.packet.id == id)
 }
 
@@ -52,6 +95,18 @@ pub fn Queues.most_urgent(self) -> read Waiting? {
 
 // Returns false if the packet's queue is full.
 pub fn Queues.add(edit self, take packet: Packet, due: MonotonicTime) -> Bool {
+  proved require @get(packet.id) is none
+  claim result == (((old @by_destination).get((old packet).id.to)?.size else 0) < max_queue_size)
+  claim @count() == (old self).count() + if result { 1 } else { 0 }
+  claim every id: PacketId {
+    @get(id)
+      == if result and id == (old packet).id {
+        Waiting { packet: old packet, due }
+      } else {
+        (old self).get(id)
+      }
+  }
+
   claim if result {
     @by_destination.get((old packet).id.to) is some(queue)
       and queue.last() == Waiting { packet: old packet, due }
@@ -65,17 +120,57 @@ pub fn Queues.add(edit self, take packet: Packet, due: MonotonicTime) -> Bool {
 
 // Notes that these packets went out in one broadcast, and when to try them again.
 pub fn Queues.mark_sent(edit self, ids: [PacketId], retry_at: MonotonicTime) {
-  for id in ids {
-    edit waiting = @by_destination[id.to].first_where(queued => queued.packet.id == id)
-      else panic("only queued packets are sent")
-    waiting.attempts += 1
-    waiting.due = retry_at
-    waiting.mixed_with.extend(ids)
+  proved require are_distinct(ids) and every id in ids { @get(id) is not none }
+  claim @count() == (old self).count()
+  claim every id: PacketId {
+    if ids.has(id) {
+      (old self).get(id) is some(earlier)
+        and @get(id) is some(waiting)
+        and waiting.follows(earlier, ids, retry_at)
+    } else {
+      @get(id) == (old self).get(id)
+    }
   }
+
+  for done, id in ids {
+    invariant @count() == (old self).count()
+    invariant every other: PacketId {
+      if ids[..done].has(other) {
+        (old self).get(other) is some(earlier)
+          and @get(other) is some(waiting)
+          and waiting.follows(earlier, ids, retry_at)
+      } else {
+        @get(other) == (old self).get(other)
+      }
+    }
+
+    @mark_one(id, ids, retry_at)
+  }
+}
+
+fn Queues.mark_one(edit self, id: PacketId, ids: [PacketId], retry_at: MonotonicTime) {
+  proved require @get(id) is not none
+  claim @count() == (old self).count()
+  claim (old self).get(id) is some(earlier)
+    and @get(id) is some(waiting)
+    and waiting.follows(earlier, ids, retry_at)
+  claim every other: PacketId { other == id or @get(other) == (old self).get(other) }
+
+  edit waiting = @by_destination[id.to].first_where(queued => queued.packet.id == id)
+    else panic("only queued packets are sent")
+  waiting.attempts += 1
+  waiting.due = retry_at
+  waiting.mixed_with.extend(ids)
 }
 
 // Returns false if the packet wasn't queued.
 pub fn Queues.remove(edit self, id: PacketId) -> Bool {
+  claim result == ((old self).get(id) is not none)
+  claim @count() == (old self).count() - if result { 1 } else { 0 }
+  claim every other: PacketId {
+    @get(other) == if other == id { none } else { (old self).get(other) }
+  }
+
   edit queue = @by_destination.get(id.to) else return false
   position = queue.find_where(waiting => waiting.packet.id == id) else return false
   _ = queue.remove(position)
@@ -84,13 +179,58 @@ pub fn Queues.remove(edit self, id: PacketId) -> Bool {
 
 // Removes the packets whose last attempt has gone unanswered, and returns their ids.
 pub fn Queues.give_up(edit self, max_attempts: Int, now: MonotonicTime) -> List<PacketId> {
+  claim are_distinct(result) and @count() == (old self).count() - result.size
+  claim every id: PacketId {
+    result.has(id)
+      == ((old self).get(id) is some(waiting) and waiting.is_hopeless(max_attempts, now))
+  }
+
+  claim every id: PacketId {
+    @get(id) == if result.has(id) { none } else { (old self).get(id) }
+  }
+
+  ids = @hopeless(max_attempts, now)
+  for done, id in ids {
+    invariant @count() == (old self).count() - done
+    invariant every other: PacketId {
+      @get(other) == if ids[..done].has(other) { none } else { (old self).get(other) }
+    }
+
+    _ = @remove(id)
+  }
+
+  ids
+}
+
+fn Queues.hopeless(self, max_attempts: Int, now: MonotonicTime) -> List<PacketId> {
+  claim are_distinct(result)
+  claim every id: PacketId {
+    result.has(id) == (@get(id) is some(waiting) and waiting.is_hopeless(max_attempts, now))
+  }
+
   var ids = List<PacketId>()
   for _, queue in @by_destination {
-    for waiting in queue {
+    invariant are_distinct(ids)
+    invariant every id: PacketId {
+      ids.has(id)
+        == (not _rest.has(id.to)
+          and @get(id) is some(waiting)
+          and waiting.is_hopeless(max_attempts, now))
+    }
+
+    spec before = ids
+    for done, waiting in queue {
+      invariant are_distinct(ids)
+      invariant every id: PacketId {
+        ids.has(id)
+          == (before.has(id) or any other in queue[..done] {
+            other.packet.id == id and other.is_hopeless(max_attempts, now)
+          })
+      }
+
       if waiting.is_hopeless(max_attempts, now) { ids.push(waiting.packet.id) }
     }
   }
 
-  for id in ids { _ = @remove(id) }
   ids
 }

@@ -2,7 +2,7 @@
 import ./airtime { Airtime, Allowance, Burst, time_on_air }
 import ./holdings { Heard, Holdings, is_vouched_for }
 import ./mix { Mix }
-import ./packet { PacketId, PayloadSize }
+import ./packet { Packet, PacketId, PayloadSize }
 import ./partners
 import ./queues { Queues, Waiting }
 import ./schedule { Schedule }
@@ -32,6 +32,10 @@ pub data Totals {
 // Without mixing, each packet that was carried would have needed a broadcast of its own.
 pub fn Totals.saved(self) -> Int { @carried - @broadcasts }
 
+fn time_alone(packet: Packet, allowance: Allowance) -> Duration {
+  time_on_air(broadcast_size(1, 0, packet.payload.size), allowance.bit_rate)
+}
+
 pub type Relay {
   pub readonly policy: Policy,
   pub readonly airtime: Airtime,
@@ -45,6 +49,23 @@ pub type Relay {
 }
   // It learns what villages hold only from the frames that it hears.
   claim every method except [hear] { identical(@holdings, old @holdings) }
+  claim every method {
+    @policy == old @policy and @airtime.allowance == old @airtime.allowance
+  }
+
+  // A packet is only ever taken once.
+  claim every id: PacketId { @queues.get(id) is none or @taken.has(id) }
+
+  // The schedule has just the queued packets that are yet to go, with their limits and lengths.
+  claim every id: PacketId {
+    if @queues.get(id) is some(waiting) and waiting.attempts == 0 {
+      @schedule.get(id) is some(departure)
+        and departure.limit == waiting.due
+        and departure.length == time_alone(waiting.packet, @airtime.allowance)
+    } else {
+      @schedule.get(id) is none
+    }
+  }
 
 pub fn Relay.new(policy: Policy, allowance: Allowance) -> Relay {
   Relay { policy, airtime: Airtime.new(allowance) }
@@ -92,7 +113,7 @@ fn Relay.consider(edit self, offer: Offer, now: MonotonicTime) {
 
   limit = min(@policy.max_wait, Int(offer.max_wait_ms) * 1ms)
   if @queues.add(offer.packet, now + limit) {
-    @schedule.add(id, now + limit, @length_of(1, 0, offer.packet.payload.size))
+    @schedule.add(id, now + limit, time_alone(offer.packet, @airtime.allowance))
     _ = @taken.add(id)
     @totals.taken += 1
   }
@@ -116,23 +137,44 @@ fn Relay.has_room_for(self, group: [Waiting], receipts: Size, now: MonotonicTime
   @schedule.has_room_for(group.map(waiting => waiting.packet.id), length, @airtime, now)
 }
 
+// A group that may be broadcast now.
+spec fn Relay.may_send(self, group: [Waiting], now: MonotonicTime) -> Bool {
+  group.size <= max_labels
+    and partners.is_sendable(group, now)
+    and partners.is_decodable(group, @holdings, now)
+    and partners.is_new_combination(group)
+    and every member in group { @queues.has(member) }
+}
+
 fn Relay.with_partners(self, at_risk: PacketId?, now: MonotonicTime) -> List<Waiting> {
+  proved require at_risk is some(scheduled) and @schedule.get(scheduled) is not none
+  claim never panics
+  claim @may_send(result, now) and result.size > 0 and result[0].packet.id == at_risk
+
   id = at_risk else panic("only a packet in the schedule can be at risk")
   lead = @queues.find(id) else panic("a packet in the schedule is queued")
   partners.gather(lead, @queues, @holdings, now)
 }
 
-// Returns the group, unless it would make a packet that has waited late. The first of those then
-// goes instead, and alone if it has to. An empty group stands for a frame of receipts.
-fn Relay.give_way(self, take group: List<Waiting>, now: MonotonicTime) -> List<Waiting> {
-  claim result == old group
-    or (1 <= result.size <= max_labels
-      and @schedule.first_that_waited() == result[0].packet.id
-      and partners.is_decodable(result, @holdings, now)
-      and every member in result { @queues.has(member) })
+// An empty group stands for a frame of receipts, so those can't be left out of it.
+fn Relay.receipts_alone(self, group: [Waiting]) -> Size {
+  if group.is_empty() { min(@owed_receipts.size, max_receipts) } else { 0 }
+}
 
-  receipts = if group.is_empty() { min(@owed_receipts.size, max_receipts) } else { 0 }
-  if @has_room_for(group, receipts, now) { return group }
+// Returns the group, unless it would make a packet that has waited late. The first of those then
+// goes instead, and alone if it has to.
+fn Relay.give_way(self, take group: List<Waiting>, now: MonotonicTime) -> List<Waiting> {
+  proved require @may_send(group, now)
+  claim @may_send(result, now)
+  claim if @has_room_for(old group, @receipts_alone(old group), now) {
+    result == old group
+  } else {
+    result.size > 0
+      and @schedule.first_that_waited() == result[0].packet.id
+      and (result.size == 1 or @has_room_for(result, 0, now))
+  }
+
+  if @has_room_for(group, @receipts_alone(group), now) { return group }
 
   var instead = @with_partners(@schedule.first_that_waited(), now)
   if not @has_room_for(instead, 0, now) { instead.truncate(1) }
@@ -227,12 +269,32 @@ pub fn Relay.transmit(edit self, now: MonotonicTime) -> Broadcast? {
   group = @give_way(wanted, now)
   receipts = @receipts_for(group, now)
   @owed_receipts.remove_range(0, receipts.size)
+  @send(group, receipts, now)
+}
+
+// Builds the frame, and counts it as sent.
+fn Relay.send(
+  edit self,
+  group: [Waiting],
+  take receipts: List<PacketId>,
+  now: MonotonicTime,
+) -> Broadcast {
+  proved require @may_send(group, now)
+  spec ids = group.map(waiting => waiting.packet.id)
+  claim result.mix.is_mix_of(group.map(waiting => waiting.packet))
+    and result.receipts == old receipts
+  claim result.mix.labels.map(label => label.id) == ids
+  claim result.mix.bytes.size == (group.map(waiting => waiting.packet.payload.size).max() else 0)
+  claim @airtime.history
+    == old @airtime.history
+      + [Burst { start: now, length: time_on_air(result.size(), @airtime.allowance.bit_rate) }]
+  claim @totals.saved() == (old @totals).saved() + max(group.size - 1, 0)
+
   broadcast = Broadcast { mix: Mix.of(group.map(waiting => waiting.packet)), receipts }
-  prove broadcast.mix.labels.map(label => label.id) == group.map(waiting => waiting.packet.id)
-  prove broadcast.mix.bytes.size == (group.map(waiting => waiting.packet.payload.size).max() else 0)
+  carried = group.map(waiting => waiting.packet.id)
   length = @airtime.spend(broadcast.size(), now)
-  @queues.mark_sent(group.map(waiting => waiting.packet.id), now + length + @policy.ack_timeout)
-  for sent in group { @schedule.remove(sent.packet.id) }
+  @queues.mark_sent(carried, now + length + @policy.ack_timeout)
+  @schedule.remove_all(carried)
 
   @totals.airtime += length
   @totals.carried += group.size

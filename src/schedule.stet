@@ -20,19 +20,53 @@ pub type Schedule { pub readonly departures: List<Departure> = [], total_micros:
     @departures[i].limit <= @departures[j].limit
   }
 
+  claim every i in 0..@departures.size, j in 0..i { @departures[i].id != @departures[j].id }
   claim @total_micros == @departures.sum(departure => departure.length.micros())
 
 pub fn Schedule.new() -> Schedule { Schedule {} }
 
+// Claims see the schedule as a map from ids to departures.
+pub spec fn Schedule.get(self, id: PacketId) -> Departure? {
+  opaque
+
+  claim if result is some(departure) { departure.id == id and @departures.has(departure) }
+  claim every departure in @departures { departure.id != id or result == departure }
+
+  @departures.first_where(departure => departure.id == id)
+}
+
 pub fn Schedule.add(edit self, id: PacketId, limit: MonotonicTime, length: Duration) {
+  proved require @get(id) is none
+  claim every other: PacketId {
+    @get(other) == if other == id { Departure { id, limit, length } } else { (old self).get(other) }
+  }
+
   position = @departures.partition_point(departure => departure.limit <= limit)
   @departures.insert(position, Departure { id, limit, length })
   @total_micros += length.micros()
 }
 
 pub fn Schedule.remove(edit self, id: PacketId) {
+  claim every other: PacketId {
+    @get(other) == if other == id { none } else { (old self).get(other) }
+  }
+
   position = @departures.find_where(departure => departure.id == id) else return
   @total_micros -= @departures.remove(position).length.micros()
+}
+
+pub fn Schedule.remove_all(edit self, ids: [PacketId]) {
+  claim every id: PacketId {
+    @get(id) == if ids.has(id) { none } else { (old self).get(id) }
+  }
+
+  for done, id in ids {
+    invariant every other: PacketId {
+      @get(other) == if ids[..done].has(other) { none } else { (old self).get(other) }
+    }
+
+    @remove(id)
+  }
 }
 
 pub fn Schedule.first(self) -> PacketId? { @departures.first()?.id }
@@ -52,6 +86,7 @@ fn Schedule.lateness(
 ) -> Duration {
   require ahead >= 0s
   claim result >= 0s
+  claim result == 0s or any departure in @departures { is_chosen(departure) }
   claim every departure in @departures {
     if result == 0s and is_chosen(departure) { now + ahead <= departure.limit }
   }
@@ -91,6 +126,13 @@ pub fn Schedule.wait(edit self, airtime: Airtime, now: MonotonicTime) -> Bool {
     every departure in @departures { departure.has_waited }
   }
 
+  claim if not result { identical(self, old self) and @departures.size > 0 }
+  claim if result {
+    every id: PacketId {
+      @get(id) == (old self).get(id).map(departure => Departure { ..departure, has_waited: true })
+    }
+  }
+
   if @lateness(0s, airtime, now + 1us, _ => true) > 0s { return false }
   for edit departure in @departures { departure.has_waited = true }
   true
@@ -114,6 +156,7 @@ pub fn Schedule.has_room_for(
 ) -> Bool {
   require length >= 0s
   claim if result { @is_cleared_by(carried, now + length) }
+  claim result or @first_that_waited() is some(id) and @get(id) is not none
 
   @lateness(length, airtime, now, other => other.has_waited and not carried.has(other.id)) == 0s
 }
