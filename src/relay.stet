@@ -4,7 +4,7 @@ import ./holdings { Heard, Holdings, is_vouched_for }
 import ./mix { Mix }
 import ./packet { Packet, PacketId, PayloadSize }
 import ./partners
-import ./queues { Queues, Waiting }
+import ./queues { Queues, Waiting, max_queue_size }
 import ./schedule { Schedule }
 import ./seen { Seen }
 import ./wire { Broadcast, Frame, Offer, broadcast_size, max_labels, max_receipts }
@@ -55,6 +55,26 @@ pub type Relay {
 
   // A packet is only ever taken once.
   claim every id: PacketId { @queues.get(id) is none or @taken.has(id) }
+  claim every method {
+    every id: PacketId { @taken.has(id) or not (old @taken).has(id) }
+  }
+
+  // A queued packet keeps its bytes, and its deadline stays as it was set until it's broadcast.
+  claim every method {
+    every id: PacketId {
+      if (old @queues).get(id) is some(before) and @queues.get(id) is some(after) {
+        after.packet == before.packet and (after == before or after.attempts == before.attempts + 1)
+      }
+    }
+  }
+
+  // It stays queued until it's acknowledged or given up. `hear` and `give_up` say when that is.
+  claim every pub method except [hear, give_up] {
+    every id: PacketId { (@queues.get(id) is none) == ((old @queues).get(id) is none) }
+  }
+
+  claim @totals.taken == @totals.delivered + @totals.given_up + @queues.count()
+  claim every id in @owed_receipts { @taken.has(id) and @schedule.get(id) is none }
 
   // The schedule has just the queued packets that are yet to go, with their limits and lengths.
   claim every id: PacketId {
@@ -71,8 +91,34 @@ pub fn Relay.new(policy: Policy, allowance: Allowance) -> Relay {
   Relay { policy, airtime: Airtime.new(allowance) }
 }
 
+spec fn acknowledges(frame: Frame, id: PacketId) -> Bool {
+  frame is :holding(station, held) and held == id and station.village == id.to
+}
+
+// An offer is taken unless it has been before, or its queue is full.
+spec fn Relay.accepts(self, id: PacketId) -> Bool {
+  not @taken.has(id) and (@queues.by_destination.get(id.to)?.size else 0) < max_queue_size
+}
+
 pub fn Relay.hear(edit self, frame: Frame, now: MonotonicTime) {
   claim @holdings.frames == old @holdings.frames + [Heard { frame, time: now }]
+
+  // A packet joins its queue with the earlier of the two limits, and leaves when its destination
+  // acknowledges it. No frame changes the queues in any other way.
+  claim every id: PacketId {
+    if frame is :offer(offer) and offer.packet.id == id and (old self).accepts(id) {
+      @queues.get(id) == Waiting {
+        packet: offer.packet,
+        due: min(now + @policy.max_wait, now + Int(offer.max_wait_ms) * 1ms),
+      }
+    } else {
+      @taken.has(id) == (old @taken).has(id)
+        and @queues.get(id) == if acknowledges(frame, id) { none } else { (old @queues).get(id) }
+    }
+  }
+
+  claim @totals.given_up == old @totals.given_up
+  claim @totals.delivered - old @totals.delivered == max((old @queues).count() - @queues.count(), 0)
 
   if now >= @next_sweep {
     @holdings.forget_expired(now)
@@ -125,6 +171,19 @@ fn Relay.length_of(self, labels: u8, receipts: u8, mixed_bytes: PayloadSize) -> 
 
 // Drops the packets that have used up their attempts. Call this before `transmit`.
 pub fn Relay.give_up(edit self, now: MonotonicTime) -> List<PacketId> {
+  // It's just those whose last attempt has gone unanswered, and it returns each of them once.
+  claim every id: PacketId {
+    if (old @queues).get(id) is some(waiting)
+        and waiting.attempts >= @policy.max_attempts
+        and waiting.due <= now {
+      result.has(id) and @queues.get(id) is none
+    } else {
+      not result.has(id) and @queues.get(id) == (old @queues).get(id)
+    }
+  }
+
+  claim queues.are_distinct(result) and @totals.given_up == old @totals.given_up + result.size
+
   ids = @queues.give_up(@policy.max_attempts, now)
   @totals.given_up += ids.size
   ids
@@ -211,6 +270,27 @@ pub fn Relay.transmit(edit self, now: MonotonicTime) -> Broadcast? {
     }
   }
 
+  // Every packet stays queued. One that's sent wasn't waiting for an acknowledgment, and is due
+  // again when the time for that has run out.
+  claim every id: PacketId {
+    if result is some(sent) and sent.ids().has(id) {
+      (old @queues).get(id) is some(before)
+        and (before.attempts == 0 or before.due <= now)
+        and @queues.get(id) is some(after)
+        and after.attempts == before.attempts + 1
+        and after.due
+          == now + time_on_air(sent.size(), @airtime.allowance.bit_rate) + @policy.ack_timeout
+    } else {
+      @queues.get(id) == (old @queues).get(id)
+    }
+  }
+
+  // A receipt makes the sender forget a packet, so it's never for one that the relay hasn't taken,
+  // or has yet to broadcast.
+  claim if result is some(sent) {
+    every id in sent.receipts { @taken.has(id) and (old @queues).get(id)?.attempts != 0 }
+  }
+
   // Every frame is charged to the allowance.
   claim if result is some(sent) {
     @airtime.history
@@ -235,14 +315,14 @@ pub fn Relay.transmit(edit self, now: MonotonicTime) -> Broadcast? {
   // The usual choice is only set aside if it would make a packet that has waited late.
   spec usual = partners.choose(old @queues, old @holdings, now)
   claim if result is some(sent) and usual.size > 0 and (old self).has_room_for(usual, 0, now) {
-    sent.mix.labels.map(label => label.id) == usual.map(waiting => waiting.packet.id)
+    sent.ids() == usual.map(waiting => waiting.packet.id)
   }
 
   // No frame keeps the radio past the limit of a packet that has waited, unless it only carries the
   // first of those. That one's time was set aside when the relay chose to wait.
   claim if result is some(sent) {
     (old @schedule).is_cleared_by(
-      sent.mix.labels.map(label => label.id),
+      sent.ids(),
       now + time_on_air(sent.size(), @airtime.allowance.bit_rate),
     )
       or (sent.mix.labels.size == 1
@@ -283,12 +363,25 @@ fn Relay.send(
   spec ids = group.map(waiting => waiting.packet.id)
   claim result.mix.is_mix_of(group.map(waiting => waiting.packet))
     and result.receipts == old receipts
-  claim result.mix.labels.map(label => label.id) == ids
+  claim result.ids() == ids
   claim result.mix.bytes.size == (group.map(waiting => waiting.packet.payload.size).max() else 0)
   claim @airtime.history
     == old @airtime.history
       + [Burst { start: now, length: time_on_air(result.size(), @airtime.allowance.bit_rate) }]
   claim @totals.saved() == (old @totals).saved() + max(group.size - 1, 0)
+  claim every id: PacketId {
+    if ids.has(id) {
+      (old @queues).get(id) is some(before)
+        and @queues.get(id) is some(after)
+        and after.follows(
+          before,
+          ids,
+          now + time_on_air(result.size(), @airtime.allowance.bit_rate) + @policy.ack_timeout,
+        )
+    } else {
+      @queues.get(id) == (old @queues).get(id)
+    }
+  }
 
   broadcast = Broadcast { mix: Mix.of(group.map(waiting => waiting.packet)), receipts }
   carried = group.map(waiting => waiting.packet.id)

@@ -41,6 +41,8 @@ pub fn Broadcast.size(self) -> Size {
   broadcast_size(u8(@mix.labels.size), u8(@receipts.size), @mix.bytes.size)
 }
 
+pub spec fn Broadcast.ids(self) -> [PacketId] { @mix.labels.map(label => label.id) }
+
 // These give the layout above. Each writer claims to append its part, and each reader claims that
 // if its part comes next, it returns the same value and moves past it.
 spec fn station_bytes(station: Station) -> List<u8> {
