@@ -11,7 +11,7 @@ None.
    the relay was ever silent when the radio was free and the allowance let it transmit.
 4. The relay never uses more than its allowance of airtime, in any period.
 5. A packet that the relay takes is retried until it's acknowledged or reported as given up, and a
-   retry never repeats a combination.
+   retry never repeats a combination: no two packets share more than one broadcast.
 6. A running village prints each packet once, however often it hears it.
 7. The reported saving is the number of packets carried, less the broadcasts that carried them.
 8. The relay is never silent while it may transmit and a packet is past its limit.

@@ -46,7 +46,26 @@ pub type Relay {
   taken: Seen = Seen.new(),
   owed_receipts: List<PacketId> = [],
   next_sweep: MonotonicTime = MonotonicTime.distant_past(),
+  pub readonly carried: ProofOnly<List<List<PacketId>>> = proof_only([]),  // by each frame so far
 }
+  // No two packets ever share more than one broadcast.
+  claim every i in 0..@carried.size, j in 0..i {
+    every a in @carried[i], b in @carried[i] {
+      a == b or not (@carried[j].has(a) and @carried[j].has(b))
+    }
+  }
+
+  claim every ids in @carried {
+    every id in ids {
+      @taken.has(id)
+        and if @queues.get(id) is some(waiting) {
+          every other in ids { waiting.mixed_with.has(other) }
+        }
+    }
+  }
+
+  claim every pub method except [transmit] { @carried == old @carried }
+
   // It learns what villages hold only from the frames that it hears.
   claim every method except [hear] { identical(@holdings, old @holdings) }
   claim every method {
@@ -285,6 +304,8 @@ pub fn Relay.transmit(edit self, now: MonotonicTime) -> Broadcast? {
     }
   }
 
+  claim @carried == if result is some(sent) { old @carried + [sent.ids()] } else { old @carried }
+
   // A receipt makes the sender forget a packet, so it's never for one that the relay hasn't taken,
   // or has yet to broadcast.
   claim if result is some(sent) {
@@ -363,7 +384,7 @@ fn Relay.send(
   spec ids = group.map(waiting => waiting.packet.id)
   claim result.mix.is_mix_of(group.map(waiting => waiting.packet))
     and result.receipts == old receipts
-  claim result.ids() == ids
+  claim result.ids() == ids and @carried == old @carried + [ids]
   claim result.mix.bytes.size == (group.map(waiting => waiting.packet.payload.size).max() else 0)
   claim @airtime.history
     == old @airtime.history
@@ -385,6 +406,7 @@ fn Relay.send(
 
   broadcast = Broadcast { mix: Mix.of(group.map(waiting => waiting.packet)), receipts }
   carried = group.map(waiting => waiting.packet.id)
+  @carried = proof_only(@carried + [carried])
   length = @airtime.spend(broadcast.size(), now)
   @queues.mark_sent(carried, now + length + @policy.ack_timeout)
   @schedule.remove_all(carried)
