@@ -26,16 +26,16 @@ pub fn time_on_air(size: FrameSize, bit_rate: BitRate) -> Duration {
 pub data Burst { start: MonotonicTime, length: Duration } where length >= 0s
 
 // Claims count in microseconds, since arithmetic on times is clamped.
-spec fn micros(time: MonotonicTime) -> Int { (time - MonotonicTime.distant_past()).micros() }
+pub spec fn micros(time: MonotonicTime) -> Int { (time - MonotonicTime.distant_past()).micros() }
 
-spec fn Burst.end(self) -> Int { micros(@start) + @length.micros() }
+pub spec fn Burst.end(self) -> Int { micros(@start) + @length.micros() }
 
 // A burst counts in full if any of it is in the period that begins at `from`.
 spec fn Burst.charge(self, from: Int, period: Duration) -> Int {
   if @end() > from and micros(@start) <= from + period.micros() { @length.micros() } else { 0 }
 }
 
-spec fn total_length(bursts: [Burst]) -> Int { bursts.sum(burst => burst.length.micros()) }
+pub spec fn total_length(bursts: [Burst]) -> Int { bursts.sum(burst => burst.length.micros()) }
 
 spec fn are_past(bursts: [Burst], period: Duration, time: MonotonicTime) -> Bool {
   time == MonotonicTime.distant_future()
@@ -44,6 +44,20 @@ spec fn are_past(bursts: [Burst], period: Duration, time: MonotonicTime) -> Bool
 
 spec fn charged(bursts: [Burst], from: Int, period: Duration) -> Int {
   bursts.sum(burst => burst.charge(from, period))
+}
+
+pub spec fn Allowance.has_room_after(self, used: Int) -> Bool {
+  used + time_on_air(max_frame_bytes, @bit_rate).micros() <= @airtime.micros()
+}
+
+// The bursts have ended by this time, and those of the last period leave room for the largest
+// frame, even after `more` microseconds of later bursts.
+pub spec fn Allowance.is_rested(self, bursts: [Burst], more: Int, time: Int) -> Bool {
+  every k in 0..bursts.size {
+    bursts[k].end() <= time
+      and (@has_room_after(total_length(bursts[k..]) + more)
+        or bursts[k].end() + @period.micros() <= time)
+  }
 }
 
 pub type Airtime {
@@ -58,6 +72,15 @@ pub type Airtime {
     charged(@history, from, @allowance.period) <= @allowance.airtime.micros()
   }
 
+  // The radio is free as soon as its frame has ended and the largest would fit, and no sooner.
+  claim every time: MonotonicTime {
+    time == MonotonicTime.distant_future()
+      or (time >= @free_at) == @allowance.is_rested(@history, 0, micros(time))
+  }
+
+  claim @free_at == MonotonicTime.distant_future()
+    or (@used.micros() <= micros(@free_at)
+      and every burst in @history { burst.end() <= micros(@free_at) })
   claim @recent.size <= @history.size
     and every i in 0..@recent.size { @recent[i] == @history[@history.size - @recent.size + i] }
     and @used.micros() == total_length(@history[@history.size - @recent.size..])
@@ -94,6 +117,11 @@ pub fn Airtime.spend(edit self, size: FrameSize, now: MonotonicTime) -> Duration
 
     invariant @used.micros() == total_length(@history[@history.size - @recent.size..])
     invariant are_past(@history[..@history.size - @recent.size], @allowance.period, @free_at)
+
+    invariant @free_at >= now + burst.length
+    invariant every time: MonotonicTime {
+      if @allowance.is_rested(@history, 0, micros(time)) { @free_at <= time }
+    }
 
     oldest = @recent.pop_front() else panic("the time used is that of the recent bursts")
     @used -= oldest.length
