@@ -3,6 +3,7 @@
 // The radio is free only when the allowance has room for the largest frame. So whether a packet can
 // leave never depends on its partners. If the smallest frame that fitted were sent at once, a relay
 // that's short of airtime would never have room for a mix, just when mixing matters most.
+import ./plan { Plan, total }
 import ./wire { max_frame_bytes }
 
 pub type BitRate = Int where 300 <= it <= 1_000_000_000
@@ -134,10 +135,28 @@ pub fn Airtime.spend(edit self, size: FrameSize, now: MonotonicTime) -> Duration
 // Says whether the radio could transmit for this long from `now`, without waiting for the
 // allowance.
 pub fn Airtime.has_room_for(self, length: Duration, now: MonotonicTime) -> Bool {
+  claim if result and length >= 0s and now + length < MonotonicTime.distant_future() {
+    @allowance.has_room_after(length.micros())
+      and @allowance.is_rested(@history, length.micros(), micros(now))
+  }
+
+  spec older = @history.size - @recent.size
+  spec is_exact = @is_free(now) and length >= 0s and now + length < MonotonicTime.distant_future()
+  spec var expired = 0
   var excess = @used + length - @allowance.most_used()
-  for burst in @recent {
+  for done, burst in @recent {
+    invariant expired == done
+    invariant if is_exact {
+      excess.micros()
+          == total_length(@history[older + done..])
+            + length.micros()
+            - @allowance.most_used().micros()
+        and are_past(@history[..older + done], @allowance.period, now)
+    }
+
     if excess <= 0s or burst.start + burst.length + @allowance.period > now { break }
     excess -= burst.length
+    spec expired += 1
   }
 
   @is_free(now) and excess <= 0s
@@ -153,17 +172,42 @@ pub fn Airtime.forecast(self, lengths: [Duration], now: MonotonicTime) -> List<M
   claim every i in 0..result.size, j in i + 1..result.size { result[i] + lengths[i] <= result[j] }
   claim every start in result { start >= now }
 
+  // Each has a place on the radio and in the allowance, unless the clock runs out first.
+  claim every i, start in result {
+    start == MonotonicTime.distant_future()
+      or (Plan.of(result).lets_start(i, lengths, @history, @allowance)
+        and micros(start) >= micros(now) + total(lengths[..i]))
+  }
+
   most_used = @allowance.most_used()
+  spec older = @history.size - @recent.size
   var starts = List<MonotonicTime>(), free_at = max(now, @free_at), used = @used, expired = 0
   for done, length in lengths {
     invariant starts.size == done and free_at >= now and every start in starts { start >= now }
     invariant every i in 0..done { starts[i] + lengths[i] <= free_at }
+    invariant used <= most_used and free_at >= @free_at and expired >= 0
+    invariant free_at == MonotonicTime.distant_future()
+      or (@is_forecast(starts, lengths, expired, used, free_at)
+        and micros(free_at) >= micros(now) + total(lengths[..done]))
+    invariant every i, start in starts {
+      start == MonotonicTime.distant_future()
+        or (Plan.of(starts).lets_start(i, lengths, @history, @allowance)
+          and micros(start) >= micros(now) + total(lengths[..i]))
+    }
 
+    spec earlier = starts
     starts.push(free_at)
+    prove free_at == MonotonicTime.distant_future()
+      or Plan.of(starts).lets_start(done, lengths, @history, @allowance)
     used += length
     free_at += length
 
+    spec end = free_at
     while used > most_used {
+      invariant free_at >= end and expired >= 0
+      invariant free_at == MonotonicTime.distant_future()
+        or @is_forecast(starts, lengths, expired, used, free_at)
+
       planned = expired - @recent.size
       oldest = @recent.get(expired) else Burst { start: starts[planned], length: lengths[planned] }
       expired += 1
@@ -173,6 +217,34 @@ pub fn Airtime.forecast(self, lengths: [Duration], now: MonotonicTime) -> List<M
   }
 
   starts
+}
+
+// The state of a forecast. Of the recent bursts and then the planned ones, the first `expired` are
+// over a period old by `free_at`, and the others add up to `used`.
+spec fn Airtime.is_forecast(
+  self,
+  starts: [MonotonicTime],
+  lengths: [Duration],
+  expired: Int,
+  used: Duration,
+  free_at: MonotonicTime,
+) -> Bool {
+  past = @history.size - max(@recent.size - expired, 0)
+  planned = max(expired - @recent.size, 0)
+  0 <= past <= @history.size
+    and planned <= starts.size <= lengths.size
+    and used.micros()
+      == total_length(@history[past..]) + total(lengths[..starts.size]) - total(lengths[..planned])
+    and used.micros() <= micros(free_at)
+    and every k, burst in @history {
+      burst.end() + (if k < past { @allowance.period.micros() } else { 0 }) <= micros(free_at)
+    }
+    and every j, start in starts {
+      micros(start)
+          + lengths[j].micros()
+          + (if j < planned { @allowance.period.micros() } else { 0 })
+        <= micros(free_at)
+    }
 }
 
 // A period that a new burst touches can only have recent bursts in it, and those leave room.
