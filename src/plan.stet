@@ -4,6 +4,7 @@
 // A plan gives each frame a start, which needn't be the earliest. So it stays good when one of its
 // frames is left out or goes early, which would be hard to show of a forecast.
 import ./airtime { Allowance, Burst, micros, total_length }
+import ./schedule { Departure }
 
 pub spec data Plan { starts: List<Int> }
 
@@ -32,4 +33,287 @@ pub spec fn Plan.of(starts: [MonotonicTime]) -> Plan {
   claim every i in 0..starts.size { result.starts[i] == micros(starts[i]) }
 
   Plan { starts: starts.map(start => micros(start)) }
+}
+
+pub spec fn lengths_of(departures: [Departure]) -> [Duration] {
+  departures.map(departure => departure.length)
+}
+
+// The plan sends the packets alone and in order, from `from` on, and none over `slack` late.
+pub spec fn Plan.serves(
+  self,
+  departures: [Departure],
+  past: [Burst],
+  allowance: Allowance,
+  from: Int,
+  slack: Int,
+) -> Bool {
+  @starts.size == departures.size and every i in 0..departures.size {
+    from <= @starts[i] <= micros(departures[i].limit) + slack
+      and @lets_start(i, lengths_of(departures), past, allowance)
+  }
+}
+
+pub spec fn can_go(
+  departures: [Departure],
+  past: [Burst],
+  allowance: Allowance,
+  from: Int,
+  slack: Int,
+) -> Bool {
+  opaque
+  any plan: Plan { plan.serves(departures, past, allowance, from, slack) }
+}
+
+pub proof fn with_plan(
+  plan: Plan,
+  departures: [Departure],
+  past: [Burst],
+  allowance: Allowance,
+  from: Int,
+  slack: Int,
+) {
+  require plan.serves(departures, past, allowance, from, slack)
+  claim can_go(departures, past, allowance, from, slack)
+}
+
+// There's time for each packet yet, and the radio will be free for it.
+pub proof fn none_is_late(
+  departures: [Departure],
+  past: [Burst],
+  allowance: Allowance,
+  from: Int,
+  slack: Int,
+) {
+  require can_go(departures, past, allowance, from, slack)
+  claim every departure in departures { from <= micros(departure.limit) + slack }
+}
+
+// A plan can be put off, and is then late by that much more.
+pub proof fn moved(
+  departures: [Departure],
+  past: [Burst],
+  allowance: Allowance,
+  from: Int,
+  slack: Int,
+  delay: Int,
+) {
+  require can_go(departures, past, allowance, from, slack), delay >= 0 or past.size == 0
+  claim can_go(departures, past, allowance, from + delay, slack + delay)
+
+  prove every plan: Plan {
+    if plan.serves(departures, past, allowance, from, slack) {
+      can_go(departures, past, allowance, from + delay, slack + delay)
+    }
+  } by {
+    with_plan(
+      Plan { starts: plan.starts.map(start => start + delay) },
+      departures,
+      past,
+      allowance,
+      from + delay,
+      slack + delay,
+    )
+  }
+}
+
+pub proof fn from_sooner(
+  departures: [Departure],
+  past: [Burst],
+  allowance: Allowance,
+  from: Int,
+  slack: Int,
+  sooner: Int,
+) {
+  require can_go(departures, past, allowance, from, slack), sooner <= from
+  claim can_go(departures, past, allowance, sooner, slack)
+}
+
+// A plan can't start before the radio has rested.
+pub proof fn from_rest(
+  departures: [Departure],
+  past: [Burst],
+  allowance: Allowance,
+  from: Int,
+  slack: Int,
+  later: Int,
+) {
+  require can_go(departures, past, allowance, from, slack),
+    not allowance.is_rested(past, 0, later - 1)
+  claim can_go(departures, past, allowance, later, slack)
+
+  prove every plan: Plan {
+    if plan.serves(departures, past, allowance, from, slack) {
+      can_go(departures, past, allowance, later, slack)
+    }
+  } by {
+    prove every i in 0..departures.size { total(lengths_of(departures)[..i]) >= 0 }
+    with_plan(plan, departures, past, allowance, later, slack)
+  }
+}
+
+pub proof fn without_one(
+  departures: [Departure],
+  past: [Burst],
+  allowance: Allowance,
+  from: Int,
+  slack: Int,
+  gone: Int,
+) {
+  require can_go(departures, past, allowance, from, slack), 0 <= gone < departures.size
+  claim can_go(departures.without(gone), past, allowance, from, slack)
+
+  before = lengths_of(departures)
+  after = lengths_of(departures.without(gone))
+  prove after == before.without(gone)
+  prove every i in 0..after.size {
+    total(after[..i])
+      == if i < gone { total(before[..i]) } else { total(before[..i + 1]) - before[gone].micros() }
+  }
+
+  prove every plan: Plan {
+    if plan.serves(departures, past, allowance, from, slack) {
+      can_go(departures.without(gone), past, allowance, from, slack)
+    }
+  } by {
+    with_plan(
+      Plan { starts: plan.starts.without(gone) },
+      departures.without(gone),
+      past,
+      allowance,
+      from,
+      slack,
+    )
+  }
+}
+
+// The first frame can go sooner than was planned.
+pub proof fn first_sent(
+  departures: [Departure],
+  past: [Burst],
+  allowance: Allowance,
+  slack: Int,
+  sent: Burst,
+) {
+  require can_go(departures, past, allowance, micros(sent.start), slack)
+  require departures.size > 0 and departures[0].length == sent.length
+  claim can_go(departures[1..], past + [sent], allowance, micros(sent.start), slack)
+
+  from = micros(sent.start)
+  prove lengths_of(departures[1..]) == lengths_of(departures)[1..]
+  prove every plan: Plan {
+    if plan.serves(departures, past, allowance, from, slack) {
+      can_go(departures[1..], past + [sent], allowance, from, slack)
+    }
+  } by {
+    rest = Plan { starts: plan.starts[1..] }
+    prove every i in 0..departures.size - 1 {
+      rest.lets_start(i, lengths_of(departures)[1..], past + [sent], allowance)
+    } by {
+      follows_first(plan, i, lengths_of(departures), past, allowance, sent)
+    }
+
+    with_plan(rest, departures[1..], past + [sent], allowance, from, slack)
+  }
+}
+
+pub proof fn follows_first(
+  plan: Plan,
+  i: Int,
+  lengths: [Duration],
+  past: [Burst],
+  allowance: Allowance,
+  sent: Burst,
+) {
+  require i >= 0 and plan.lets_start(i + 1, lengths, past, allowance)
+  require lengths[0] == sent.length and micros(sent.start) <= plan.starts[0]
+  claim Plan { starts: plan.starts[1..] }.lets_start(i, lengths[1..], past + [sent], allowance)
+
+  prove every j in 0..=i {
+    total(lengths[..j + 1]) == sent.length.micros() + total(lengths[1..][..j])
+  }
+
+  prove every k in 0..=past.size {
+    total_length((past + [sent])[k..]) == total_length(past[k..]) + sent.length.micros()
+  }
+}
+
+pub proof fn with_less_past(
+  departures: [Departure],
+  past: [Burst],
+  allowance: Allowance,
+  from: Int,
+  slack: Int,
+  extra: Burst,
+) {
+  require can_go(departures, past + [extra], allowance, from, slack)
+  claim can_go(departures, past, allowance, from, slack)
+
+  prove every k in 0..past.size {
+    total_length((past + [extra])[k..]) >= total_length(past[k..])
+  }
+
+  prove every plan: Plan {
+    if plan.serves(departures, past + [extra], allowance, from, slack) {
+      can_go(departures, past, allowance, from, slack)
+    }
+  } by {
+    with_plan(plan, departures, past, allowance, from, slack)
+  }
+}
+
+// One plan allows for the past and another starts late. Taking the later start of each does both.
+pub proof fn combined(
+  departures: [Departure],
+  past: [Burst],
+  allowance: Allowance,
+  from: Int,
+  slack: Int,
+  later: Int,
+) {
+  require can_go(departures, past, allowance, from, slack),
+    can_go(departures, [], allowance, later, 0),
+    slack >= 0
+  claim can_go(departures, past, allowance, later, slack)
+
+  prove every a: Plan, b: Plan {
+    if a.serves(departures, past, allowance, from, slack)
+        and b.serves(departures, [], allowance, later, 0) {
+      can_go(departures, past, allowance, later, slack)
+    }
+  } by {
+    starts = range_list(0, departures.size).map(i => max(a.starts[i], b.starts[i]))
+    with_plan(Plan { starts }, departures, past, allowance, later, slack)
+  }
+}
+
+// With room for them all, they can follow a frame back to back.
+pub proof fn back_to_back(
+  departures: [Departure],
+  past: [Burst],
+  allowance: Allowance,
+  slack: Int,
+  ahead: Burst,
+  room: Int,
+) {
+  require allowance.has_room_after(room), allowance.is_rested(past, room, micros(ahead.start))
+  require ahead.length.micros() + total(lengths_of(departures)) <= room
+  require every i, departure in departures {
+    ahead.end() + total(lengths_of(departures)[..i]) <= micros(departure.limit) + slack
+  }
+
+  claim can_go(departures, past + [ahead], allowance, micros(ahead.start), slack)
+
+  lengths = lengths_of(departures)
+  prove every i in 0..lengths.size { 0 <= total(lengths[..i]) <= total(lengths) }
+  prove every i in 0..lengths.size, j in 0..i {
+    total(lengths[..j]) + lengths[j].micros() <= total(lengths[..i])
+  }
+
+  prove every k in 0..=past.size {
+    total_length((past + [ahead])[k..]) == total_length(past[k..]) + ahead.length.micros()
+  }
+
+  starts = range_list(0, lengths.size).map(i => ahead.end() + total(lengths[..i]))
+  with_plan(Plan { starts }, departures, past + [ahead], allowance, micros(ahead.start), slack)
 }
