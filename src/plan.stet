@@ -317,3 +317,66 @@ pub proof fn back_to_back(
   starts = range_list(0, lengths.size).map(i => ahead.end() + total(lengths[..i]))
   with_plan(Plan { starts }, departures, past + [ahead], allowance, micros(ahead.start), slack)
 }
+
+// A forecast for a frame and then the packets is a plan for those.
+pub proof fn as_forecast(
+  departures: [Departure],
+  past: [Burst],
+  allowance: Allowance,
+  slack: Int,
+  ahead: Burst,
+  forecast: Plan,
+) {
+  require forecast.starts.size == departures.size + 1
+  require every start in forecast.starts { start >= micros(ahead.start) }
+  require every i, departure in departures {
+    forecast.starts[i + 1] <= micros(departure.limit) + slack
+      and forecast.lets_start(i + 1, [ahead.length] + lengths_of(departures), past, allowance)
+  }
+
+  claim can_go(departures, past + [ahead], allowance, micros(ahead.start), slack)
+
+  lengths = [ahead.length] + lengths_of(departures)
+  rest = Plan { starts: forecast.starts[1..] }
+  prove lengths[1..] == lengths_of(departures)
+  prove every i in 0..departures.size {
+    rest.lets_start(i, lengths[1..], past + [ahead], allowance)
+  } by {
+    follows_first(forecast, i, lengths, past, allowance, ahead)
+  }
+
+  with_plan(rest, departures, past + [ahead], allowance, micros(ahead.start), slack)
+}
+
+pub proof fn with_none(
+  departures: [Departure],
+  past: [Burst],
+  allowance: Allowance,
+  from: Int,
+  slack: Int,
+) {
+  claim if departures.size == 0 { can_go(departures, past, allowance, from, slack) }
+
+  if departures.size == 0 {
+    with_plan(Plan { starts: [] }, departures, past, allowance, from, slack)
+  }
+}
+
+// Only the packets' limits and lengths matter.
+pub proof fn relabeled(
+  departures: [Departure],
+  past: [Burst],
+  allowance: Allowance,
+  from: Int,
+  slack: Int,
+  others: [Departure],
+) {
+  require can_go(departures, past, allowance, from, slack), others.size == departures.size
+  require every i, other in others {
+    other.limit == departures[i].limit and other.length == departures[i].length
+  }
+
+  claim can_go(others, past, allowance, from, slack)
+
+  prove lengths_of(others) == lengths_of(departures)
+}

@@ -3,8 +3,9 @@
 // The plan is always to send the packets alone, in order of their limits. It never counts on a mix,
 // since a village may restart and forget what it held. The relay may be silent only while every
 // packet can still keep to that plan, and may send a frame only if those that have waited can.
-import ./airtime { Airtime, Allowance }
+import ./airtime { Airtime, Allowance, Burst, micros }
 import ./packet { PacketId }
+import ./plan { Plan, can_go, lengths_of }
 
 // A packet that has yet to be broadcast.
 pub data Departure {
@@ -12,7 +13,7 @@ pub data Departure {
   limit: MonotonicTime,
   length: Duration,  // of a frame that carries it alone
   has_waited: Bool = false,
-} where length >= 0s
+} where length >= 0s and limit < MonotonicTime.distant_future()
 
 pub type Schedule { pub readonly departures: List<Departure> = [], total_micros: Int = 0 }
   // The departures are in order of their limits.
@@ -35,8 +36,18 @@ pub spec fn Schedule.get(self, id: PacketId) -> Departure? {
   @departures.first_where(departure => departure.id == id)
 }
 
+pub spec fn Schedule.waited(self) -> [Departure] {
+  @departures.filter(departure => departure.has_waited)
+}
+
+// Those that have waited, apart from the ones that a frame carries.
+pub spec fn Schedule.left_by(self, carried: [PacketId]) -> [Departure] {
+  @departures.filter(other => other.has_waited and not carried.has(other.id))
+}
+
 pub fn Schedule.add(edit self, id: PacketId, limit: MonotonicTime, length: Duration) {
   proved require @get(id) is none
+  claim @waited() == (old self).waited()
   claim every other: PacketId {
     @get(other) == if other == id { Departure { id, limit, length } } else { (old self).get(other) }
   }
@@ -47,26 +58,43 @@ pub fn Schedule.add(edit self, id: PacketId, limit: MonotonicTime, length: Durat
 }
 
 pub fn Schedule.remove(edit self, id: PacketId) {
+  claim @departures == (old @departures).filter(departure => departure.id != id)
+  claim @waited() == (old self).waited()
+    or any gone in 0..(old self).waited().size { @waited() == (old self).waited().without(gone) }
   claim every other: PacketId {
     @get(other) == if other == id { none } else { (old self).get(other) }
   }
 
   position = @departures.find_where(departure => departure.id == id) else return
+  spec ahead = @departures[..position].filter(departure => departure.has_waited)
+  spec behind = @departures[position + 1..].filter(departure => departure.has_waited)
+  spec removed = @departures[position]
+  prove @departures == @departures[..position] + [removed] + @departures[position + 1..]
+  prove @waited() == ahead + (if removed.has_waited { [removed] } else { [] }) + behind
   @total_micros -= @departures.remove(position).length.micros()
+  prove @waited() == ahead + behind
+  prove if removed.has_waited { @waited() == (old self).waited().without(ahead.size) }
 }
 
 pub fn Schedule.remove_all(edit self, ids: [PacketId]) {
+  claim @waited() == (old self).left_by(ids)
   claim every id: PacketId {
     @get(id) == if ids.has(id) { none } else { (old self).get(id) }
   }
 
   for done, id in ids {
+    invariant @departures
+      == (old @departures).filter(departure => not ids[..done].has(departure.id))
     invariant every other: PacketId {
       @get(other) == if ids[..done].has(other) { none } else { (old self).get(other) }
     }
 
+    proof filtered_again(old @departures, ids[..done], id)
+    prove ids[..done + 1] == ids[..done] + [id]
     @remove(id)
   }
+
+  proof filtered_to_waited(old @departures, ids)
 }
 
 pub fn Schedule.first(self) -> PacketId? { @departures.first()?.id }
@@ -91,6 +119,15 @@ fn Schedule.lateness(
     if result == 0s and is_chosen(departure) { now + ahead <= departure.limit }
   }
 
+  // They can all go after that frame, with none later than this, unless the clock runs out first.
+  spec chosen = @departures.filter(departure => is_chosen(departure))
+  spec frame = Burst { start: now, length: ahead }
+  claim if every departure in @departures {
+    departure.limit + result < MonotonicTime.distant_future()
+  } {
+    can_go(chosen, airtime.history + [frame], airtime.allowance, micros(now), result.micros())
+  }
+
   // This runs for every frame that's heard, so it skips any packet that would be on time even last.
   total = ahead + @total_micros * 1us
   all_done = if airtime.has_room_for(total, now) {
@@ -106,8 +143,74 @@ fn Schedule.lateness(
   var latest = 0s
   for i, departure in pressed {
     invariant latest > 0s or every done in pressed[..i] { now + ahead <= done.limit }
+    invariant every j in 0..i { starts[j + 1] - pressed[j].limit <= latest }
 
     latest = max(latest, starts[i + 1] - departure.limit)
+  }
+
+  spec is_in_range = every departure in @departures {
+    departure.limit + latest < MonotonicTime.distant_future()
+  }
+
+  prove chosen == pressed + @departures[at_risk..].filter(departure => is_chosen(departure))
+  prove every i in pressed.size..chosen.size {
+    chosen[i].limit >= all_done and @departures.has(chosen[i])
+  }
+
+  prove if is_in_range {
+    every i in 0..pressed.size { starts[i + 1] < MonotonicTime.distant_future() }
+  }
+
+  prove if is_in_range and all_done == MonotonicTime.distant_future() {
+    can_go(chosen, airtime.history + [frame], airtime.allowance, micros(now), latest.micros())
+  } by {
+    prove chosen == pressed
+    plan.as_forecast(
+      pressed,
+      airtime.history,
+      airtime.allowance,
+      latest.micros(),
+      frame,
+      Plan.of(starts),
+    )
+  }
+
+  prove if is_in_range and all_done < MonotonicTime.distant_future() {
+    can_go(chosen, airtime.history + [frame], airtime.allowance, micros(now), latest.micros())
+  } by {
+    prove 0 <= plan.total(lengths_of(chosen)) <= @total_micros
+    prove total.micros() == ahead.micros() + @total_micros
+    prove every i in 0..chosen.size { plan.total(lengths_of(chosen)[..i]) <= @total_micros }
+    prove every i in 0..pressed.size {
+      plan.total(([ahead] + lengths_of(pressed))[..i + 1])
+        == ahead.micros() + plan.total(lengths_of(chosen)[..i])
+    }
+
+    prove every i in 0..pressed.size {
+      micros(starts[i + 1]) <= micros(pressed[i].limit) + latest.micros()
+    }
+
+    prove every i in 0..pressed.size {
+      micros(starts[i + 1]) >= micros(now) + plan.total(([ahead] + lengths_of(pressed))[..i + 1])
+    }
+
+    prove every i in 0..pressed.size {
+      frame.end() + plan.total(lengths_of(chosen)[..i]) <= micros(chosen[i].limit) + latest.micros()
+    }
+
+    prove micros(all_done) == frame.end() + @total_micros
+    prove every i in pressed.size..chosen.size {
+      frame.end() + plan.total(lengths_of(chosen)[..i]) <= micros(chosen[i].limit)
+    }
+
+    plan.back_to_back(
+      chosen,
+      airtime.history,
+      airtime.allowance,
+      latest.micros(),
+      frame,
+      total.micros(),
+    )
   }
 
   latest
@@ -116,14 +219,48 @@ fn Schedule.lateness(
 // Returns when the first packet has to leave, for the others to follow by their limits. Past frames
 // play no part, since leaving sooner wouldn't bring their airtime back sooner.
 pub fn Schedule.leave_by(self, allowance: Allowance) -> MonotonicTime {
+  claim every now: MonotonicTime {
+    if now < result and @is_within_reach(now) {
+      can_go(@departures, [], allowance, micros(result), 0)
+    }
+  }
+
+  proof plan.with_none(@departures, [], allowance, micros(MonotonicTime.distant_future()), 0)
   first = @departures.first() else return MonotonicTime.distant_future()
-  first.limit - @lateness(0s, Airtime.new(allowance), first.limit, _ => true)
+  late = @lateness(0s, Airtime.new(allowance), first.limit, _ => true)
+  prove @departures.filter(_ => true) == @departures
+  prove if every departure in @departures {
+    departure.limit + late < MonotonicTime.distant_future()
+  } {
+    can_go(@departures, [], allowance, micros(first.limit) - late.micros(), 0)
+  } by {
+    plan.with_less_past(@departures, [], allowance, micros(first.limit), late.micros(), Burst {
+      start: first.limit,
+      length: 0s,
+    })
+
+    plan.moved(@departures, [], allowance, micros(first.limit), late.micros(), -late.micros())
+  }
+
+  first.limit - late
+}
+
+// The clock doesn't run out just after the last limit. It has thousands of years to go.
+pub fn Schedule.is_within_reach(self, now: MonotonicTime) -> Bool {
+  last = @departures.last() else return true
+  last.limit - now < MonotonicTime.distant_future() - last.limit
 }
 
 // Returns false if a packet has to leave now. Otherwise they all count as having waited.
 pub fn Schedule.wait(edit self, airtime: Airtime, now: MonotonicTime) -> Bool {
+  require @is_within_reach(now)
+  claim @is_within_reach(now)
   claim if result {
     every departure in @departures { departure.has_waited }
+  }
+
+  claim if result {
+    can_go(@departures, airtime.history, airtime.allowance, micros(now), 0)
   }
 
   claim if not result { identical(self, old self) and @departures.size > 0 }
@@ -134,7 +271,32 @@ pub fn Schedule.wait(edit self, airtime: Airtime, now: MonotonicTime) -> Bool {
   }
 
   if @lateness(0s, airtime, now + 1us, _ => true) > 0s { return false }
+  prove @departures.filter(_ => true) == @departures
+  proof plan.with_less_past(
+    @departures,
+    airtime.history,
+    airtime.allowance,
+    micros(now + 1us),
+    0,
+    Burst { start: now + 1us, length: 0s },
+  )
+  proof plan.from_sooner(
+    @departures,
+    airtime.history,
+    airtime.allowance,
+    micros(now + 1us),
+    0,
+    micros(now),
+  )
   for edit departure in @departures { departure.has_waited = true }
+  proof plan.relabeled(
+    old @departures,
+    airtime.history,
+    airtime.allowance,
+    micros(now),
+    0,
+    @departures,
+  )
   true
 }
 
@@ -156,7 +318,31 @@ pub fn Schedule.has_room_for(
 ) -> Bool {
   require length >= 0s
   claim if result { @is_cleared_by(carried, now + length) }
+  claim if result {
+    can_go(
+      @left_by(carried),
+      airtime.history + [Burst { start: now, length }],
+      airtime.allowance,
+      micros(now),
+      0,
+    )
+  }
+
   claim result or @first_that_waited() is some(id) and @get(id) is not none
 
   @lateness(length, airtime, now, other => other.has_waited and not carried.has(other.id)) == 0s
+}
+
+proof fn filtered_again(departures: [Departure], ids: [PacketId], id: PacketId) {
+  claim departures
+      .filter(departure => not ids.has(departure.id))
+      .filter(departure => departure.id != id)
+    == departures.filter(departure => not (ids + [id]).has(departure.id))
+}
+
+proof fn filtered_to_waited(departures: [Departure], ids: [PacketId]) {
+  claim departures
+      .filter(departure => not ids.has(departure.id))
+      .filter(departure => departure.has_waited)
+    == departures.filter(other => other.has_waited and not ids.has(other.id))
 }
