@@ -1,9 +1,12 @@
 // The relay's rules. The caller passes in each frame and the time, and does the transmitting.
-import ./airtime { Airtime, Allowance, Burst, time_on_air }
+part proofs/relay
+
+import ./airtime { Airtime, Allowance, Burst, micros, time_on_air }
 import ./holdings { Heard, Holdings, is_vouched_for }
 import ./mix { Mix }
 import ./packet { Packet, PacketId, PayloadSize }
 import ./partners
+import ./plan { can_go }
 import ./queues { Queues, Waiting, max_queue_size }
 import ./schedule { Schedule }
 import ./seen { Seen }
@@ -36,6 +39,14 @@ fn time_alone(packet: Packet, allowance: Allowance) -> Duration {
   time_on_air(broadcast_size(1, 0, packet.payload.size), allowance.bit_rate)
 }
 
+// For claims: when the relay asked to be woken, and by how much its wakes have been late in all
+// since it last chose to wait.
+pub spec data Wakes { asked: MonotonicTime, late_micros: Int }
+
+pub spec fn Wakes.late_micros_at(self, now: MonotonicTime) -> Int {
+  @late_micros + max(micros(now) - micros(@asked), 0)
+}
+
 pub type Relay {
   pub readonly policy: Policy,
   pub readonly airtime: Airtime,
@@ -47,7 +58,28 @@ pub type Relay {
   owed_receipts: List<PacketId> = [],
   next_sweep: MonotonicTime = MonotonicTime.distant_past(),
   pub readonly carried: ProofOnly<List<List<PacketId>>> = proof_only([]),  // by each frame so far
+  pub readonly wakes: ProofOnly<Wakes> =
+    proof_only(Wakes { asked: MonotonicTime.distant_future(), late_micros: 0 }),
 }
+  // If it's woken when it asked, there's time and airtime for all the packets that have waited.
+  claim @wakes.late_micros >= 0
+    and can_go(
+      @schedule.waited(),
+      @airtime.history,
+      @airtime.allowance,
+      micros(@wakes.asked),
+      @wakes.late_micros,
+    )
+
+  // A packet that has waited counts as such until it's broadcast or acknowledged.
+  claim every method {
+    every id: PacketId {
+      if (old @schedule).get(id) is some(before) and @schedule.get(id) is some(after) {
+        after.has_waited or not before.has_waited
+      }
+    }
+  }
+
   // No two packets ever share more than one broadcast.
   claim every i in 0..@carried.size, j in 0..i {
     every a in @carried[i], b in @carried[i] {
@@ -65,6 +97,7 @@ pub type Relay {
   }
 
   claim every pub method except [transmit] { @carried == old @carried }
+  claim every pub method except [transmit, next_wake] { @wakes == old @wakes }
 
   // It learns what villages hold only from the frames that it hears.
   claim every method except [hear] { identical(@holdings, old @holdings) }
@@ -107,6 +140,7 @@ pub type Relay {
   }
 
 pub fn Relay.new(policy: Policy, allowance: Allowance) -> Relay {
+  proof plan.with_none([], [], allowance, micros(MonotonicTime.distant_future()), 0)
   Relay { policy, airtime: Airtime.new(allowance) }
 }
 
@@ -154,6 +188,7 @@ pub fn Relay.hear(edit self, frame: Frame, now: MonotonicTime) {
 }
 
 fn Relay.acknowledge(edit self, id: PacketId) {
+  proof @any_may_leave()
   @schedule.remove(id)
   if @queues.remove(id) { @totals.delivered += 1 }
 }
@@ -210,8 +245,13 @@ pub fn Relay.give_up(edit self, now: MonotonicTime) -> List<PacketId> {
 
 // Says whether this frame would leave every packet that has waited time to start by its limit.
 fn Relay.has_room_for(self, group: [Waiting], receipts: Size, now: MonotonicTime) -> Bool {
+  claim if result and group.size <= max_labels and receipts <= max_receipts {
+    @is_harmless(group, receipts, now)
+  }
+
   mixed_bytes = group.map(waiting => waiting.packet.payload.size).max() else 0
   length = @length_of(u8(group.size), u8(receipts), mixed_bytes)
+  proof @slack_is_harmless(group.map(waiting => waiting.packet.id), Burst { start: now, length })
   @schedule.has_room_for(group.map(waiting => waiting.packet.id), length, @airtime, now)
 }
 
@@ -339,6 +379,14 @@ pub fn Relay.transmit(edit self, now: MonotonicTime) -> Broadcast? {
     sent.ids() == usual.map(waiting => waiting.packet.id)
   }
 
+  claim @has_acted_at(now)
+  claim @wakes.late_micros
+    == if result is none and (old @airtime).is_free(now) {
+      0
+    } else {
+      (old @wakes).late_micros_at(now)
+    }
+
   // No frame keeps the radio past the limit of a packet that has waited, unless it only carries the
   // first of those. That one's time was set aside when the relay chose to wait.
   claim if result is some(sent) {
@@ -360,15 +408,24 @@ pub fn Relay.transmit(edit self, now: MonotonicTime) -> Broadcast? {
   claim @totals.saved() - (old @totals).saved()
     == if result is some(sent) { max(sent.mix.labels.size - 1, 0) } else { 0 }
 
+  proof @woken_at(now)
+  @wakes = proof_only(Wakes { asked: now, late_micros: @wakes.late_micros_at(now) })
+
   if not @airtime.is_free(now) { return none }
   var wanted = partners.choose(@queues, @holdings, now)
   if wanted.is_empty() and @owed_receipts.is_empty() {
-    if @schedule.wait(@airtime, now) { return none }
+    if @schedule.wait(@airtime, now) {
+      prove @schedule.waited() == @schedule.departures
+      @wakes = proof_only(Wakes { asked: now, late_micros: 0 })
+      return none
+    }
+
     wanted = @with_partners(@schedule.first(), now)
   }
 
   group = @give_way(wanted, now)
   receipts = @receipts_for(group, now)
+  proof @first_may_go(group, now)
   @owed_receipts.remove_range(0, receipts.size)
   @send(group, receipts, now)
 }
@@ -380,7 +437,9 @@ fn Relay.send(
   take receipts: List<PacketId>,
   now: MonotonicTime,
 ) -> Broadcast {
-  proved require @may_send(group, now)
+  proved require @may_send(group, now) and @wakes.asked == now
+  proved require receipts.size <= max_receipts and @is_harmless(group, receipts.size, now)
+  claim @wakes == old @wakes and not @airtime.is_free(now)
   spec ids = group.map(waiting => waiting.packet.id)
   claim result.mix.is_mix_of(group.map(waiting => waiting.packet))
     and result.receipts == old receipts
@@ -417,14 +476,56 @@ fn Relay.send(
   broadcast
 }
 
-// After `transmit`, returns when to call it again if no frame is heard first.
-pub fn Relay.next_wake(self, now: MonotonicTime) -> MonotonicTime {
+// As `transmit` leaves it: the radio isn't free, or else all the new packets are waiting.
+pub spec fn Relay.has_acted_at(self, now: MonotonicTime) -> Bool {
+  @wakes.asked == now and (not @airtime.is_free(now) or @schedule.is_waiting(now))
+}
+
+// After `transmit`, returns when to call it again if no frame is heard first. Only `wakes` changes.
+pub fn Relay.next_wake(edit self, now: MonotonicTime) -> MonotonicTime {
   // The relay never sleeps through the end of a packet's wait, unless it can't transmit then.
   claim every _, queue in @queues.by_destination {
     every waiting in queue { result <= max(waiting.due, @airtime.free_at) }
   }
 
+  // It's back as soon as the radio is, so that no packet waits without being marked.
+  claim if not @airtime.is_free(now) { result == @airtime.free_at }
+
+  // That's early enough for all the packets that have waited, by the first claim on Relay.
+  claim if (old self).has_acted_at(now) { @wakes.asked == max(now, result) }
+  claim @wakes.late_micros == old @wakes.late_micros
+  claim identical(self, Relay { ..old self, wakes: @wakes })
+
+  wake = @wake_time(now)
+  @wakes =
+    proof_only(if @has_acted_at(now) { Wakes { ..@wakes, asked: max(now, wake) } } else { @wakes })
+  wake
+}
+
+fn Relay.wake_time(self, now: MonotonicTime) -> MonotonicTime {
+  claim if @has_acted_at(now) { @is_on_course(max(now, result), @wakes.late_micros) }
+
+  proof @may_sleep_while_busy(now)
   if not @airtime.is_free(now) { return @airtime.free_at }
   leave_by = @schedule.leave_by(@airtime.allowance)
-  min(@queues.most_urgent()?.due else leave_by, leave_by)
+  wake = min(@queues.most_urgent()?.due else leave_by, leave_by)
+  proof @may_sleep_while_waiting(now, wake, leave_by)
+  wake
+}
+
+// A packet that has waited is never past its limit while it's yet to go, and so when it starts, by
+// more than the relay has been woken late.
+pub proof fn Relay.keeps_limits(self, id: PacketId, now: MonotonicTime) {
+  require @schedule.get(id) is some(departure) and departure.has_waited
+  claim @queues.get(id) is some(waiting)
+    and micros(now) <= micros(waiting.due) + @wakes.late_micros_at(now)
+
+  @woken_at(now)
+  plan.none_is_late(
+    @schedule.waited(),
+    @airtime.history,
+    @airtime.allowance,
+    micros(now),
+    @wakes.late_micros_at(now),
+  )
 }

@@ -251,6 +251,11 @@ pub fn Schedule.is_within_reach(self, now: MonotonicTime) -> Bool {
   last.limit - now < MonotonicTime.distant_future() - last.limit
 }
 
+// As `wait` leaves it.
+pub spec fn Schedule.is_waiting(self, now: MonotonicTime) -> Bool {
+  @is_within_reach(now) and every departure in @departures { departure.has_waited }
+}
+
 // Returns false if a packet has to leave now. Otherwise they all count as having waited.
 pub fn Schedule.wait(edit self, airtime: Airtime, now: MonotonicTime) -> Bool {
   require @is_within_reach(now)
@@ -345,4 +350,17 @@ proof fn filtered_to_waited(departures: [Departure], ids: [PacketId]) {
       .filter(departure => not ids.has(departure.id))
       .filter(departure => departure.has_waited)
     == departures.filter(other => other.has_waited and not ids.has(other.id))
+}
+
+pub proof fn Schedule.after_first(self, id: PacketId) {
+  require @first_that_waited() == id
+  claim @waited().size > 0 and @get(id) == @waited()[0] and @left_by([id]) == @waited()[1..]
+
+  if @departures.find_where(departure => departure.has_waited) is some(first) {
+    prove @departures == @departures[..first] + [@departures[first]] + @departures[first + 1..]
+    prove @departures[..first].filter(departure => departure.has_waited) == []
+    prove @departures[..first].filter(other => other.has_waited and not [id].has(other.id)) == []
+    prove @departures[first + 1..].filter(departure => departure.has_waited)
+      == @departures[first + 1..].filter(other => other.has_waited and not [id].has(other.id))
+  }
 }
