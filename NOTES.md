@@ -53,6 +53,7 @@ None.
 - A village skips empty lines, and reports a bad line on standard error and goes on. It keeps
   receiving after its input ends.
 - Reports that can't be printed don't stop the relay. If 1,024 are unread, newer ones are dropped.
+  Packets that are given up together make one report for every 256.
 - The exit code is 2 for bad options, and 1 if the socket fails, a village can't print a packet, the
   relay can't print its last totals, or a village stops with bad lines or unconfirmed packets.
   Otherwise a stop by signal exits with 0.

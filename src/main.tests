@@ -62,6 +62,20 @@ test "a lone packet leaves at its limit, is retried, and is then given up" {
   })
 }
 
+test "every packet is reported, however many are given up at once" {
+  // The last of these spends the allowance, so the relay sleeps while they all go unanswered.
+  count = 1099
+  options = "--max-wait 0s --attempts 1 --ack-timeout 30s --bit-rate 1000000 --airtime 222ms"
+  with_relay("{options} --report-every 1h", relay => {
+    packets = List.filled_by(count, i => sample(1, u8(2 + i % 2), number: u32(i)))
+    for sent in packets { expect send(offer_of(sent)) == broadcast_of([sent]) }
+    wait(2m)
+    printed = relay.stdout()
+    expect printed.count("\n") == count
+    expect packets.all(sent => printed.contains("gave up on {sent.id}\n"))
+  })
+}
+
 test "the relay wakes early, so that a long packet doesn't make the next one late" {
   with_relay("--max-wait 2s", _ => {
     (long, help) = (sample(1, 2, List.filled(1024, u8(0))), sample(3, 4, "help"))

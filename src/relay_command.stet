@@ -5,11 +5,16 @@ import net
 import queue
 import tasks
 import ./airtime { Allowance, BitRate, time_on_air }
+import ./queues { max_queue_size }
 import ./radio { Addresses, Interval, Radio }
 import ./relay { Attempts, Policy, Relay }
 import ./wire { max_frame_bytes }
 
 const max_unread_reports = 1024
+
+// Nothing is printed until the relay next waits, so there has to be room to give up on every packet
+// in all 256 queues at once.
+const max_lines_per_report = (256 * max_queue_size).ceil_div(max_unread_reports)
 
 // A packet that sets no limit of its own carries one of about 65 s.
 type Wait = Duration where 0s <= it <= 1m, "has to be from 0s to 1m"
@@ -43,7 +48,11 @@ fn forward(edit relay: Relay, radio: Radio, report_every: Duration, report: fn(t
   var next_report = Clock.monotonic() + report_every
   while not tasks.is_canceled() {
     now = Clock.monotonic()
-    for id in relay.give_up(now) { report("gave up on {id}") }
+    given_up = relay.give_up(now)
+    for ids in given_up.chunks(max_lines_per_report) {
+      report(ids.map(id => "gave up on {id}").join("\n"))
+    }
+
     if relay.transmit(now) is some(broadcast) { radio.send(:broadcast(broadcast)) }
     if now >= next_report {
       report(summary(relay))
