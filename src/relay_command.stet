@@ -5,10 +5,11 @@ import net
 import queue
 import tasks
 import ./airtime { Allowance, BitRate, time_on_air }
+import ./packet { PacketId }
 import ./queues { max_queue_size }
 import ./radio { Addresses, Interval, Radio }
 import ./relay { Attempts, Policy, Relay }
-import ./wire { max_frame_bytes }
+import ./wire { Frame, max_frame_bytes }
 
 const max_unread_reports = 1024
 
@@ -45,6 +46,33 @@ fn summary(relay: Relay) -> Text {
 
 // Runs until it's canceled.
 fn forward(edit relay: Relay, radio: Radio, report_every: Duration, report: fn(take Text)) {
+  // The rules hear only what the radio received, and the radio sends only what they returned.
+  claim before Relay.hear(_, frame, _) { last Radio.receive returned heard and heard == frame }
+  claim before Radio.send(_, frame) {
+    last Relay.transmit returned some(broadcast) and frame == Frame.broadcast(broadcast)
+  }
+
+  claim before Radio.send(_, _) { Radio.send.calls.size < Relay.transmit.calls.size }
+  claim after Relay.transmit(_, _) returned some(_) { Radio.send called }
+
+  // No packet that has used up its attempts is broadcast again.
+  claim before Relay.transmit(rules, now) {
+    every id: PacketId {
+      if rules.queues.get(id) is some(waiting) and waiting.due <= now {
+        waiting.attempts < rules.policy.max_attempts
+      }
+    }
+  }
+
+  // It only sleeps once the rules have acted on all that was heard, and for no longer than they
+  // ask.
+  claim before Radio.receive(_, deadline) {
+    last Relay.next_wake returned wake and deadline <= wake
+  }
+
+  claim before Radio.receive(_, _) { Radio.receive.calls.size < Relay.next_wake.calls.size }
+  claim before Relay.next_wake(rules, now) { rules.has_acted_at(now) }
+
   var next_report = Clock.monotonic() + report_every
   while not tasks.is_canceled() {
     now = Clock.monotonic()
@@ -70,6 +98,8 @@ fn print_report(line: Str) {
 }
 
 pub fn run(options: Options) {
+  claim never uses Udp.send except [forward]
+
   Options { max_wait, ack_timeout, attempts, airtime, period, bit_rate, .. } = options
   var relay = Relay.new(
     Policy { max_wait, ack_timeout, max_attempts: attempts },

@@ -39,6 +39,24 @@ fn read_messages(own_village: VillageId, submit: fn(take Message) -> Bool) -> In
 }
 
 fn react(edit village: Village, radio: Radio, frame: Frame) {
+  // What's delivered is printed once, and before it's acknowledged.
+  claim before io.write_stdout(line) {
+    last Village.hear returned heard
+      and heard.delivery is some(packet)
+      and line == lines.format(packet).bytes
+  }
+
+  claim io.write_stdout.calls.size <= 1
+  claim after Village.hear(_, _, _) returned heard {
+    heard.delivery is none or io.write_stdout called
+  }
+
+  claim before Radio.send(_, reply) {
+    last Village.hear returned heard
+      and heard.reply == reply
+      and (heard.delivery is none or io.write_stdout returned _)
+  }
+
   reaction = village.hear(frame, Clock.monotonic())
 
   // If the packet can't be printed, this fails, and it's never acknowledged.
@@ -52,6 +70,9 @@ fn exchange(
   radio: Radio,
   messages: concurrent fn(take queue.Request<Message>) -> queue.Response<Message>,
 ) {
+  // After a packet couldn't be printed, a repeat of it mustn't be acknowledged either.
+  claim before Radio.send(_, _) { io.write_stdout never failed }
+
   radio.send(:hello(village.station))
   while not tasks.is_canceled() {
     if village.has_room() and queue.try_pop(messages) is :ok(message) {
