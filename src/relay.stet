@@ -80,6 +80,11 @@ pub type Relay {
     }
   }
 
+  // Every frame is still on the allowance's books, and the saving is counted over all of them.
+  claim @airtime.history.size == @carried.size
+  claim @totals.carried == @carried.sum(ids => ids.size)
+  claim @totals.broadcasts == @carried.count(ids => ids.size > 0)
+
   // No two packets ever share more than one broadcast.
   claim every i in 0..@carried.size, j in 0..i {
     every a in @carried[i], b in @carried[i] {
@@ -140,6 +145,8 @@ pub type Relay {
   }
 
 pub fn Relay.new(policy: Policy, allowance: Allowance) -> Relay {
+  claim result.holdings.frames == [] and result.carried == [] and result.totals == Totals {}
+
   proof plan.with_none([], [], allowance, micros(MonotonicTime.distant_future()), 0)
   Relay { policy, airtime: Airtime.new(allowance) }
 }
