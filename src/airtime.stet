@@ -111,7 +111,6 @@ pub fn Airtime.spend(edit self, size: FrameSize, now: MonotonicTime) -> Duration
   @free_at = now + burst.length
 
   while @used > @allowance.most_used() {
-    invariant @recent.size <= @history.size
     invariant every i in 0..@recent.size {
       @recent[i] == @history[@history.size - @recent.size + i]
     }
@@ -119,7 +118,6 @@ pub fn Airtime.spend(edit self, size: FrameSize, now: MonotonicTime) -> Duration
     invariant @used.micros() == total_length(@history[@history.size - @recent.size..])
     invariant are_past(@history[..@history.size - @recent.size], @allowance.period, @free_at)
 
-    invariant @free_at >= now + burst.length
     invariant every time: MonotonicTime {
       if @allowance.is_rested(@history, 0, micros(time)) { @free_at <= time }
     }
@@ -184,7 +182,6 @@ pub fn Airtime.forecast(self, lengths: [Duration], now: MonotonicTime) -> List<M
   var starts = List<MonotonicTime>(), free_at = max(now, @free_at), used = @used, expired = 0
   for done, length in lengths {
     invariant starts.size == done and free_at >= now and every start in starts { start >= now }
-    invariant every i in 0..done { starts[i] + lengths[i] <= free_at }
     invariant used <= most_used and free_at >= @free_at and expired >= 0
     invariant free_at == MonotonicTime.distant_future()
       or (@is_forecast(starts, lengths, expired, used, free_at)
@@ -256,10 +253,7 @@ proof fn burst_fits(airtime: Airtime, burst: Burst, from: Int) {
 
   period = airtime.allowance.period
   past = airtime.history[..airtime.history.size - airtime.recent.size]
-  recent = airtime.history[past.size..]
   if burst.charge(from, period) > 0 {
-    prove airtime.history == past + recent
-
     // The older bursts ended before this period began.
     prove charged(past, from, period) <= 0
   }

@@ -141,15 +141,6 @@ pub proof fn from_rest(
   require can_go(departures, past, allowance, from, slack),
     not allowance.is_rested(past, 0, later - 1)
   claim can_go(departures, past, allowance, later, slack)
-
-  prove every plan: Plan {
-    if plan.serves(departures, past, allowance, from, slack) {
-      can_go(departures, past, allowance, later, slack)
-    }
-  } by {
-    prove every i in 0..departures.size { total(lengths_of(departures)[..i]) >= 0 }
-    with_plan(plan, departures, past, allowance, later, slack)
-  }
 }
 
 pub proof fn without_one(
@@ -212,8 +203,6 @@ pub proof fn first_sent(
     } by {
       follows_first(plan, i, lengths_of(departures), past, allowance, sent)
     }
-
-    with_plan(rest, departures[1..], past + [sent], allowance, from, slack)
   }
 }
 
@@ -228,14 +217,6 @@ pub proof fn follows_first(
   require i >= 0 and plan.lets_start(i + 1, lengths, past, allowance)
   require lengths[0] == sent.length and micros(sent.start) <= plan.starts[0]
   claim Plan { starts: plan.starts[1..] }.lets_start(i, lengths[1..], past + [sent], allowance)
-
-  prove every j in 0..=i {
-    total(lengths[..j + 1]) == sent.length.micros() + total(lengths[1..][..j])
-  }
-
-  prove every k in 0..=past.size {
-    total_length((past + [sent])[k..]) == total_length(past[k..]) + sent.length.micros()
-  }
 }
 
 pub proof fn with_less_past(
@@ -248,18 +229,6 @@ pub proof fn with_less_past(
 ) {
   require can_go(departures, past + [extra], allowance, from, slack)
   claim can_go(departures, past, allowance, from, slack)
-
-  prove every k in 0..past.size {
-    total_length((past + [extra])[k..]) >= total_length(past[k..])
-  }
-
-  prove every plan: Plan {
-    if plan.serves(departures, past + [extra], allowance, from, slack) {
-      can_go(departures, past, allowance, from, slack)
-    }
-  } by {
-    with_plan(plan, departures, past, allowance, from, slack)
-  }
 }
 
 // One plan allows for the past and another starts late. Taking the later start of each does both.
@@ -306,13 +275,6 @@ pub proof fn back_to_back(
 
   lengths = lengths_of(departures)
   prove every i in 0..lengths.size { 0 <= total(lengths[..i]) <= total(lengths) }
-  prove every i in 0..lengths.size, j in 0..i {
-    total(lengths[..j]) + lengths[j].micros() <= total(lengths[..i])
-  }
-
-  prove every k in 0..=past.size {
-    total_length((past + [ahead])[k..]) == total_length(past[k..]) + ahead.length.micros()
-  }
 
   starts = range_list(0, lengths.size).map(i => ahead.end() + total(lengths[..i]))
   with_plan(Plan { starts }, departures, past + [ahead], allowance, micros(ahead.start), slack)
@@ -338,14 +300,9 @@ pub proof fn as_forecast(
 
   lengths = [ahead.length] + lengths_of(departures)
   rest = Plan { starts: forecast.starts[1..] }
-  prove lengths[1..] == lengths_of(departures)
   prove every i in 0..departures.size {
     rest.lets_start(i, lengths[1..], past + [ahead], allowance)
-  } by {
-    follows_first(forecast, i, lengths, past, allowance, ahead)
   }
-
-  with_plan(rest, departures, past + [ahead], allowance, micros(ahead.start), slack)
 }
 
 pub proof fn with_none(
@@ -356,10 +313,6 @@ pub proof fn with_none(
   slack: Int,
 ) {
   claim if departures.size == 0 { can_go(departures, past, allowance, from, slack) }
-
-  if departures.size == 0 {
-    with_plan(Plan { starts: [] }, departures, past, allowance, from, slack)
-  }
 }
 
 // Only the packets' limits and lengths matter.

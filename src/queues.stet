@@ -133,7 +133,6 @@ pub fn Queues.mark_sent(edit self, ids: [PacketId], retry_at: MonotonicTime) {
   }
 
   for done, id in ids {
-    invariant @count() == (old self).count()
     invariant every other: PacketId {
       if ids[..done].has(other) {
         (old self).get(other) is some(earlier)
@@ -220,7 +219,6 @@ fn Queues.hopeless(self, max_attempts: Int, now: MonotonicTime) -> List<PacketId
 
     spec before = ids
     for done, waiting in queue {
-      invariant are_distinct(ids)
       invariant every id: PacketId {
         ids.has(id)
           == (before.has(id) or any other in queue[..done] {

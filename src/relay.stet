@@ -147,7 +147,6 @@ pub type Relay {
 pub fn Relay.new(policy: Policy, allowance: Allowance) -> Relay {
   claim result.holdings.frames == [] and result.carried == [] and result.totals == Totals {}
 
-  proof plan.with_none([], [], allowance, micros(MonotonicTime.distant_future()), 0)
   Relay { policy, airtime: Airtime.new(allowance) }
 }
 

@@ -69,7 +69,6 @@ pub fn Schedule.remove(edit self, id: PacketId) {
   spec ahead = @departures[..position].filter(departure => departure.has_waited)
   spec behind = @departures[position + 1..].filter(departure => departure.has_waited)
   spec removed = @departures[position]
-  prove @departures == @departures[..position] + [removed] + @departures[position + 1..]
   prove @waited() == ahead + (if removed.has_waited { [removed] } else { [] }) + behind
   @total_micros -= @departures.remove(position).length.micros()
   prove @waited() == ahead + behind
@@ -225,10 +224,8 @@ pub fn Schedule.leave_by(self, allowance: Allowance) -> MonotonicTime {
     }
   }
 
-  proof plan.with_none(@departures, [], allowance, micros(MonotonicTime.distant_future()), 0)
   first = @departures.first() else return MonotonicTime.distant_future()
   late = @lateness(0s, Airtime.new(allowance), first.limit, _ => true)
-  prove @departures.filter(_ => true) == @departures
   prove if every departure in @departures {
     departure.limit + late < MonotonicTime.distant_future()
   } {
@@ -276,7 +273,6 @@ pub fn Schedule.wait(edit self, airtime: Airtime, now: MonotonicTime) -> Bool {
   }
 
   if @lateness(0s, airtime, now + 1us, _ => true) > 0s { return false }
-  prove @departures.filter(_ => true) == @departures
   proof plan.with_less_past(
     @departures,
     airtime.history,

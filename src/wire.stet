@@ -109,10 +109,7 @@ fn put_labels(edit out: List<u8>, labels: [Label]) {
   claim out == old out + labels.flat_map(label_bytes)
   claim out.size == old out.size + 12 * labels.size
 
-  for done, label in labels {
-    invariant out == old out + labels[..done].flat_map(label_bytes)
-    invariant out.size == old out.size + 12 * done
-
+  for label in labels {
     put_id(edit out, label.id)
     out.put_be16(u16(label.size))
   }
@@ -122,12 +119,7 @@ fn put_ids(edit out: List<u8>, ids: [PacketId]) {
   claim out == old out + ids.flat_map(id_bytes)
   claim out.size == old out.size + 10 * ids.size
 
-  for done, id in ids {
-    invariant out == old out + ids[..done].flat_map(id_bytes)
-    invariant out.size == old out.size + 10 * done
-
-    put_id(edit out, id)
-  }
+  for id in ids { put_id(edit out, id) }
 }
 
 fn put_broadcast(edit out: List<u8>, broadcast: Broadcast) {
@@ -173,7 +165,6 @@ pub fn encode(frame: Frame) -> List<u8> {
     }
   }
 
-  prove out == body_bytes(frame)
   out.put_be32(crc.crc32(0, out))
   out
 }

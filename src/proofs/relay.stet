@@ -31,7 +31,6 @@ proof fn Relay.woken_at(self, now: MonotonicTime) {
   (asked, late) = (micros(@wakes.asked), @wakes.late_micros)
   delay = @wakes.late_micros_at(now) - late
   plan.moved(waited, past, allowance, asked, late, delay)
-  plan.from_sooner(waited, past, allowance, asked + delay, late + delay, micros(now))
 }
 
 // An acknowledgment may take any packet out of the plan.
@@ -55,7 +54,6 @@ proof fn Relay.first_may_go(self, group: [Waiting], now: MonotonicTime) {
   if group.size == 1 and @schedule.first_that_waited() == group[0].packet.id {
     (waited, past, allowance) = (@schedule.waited(), @airtime.history, @airtime.allowance)
     frame = Burst { start: now, length: time_alone(group[0].packet, allowance) }
-    prove group.map(waiting => waiting.packet.id) == [group[0].packet.id]
     @schedule.after_first(group[0].packet.id)
     plan.first_sent(waited, past, allowance, @wakes.late_micros, frame)
   }
@@ -88,7 +86,6 @@ proof fn Relay.may_sleep_while_waiting(
   (waited, past, allowance) = (@schedule.waited(), @airtime.history, @airtime.allowance)
   (asked, late) = (micros(@wakes.asked), @wakes.late_micros)
   if now < wake and @schedule.is_waiting(now) {
-    prove waited == @schedule.departures
     plan.combined(waited, past, allowance, asked, late, micros(leave_by))
     plan.from_sooner(waited, past, allowance, micros(leave_by), late, micros(wake))
   }
