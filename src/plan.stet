@@ -305,16 +305,6 @@ pub proof fn as_forecast(
   }
 }
 
-pub proof fn with_none(
-  departures: [Departure],
-  past: [Burst],
-  allowance: Allowance,
-  from: Int,
-  slack: Int,
-) {
-  claim if departures.size == 0 { can_go(departures, past, allowance, from, slack) }
-}
-
 // Only the packets' limits and lengths matter.
 pub proof fn relabeled(
   departures: [Departure],

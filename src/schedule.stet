@@ -3,6 +3,8 @@
 // The plan is always to send the packets alone, in order of their limits. It never counts on a mix,
 // since a village may restart and forget what it held. The relay may be silent only while every
 // packet can still keep to that plan, and may send a frame only if those that have waited can.
+part proofs/schedule
+
 import ./airtime { Airtime, Allowance, Burst, micros }
 import ./packet { PacketId }
 import ./plan { Plan, can_go, lengths_of }
@@ -102,6 +104,22 @@ pub fn Schedule.first_that_waited(self) -> PacketId? {
   @departures.first_where(departure => departure.has_waited)?.id
 }
 
+// The packets can all go after this frame, with none later than `late`.
+pub spec fn can_follow(
+  departures: [Departure],
+  frame: Burst,
+  airtime: Airtime,
+  late: Duration,
+) -> Bool {
+  past = airtime.history + [frame]
+  can_go(departures, past, airtime.allowance, micros(frame.start), late.micros())
+}
+
+// The clock wouldn't run out first.
+spec fn Schedule.can_be_late_by(self, late: Duration) -> Bool {
+  every departure in @departures { departure.limit + late < MonotonicTime.distant_future() }
+}
+
 // Returns how late the latest of the chosen packets would be, if they followed a frame that starts
 // now and takes `ahead`.
 fn Schedule.lateness(
@@ -118,14 +136,9 @@ fn Schedule.lateness(
     if result == 0s and is_chosen(departure) { now + ahead <= departure.limit }
   }
 
-  // They can all go after that frame, with none later than this, unless the clock runs out first.
   spec chosen = @departures.filter(departure => is_chosen(departure))
   spec frame = Burst { start: now, length: ahead }
-  claim if every departure in @departures {
-    departure.limit + result < MonotonicTime.distant_future()
-  } {
-    can_go(chosen, airtime.history + [frame], airtime.allowance, micros(now), result.micros())
-  }
+  claim if @can_be_late_by(result) { can_follow(chosen, frame, airtime, result) }
 
   // This runs for every frame that's heard, so it skips any packet that would be on time even last.
   total = ahead + @total_micros * 1us
@@ -147,69 +160,18 @@ fn Schedule.lateness(
     latest = max(latest, starts[i + 1] - departure.limit)
   }
 
-  spec is_in_range = every departure in @departures {
-    departure.limit + latest < MonotonicTime.distant_future()
-  }
-
   prove chosen == pressed + @departures[at_risk..].filter(departure => is_chosen(departure))
   prove every i in pressed.size..chosen.size {
     chosen[i].limit >= all_done and @departures.has(chosen[i])
   }
 
-  prove if is_in_range {
-    every i in 0..pressed.size { starts[i + 1] < MonotonicTime.distant_future() }
-  }
-
-  prove if is_in_range and all_done == MonotonicTime.distant_future() {
-    can_go(chosen, airtime.history + [frame], airtime.allowance, micros(now), latest.micros())
-  } by {
-    prove chosen == pressed
-    plan.as_forecast(
-      pressed,
-      airtime.history,
-      airtime.allowance,
-      latest.micros(),
-      frame,
-      Plan.of(starts),
-    )
-  }
-
-  prove if is_in_range and all_done < MonotonicTime.distant_future() {
-    can_go(chosen, airtime.history + [frame], airtime.allowance, micros(now), latest.micros())
-  } by {
-    prove 0 <= plan.total(lengths_of(chosen)) <= @total_micros
-    prove total.micros() == ahead.micros() + @total_micros
-    prove every i in 0..chosen.size { plan.total(lengths_of(chosen)[..i]) <= @total_micros }
-    prove every i in 0..pressed.size {
-      plan.total(([ahead] + lengths_of(pressed))[..i + 1])
-        == ahead.micros() + plan.total(lengths_of(chosen)[..i])
+  prove 0 <= plan.total(lengths_of(chosen)) <= @total_micros
+  prove if @can_be_late_by(latest) { can_follow(chosen, frame, airtime, latest) } by {
+    if all_done == MonotonicTime.distant_future() {
+      by_forecast(chosen, frame, airtime, latest, starts)
+    } else {
+      by_room(chosen, frame, airtime, latest, starts, pressed, total)
     }
-
-    prove every i in 0..pressed.size {
-      micros(starts[i + 1]) <= micros(pressed[i].limit) + latest.micros()
-    }
-
-    prove every i in 0..pressed.size {
-      micros(starts[i + 1]) >= micros(now) + plan.total(([ahead] + lengths_of(pressed))[..i + 1])
-    }
-
-    prove every i in 0..pressed.size {
-      frame.end() + plan.total(lengths_of(chosen)[..i]) <= micros(chosen[i].limit) + latest.micros()
-    }
-
-    prove micros(all_done) == frame.end() + @total_micros
-    prove every i in pressed.size..chosen.size {
-      frame.end() + plan.total(lengths_of(chosen)[..i]) <= micros(chosen[i].limit)
-    }
-
-    plan.back_to_back(
-      chosen,
-      airtime.history,
-      airtime.allowance,
-      latest.micros(),
-      frame,
-      total.micros(),
-    )
   }
 
   latest
@@ -226,19 +188,7 @@ pub fn Schedule.leave_by(self, allowance: Allowance) -> MonotonicTime {
 
   first = @departures.first() else return MonotonicTime.distant_future()
   late = @lateness(0s, Airtime.new(allowance), first.limit, _ => true)
-  prove if every departure in @departures {
-    departure.limit + late < MonotonicTime.distant_future()
-  } {
-    can_go(@departures, [], allowance, micros(first.limit) - late.micros(), 0)
-  } by {
-    plan.with_less_past(@departures, [], allowance, micros(first.limit), late.micros(), Burst {
-      start: first.limit,
-      length: 0s,
-    })
-
-    plan.moved(@departures, [], allowance, micros(first.limit), late.micros(), -late.micros())
-  }
-
+  proof @can_start_sooner(Airtime.new(allowance), first.limit, late)
   first.limit - late
 }
 
@@ -273,31 +223,8 @@ pub fn Schedule.wait(edit self, airtime: Airtime, now: MonotonicTime) -> Bool {
   }
 
   if @lateness(0s, airtime, now + 1us, _ => true) > 0s { return false }
-  proof plan.with_less_past(
-    @departures,
-    airtime.history,
-    airtime.allowance,
-    micros(now + 1us),
-    0,
-    Burst { start: now + 1us, length: 0s },
-  )
-  proof plan.from_sooner(
-    @departures,
-    airtime.history,
-    airtime.allowance,
-    micros(now + 1us),
-    0,
-    micros(now),
-  )
   for edit departure in @departures { departure.has_waited = true }
-  proof plan.relabeled(
-    old @departures,
-    airtime.history,
-    airtime.allowance,
-    micros(now),
-    0,
-    @departures,
-  )
+  proof can_wait(old @departures, @departures, airtime, now)
   true
 }
 
@@ -320,43 +247,10 @@ pub fn Schedule.has_room_for(
   require length >= 0s
   claim if result { @is_cleared_by(carried, now + length) }
   claim if result {
-    can_go(
-      @left_by(carried),
-      airtime.history + [Burst { start: now, length }],
-      airtime.allowance,
-      micros(now),
-      0,
-    )
+    can_follow(@left_by(carried), Burst { start: now, length }, airtime, 0s)
   }
 
   claim result or @first_that_waited() is some(id) and @get(id) is not none
 
   @lateness(length, airtime, now, other => other.has_waited and not carried.has(other.id)) == 0s
-}
-
-proof fn filtered_again(departures: [Departure], ids: [PacketId], id: PacketId) {
-  claim departures
-      .filter(departure => not ids.has(departure.id))
-      .filter(departure => departure.id != id)
-    == departures.filter(departure => not (ids + [id]).has(departure.id))
-}
-
-proof fn filtered_to_waited(departures: [Departure], ids: [PacketId]) {
-  claim departures
-      .filter(departure => not ids.has(departure.id))
-      .filter(departure => departure.has_waited)
-    == departures.filter(other => other.has_waited and not ids.has(other.id))
-}
-
-pub proof fn Schedule.after_first(self, id: PacketId) {
-  require @first_that_waited() == id
-  claim @waited().size > 0 and @get(id) == @waited()[0] and @left_by([id]) == @waited()[1..]
-
-  if @departures.find_where(departure => departure.has_waited) is some(first) {
-    prove @departures == @departures[..first] + [@departures[first]] + @departures[first + 1..]
-    prove @departures[..first].filter(departure => departure.has_waited) == []
-    prove @departures[..first].filter(other => other.has_waited and not [id].has(other.id)) == []
-    prove @departures[first + 1..].filter(departure => departure.has_waited)
-      == @departures[first + 1..].filter(other => other.has_waited and not [id].has(other.id))
-  }
 }

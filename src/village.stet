@@ -191,6 +191,10 @@ pub fn Village.hear(edit self, frame: Frame, now: MonotonicTime) -> Reaction {
       Reaction {}
     }
     :broadcast(broadcast) => {
+      prove every id: PacketId {
+        confirms(frame, id) == (broadcast.ids() + broadcast.receipts).has(id)
+      }
+
       @confirm(broadcast.mix.labels.map(label => label.id) + broadcast.receipts)
       @decode(broadcast.mix, now)
     }
@@ -199,6 +203,8 @@ pub fn Village.hear(edit self, frame: Frame, now: MonotonicTime) -> Reaction {
 }
 
 fn Village.confirm(edit self, ids: [PacketId]) {
+  claim @unconfirmed == (old @unconfirmed).filter(pending => not ids.has(pending.offer.packet.id))
+
   @unconfirmed.retain(pending => not ids.has(pending.offer.packet.id))
 }
 
