@@ -61,54 +61,12 @@ pub type Relay {
   pub readonly wakes: ProofOnly<Wakes> =
     proof_only(Wakes { asked: MonotonicTime.distant_future(), late_micros: 0 }),
 }
-  // If it's woken when it asked, there's time and airtime for all the packets that have waited.
-  claim @wakes.late_micros >= 0
-    and can_go(
-      @schedule.waited(),
-      @airtime.history,
-      @airtime.allowance,
-      micros(@wakes.asked),
-      @wakes.late_micros,
-    )
-
-  // A packet that has waited counts as such until it's broadcast or acknowledged.
-  claim every method {
-    every id: PacketId {
-      if (old @schedule).get(id) is some(before) and @schedule.get(id) is some(after) {
-        after.has_waited or not before.has_waited
-      }
-    }
-  }
-
-  // Every frame is still on the allowance's books, and the saving is counted over all of them.
-  claim @airtime.history.size == @carried.size
-  claim @totals.carried == @carried.sum(ids => ids.size)
-  claim @totals.broadcasts == @carried.count(ids => ids.size > 0)
-
-  // No two packets ever share more than one broadcast.
-  claim every i in 0..@carried.size, j in 0..i {
-    every a in @carried[i], b in @carried[i] {
-      a == b or not (@carried[j].has(a) and @carried[j].has(b))
-    }
-  }
-
-  claim every ids in @carried {
-    every id in ids {
-      @taken.has(id)
-        and if @queues.get(id) is some(waiting) {
-          every other in ids { waiting.mixed_with.has(other) }
-        }
-    }
-  }
-
-  claim every pub method except [transmit] { @carried == old @carried }
-  claim every pub method except [transmit, next_wake] { @wakes == old @wakes }
-
-  // It learns what villages hold only from the frames that it hears.
-  claim every method except [hear] { identical(@holdings, old @holdings) }
   claim every method {
     @policy == old @policy and @airtime.allowance == old @airtime.allowance
   }
+
+  // It learns what villages hold only from the frames that it hears.
+  claim every method except [hear] { identical(@holdings, old @holdings) }
 
   // A packet is only ever taken once.
   claim every id: PacketId { @queues.get(id) is none or @taken.has(id) }
@@ -131,6 +89,8 @@ pub type Relay {
   }
 
   claim @totals.taken == @totals.delivered + @totals.given_up + @queues.count()
+
+  // No receipt is owed for a packet that's yet to go.
   claim every id in @owed_receipts { @taken.has(id) and @schedule.get(id) is none }
 
   // The schedule has just the queued packets that are yet to go, with their limits and lengths.
@@ -141,6 +101,48 @@ pub type Relay {
         and departure.length == time_alone(waiting.packet, @airtime.allowance)
     } else {
       @schedule.get(id) is none
+    }
+  }
+
+  // A packet that has waited counts as such until it's broadcast or acknowledged.
+  claim every method {
+    every id: PacketId {
+      if (old @schedule).get(id) is some(before) and @schedule.get(id) is some(after) {
+        after.has_waited or not before.has_waited
+      }
+    }
+  }
+
+  // If it's woken when it asked, there's time and airtime for all the packets that have waited.
+  claim every pub method except [transmit, next_wake] { @wakes == old @wakes }
+  claim @wakes.late_micros >= 0
+    and can_go(
+      @schedule.waited(),
+      @airtime.history,
+      @airtime.allowance,
+      micros(@wakes.asked),
+      @wakes.late_micros,
+    )
+
+  // Every frame is still on the allowance's books, and the saving is counted over all of them.
+  claim every pub method except [transmit] { @carried == old @carried }
+  claim @airtime.history.size == @carried.size
+  claim @totals.carried == @carried.sum(ids => ids.size)
+  claim @totals.broadcasts == @carried.count(ids => ids.size > 0)
+
+  // No two packets ever share more than one broadcast.
+  claim every i in 0..@carried.size, j in 0..i {
+    every a in @carried[i], b in @carried[i] {
+      a == b or not (@carried[j].has(a) and @carried[j].has(b))
+    }
+  }
+
+  claim every ids in @carried {
+    every id in ids {
+      @taken.has(id)
+        and if @queues.get(id) is some(waiting) {
+          every other in ids { waiting.mixed_with.has(other) }
+        }
     }
   }
 
