@@ -20,6 +20,7 @@ fn Allowance.most_used(self) -> Duration { @airtime - time_on_air(max_frame_byte
 pub fn time_on_air(size: FrameSize, bit_rate: BitRate) -> Duration {
   claim 0s <= result <= 1m
   claim result.micros() * bit_rate >= size * 8 * 1_000_000
+  claim (result.micros() - 1) * bit_rate < size * 8 * 1_000_000
 
   (size * 8 * 1_000_000).ceil_div(bit_rate) * 1us
 }

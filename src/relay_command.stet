@@ -46,8 +46,13 @@ fn summary(relay: Relay) -> Text {
 
 // Runs until it's canceled.
 fn forward(edit relay: Relay, radio: Radio, report_every: Duration, report: fn(take Text)) {
-  // The rules hear only what the radio received, and the radio sends only what they returned.
+  // The rules are told the time as it was last read.
+  claim before Relay.hear(_, _, time) { last Clock.monotonic returned read_at and read_at == time }
+  claim before Relay.transmit(_, time) { last Clock.monotonic returned read_at and read_at == time }
+
+  // They hear just what the radio received, and the radio sends just what they returned.
   claim before Relay.hear(_, frame, _) { last Radio.receive returned heard and heard == frame }
+  claim after Radio.receive(_, _) returned some(_) { Relay.hear called }
   claim before Radio.send(_, frame) {
     last Relay.transmit returned some(broadcast) and frame == Frame.broadcast(broadcast)
   }
@@ -64,8 +69,7 @@ fn forward(edit relay: Relay, radio: Radio, report_every: Duration, report: fn(t
     }
   }
 
-  // It only sleeps once the rules have acted on all that was heard, and for no longer than they
-  // ask.
+  // It sleeps only once the rules have acted on all that was heard, and no longer than they ask.
   claim before Radio.receive(_, deadline) {
     last Relay.next_wake returned wake and deadline <= wake
   }

@@ -56,6 +56,14 @@ pub fn Village.new(station: Station, resend_after: Duration) -> Village {
 pub fn Village.has_room(self) -> Bool { @unconfirmed.size < max_unconfirmed }
 
 pub fn Village.submit(edit self, message: Message, now: MonotonicTime) {
+  // The message becomes one more packet, which is due to be offered at once.
+  claim @unconfirmed.last() is some(added)
+    and @unconfirmed == old @unconfirmed + [added]
+    and added.offer.packet.id.to == message.to
+    and added.offer.packet.payload == message.payload
+    and added.offer.max_wait_ms == message.max_wait_ms
+    and added.offer_at == now
+
   edit number = @next_numbers.get_or_insert(message.to, 0)
   id = PacketId { from: @station, to: message.to, number }
   number += 1
