@@ -39,13 +39,14 @@ None.
 - Nothing is saved. A restarted relay has a fresh allowance, and doesn't retry what it had already
   broadcast. A restarted village forgets what it had yet to send, and prints a packet again if the
   relay never heard its acknowledgment.
-- A village keeps what it sends or overhears for 10 minutes, and the relay counts on that for 5. If
-  the relay hasn't yet heard of a restart, it may send a mix that the village can't decode. The
-  village then says hello, and the packet is retried.
-- The relay orders a village's runs by when it first heard each. For 5 minutes after a new one, a
-  frame from an earlier one stops all mixes for that village until the new one is heard again. A
-  late frame from a run that the relay had never heard looks like a restart, so it may cost an
-  undecodable mix, and up to 5 minutes without mixes.
+- A village keeps what it sends or overhears for 10 minutes, and the relay counts on that for 5. The
+  rest is for its report and the mix to cross the air. If the relay hasn't yet heard of a restart,
+  it may send a mix that the village can't decode. The village then says hello, and the packet is
+  retried.
+- Each run of a village is a session, and the relay orders them by when it first heard each. For 5
+  minutes after a new one appears, a frame from an earlier one stops all mixes for that village
+  until the new one is heard again. A late frame from a session that the relay had never heard looks
+  like a restart, so it may cost an undecodable mix, and up to 5 minutes without mixes.
 - A village repeats a packet until it hears it forwarded, acknowledged or receipted, after
   `--resend-after` and then at doubling intervals of up to 8 times that. It reads no further input
   while 16 packets are unconfirmed.

@@ -40,31 +40,49 @@ Village 1 prints `2 Send rice`, village 2 prints `1 Is the pass open?`, and the 
 src/wire.stet describes the frames, and NOTES.md has the open questions and the finer rules.
 
 ## What's proved
-- Packets are combined only if the relay's records say that each receiver holds all the others, and
-  a record runs out before the village's promise to keep that packet does. That the records match
-  what villages really hold is only tested.
-- Each broadcast is a mix of queued packets, and whoever holds the others gets back the original
-  bytes and length. That a frame survives being written and read is only tested.
-- A packet is queued with a deadline within both the relay's limit and its own. Once a deadline has
-  passed, the relay's rules send packets whenever the airtime lets them, and never ask to sleep past
-  that time. The earliest deadline goes first, unless the relay's schedule says that this would make
-  a packet that has waited late. That a deadline stays as it was set until the packet is sent, and
-  that the program wakes when asked, are only tested.
-- If the relay is silent when it could transmit, every packet in its schedule is marked as having
-  waited. A frame ends by the limit of each marked packet that it leaves behind, unless it carries
-  only the most urgent of them. That the schedule matches the queues, that there's time for all the
-  marked packets in turn, and that the allowance lasts for them, are only tested.
-- Each frame that the relay's rules return is charged for all its bytes, and no period, wherever it
-  starts, is charged more than the allowance in one run of the relay. The rules also check on every
-  call that the radio is free.
-- A running village delivers only its own packets and none of them twice, and acknowledges only those
-  that it has delivered. That they're printed before they're acknowledged is only tested.
-- Each broadcast adds one to `saved` for every packet after its first.
-- No datagram can crash the code that reads frames.
+These are about one run of the relay or of a village.
+
+- **Mixing.** Packets are combined only if each receiver has itself offered or reported all the
+  others, in frames that the relay heard in the last five minutes. The session that said so is the
+  last one heard from that village, and no newer one had appeared in the five minutes before. A
+  village keeps what it offers or reports for ten minutes. So a receiver really holds the others
+  unless it has restarted unnoticed, or the report and the mix took over five minutes to cross the
+  air. That last step, across the air, is only tested.
+- **Decoding.** Each broadcast is a mix of packets as they were offered, and every frame survives
+  being written and read. A village that hears only true packets and mixes of them delivers the
+  original bytes and length, and it does deliver whenever it holds the rest of a mix. No datagram
+  can crash the code that reads frames. Reading and writing lines of text is only tested.
+- **Waiting.** A packet's deadline is the earlier of the relay's limit and its own, and stays as it
+  was set until the packet is broadcast. If the relay is silent when it could transmit, every packet
+  that's yet to go counts as having waited. Each of those starts by its deadline, whatever competes
+  for the radio and the allowance, give or take the sum of the relay's late wakes since it last
+  chose to wait. The relay never sleeps for longer than its rules ask, but how promptly the system
+  wakes it isn't proved.
+- **No idling.** Once a deadline has passed, the relay sends packets whenever the radio is free, and
+  never asks to sleep past that time. The radio is free as soon as its frame has ended and the
+  allowance has room for the largest one. The earliest deadline goes first, unless the schedule says
+  that this would make a packet that has waited late. That it says so no more often than it has to
+  is only tested.
+- **Airtime.** Each frame is charged for all its bytes, and no period, wherever it starts, is
+  charged more than the allowance. The rules also check on every call that the radio is free.
+- **Retries.** A packet is taken once, and stays queued until its destination acknowledges it or
+  it's given up. It's due again `--ack-timeout` after each broadcast, and is given up only when its
+  last attempt has gone unanswered. No two packets share more than one broadcast. A village keeps a
+  packet to offer until it hears it broadcast, acknowledged or receipted, and no receipt is for a
+  packet that's yet to go. That each give-up is printed is only tested.
+- **Delivery.** A village delivers only its own packets and none of them twice, and prints each
+  before it acknowledges it.
+- **Totals.** `saved` is the packets carried less the broadcasts that carried them, and every packet
+  that was taken is delivered, given up or queued. Printing them is only tested.
+
+The relay's loop is proved to pass on just the frames that its radio and its rules return. The
+sockets, the options, and a village's loop apart from its printing are only tested. The proofs take
+it that the clock has thousands of years to run, which is checked as the relay runs.
 
 ## What's only tested
-That a packet that has waited for a partner starts by its limit, that every packet is delivered or
-reported as given up, that a retry never repeats a combination, and that partners are found at all.
-src/valley.tests judges these and the rules above on a radio that loses frames, src/schedule.tests
-compares the schedule with a slow model, src/main.tests runs the commands together, with restarts,
-and test/run.sh sends 6,000 of the largest packets through real sockets.
+That partners are found at all, that a sender's repeats and the relay's receipts get every packet
+through in the end, and all that spans several stations or a restart. src/valley.tests judges the
+rules from what's on the air and what the villages really hold, with frames lost, late, repeated and
+out of order, and with villages and the relay restarting. src/schedule.tests compares the schedule
+with a slow model, src/main.tests runs the commands together, and test/run.sh sends 6,000 of the
+largest packets through real sockets.
