@@ -141,10 +141,8 @@ pub fn Airtime.has_room_for(self, length: Duration, now: MonotonicTime) -> Bool 
 
   spec older = @history.size - @recent.size
   spec is_exact = @is_free(now) and length >= 0s and now + length < MonotonicTime.distant_future()
-  spec var expired = 0
   var excess = @used + length - @allowance.most_used()
   for done, burst in @recent {
-    invariant expired == done
     invariant if is_exact {
       excess.micros()
           == total_length(@history[older + done..])
@@ -155,7 +153,6 @@ pub fn Airtime.has_room_for(self, length: Duration, now: MonotonicTime) -> Bool 
 
     if excess <= 0s or burst.start + burst.length + @allowance.period > now { break }
     excess -= burst.length
-    spec expired += 1
   }
 
   @is_free(now) and excess <= 0s
@@ -193,7 +190,6 @@ pub fn Airtime.forecast(self, lengths: [Duration], now: MonotonicTime) -> List<M
           and micros(start) >= micros(now) + total(lengths[..i]))
     }
 
-    spec earlier = starts
     starts.push(free_at)
     prove free_at == MonotonicTime.distant_future()
       or Plan.of(starts).lets_start(done, lengths, @history, @allowance)

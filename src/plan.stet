@@ -54,6 +54,7 @@ pub spec fn Plan.serves(
   }
 }
 
+// There's such a plan.
 pub spec fn can_go(
   departures: [Departure],
   past: [Burst],
@@ -65,7 +66,7 @@ pub spec fn can_go(
   any plan: Plan { plan.serves(departures, past, allowance, from, slack) }
 }
 
-pub proof fn with_plan(
+proof fn with_plan(
   plan: Plan,
   departures: [Departure],
   past: [Burst],
@@ -77,7 +78,7 @@ pub proof fn with_plan(
   claim can_go(departures, past, allowance, from, slack)
 }
 
-// There's time for each packet yet, and the radio will be free for it.
+// No packet's time has run out yet.
 pub proof fn none_is_late(
   departures: [Departure],
   past: [Burst],
@@ -89,7 +90,7 @@ pub proof fn none_is_late(
   claim every departure in departures { from <= micros(departure.limit) + slack }
 }
 
-// A plan can be put off, and is then late by that much more.
+// A plan can be put off, and is then late by that much more. With no past, it can move either way.
 pub proof fn moved(
   departures: [Departure],
   past: [Burst],
@@ -117,18 +118,6 @@ pub proof fn moved(
   }
 }
 
-pub proof fn from_sooner(
-  departures: [Departure],
-  past: [Burst],
-  allowance: Allowance,
-  from: Int,
-  slack: Int,
-  sooner: Int,
-) {
-  require can_go(departures, past, allowance, from, slack), sooner <= from
-  claim can_go(departures, past, allowance, sooner, slack)
-}
-
 // A plan can't start before the radio has rested.
 pub proof fn from_rest(
   departures: [Departure],
@@ -143,6 +132,7 @@ pub proof fn from_rest(
   claim can_go(departures, past, allowance, later, slack)
 }
 
+// A plan stays good when one of its packets is left out.
 pub proof fn without_one(
   departures: [Departure],
   past: [Burst],
@@ -206,7 +196,7 @@ pub proof fn first_sent(
   }
 }
 
-pub proof fn follows_first(
+proof fn follows_first(
   plan: Plan,
   i: Int,
   lengths: [Duration],
@@ -217,18 +207,6 @@ pub proof fn follows_first(
   require i >= 0 and plan.lets_start(i + 1, lengths, past, allowance)
   require lengths[0] == sent.length and micros(sent.start) <= plan.starts[0]
   claim Plan { starts: plan.starts[1..] }.lets_start(i, lengths[1..], past + [sent], allowance)
-}
-
-pub proof fn with_less_past(
-  departures: [Departure],
-  past: [Burst],
-  allowance: Allowance,
-  from: Int,
-  slack: Int,
-  extra: Burst,
-) {
-  require can_go(departures, past + [extra], allowance, from, slack)
-  claim can_go(departures, past, allowance, from, slack)
 }
 
 // One plan allows for the past and another starts late. Taking the later start of each does both.

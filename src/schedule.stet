@@ -73,7 +73,6 @@ pub fn Schedule.remove(edit self, id: PacketId) {
   spec removed = @departures[position]
   prove @waited() == ahead + (if removed.has_waited { [removed] } else { [] }) + behind
   @total_micros -= @departures.remove(position).length.micros()
-  prove @waited() == ahead + behind
   prove if removed.has_waited { @waited() == (old self).waited().without(ahead.size) }
 }
 

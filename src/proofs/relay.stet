@@ -87,6 +87,5 @@ proof fn Relay.may_sleep_while_waiting(
   (asked, late) = (micros(@wakes.asked), @wakes.late_micros)
   if now < wake and @schedule.is_waiting(now) {
     plan.combined(waited, past, allowance, asked, late, micros(leave_by))
-    plan.from_sooner(waited, past, allowance, micros(leave_by), late, micros(wake))
   }
 }

@@ -62,14 +62,9 @@ proof fn by_room(
   claim can_follow(chosen, frame, airtime, late)
 
   lengths = lengths_of(chosen)
-  prove every i in 0..chosen.size { plan.total(lengths[..i]) <= plan.total(lengths) }
   prove every i in 0..pressed.size {
     plan.total(([frame.length] + lengths_of(pressed))[..i + 1])
       == frame.length.micros() + plan.total(lengths[..i])
-  }
-
-  prove every i in 0..pressed.size {
-    frame.end() + plan.total(lengths[..i]) <= micros(chosen[i].limit) + late.micros()
   }
 
   plan.back_to_back(chosen, airtime.history, airtime.allowance, late.micros(), frame, room.micros())
@@ -85,7 +80,6 @@ proof fn Schedule.can_start_sooner(self, unused: Airtime, start: MonotonicTime, 
   }
 
   if can_follow(@departures, nothing, unused, late) {
-    plan.with_less_past(@departures, [], unused.allowance, micros(start), late.micros(), nothing)
     plan.moved(@departures, [], unused.allowance, micros(start), late.micros(), -late.micros())
   }
 }
@@ -106,8 +100,6 @@ proof fn can_wait(
   claim can_go(marked, airtime.history, airtime.allowance, micros(now), 0)
 
   (past, allowance) = (airtime.history, airtime.allowance)
-  plan.with_less_past(departures, past, allowance, micros(nothing.start), 0, nothing)
-  plan.from_sooner(departures, past, allowance, micros(nothing.start), 0, micros(now))
   plan.relabeled(departures, past, allowance, micros(now), 0, marked)
 }
 
