@@ -179,3 +179,16 @@ test "after a late wake, the packets that have waited still go first" {
   expect relay.sends(510ms, [sample(1, 2)]) and relay.sends(534ms, [sample(3, 4)])
   expect relay.sends(558ms, [sample(5, 6)])
 }
+
+test "packets start by their limits though the system wakes the relay a little late each time" {
+  count = each(1, 16)
+  var relay = new_relay(), now = at(0s)
+  for number in 0..count { relay.offer(sample(1, 2, number: u32(number))) }
+  expect relay.transmit(now) is none
+
+  for number in 0..count {
+    now = relay.next_wake(now) + 1ms
+    expect relay.sends(now - at(0s), [sample(1, 2, number: u32(number))])
+    expect now <= at(500ms)
+  }
+}
