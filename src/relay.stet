@@ -15,11 +15,13 @@ import ./wire { Broadcast, Frame, Offer, broadcast_size, max_labels, max_receipt
 const sweep_interval = 1m
 
 pub type Attempts = Int where it >= 1
+pub type Margin = Duration where 0s <= it <= 1m, "has to be from 0s to 1m"
 
 pub data Policy {
   max_wait: Duration,     // for a partner. A packet may set a shorter limit for itself.
   ack_timeout: Duration,  // from the end of a broadcast
   max_attempts: Attempts,
+  wake_margin: Margin,  // how late the system may wake the relay, each time
 }
 
 pub data Totals {
@@ -39,12 +41,12 @@ fn time_alone(packet: Packet, allowance: Allowance) -> Duration {
   time_on_air(broadcast_size(1, 0, packet.payload.size), allowance.bit_rate)
 }
 
-// For claims: when the relay asked to be woken, and by how much its wakes have been late in all
-// since it last chose to wait.
+// For claims: when the relay asked to be woken, and by how much its wakes have overrun the margin
+// in all since it last chose to wait.
 pub spec data Wakes { asked: MonotonicTime, late_micros: Int }
 
-pub spec fn Wakes.late_micros_at(self, now: MonotonicTime) -> Int {
-  @late_micros + max(micros(now) - micros(@asked), 0)
+pub spec fn Wakes.late_micros_at(self, now: MonotonicTime, margin: Margin) -> Int {
+  @late_micros + max(micros(now) - micros(@asked) - margin.micros(), 0)
 }
 
 pub type Relay {
@@ -392,7 +394,7 @@ pub fn Relay.transmit(edit self, now: MonotonicTime) -> Broadcast? {
     == if result is none and (old @airtime).is_free(now) {
       0
     } else {
-      (old @wakes).late_micros_at(now)
+      (old @wakes).late_micros_at(now, @policy.wake_margin)
     }
 
   // No frame keeps the radio past the limit of a packet that has waited, unless it only carries the
@@ -417,7 +419,8 @@ pub fn Relay.transmit(edit self, now: MonotonicTime) -> Broadcast? {
     == if result is some(sent) { max(sent.mix.labels.size - 1, 0) } else { 0 }
 
   proof @woken_at(now)
-  @wakes = proof_only(Wakes { asked: now, late_micros: @wakes.late_micros_at(now) })
+  @wakes =
+    proof_only(Wakes { asked: now, late_micros: @wakes.late_micros_at(now, @policy.wake_margin) })
 
   if not @airtime.is_free(now) { return none }
   var wanted = partners.choose(@queues, @holdings, now)
@@ -522,11 +525,11 @@ fn Relay.wake_time(self, now: MonotonicTime) -> MonotonicTime {
 }
 
 // A packet that has waited is never past its limit while it's yet to go, and so when it starts, by
-// more than the relay has been woken late.
+// more than the relay's wakes have overrun the margin. If none has, it isn't late at all.
 pub proof fn Relay.keeps_limits(self, id: PacketId, now: MonotonicTime) {
   require @schedule.get(id) is some(departure) and departure.has_waited
   claim @queues.get(id) is some(waiting)
-    and micros(now) <= micros(waiting.due) + @wakes.late_micros_at(now)
+    and micros(now) <= micros(waiting.due) + @wakes.late_micros_at(now, @policy.wake_margin)
 
   @woken_at(now)
   plan.none_is_late(
@@ -534,6 +537,6 @@ pub proof fn Relay.keeps_limits(self, id: PacketId, now: MonotonicTime) {
     @airtime.history,
     @airtime.allowance,
     micros(now),
-    @wakes.late_micros_at(now),
+    @wakes.late_micros_at(now, @policy.wake_margin),
   )
 }

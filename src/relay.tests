@@ -2,8 +2,8 @@ import ./packet { Packet, Station }
 import ./samples { at, sample, station }
 
 // A byte takes a millisecond, so a broadcast of one sample takes 24 ms.
-fn new_relay(allowed: Duration = 1m) -> Relay {
-  policy = Policy { max_wait: 500ms, ack_timeout: 2s, max_attempts: 3 }
+fn new_relay(allowed: Duration = 1m, wake_margin: Margin = 0s) -> Relay {
+  policy = Policy { max_wait: 500ms, ack_timeout: 2s, max_attempts: 3, wake_margin }
   Relay.new(policy, Allowance { airtime: allowed, period: 1m, bit_rate: 8000 })
 }
 
@@ -182,7 +182,7 @@ test "after a late wake, the packets that have waited still go first" {
 
 test "packets start by their limits though the system wakes the relay a little late each time" {
   count = each(1, 16)
-  var relay = new_relay(), now = at(0s)
+  var relay = new_relay(wake_margin: 1ms), now = at(0s)
   for number in 0..count { relay.offer(sample(1, 2, number: u32(number))) }
   expect relay.transmit(now) is none
 

@@ -8,7 +8,7 @@ import ./airtime { Allowance, BitRate, time_on_air }
 import ./packet { PacketId }
 import ./queues { max_queue_size }
 import ./radio { Addresses, Interval, Radio }
-import ./relay { Attempts, Policy, Relay }
+import ./relay { Attempts, Margin, Policy, Relay }
 import ./wire { Frame, max_frame_bytes }
 
 const max_unread_reports = 1024
@@ -21,14 +21,15 @@ const max_lines_per_report = (256 * max_queue_size).ceil_div(max_unread_reports)
 type Wait = Duration where 0s <= it <= 1m, "has to be from 0s to 1m"
 
 pub data Options {
-  listen: net.Address,          // where frames arrive
-  in_range: Addresses,          // an address that hears this relay. Give one for each
-  max_wait: Wait = 500ms,       // the longest that a packet waits for a partner
-  ack_timeout: Interval = 3s,   // how long after a broadcast to retry
-  attempts: Attempts = 8,       // how many times to broadcast a packet before giving up
-  bit_rate: BitRate = 9600,     // the radio's speed, in bits a second
-  airtime: Interval = 6s,       // how long it may transmit in each period
-  period: Interval = 1m,        // the period that the allowance is for
+  listen: net.Address,  // where frames arrive
+  in_range: Addresses,  // an address that hears this relay. Give one for each
+  max_wait: Wait = 500ms,  // the longest that a packet waits for a partner
+  wake_margin: Margin = 5ms,  // how late the system may wake the relay without making a packet late
+  ack_timeout: Interval = 3s,  // how long after a broadcast to retry
+  attempts: Attempts = 8,  // how many times to broadcast a packet before giving up
+  bit_rate: BitRate = 9600,  // the radio's speed, in bits a second
+  airtime: Interval = 6s,  // how long it may transmit in each period
+  period: Interval = 1m,  // the period that the allowance is for
   report_every: Interval = 1m,  // how often to print the totals
 }
   where airtime <= period, "--airtime is longer than --period",
@@ -104,9 +105,9 @@ fn print_report(line: Str) {
 pub fn run(options: Options) {
   claim never uses Udp.send except [forward]
 
-  Options { max_wait, ack_timeout, attempts, airtime, period, bit_rate, .. } = options
+  Options { max_wait, wake_margin, ack_timeout, attempts, airtime, period, bit_rate, .. } = options
   var relay = Relay.new(
-    Policy { max_wait, ack_timeout, max_attempts: attempts },
+    Policy { max_wait, ack_timeout, max_attempts: attempts, wake_margin },
     Allowance { airtime, period, bit_rate },
   )
   radio = Radio.open(options.listen, options.in_range)

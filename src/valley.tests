@@ -3,7 +3,7 @@
 import random
 import ./airtime { Allowance, BitRate }
 import ./packet { Packet, PacketId, Station, VillageId }
-import ./relay { Policy, Relay }
+import ./relay { Margin, Policy, Relay }
 import ./samples { at }
 import ./village { Message, Village }
 import ./wire { Broadcast, Frame }
@@ -18,7 +18,7 @@ data Conditions {
   echoes: Percent = 0,       // the chance that it arrives again, later
   longest_delay: Duration = 1s,
   off: VillageId? = none,  // a village that hears nothing
-  policy: Policy = Policy { max_wait: 2s, ack_timeout: 1s, max_attempts: 4 },
+  policy: Policy = Policy { max_wait: 2s, ack_timeout: 1s, max_attempts: 4, wake_margin: 0s },
   allowed: Duration = 20s,
   period: Duration = 20s,
   bit_rate: BitRate = 8000,  // A byte takes a millisecond.
@@ -52,6 +52,7 @@ type Valley {
   relay: Relay,
   villages: List<Village>,
   now: MonotonicTime = at(0s),
+  asked: MonotonicTime = at(0s),  // when the relay last asked to be woken
   late_frames: List<LateFrame> = [],
   run: Run = Run {},
   stopped: List<Village> = [],  // each as it was when it restarted
@@ -252,18 +253,27 @@ fn Valley.step(edit self) -> MonotonicTime {
     @judge_silence(@now)
   }
 
-  var wake = @relay.next_wake(@now)
+  @asked = @relay.next_wake(@now)
+  expect @asked > @now
+
+  var wake = @asked + @oversleep()
   for village in @villages { wake = min(wake, village.next_wake()) }
   for late in @late_frames { wake = min(wake, late.arrives) }
   expect wake > @now
   wake
 }
 
+// The system wakes the relay late by any part of its margin, and mostly by all of it.
+fn Valley.oversleep(edit self) -> Duration {
+  margin = @conditions.policy.wake_margin
+  if margin == 0s or @happens(70) { margin } else { @rng.below(margin.micros()) * 1us }
+}
+
 fn Valley.run_for(edit self, time: Duration) {
   end = @now + time
   while @now < end {
     @now = min(@step(), end)
-    @judge_silence(@now - 1us)
+    @judge_silence(min(@now, @asked) - 1us)
   }
 }
 
@@ -338,6 +348,12 @@ table Budget | allowed: Duration | period: Duration {
 
 type WaitSeconds = Int where 1 <= it <= 8
 
+table Waking | margin: Margin {
+  exact      | 0s
+  prompt     | 5ms
+  sluggish   | 200ms
+}
+
 test "a packet that waited starts by its limit, whatever competes for the radio and the allowance" (
   seed: u64,
   villages: VillageCount,
@@ -345,8 +361,15 @@ test "a packet that waited starts by its limit, whatever competes for the radio 
   overhearing: Percent,
   budget: Budget,
   wait_seconds: WaitSeconds,
+  waking: Waking,
 ) {
-  policy = Policy { max_wait: wait_seconds * 1s, ack_timeout: 1s, max_attempts: 4 }
+  policy = Policy {
+    max_wait: wait_seconds * 1s,
+    ack_timeout: 1s,
+    max_attempts: 4,
+    wake_margin: waking.margin,
+  }
+
   conditions = Conditions {
     villages,
     loss,
@@ -385,6 +408,7 @@ data Weather {
   lag: Lag,
   budget: Budget,
   wait_seconds: WaitSeconds,
+  waking: Waking,
 }
 
 fn Weather.conditions(self) -> Conditions {
@@ -395,7 +419,12 @@ fn Weather.conditions(self) -> Conditions {
     delays: @delays,
     echoes: @echoes,
     longest_delay: @lag.longest,
-    policy: Policy { max_wait: @wait_seconds * 1s, ack_timeout: 1s, max_attempts: 4 },
+    policy: Policy {
+      max_wait: @wait_seconds * 1s,
+      ack_timeout: 1s,
+      max_attempts: 4,
+      wake_margin: @waking.margin,
+    },
     allowed: @budget.allowed,
     period: @budget.period,
   }
@@ -440,7 +469,7 @@ test "an even exchange between two villages takes half the transmissions" {
 
 // The relay has its default settings, and the villages hear only the relay and lose nothing.
 fn quiet_valley(max_wait: Duration = 500ms, off: VillageId? = none) -> Valley {
-  policy = Policy { max_wait, ack_timeout: 3s, max_attempts: 8 }
+  policy = Policy { max_wait, ack_timeout: 3s, max_attempts: 8, wake_margin: 0s }
   Valley.new(Conditions { villages: 5, off, policy, allowed: 6s, period: 1m, bit_rate: 9600 }, 1)
 }
 

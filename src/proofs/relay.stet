@@ -25,11 +25,11 @@ proof fn Relay.slack_is_harmless(self, carried: [PacketId], frame: Burst) {
 
 // A late wake puts the whole plan off.
 proof fn Relay.woken_at(self, now: MonotonicTime) {
-  claim @is_on_course(now, @wakes.late_micros_at(now))
+  claim @is_on_course(now, @wakes.late_micros_at(now, @policy.wake_margin))
 
   (waited, past, allowance) = (@schedule.waited(), @airtime.history, @airtime.allowance)
   (asked, late) = (micros(@wakes.asked), @wakes.late_micros)
-  delay = @wakes.late_micros_at(now) - late
+  delay = @wakes.late_micros_at(now, @policy.wake_margin) - late
   plan.moved(waited, past, allowance, asked, late, delay)
 }
 
