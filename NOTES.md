@@ -6,9 +6,10 @@ None.
 ## Rules that must always hold
 1. Packets are combined only when each receiver is known to hold all the others in the mix.
 2. Decoding gives back the original bytes and length exactly.
-3. A packet that has waited for a partner starts by its limit, whatever arrives later, give or take
-   the clock waking the relay late. It has waited if, between taking it and first broadcasting it,
-   the relay was ever silent when the radio was free and the allowance let it transmit.
+3. A packet that has waited for a partner starts by its limit, whatever arrives later, as long as
+   the system wakes the relay within `--wake-margin` each time. It has waited if, between taking it
+   and first broadcasting it, the relay ever chose to be silent when the radio was free and the
+   allowance let it transmit.
 4. The relay never uses more than its allowance of airtime, in any period.
 5. A packet that the relay takes is retried until it's acknowledged or reported as given up, and a
    retry never repeats a combination: no two packets share more than one broadcast.
@@ -27,7 +28,9 @@ None.
   one with the earliest limit among those that have waited goes instead. It goes alone if its
   partners would make another late, and receipts stay for a later frame if they would.
 - A packet's wait is counted from when the relay first takes it, and a retry doesn't wait again.
-- No time is set aside for waking late, so those delays add up over packets that go back to back.
+- The relay plans to start each packet `--wake-margin` early, and for its frame to take that much
+  longer, on the radio and from the allowance. Only its real length is charged. So no more than
+  limit / margin packets wait at once, and a packet whose limit is within the margin doesn't wait.
 - The oldest new packet in a queue leaves as soon as it has a partner, without waiting for a third.
   A mix has at most 16 packets, each for a different village.
 - The relay sends one frame at a time, and only while the allowance has room for the largest frame

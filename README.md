@@ -33,7 +33,8 @@ Village 1 prints `2 Send rice`, village 2 prints `1 Is the pass open?`, and the 
   any minute at 9,600 bits a second (`--airtime`, `--period`, `--bit-rate`). `mixer relay --help` has
   the rest. It prints its totals every minute and when it stops.
 - **A packet that has waited for a partner** starts by its limit, even if it has to leave early and
-  alone. One that has only waited for the radio or for airtime may be late.
+  alone. One that has only waited for the radio or for airtime may be late. The relay allows for the
+  system to wake it 5 ms late each time, so raise `--wake-margin` on a slow or busy machine.
 - **In the totals,** `saved` is `carried` less `broadcasts`, with retries counted in both.
   `receipt_frames` carried no packet, and only told a sender to stop repeating one.
 
@@ -55,9 +56,9 @@ These are about one run of the relay or of a village.
 - **Waiting.** A packet's deadline is the earlier of the relay's limit and its own, and stays as it
   was set until the packet is broadcast. If the relay is silent when it could transmit, every packet
   that's yet to go counts as having waited. Each of those starts by its deadline, whatever competes
-  for the radio and the allowance, give or take the sum of the relay's late wakes since it last
-  chose to wait. The relay never sleeps for longer than its rules ask, but how promptly the system
-  wakes it isn't proved.
+  for the radio and the allowance, if every wake comes within `--wake-margin`. Otherwise it's late
+  by no more than the wakes have overrun that, in all, since the relay last chose to wait. The relay
+  never sleeps for longer than its rules ask, but how promptly the system wakes it isn't proved.
 - **No idling.** Once a deadline has passed, the relay sends packets whenever the radio is free, and
   never asks to sleep past that time. The radio is free as soon as its frame has ended and the
   allowance has room for the largest one. The earliest deadline goes first, unless the schedule says

@@ -85,6 +85,18 @@ test "the relay wakes early, so that a long packet doesn't make the next one lat
   })
 }
 
+test "the relay sets aside its margin for each packet that waits" {
+  (options, margin) = each(("", 5ms), ("--wake-margin 100ms", 100ms))
+  with_relay("--max-wait 2s {options}", _ => {
+    expect send(offer_of(sample(1, 2)), 1s) is none
+
+    // The first packet takes 20 ms, and both have the same limit.
+    second = Offer { packet: sample(3, 4), max_wait_ms: 1000 }
+    expect send(:offer(second), 978ms - margin * 2) is none
+    expect listen(4ms) == broadcast_of([sample(1, 2)])
+  })
+}
+
 test "the relay is silent while its allowance is spent" {
   with_relay("--max-wait 0s --airtime 1160ms --period 30s", _ => {
     expect send(offer_of(sample(1, 2)), 100ms) == broadcast_of([sample(1, 2)])

@@ -168,23 +168,23 @@ pub proof fn without_one(
   }
 }
 
-// The first frame can go sooner than was planned.
+// The first frame can start sooner or later than was planned, if it ends within the time set aside.
 pub proof fn first_sent(
   departures: [Departure],
   past: [Burst],
   allowance: Allowance,
+  from: Int,
   slack: Int,
   sent: Burst,
 ) {
-  require can_go(departures, past, allowance, micros(sent.start), slack)
-  require departures.size > 0 and departures[0].length == sent.length
+  require can_go(departures, past, allowance, from, slack), departures.size > 0
+  require sent.length <= departures[0].length and sent.end() <= from + departures[0].length.micros()
   claim can_go(departures[1..], past + [sent], allowance, micros(sent.start), slack)
 
-  from = micros(sent.start)
   prove lengths_of(departures[1..]) == lengths_of(departures)[1..]
   prove every plan: Plan {
     if plan.serves(departures, past, allowance, from, slack) {
-      can_go(departures[1..], past + [sent], allowance, from, slack)
+      can_go(departures[1..], past + [sent], allowance, micros(sent.start), slack)
     }
   } by {
     rest = Plan { starts: plan.starts[1..] }
@@ -205,7 +205,7 @@ proof fn follows_first(
   sent: Burst,
 ) {
   require i >= 0 and plan.lets_start(i + 1, lengths, past, allowance)
-  require lengths[0] == sent.length and micros(sent.start) <= plan.starts[0]
+  require sent.length <= lengths[0] and sent.end() <= plan.starts[0] + lengths[0].micros()
   claim Plan { starts: plan.starts[1..] }.lets_start(i, lengths[1..], past + [sent], allowance)
 }
 

@@ -95,12 +95,13 @@ pub type Relay {
   // No receipt is owed for a packet that's yet to go.
   claim every id in @owed_receipts { @taken.has(id) and @schedule.get(id) is none }
 
-  // The schedule has just the queued packets that are yet to go, with their limits and lengths.
+  // The schedule has just the queued packets that are yet to go. Their limits and lengths each
+  // allow for a late wake.
   claim every id: PacketId {
     if @queues.get(id) is some(waiting) and waiting.attempts == 0 {
       @schedule.get(id) is some(departure)
-        and departure.limit == waiting.due
-        and departure.length == time_alone(waiting.packet, @airtime.allowance)
+        and departure.limit == waiting.due - @policy.wake_margin
+        and departure.length == time_alone(waiting.packet, @airtime.allowance) + @policy.wake_margin
     } else {
       @schedule.get(id) is none
     }
@@ -223,7 +224,9 @@ fn Relay.consider(edit self, offer: Offer, now: MonotonicTime) {
 
   limit = min(@policy.max_wait, Int(offer.max_wait_ms) * 1ms)
   if @queues.add(offer.packet, now + limit) {
-    @schedule.add(id, now + limit, time_alone(offer.packet, @airtime.allowance))
+    // The wake for this packet may come late, and then its frame ends that much later too.
+    margin = @policy.wake_margin
+    @schedule.add(id, now + limit - margin, time_alone(offer.packet, @airtime.allowance) + margin)
     _ = @taken.add(id)
     @totals.taken += 1
   }
@@ -418,11 +421,17 @@ pub fn Relay.transmit(edit self, now: MonotonicTime) -> Broadcast? {
   claim @totals.saved() - (old @totals).saved()
     == if result is some(sent) { max(sent.mix.labels.size - 1, 0) } else { 0 }
 
+  // The plan allowed for this wake to be late, so it's only put off by what overran the margin.
+  spec late_micros = @wakes.late_micros_at(now, @policy.wake_margin)
   proof @woken_at(now)
-  @wakes =
-    proof_only(Wakes { asked: now, late_micros: @wakes.late_micros_at(now, @policy.wake_margin) })
+  @wakes = proof_only(Wakes { asked: now - @policy.wake_margin, late_micros })
 
-  if not @airtime.is_free(now) { return none }
+  if not @airtime.is_free(now) {
+    proof @may_sleep_while_busy(now)
+    @wakes = proof_only(Wakes { asked: now, late_micros })
+    return none
+  }
+
   var wanted = partners.choose(@queues, @holdings, now)
   if wanted.is_empty() and @owed_receipts.is_empty() {
     if @schedule.wait(@airtime, now) {
@@ -448,9 +457,9 @@ fn Relay.send(
   take receipts: List<PacketId>,
   now: MonotonicTime,
 ) -> Broadcast {
-  proved require @may_send(group, now) and @wakes.asked == now
+  proved require @may_send(group, now)
   proved require receipts.size <= max_receipts and @is_harmless(group, receipts.size, now)
-  claim @wakes == old @wakes and not @airtime.is_free(now)
+  claim @wakes == Wakes { ..old @wakes, asked: now } and not @airtime.is_free(now)
   spec ids = group.map(waiting => waiting.packet.id)
   claim result.mix.is_mix_of(group.map(waiting => waiting.packet))
     and result.receipts == old receipts
@@ -477,6 +486,7 @@ fn Relay.send(
   broadcast = Broadcast { mix: Mix.of(group.map(waiting => waiting.packet)), receipts }
   carried = group.map(waiting => waiting.packet.id)
   @carried = proof_only(@carried + [carried])
+  @wakes = proof_only(Wakes { ..@wakes, asked: now })
   length = @airtime.spend(broadcast.size(), now)
   @queues.mark_sent(carried, now + length + @policy.ack_timeout)
   @schedule.remove_all(carried)
@@ -536,7 +546,7 @@ pub proof fn Relay.keeps_limits(self, id: PacketId, now: MonotonicTime) {
     @schedule.waited(),
     @airtime.history,
     @airtime.allowance,
-    micros(now),
+    micros(now - @policy.wake_margin),
     @wakes.late_micros_at(now, @policy.wake_margin),
   )
 }

@@ -12,10 +12,10 @@ import ./plan { Plan, can_go, lengths_of }
 // A packet that has yet to be broadcast.
 pub data Departure {
   id: PacketId,
-  limit: MonotonicTime,
-  length: Duration,  // of a frame that carries it alone
+  limit: MonotonicTime,  // the latest that the relay may plan to send it
+  length: Duration,      // the time to set aside for a frame that carries it alone
   has_waited: Bool = false,
-} where length >= 0s and limit < MonotonicTime.distant_future()
+} where length >= 0s and MonotonicTime.distant_past() < limit < MonotonicTime.distant_future()
 
 pub type Schedule { pub readonly departures: List<Departure> = [], total_micros: Int = 0 }
   // The departures are in order of their limits.

@@ -23,9 +23,9 @@ proof fn Relay.slack_is_harmless(self, carried: [PacketId], frame: Burst) {
   claim if @can_follow(carried, frame, 0) { @can_follow(carried, frame, @wakes.late_micros) }
 }
 
-// A late wake puts the whole plan off.
+// A wake that overruns the margin puts the whole plan off.
 proof fn Relay.woken_at(self, now: MonotonicTime) {
-  claim @is_on_course(now, @wakes.late_micros_at(now, @policy.wake_margin))
+  claim @is_on_course(now - @policy.wake_margin, @wakes.late_micros_at(now, @policy.wake_margin))
 
   (waited, past, allowance) = (@schedule.waited(), @airtime.history, @airtime.allowance)
   (asked, late) = (micros(@wakes.asked), @wakes.late_micros)
@@ -46,7 +46,7 @@ proof fn Relay.any_may_leave(self) {
 
 // The first packet that has waited is the first in the plan, so it can always go alone.
 proof fn Relay.first_may_go(self, group: [Waiting], now: MonotonicTime) {
-  require @wakes.asked == now and @may_send(group, now)
+  require @wakes.asked == now - @policy.wake_margin and @may_send(group, now)
   claim if group.size == 1 and @schedule.first_that_waited() == group[0].packet.id {
     @is_harmless(group, 0, now)
   }
@@ -55,7 +55,7 @@ proof fn Relay.first_may_go(self, group: [Waiting], now: MonotonicTime) {
     (waited, past, allowance) = (@schedule.waited(), @airtime.history, @airtime.allowance)
     frame = Burst { start: now, length: time_alone(group[0].packet, allowance) }
     @schedule.after_first(group[0].packet.id)
-    plan.first_sent(waited, past, allowance, @wakes.late_micros, frame)
+    plan.first_sent(waited, past, allowance, micros(@wakes.asked), @wakes.late_micros, frame)
   }
 }
 
