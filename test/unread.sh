@@ -1,0 +1,35 @@
+#!/bin/sh
+# Runs the built program, $PROGRAM, with its output going to a full pipe that nobody is reading.
+set -eu
+
+relay_address=127.0.0.1:$PORT
+first_address=127.0.0.1:$((PORT + 1))
+second_address=127.0.0.1:$((PORT + 2))
+unreachable="[::1]:$PORT"  # Each frame for this address makes a line in the log.
+
+# wait_for TEST...: waits up to 20 seconds for the test to pass.
+wait_for() {
+  for _ in $(seq 200); do
+    if "$@"; then return; fi
+    sleep 0.1
+  done
+  echo "still not true: $*"
+  exit 1
+}
+
+mkfifo full
+exec 3<> full
+dd if=/dev/zero of=full bs=4096 oflag=nonblock 2> /dev/null || true
+trap 'kill -KILL ${relay:-} ${first:-} ${second:-} 2> /dev/null || true' EXIT
+
+echo "an unread log holds up neither the relay nor a village"
+"$PROGRAM" relay --listen $relay_address --in-range "$unreachable" --in-range $first_address \
+  --in-range $second_address --ack-timeout 100ms --attempts 1000 > full 2> full &
+relay=$!
+printf 'a bad line\n2 salt\n' | "$PROGRAM" village --id 1 --listen $first_address \
+  --in-range "$unreachable" --in-range $relay_address --resend-after 100ms 2> full &
+first=$!
+"$PROGRAM" village --id 2 --listen $second_address --in-range $relay_address \
+  < /dev/null > second.out 2> full &
+second=$!
+wait_for grep -qs '1 salt' second.out
