@@ -58,6 +58,8 @@ None.
   receiving after its input ends.
 - Reports that can't be printed don't stop the relay. If 1,024 are unread, newer ones are dropped.
   Packets that are given up together make one report for every 256.
+- A log that isn't being read stops neither the relay nor a village. Lines are dropped once 1 MB of
+  them is unread. A village whose packets aren't being read does wait, and acknowledges none.
 - The exit code is 2 for bad options, and 1 if the socket fails, a village can't print a packet, the
   relay can't print its last totals, or a village stops with bad lines or unconfirmed packets.
   Otherwise a stop by signal exits with 0.

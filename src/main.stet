@@ -1,5 +1,6 @@
 import cli
 import io
+import serving
 import sockets
 import ./relay_command
 import ./village_command
@@ -25,6 +26,9 @@ fn run(command: Command) -> u8 {
 
 fn main() -> u8 {
   command = cli.read<Command>("mixer") catch e { return cli.report(e) }
+
+  // From here on, a log that isn't being read loses lines, and doesn't hold up the radio.
+  _serving = serving.begin()
   (exit_code, _) = sockets.until_signal([:int, :term, :hup], shutdown_grace, () => {
     run(command) catch e { io.report(1, "mixer: {e}") }
   })

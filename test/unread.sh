@@ -17,6 +17,14 @@ wait_for() {
   exit 1
 }
 
+# stop PROCESS CODE: stops the process, which has to exit with that code.
+stop() {
+  kill -TERM "$1"
+  code=0
+  wait "$1" || code=$?
+  [ $code = "$2" ] || { echo "it exited with $code"; exit 1; }
+}
+
 mkfifo full
 exec 3<> full
 dd if=/dev/zero of=full bs=4096 oflag=nonblock 2> /dev/null || true
@@ -33,3 +41,21 @@ first=$!
   < /dev/null > second.out 2> full &
 second=$!
 wait_for grep -qs '1 salt' second.out
+kill -KILL $relay $first $second
+wait
+
+echo "a village whose output is unread acknowledges nothing, and exits with 1 when it's stopped"
+"$PROGRAM" village --id 2 --listen $second_address --in-range $relay_address \
+  < /dev/null > full 2> second.log &
+second=$!
+wait_for grep -qs listening second.log
+"$PROGRAM" relay --listen $relay_address --in-range $second_address --ack-timeout 1s --attempts 1 \
+  > report &
+relay=$!
+echo '2 rice' | "$PROGRAM" village --id 1 --listen $first_address --in-range $relay_address \
+  --resend-after 100ms &
+first=$!
+wait_for grep -qs 'gave up on packet 0 from 1 to 2' report
+stop $second 1
+kill -KILL $relay $first
+wait
