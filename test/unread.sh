@@ -59,3 +59,9 @@ wait_for grep -qs 'gave up on packet 0 from 1 to 2' report
 stop $second 1
 kill -KILL $relay $first
 wait
+
+echo "a relay that can't print its last totals exits with 1"
+"$PROGRAM" relay --listen $relay_address --in-range $first_address > full 2> relay.log &
+relay=$!
+wait_for grep -qs listening relay.log
+stop $relay 1
