@@ -12,7 +12,8 @@ type Command =
 
 Command is cli.Cli
 
-const shutdown_grace = 5s
+// This has to outlast the relay's last print, which gets 5 s, and 2 s more if it has begun.
+const shutdown_grace = 10s
 
 fn run(command: Command) -> u8 {
   match command {
