@@ -233,6 +233,18 @@ test "a village says what it didn't send, and exits with 1" {
   })
 }
 
+test "a village that stops with input left over says where it had got to" {
+  in_valley(() => {
+    village = start_village(1)
+    village.type_text("2 anyone?\n".repeat(40))
+    wait(1s)
+    village.signal(:term)
+    expect village.wait_for_exit(1s) == 1
+    expect village.stderr()
+      .ends_with("the relay hadn't confirmed 16 of the packets\nnothing was sent from line 17 on\n")
+  })
+}
+
 test "villages that all send at once get each packet once, in any order of events" {
   in_valley(() => {
     _ = start_relay()
