@@ -245,6 +245,50 @@ test "a village that stops with input left over says where it had got to" {
   })
 }
 
+// Returns the number that follows these words in a log.
+fn number_after(log: Str, words: Str) -> Int? {
+  (_, rest) = log.cut_text(words)
+  (digits, _) = (try rest).cut(' ')
+  digits.to_int()
+}
+
+type LineCount = Int where 0 <= it <= 40
+type Milliseconds = Int where 1 <= it <= 1000
+type Ending = signal | failed_print
+
+test "however a village stops, each of its lines has arrived or is owned up to" (
+  count: LineCount,
+  running_ms: Milliseconds,
+  ending: Ending,
+  is_relay_up: Bool,
+) {
+  in_valley(() => {
+    if is_relay_up { _ = start_relay("--max-wait 0s") }
+    (sender, receiver) = (start_village(1), start_village(2, [1]))
+    sender.type_text(List.filled_by(count, i => "2 {i + 1}\n").join(""))
+    wait(running_ms * 1ms)
+    match ending {
+      :signal => sender.signal(:term)
+      :failed_print => {
+        sender.close_output()
+        receiver.type_text("1 unprintable\n")
+      }
+    }
+
+    exit_code = sender.wait_for_exit(1s)
+    wait(2s)
+    log = sender.stderr()
+    unconfirmed = number_after(log, "hadn't confirmed ") else 0
+    first_unsent = number_after(log, "nothing was sent from line ") else count + 1
+    arrived = receiver.stdout().count("\n")
+    expect receiver.stdout() == List.filled_by(arrived, i => "1 {i + 1}\n").join("")
+    expect arrived < first_unsent <= arrived + unconfirmed + 1
+
+    is_clean = ending is :signal and unconfirmed == 0 and first_unsent > count
+    expect exit_code == if is_clean { 0 } else { 1 }
+  })
+}
+
 test "villages that all send at once get each packet once, in any order of events" {
   in_valley(() => {
     _ = start_relay()
