@@ -56,10 +56,12 @@ None.
 - A destination's queue holds 1,024 packets. One that doesn't fit stays with its sender.
 - A village skips empty lines, and reports a bad line on standard error and goes on. It keeps
   receiving after its input ends.
+- However a village stops, short of being killed, it logs how many packets were unconfirmed, and the
+  first line that it had read and not yet offered.
 - Reports that can't be printed don't stop the relay. If 1,024 are unread, newer ones are dropped.
   Packets that are given up together make one report for every 256.
 - A log that isn't being read stops neither the relay nor a village. Lines are dropped once 1 MB of
   them is unread. A village whose packets aren't being read does wait, and acknowledges none.
-- The exit code is 2 for bad options, and 1 if the socket fails, a village can't print a packet, the
-  relay can't print its last totals, or a village stops with bad lines or unconfirmed packets.
-  Otherwise a stop by signal exits with 0.
+- The exit code is 2 for bad options, and 1 if the socket fails, a village can't read its input or
+  print a packet, the relay can't print its last totals within 5 s, or a village stops with lines
+  that were bad, unsent or unconfirmed. Otherwise a stop by signal exits with 0.

@@ -19,8 +19,11 @@ pub data Options {
 
 pub Options is cli.Cli
 
+// A line of the input, on its way to the village.
+data Line { number: Int, message: Message }
+
 // Runs until the input ends or it's canceled, and returns how many lines it refused.
-fn read_messages(own_village: VillageId, submit: fn(take Message) -> Bool) -> Int {
+fn read_messages(own_village: VillageId, submit: fn(take Line) -> Bool) -> Int {
   var input = io.stdin(), line_number = 0, refused = 0
   loop {
     line = (input.read_line() catch io.Error { reason: :canceled, .. } { none }) else break
@@ -32,7 +35,7 @@ fn read_messages(own_village: VillageId, submit: fn(take Message) -> Bool) -> In
       continue
     }
 
-    if not submit(message) { break }
+    if not submit(Line { number: line_number, message }) { break }
   }
 
   refused
@@ -68,15 +71,15 @@ fn react(edit village: Village, radio: Radio, frame: Frame) {
 fn exchange(
   edit village: Village,
   radio: Radio,
-  messages: concurrent fn(take queue.Request<Message>) -> queue.Response<Message>,
+  messages: concurrent fn(take queue.Request<Line>) -> queue.Response<Line>,
 ) {
   // After a packet couldn't be printed, a repeat of it mustn't be acknowledged either.
   claim before Radio.send(_, _) { io.write_stdout never failed }
 
   radio.send(:hello(village.station))
   while not tasks.is_canceled() {
-    if village.has_room() and queue.try_pop(messages) is :ok(message) {
-      village.submit(message, Clock.monotonic())
+    if village.has_room() and queue.try_pop(messages) is :ok(line) {
+      village.submit(line.message, Clock.monotonic())
     }
 
     for offer in village.transmit(Clock.monotonic()) { radio.send(:offer(offer)) }
@@ -93,6 +96,17 @@ fn exchange(
   }
 }
 
+// Says what a village that has stopped may not have sent, and returns true if there's anything.
+fn report_unsent(village: Village, left_over: [Line]) -> Bool {
+  unconfirmed = village.unconfirmed.size
+  if unconfirmed > 0 {
+    Log.line("the relay hadn't confirmed {unconfirmed} of the packets")
+  }
+
+  if left_over.first() is some(line) { Log.line("nothing was sent from line {line.number} on") }
+  unconfirmed > 0 or not left_over.is_empty()
+}
+
 // Returns the exit code, which is 1 if some of the input may not have been sent.
 pub fn run(options: Options) -> u8 {
   station = Station { village: options.id, session: u32(Random.below(1 << 32)) }
@@ -101,17 +115,20 @@ pub fn run(options: Options) -> u8 {
   Log.line("village {options.id} is listening on {options.listen}")
 
   // The queue is never closed, so once the input has ended, `exchange` only listens.
-  (_, refused) = queue.Queue<Message>.new(1).with_handle(
-    messages => tasks.all(
+  queue.Queue<Line>.new(1).with_handle(messages => {
+    // After a cancel, the first line that wasn't submitted has to be left in the queue.
+    (_, refused) = tasks.all(
       () => exchange(edit village, radio, messages),
-      () => read_messages(options.id, message => queue.put(messages, message)),
-    )
-  )
+      () => read_messages(
+        options.id,
+        line => queue.put(messages, line) or queue.try_put(messages, line),
+      ),
+    ) catch e {
+      _ = report_unsent(village, queue.drain(messages))
+      fail e
+    }
 
-  unconfirmed = village.unconfirmed.size
-  if unconfirmed > 0 {
-    Log.line("the relay hadn't confirmed {unconfirmed} of the packets")
-  }
-
-  if refused > 0 or unconfirmed > 0 { 1 } else { 0 }
+    has_unsent = report_unsent(village, queue.drain(messages))
+    if refused > 0 or has_unsent { 1 } else { 0 }
+  })
 }
