@@ -76,14 +76,16 @@ These are about one run of the relay or of a village.
 - **Totals.** `saved` is the packets carried less the broadcasts that carried them, and every packet
   that was taken is delivered, given up or queued. Printing them is only tested.
 
-The relay's loop is proved to pass on just the frames that its radio and its rules return. The
-sockets, the options, and a village's loop apart from its printing are only tested. The proofs take
-it that the clock has thousands of years to run, which is checked as the relay runs.
+The relay's loop is proved to pass on just the frames that its radio and its rules return, and both
+loops to tell their rules the time as they last read it. The sockets, the options, the log, and the
+rest of a village's loop apart from its printing are only tested. The proofs take it that the clock
+stays within its range of thousands of years, which is checked as the relay runs.
 
 ## What's only tested
 That partners are found at all, that a sender's repeats and the relay's receipts get every packet
 through in the end, and all that spans several stations or a restart. src/valley.tests judges the
 rules from what's on the air and what the villages really hold, with frames lost, late, repeated and
-out of order, and with villages and the relay restarting. src/schedule.tests compares the schedule
-with a slow model, src/main.tests runs the commands together, and test/run.sh sends 6,000 of the
-largest packets through real sockets.
+out of order, with the relay woken late, and with villages and the relay restarting.
+src/schedule.tests compares the schedule with a slow model, and src/main.tests runs the commands
+together. test/run.sh sends 6,000 of the largest packets through real sockets, and test/unread.sh
+runs both commands with output that nobody reads.

@@ -150,6 +150,7 @@ pub type Relay {
   }
 
 pub fn Relay.new(policy: Policy, allowance: Allowance) -> Relay {
+  claim result.policy == policy and result.airtime.allowance == allowance
   claim result.holdings.frames == [] and result.carried == [] and result.totals == Totals {}
 
   Relay { policy, airtime: Airtime.new(allowance) }

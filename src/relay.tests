@@ -192,3 +192,11 @@ test "packets start by their limits though the system wakes the relay a little l
     expect now <= at(500ms)
   }
 }
+
+test "the relay frees a village's reports once it no longer trusts them" {
+  var relay = new_relay()
+  relay.hear(:holding(station(3), sample(1, 2).id), at(0s))
+  expect relay.holdings.trusted_until.size == 1
+  relay.hear(:hello(station(3)), at(6m))
+  expect relay.holdings.trusted_until.is_empty()
+}

@@ -49,6 +49,7 @@ fn summary(relay: Relay) -> Text {
 fn forward(edit relay: Relay, radio: Radio, report_every: Duration, report: fn(take Text)) {
   // The rules are told the time as it was last read.
   claim before Relay.hear(_, _, time) { last Clock.monotonic returned read_at and read_at == time }
+  claim before Relay.give_up(_, time) { last Clock.monotonic returned read_at and read_at == time }
   claim before Relay.transmit(_, time) { last Clock.monotonic returned read_at and read_at == time }
 
   // They hear just what the radio received, and the radio sends just what they returned.

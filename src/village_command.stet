@@ -76,6 +76,19 @@ fn exchange(
   // After a packet couldn't be printed, a repeat of it mustn't be acknowledged either.
   claim before Radio.send(_, _) { io.write_stdout never failed }
 
+  // The rules are told the time as it was last read, since a promise to keep a packet runs from it.
+  claim before Village.submit(_, _, time) {
+    last Clock.monotonic returned read_at and read_at == time
+  }
+
+  claim before Village.hear(_, _, time) {
+    last Clock.monotonic returned read_at and read_at == time
+  }
+
+  claim before Village.transmit(_, time) {
+    last Clock.monotonic returned read_at and read_at == time
+  }
+
   radio.send(:hello(village.station))
   while not tasks.is_canceled() {
     if village.has_room() and queue.try_pop(messages) is :ok(line) {
