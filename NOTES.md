@@ -1,7 +1,25 @@
 # Notes
 
 ## Open questions
-None.
+1. **Should a sender learn that its packet was given up?** Today only the relay reports it. By
+   default, a village that's off for 25 s loses its packets, and their sender exits with 0. The
+   alternative is a notice from the relay, which costs airtime, or a sender that keeps each packet
+   until it's delivered.
+2. **Must the allowance and the retries outlast a restart of the relay?** Today nothing is saved. So
+   a relay that keeps restarting can exceed its allowance, and a packet that was broadcast but not
+   acknowledged is lost, with no report but the `queued` total of a clean stop. The alternative is a
+   state file, or for the allowance alone, a silent period after each start.
+3. **Is an undecodable mix acceptable just after a village restarts?** The relay may not have heard
+   of the restart, or may take a late frame from the old run for a new one. No wrong bytes are
+   delivered, but the packet loses an attempt. Sessions that count up would cure the second case,
+   and need a clock or a saved counter in each village. Nothing cures the first.
+4. **May a retry go alone?** The spec says "in new combinations". Today a retry with no new partner
+   goes alone at once, however often it has before. The alternative is to wait for one again.
+5. **Is everyone in range trusted?** Frames aren't signed, so anyone can acknowledge another
+   village's packet, which drops it, or use up the allowance. Each session that the relay hears also
+   takes about 40 bytes for good. The alternative is a shared key, and more bytes in each frame.
+6. **Should `--in-range` refuse names?** One is looked up for each frame, so a slow resolver can hold
+   up the relay for 10 s a frame, past any limit. Today README.md only advises against them.
 
 ## Rules that must always hold
 1. Packets are combined only when each receiver is known to hold all the others in the mix.
@@ -54,8 +72,8 @@ None.
   `--resend-after` and then at doubling intervals of up to 8 times that. It reads no further input
   while 16 packets are unconfirmed.
 - A destination's queue holds 1,024 packets. One that doesn't fit stays with its sender.
-- A village skips empty lines, and reports a bad line on standard error and goes on. It keeps
-  receiving after its input ends.
+- A village skips empty lines, and reports a bad line on standard error and goes on. It reads a line
+  whole, however long, before it judges it. It keeps receiving after its input ends.
 - However a village stops, short of being killed, it logs how many packets were unconfirmed, and the
   first line that it had read and not yet offered.
 - Reports that can't be printed don't stop the relay. If 1,024 are unread, newer ones are dropped.
