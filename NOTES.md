@@ -1,25 +1,7 @@
 # Notes
 
 ## Open questions
-1. **Should a sender learn that its packet was given up?** Today only the relay reports it. By
-   default, a village that's off for 25 s loses its packets, and their sender exits with 0. The
-   alternative is a notice from the relay, which costs airtime, or a sender that keeps each packet
-   until it's delivered.
-2. **Must the allowance and the retries outlast a restart of the relay?** Today nothing is saved. So
-   a relay that keeps restarting can exceed its allowance, and a packet that was broadcast but not
-   acknowledged is lost, with no report but the `queued` total of a clean stop. The alternative is a
-   state file, or for the allowance alone, a silent period after each start.
-3. **Is an undecodable mix acceptable just after a village restarts?** The relay may not have heard
-   of the restart, or may take a late frame from the old run for a new one. No wrong bytes are
-   delivered, but the packet loses an attempt. Sessions that count up would cure the second case,
-   and need a clock or a saved counter in each village. Nothing cures the first.
-4. **May a retry go alone?** The spec says "in new combinations". Today a retry with no new partner
-   goes alone at once, however often it has before. The alternative is to wait for one again.
-5. **Is everyone in range trusted?** Frames aren't signed, so anyone can acknowledge another
-   village's packet, which drops it, or use up the allowance. Each session that the relay hears also
-   takes about 40 bytes for good. The alternative is a shared key, and more bytes in each frame.
-6. **Should `--in-range` refuse names?** One is looked up for each frame, so a slow resolver can hold
-   up the relay for 10 s a frame, past any limit. Today README.md only advises against them.
+None. The owner will ask separately for a way to tell a sender that its packet was given up.
 
 ## Rules that must always hold
 1. Packets are combined only when each receiver is known to hold all the others in the mix.
@@ -37,15 +19,17 @@
 
 ## Other rules
 - UDP stands for the radio. Frames have a checksum but no signature, so every station in range is
-  trusted.
+  trusted. Each session that the relay hears costs it about 40 bytes of memory, until it stops.
 - The allowance wins over a limit: a packet that has only waited for the radio or for airtime may be
   late.
+- A short newcomer doesn't pass a waiting packet with an earlier limit just because airtime is short.
 - The relay waits only while all its new packets could still go alone, in order of their limits, and
   each start in time. Otherwise the first of them leaves early, with any partners that it has.
 - If a mix, a retry, a newcomer or a frame of receipts would make a packet that has waited late, the
   one with the earliest limit among those that have waited goes instead. It goes alone if its
   partners would make another late, and receipts stay for a later frame if they would.
-- A packet's wait is counted from when the relay first takes it, and a retry doesn't wait again.
+- A packet's wait is counted from when the relay first takes it, and a retry doesn't wait again. One
+  with no new partner goes alone, however often it has before.
 - The relay plans to start each packet `--wake-margin` early, and for its frame to take that much
   longer, on the radio and from the allowance. Only its real length is charged. So no more than
   limit / margin packets wait at once, and a packet whose limit is within the margin doesn't wait.
@@ -71,6 +55,7 @@
 - A village repeats a packet until it hears it forwarded, acknowledged or receipted, after
   `--resend-after` and then at doubling intervals of up to 8 times that. It reads no further input
   while 16 packets are unconfirmed.
+- One run of a village sends at most 2^32 packets to a destination.
 - A destination's queue holds 1,024 packets. One that doesn't fit stays with its sender.
 - A village skips empty lines, and reports a bad line on standard error and goes on. It reads a line
   whole, however long, before it judges it. It keeps receiving after its input ends.
