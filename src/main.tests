@@ -137,6 +137,17 @@ test "options that can't work are refused, and so is a port that's in use" {
   })
 }
 
+test "both commands refuse a name in --in-range, and take a numeric address" {
+  in_valley(() => {
+    command = "{each("relay", "village --id 1")} --listen 127.0.0.1:7000 --in-range"
+    refused = start_command("{command} localhost:7001")
+    expect refused.wait_for_exit(1s) == 2 and refused.stderr().contains("--in-range")
+
+    accepted = start_command("{command} 127.0.0.1:7001")
+    expect accepted.wait_for_exit(1s) is none and accepted.stderr().contains("listening")
+  })
+}
+
 // Village N listens on port 700N, and is heard by the relay and by these neighbors.
 fn start_village(id: Int, neighbors: [Int] = []) -> HostProcess {
   in_range = neighbors.map(neighbor => " --in-range 127.0.0.1:700{neighbor}").join("")
