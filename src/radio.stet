@@ -1,4 +1,5 @@
 // The air, as UDP: a transmission is the same datagram sent to every address in range.
+import addr
 import error
 import net
 import settings
@@ -9,6 +10,8 @@ import ./wire { Frame }
 pub type Addresses = List<settings.Peer> where it.size > 0, "is needed at least once"
 pub type Interval = Duration where it > 0s, "has to be more than 0s"
 
+fn is_numeric(host: Str) -> Bool { addr.parse(host) is not none }
+
 pub type Radio { socket: net.Socket, in_range: Addresses }
 
 pub fn Radio.open(address: net.Address, take in_range: Addresses) -> Radio {
@@ -17,6 +20,9 @@ pub fn Radio.open(address: net.Address, take in_range: Addresses) -> Radio {
 
 // A frame that can't be sent is as good as lost on the air, and the same retries make up for it.
 pub fn Radio.send(self, frame: Frame) {
+  // No frame has to wait for a name to be looked up.
+  claim before Udp.send(_, host, _, _) { is_numeric(host) }
+
   bytes = wire.encode(frame)
   for peer in @in_range {
     match Udp.send(@socket, peer.host, peer.port, bytes) {
