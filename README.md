@@ -8,8 +8,8 @@ in new combinations, keeps to an airtime allowance, and reports how many transmi
 ## Running it
 Build it with `stet release -o out/mixer`. `mixer relay` runs on the ridge and `mixer village` in
 each village, until they get Ctrl-C or SIGTERM. The radio is UDP: each frame goes to every
-`--in-range` address, which may be a modem's bridge or another station. Use numeric addresses, since
-a name is looked up for every frame. This runs a valley on one machine:
+`--in-range` address, which may be a modem's bridge or another station. It has to be numeric, IPv4
+or IPv6, since looking up a name could make a packet late. This runs a valley on one machine:
 
 ```sh
 out/mixer relay --listen 127.0.0.1:7000 --in-range 127.0.0.1:7001 --in-range 127.0.0.1:7002 &

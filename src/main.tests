@@ -140,10 +140,10 @@ test "options that can't work are refused, and so is a port that's in use" {
 test "both commands refuse a name in --in-range, and take a numeric address" {
   in_valley(() => {
     command = "{each("relay", "village --id 1")} --listen 127.0.0.1:7000 --in-range"
-    refused = start_command("{command} localhost:7001")
+    refused = start_command("{command} {each("", "127.0.0.1:7002 --in-range")} localhost:7001")
     expect refused.wait_for_exit(1s) == 2 and refused.stderr().contains("--in-range")
 
-    accepted = start_command("{command} 127.0.0.1:7001")
+    accepted = start_command("{command} {each("127.0.0.1", "[::1]")}:7001")
     expect accepted.wait_for_exit(1s) is none and accepted.stderr().contains("listening")
   })
 }

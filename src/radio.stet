@@ -6,11 +6,14 @@ import settings
 import tasks
 import ./wire { Frame }
 
-// Both commands have options of these types.
-pub type Addresses = List<settings.Peer> where it.size > 0, "is needed at least once"
-pub type Interval = Duration where it > 0s, "has to be more than 0s"
-
 fn is_numeric(host: Str) -> Bool { addr.parse(host) is not none }
+
+// Both commands have options of these types.
+pub type Addresses = List<settings.Peer>
+  where it.size > 0, "is needed at least once",
+    it.all(peer => is_numeric(peer.host)), "has to be a numeric address, and not a name"
+
+pub type Interval = Duration where it > 0s, "has to be more than 0s"
 
 pub type Radio { socket: net.Socket, in_range: Addresses }
 

@@ -22,7 +22,7 @@ type Wait = Duration where 0s <= it <= 1m, "has to be from 0s to 1m"
 
 pub data Options {
   listen: net.Address,  // where frames arrive
-  in_range: Addresses,  // an address that hears this relay. Give one for each
+  in_range: Addresses,  // a numeric address that hears this relay. Give one for each
   max_wait: Wait = 500ms,  // the longest that a packet waits for a partner
   wake_margin: Margin = 5ms,  // how late the system may wake the relay without making a packet late
   ack_timeout: Interval = 3s,  // how long after a broadcast to retry

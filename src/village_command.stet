@@ -13,7 +13,7 @@ import ./wire { Frame }
 pub data Options {
   id: VillageId,                // this village's number
   listen: net.Address,          // where frames arrive
-  in_range: Addresses,          // an address that hears this village. Give one for each
+  in_range: Addresses,          // a numeric address that hears this village. Give one for each
   resend_after: Interval = 5s,  // when to first repeat a packet that the relay hasn't forwarded
 }
 
