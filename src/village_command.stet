@@ -24,6 +24,10 @@ data Line { number: Int, message: Message }
 
 // Runs until the input ends or it's canceled, and returns how many lines it refused.
 fn read_messages(own_village: VillageId, submit: fn(take Line) -> Bool) -> Int {
+  // It never asks for more than a megabyte of its input at once.
+  claim before io.Reader.read_line(_, max_bytes) { max_bytes <= 1 << 20 }
+  claim never uses Stdin except [io.stdin, io.Reader.read_line]
+
   var input = io.stdin(), line_number = 0, refused = 0
   loop {
     line = (input.read_line() catch io.Error { reason: :canceled, .. } { none }) else break
