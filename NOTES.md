@@ -57,8 +57,8 @@ None. The owner will ask separately for a way to tell a sender that its packet w
   while 16 packets are unconfirmed.
 - One run of a village sends at most 2^32 packets to a destination.
 - A destination's queue holds 1,024 packets. One that doesn't fit stays with its sender.
-- A village skips empty lines, and reports a bad line on standard error and goes on. It reads a line
-  whole, however long, before it judges it. It keeps receiving after its input ends.
+- A village skips empty lines, and reports a bad line on standard error and goes on. A line of over
+  64 KB is reported as too long, whatever else is wrong with it. It keeps receiving after its input ends.
 - However a village stops, short of being killed, it logs how many packets were unconfirmed, and the
   first line that it had read and not yet offered.
 - Reports that can't be printed don't stop the relay. If 1,024 are unread, newer ones are dropped.

@@ -87,5 +87,6 @@ through in the end, and all that spans several stations or a restart. src/valley
 rules from what's on the air and what the villages really hold, with frames lost, late, repeated and
 out of order, with the relay woken late, and with villages and the relay restarting.
 src/schedule.tests compares the schedule with a slow model, and src/main.tests runs the commands
-together. test/run.sh sends 6,000 of the largest packets through real sockets, and test/unread.sh
-runs both commands with output that nobody reads.
+together. test/run.sh sends 6,000 of the largest packets through real sockets, test/unread.sh
+runs both commands with output that nobody reads, and test/long_line.sh measures a village's memory
+on a line of 500 MB.

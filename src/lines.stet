@@ -7,6 +7,9 @@
 import ./packet { Packet, Payload, VillageId, max_payload_bytes }
 import ./village { Message }
 
+// A packet's line takes at most 4,106 bytes, unless its numbers are padded with zeros.
+pub const max_line_bytes = 64 * 1024
+
 pub table Problem | message: LogLine {
   bad_village     | "it has to begin with a village's number, from 0 to 255"
   own_village     | "it's addressed to this village"

@@ -244,6 +244,33 @@ test "a village says what it didn't send, and exits with 1" {
   })
 }
 
+test "a line of any length counts as one line, and the longest packet still goes" {
+  in_valley(() => {
+    length = each(1025, 65_533, 65_534, 200_000)
+    (sender, receiver) = (start_village(1, [2]), start_village(2, [1]))
+    longest = `\x00`.repeat(1024)
+    sender.type_text("2 {"a".repeat(length)}\n002/65535 {longest}\r\n2 {"b".repeat(length)}")
+    sender.close_input()
+    wait(1s)
+    sender.signal(:term)
+    expect sender.wait_for_exit(1s) == 1 and stop(receiver) == "1 {longest}\n"
+
+    reason = "wasn't sent: a packet can't have more than 1,024 bytes"
+    expect sender.stderr().ends_with("7001\nline 1 {reason}\nline 3 {reason}\n")
+  })
+}
+
+test "a village that's stopped in the middle of a long line sends no part of it" {
+  in_valley(() => {
+    (sender, receiver) = (start_village(1, [2]), start_village(2, [1]))
+    sender.type_text("2 {"a".repeat(100_000)}")
+    wait(1s)
+    sender.signal(:term)
+    expect sender.wait_for_exit(1s) == 1 and stop(receiver) == ""
+    expect sender.stderr().count("wasn't sent") == 1
+  })
+}
+
 test "a village that stops with input left over says where it had got to" {
   in_valley(() => {
     village = start_village(1)

@@ -22,18 +22,39 @@ pub Options is cli.Cli
 // A line of the input, on its way to the village.
 data Line { number: Int, message: Message }
 
+// Drops the rest of a line, a piece at a time. A cancel ends it early, and then the next read too.
+fn skip_line(edit input: io.Reader) {
+  while tasks.yield_now() and input.fill(1) > 0 {
+    if input.buffered().find('\n') is some(end) { return input.skip(end + 1) }
+    input.skip(input.buffered().size)
+  }
+}
+
+// Returns none at the end of the input, or after a cancel.
+fn next_line(edit input: io.Reader) -> List<u8>? {
+  input.read_line(lines.max_line_bytes) catch e {
+    if e.reason is :canceled { return none }
+    if e.reason is not :too_large { fail e }
+    skip_line(edit input) catch io.Error { reason: :canceled, .. } {}
+    fail lines.Problem.too_long
+  }
+}
+
 // Runs until the input ends or it's canceled, and returns how many lines it refused.
 fn read_messages(own_village: VillageId, submit: fn(take Line) -> Bool) -> Int {
   // It never asks for more than a megabyte of its input at once.
   claim before io.Reader.read_line(_, max_bytes) { max_bytes <= 1 << 20 }
-  claim never uses Stdin except [io.stdin, io.Reader.read_line]
+  claim before io.Reader.fill(_, size) { size <= 1 << 20 }
+  claim never uses Stdin except [io.stdin, io.Reader.read_line, io.Reader.fill]
 
   var input = io.stdin(), line_number = 0, refused = 0
   loop {
-    line = (input.read_line() catch io.Error { reason: :canceled, .. } { none }) else break
     line_number += 1
-    if line.is_empty() { continue }
-    message = lines.parse(line, own_village) catch problem {
+    message = {
+      line = next_line(edit input) else break
+      if line.is_empty() { continue }
+      lines.parse(line, own_village)
+    } catch lines.Problem(problem) {
       Log.line("line {line_number} wasn't sent: {problem.message}")
       refused += 1
       continue
