@@ -4,7 +4,7 @@ part proofs/relay
 import ./airtime { Airtime, Allowance, Burst, micros, time_on_air }
 import ./holdings { Heard, Holdings, is_vouched_for }
 import ./mix { Mix }
-import ./packet { Packet, PacketId, PayloadSize }
+import ./packet { Packet, PacketId }
 import ./partners
 import ./plan { can_go }
 import ./queues { Queues, Waiting, max_queue_size }
@@ -36,6 +36,9 @@ pub data Totals {
 
 // Without mixing, each packet that was carried would have needed a broadcast of its own.
 pub fn Totals.saved(self) -> Int { @carried - @broadcasts }
+
+// A frame that's about to go: the packets in it, and how long it takes.
+pub data Outgoing { packets: List<Packet>, length: Duration } where length >= 0s
 
 fn time_alone(packet: Packet, allowance: Allowance) -> Duration {
   time_on_air(broadcast_size(1, 0, packet.payload.size), allowance.bit_rate)
@@ -233,8 +236,10 @@ fn Relay.consider(edit self, offer: Offer, now: MonotonicTime) {
   }
 }
 
-fn Relay.length_of(self, labels: u8, receipts: u8, mixed_bytes: PayloadSize) -> Duration {
-  time_on_air(broadcast_size(labels, receipts, mixed_bytes), @airtime.allowance.bit_rate)
+fn Relay.length_of(self, group: [Waiting], receipts: Size) -> Duration {
+  mixed_bytes = group.map(waiting => waiting.packet.payload.size).max() else 0
+  size = broadcast_size(u8(group.size), u8(receipts), mixed_bytes)
+  time_on_air(size, @airtime.allowance.bit_rate)
 }
 
 // Drops the packets that have used up their attempts. Call this before `transmit`.
@@ -263,8 +268,7 @@ fn Relay.has_room_for(self, group: [Waiting], receipts: Size, now: MonotonicTime
     @is_harmless(group, receipts, now)
   }
 
-  mixed_bytes = group.map(waiting => waiting.packet.payload.size).max() else 0
-  length = @length_of(u8(group.size), u8(receipts), mixed_bytes)
+  length = @length_of(group, receipts)
   proof @slack_is_harmless(group.map(waiting => waiting.packet.id), Burst { start: now, length })
   @schedule.has_room_for(group.map(waiting => waiting.packet.id), length, @airtime, now)
 }
@@ -317,6 +321,27 @@ fn Relay.give_way(self, take group: List<Waiting>, now: MonotonicTime) -> List<W
 fn Relay.receipts_for(self, group: [Waiting], now: MonotonicTime) -> List<PacketId> {
   owed = @owed_receipts.first_items(max_receipts)
   if owed.is_empty() or @has_room_for(group, owed.size, now) { copy owed } else { [] }
+}
+
+// Returns the packets to send on a free radio, or none if it's better to wait.
+fn Relay.next_group(self, now: MonotonicTime) -> List<Waiting>? {
+  var wanted = partners.choose(@queues, @holdings, now)
+  if wanted.is_empty() and @owed_receipts.is_empty() {
+    if @schedule.may_wait(@airtime, now) { return none }
+    wanted = @with_partners(@schedule.first(), now)
+  }
+
+  @give_way(wanted, now)
+}
+
+// Returns what `transmit` would send now, so that it can be saved first.
+pub fn Relay.upcoming(self, now: MonotonicTime) -> Outgoing? {
+  if not @airtime.is_free(now) { return none }
+  group = try @next_group(now)
+  Outgoing {
+    packets: group.map(waiting => waiting.packet),
+    length: @length_of(group, @receipts_for(group, now).size),
+  }
 }
 
 // Returns the frame to put on the air now, if there is one, and counts it as sent.
@@ -433,18 +458,13 @@ pub fn Relay.transmit(edit self, now: MonotonicTime) -> Broadcast? {
     return none
   }
 
-  var wanted = partners.choose(@queues, @holdings, now)
-  if wanted.is_empty() and @owed_receipts.is_empty() {
-    if @schedule.wait(@airtime, now) {
-      prove @schedule.waited() == @schedule.departures
-      @wakes = proof_only(Wakes { asked: now, late_micros: 0 })
-      return none
-    }
-
-    wanted = @with_partners(@schedule.first(), now)
+  group = @next_group(now) else {
+    @schedule.wait(@airtime, now)
+    prove @schedule.waited() == @schedule.departures
+    @wakes = proof_only(Wakes { asked: now, late_micros: 0 })
+    return none
   }
 
-  group = @give_way(wanted, now)
   receipts = @receipts_for(group, now)
   proof @first_may_go(group, now)
   @owed_receipts.remove_range(0, receipts.size)

@@ -202,29 +202,29 @@ pub spec fn Schedule.is_waiting(self, now: MonotonicTime) -> Bool {
   @is_within_reach(now) and every departure in @departures { departure.has_waited }
 }
 
-// Returns false if a packet has to leave now. Otherwise they all count as having waited.
-pub fn Schedule.wait(edit self, airtime: Airtime, now: MonotonicTime) -> Bool {
+// Returns false if a packet has to leave now.
+pub fn Schedule.may_wait(self, airtime: Airtime, now: MonotonicTime) -> Bool {
+  claim if result {
+    can_follow(@departures, Burst { start: now + 1us, length: 0s }, airtime, 0s)
+  } else {
+    @departures.size > 0
+  }
+
+  @lateness(0s, airtime, now + 1us, _ => true) == 0s
+}
+
+// From now on, all the packets count as having waited.
+pub fn Schedule.wait(edit self, airtime: Airtime, now: MonotonicTime) {
   require @is_within_reach(now)
-  claim @is_within_reach(now)
-  claim if result {
-    every departure in @departures { departure.has_waited }
+  proved require can_follow(@departures, Burst { start: now + 1us, length: 0s }, airtime, 0s)
+  claim @is_waiting(now)
+  claim can_go(@departures, airtime.history, airtime.allowance, micros(now), 0)
+  claim every id: PacketId {
+    @get(id) == (old self).get(id).map(departure => Departure { ..departure, has_waited: true })
   }
 
-  claim if result {
-    can_go(@departures, airtime.history, airtime.allowance, micros(now), 0)
-  }
-
-  claim if not result { identical(self, old self) and @departures.size > 0 }
-  claim if result {
-    every id: PacketId {
-      @get(id) == (old self).get(id).map(departure => Departure { ..departure, has_waited: true })
-    }
-  }
-
-  if @lateness(0s, airtime, now + 1us, _ => true) > 0s { return false }
   for edit departure in @departures { departure.has_waited = true }
   proof can_wait(old @departures, @departures, airtime, now)
-  true
 }
 
 // Each packet that has waited is either in the frame, or within its limit when the frame ends.

@@ -36,8 +36,9 @@ test "the schedule objects exactly when a packet would be late" (steps: List<Ste
       :pause(length) => now += length * 100ms
       :wait => {
         can_wait = are_on_time(model, airtime, now + 1us)
-        expect schedule.wait(airtime, now) == can_wait
+        expect schedule.may_wait(airtime, now) == can_wait
         if can_wait and not model.is_empty() {
+          schedule.wait(airtime, now)
           leave_by = schedule.leave_by(allowance)
           expect are_on_time(model, airtime, leave_by)
           expect not are_on_time(model, airtime, leave_by + 1us)

@@ -3,7 +3,7 @@
 import random
 import ./airtime { Allowance, BitRate }
 import ./packet { Packet, PacketId, Station, VillageId }
-import ./relay { Margin, Policy, Relay }
+import ./relay { Margin, Outgoing, Policy, Relay }
 import ./samples { at }
 import ./village { Message, Village }
 import ./wire { Broadcast, Frame }
@@ -247,9 +247,16 @@ fn Valley.step(edit self) -> MonotonicTime {
   }
 
   expect @relay.queues.size() == @run.owed.size
+  upcoming = @relay.upcoming(@now)
   if @relay.transmit(@now) is some(broadcast) {
+    expect upcoming == Outgoing {
+      packets: broadcast.mix.labels.map(label => @offered[label.id]),
+      length: @conditions.length_of(wire.encode(:broadcast(broadcast)).size),
+    }
+
     @relay_sends(broadcast)
   } else {
+    expect upcoming is none
     @judge_silence(@now)
   }
 

@@ -14,8 +14,7 @@ spec fn Relay.can_follow(self, carried: [PacketId], frame: Burst, late_micros: I
 // They can still go in time after a frame with this group and these receipts.
 spec fn Relay.is_harmless(self, group: [Waiting], receipts: Size, now: MonotonicTime) -> Bool {
   if group.size > max_labels or receipts > max_receipts { return false }
-  mixed_bytes = group.map(waiting => waiting.packet.payload.size).max() else 0
-  frame = Burst { start: now, length: @length_of(u8(group.size), u8(receipts), mixed_bytes) }
+  frame = Burst { start: now, length: @length_of(group, receipts) }
   @can_follow(group.map(waiting => waiting.packet.id), frame, @wakes.late_micros)
 }
 
