@@ -5,6 +5,7 @@ import net
 import queue
 import tasks
 import ./airtime { Allowance, BitRate, time_on_air }
+import ./journal { Journal }
 import ./packet { PacketId }
 import ./queues { max_queue_size }
 import ./radio { Addresses, Interval, Radio }
@@ -31,12 +32,13 @@ pub data Options {
   airtime: Interval = 6s,  // how long it may transmit in each period
   period: Interval = 1m,  // the period that the allowance is for
   report_every: Interval = 1m,  // how often to print the totals
+  state: cli.File?,  // a folder for the airtime and the retries, so that they outlast a restart
 }
   where airtime <= period, "--airtime is longer than --period",
     time_on_air(max_frame_bytes, bit_rate) <= airtime,
     "--airtime is too short for the largest frame, 1,383 bytes, at this --bit-rate"
 
-pub Options is cli.Cli
+pub Options is cli.Cli { state as "--state DIR" }
 
 fn summary(relay: Relay) -> Text {
   totals = relay.totals
@@ -111,6 +113,7 @@ pub fn run(options: Options) {
     Policy { max_wait, ack_timeout, max_attempts: attempts, wake_margin },
     Allowance { airtime, period, bit_rate },
   )
+  _journal = if options.state is some(folder) { Journal.open(folder.path()) } else { none }
   radio = Radio.open(options.listen, options.in_range)
   Log.line("the relay is listening on {options.listen}")
 
