@@ -1,6 +1,12 @@
 // Runs the real main as a relay with --state, and restarts it.
-import server/scenarios { HostProcess, read_file, run_command, start_command, wait, write_file }
+import net
+import tasks
+import server/scenarios {
+  HostProcess, move_clock, read_file, run_command, start_command, wait, write_file,
+}
 import ./main
+import ./packet { PacketId }
+import ./wire { Frame }
 
 with scenarios
 
@@ -8,6 +14,96 @@ fn in_valley(scene: fn()) { scenarios.run(main.main, autostart: false, scene) }
 
 fn relay_line(options: Str, port: Int = 7000) -> Text {
   "relay --listen 127.0.0.1:{port} --in-range 127.0.0.1:7100 --state ridge/state {options}"
+}
+
+fn start_relay(options: Str = "") -> HostProcess { start_command(relay_line(options)) }
+
+fn start_village(id: Int) -> HostProcess {
+  village = start_command("village --id {id} --listen 127.0.0.1:700{id} --in-range 127.0.0.1:7000")
+  wait(10ms)
+  village
+}
+
+fn kill(process: HostProcess) {
+  process.signal(:kill)
+  expect process.wait_for_exit(1s) is not none
+}
+
+// A frame of the relay's, at the default bit rate.
+data Transmission { start: MonotonicTime, length: Duration, ids: List<PacketId> }
+
+// Hears all that the relay sends, and passes it on to the villages that are in reach.
+type Air { socket: net.Socket, in_reach: List<Int> = [1, 2], sent: List<Transmission> = [] }
+
+fn Air.new() -> Air { Air { socket: net.listen_udp("127.0.0.1", 7100) } }
+
+// The relay listens on port 7000, and village N on 700N.
+fn Air.send(self, port: Int, frame: Frame) {
+  _ = Udp.send(@socket, "127.0.0.1", net.Port(port), wire.encode(frame))
+}
+
+fn Air.run_for(edit self, time: Duration) {
+  end = Clock.monotonic() + time
+  loop {
+    var bytes = List<u8>()
+    :ok(_, _) = tasks.cancel_when(
+      () => Udp.receive(@socket, edit bytes, wire.max_frame_bytes),
+      () => { _ = Timer.sleep(end - Clock.monotonic()) },
+    ) else return
+
+    some(:broadcast(broadcast)) = wire.decode(bytes) else panic("a relay only sends broadcasts")
+    @sent.push(Transmission {
+      start: Clock.monotonic(),
+      length: (bytes.size * 8_000_000).ceil_div(9600) * 1us,
+      ids: broadcast.mix.labels.map(label => label.id),
+    })
+
+    for village in @in_reach { @send(7000 + village, :broadcast(broadcast)) }
+  }
+}
+
+const long = "x".repeat(1024)
+
+test "the airtime of earlier runs counts against the allowance" {
+  in_valley(() => {
+    var air = Air.new(), relay = start_relay()
+    (first, second) = (start_village(1), start_village(2))
+    texts = List.filled_by(16, n => "{n.zero_pad(2)}{long[2..]}")
+    for text in texts { first.type_text("2 {text}\n") }
+    for running in [10s, 15s] {
+      air.run_for(running)
+      kill(relay)
+      relay = start_relay()
+    }
+
+    air.run_for(25s)
+    expect air.sent.map(sent => sent.length.ms()) == [869; 6]
+    air.run_for(3m)
+    expect second.stdout().lines().sorted().join("\n") == texts.map(text => "1 {text}").join("\n")
+  })
+}
+
+test "the time spent off counts, unless the clock has gone back" {
+  in_valley(() => {
+    (clock_change, earliest, latest) = each((0s, 0s, 50ms), (-1h, 10s, 11s))
+    options = "--airtime 2s --period 10s"
+    var air = Air.new()
+    (relay, first, second) = (start_relay(options), start_village(1), start_village(2))
+    first.type_text("2/0 {long}\n")
+    air.run_for(900ms)
+    expect second.stdout() == "1 {long}\n"
+    kill(relay)
+    air.run_for(12s)
+    move_clock(clock_change)
+
+    started = Clock.monotonic()
+    _ = start_relay(options)
+    wait(10ms)
+    first.type_text("2/0 help\n")
+    air.run_for(15s)
+    expect air.sent.size == 2 and earliest <= air.sent[1].start - started <= latest
+    expect second.stdout() == "1 {long}\n1 help\n"
+  })
 }
 
 test "a second relay can't have the folder until the first has gone" {
