@@ -1,12 +1,15 @@
 // Runs the real main as a relay with --state, and restarts it.
 import net
+import random
 import tasks
 import server/scenarios {
-  HostProcess, move_clock, read_file, run_command, start_command, wait, write_file,
+  HostProcess, move_clock, power_loss, read_file, run_command, set_disk_fault, start_command, wait,
+  write_file,
 }
 import ./main
 import ./packet { PacketId }
-import ./wire { Frame }
+import ./samples { sample }
+import ./wire { Frame, Offer }
 
 with scenarios
 
@@ -103,6 +106,69 @@ test "the time spent off counts, unless the clock has gone back" {
     air.run_for(15s)
     expect air.sent.size == 2 and earliest <= air.sent[1].start - started <= latest
     expect second.stdout() == "1 {long}\n1 help\n"
+  })
+}
+
+// No period may have more than this, whichever runs the frames were from.
+const tight = "--airtime 2s --period 10s --ack-timeout 1s --attempts 3"
+
+fn Air.judge_airtime(self) {
+  for i, last in @sent {
+    since = last.start + last.length - 10s
+    counted = @sent[..i + 1].filter(sent => sent.start + sent.length > since)
+    expect counted.sum(sent => sent.length.micros()) <= 2s.micros()
+  }
+}
+
+type Ending = stop | kill | power_cut
+
+fn some_time(edit rng: random.Rng) -> Duration {
+  (1 + rng.below([2, 300, 3000, 12_000][rng.below(4)])) * 1ms
+}
+
+fn Air.offer_at_random(self, edit rng: random.Rng, number: Int) {
+  from = u8(1 + rng.below(2))
+  payload = List.filled([5, 300, 1024][rng.below(3)], u8(number))
+  packet = sample(from, 3 - from, payload, u32(number))
+  @send(7000, :offer(Offer { packet, max_wait_ms: 100 }))
+}
+
+fn Air.end(edit self, relay: HostProcess, ending: Ending) {
+  match ending {
+    :stop => relay.signal(:term)
+    :kill => relay.signal(:kill)
+    :power_cut => power_loss()
+  }
+
+  while relay.exit_code() is none { @run_for(100ms) }
+}
+
+// Mixes traffic with mishaps, and then lets the relay finish on a quick disk.
+fn Air.play(edit self, seed: u64) {
+  var rng = random.new(seed), relay = start_relay(tight)
+  for number in 0..40 {
+    @run_for(some_time(edit rng))
+    match rng.below(10) {
+      0 | 1 => {
+        @end(relay, Ending.all[rng.below(3)])
+        @run_for(some_time(edit rng))
+        relay = start_relay(tight)
+      }
+      2 => move_clock(-some_time(edit rng))
+      3 => set_disk_fault(:slow(some_time(edit rng) / 8), optional: true)
+      else => @offer_at_random(edit rng, number)
+    }
+  }
+
+  set_disk_fault(:ok)
+  @run_for(20m)
+}
+
+test "the rules hold however the relay is restarted, and however slow its disk" (seed: u64) {
+  in_valley(() => {
+    var air = Air.new()
+    air.play(seed)
+    air.judge_airtime()
   })
 }
 
