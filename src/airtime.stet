@@ -68,11 +68,11 @@ pub type Airtime {
   recent: Deque<Burst> = Deque(),  // These may be within a period of the next burst.
   used: Duration = 0s,
   pub readonly history: ProofOnly<List<Burst>> = proof_only([]),
+  pub readonly earlier: ProofOnly<List<Burst>> = proof_only([]),  // the history of earlier runs
 }
-  // No period, wherever it starts, has more transmission in it than is allowed.
-  claim every from: Int {
-    charged(@history, from, @allowance.period) <= @allowance.airtime.micros()
-  }
+  // No period, wherever it starts, has more transmission in it than is allowed. If earlier runs had
+  // a larger allowance and used it, this run adds nothing to that.
+  claim every from: Int { charged(@history, from, @allowance.period) <= @limit(from) }
 
   // The radio is free as soon as its frame has ended and the largest would fit, and no sooner.
   claim every time: MonotonicTime {
@@ -89,7 +89,20 @@ pub type Airtime {
     and are_past(@history[..@history.size - @recent.size], @allowance.period, @free_at)
   claim 0s <= @used <= @allowance.most_used()
 
+spec fn Airtime.limit(self, from: Int) -> Int {
+  max(@allowance.airtime.micros(), charged(@earlier, from, @allowance.period))
+}
+
 pub fn Airtime.new(allowance: Allowance) -> Airtime { Airtime { allowance } }
+
+// Carries on from the bursts of earlier runs, which are in the order that they went.
+pub fn Airtime.resume(allowance: Allowance, earlier: [Burst]) -> Airtime {
+  claim result.allowance == allowance and result.history == earlier and result.earlier == earlier
+
+  var airtime = Airtime { allowance, earlier: proof_only(earlier) }
+  for burst in earlier { airtime.book(burst) }
+  airtime
+}
 
 pub fn Airtime.is_free(self, now: MonotonicTime) -> Bool { now >= @free_at }
 
@@ -101,15 +114,26 @@ pub fn Airtime.spend(edit self, size: FrameSize, now: MonotonicTime) -> Duration
 
   burst = Burst { start: now, length: time_on_air(size, @allowance.bit_rate) }
   prove every from: Int {
-    charged(@history + [burst], from, @allowance.period) <= @allowance.airtime.micros()
+    charged(@history + [burst], from, @allowance.period) <= @limit(from)
   } by {
     burst_fits(self, burst, from)
   }
 
+  @book(burst)
+  burst.length
+}
+
+fn Airtime.book(edit self, burst: Burst) {
+  proved require every from: Int {
+    charged(@history + [burst], from, @allowance.period) <= @limit(from)
+  }
+
+  claim @history == old @history + [burst]
+
   @history = proof_only(@history + [burst])
   @recent.push_back(burst)
   @used += burst.length
-  @free_at = now + burst.length
+  @free_at = max(@free_at, burst.start + burst.length)
 
   while @used > @allowance.most_used() {
     invariant every i in 0..@recent.size {
@@ -127,8 +151,6 @@ pub fn Airtime.spend(edit self, size: FrameSize, now: MonotonicTime) -> Duration
     @used -= oldest.length
     @free_at = max(@free_at, oldest.start + oldest.length + @allowance.period)
   }
-
-  burst.length
 }
 
 // Says whether the radio could transmit for this long from `now`, without waiting for the
@@ -245,8 +267,7 @@ spec fn Airtime.is_forecast(
 proof fn burst_fits(airtime: Airtime, burst: Burst, from: Int) {
   require airtime.free_at <= burst.start < MonotonicTime.distant_future()
   require airtime.used.micros() + burst.length.micros() <= airtime.allowance.airtime.micros()
-  claim charged(airtime.history + [burst], from, airtime.allowance.period)
-    <= airtime.allowance.airtime.micros()
+  claim charged(airtime.history + [burst], from, airtime.allowance.period) <= airtime.limit(from)
 
   period = airtime.allowance.period
   past = airtime.history[..airtime.history.size - airtime.recent.size]

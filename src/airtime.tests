@@ -37,6 +37,22 @@ test "the radio is free as soon as the largest frame would fit" (frames: List<(F
   }
 }
 
+test "a resumed account is free when the one that it carries on from is" (
+  frames: List<(FrameSize, u16)>,
+) {
+  var airtime = three_seconds_a_minute(), now = at(0s), bursts = List<Burst>()
+  for (size, pause_ms) in frames {
+    now = max(now + Int(pause_ms) * 1ms, airtime.free_at)
+    bursts.push(Burst { start: now, length: airtime.spend(size, now) })
+    expect Airtime.resume(airtime.allowance, bursts).free_at == airtime.free_at
+  }
+}
+
+test "what a larger allowance spent keeps the radio silent for no more than a period" {
+  bursts = List.filled_by(30, i => Burst { start: at(i * 1s), length: 1s })
+  expect Airtime.resume(three_seconds_a_minute().allowance, bursts).free_at == at(29s + 1m)
+}
+
 test "a forecast is what spending would do" (
   sent: List<(FrameSize, u16)>,
   planned: List<FrameSize>,

@@ -132,7 +132,7 @@ pub type Relay {
 
   // Every frame is still on the allowance's books, and the saving is counted over all of them.
   claim every pub method except [transmit] { @carried == old @carried }
-  claim @airtime.history.size == @carried.size
+  claim @airtime.history.size == @airtime.earlier.size + @carried.size
   claim @totals.carried == @carried.sum(ids => ids.size)
   claim @totals.broadcasts == @carried.count(ids => ids.size > 0)
 
@@ -157,6 +157,15 @@ pub fn Relay.new(policy: Policy, allowance: Allowance) -> Relay {
   claim result.holdings.frames == [] and result.carried == [] and result.totals == Totals {}
 
   Relay { policy, airtime: Airtime.new(allowance) }
+}
+
+// Carries on from earlier runs. It counts on nothing that villages told those.
+pub fn Relay.resume(policy: Policy, allowance: Allowance, earlier: [Burst]) -> Relay {
+  claim result.policy == policy and result.airtime.allowance == allowance
+  claim result.airtime.history == earlier
+  claim result.holdings.frames == [] and result.carried == [] and result.totals == Totals {}
+
+  Relay { policy, airtime: Airtime.resume(allowance, earlier) }
 }
 
 spec fn acknowledges(frame: Frame, id: PacketId) -> Bool {
