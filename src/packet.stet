@@ -1,4 +1,5 @@
 // What villages send to each other.
+import bytes { Bytes }
 
 // A packet and its headers have to fit in one frame, and so in one unfragmented datagram.
 pub const max_payload_bytes = 1024
@@ -18,6 +19,8 @@ pub data Packet { id: PacketId, payload: Payload }
 
 // For claims: the bytes that each packet had when its village sent it.
 pub type Originals = Map<PacketId, Payload>
+
+pub PacketId is Bytes
 
 PacketId is Shown {
   fn text(self) -> LogLine { "packet {@number} from {@from.village} to {@to}" }

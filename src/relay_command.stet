@@ -5,11 +5,11 @@ import net
 import queue
 import tasks
 import ./airtime { Allowance, BitRate, time_on_air }
-import ./journal { Journal }
 import ./packet { PacketId }
 import ./queues { max_queue_size }
 import ./radio { Addresses, Interval, Radio }
 import ./relay { Attempts, Margin, Policy, Relay }
+import ./state { State }
 import ./wire { Frame, max_frame_bytes }
 
 const max_unread_reports = 1024
@@ -48,7 +48,13 @@ fn summary(relay: Relay) -> Text {
 }
 
 // Runs until it's canceled.
-fn forward(edit relay: Relay, radio: Radio, report_every: Duration, report: fn(take Text)) {
+fn forward(
+  edit relay: Relay,
+  edit state: State?,
+  radio: Radio,
+  report_every: Duration,
+  report: fn(take Text),
+) {
   // The rules are told the time as it was last read.
   claim before Relay.hear(_, _, time) { last Clock.monotonic returned read_at and read_at == time }
   claim before Relay.give_up(_, time) { last Clock.monotonic returned read_at and read_at == time }
@@ -89,7 +95,23 @@ fn forward(edit relay: Relay, radio: Radio, report_every: Duration, report: fn(t
       report(ids.map(id => "gave up on {id}").join("\n"))
     }
 
-    if relay.transmit(now) is some(broadcast) { radio.send(:broadcast(broadcast)) }
+    // Saving takes time, so afterward the rules choose again, as they would after a late wake.
+    if edit state is some(kept) {
+      kept.plan(relay.upcoming(now))
+      if not kept.is_saved() {
+        kept.save()
+        continue
+      }
+    }
+
+    if relay.transmit(now) is some(broadcast) {
+      radio.send(:broadcast(broadcast))
+      if edit state is some(kept) {
+        kept.note_sent(now)
+        kept.save()
+      }
+    }
+
     if now >= next_report {
       report(summary(relay))
       next_report = now + report_every
@@ -109,19 +131,20 @@ pub fn run(options: Options) {
   claim never uses Udp.send except [forward]
 
   Options { max_wait, wake_margin, ack_timeout, attempts, airtime, period, bit_rate, .. } = options
-  var relay = Relay.new(
-    Policy { max_wait, ack_timeout, max_attempts: attempts, wake_margin },
-    Allowance { airtime, period, bit_rate },
-  )
-  _journal = if options.state is some(folder) { Journal.open(folder.path()) } else { none }
+  policy = Policy { max_wait, ack_timeout, max_attempts: attempts, wake_margin }
+  allowance = Allowance { airtime, period, bit_rate }
+
+  // The socket comes first, so that it holds what arrives while the state is being read.
   radio = Radio.open(options.listen, options.in_range)
+  var state = options.state.map(folder => State.open(folder.path(), allowance))
+  var relay = state?.resume_relay(policy, allowance) else Relay.new(policy, allowance)
   Log.line("the relay is listening on {options.listen}")
 
   // Reports are printed by a task of their own, so that a slow reader can't hold up a packet. If
   // they pile up, the newest are dropped, and the next totals still count everything.
   unprinted = queue.Queue<Text>.new(max_unread_reports).with_handle(reports => {
     _ = tasks.all(
-      () => forward(edit relay, radio, options.report_every, line => {
+      () => forward(edit relay, edit state, radio, options.report_every, line => {
         _ = queue.try_put(reports, line)
       }),
       () => {
@@ -131,6 +154,7 @@ pub fn run(options: Options) {
     queue.drain(reports)
   })
 
+  if edit state is some(kept) { kept.close() }
   last_lines = unprinted + [summary(relay)]
   as_cleanup(() => io.write_stdout("{last_lines.join("\n")}\n"))
 }

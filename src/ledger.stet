@@ -1,0 +1,83 @@
+// What the relay has to remember across a restart. It changes only by entries, which are saved.
+//
+// Times count from the start of the run, on the steady clock. So the date only has to say how long
+// it was from one run's last save to the next run's start.
+import bytes { Bytes }
+import ./airtime { Burst }
+import ./relay { Outgoing }
+
+// Frames that end in the same thousandth of a period are saved as one, which ends with the last.
+const slots_per_period = 1000
+
+pub data Spent { end: Duration, length: Duration } where length >= 0s
+
+pub type Entry =
+  | planned(Outgoing?)  // This may go at any moment, in place of what was planned before.
+  | sent(Duration)      // The planned frame started at this time.
+  | spent(Spent)
+
+// What's saved at one time.
+pub data Record { uptime: Duration, date: Moment, entries: List<Entry> }
+
+pub Record is Bytes { is_saved = true }
+
+pub type Ledger {
+  period: Duration,
+  pub readonly planned: Outgoing? = none,
+  spent: Deque<Spent> = Deque(),
+}
+
+pub fn Ledger.new(period: Duration) -> Ledger { Ledger { period } }
+
+// Returns the ledger for a run that starts on this date, after one that saved these records.
+pub fn Ledger.resume(period: Duration, records: [Record], date: Moment) -> Ledger {
+  var ledger = Ledger.new(period)
+  last = records.last() else return ledger
+  for record in records {
+    for entry in record.entries { ledger.apply(entry) }
+  }
+
+  restart = last.uptime + max(date - last.date, 0s)
+  ledger.spent = Deque.of(ledger.spent.map(spent => Spent { ..spent, end: spent.end - restart }))
+
+  // Nothing says how long the last save took, so a planned frame may only just have started.
+  ledger.apply(:sent(0s))
+  ledger
+}
+
+pub fn Ledger.apply(edit self, entry: Entry) {
+  match entry {
+    :planned(frame) => @planned = frame
+    :sent(start) => {
+      while @spent.first() is some(oldest) and oldest.end + @period <= start {
+        _ = @spent.pop_front()
+      }
+
+      frame = @planned.take() else return
+      @charge(Spent { end: start + frame.length, length: frame.length })
+    }
+    :spent(spent) => @spent.push_back(spent)
+  }
+}
+
+fn Ledger.slot(self, spent: Spent) -> Int {
+  spent.end.micros().floor_div(@period.micros() / slots_per_period + 1)
+}
+
+fn Ledger.charge(edit self, take spent: Spent) {
+  if @spent.last() is some(last) and @slot(last) == @slot(spent) {
+    spent.length += last.length
+    _ = @spent.pop_back()
+  }
+
+  @spent.push_back(spent)
+}
+
+// Returns entries that would make a new ledger the same as this one.
+pub fn Ledger.entries(self) -> List<Entry> {
+  @spent.map(spent => Entry.spent(spent)) + [Entry.planned(@planned)]
+}
+
+pub fn Ledger.bursts(self, started: MonotonicTime) -> List<Burst> {
+  @spent.map(spent => Burst { start: started + spent.end - spent.length, length: spent.length })
+}
