@@ -3,7 +3,7 @@
 // Times count from the start of the run, on the steady clock. So the date only has to say how long
 // it was from one run's last save to the next run's start.
 import bytes { Bytes }
-import ./airtime { Burst }
+import ./airtime { Allowance, Burst }
 import ./relay { Outgoing }
 
 // Frames that end in the same thousandth of a period are saved as one, which ends with the last.
@@ -28,6 +28,13 @@ pub type Ledger {
 }
 
 pub fn Ledger.new(period: Duration) -> Ledger { Ledger { period } }
+
+// When nothing is known of earlier runs, they may just have used the whole allowance.
+pub fn Ledger.spent_in_full(allowance: Allowance) -> Ledger {
+  var ledger = Ledger.new(allowance.period)
+  ledger.apply(:spent(Spent { end: 0s, length: allowance.airtime }))
+  ledger
+}
 
 // Returns the ledger for a run that starts on this date, after one that saved these records.
 pub fn Ledger.resume(period: Duration, records: [Record], date: Moment) -> Ledger {

@@ -3,8 +3,8 @@ import net
 import random
 import tasks
 import server/scenarios {
-  HostProcess, move_clock, power_loss, read_file, run_command, set_disk_fault, start_command, wait,
-  write_file,
+  DiskFault, HostProcess, move_clock, power_loss, read_file, remove_file, run_command,
+  set_disk_fault, start_command, wait, write_file,
 }
 import ./main
 import ./packet { PacketId }
@@ -14,6 +14,8 @@ import ./wire { Frame, Offer }
 with scenarios
 
 fn in_valley(scene: fn()) { scenarios.run(main.main, autostart: false, scene) }
+
+const journal_path = "ridge/state/journal"
 
 fn relay_line(options: Str, port: Int = 7000) -> Text {
   "relay --listen 127.0.0.1:{port} --in-range 127.0.0.1:7100 --state ridge/state {options}"
@@ -169,6 +171,65 @@ test "the rules hold however the relay is restarted, and however slow its disk" 
     var air = Air.new()
     air.play(seed)
     air.judge_airtime()
+  })
+}
+
+test "after damage the relay says so, and is silent for a period even if it restarts again" {
+  in_valley(() => {
+    var air = Air.new(), relay = start_relay("--period 10s"), rng = random.new(1)
+    (first, second) = (start_village(1), start_village(2))
+    first.type_text("2 salt\n")
+    air.run_for(1s)
+    air.end(relay, :stop)
+    write_file(journal_path, List.filled_by(100, _ => u8(rng.below(256))))
+
+    started = Clock.monotonic()
+    relay = start_relay("--period 10s")
+    air.run_for(1s)
+    expect relay.stderr().contains("state was damaged")
+    first.type_text("2 help\n")
+    air.run_for(1s)
+    if each(false, true) {
+      kill(relay)
+      relay = start_relay("--period 10s")
+    }
+
+    air.run_for(9s)
+    expect air.sent.size == 2 and 10s <= air.sent[1].start - started <= 10.1s
+    expect second.stdout() == "1 salt\n1 help\n"
+  })
+}
+
+test "a relay that can't save says why and exits with 1, and sends nothing" {
+  in_valley(() => {
+    (fault, is_from_start) = (each(DiskFault.full, DiskFault.error), each(true, false))
+    var air = Air.new()
+    if is_from_start { set_disk_fault(fault) }
+    relay = start_relay()
+    air.run_for(1s)
+    expect relay.exit_code() == if is_from_start { 1 } else { none }
+
+    set_disk_fault(fault, optional: true)
+    air.send(7000, :offer(Offer { packet: sample(1, 2), max_wait_ms: 0 }))
+    air.run_for(1s)
+    expect relay.exit_code() == 1 and relay.stderr().contains("ridge") and air.sent.is_empty()
+  })
+}
+
+test "a journal that's removed under a running relay is written again" {
+  in_valley(() => {
+    var air = Air.new()
+    relay = start_relay(tight)
+    air.run_for(1s)
+    remove_file(journal_path)
+    air.send(7000, :offer(Offer { packet: sample(1, 2, long), max_wait_ms: 0 }))
+    air.run_for(1s)
+    kill(relay)
+    restarted = start_relay(tight)
+    air.run_for(1s)
+    air.send(7000, :offer(Offer { packet: sample(3, 4), max_wait_ms: 0 }))
+    air.run_for(5s)
+    expect air.sent.size == 1 and not restarted.stderr().contains("damaged")
   })
 }
 

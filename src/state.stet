@@ -17,7 +17,12 @@ pub type State {
 }
 
 fn read_ledger(journal: Journal, allowance: Allowance) -> Ledger {
-  records = journal.read().map(record => bytes.try_decode<Record>(record) else fail Damaged {})
+  records = journal.read()
+      .map(record => { bytes.try_decode<Record>(record) else fail Damaged {} }) catch Damaged(_) {
+    Log.line("the saved state was damaged, so the relay has no packets, and is silent for a period")
+    return Ledger.spent_in_full(allowance)
+  }
+
   Ledger.resume(allowance.period, records, Clock.now())
 }
 
