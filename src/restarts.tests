@@ -111,6 +111,75 @@ test "the time spent off counts, unless the clock has gone back" {
   })
 }
 
+// Returns all that the relay printed.
+fn stop(relay: HostProcess) -> Text {
+  relay.signal(:term)
+  expect relay.wait_for_exit(1s) == 0
+  relay.stdout()
+}
+
+test "a packet that its village missed is sent again at once after a restart" {
+  in_valley(() => {
+    var air = Air.new(), relay = start_relay()
+    start_village(1).type_text("2 send rice\n")
+    air.run_for(1s)
+    kill(relay)
+    second = start_village(2)
+    relay = start_relay()
+    air.run_for(100ms)
+    expect second.stdout() == "1 send rice\n"
+    expect stop(relay)
+      == "saved=0 carried=1 broadcasts=1 receipt_frames=0 airtime=23.334ms taken=1"
+        + " delivered=1 given_up=0 queued=0\n"
+
+    relay = start_relay()
+    air.run_for(30s)
+    expect air.sent.size == 2 and stop(relay).contains("taken=0")
+  })
+}
+
+test "a packet's attempts count across a restart, and it's reported once" {
+  in_valley(() => {
+    var air = Air.new(), relay = start_relay("--attempts 3")
+    start_village(1).type_text("2 salt\n")
+    air.run_for(5s)
+    expect air.sent.size == 2
+    kill(relay)
+    relay = start_relay("--attempts 3")
+    air.run_for(3s)
+    expect air.sent.size == 3 and relay.stdout() == ""
+    air.run_for(100ms)
+    expect relay.stdout() == "gave up on packet 0 from 1 to 2\n"
+
+    kill(relay)
+    relay = start_relay("--attempts 3")
+    air.run_for(30s)
+    expect air.sent.size == 3 and stop(relay).contains("taken=0")
+  })
+}
+
+test "a restarted relay doesn't count on what villages held before" {
+  in_valley(() => {
+    var air = Air.new(), first = start_village(1)
+    (relay, second) = (start_relay(), start_village(2))
+    air.in_reach = [1]
+    first.type_text("2 salt\n")
+    air.run_for(1s)
+    air.in_reach = [2]
+    second.type_text("1 rice\n")
+    air.run_for(1s)
+    kill(relay)
+    kill(first)
+
+    air.in_reach = [1, 2]
+    first = start_village(1)
+    _ = start_relay()
+    air.run_for(10s)
+    expect air.sent.map(sent => sent.ids.size) == [1, 1, 1, 1]
+    expect first.stdout() == "2 rice\n" and second.stdout() == "1 salt\n"
+  })
+}
+
 // No period may have more than this, whichever runs the frames were from.
 const tight = "--airtime 2s --period 10s --ack-timeout 1s --attempts 3"
 
