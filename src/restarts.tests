@@ -3,12 +3,12 @@ import net
 import random
 import tasks
 import server/scenarios {
-  DiskFault, HostProcess, move_clock, power_loss, read_file, remove_file, run_command,
-  set_disk_fault, start_command, wait, write_file,
+  DiskFault, HostProcess, checkpoint, main_host, move_clock, power_loss, read_file, remove_file,
+  run_command, set_disk_fault, start_command, wait, write_file,
 }
 import ./main
 import ./packet { PacketId }
-import ./samples { sample }
+import ./samples { sample, station }
 import ./wire { Frame, Offer }
 
 with scenarios
@@ -38,7 +38,18 @@ fn kill(process: HostProcess) {
 data Transmission { start: MonotonicTime, length: Duration, ids: List<PacketId> }
 
 // Hears all that the relay sends, and passes it on to the villages that are in reach.
-type Air { socket: net.Socket, in_reach: List<Int> = [1, 2], sent: List<Transmission> = [] }
+type Air {
+  socket: net.Socket,
+  in_reach: List<Int> = [1, 2],
+  answers_on: Map<PacketId, Int> = Map(),  // It acknowledges these itself, from that broadcast on.
+  sent: List<Transmission> = [],
+}
+
+fn Air.broadcasts_of(self, id: PacketId) -> Int { @sent.count(sent => sent.ids.has(id)) }
+
+fn Air.has_delivered(self, id: PacketId) -> Bool {
+  @answers_on.get(id) is some(count) and @broadcasts_of(id) >= count
+}
 
 fn Air.new() -> Air { Air { socket: net.listen_udp("127.0.0.1", 7100) } }
 
@@ -64,6 +75,9 @@ fn Air.run_for(edit self, time: Duration) {
     })
 
     for village in @in_reach { @send(7000 + village, :broadcast(broadcast)) }
+    for label in broadcast.mix.labels {
+      if @has_delivered(label.id) { @send(7000, :holding(station(label.id.to), label.id)) }
+    }
   }
 }
 
@@ -191,17 +205,31 @@ fn Air.judge_airtime(self) {
   }
 }
 
+// A sender forgets a packet at its first broadcast, so from then on the relay has to see it
+// through.
+fn Air.judge_packets(self, printed: Str) {
+  for i, sent in @sent {
+    for id in sent.ids {
+      expect @has_delivered(id) or printed.contains("gave up on {id}\n")
+      expect @broadcasts_of(id) <= 3
+    }
+
+    expect @sent[..i].all(earlier => earlier.ids.count(id => sent.ids.has(id)) <= 1)
+  }
+}
+
 type Ending = stop | kill | power_cut
 
 fn some_time(edit rng: random.Rng) -> Duration {
   (1 + rng.below([2, 300, 3000, 12_000][rng.below(4)])) * 1ms
 }
 
-fn Air.offer_at_random(self, edit rng: random.Rng, number: Int) {
+fn Air.offer_at_random(edit self, edit rng: random.Rng, number: Int) {
   from = u8(1 + rng.below(2))
   payload = List.filled([5, 300, 1024][rng.below(3)], u8(number))
   packet = sample(from, 3 - from, payload, u32(number))
-  @send(7000, :offer(Offer { packet, max_wait_ms: 100 }))
+  @answers_on[packet.id] = 1 + rng.below(5)
+  @send(7000, :offer(Offer { packet, max_wait_ms: 2000 }))
 }
 
 fn Air.end(edit self, relay: HostProcess, ending: Ending) {
@@ -214,7 +242,8 @@ fn Air.end(edit self, relay: HostProcess, ending: Ending) {
   while relay.exit_code() is none { @run_for(100ms) }
 }
 
-// Mixes traffic with mishaps, and then lets the relay finish on a quick disk.
+// Mixes traffic with mishaps, and then lets a last run finish, with a quick disk and its output
+// read.
 fn Air.play(edit self, seed: u64) {
   var rng = random.new(seed), relay = start_relay(tight)
   for number in 0..40 {
@@ -227,19 +256,46 @@ fn Air.play(edit self, seed: u64) {
       }
       2 => move_clock(-some_time(edit rng))
       3 => set_disk_fault(:slow(some_time(edit rng) / 8), optional: true)
+      4 => if rng.below(3) == 0 { relay.close_output() }
       else => @offer_at_random(edit rng, number)
     }
   }
 
   set_disk_fault(:ok)
+  @run_for(some_time(edit rng) * 20)
+  @end(relay, :kill)
+  relay = start_relay(tight)
   @run_for(20m)
+  expect stop(relay).ends_with("queued=0\n")
 }
 
 test "the rules hold however the relay is restarted, and however slow its disk" (seed: u64) {
   in_valley(() => {
     var air = Air.new()
+    since = checkpoint()
     air.play(seed)
     air.judge_airtime()
+    air.judge_packets(since.output())
+    expect not since.was_logged("damaged")
+  })
+}
+
+test "the rules hold whichever write is cut short or fails" {
+  in_valley(() => {
+    var air = Air.new()
+    since = checkpoint()
+    main_host().start_service(relay_line(tight))
+    packets = [sample(1, 2, long), sample(2, 1), sample(3, 4, long)]
+    air.answers_on[packets[1].id] = 2
+    simulate(only: [:crash, :power_loss, :error, :slow], () => {
+      for packet in packets { air.send(7000, :offer(Offer { packet, max_wait_ms: 100 })) }
+      air.run_for(80s)
+    })
+
+    air.run_for(2m)
+    air.judge_airtime()
+    air.judge_packets(since.output())
+    expect not since.was_logged("damaged")
   })
 }
 
