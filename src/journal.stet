@@ -9,9 +9,13 @@
 import crc
 import error
 import io
+import tasks
 
 const signature = "mixer 1\n"
 const header_size = signature.size + 12
+
+// A disk's error may pass, so it only counts as damage if it comes this many times.
+const read_attempts = 3
 
 pub data Damaged {}
 
@@ -82,13 +86,17 @@ fn records_in(file: [u8]) -> List<List<u8>> fails Damaged {
 
 // Returns every record that was saved, and perhaps one that was being saved. A new folder has none.
 pub fn Journal.read(self) -> List<List<u8>> {
-  file = io.read(@path) catch e {
-    if e.reason is :missing { return [] }
-    if e.reason is :other { fail Damaged {} }  // The disk can't read it.
-    fail e
+  for _ in 0..read_attempts {
+    file = io.read(@path) catch e {
+      if e.reason is :missing { return [] }
+      if e.reason is not :other or tasks.sleep(1s) is not :woke { fail e }
+      continue
+    }
+
+    return records_in(file)
   }
 
-  records_in(file)
+  fail Damaged {}
 }
 
 // Replaces all the records with this one.

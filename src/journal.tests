@@ -61,6 +61,17 @@ test "a file that has lost its end is damaged, even between two records" {
   expect read_back() fails Damaged {}
 }
 
+test "a read that fails is tried again, and is only damage if it keeps failing" {
+  write_samples(3)
+  failures = each(0..=3)
+  for _ in 0..failures { Fs.read.answer_next(:failed(:other)) }
+  if failures < 3 {
+    expect read_back() == samples[..3]
+  } else {
+    expect read_back() fails Damaged {}
+  }
+}
+
 test "nothing is appended to a file that something else has removed or cut" {
   var journal = Journal.open("state")
   expect not journal.can_append()

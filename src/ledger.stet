@@ -4,7 +4,8 @@
 // it was from one run's last save to the next run's start.
 import bytes { Bytes }
 import ./airtime { Allowance, Burst }
-import ./relay { Outgoing }
+import ./packet { Packet, PacketId }
+import ./relay { Outgoing, Retry }
 
 // Frames that end in the same thousandth of a period are saved as one, which ends with the last.
 const slots_per_period = 1000
@@ -14,7 +15,9 @@ pub data Spent { end: Duration, length: Duration } where length >= 0s
 pub type Entry =
   | planned(Outgoing?)  // This may go at any moment, in place of what was planned before.
   | sent(Duration)      // The planned frame started at this time.
-  | spent(Spent)
+  | finished(PacketId)  // It was acknowledged, or reported as given up.
+  | spent(Spent)        // This and the next stand for older entries, when the journal is rewritten.
+  | unfinished(Retry)
 
 // What's saved at one time.
 pub data Record { uptime: Duration, date: Moment, entries: List<Entry> }
@@ -24,6 +27,7 @@ pub Record is Bytes { is_saved = true }
 pub type Ledger {
   period: Duration,
   pub readonly planned: Outgoing? = none,
+  pub readonly unfinished: Map<PacketId, Retry> = Map(),
   spent: Deque<Spent> = Deque(),
 }
 
@@ -62,8 +66,23 @@ pub fn Ledger.apply(edit self, entry: Entry) {
 
       frame = @planned.take() else return
       @charge(Spent { end: start + frame.length, length: frame.length })
+      @count_attempt(frame.packets)
     }
+    :finished(id) => _ = @unfinished.swap_remove(id)
     :spent(spent) => @spent.push_back(spent)
+    :unfinished(retry) => @unfinished[retry.packet.id] = retry
+  }
+}
+
+fn Ledger.count_attempt(edit self, packets: [Packet]) {
+  ids = packets.map(packet => packet.id)
+  for packet in packets {
+    if edit @unfinished.get(packet.id) is some(retry) {
+      retry.attempts += 1
+      retry.mixed_with.extend(ids)
+    } else {
+      @unfinished[packet.id] = Retry { packet, attempts: 1, mixed_with: ids }
+    }
   }
 }
 
@@ -82,7 +101,9 @@ fn Ledger.charge(edit self, take spent: Spent) {
 
 // Returns entries that would make a new ledger the same as this one.
 pub fn Ledger.entries(self) -> List<Entry> {
-  @spent.map(spent => Entry.spent(spent)) + [Entry.planned(@planned)]
+  @spent.map(spent => Entry.spent(spent))
+    + @unfinished.map((_, retry) => Entry.unfinished(retry))
+    + [Entry.planned(@planned)]
 }
 
 pub fn Ledger.bursts(self, started: MonotonicTime) -> List<Burst> {

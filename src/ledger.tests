@@ -1,4 +1,4 @@
-import ./samples { at }
+import ./samples { at, sample }
 
 const noon = Moment.from_seconds(1_800_000_000)
 
@@ -20,6 +20,19 @@ test "a frame that was planned last is charged from the restart, unless it was w
   expect resumed([frame_of(2s), frame_of(1s)], noon + 1h).bursts(at(0s))
     == [Burst { start: at(0s), length: 1s }]
   expect resumed([frame_of(1s), :planned(none)], noon).bursts(at(0s)).is_empty()
+}
+
+test "a packet keeps its attempts and its partners until it's finished, even through a rewrite" {
+  (salt, rice) = (sample(1, 2, "salt"), sample(2, 1, "rice"))
+  mix = Entry.planned(Outgoing { packets: [salt, rice], length: 1s })
+  retry = Entry.planned(Outgoing { packets: [salt], length: 1s })
+  ledger = resumed([mix, :sent(1s), :finished(rice.id), retry], noon)
+  expect ledger.unfinished.values()
+    == [Retry { packet: salt, attempts: 2, mixed_with: [salt.id, rice.id, salt.id] }]
+
+  var rewritten = Ledger.new(1m)
+  for entry in ledger.entries() { rewritten.apply(entry) }
+  expect rewritten == ledger
 }
 
 test "a fast radio's frames are all charged, in about a thousand entries" {

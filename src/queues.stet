@@ -118,6 +118,17 @@ pub fn Queues.add(edit self, take packet: Packet, due: MonotonicTime) -> Bool {
   true
 }
 
+// Puts back a packet from an earlier run, even in a full queue, since its sender has forgotten it.
+pub fn Queues.restore(edit self, take waiting: Waiting) {
+  proved require @get(waiting.packet.id) is none
+  claim @count() == (old self).count() + 1
+  claim every id: PacketId {
+    @get(id) == if id == (old waiting).packet.id { old waiting } else { (old self).get(id) }
+  }
+
+  @by_destination.get_or_insert(waiting.packet.id.to, []).push(waiting)
+}
+
 // Notes that these packets went out in one broadcast, and when to try them again.
 pub fn Queues.mark_sent(edit self, ids: [PacketId], retry_at: MonotonicTime) {
   proved require are_distinct(ids) and every id in ids { @get(id) is not none }

@@ -40,6 +40,13 @@ pub fn Totals.saved(self) -> Int { @carried - @broadcasts }
 // A frame that's about to go: the packets in it, and how long it takes.
 pub data Outgoing { packets: List<Packet>, length: Duration } where length >= 0s
 
+// A packet that has been broadcast, as it's kept from one run to the next.
+pub data Retry { packet: Packet, attempts: Attempts, mixed_with: List<PacketId> }
+
+fn Retry.due_at(self, due: MonotonicTime) -> Waiting {
+  Waiting { packet: @packet, due, attempts: @attempts, mixed_with: @mixed_with }
+}
+
 fn time_alone(packet: Packet, allowance: Allowance) -> Duration {
   time_on_air(broadcast_size(1, 0, packet.payload.size), allowance.bit_rate)
 }
@@ -160,12 +167,32 @@ pub fn Relay.new(policy: Policy, allowance: Allowance) -> Relay {
 }
 
 // Carries on from earlier runs. It counts on nothing that villages told those.
-pub fn Relay.resume(policy: Policy, allowance: Allowance, earlier: [Burst]) -> Relay {
+pub fn Relay.resume(
+  policy: Policy,
+  allowance: Allowance,
+  earlier: [Burst],
+  retries: [Retry],
+  now: MonotonicTime,
+) -> Relay {
   claim result.policy == policy and result.airtime.allowance == allowance
   claim result.airtime.history == earlier
-  claim result.holdings.frames == [] and result.carried == [] and result.totals == Totals {}
+  claim result.holdings.frames == [] and result.carried == []
+  claim result.totals == Totals { taken: retries.size }
 
-  Relay { policy, airtime: Airtime.resume(allowance, earlier) }
+  // Each packet is due at once, with the attempts and the partners that it has had.
+  claim every retry in retries { result.queues.get(retry.packet.id) == retry.due_at(now) }
+
+  var relay = Relay { policy, airtime: Airtime.resume(allowance, earlier) }
+  for retry in retries { relay.requeue(retry.due_at(now)) }
+  relay
+}
+
+fn Relay.requeue(edit self, take waiting: Waiting) {
+  require not @taken.has(waiting.packet.id), waiting.attempts > 0
+
+  _ = @taken.add(waiting.packet.id)
+  @queues.restore(waiting)
+  @totals.taken += 1
 }
 
 spec fn acknowledges(frame: Frame, id: PacketId) -> Bool {

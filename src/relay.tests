@@ -193,6 +193,32 @@ test "packets start by their limits though the system wakes the relay a little l
   }
 }
 
+test "packets from an earlier run are queued even past the limit, and aren't taken twice" {
+  retries = List.filled_by(1025, number => {
+    Retry { packet: sample(1, 2, number: u32(number)), attempts: 1, mixed_with: [] }
+  })
+
+  fresh = new_relay()
+  var relay = Relay.resume(fresh.policy, fresh.airtime.allowance, [], retries, at(0s))
+  relay.offer(sample(1, 2))
+  expect relay.totals.taken == 1025 and relay.queues.size() == 1025
+  expect relay.transmit(at(0s))
+    == Broadcast { mix: Mix.of([sample(1, 2)]), receipts: [sample(1, 2).id] }
+}
+
+test "packets that shared a broadcast in an earlier run aren't mixed again" {
+  (there, back) = (sample(1, 2), sample(2, 1))
+  retries = [there, back].map(sent => {
+    Retry { packet: sent, attempts: 1, mixed_with: [there.id, back.id] }
+  })
+
+  fresh = new_relay()
+  var relay = Relay.resume(fresh.policy, fresh.airtime.allowance, [], retries, at(0s))
+  relay.hear(:holding(station(1), there.id), at(0s))
+  relay.hear(:holding(station(2), back.id), at(0s))
+  expect relay.sends(0s, [there]) and relay.sends(24ms, [back])
+}
+
 test "the relay frees a village's reports once it no longer trusts them" {
   var relay = new_relay()
   relay.hear(:holding(station(3), sample(1, 2).id), at(0s))

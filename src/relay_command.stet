@@ -47,13 +47,21 @@ fn summary(relay: Relay) -> Text {
     + " delivered={totals.delivered} given_up={totals.given_up} queued={relay.queues.size()}"
 }
 
-// Runs until it's canceled.
+// Lines to print, and the packets that they give up on.
+data Report { text: Text, given_up: List<PacketId> = [] }
+
+fn given_up_in(reports: [Report]) -> List<PacketId> {
+  reports.flat_map(report => copy report.given_up)
+}
+
+// Runs until it's canceled. Each report comes back in `printed` if it has been.
 fn forward(
   edit relay: Relay,
   edit state: State?,
   radio: Radio,
   report_every: Duration,
-  report: fn(take Text),
+  report: fn(take Report),
+  printed: concurrent fn(take queue.Request<Report>) -> queue.Response<Report>,
 ) {
   // The rules are told the time as it was last read.
   claim before Relay.hear(_, _, time) { last Clock.monotonic returned read_at and read_at == time }
@@ -92,12 +100,15 @@ fn forward(
     now = Clock.monotonic()
     given_up = relay.give_up(now)
     for ids in given_up.chunks(max_lines_per_report) {
-      report(ids.map(id => "gave up on {id}").join("\n"))
+      report(Report { text: ids.map(id => "gave up on {id}").join("\n"), given_up: copy ids })
     }
 
-    // Saving takes time, so afterward the rules choose again, as they would after a late wake.
+    reported = given_up_in(queue.drain(printed))
     if edit state is some(kept) {
+      kept.finish(reported)
       kept.plan(relay.upcoming(now))
+
+      // Saving takes time, so afterward the rules choose again, as they would after a late wake.
       if not kept.is_saved() {
         kept.save()
         continue
@@ -113,18 +124,29 @@ fn forward(
     }
 
     if now >= next_report {
-      report(summary(relay))
+      report(Report { text: summary(relay) })
       next_report = now + report_every
     }
 
-    frame = radio.receive(min(relay.next_wake(now), next_report)) else continue
+    deadline = min(relay.next_wake(now), next_report)
+    frame = tasks.cancel_when(
+      () => radio.receive(deadline),
+      () => { _ = queue.wait_for_item(printed) },
+    ) else continue
+
     relay.hear(frame, Clock.monotonic())
+    if edit state is some(kept) { kept.hear(frame) }
   }
 }
 
-// A full disk is no reason to stop forwarding.
-fn print_report(line: Str) {
-  io.write_stdout("{line}\n") catch e { Log.line("a report was lost: {e}") }
+// Returns false if the report was lost, which is no reason to stop forwarding.
+fn print_report(report: Report) -> Bool {
+  io.write_stdout("{report.text}\n") catch e {
+    Log.line("a report was lost: {e}")
+    return false
+  }
+
+  true
 }
 
 pub fn run(options: Options) {
@@ -136,25 +158,30 @@ pub fn run(options: Options) {
 
   // The socket comes first, so that it holds what arrives while the state is being read.
   radio = Radio.open(options.listen, options.in_range)
-  var state = options.state.map(folder => State.open(folder.path(), allowance))
+  var state = options.state.map(folder => as_cleanup(() => State.open(folder.path(), allowance)))
   var relay = state?.resume_relay(policy, allowance) else Relay.new(policy, allowance)
   Log.line("the relay is listening on {options.listen}")
 
   // Reports are printed by a task of their own, so that a slow reader can't hold up a packet. If
   // they pile up, the newest are dropped, and the next totals still count everything.
-  unprinted = queue.Queue<Text>.new(max_unread_reports).with_handle(reports => {
-    _ = tasks.all(
-      () => forward(edit relay, edit state, radio, options.report_every, line => {
-        _ = queue.try_put(reports, line)
-      }),
-      () => {
-        while queue.pop(reports) is :ok(line) { print_report(line) }
-      },
-    )
-    queue.drain(reports)
+  (unprinted, reported) = queue.Queue<Report>.new(max_unread_reports).with_handle(reports => {
+    queue.Queue<Report>.new(max_unread_reports + 1).with_handle(printed => {
+      _ = tasks.all(
+        () => forward(edit relay, edit state, radio, options.report_every, report => {
+          _ = queue.try_put(reports, report)
+        }, printed),
+        () => {
+          while queue.pop(reports) is :ok(report) {
+            if print_report(report) { _ = queue.try_put(printed, report) }
+          }
+        },
+      )
+      (queue.drain(reports), given_up_in(queue.drain(printed)))
+    })
   })
 
-  if edit state is some(kept) { kept.close() }
-  last_lines = unprinted + [summary(relay)]
+  if edit state is some(kept) { kept.close(reported) }
+  last_lines = unprinted.map(report => copy report.text) + [summary(relay)]
   as_cleanup(() => io.write_stdout("{last_lines.join("\n")}\n"))
+  if edit state is some(kept) and not unprinted.is_empty() { kept.close(given_up_in(unprinted)) }
 }

@@ -3,8 +3,8 @@ import net
 import random
 import tasks
 import server/scenarios {
-  DiskFault, HostProcess, checkpoint, main_host, move_clock, power_loss, read_file, remove_file,
-  run_command, set_disk_fault, start_command, wait, write_file,
+  DiskFault, HostProcess, checkpoint, main_host, move_clock, power_loss, read_file, read_file_bytes,
+  remove_file, run_command, set_disk_fault, start_command, wait, write_file,
 }
 import ./main
 import ./packet { PacketId }
@@ -287,15 +287,24 @@ test "the rules hold whichever write is cut short or fails" {
     main_host().start_service(relay_line(tight))
     packets = [sample(1, 2, long), sample(2, 1), sample(3, 4, long)]
     air.answers_on[packets[1].id] = 2
-    simulate(only: [:crash, :power_loss, :error, :slow], () => {
-      for packet in packets { air.send(7000, :offer(Offer { packet, max_wait_ms: 100 })) }
-      air.run_for(80s)
-    })
+    for packet in packets { air.send(7000, :offer(Offer { packet, max_wait_ms: 100 })) }
 
-    air.run_for(2m)
+    // The air has to go on timing frames while `simulate` clears its faults.
+    _ = tasks.all(
+      () => air.run_for(5m),
+      () => simulate(only: [:crash, :power_loss, :error, :slow], () => wait(80s)),
+    )
+
+    // A report that couldn't be printed is left to the next run.
+    main_host().kill()
+    main_host().start()
+    air.run_for(1s)
     air.judge_airtime()
     air.judge_packets(since.output())
-    expect not since.was_logged("damaged")
+
+    // The only damage here is a journal that the disk keeps failing to read.
+    failed_reads = Fs.read.calls.count(call => call.result is :failed(:other))
+    expect since.was_logged("damaged") == (failed_reads >= 3)
   })
 }
 
@@ -338,6 +347,44 @@ test "a relay that can't save says why and exits with 1, and sends nothing" {
     air.send(7000, :offer(Offer { packet: sample(1, 2), max_wait_ms: 0 }))
     air.run_for(1s)
     expect relay.exit_code() == 1 and relay.stderr().contains("ridge") and air.sent.is_empty()
+  })
+}
+
+test "a stop signal in the middle of a save exits with 0, and the frame isn't counted" {
+  in_valley(() => {
+    var air = Air.new(), relay = start_relay()
+    if each(true, false) {
+      air.run_for(1s)
+      air.send(7000, :offer(Offer { packet: sample(1, 2), max_wait_ms: 0 }))
+    }
+
+    set_disk_fault(:slow(100ms))
+    air.run_for(50ms)
+    air.end(relay, :stop)
+    expect relay.exit_code() == 0
+
+    relay = start_relay()
+    air.run_for(5s)
+    expect air.sent.is_empty() and stop(relay).contains("taken=0")
+  })
+}
+
+test "the folder doesn't grow with packets that are finished" {
+  in_valley(() => {
+    var air = Air.new()
+    _ = start_relay("--bit-rate 1000000 --attempts 1 --ack-timeout 5s")
+    air.run_for(1s)
+    is_acknowledged = each(true, false)
+    for number in 0..200 {
+      packet = sample(1, 2, long, u32(number))
+      if is_acknowledged { air.answers_on[packet.id] = 1 }
+      air.send(7000, :offer(Offer { packet, max_wait_ms: 0 }))
+      air.run_for(30ms)
+    }
+
+    air.run_for(10s)
+    expect air.sent.size == 200
+    expect read_file_bytes(journal_path) is some(journal) and journal.size < 20_000
   })
 }
 

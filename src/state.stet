@@ -3,9 +3,11 @@ import bytes
 import ./airtime { Allowance }
 import ./journal { Damaged, Journal }
 import ./ledger { Entry, Ledger, Record }
+import ./packet { PacketId }
 import ./relay { Outgoing, Policy, Relay }
+import ./wire { Frame }
 
-// The journal is rewritten once it has doubled, but it isn't worth it below this size.
+// Below this size, the journal isn't worth rewriting.
 const small_journal_bytes = 16 * 1024
 
 pub type State {
@@ -13,7 +15,8 @@ pub type State {
   ledger: Ledger,
   started: MonotonicTime,
   unsaved: List<Entry> = [],
-  rewritten_size: Size = 0,
+  rewritten_size: Size = 0,  // the journal's, when it was last rewritten
+  rewritten_packets: Size = 0,
 }
 
 fn read_ledger(journal: Journal, allowance: Allowance) -> Ledger {
@@ -36,7 +39,7 @@ pub fn State.open(folder: Path, allowance: Allowance) -> State {
 }
 
 pub fn State.resume_relay(self, policy: Policy, allowance: Allowance) -> Relay {
-  Relay.resume(policy, allowance, @ledger.bursts(@started))
+  Relay.resume(policy, allowance, @ledger.bursts(@started), @ledger.unfinished.values(), @started)
 }
 
 fn State.note(edit self, take entry: Entry) {
@@ -51,6 +54,17 @@ pub fn State.plan(edit self, take frame: Outgoing?) {
 
 pub fn State.note_sent(edit self, now: MonotonicTime) { @note(:sent(now - @started)) }
 
+// A packet that's given up is only finished once its report has been printed.
+pub fn State.finish(edit self, ids: [PacketId]) {
+  for id in ids {
+    if @ledger.unfinished.has(id) { @note(:finished(id)) }
+  }
+}
+
+pub fn State.hear(edit self, frame: Frame) {
+  if frame is :holding(station, id) and station.village == id.to { @finish([id]) }
+}
+
 pub fn State.is_saved(self) -> Bool { @unsaved.is_empty() }
 
 fn State.record(self, take entries: List<Entry>) -> List<u8> {
@@ -59,7 +73,9 @@ fn State.record(self, take entries: List<Entry>) -> List<u8> {
 
 // A rewrite takes longer than an append, so it waits until no frame is about to go.
 fn State.is_rewrite_due(self) -> Bool {
-  @ledger.planned is none and @journal.size > max(2 * @rewritten_size, small_journal_bytes)
+  @ledger.planned is none
+    and @journal.size > small_journal_bytes
+    and (@journal.size > 2 * @rewritten_size or 2 * @ledger.unfinished.size < @rewritten_packets)
 }
 
 // A stop signal doesn't cut this short.
@@ -68,15 +84,16 @@ pub fn State.save(edit self) {
     unsaved = replace(edit @unsaved, [])
     if @is_rewrite_due() or not @journal.can_append() {
       @journal.rewrite(@record(@ledger.entries()))
-      @rewritten_size = @journal.size
+      (@rewritten_size, @rewritten_packets) = (@journal.size, @ledger.unfinished.size)
     } else {
       @journal.append(@record(unsaved))
     }
   })
 }
 
-// Saves how the run ended, without any frame that it planned and didn't send.
-pub fn State.close(edit self) {
+// Saves how the run ended: with these packets reported, and without any frame that it had planned.
+pub fn State.close(edit self, reported: [PacketId]) {
+  @finish(reported)
   @plan(none)
   @save()
 }
