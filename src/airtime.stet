@@ -124,6 +124,9 @@ pub fn Airtime.spend(edit self, size: FrameSize, now: MonotonicTime) -> Duration
 }
 
 fn Airtime.book(edit self, burst: Burst) {
+  // The clock has thousands of years on each side.
+  require MonotonicTime.distant_past() + @used <= burst.start
+  require burst.start + burst.length < MonotonicTime.distant_future()
   proved require every from: Int {
     charged(@history + [burst], from, @allowance.period) <= @limit(from)
   }

@@ -183,12 +183,25 @@ pub fn Relay.resume(
   claim every retry in retries { result.queues.get(retry.packet.id) == retry.due_at(now) }
 
   var relay = Relay { policy, airtime: Airtime.resume(allowance, earlier) }
-  for retry in retries { relay.requeue(retry.due_at(now)) }
+  for done, retry in retries {
+    invariant relay.totals == Totals { taken: done }
+    invariant every queued in retries[..done] {
+      relay.queues.get(queued.packet.id) == queued.due_at(now)
+    }
+
+    relay.requeue(retry.due_at(now))
+  }
+
   relay
 }
 
 fn Relay.requeue(edit self, take waiting: Waiting) {
   require not @taken.has(waiting.packet.id), waiting.attempts > 0
+  claim @totals == Totals { ..old @totals, taken: old @totals.taken + 1 }
+  claim every id: PacketId {
+    @queues.get(id)
+      == if id == (old waiting).packet.id { old waiting } else { (old @queues).get(id) }
+  }
 
   _ = @taken.add(waiting.packet.id)
   @queues.restore(waiting)
