@@ -112,6 +112,8 @@ pub fn Journal.can_append(self) -> Bool { @size > 0 and io.stat(@path)?.size == 
 
 // The record is on the disk when this returns.
 pub fn Journal.append(edit self, record: [u8]) {
+  claim if succeeds { io.File.sync returned _ }
+
   (bytes, checksum) = framed(record, @checksum)
   file = io.open_to_write(@path, create: false)
   file.write_at(@size, bytes)

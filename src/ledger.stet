@@ -57,6 +57,13 @@ pub fn Ledger.resume(period: Duration, records: [Record], date: Moment) -> Ledge
 }
 
 pub fn Ledger.apply(edit self, entry: Entry) {
+  // A packet is kept from when it's sent until it's finished.
+  claim if entry is :sent(_) and old @planned is some(frame) {
+    every packet in frame.packets { @unfinished.has(packet.id) }
+  }
+
+  claim every id, _ in old @unfinished { @unfinished.has(id) or entry == :finished(id) }
+
   match entry {
     :planned(frame) => @planned = frame
     :sent(start) => {

@@ -434,6 +434,20 @@ pub fn Relay.transmit(edit self, now: MonotonicTime) -> Broadcast? {
 
   claim @carried == if result is some(sent) { old @carried + [sent.ids()] } else { old @carried }
 
+  // It's the frame that `upcoming` foretold, so what's saved is what's sent.
+  claim if result is some(sent) {
+    (old self).upcoming(now) is some(frame)
+      and sent.mix.is_mix_of(frame.packets)
+      and frame.length == time_on_air(sent.size(), @airtime.allowance.bit_rate)
+  }
+
+  // No packet meets an old partner, even one from an earlier run.
+  claim if result is some(sent) {
+    every a in sent.ids(), b in sent.ids() {
+      a == b or ((old @queues).get(a) is some(before) and not before.mixed_with.has(b))
+    }
+  }
+
   // A receipt makes the sender forget a packet, so it's never for one that the relay hasn't taken,
   // or has yet to broadcast.
   claim if result is some(sent) {

@@ -78,6 +78,12 @@ fn forward(
   claim before Radio.send(_, _) { Radio.send.calls.size < Relay.transmit.calls.size }
   claim after Relay.transmit(_, _) returned some(_) { Radio.send called }
 
+  // With --state, no frame goes until it has been saved as the next one.
+  claim before Relay.transmit(rules, now) {
+    old state is none
+      or (last State.is_saved(kept) returned true and kept.ledger.planned == rules.upcoming(now))
+  }
+
   // No packet that has used up its attempts is broadcast again.
   claim before Relay.transmit(rules, now) {
     every id: PacketId {

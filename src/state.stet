@@ -12,12 +12,16 @@ const small_journal_bytes = 16 * 1024
 
 pub type State {
   journal: Journal,
-  ledger: Ledger,
+  pub readonly ledger: Ledger,
   started: MonotonicTime,
   unsaved: List<Entry> = [],
   rewritten_size: Size = 0,  // the journal's, when it was last rewritten
   rewritten_packets: Size = 0,
 }
+  // Nothing counts as saved until `save` has been called since the ledger changed.
+  claim every pub method except [save, close] {
+    if @is_saved() { (old self).is_saved() and identical(@ledger, old @ledger) }
+  }
 
 fn read_ledger(journal: Journal, allowance: Allowance) -> Ledger {
   records = journal.read()
@@ -49,6 +53,8 @@ fn State.note(edit self, take entry: Entry) {
 
 // Says which frame is to go next, if any. It mustn't go until it has been saved.
 pub fn State.plan(edit self, take frame: Outgoing?) {
+  claim @ledger.planned == old frame
+
   if frame != @ledger.planned { @note(:planned(frame)) }
 }
 
@@ -80,6 +86,8 @@ fn State.is_rewrite_due(self) -> Bool {
 
 // A stop signal doesn't cut this short.
 pub fn State.save(edit self) {
+  claim if succeeds { Journal.append returned _ or Journal.rewrite returned _ }
+
   as_cleanup(() => {
     unsaved = replace(edit @unsaved, [])
     if @is_rewrite_due() or not @journal.can_append() {
