@@ -189,6 +189,7 @@ pub fn Relay.resume(
       relay.queues.get(queued.packet.id) == queued.due_at(now)
     }
 
+    // allow(slow-guard): it searches one sender's runs, as adding the id has to anyway
     relay.requeue(retry.due_at(now))
   }
 

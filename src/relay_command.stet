@@ -134,12 +134,15 @@ fn forward(
       next_report = now + report_every
     }
 
+    // A report that has been printed wakes it too, so that a later cut doesn't repeat the report.
     deadline = min(relay.next_wake(now), next_report)
-    frame = tasks.cancel_when(
-      () => radio.receive(deadline),
-      () => { _ = queue.wait_for_item(printed) },
-    ) else continue
+    heard = if state is none {
+      radio.receive(deadline)
+    } else {
+      tasks.cancel_when(() => radio.receive(deadline), () => { _ = queue.wait_for_item(printed) })
+    }
 
+    frame = heard else continue
     relay.hear(frame, Clock.monotonic())
     if edit state is some(kept) { kept.hear(frame) }
   }
