@@ -350,6 +350,25 @@ test "a relay that can't save says why and exits with 1, and sends nothing" {
   })
 }
 
+test "packets that have waited keep their limits on a slow disk, if the margin allows for it" {
+  in_valley(() => {
+    var air = Air.new()
+    _ = start_relay("--max-wait 2s --wake-margin 100ms")
+    air.run_for(1s)
+    set_disk_fault(:slow(30ms))
+    offered = Clock.monotonic()
+    for number in 0..16 {
+      packet = sample(1, 2, number: u32(number))
+      air.answers_on[packet.id] = 1
+      air.send(7000, :offer(Offer { packet, max_wait_ms: 60_000 }))
+    }
+
+    air.run_for(5s)
+    expect air.sent.size == 16
+    expect air.sent.all(sent => offered + 100ms < sent.start <= offered + 2s)
+  })
+}
+
 test "a stop signal in the middle of a save exits with 0, and the frame isn't counted" {
   in_valley(() => {
     var air = Air.new(), relay = start_relay()
