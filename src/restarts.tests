@@ -253,6 +253,10 @@ fn Air.play(edit self, seed: u64) {
         @end(relay, Ending.all[rng.below(3)])
         @run_for(some_time(edit rng))
         relay = start_relay(tight)
+        @run_for(5ms)
+
+        // Senders say what they hold, which acknowledges nothing but lets old partners meet again.
+        for id in @answers_on.keys() { @send(7000, :holding(id.from, id)) }
       }
       2 => move_clock(-some_time(edit rng))
       3 => set_disk_fault(:slow(some_time(edit rng) / 8), optional: true)
