@@ -54,7 +54,7 @@ fn given_up_in(reports: [Report]) -> List<PacketId> {
   reports.flat_map(report => copy report.given_up)
 }
 
-// Runs until it's canceled. Each report comes back in `printed` if it has been.
+// Runs until it's canceled. A report comes back in `printed` once it has been printed.
 fn forward(
   edit relay: Relay,
   edit state: State?,

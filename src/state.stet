@@ -23,9 +23,10 @@ pub type State {
     if @is_saved() { (old self).is_saved() and identical(@ledger, old @ledger) }
   }
 
+fn decode(record: [u8]) -> Record { bytes.try_decode<Record>(record) else fail Damaged {} }
+
 fn read_ledger(journal: Journal, allowance: Allowance) -> Ledger {
-  records = journal.read()
-      .map(record => { bytes.try_decode<Record>(record) else fail Damaged {} }) catch Damaged(_) {
+  records = journal.read().map(record => decode(record)) catch Damaged(_) {
     Log.line("the saved state was damaged, so the relay has no packets, and is silent for a period")
     return Ledger.spent_in_full(allowance)
   }
