@@ -84,6 +84,8 @@ fn forward(
       or (last State.is_saved(kept) returned true and kept.ledger.planned == rules.upcoming(now))
   }
 
+  claim before Radio.send(_, _) { State.save never failed }
+
   // No packet that has used up its attempts is broadcast again.
   claim before Relay.transmit(rules, now) {
     every id: PacketId {
