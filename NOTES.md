@@ -7,22 +7,25 @@ None. The owner will ask separately for a way to tell a sender that its packet w
 1. Packets are combined only when each receiver is known to hold all the others in the mix.
 2. Decoding gives back the original bytes and length exactly.
 3. A packet that has waited for a partner starts by its limit, whatever arrives later, as long as
-   the system wakes the relay within `--wake-margin` each time. It has waited if, between taking it
-   and first broadcasting it, the relay ever chose to be silent when the radio was free and the
-   allowance let it transmit.
+   the system wakes the relay within `--wake-margin` each time, counting any time spent saving. It
+   has waited if, between taking it and first broadcasting it, the relay ever chose to be silent
+   when the radio was free and the allowance let it transmit.
 4. The relay never uses more than its allowance of airtime, in any period.
 5. A packet that the relay takes is retried until it's acknowledged or reported as given up, and a
    retry never repeats a combination: no two packets share more than one broadcast.
 6. A running village prints each packet once, however often it hears it.
 7. The reported saving is the number of packets carried, less the broadcasts that carried them.
 8. The relay is never silent while it may transmit and a packet is past its limit.
+9. With `--state`, no period has more than the allowance, however often the relay restarts.
+10. With `--state`, a restart loses no packet: each is still delivered or reported as given up.
 
 ## Other rules
 - UDP stands for the radio. Frames have a checksum but no signature, so every station in range is
   trusted. Each session that the relay hears costs it about 40 bytes of memory, until it stops.
 - The allowance wins over a limit: a packet that has only waited for the radio or for airtime may be
   late.
-- A short newcomer doesn't pass a waiting packet with an earlier limit just because airtime is short.
+- A short newcomer doesn't pass a waiting packet with an earlier limit just because airtime is
+  short.
 - The relay waits only while all its new packets could still go alone, in order of their limits, and
   each start in time. Otherwise the first of them leaves early, with any partners that it has.
 - If a mix, a retry, a newcomer or a frame of receipts would make a packet that has waited late, the
@@ -41,9 +44,20 @@ None. The owner will ask separately for a way to tell a sender that its packet w
 - Packets may arrive out of order.
 - The relay gives up after `--attempts` broadcasts and reports it, so that a dead village can't use
   up the airtime. The sender isn't told.
-- Nothing is saved. A restarted relay has a fresh allowance, and doesn't retry what it had already
-  broadcast. A restarted village forgets what it had yet to send, and prints a packet again if the
-  relay never heard its acknowledgment.
+- With `--state`, the time spent off runs from the relay's last save to its next start, by the
+  system's clock, and is none if that has gone back. A frame that was about to go at a cut is
+  charged from the next start. Saved frames may count for up to a thousandth of a period too long.
+- A packet that's queued again is due at once, even in a full queue, and counts as `taken` in that
+  run's totals. If it has had all its attempts, it's given up at once. One that was yet to go is
+  left to its sender's repeats.
+- A restarted relay counts on nothing that villages held, and doesn't remember finished packets. If
+  a sender is still repeating one, it's taken as new.
+- Saved airtime and attempts are judged by the new run's options. Frames that were over a period old
+  are forgotten, even if the new `--period` is longer.
+- State that the disk fails to read three times, a second apart, counts as damaged. The silence
+  after damage outlasts another restart. A folder with no journal in it counts as new.
+- A village saves nothing. Once restarted, it forgets what it had yet to send, and prints a packet
+  again if the relay never heard its acknowledgment.
 - A village keeps what it sends or overhears for 10 minutes, and the relay counts on that for 5. The
   rest is for its report and the mix to cross the air. If the relay hasn't yet heard of a restart,
   it may send a mix that the village can't decode. The village then says hello, and the packet is
@@ -58,13 +72,16 @@ None. The owner will ask separately for a way to tell a sender that its packet w
 - One run of a village sends at most 2^32 packets to a destination.
 - A destination's queue holds 1,024 packets. One that doesn't fit stays with its sender.
 - A village skips empty lines, and reports a bad line on standard error and goes on. A line of over
-  64 KB is reported as too long, whatever else is wrong with it. It keeps receiving after its input ends.
+  64 KB is reported as too long, whatever else is wrong with it. It keeps receiving after its input
+  ends.
 - However a village stops, short of being killed, it logs how many packets were unconfirmed, and the
   first line that it had read and not yet offered.
 - Reports that can't be printed don't stop the relay. If 1,024 are unread, newer ones are dropped.
-  Packets that are given up together make one report for every 256.
+  Packets that are given up together make one report for every 256. With `--state`, a packet whose
+  report wasn't printed stays saved, and the next run reports it.
 - A log that isn't being read stops neither the relay nor a village. Lines are dropped once 1 MB of
   them is unread. A village whose packets aren't being read does wait, and acknowledges none.
 - The exit code is 2 for bad options, and 1 if the socket fails, a village can't read its input or
-  print a packet, the relay can't print its last totals within 5 s, or a village stops with lines
-  that were bad, unsent or unconfirmed. Otherwise a stop by signal exits with 0.
+  print a packet, the relay can't use its `--state` folder or print its last totals within 5 s, or a
+  village stops with lines that were bad, unsent or unconfirmed. Otherwise a stop by signal exits
+  with 0.

@@ -38,7 +38,28 @@ Village 1 prints `2 Send rice`, village 2 prints `1 Is the pass open?`, and the 
 - **In the totals,** `saved` is `carried` less `broadcasts`, with retries counted in both.
   `receipt_frames` carried no packet, and only told a sender to stop repeating one.
 
-src/wire.stet describes the frames, and NOTES.md has the open questions and the finer rules.
+src/wire.stet describes the frames, and NOTES.md has the finer rules.
+
+## Restarts
+**Give a real relay `--state DIR`.** Without it nothing is saved, so each start has a fresh
+allowance and loses the packets that were waiting for an acknowledgment. With it, however the last
+run ended, its airtime still counts, and each packet that it had broadcast is retried until it's
+acknowledged or reported as given up. The relay makes the folder if it's missing, and doesn't grow
+it with traffic that's finished.
+
+- **A clock that jumps forward** looks like time spent off, if it does so between the relay's last
+  save and its next start. The relay may then exceed its allowance in that period. On a machine that
+  boots without the time, set the clock before you start the relay.
+- **A slow disk** makes packets late, though it can't break the allowance. The relay syncs before
+  and after each frame, and after each acknowledgment, and that time counts as a late wake. Raise
+  `--wake-margin` by the time of three syncs. At each start, and now and then, it also rewrites all
+  the unacknowledged packets, which took 0.4 s for 100,000 full ones on a quick disk. The disk has
+  to keep what it has synced, and should have a journaling file system, which FAT isn't.
+- **An ill-timed cut** may charge airtime and an attempt for a frame that never went, resend an
+  acknowledged packet, or repeat a report.
+- **If the state is damaged** in some other way, the relay says so on standard error, starts with no
+  packets, and is silent for one `--period`. If the folder can't be made or written, or another
+  relay is using it, the relay says why and exits with 1.
 
 ## What's proved
 These are about one run of the relay or of a village.
@@ -65,12 +86,20 @@ These are about one run of the relay or of a village.
   that this would make a packet that has waited late. That it says so no more often than it has to
   is only tested.
 - **Airtime.** Each frame is charged for all its bytes, and no period, wherever it starts, is
-  charged more than the allowance. The rules also check on every call that the radio is free.
+  charged more than the allowance. That counts the frames of earlier runs that the rules are given.
+  If those alone overfill a period, as they may under a lowered `--airtime`, this run adds nothing
+  to it. The rules also check on every call that the radio is free.
 - **Retries.** A packet is taken once, and stays queued until its destination acknowledges it or
   it's given up. It's due again `--ack-timeout` after each broadcast, and is given up only when its
   last attempt has gone unanswered. No two packets share more than one broadcast. A village keeps a
   packet to offer until it hears it broadcast, acknowledged or receipted, and no receipt is for a
   packet that's yet to go. That each give-up is printed is only tested.
+- **Saving.** With `--state`, no frame goes until its packets and length are noted as the next, and
+  a save has succeeded since. The ledger that's saved keeps a packet from when it's noted as sent
+  until it's noted as finished. Given saved packets, the rules queue each one, due at once and with
+  its attempts, never mix it with an old partner, and know nothing of what villages hold. That those
+  two notes are made at the right times, what's on the disk after a cut, reading it back and the
+  time spent off are only tested. So the allowance and the packets are only tested across a restart.
 - **Delivery.** A village delivers only its own packets and none of them twice, and prints each
   before it acknowledges it.
 - **Totals.** `saved` is the packets carried less the broadcasts that carried them, and every packet
@@ -87,6 +116,11 @@ through in the end, and all that spans several stations or a restart. src/valley
 rules from what's on the air and what the villages really hold, with frames lost, late, repeated and
 out of order, with the relay woken late, and with villages and the relay restarting.
 src/schedule.tests compares the schedule with a slow model, and src/main.tests runs the commands
-together. test/run.sh sends 6,000 of the largest packets through real sockets, test/unread.sh
-runs both commands with output that nobody reads, and test/long_line.sh measures a village's memory
-on a line of 500 MB.
+together. src/restarts.tests runs the relay with `--state`, and judges its airtime and its packets
+over all its runs: stopped, killed and cut off from power at drawn times and at each write, with its
+disk slow or failing, its clock set back and its output closed. src/journal.tests tears and damages
+the saved file.
+
+On real sockets, test/run.sh sends 6,000 of the largest packets, and test/cuts.sh sends 1,500
+through a relay that keeps being killed. test/unread.sh runs both commands with output that nobody
+reads, and test/long_line.sh measures a village's memory on a line of 500 MB.
