@@ -1,7 +1,7 @@
 # Notes
 
 ## Open questions
-None. The owner will ask separately for a way to tell a sender that its packet was given up.
+None.
 
 ## Rules that must always hold
 1. Packets are combined only when each receiver is known to hold all the others in the mix.
@@ -15,9 +15,14 @@ None. The owner will ask separately for a way to tell a sender that its packet w
    retry never repeats a combination: no two packets share more than one broadcast.
 6. A running village prints each packet once, however often it hears it.
 7. The reported saving is the number of packets carried, less the broadcasts that carried them.
-8. The relay is never silent while it may transmit and a packet is past its limit.
+8. The relay is never silent while it may transmit and a packet that isn't held is past its limit.
 9. With `--state`, no period has more than the allowance, however often the relay restarts.
 10. With `--state`, a restart loses no packet: each is still delivered or reported as given up.
+11. A sender is told that a line was delivered only if its destination has printed it.
+12. No packet is broadcast for a village that's away, except one that had already waited for a
+    partner.
+13. Every held packet is in the end delivered or reported as given up, however often the relay
+    restarts.
 
 ## Other rules
 - UDP stands for the radio. Frames have a checksum but no signature, so every station in range is
@@ -43,13 +48,41 @@ None. The owner will ask separately for a way to tell a sender that its packet w
   Only the relay has an allowance.
 - Packets may arrive out of order.
 - The relay gives up after `--attempts` broadcasts and reports it, so that a dead village can't use
-  up the airtime. The sender isn't told.
+  up the airtime. Those before and after a hold all count. Only a sender with `--track` is told.
+- With `--hold`, a village is away once `--away-after` broadcasts have carried packets for it,
+  `--ack-timeout` has passed since the last of those ended, and nothing has been heard from it since
+  the first. Later broadcasts don't put that off. `--away-after` has to be at least 1 and less than
+  `--attempts`, and is ignored without `--hold`.
+- An away village's packets are held, whatever their limits. One that had waited for a partner goes
+  first, and is then held. A packet that's held once `--hold` has passed since the relay first took
+  it is given up, so `--hold 0s` gives up on a village as soon as it's away.
+- A held packet that was never broadcast gets a receipt as soon as the radio allows. For one that
+  was, the broadcast stands as its receipt. A sender that missed either gets one when it repeats.
+- Any frame from a village brings it back, and its held packets become a backlog. That's due at
+  once, even a packet whose `--ack-timeout` is still running, unless it has no attempts left. The
+  backlog isn't counted in `held`, and `--hold` doesn't run out on it.
+- The backlog goes in the order that the relay took it, over all villages. It gives way to any other
+  packet that's due or has a partner, even one for the same village. Only a village's oldest may
+  join another's broadcast. Once broadcast, a packet is retried like any other.
+- A restart keeps who is away, the backlog, and the count of each village's unanswered broadcasts.
+  It doesn't print `is away` again. A run without `--hold` forgets who was away, and sends their
+  packets as a backlog. A packet saved by a version without `--hold` counts as taken at that
+  version's last save.
+- A tracked packet's sender is told once when it's first held, and once when it ends. The news rides
+  with packets where it can, after any receipts, and gives way as receipts do. An acknowledgment
+  that comes after the packet was given up changes nothing.
+- A tracking village asks about each confirmed line every 20 s until it ends, and the relay only
+  answers if it has news. A sender that overhears the acknowledgment takes that as delivery.
+- The relay remembers how a tracked packet ended for an hour, or until it restarts. After that, its
+  fate is unknown.
 - With `--state`, the time spent off runs from the relay's last save to its next start, by the
   system's clock, and is none if that has gone back. A frame that was about to go at a cut is
   charged from the next start. Saved frames may count for up to a thousandth of a period too long.
+  The same time counts toward `--hold`. While a packet is held, the relay saves at least once a
+  minute, and more often just after it starts, so that a clock that goes back can't hold it forever.
 - A packet that's queued again is due at once, even in a full queue, and counts as `taken` in that
-  run's totals. If it has had all its attempts, it's given up at once. One that was yet to go is
-  left to its sender's repeats.
+  run's totals. If it has had all its attempts, it's given up at once. One that was yet to go, and
+  was never held, is left to its sender's repeats.
 - A restarted relay counts on nothing that villages held, and doesn't remember finished packets. If
   a sender is still repeating one, it's taken as new.
 - Saved airtime and attempts are judged by the new run's options. Frames that were over a period old
@@ -69,13 +102,15 @@ None. The owner will ask separately for a way to tell a sender that its packet w
 - A village repeats a packet until it hears it forwarded, acknowledged or receipted, after
   `--resend-after` and then at doubling intervals of up to 8 times that. It reads no further input
   while 16 packets are unconfirmed.
+- A village says hello when it starts, and whenever it has sent no frame for `--hello-every`.
 - One run of a village sends at most 2^32 packets to a destination.
 - A destination's queue holds 1,024 packets. One that doesn't fit stays with its sender.
 - A village skips empty lines, and reports a bad line on standard error and goes on. A line of over
   64 KB is reported as too long, whatever else is wrong with it. It keeps receiving after its input
   ends.
 - However a village stops, short of being killed, it logs how many packets were unconfirmed, and the
-  first line that it had read and not yet offered.
+  first line that it had read and not yet offered. With `--track` it also logs how many were still
+  on their way, even if that's none. Those include the held and the unconfirmed.
 - Reports that can't be printed don't stop the relay. If 1,024 are unread, newer ones are dropped.
   Packets that are given up together make one report for every 256. With `--state`, a packet whose
   report wasn't printed stays saved, and the next run reports it.
@@ -83,5 +118,5 @@ None. The owner will ask separately for a way to tell a sender that its packet w
   them is unread. A village whose packets aren't being read does wait, and acknowledges none.
 - The exit code is 2 for bad options, and 1 if the socket fails, a village can't read its input or
   print a packet, the relay can't use its `--state` folder or print its last totals within 5 s, or a
-  village stops with lines that were bad, unsent or unconfirmed. Otherwise a stop by signal exits
-  with 0.
+  village stops with lines that were bad, unsent or unconfirmed, or with `--track`, not known to be
+  delivered. Otherwise a stop by signal exits with 0.
