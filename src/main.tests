@@ -218,6 +218,30 @@ test "a village that has restarted gets its packet, and its new ones aren't take
   })
 }
 
+test "a village says hello whenever it has been silent for long enough" {
+  in_valley(() => {
+    (option, interval) = each(("", 1m), ("--hello-every 20s", 20s))
+    udp_listen_at("air", 7000)
+    udp_connect_to("air", 7001)
+    village =
+      start_command("village --id 1 --listen 127.0.0.1:7001 --in-range 127.0.0.1:7000 {option}")
+    expect listen(100ms) is some(:hello(_))
+    expect listen(interval - 1s) is none and listen(2s) is some(:hello(_))
+
+    // Any other frame puts it off.
+    wait(10s)
+    if each(true, false) {
+      expect send(broadcast_of([sample(2, 1)])) is some(:holding(_, _))
+    } else {
+      village.type_text("2 salt\n")
+      some(:offer(offer)) = listen(10ms) else panic("a line is offered at once")
+      expect send(broadcast_of([offer.packet])) is none
+    }
+
+    expect listen(interval - 1s) is none and listen(2s) is some(:hello(_))
+  })
+}
+
 test "a packet that can't be printed isn't acknowledged" {
   in_valley(() => {
     (_, first, second) = (start_relay(), start_village(1), start_village(2))

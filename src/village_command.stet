@@ -15,6 +15,7 @@ pub data Options {
   listen: net.Address,          // where frames arrive
   in_range: Addresses,          // a numeric address that hears this village. Give one for each
   resend_after: Interval = 5s,  // when to first repeat a packet that the relay hasn't forwarded
+  hello_every: Interval = 1m,   // how long to be silent before telling the relay that it's here
 }
 
 pub Options is cli.Cli
@@ -66,7 +67,8 @@ fn read_messages(own_village: VillageId, submit: fn(take Line) -> Bool) -> Int {
   refused
 }
 
-fn react(edit village: Village, radio: Radio, frame: Frame) {
+// Returns true if it replied.
+fn react(edit village: Village, radio: Radio, frame: Frame) -> Bool {
   // What's delivered is printed once, and before it's acknowledged.
   claim before io.write_stdout(line) {
     last Village.hear returned heard
@@ -90,12 +92,14 @@ fn react(edit village: Village, radio: Radio, frame: Frame) {
   // If the packet can't be printed, this fails, and it's never acknowledged.
   if reaction.delivery is some(packet) { io.write_stdout(lines.format(packet)) }
   if reaction.reply is some(reply) { radio.send(reply) }
+  reaction.reply is not none
 }
 
 // Runs until it's canceled, since packets may arrive long after the input has ended.
 fn exchange(
   edit village: Village,
   radio: Radio,
+  hello_every: Duration,
   messages: concurrent fn(take queue.Request<Line>) -> queue.Response<Line>,
 ) {
   // After a packet couldn't be printed, a repeat of it mustn't be acknowledged either.
@@ -115,22 +119,27 @@ fn exchange(
   }
 
   radio.send(:hello(village.station))
+  var last_sent = Clock.monotonic()
   while not tasks.is_canceled() {
     if village.has_room() and queue.try_pop(messages) is :ok(line) {
       village.submit(line.message, Clock.monotonic())
     }
 
-    for offer in village.transmit(Clock.monotonic()) { radio.send(:offer(offer)) }
+    now = Clock.monotonic()
+    var frames = village.transmit(now).map(offer => Frame.offer(offer))
+    if frames.is_empty() and now >= last_sent + hello_every { frames.push(:hello(village.station)) }
+    for frame in frames { radio.send(frame) }
+    if not frames.is_empty() { last_sent = now }
 
     has_room = village.has_room()
     heard = tasks.cancel_when(
-      () => radio.receive(village.next_wake()),
+      () => radio.receive(min(village.next_wake(), last_sent + hello_every)),
       () => {
         if has_room { _ = queue.wait_for_item(messages) } else { _ = tasks.sleep(forever) }
       },
     )
 
-    if heard is some(frame) { react(edit village, radio, frame) }
+    if heard is some(frame) and react(edit village, radio, frame) { last_sent = Clock.monotonic() }
   }
 }
 
@@ -156,7 +165,7 @@ pub fn run(options: Options) -> u8 {
   queue.Queue<Line>.new(1).with_handle(messages => {
     // After a cancel, the first line that wasn't submitted has to be left in the queue.
     (_, refused) = tasks.all(
-      () => exchange(edit village, radio, messages),
+      () => exchange(edit village, radio, options.hello_every, messages),
       () => read_messages(
         options.id,
         line => queue.put(messages, line) or queue.try_put(messages, line),
