@@ -25,12 +25,34 @@ pub spec fn is_new_combination(group: [Waiting]) -> Bool {
   }
 }
 
-// Each packet is for a different village, and none is still waiting to be acknowledged.
+// Each packet is for a different village, and none is held or still waiting to be acknowledged.
 pub spec fn is_sendable(group: [Waiting], now: MonotonicTime) -> Bool {
   every i in 0..group.size {
-    (group[i].attempts == 0 or group[i].due <= now)
+    group[i].standing is not :held
+      and (group[i].attempts == 0 or group[i].due <= now)
       and every j in 0..i { group[i].packet.id.to != group[j].packet.id.to }
   }
+}
+
+// Returns the oldest packet in the queue that's ready and suits. None may pass another in a
+// backlog.
+fn first_partner(
+  queue: [Waiting],
+  now: MonotonicTime,
+  suits: fn(Waiting) -> Bool,
+) -> read Waiting? {
+  claim if result is some(partner) {
+    queue.has(partner) and partner.is_ready(now) and suits(partner)
+  }
+
+  var is_backlog_blocked = false
+  for waiting in queue {
+    if not waiting.is_ready(now) { continue }
+    if waiting.standing is :backlog and replace(edit is_backlog_blocked, true) { continue }
+    if suits(waiting) { return waiting }
+  }
+
+  none
 }
 
 // Returns the lead, followed by the oldest packet in each queue that suits all those before it.
@@ -55,8 +77,8 @@ pub fn gather(
 
     // Most villages don't hold the lead, and then their queues needn't be searched.
     if not holdings.holds(destination, lead.packet.id, now) { continue }
-    partner = queue.first_where(waiting => {
-      waiting.is_ready(now) and group.all(member => can_mix(member, waiting, holdings, now))
+    partner = first_partner(queue, now, waiting => {
+      group.all(member => can_mix(member, waiting, holdings, now))
     }) else continue
 
     group.push(partner)
@@ -65,29 +87,56 @@ pub fn gather(
   group
 }
 
+fn oldest_in_backlog(queues: Queues, now: MonotonicTime) -> read Waiting? {
+  claim if result is some(oldest) { queues.has(oldest) and oldest.is_ready(now) }
+  claim every _, queue in queues.by_destination {
+    every waiting in queue {
+      if waiting.standing is :backlog and waiting.is_ready(now) { result is not none }
+    }
+  }
+
+  var oldest: read Waiting? = none
+  for _, queue in queues.by_destination {
+    first = queue.first_where(waiting => waiting.standing is :backlog and waiting.is_ready(now))
+      else continue
+    if oldest is some(earlier) and earlier.taken_at <= first.taken_at { continue }
+    oldest = first
+  }
+
+  oldest
+}
+
 // Returns the packets to send now, or an empty list if it's better to wait.
 pub fn choose(queues: Queues, holdings: Holdings, now: MonotonicTime) -> List<Waiting> {
   claim result.size <= max_labels and every member in result { queues.has(member) }
   claim is_decodable(result, holdings, now) and is_new_combination(result)
   claim is_sendable(result, now)
 
-  // Once any packet's wait has ended, it goes, or else one whose wait ended no later.
+  // Once any packet's wait has ended, it goes, or else one whose wait ended no later. A backlog
+  // gives way to the others.
   claim every _, queue in queues.by_destination {
     every waiting in queue {
-      if waiting.due <= now { result.size > 0 and result[0].due <= waiting.due }
+      if waiting.due <= now and waiting.standing is not :held {
+        result.size > 0
+          and if waiting.standing is :ordinary {
+            result[0].standing is :ordinary and result[0].due <= waiting.due
+          }
+      }
     }
   }
 
-  if queues.most_urgent() is some(lead) and lead.due <= now {
+  if queues.most_urgent(waiting => waiting.standing is :ordinary) is some(lead)
+      and lead.due <= now {
     return gather(lead, queues, holdings, now)
   }
 
   // The oldest new packet in a queue leaves early if it has a partner.
   for _, queue in queues.by_destination {
-    lead = queue.first_where(waiting => waiting.attempts == 0) else continue
+    lead = queue.first_where(waiting => waiting.is_new()) else continue
     group = gather(lead, queues, holdings, now)
     if group.size > 1 { return group }
   }
 
-  []
+  lead = oldest_in_backlog(queues, now) else return []
+  gather(lead, queues, holdings, now)
 }

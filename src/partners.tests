@@ -7,7 +7,7 @@ type Scene { queues: Queues, holdings: Holdings }
 fn scene_with(packets: [Packet]) -> Scene {
   var scene = Scene { queues: Queues.new(), holdings: Holdings.new() }
   for sent in packets {
-    expect scene.queues.add(sent, at(1s))
+    expect scene.queues.add(sent, at(0s), at(1s))
     scene.overhear(sent.id.from.village, sent)
   }
 
@@ -60,7 +60,7 @@ test "a retry takes a new partner, or else goes alone" {
   expect scene.chosen(2s) == [sample(1, 2)]
 
   later = sample(2, 1, number: 1)
-  expect scene.queues.add(later, at(3s))
+  expect scene.queues.add(later, at(0s), at(3s))
   scene.overhear(2, later)
   expect scene.chosen(2s - 1us).is_empty()  // The acknowledgment may still come.
   expect scene.chosen(2s) == [sample(1, 2), later]
@@ -74,4 +74,37 @@ test "a mix stops growing when the frame is full" {
   }
 
   expect scene.chosen(0s) == packets[..16]
+}
+
+fn Scene.make_backlog(edit self, village: VillageId) {
+  _ = @queues.hold(village, [])
+  @queues.release(village, 8, at(0s))
+}
+
+test "a held packet goes neither alone nor as a partner" {
+  var scene = scene_with([sample(1, 2), sample(2, 1)])
+  _ = scene.queues.hold(2, [])
+  expect scene.chosen(0s).is_empty() and scene.chosen(1s) == [sample(2, 1)]
+}
+
+test "a backlog doesn't wait, and gives way to a packet that's due" {
+  var scene = scene_with([sample(1, 2), sample(3, 4)])
+  scene.make_backlog(2)
+  expect scene.chosen(0s) == [sample(1, 2)] and scene.chosen(1s) == [sample(3, 4)]
+}
+
+test "the oldest packet in any backlog goes first" {
+  var scene = scene_with([])
+  expect scene.queues.add(sample(1, 2), at(2s), at(9s))
+  expect scene.queues.add(sample(1, 3), at(1s), at(9s))
+  for village in [u8(2), 3] { scene.make_backlog(village) }
+  expect scene.chosen(3s) == [sample(1, 3)]
+}
+
+test "only the oldest packet in a backlog may share a broadcast" {
+  var scene = scene_with([sample(3, 2), sample(1, 2), sample(2, 1)])
+  scene.make_backlog(2)
+  expect scene.chosen(1s) == [sample(2, 1)]
+  expect scene.queues.remove(sample(3, 2).id)
+  expect scene.chosen(1s) == [sample(2, 1), sample(1, 2)]
 }

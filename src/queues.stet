@@ -4,18 +4,39 @@ import ./packet { Packet, PacketId, VillageId }
 // This only bounds memory. A packet that doesn't fit is offered again by its sender.
 pub const max_queue_size = 1024
 
+pub type Standing =
+  | ordinary
+  | held     // Its village is away.
+  | backlog  // It was held, and hasn't been broadcast since.
+
 pub data Waiting {
   packet: Packet,
+  taken_at: MonotonicTime,
   due: MonotonicTime,  // when its wait ends: at first for a partner, and then for an acknowledgment
   attempts: Size = 0,
   mixed_with: List<PacketId> = [],  // all that its broadcasts have carried
+  standing: Standing = :ordinary,
 }
 
-// A packet that has been broadcast isn't sent again while its acknowledgment may be on the way.
-pub fn Waiting.is_ready(self, now: MonotonicTime) -> Bool { @attempts == 0 or @due <= now }
+// It has been neither broadcast nor held, so it may wait for a partner.
+pub fn Waiting.is_new(self) -> Bool { @attempts == 0 and @standing is :ordinary }
 
-pub fn Waiting.is_hopeless(self, max_attempts: Int, now: MonotonicTime) -> Bool {
-  @attempts >= max_attempts and @due <= now
+// A packet that has been broadcast isn't sent again while its acknowledgment may be on the way.
+pub fn Waiting.is_ready(self, now: MonotonicTime) -> Bool {
+  @standing is not :held and (@attempts == 0 or @due <= now)
+}
+
+// How long a packet is persevered with.
+pub data Patience { max_attempts: Int, max_hold: Duration = forever }
+
+pub fn Waiting.is_hopeless(self, patience: Patience, now: MonotonicTime) -> Bool {
+  (@attempts >= patience.max_attempts and @due <= now)
+    or (@standing is :held and @taken_at + patience.max_hold <= now)
+}
+
+// A packet that has no attempts left only waits for the answer to its last one.
+pub fn Waiting.due_on_release(self, max_attempts: Int, now: MonotonicTime) -> MonotonicTime {
+  if @attempts < max_attempts { now } else { @due }
 }
 
 // The packet as it is after one more broadcast.
@@ -26,6 +47,8 @@ pub spec fn Waiting.follows(
   retry_at: MonotonicTime,
 ) -> Bool {
   @packet == earlier.packet
+    and @taken_at == earlier.taken_at
+    and @standing is :ordinary
     and @due == retry_at
     and @attempts == earlier.attempts + 1
     and @mixed_with == earlier.mixed_with + ids
@@ -69,24 +92,30 @@ pub fn Queues.size(self) -> Int {
   @by_destination.map((_, queue) => queue.size).sum()
 }
 
+pub fn Queues.count_held(self) -> Int {
+  @by_destination.map((_, queue) => queue.count(waiting => waiting.standing is :held)).sum()
+}
+
 pub fn Queues.find(self, id: PacketId) -> read Waiting? {
   claim result == @get(id)
 
   (try @by_destination.get(id.to)).first_where(waiting => waiting.packet.id == id)
 }
 
-// Returns the packet whose wait ends first.
-pub fn Queues.most_urgent(self) -> read Waiting? {
-  claim if result is some(first) { @has(first) }
+// Returns the packet whose wait ends first, of those that count.
+pub fn Queues.most_urgent(self, counts: fn(Waiting) -> Bool) -> read Waiting? {
+  claim if result is some(first) { @has(first) and counts(first) }
   claim every _, queue in @by_destination {
-    every waiting in queue { result is some(first) and first.due <= waiting.due }
+    every waiting in queue {
+      if counts(waiting) { result is some(first) and first.due <= waiting.due }
+    }
   }
 
   var first: read Waiting? = none
   for _, queue in @by_destination {
     for waiting in queue {
       if first is some(earlier) and earlier.due <= waiting.due { continue }
-      first = waiting
+      if counts(waiting) { first = waiting }
     }
   }
 
@@ -94,14 +123,14 @@ pub fn Queues.most_urgent(self) -> read Waiting? {
 }
 
 // Returns false if the packet's queue is full.
-pub fn Queues.add(edit self, take packet: Packet, due: MonotonicTime) -> Bool {
+pub fn Queues.add(edit self, take packet: Packet, now: MonotonicTime, due: MonotonicTime) -> Bool {
   proved require @get(packet.id) is none
   claim result == (((old @by_destination).get((old packet).id.to)?.size else 0) < max_queue_size)
   claim @count() == (old self).count() + if result { 1 } else { 0 }
   claim every id: PacketId {
     @get(id)
       == if result and id == (old packet).id {
-        Waiting { packet: old packet, due }
+        Waiting { packet: old packet, taken_at: now, due }
       } else {
         (old self).get(id)
       }
@@ -109,12 +138,12 @@ pub fn Queues.add(edit self, take packet: Packet, due: MonotonicTime) -> Bool {
 
   claim if result {
     @by_destination.get((old packet).id.to) is some(queue)
-      and queue.last() == Waiting { packet: old packet, due }
+      and queue.last() == Waiting { packet: old packet, taken_at: now, due }
   }
 
   edit queue = @by_destination.get_or_insert(packet.id.to, [])
   if queue.size >= max_queue_size { return false }
-  queue.push(Waiting { packet, due })
+  queue.push(Waiting { packet, taken_at: now, due })
   true
 }
 
@@ -171,6 +200,51 @@ fn Queues.mark_one(edit self, id: PacketId, ids: [PacketId], retry_at: Monotonic
   waiting.attempts += 1
   waiting.due = retry_at
   waiting.mixed_with.extend(ids)
+  waiting.standing = :ordinary
+}
+
+// Holds the village's packets, apart from those that are spared. Returns the ones that had been
+// ordinary until now.
+pub fn Queues.hold(edit self, village: VillageId, spared: [PacketId]) -> List<PacketId> {
+  claim @count() == (old self).count()
+  claim every id: PacketId {
+    if id.to == village and not spared.has(id) and (old self).get(id) is some(before) {
+      @get(id) == Waiting { ..before, standing: :held }
+        and result.has(id) == (before.standing is :ordinary)
+    } else {
+      @get(id) == (old self).get(id) and not result.has(id)
+    }
+  }
+
+  edit queue = @by_destination.get(village) else return []
+  ids = queue
+    .filter(waiting => waiting.standing is :ordinary and not spared.has(waiting.packet.id))
+    .map(waiting => waiting.packet.id)
+  for edit waiting in queue {
+    if not spared.has(waiting.packet.id) { waiting.standing = :held }
+  }
+
+  ids
+}
+
+// Turns the village's held packets into a backlog.
+pub fn Queues.release(edit self, village: VillageId, max_attempts: Int, now: MonotonicTime) {
+  claim @count() == (old self).count()
+  claim every id: PacketId {
+    if id.to == village and (old self).get(id) is some(before) and before.standing is :held {
+      @get(id)
+        == Waiting { ..before, standing: :backlog, due: before.due_on_release(max_attempts, now) }
+    } else {
+      @get(id) == (old self).get(id)
+    }
+  }
+
+  edit queue = @by_destination.get(village) else return
+  for edit waiting in queue {
+    if waiting.standing is not :held { continue }
+    waiting.due = waiting.due_on_release(max_attempts, now)
+    waiting.standing = :backlog
+  }
 }
 
 // Returns false if the packet wasn't queued.
@@ -187,19 +261,19 @@ pub fn Queues.remove(edit self, id: PacketId) -> Bool {
   true
 }
 
-// Removes the packets whose last attempt has gone unanswered, and returns their ids.
-pub fn Queues.give_up(edit self, max_attempts: Int, now: MonotonicTime) -> List<PacketId> {
+// Removes the packets whose last attempt has gone unanswered or whose hold has run out, and returns
+// their ids.
+pub fn Queues.give_up(edit self, patience: Patience, now: MonotonicTime) -> List<PacketId> {
   claim are_distinct(result) and @count() == (old self).count() - result.size
   claim every id: PacketId {
-    result.has(id)
-      == ((old self).get(id) is some(waiting) and waiting.is_hopeless(max_attempts, now))
+    result.has(id) == ((old self).get(id) is some(waiting) and waiting.is_hopeless(patience, now))
   }
 
   claim every id: PacketId {
     @get(id) == if result.has(id) { none } else { (old self).get(id) }
   }
 
-  ids = @hopeless(max_attempts, now)
+  ids = @hopeless(patience, now)
   for done, id in ids {
     invariant @count() == (old self).count() - done
     invariant every other: PacketId {
@@ -212,10 +286,10 @@ pub fn Queues.give_up(edit self, max_attempts: Int, now: MonotonicTime) -> List<
   ids
 }
 
-fn Queues.hopeless(self, max_attempts: Int, now: MonotonicTime) -> List<PacketId> {
+fn Queues.hopeless(self, patience: Patience, now: MonotonicTime) -> List<PacketId> {
   claim are_distinct(result)
   claim every id: PacketId {
-    result.has(id) == (@get(id) is some(waiting) and waiting.is_hopeless(max_attempts, now))
+    result.has(id) == (@get(id) is some(waiting) and waiting.is_hopeless(patience, now))
   }
 
   var ids = List<PacketId>()
@@ -225,7 +299,7 @@ fn Queues.hopeless(self, max_attempts: Int, now: MonotonicTime) -> List<PacketId
       ids.has(id)
         == (not _rest.has(id.to)
           and @get(id) is some(waiting)
-          and waiting.is_hopeless(max_attempts, now))
+          and waiting.is_hopeless(patience, now))
     }
 
     spec before = ids
@@ -233,11 +307,11 @@ fn Queues.hopeless(self, max_attempts: Int, now: MonotonicTime) -> List<PacketId
       invariant every id: PacketId {
         ids.has(id)
           == (before.has(id) or any other in queue[..done] {
-            other.packet.id == id and other.is_hopeless(max_attempts, now)
+            other.packet.id == id and other.is_hopeless(patience, now)
           })
       }
 
-      if waiting.is_hopeless(max_attempts, now) { ids.push(waiting.packet.id) }
+      if waiting.is_hopeless(patience, now) { ids.push(waiting.packet.id) }
     }
   }
 

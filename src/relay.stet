@@ -7,7 +7,7 @@ import ./mix { Mix }
 import ./packet { Packet, PacketId }
 import ./partners
 import ./plan { can_go }
-import ./queues { Queues, Waiting, max_queue_size }
+import ./queues { Patience, Queues, Waiting, max_queue_size }
 import ./schedule { Schedule }
 import ./seen { Seen }
 import ./wire { Broadcast, Frame, Offer, broadcast_size, max_labels, max_receipts }
@@ -44,7 +44,7 @@ pub data Outgoing { packets: List<Packet>, length: Duration } where length >= 0s
 pub data Retry { packet: Packet, attempts: Attempts, mixed_with: List<PacketId> }
 
 fn Retry.due_at(self, due: MonotonicTime) -> Waiting {
-  Waiting { packet: @packet, due, attempts: @attempts, mixed_with: @mixed_with }
+  Waiting { packet: @packet, taken_at: due, due, attempts: @attempts, mixed_with: @mixed_with }
 }
 
 fn time_alone(packet: Packet, allowance: Allowance) -> Duration {
@@ -227,6 +227,7 @@ pub fn Relay.hear(edit self, frame: Frame, now: MonotonicTime) {
     if frame is :offer(offer) and offer.packet.id == id and (old self).accepts(id) {
       @queues.get(id) == Waiting {
         packet: offer.packet,
+        taken_at: now,
         due: min(now + @policy.max_wait, now + Int(offer.max_wait_ms) * 1ms),
       }
     } else {
@@ -277,7 +278,7 @@ fn Relay.consider(edit self, offer: Offer, now: MonotonicTime) {
   }
 
   limit = min(@policy.max_wait, Int(offer.max_wait_ms) * 1ms)
-  if @queues.add(offer.packet, now + limit) {
+  if @queues.add(offer.packet, now, now + limit) {
     // The wake for this packet may come late, and then its frame ends that much later too.
     margin = @policy.wake_margin
     @schedule.add(id, now + limit - margin, time_alone(offer.packet, @airtime.allowance) + margin)
@@ -307,7 +308,7 @@ pub fn Relay.give_up(edit self, now: MonotonicTime) -> List<PacketId> {
 
   claim queues.are_distinct(result) and @totals.given_up == old @totals.given_up + result.size
 
-  ids = @queues.give_up(@policy.max_attempts, now)
+  ids = @queues.give_up(Patience { max_attempts: @policy.max_attempts }, now)
   @totals.given_up += ids.size
   ids
 }
@@ -614,7 +615,8 @@ fn Relay.wake_time(self, now: MonotonicTime) -> MonotonicTime {
   proof @may_sleep_while_busy(now)
   if not @airtime.is_free(now) { return @airtime.free_at }
   leave_by = @schedule.leave_by(@airtime.allowance)
-  wake = min(@queues.most_urgent()?.due else leave_by, leave_by)
+  next = @queues.most_urgent(waiting => waiting.standing is not :held)
+  wake = min(next?.due else leave_by, leave_by)
   proof @may_sleep_while_waiting(now, wake, leave_by)
   wake
 }
