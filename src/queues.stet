@@ -34,6 +34,12 @@ pub fn Waiting.is_hopeless(self, patience: Patience, now: MonotonicTime) -> Bool
     or (@standing is :held and @taken_at + patience.max_hold <= now)
 }
 
+// Returns when a held packet is to be given up.
+pub fn Waiting.held_until(self, patience: Patience) -> MonotonicTime {
+  expiry = @taken_at + patience.max_hold
+  if @attempts >= patience.max_attempts { min(@due, expiry) } else { expiry }
+}
+
 // A packet that has no attempts left only waits for the answer to its last one.
 pub fn Waiting.due_on_release(self, max_attempts: Int, now: MonotonicTime) -> MonotonicTime {
   if @attempts < max_attempts { now } else { @due }

@@ -1,10 +1,11 @@
 // The relay's rules. The caller passes in each frame and the time, and does the transmitting.
 part proofs/relay
 
+import ./absences { Absences }
 import ./airtime { Airtime, Allowance, Burst, micros, time_on_air }
 import ./holdings { Heard, Holdings, is_vouched_for }
 import ./mix { Mix }
-import ./packet { Packet, PacketId }
+import ./packet { Packet, PacketId, VillageId }
 import ./partners
 import ./plan { can_go }
 import ./queues { Patience, Queues, Waiting, max_queue_size }
@@ -17,11 +18,19 @@ const sweep_interval = 1m
 pub type Attempts = Int where it >= 1
 pub type Margin = Duration where 0s <= it <= 1m, "has to be from 0s to 1m"
 
+// Packets are held for a village that has left `away_after` broadcasts unanswered.
+pub data Hold { limit: Duration, away_after: Int }
+
 pub data Policy {
   max_wait: Duration,     // for a partner. A packet may set a shorter limit for itself.
   ack_timeout: Duration,  // from the end of a broadcast
   max_attempts: Attempts,
   wake_margin: Margin,  // how late the system may wake the relay, each time
+  hold: Hold? = none,
+}
+
+fn Policy.patience(self) -> Patience {
+  Patience { max_attempts: @max_attempts, max_hold: @hold?.limit else forever }
 }
 
 pub data Totals {
@@ -65,6 +74,7 @@ pub type Relay {
   pub readonly queues: Queues = Queues.new(),
   pub readonly schedule: Schedule = Schedule.new(),
   pub readonly holdings: Holdings = Holdings.new(),
+  pub readonly absences: Absences = Absences.new(),
   pub readonly totals: Totals = Totals {},
   taken: Seen = Seen.new(),
   owed_receipts: List<PacketId> = [],
@@ -86,11 +96,16 @@ pub type Relay {
     every id: PacketId { @taken.has(id) or not (old @taken).has(id) }
   }
 
-  // A queued packet keeps its bytes, and its deadline stays as it was set until it's broadcast.
+  // A queued packet keeps its bytes, and its deadline stays as it was set until it's broadcast or
+  // held.
   claim every method {
     every id: PacketId {
       if (old @queues).get(id) is some(before) and @queues.get(id) is some(after) {
-        after.packet == before.packet and (after == before or after.attempts == before.attempts + 1)
+        after.packet == before.packet
+          and after.taken_at == before.taken_at
+          and (after == before
+            or after.attempts == before.attempts + 1
+            or (after.attempts == before.attempts and after.standing is not :ordinary))
       }
     }
   }
@@ -102,13 +117,13 @@ pub type Relay {
 
   claim @totals.taken == @totals.delivered + @totals.given_up + @queues.count()
 
-  // No receipt is owed for a packet that's yet to go.
+  // No receipt is owed for a packet that's yet to go, unless it has been held.
   claim every id in @owed_receipts { @taken.has(id) and @schedule.get(id) is none }
 
-  // The schedule has just the queued packets that are yet to go. Their limits and lengths each
-  // allow for a late wake.
+  // The schedule has just the queued packets that are yet to go, and were never held. Their limits
+  // and lengths each allow for a late wake.
   claim every id: PacketId {
-    if @queues.get(id) is some(waiting) and waiting.attempts == 0 {
+    if @queues.get(id) is some(waiting) and waiting.is_new() {
       @schedule.get(id) is some(departure)
         and departure.limit == waiting.due - @policy.wake_margin
         and departure.length == time_alone(waiting.packet, @airtime.allowance) + @policy.wake_margin
@@ -245,6 +260,7 @@ pub fn Relay.hear(edit self, frame: Frame, now: MonotonicTime) {
   }
 
   @holdings.hear(frame, now)
+  if frame.sender() is some(station) { @absences.heard_from(station.village) }
   match frame {
     :holding(station, id) if station.village == id.to => @acknowledge(id)
     :offer(offer) => @consider(offer, now)
@@ -272,8 +288,8 @@ fn Relay.consider(edit self, offer: Offer, now: MonotonicTime) {
   id = offer.packet.id
   if @taken.has(id) {
     // Hearing its packet in a broadcast is the sender's usual receipt, and costs no airtime.
-    is_yet_to_go = @queues.find(id) is some(waiting) and waiting.attempts == 0
-    if not is_yet_to_go { @owed_receipts.push_unique(id) }
+    is_new = @queues.find(id) is some(waiting) and waiting.is_new()
+    if not is_new { @owed_receipts.push_unique(id) }
     return
   }
 
@@ -293,13 +309,64 @@ fn Relay.length_of(self, group: [Waiting], receipts: Size) -> Duration {
   time_on_air(size, @airtime.allowance.bit_rate)
 }
 
-// Drops the packets that have used up their attempts. Call this before `transmit`.
+pub data HoldChanges {
+  back: List<VillageId> = [],
+  away: List<VillageId> = [],
+  held: List<PacketId> = [],  // These have to be saved before the next frame, which confirms them.
+}
+
+// Releases the packets of villages that are back, and holds those of villages that are away. Call
+// this before `give_up`.
+pub fn Relay.hold(edit self, now: MonotonicTime) -> HoldChanges {
+  hold = @policy.hold else return HoldChanges {}
+  back = @absences.take_returned()
+  for village in back { @queues.release(village, @policy.max_attempts, now) }
+
+  away = @absences.judge(hold.away_after, @policy.ack_timeout, now)
+  var held = List<PacketId>()
+  for village in @absences.away() { held.append(@hold_for(village)) }
+  HoldChanges { back, away, held }
+}
+
+fn Relay.hold_for(edit self, village: VillageId) -> List<PacketId> {
+  held = @queues.hold(village, @schedule.all_that_waited())
+
+  // Those that have been broadcast have had their usual receipt.
+  unsent = held.filter(id => @queues.find(id)?.attempts == 0)
+  @schedule.remove_all(unsent)
+  @owed_receipts.append(unsent)
+  held
+}
+
+// Returns when `hold` or `give_up` next has a village or a held packet to see to. Unlike
+// `next_wake`, this doesn't wait for the radio.
+pub fn Relay.next_hold_change(self, now: MonotonicTime) -> MonotonicTime {
+  var next = MonotonicTime.distant_future()
+  hold = @policy.hold else return next
+  patience = @policy.patience()
+  for village, silence in @absences.silences {
+    next = min(next, silence.away_at(hold.away_after, @policy.ack_timeout) else next)
+    if not silence.is_away { continue }
+    for waiting in @queues.by_destination.get(village) else continue {
+      if waiting.is_new() { continue }
+
+      // One that isn't held had waited for a partner, and has just gone.
+      next = min(next, if waiting.standing is :held { waiting.held_until(patience) } else { now })
+    }
+  }
+
+  next
+}
+
+// Drops the packets that have used up their attempts or their hold. Call this before `transmit`.
 pub fn Relay.give_up(edit self, now: MonotonicTime) -> List<PacketId> {
-  // It's just those whose last attempt has gone unanswered, and it returns each of them once.
+  // It's just those whose last attempt has gone unanswered, or that are held and were taken too
+  // long ago, and it returns each of them once.
   claim every id: PacketId {
     if (old @queues).get(id) is some(waiting)
-        and waiting.attempts >= @policy.max_attempts
-        and waiting.due <= now {
+        and ((waiting.attempts >= @policy.max_attempts and waiting.due <= now)
+          or (waiting.standing is :held
+            and waiting.taken_at + (@policy.hold?.limit else forever) <= now)) {
       result.has(id) and @queues.get(id) is none
     } else {
       not result.has(id) and @queues.get(id) == (old @queues).get(id)
@@ -308,7 +375,7 @@ pub fn Relay.give_up(edit self, now: MonotonicTime) -> List<PacketId> {
 
   claim queues.are_distinct(result) and @totals.given_up == old @totals.given_up + result.size
 
-  ids = @queues.give_up(Patience { max_attempts: @policy.max_attempts }, now)
+  ids = @queues.give_up(@policy.patience(), now)
   @totals.given_up += ids.size
   ids
 }
@@ -419,11 +486,12 @@ pub fn Relay.transmit(edit self, now: MonotonicTime) -> Broadcast? {
     }
   }
 
-  // Every packet stays queued. One that's sent wasn't waiting for an acknowledgment, and is due
-  // again when the time for that has run out.
+  // Every packet stays queued. One that's sent wasn't held or waiting for an acknowledgment, and is
+  // due again when the time for that has run out.
   claim every id: PacketId {
     if result is some(sent) and sent.ids().has(id) {
       (old @queues).get(id) is some(before)
+        and before.standing is not :held
         and (before.attempts == 0 or before.due <= now)
         and @queues.get(id) is some(after)
         and after.attempts == before.attempts + 1
@@ -451,9 +519,9 @@ pub fn Relay.transmit(edit self, now: MonotonicTime) -> Broadcast? {
   }
 
   // A receipt makes the sender forget a packet, so it's never for one that the relay hasn't taken,
-  // or has yet to broadcast.
+  // or has neither broadcast nor held.
   claim if result is some(sent) {
-    every id in sent.receipts { @taken.has(id) and (old @queues).get(id)?.attempts != 0 }
+    every id in sent.receipts { @taken.has(id) and (old @queues).get(id)?.is_new() != true }
   }
 
   // Every frame is charged to the allowance.
@@ -464,13 +532,15 @@ pub fn Relay.transmit(edit self, now: MonotonicTime) -> Broadcast? {
   }
 
   // Once any packet's wait has ended, it goes if the radio is free, or one that's as late does, or
-  // the first of those that have waited for a partner.
+  // the first of those that have waited for a partner. A backlog gives way to any other.
   claim every _, queue in old @queues.by_destination {
     every waiting in queue {
-      if waiting.due <= now and (old @airtime).is_free(now) {
+      if waiting.standing is not :held and waiting.due <= now and (old @airtime).is_free(now) {
         result is some(sent) and sent.mix.labels.size > 0 and any lead: Waiting {
           (old @queues).has(lead)
-            and (lead.due <= waiting.due or (old @schedule).first_that_waited() == lead.packet.id)
+            and (waiting.standing is :backlog
+              or (lead.standing is :ordinary and lead.due <= waiting.due)
+              or (old @schedule).first_that_waited() == lead.packet.id)
             and sent.mix.labels[0].id == lead.packet.id
         }
       }
@@ -576,6 +646,9 @@ fn Relay.send(
   length = @airtime.spend(broadcast.size(), now)
   @queues.mark_sent(carried, now + length + @policy.ack_timeout)
   @schedule.remove_all(carried)
+  if @policy.hold is some(hold) {
+    for id in carried { @absences.count(id.to, now + length, hold.away_after) }
+  }
 
   @totals.airtime += length
   @totals.carried += group.size
@@ -592,7 +665,9 @@ pub spec fn Relay.has_acted_at(self, now: MonotonicTime) -> Bool {
 pub fn Relay.next_wake(edit self, now: MonotonicTime) -> MonotonicTime {
   // The relay never sleeps through the end of a packet's wait, unless it can't transmit then.
   claim every _, queue in @queues.by_destination {
-    every waiting in queue { result <= max(waiting.due, @airtime.free_at) }
+    every waiting in queue {
+      waiting.standing is :held or result <= max(waiting.due, @airtime.free_at)
+    }
   }
 
   // It's back as soon as the radio is, so that no packet waits without being marked.

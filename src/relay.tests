@@ -2,8 +2,8 @@ import ./packet { Packet, Station }
 import ./samples { at, sample, station }
 
 // A byte takes a millisecond, so a broadcast of one sample takes 24 ms.
-fn new_relay(allowed: Duration = 1m, wake_margin: Margin = 0s) -> Relay {
-  policy = Policy { max_wait: 500ms, ack_timeout: 2s, max_attempts: 3, wake_margin }
+fn new_relay(allowed: Duration = 1m, wake_margin: Margin = 0s, hold: Hold? = none) -> Relay {
+  policy = Policy { max_wait: 500ms, ack_timeout: 2s, max_attempts: 3, wake_margin, hold }
   Relay.new(policy, Allowance { airtime: allowed, period: 1m, bit_rate: 8000 })
 }
 
@@ -225,4 +225,88 @@ test "the relay frees a village's reports once it no longer trusts them" {
   expect relay.holdings.trusted_until.size == 1
   relay.hear(:hello(station(3)), at(6m))
   expect relay.holdings.trusted_until.is_empty()
+}
+
+// Village 2 has left one broadcast unanswered, and will be away at 2,024 ms.
+fn holding_relay() -> Relay {
+  var relay = new_relay(hold: Hold { limit: 1m, away_after: 1 })
+  relay.offer(sample(1, 2), max_wait_ms: 0)
+  expect relay.sends(0s, [sample(1, 2)])
+  relay
+}
+
+test "a village is away once its broadcasts have gone unanswered, and later ones don't delay it" {
+  var relay = holding_relay()
+  later = sample(3, 2)
+  relay.offer(later, 1s, max_wait_ms: 0)
+  expect relay.sends(1s, [later]) and relay.next_hold_change(at(1s)) == at(2024ms)
+  expect relay.hold(at(2023ms)) == HoldChanges {}
+  expect relay.hold(at(2024ms)) == HoldChanges { away: [2], held: [sample(1, 2).id, later.id] }
+  expect relay.transmit(at(4s)) is none
+  expect relay.next_wake(at(4s)) == MonotonicTime.distant_future()
+}
+
+test "any frame from a village keeps it from being away, or brings it back" {
+  frame = each(
+    Frame.hello(station(2)),
+    Frame.holding(station(2), sample(3, 4).id),
+    Frame.offer(Offer { packet: sample(2, 4), max_wait_ms: 60_000 }),
+  )
+
+  var relay = holding_relay()
+  is_away = each(false, true)
+  if is_away { expect relay.hold(at(3s)).away == [2] }
+  relay.hear(frame, at(3s))
+  expect relay.hold(at(3s)) == HoldChanges { back: if is_away { [2] } else { [] } }
+  expect relay.sends(3s, [sample(1, 2)])
+}
+
+test "a new packet for an away village is held whatever its limit, and confirmed at once" {
+  var relay = holding_relay()
+  _ = relay.hold(at(3s))
+  new = sample(3, 2)
+  relay.offer(new, 4s, max_wait_ms: 0)
+  expect relay.hold(at(4s)) == HoldChanges { held: [new.id] }
+
+  receipt = Broadcast { mix: Mix.of([]), receipts: [new.id] }
+  expect relay.transmit(at(4s)) == receipt and relay.transmit(at(5s)) is none
+  relay.offer(new, 9s)
+  expect relay.transmit(at(9s)) == receipt
+}
+
+test "a packet that has waited for a partner still goes by its limit, and is then held" {
+  var relay = holding_relay()
+  waited = sample(3, 2)
+  relay.offer(waited, 2s)
+  expect relay.transmit(at(2s)) is none
+  expect relay.hold(at(2024ms)) == HoldChanges { away: [2], held: [sample(1, 2).id] }
+  expect relay.transmit(at(2024ms)) is none and relay.next_wake(at(2024ms)) == at(2500ms)
+  expect relay.sends(2500ms, [waited]) and relay.next_hold_change(at(2500ms)) == at(2500ms)
+  expect relay.hold(at(2500ms)) == HoldChanges { held: [waited.id] }
+  expect relay.transmit(at(10s)) is none
+}
+
+test "a held packet is given up when its hold runs out" {
+  var relay = holding_relay()
+  _ = relay.hold(at(3s))
+  expect relay.next_hold_change(at(3s)) == at(1m) and relay.give_up(at(1m - 1us)).is_empty()
+  expect relay.give_up(at(1m)) == [sample(1, 2).id]
+}
+
+test "a held packet that has used up its attempts is given up, even if its village comes back" {
+  var relay = new_relay(hold: Hold { limit: 1m, away_after: 2 })
+  relay.offer(sample(1, 2), max_wait_ms: 0)
+  expect relay.sends(0s, [sample(1, 2)])
+  relay.hear(:hello(station(2)), at(1s))
+  relay.offer(sample(3, 2), 3s, max_wait_ms: 0)
+  expect relay.sends(3s, [sample(1, 2)]) and relay.sends(4s, [sample(3, 2)])
+  expect relay.sends(6s, [sample(1, 2)]) and relay.hold(at(7s)).away == [2]
+  expect relay.next_hold_change(at(7s)) == at(8024ms)
+
+  if each(true, false) {
+    relay.hear(:hello(station(2)), at(7s))
+    expect relay.hold(at(7s)).back == [2] and relay.sends(7s, [sample(3, 2)])
+  }
+
+  expect relay.transmit(at(8s)) is none and relay.give_up(at(8024ms)) == [sample(1, 2).id]
 }

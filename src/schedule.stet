@@ -99,6 +99,14 @@ pub fn Schedule.remove_all(edit self, ids: [PacketId]) {
 
 pub fn Schedule.first(self) -> PacketId? { @departures.first()?.id }
 
+pub fn Schedule.all_that_waited(self) -> List<PacketId> {
+  claim every id: PacketId {
+    result.has(id) == (@get(id) is some(departure) and departure.has_waited)
+  }
+
+  @departures.filter(departure => departure.has_waited).map(departure => departure.id)
+}
+
 pub fn Schedule.first_that_waited(self) -> PacketId? {
   @departures.first_where(departure => departure.has_waited)?.id
 }

@@ -31,6 +31,15 @@ pub type Frame =
   | offer(Offer)
   | broadcast(Broadcast)
 
+// Returns none for a relay's frame.
+pub fn Frame.sender(self) -> Station? {
+  match self {
+    :hello(station) | :holding(station, _) => station
+    :offer(offer) => offer.packet.id.from
+    :broadcast(_) => none
+  }
+}
+
 type Malformed {}
 
 pub fn broadcast_size(labels: u8, receipts: u8, mixed_bytes: PayloadSize) -> Size {
