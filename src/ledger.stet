@@ -3,8 +3,9 @@
 // Times count from the start of the run, on the steady clock. So the date only has to say how long
 // it was from one run's last save to the next run's start.
 import bytes { Bytes }
+import ./absences { Silence }
 import ./airtime { Allowance, Burst }
-import ./packet { Packet, PacketId }
+import ./packet { Packet, PacketId, VillageId }
 import ./relay { Outgoing, Retry }
 
 // Frames that end in the same thousandth of a period are saved as one, which ends with the last.
@@ -12,12 +13,25 @@ const slots_per_period = 1000
 
 pub data Spent { end: Duration, length: Duration } where length >= 0s
 
+// How a packet was taken.
+pub data Intake { id: PacketId, taken: Duration }
+
+// A village's silence, as it's saved.
+pub data Unanswered { broadcasts: Size, last_end: Duration, is_away: Bool }
+
+pub fn Unanswered.of(silence: Silence, started: MonotonicTime) -> Unanswered {
+  Silence { broadcasts, last_end, is_away } = silence
+  Unanswered { broadcasts, last_end: last_end - started, is_away }
+}
+
 pub type Entry =
   | planned(Outgoing?)  // This may go at any moment, in place of what was planned before.
-  | sent(Duration)      // The planned frame started at this time.
+  | sent(Duration)  // The planned frame started at this time.
   | finished(PacketId)  // It was acknowledged, or reported as given up.
-  | spent(Spent)        // This and the next stand for older entries, when the journal is rewritten.
-  | unfinished(Retry)
+  | spent(Spent)  // This stands for older entries, when the journal is rewritten.
+  | unfinished(Retry)  // So does this. It's also how a packet is saved when it's held.
+  | intakes(List<Intake>)  // of the planned frame's packets
+  | unanswered(VillageId, Unanswered?)  // With none, the village has been heard.
 
 // What's saved at one time.
 pub data Record { uptime: Duration, date: Moment, entries: List<Entry> }
@@ -28,6 +42,8 @@ pub type Ledger {
   period: Duration,
   pub readonly planned: Outgoing? = none,
   pub readonly unfinished: Map<PacketId, Retry> = Map(),
+  pub readonly unanswered: Map<VillageId, Unanswered> = Map(),
+  intakes: List<Intake> = [],
   spent: Deque<Spent> = Deque(),
 }
 
@@ -53,15 +69,19 @@ pub fn Ledger.resume(period: Duration, records: [Record], date: Moment) -> Ledge
 
   // Nothing says how long the last save took, so a planned frame may only just have started.
   ledger.apply(:sent(0s))
+
+  for _, edit retry in ledger.unfinished { retry.taken = (retry.taken else last.uptime) - restart }
+  for _, edit unanswered in ledger.unanswered { unanswered.last_end -= restart }
   ledger
 }
 
 pub fn Ledger.apply(edit self, entry: Entry) {
-  // A packet is kept from when it's sent until it's finished.
+  // A packet is kept from when it's sent or held until it's finished.
   claim if entry is :sent(_) and old @planned is some(frame) {
     every packet in frame.packets { @unfinished.has(packet.id) }
   }
 
+  claim if entry is :unfinished(retry) { @unfinished.get(retry.packet.id) == retry }
   claim every id, _ in old @unfinished { @unfinished.has(id) or entry == :finished(id) }
 
   match entry {
@@ -73,22 +93,27 @@ pub fn Ledger.apply(edit self, entry: Entry) {
 
       frame = @planned.take() else return
       @charge(Spent { end: start + frame.length, length: frame.length })
-      @count_attempt(frame.packets)
+      @count_attempt(frame.packets, replace(edit @intakes, []))
     }
     :finished(id) => _ = @unfinished.swap_remove(id)
     :spent(spent) => @spent.push_back(spent)
     :unfinished(retry) => @unfinished[retry.packet.id] = retry
+    :intakes(intakes) => @intakes = intakes
+    :unanswered(village, some(unanswered)) => @unanswered[village] = unanswered
+    :unanswered(village, none) => _ = @unanswered.swap_remove(village)
   }
 }
 
-fn Ledger.count_attempt(edit self, packets: [Packet]) {
+fn Ledger.count_attempt(edit self, packets: [Packet], intakes: [Intake]) {
   ids = packets.map(packet => packet.id)
   for packet in packets {
     if edit @unfinished.get(packet.id) is some(retry) {
       retry.attempts += 1
       retry.mixed_with.extend(ids)
+      retry.was_held = false
     } else {
-      @unfinished[packet.id] = Retry { packet, attempts: 1, mixed_with: ids }
+      intake = intakes.first_where(other => other.id == packet.id)
+      @unfinished[packet.id] = Retry { packet, attempts: 1, mixed_with: ids, taken: intake?.taken }
     }
   }
 }
@@ -110,7 +135,22 @@ fn Ledger.charge(edit self, take spent: Spent) {
 pub fn Ledger.entries(self) -> List<Entry> {
   @spent.map(spent => Entry.spent(spent))
     + @unfinished.map((_, retry) => Entry.unfinished(retry))
-    + [Entry.planned(@planned)]
+    + @unanswered.map((village, unanswered) => Entry.unanswered(village, unanswered))
+    + [Entry.planned(@planned), Entry.intakes(@intakes)]
+}
+
+// Returns the oldest first. The clock may not tell a sender's packets apart, but their numbers do.
+pub fn Ledger.retries(self) -> List<Retry> {
+  var retries = @unfinished.values()
+  retries.sort_by(retry => (retry.taken else 0s, retry.packet.id.number))
+  retries
+}
+
+pub fn Ledger.silences(self, started: MonotonicTime) -> Map<VillageId, Silence> {
+  Map.of_pairs(@unanswered.map((village, unanswered) => {
+    Unanswered { broadcasts, last_end, is_away } = unanswered
+    (village, Silence { broadcasts, last_end: started + last_end, is_away })
+  }))
 }
 
 pub fn Ledger.bursts(self, started: MonotonicTime) -> List<Burst> {

@@ -28,7 +28,7 @@ test "a packet keeps its attempts and its partners until it's finished, even thr
   retry = Entry.planned(Outgoing { packets: [salt], length: 1s })
   ledger = resumed([mix, :sent(1s), :finished(rice.id), retry], noon)
   expect ledger.unfinished.values()
-    == [Retry { packet: salt, attempts: 2, mixed_with: [salt.id, rice.id, salt.id] }]
+    == [Retry { packet: salt, attempts: 2, mixed_with: [salt.id, rice.id, salt.id], taken: 0s }]
 
   var rewritten = Ledger.new(1m)
   for entry in ledger.entries() { rewritten.apply(entry) }
@@ -45,4 +45,40 @@ test "a fast radio's frames are all charged, in about a thousand entries" {
   expect ledger.entries().size <= 1003
   charged = ledger.bursts(at(0s)).sum(burst => burst.length.micros()) * 1us
   expect 6s <= charged <= 6007ms
+}
+
+test "a packet ages by the time spent off, or from the last save if its intake wasn't saved" {
+  (date, off) = each((noon + 30s, 30s), (noon - 1h, 0s))
+  (salt, rice) = (sample(1, 2, "salt"), sample(2, 1, "rice"))
+  intakes = Entry.intakes([Intake { id: rice.id, taken: 3s }])
+  ledger = resumed([intakes, :planned(Outgoing { packets: [salt, rice], length: 1s })], date)
+  expect ledger.retries().map(retry => (retry.packet, retry.taken))
+    == [(rice, some(-7s - off)), (salt, some(-off))]
+}
+
+test "held packets keep their order, and one counts as held until it's broadcast" {
+  packets = List.filled_by(4, number => sample(1, 2, number: u32(number)))
+  held = packets.map(packet => {
+    Entry.unfinished(Retry { packet, attempts: 0, mixed_with: [], taken: 1s, was_held: true })
+  })
+
+  next = Entry.planned(Outgoing { packets: [packets[1]], length: 1s })
+  retries = resumed(held + [:finished(packets[0].id), next], noon).retries()
+  expect retries.map(retry => retry.packet) == packets[1..]
+  expect retries.map(retry => retry.was_held) == [false, true, true]
+}
+
+test "a village's silence lasts until it's heard, even through a rewrite" {
+  unanswered = Unanswered { broadcasts: 3, last_end: 4s, is_away: true }
+  ledger = resumed(
+    [:unanswered(2, unanswered), :unanswered(3, unanswered), :unanswered(3, none)],
+    noon + 5s,
+  )
+
+  expect ledger.silences(at(0s))
+    == Map.of_pairs([(u8(2), Silence { broadcasts: 3, last_end: at(-11s), is_away: true })])
+
+  var rewritten = Ledger.new(1m)
+  for entry in ledger.entries() { rewritten.apply(entry) }
+  expect rewritten == ledger
 }

@@ -1,7 +1,7 @@
 // The relay's rules. The caller passes in each frame and the time, and does the transmitting.
 part proofs/relay
 
-import ./absences { Absences }
+import ./absences { Absences, Silence }
 import ./airtime { Airtime, Allowance, Burst, micros, time_on_air }
 import ./holdings { Heard, Holdings, is_vouched_for }
 import ./mix { Mix }
@@ -49,11 +49,25 @@ pub fn Totals.saved(self) -> Int { @carried - @broadcasts }
 // A frame that's about to go: the packets in it, and how long it takes.
 pub data Outgoing { packets: List<Packet>, length: Duration } where length >= 0s
 
-// A packet that has been broadcast, as it's kept from one run to the next.
-pub data Retry { packet: Packet, attempts: Attempts, mixed_with: List<PacketId> }
+// A packet that has been broadcast or held, as it's kept from one run to the next.
+pub data Retry {
+  packet: Packet,
+  attempts: Int,
+  mixed_with: List<PacketId>,
+  taken: Duration? = none,  // from the start of the run. Older versions didn't save it.
+  was_held: Bool = false,   // since its last broadcast
+} where attempts > 0 or (attempts == 0 and was_held)
 
-fn Retry.due_at(self, due: MonotonicTime) -> Waiting {
-  Waiting { packet: @packet, taken_at: due, due, attempts: @attempts, mixed_with: @mixed_with }
+// The packet as it's queued at the start of a run. `hold` holds it again if its village is away.
+fn Retry.due_at(self, start: MonotonicTime) -> Waiting {
+  Waiting {
+    packet: @packet,
+    taken_at: start + (@taken else 0s),
+    due: start,
+    attempts: @attempts,
+    mixed_with: @mixed_with,
+    standing: if @was_held { :backlog } else { :ordinary },
+  }
 }
 
 fn time_alone(packet: Packet, allowance: Allowance) -> Duration {
@@ -188,6 +202,7 @@ pub fn Relay.resume(
   earlier: [Burst],
   retries: [Retry],
   now: MonotonicTime,
+  silences: Map<VillageId, Silence> = Map(),
 ) -> Relay {
   claim result.policy == policy and result.airtime.allowance == allowance
   claim result.airtime.history == earlier
@@ -197,7 +212,14 @@ pub fn Relay.resume(
   // Each packet is due at once, with the attempts and the partners that it has had.
   claim every retry in retries { result.queues.get(retry.packet.id) == retry.due_at(now) }
 
-  var relay = Relay { policy, airtime: Airtime.resume(allowance, earlier) }
+  // A village that was away still is, unless nothing is to be held.
+  claim every village: VillageId {
+    result.absences.is_away(village)
+      == (policy.hold is not none and silences.get(village)?.is_away == true)
+  }
+
+  absences = if policy.hold is none { Absences.new() } else { Absences.new(silences) }
+  var relay = Relay { policy, airtime: Airtime.resume(allowance, earlier), absences }
   for done, retry in retries {
     invariant relay.totals == Totals { taken: done }
     invariant every queued in retries[..done] {
@@ -212,7 +234,7 @@ pub fn Relay.resume(
 }
 
 fn Relay.requeue(edit self, take waiting: Waiting) {
-  require not @taken.has(waiting.packet.id), waiting.attempts > 0
+  require not @taken.has(waiting.packet.id), not waiting.is_new()
   claim @totals == Totals { ..old @totals, taken: old @totals.taken + 1 }
   claim every id: PacketId {
     @queues.get(id)

@@ -310,3 +310,17 @@ test "a held packet that has used up its attempts is given up, even if its villa
 
   expect relay.transmit(at(8s)) is none and relay.give_up(at(8024ms)) == [sample(1, 2).id]
 }
+
+test "an earlier run's held packet stays held, unless this run holds nothing" {
+  hold = each(some(Hold { limit: 1m, away_after: 1 }), none)
+  retry = Retry { packet: sample(1, 2), attempts: 0, mixed_with: [], taken: -40s, was_held: true }
+  silences = Map.of_pairs([(u8(2), Silence { broadcasts: 1, last_end: at(-30s), is_away: true })])
+  fresh = new_relay(hold: hold)
+  var relay = Relay.resume(fresh.policy, fresh.airtime.allowance, [], [retry], at(0s), silences)
+  expect relay.hold(at(0s)) == HoldChanges {}
+  if hold is none {
+    expect relay.sends(0s, [sample(1, 2)])
+  } else {
+    expect relay.transmit(at(0s)) is none and relay.next_hold_change(at(0s)) == at(20s)
+  }
+}

@@ -114,7 +114,7 @@ fn forward(
     reported = given_up_in(queue.drain(printed))
     if edit state is some(kept) {
       kept.finish(reported)
-      kept.plan(relay.upcoming(now))
+      kept.plan(relay, now)
 
       // Saving takes time, so afterward the rules choose again, as they would after a late wake.
       if not kept.is_saved() {

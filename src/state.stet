@@ -1,10 +1,12 @@
 // The relay's --state folder: a ledger, and the journal that it's saved in.
 import bytes
+import ./absences { Absences }
 import ./airtime { Allowance }
 import ./journal { Damaged, Journal }
-import ./ledger { Entry, Ledger, Record }
+import ./ledger { Entry, Intake, Ledger, Record, Unanswered }
 import ./packet { PacketId }
-import ./relay { Outgoing, Policy, Relay }
+import ./queues { Waiting }
+import ./relay { Policy, Relay, Retry }
 import ./wire { Frame }
 
 // Below this size, the journal isn't worth rewriting.
@@ -44,7 +46,8 @@ pub fn State.open(folder: Path, allowance: Allowance) -> State {
 }
 
 pub fn State.resume_relay(self, policy: Policy, allowance: Allowance) -> Relay {
-  Relay.resume(policy, allowance, @ledger.bursts(@started), @ledger.unfinished.values(), @started)
+  (bursts, silences) = (@ledger.bursts(@started), @ledger.silences(@started))
+  Relay.resume(policy, allowance, bursts, @ledger.retries(), @started, silences)
 }
 
 fn State.note(edit self, take entry: Entry) {
@@ -53,10 +56,42 @@ fn State.note(edit self, take entry: Entry) {
 }
 
 // Says which frame is to go next, if any. It mustn't go until it has been saved.
-pub fn State.plan(edit self, take frame: Outgoing?) {
-  claim @ledger.planned == old frame
+pub fn State.plan(edit self, relay: Relay, now: MonotonicTime) {
+  claim @ledger.planned == relay.upcoming(now)
 
-  if frame != @ledger.planned { @note(:planned(frame)) }
+  frame = relay.upcoming(now)
+  if frame == @ledger.planned { return }
+  if frame is some(next) {
+    @note(:intakes(next.packets.map(packet => @intake(relay, packet.id))))
+  }
+
+  @note(:planned(frame))
+}
+
+fn State.intake(self, relay: Relay, id: PacketId) -> Intake {
+  waiting = relay.queues.find(id) else panic("only queued packets are saved")
+  Intake { id, taken: waiting.taken_at - @started }
+}
+
+// The packets have just been held. Their senders mustn't be told until they've been saved.
+pub fn State.note_held(edit self, relay: Relay, ids: [PacketId]) {
+  for id in ids {
+    Waiting { packet, attempts, mixed_with, .. } =
+      relay.queues.find(id) else panic("a packet that has just been held is queued")
+    intake = @intake(relay, id)
+    @note(:unfinished(Retry { packet, attempts, mixed_with, taken: intake.taken, was_held: true }))
+  }
+}
+
+pub fn State.note_absences(edit self, absences: Absences) {
+  for village in @ledger.unanswered.keys() {
+    if not absences.silences.has(village) { @note(:unanswered(village, none)) }
+  }
+
+  for village, silence in absences.silences {
+    unanswered = Unanswered.of(silence, @started)
+    if @ledger.unanswered.get(village) != unanswered { @note(:unanswered(village, unanswered)) }
+  }
 }
 
 pub fn State.note_sent(edit self, now: MonotonicTime) { @note(:sent(now - @started)) }
@@ -103,6 +138,6 @@ pub fn State.save(edit self) {
 // Saves how the run ended: with these packets reported, and without any frame that it had planned.
 pub fn State.close(edit self, reported: [PacketId]) {
   @finish(reported)
-  @plan(none)
+  if @ledger.planned is not none { @note(:planned(none)) }
   @save()
 }
