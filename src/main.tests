@@ -130,6 +130,10 @@ test "options that can't work are refused, and so is a port that's in use" {
       ("--max-wait 2m", 2, "from 0s to 1m"),
       ("--attempts 0", 2, "--attempts"),
       ("--bit-rate 0", 2, "--bit-rate"),
+      ("--hold 1h", 2, "--hold needs --state"),
+      ("--hold 1h --state ridge --attempts 3", 2, "less than --attempts"),
+      ("--hold 1h --state ridge --away-after 0", 2, "at least 1"),
+      ("--attempts 3 --away-after 0", 1, "7000"),
       ("", 1, "7000"),
     )
     result = run_command("{relay_line} {options}")

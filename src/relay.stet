@@ -360,6 +360,12 @@ fn Relay.hold_for(edit self, village: VillageId) -> List<PacketId> {
   held
 }
 
+pub fn Relay.is_holding(self) -> Bool {
+  @absences.silences.any((village, silence) => {
+    silence.is_away and @queues.by_destination.get(village) is some(queue) and not queue.is_empty()
+  })
+}
+
 // Returns when `hold` or `give_up` next has a village or a held packet to see to. Unlike
 // `next_wake`, this doesn't wait for the radio.
 pub fn Relay.next_hold_change(self, now: MonotonicTime) -> MonotonicTime {

@@ -8,7 +8,7 @@ import ./airtime { Allowance, BitRate, time_on_air }
 import ./packet { PacketId }
 import ./queues { max_queue_size }
 import ./radio { Addresses, Interval, Radio }
-import ./relay { Attempts, Margin, Policy, Relay }
+import ./relay { Attempts, Hold, Margin, Policy, Relay }
 import ./state { State }
 import ./wire { Frame, max_frame_bytes }
 
@@ -20,6 +20,8 @@ const max_lines_per_report = (256 * max_queue_size).ceil_div(max_unread_reports)
 
 // A packet that sets no limit of its own carries one of about 65 s.
 type Wait = Duration where 0s <= it <= 1m, "has to be from 0s to 1m"
+
+type HoldTime = Duration where it >= 0s, "can't be negative"
 
 pub data Options {
   listen: net.Address,  // where frames arrive
@@ -33,18 +35,24 @@ pub data Options {
   period: Interval = 1m,  // the period that the allowance is for
   report_every: Interval = 1m,  // how often to print the totals
   state: cli.File?,  // a folder for the airtime and the retries, so that they outlast a restart
+  hold: HoldTime?,  // how long to keep a packet for a village that's away. This needs --state
+  away_after: Int = 3,  // with --hold, how many unanswered broadcasts mean that a village is away
 }
   where airtime <= period, "--airtime is longer than --period",
     time_on_air(max_frame_bytes, bit_rate) <= airtime,
-    "--airtime is too short for the largest frame, 1,383 bytes, at this --bit-rate"
+    "--airtime is too short for the largest frame, 1,383 bytes, at this --bit-rate",
+    hold is none or state is not none, "--hold needs --state",
+    hold is none or 1 <= away_after < attempts,
+    "with --hold, --away-after has to be at least 1 and less than --attempts"
 
-pub Options is cli.Cli { state as "--state DIR" }
+pub Options is cli.Cli { state as "--state DIR", hold as "--hold TIME" }
 
 fn summary(relay: Relay) -> Text {
   totals = relay.totals
   "saved={totals.saved()} carried={totals.carried} broadcasts={totals.broadcasts}"
     + " receipt_frames={totals.receipt_frames} airtime={totals.airtime} taken={totals.taken}"
     + " delivered={totals.delivered} given_up={totals.given_up} queued={relay.queues.size()}"
+    + if relay.policy.hold is none { "" } else { " held={relay.queues.count_held()}" }
 }
 
 // Lines to print, and the packets that they give up on.
@@ -52,6 +60,19 @@ data Report { text: Text, given_up: List<PacketId> = [] }
 
 fn given_up_in(reports: [Report]) -> List<PacketId> {
   reports.flat_map(report => copy report.given_up)
+}
+
+// Holds and releases packets, and says who has come and gone.
+fn hold(edit relay: Relay, edit state: State?, now: MonotonicTime, report: fn(take Report)) {
+  changes = relay.hold(now)
+  if edit state is some(kept) {
+    kept.note_held(relay, changes.held)
+    kept.note_absences(relay.absences)
+  }
+
+  lines = changes.back.map(village => "village {village} is back")
+    + changes.away.map(village => "village {village} is away")
+  if not lines.is_empty() { report(Report { text: lines.join("\n") }) }
 }
 
 // Runs until it's canceled. A report comes back in `printed` once it has been printed.
@@ -65,6 +86,7 @@ fn forward(
 ) {
   // The rules are told the time as it was last read.
   claim before Relay.hear(_, _, time) { last Clock.monotonic returned read_at and read_at == time }
+  claim before Relay.hold(_, time) { last Clock.monotonic returned read_at and read_at == time }
   claim before Relay.give_up(_, time) { last Clock.monotonic returned read_at and read_at == time }
   claim before Relay.transmit(_, time) { last Clock.monotonic returned read_at and read_at == time }
 
@@ -106,6 +128,7 @@ fn forward(
   var next_report = Clock.monotonic() + report_every
   while not tasks.is_canceled() {
     now = Clock.monotonic()
+    hold(edit relay, edit state, now, report)
     given_up = relay.give_up(now)
     for ids in given_up.chunks(max_lines_per_report) {
       report(Report { text: ids.map(id => "gave up on {id}").join("\n"), given_up: copy ids })
@@ -117,7 +140,7 @@ fn forward(
       kept.plan(relay, now)
 
       // Saving takes time, so afterward the rules choose again, as they would after a late wake.
-      if not kept.is_saved() {
+      if not kept.is_saved() or now >= kept.save_by(relay) {
         kept.save()
         continue
       }
@@ -127,6 +150,7 @@ fn forward(
       radio.send(:broadcast(broadcast))
       if edit state is some(kept) {
         kept.note_sent(now)
+        kept.note_absences(relay.absences)
         kept.save()
       }
     }
@@ -136,8 +160,10 @@ fn forward(
       next_report = now + report_every
     }
 
+    var deadline = min(relay.next_wake(now), min(relay.next_hold_change(now), next_report))
+    if state is some(kept) { deadline = min(deadline, kept.save_by(relay)) }
+
     // A report that has been printed wakes it too, so that a later cut doesn't repeat the report.
-    deadline = min(relay.next_wake(now), next_report)
     heard = if state is none {
       radio.receive(deadline)
     } else {
@@ -164,7 +190,14 @@ pub fn run(options: Options) {
   claim never uses Udp.send except [forward]
 
   Options { max_wait, wake_margin, ack_timeout, attempts, airtime, period, bit_rate, .. } = options
-  policy = Policy { max_wait, ack_timeout, max_attempts: attempts, wake_margin }
+  policy = Policy {
+    max_wait,
+    ack_timeout,
+    max_attempts: attempts,
+    wake_margin,
+    hold: options.hold.map(limit => Hold { limit, away_after: options.away_after }),
+  }
+
   allowance = Allowance { airtime, period, bit_rate }
 
   // The socket comes first, so that it holds what arrives while the state is being read.

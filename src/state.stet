@@ -16,6 +16,7 @@ pub type State {
   journal: Journal,
   pub readonly ledger: Ledger,
   started: MonotonicTime,
+  saved_at: MonotonicTime,
   unsaved: List<Entry> = [],
   rewritten_size: Size = 0,  // the journal's, when it was last rewritten
   rewritten_packets: Size = 0,
@@ -40,7 +41,8 @@ fn read_ledger(journal: Journal, allowance: Allowance) -> Ledger {
 pub fn State.open(folder: Path, allowance: Allowance) -> State {
   journal = Journal.open(folder)
   ledger = read_ledger(journal, allowance)
-  var state = State { journal, ledger, started: Clock.monotonic() }
+  started = Clock.monotonic()
+  var state = State { journal, ledger, started, saved_at: started }
   state.save()
   state
 }
@@ -109,6 +111,13 @@ pub fn State.hear(edit self, frame: Frame) {
 
 pub fn State.is_saved(self) -> Bool { @unsaved.is_empty() }
 
+// If the clock goes back between runs, a hold only counts the time up to the last save. So the time
+// is saved now and then while packets are held, and soon enough for a short run to count too.
+pub fn State.save_by(self, relay: Relay) -> MonotonicTime {
+  if not relay.is_holding() { return MonotonicTime.distant_future() }
+  @saved_at + (@saved_at - @started).clamp(1s, 1m)
+}
+
 fn State.record(self, take entries: List<Entry>) -> List<u8> {
   bytes.encode(Record { uptime: Clock.monotonic() - @started, date: Clock.now(), entries })
 }
@@ -133,6 +142,8 @@ pub fn State.save(edit self) {
       @journal.append(@record(unsaved))
     }
   })
+
+  @saved_at = Clock.monotonic()
 }
 
 // Saves how the run ended: with these packets reported, and without any frame that it had planned.
