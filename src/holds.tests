@@ -1,5 +1,6 @@
 // Runs the real commands, with a relay that has --hold.
-import server/scenarios
+import codec
+import server/scenarios { move_clock, write_file }
 import ./scenes { events, in_scene, kill, last_totals, stop }
 
 with scenarios
@@ -88,5 +89,78 @@ test "a village that's heard but can't hear uses up a packet's attempts" {
     expect not relay.stdout().contains("gave up")
     scene.run_until(47s)
     expect relay.stdout().ends_with("village 2 is back\ngave up on packet 0 from 1 to 2\n")
+  })
+}
+
+test "a village's unanswered broadcasts count across a restart" {
+  in_scene((edit scene) => {
+    (relay, first) = (scene.relay(), scene.village(1))
+    first.type_text("2 salt\n")
+    scene.run_until(5s)
+    kill(relay)
+    restarted = scene.relay()
+    scene.run_until(9s)
+    expect scene.broadcast_seconds() == [0, 3, 5] and events(restarted) == ["village 2 is away"]
+  })
+}
+
+test "a run without --hold sends the held packets, and forgets who was away" {
+  in_scene((edit scene) => {
+    (relay, first) = (scene.relay(), scene.village(1))
+    first.type_text("2 salt\n")
+    scene.run_until(12s)
+    first.type_text("2 rice\n2 tea\n")
+    scene.run_until(13s)
+    kill(relay)
+    second = scene.village(2)
+    plain = scene.relay("--state ridge")
+    scene.run_until(14s)
+    expect second.stdout() == "1 salt\n1 rice\n1 tea\n" and stop(plain) == 0
+    expect plain.stdout().ends_with("taken=3 delivered=3 given_up=0 queued=0\n")
+
+    holding = scene.relay()
+    first.type_text("2 oil\n")
+    scene.run_until(15s)
+    expect second.stdout().ends_with("1 oil\n") and events(holding).is_empty()
+  })
+}
+
+test "a hold runs out though the relay keeps restarting with its clock set back" {
+  in_scene((edit scene) => {
+    options = "--hold 30s --state ridge"
+    var relay = scene.relay(options)
+    scene.village(1).type_text("2 salt\n")
+    scene.run_until(10s)
+
+    // The first run last saved at 9.6 s, and each of these does at 4 s. No other time counts.
+    for _ in 0..5 {
+      expect not relay.stdout().contains("gave up")
+      kill(relay)
+      move_clock(-1h)
+      relay = scene.relay(options)
+      scene.run_for(5s)
+    }
+
+    expect events(relay) == ["gave up on packet 0 from 1 to 2"] and scene.sent.size == 3
+  })
+}
+
+// The version before --hold wrote this, after it had broadcast `2 salt` twice.
+const old_journal = "bWl4ZXIgMQoAAAAAAAABEGGO/kwAAAAAAAAAYoMcACsIq+0BHt3NTNubZAZjwZYngiQfxbU64EQP"
+  + "Gd9KwQTvg3MbziZnVQGCqkTYXURzYWx0g2EKuBV2awKCeV2ojwEbrlWWeQChA2EKuBV2awKCeV2ojwEbrlWWeQDB"
+  + "eujgMjFoAwAAAAAAAAA9gxwAKwir7RkeKB769Uzbm2QGYcF66IICY8W1oQKqRNhdRHNhbHSDYQq4FXZrAoJ5XaiP"
+  + "ARuuVZZ5ABnfSjUonBoAAAAAAAAAGYMcACsIq+0ZlkIechBN25tkBmHBHs0ZAEI/v2acAAAAAAAAABSDHAArCKvt"
+  + "GhSDBx7wUFTbm2QGYFwO6zQ="
+
+test "a folder from before --hold still opens, and its packets can be held" {
+  in_scene((edit scene) => {
+    move_clock(Moment.from_seconds(1_700_000_000) - Clock.now())  // So no time was spent off.
+    write_file("ridge/journal", codec.from_base64(old_journal) else panic("it's in base64"))
+    relay = scene.relay()
+    scene.run_until(20s)
+    second = scene.village(2)
+    scene.run_until(21s)
+    expect events(relay) == ["village 2 is away", "village 2 is back"]
+    expect second.stdout() == "1 salt\n"
   })
 }

@@ -43,6 +43,7 @@ type Air {
   in_reach: List<Int> = [1, 2],
   answers_on: Map<PacketId, Int> = Map(),  // It acknowledges these itself, from that broadcast on.
   sent: List<Transmission> = [],
+  receipted: Set<PacketId> = Set(),
 }
 
 fn Air.broadcasts_of(self, id: PacketId) -> Int { @sent.count(sent => sent.ids.has(id)) }
@@ -74,6 +75,7 @@ fn Air.run_for(edit self, time: Duration) {
       ids: broadcast.mix.labels.map(label => label.id),
     })
 
+    @receipted.extend(broadcast.receipts)
     for village in @in_reach { @send(7000 + village, :broadcast(broadcast)) }
     for label in broadcast.mix.labels {
       if @has_delivered(label.id) { @send(7000, :holding(station(label.id.to), label.id)) }
@@ -205,9 +207,16 @@ fn Air.judge_airtime(self) {
   }
 }
 
-// A sender forgets a packet at its first broadcast, so from then on the relay has to see it
-// through.
+// A run that holds packets, in which each of them is soon given up if its village isn't heard.
+const holding = "{tight} --away-after 1 --hold 30s"
+
+// A sender forgets a packet at its first broadcast or receipt, so from then on the relay has to see
+// it through.
 fn Air.judge_packets(self, printed: Str) {
+  for id in @receipted {
+    expect @has_delivered(id) or printed.contains("gave up on {id}\n")
+  }
+
   for i, sent in @sent {
     for id in sent.ids {
       expect @has_delivered(id) or printed.contains("gave up on {id}\n")
@@ -244,15 +253,15 @@ fn Air.end(edit self, relay: HostProcess, ending: Ending) {
 
 // Mixes traffic with mishaps, and then lets a last run finish, with a quick disk and its output
 // read.
-fn Air.play(edit self, seed: u64) {
-  var rng = random.new(seed), relay = start_relay(tight)
+fn Air.play(edit self, seed: u64, options: Str) {
+  var rng = random.new(seed), relay = start_relay(options)
   for number in 0..40 {
     @run_for(some_time(edit rng))
     match rng.below(10) {
       0 | 1 => {
         @end(relay, Ending.all[rng.below(3)])
         @run_for(some_time(edit rng))
-        relay = start_relay(tight)
+        relay = start_relay(options)
         @run_for(5ms)
 
         // Senders say what they hold, which acknowledges nothing but lets old partners meet again.
@@ -268,19 +277,64 @@ fn Air.play(edit self, seed: u64) {
   set_disk_fault(:ok)
   @run_for(some_time(edit rng) * 20)
   @end(relay, :kill)
-  relay = start_relay(tight)
+  relay = start_relay(options)
   @run_for(20m)
-  expect stop(relay).ends_with("queued=0\n")
+  expect stop(relay).ends_with(if options == holding { "queued=0 held=0\n" } else { "queued=0\n" })
 }
 
 test "the rules hold however the relay is restarted, and however slow its disk" (seed: u64) {
   in_valley(() => {
     var air = Air.new()
     since = checkpoint()
-    air.play(seed)
+    air.play(seed, tight)
     air.judge_airtime()
     air.judge_packets(since.output())
     expect not since.was_logged("damaged")
+  })
+}
+
+test "no held packet is lost, however the relay is restarted" (seed: u64) {
+  in_valley(() => {
+    var air = Air.new()
+    since = checkpoint()
+    air.play(seed, holding)
+    air.judge_airtime()
+    air.judge_packets(since.output())
+    expect not since.was_logged("damaged")
+  })
+}
+
+test "no held packet is lost, whichever write is cut short" {
+  in_valley(() => {
+    var air = Air.new()
+    since = checkpoint()
+    main_host().start_service(relay_line(holding))
+    air.send(7000, :offer(Offer { packet: sample(1, 2), max_wait_ms: 0 }))
+    air.run_for(2s)
+    packets = [sample(3, 2), sample(4, 2)]
+    air.answers_on[packets[0].id] = 1
+
+    // The senders repeat until they get a receipt, and then village 2 comes back for a moment.
+    _ = tasks.all(
+      () => {
+        while packets.first_where(packet => not air.receipted.has(packet.id)) is some(packet) {
+          air.send(7000, :offer(Offer { packet, max_wait_ms: 0 }))
+          air.run_for(1s)
+        }
+
+        expect air.sent.count(sent => not sent.ids.is_empty()) == 1
+        air.send(7000, :hello(station(2)))
+        air.run_for(3m)
+      },
+      () => simulate(only: [:crash, :power_loss], () => wait(40s)),
+    )
+
+    // A report that couldn't be printed is left to the next run.
+    main_host().kill()
+    main_host().start()
+    air.run_for(1s)
+    air.judge_airtime()
+    air.judge_packets(since.output())
   })
 }
 
