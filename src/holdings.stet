@@ -14,6 +14,7 @@ spec fn Heard.sighting(self) -> Sighting? {
   match @frame {
     :hello(station) | :holding(station, _) => Sighting { station, time: @time }
     :offer(offer) => Sighting { station: offer.packet.id.from, time: @time }
+    :ask(question) => Sighting { station: question.station, time: @time }
     :broadcast(_) => none
   }
 }
@@ -24,7 +25,7 @@ pub spec fn is_promise(frame: Frame, station: Station, id: PacketId) -> Bool {
   match frame {
     :offer(offer) => offer.packet.id == id and id.from == station
     :holding(holder, held) => holder == station and held == id and id.to != station.village
-    :hello(_) | :broadcast(_) => false
+    :hello(_) | :ask(_) | :broadcast(_) => false
   }
 }
 
@@ -91,6 +92,7 @@ pub fn Holdings.hear(edit self, frame: Frame, now: MonotonicTime) {
   @frames = proof_only(@frames + [Heard { frame, time: now }])
   match frame {
     :hello(station) => @sessions.heard_from(station, now)
+    :ask(question) => @sessions.heard_from(question.station, now)
     :holding(station, id) => {
       @sessions.heard_from(station, now)
       if station.village != id.to { @trusted_until[(station, id)] = now + trust_time }

@@ -11,7 +11,7 @@ import ./plan { can_go }
 import ./queues { Patience, Queues, Waiting, max_queue_size }
 import ./schedule { Schedule }
 import ./seen { Seen }
-import ./wire { Broadcast, Frame, Offer, broadcast_size, max_labels, max_receipts }
+import ./wire { Broadcast, Frame, Offer, broadcast_size, max_labels, max_receipts, notice_bytes }
 
 const sweep_interval = 1m
 
@@ -286,7 +286,7 @@ pub fn Relay.hear(edit self, frame: Frame, now: MonotonicTime) {
   match frame {
     :holding(station, id) if station.village == id.to => @acknowledge(id)
     :offer(offer) => @consider(offer, now)
-    :hello(_) | :holding(_, _) => {}
+    :hello(_) | :holding(_, _) | :ask(_) => {}
     :broadcast(_) => {}  // Its own echo, or another relay.
   }
 }
@@ -327,7 +327,7 @@ fn Relay.consider(edit self, offer: Offer, now: MonotonicTime) {
 
 fn Relay.length_of(self, group: [Waiting], receipts: Size) -> Duration {
   mixed_bytes = group.map(waiting => waiting.packet.payload.size).max() else 0
-  size = broadcast_size(u8(group.size), u8(receipts), mixed_bytes)
+  size = broadcast_size(u8(group.size), notice_bytes(receipts, 0), mixed_bytes)
   time_on_air(size, @airtime.allowance.bit_rate)
 }
 

@@ -134,6 +134,7 @@ fn Valley.relay_hears(edit self, frame: Frame) {
   @relay.hear(frame, @now)
   match frame {
     :hello(station) => @run.stations.push_unique(station)
+    :ask(question) => @run.stations.push_unique(question.station)
     :holding(station, id) => {
       @run.stations.push_unique(station)
       if station.village == id.to { _ = @run.owed.swap_remove(id) }

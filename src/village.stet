@@ -126,7 +126,7 @@ spec fn confirms(frame: Frame, id: PacketId) -> Bool {
     :holding(station, held) => held == id and station.village == id.to
     :broadcast(broadcast) => broadcast.receipts.has(id)
       or any label in broadcast.mix.labels { label.id == id }
-    :hello(_) | :offer(_) => false
+    :hello(_) | :offer(_) | :ask(_) => false
   }
 }
 
@@ -135,7 +135,7 @@ spec fn is_faithful(frame: Frame, originals: Originals) -> Bool {
   match frame {
     :offer(offer) => originals.get(offer.packet.id) == offer.packet.payload
     :broadcast(broadcast) => broadcast.mix.is_of_originals(originals)
-    :hello(_) | :holding(_, _) => true
+    :hello(_) | :holding(_, _) | :ask(_) => true
   }
 }
 
@@ -182,7 +182,7 @@ pub fn Village.hear(edit self, frame: Frame, now: MonotonicTime) -> Reaction {
     some(:holding(station, id)) => station == @station
       and if id.to == @station.village { @delivered.has(id) } else { @pool.promises(id, now) }
     some(:hello(station)) => station == @station
-    some(:offer(_) | :broadcast(_)) => false
+    some(:offer(_) | :broadcast(_) | :ask(_)) => false
     none => true
   }
 
@@ -206,7 +206,7 @@ pub fn Village.hear(edit self, frame: Frame, now: MonotonicTime) -> Reaction {
       @confirm(broadcast.mix.labels.map(label => label.id) + broadcast.receipts)
       @decode(broadcast.mix, now)
     }
-    :hello(_) | :holding(_, _) | :offer(_) => Reaction {}
+    :hello(_) | :holding(_, _) | :offer(_) | :ask(_) => Reaction {}
   }
 }
 

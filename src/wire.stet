@@ -4,6 +4,9 @@
 //   holding    2, station, id
 //   offer      3, id, wait limit in ms (2), payload
 //   broadcast  4, label count (1), receipt count (1), labels, receipts (an id each), mixed bytes
+//   tracked    5, the rest of an offer
+//   news       6, count (1), an id and a fate (1) each, the rest of a broadcast
+//   ask        7, station, whether they're known to be held (1), count (1), ids
 //
 // A station is its village (1) and session (4). An id is the sender's station, the destination (1)
 // and a number (4). A label is an id and a size (2). Numbers are big-endian, and each frame ends
@@ -16,38 +19,67 @@ import ./packet { Packet, PacketId, Payload, PayloadSize, Station, max_payload_b
 // With these, the largest frame fits in one unfragmented datagram.
 pub const max_labels = 16
 pub const max_receipts = 16
-pub const max_frame_bytes = broadcast_size(max_labels, max_receipts, max_payload_bytes)
+pub const max_frame_bytes = broadcast_size(max_labels, max_notice_bytes, max_payload_bytes)
+
+// News takes the room of receipts, so a frame that has any has no more than this of both together.
+pub const max_news = 14
+pub const max_questions = 128
+const max_notice_bytes = 10 * max_receipts
+
+pub type NoticeBytes = Int where 0 <= it <= max_notice_bytes
 
 // A packet on its way to the relay, and how long its sender lets it wait there for a partner.
-pub data Offer { packet: Packet, max_wait_ms: u16 }
+pub data Offer { packet: Packet, max_wait_ms: u16, is_tracked: Bool = false }
+
+pub type Fate = held | delivered | given_up | unknown
+
+// What has become of a tracked packet.
+pub data News { id: PacketId, fate: Fate }
+
+// A village asks about its tracked packets, and says what it knows, so that it isn't told it again.
+pub data Question { station: Station, is_known_held: Bool, ids: List<PacketId> }
+  where ids.size <= max_questions
 
 // What the relay transmits. A receipt tells a packet's sender that it can stop offering it.
-pub data Broadcast { mix: Mix, receipts: List<PacketId> }
-  where mix.labels.size <= max_labels and receipts.size <= max_receipts
+pub data Broadcast { mix: Mix, receipts: List<PacketId>, news: List<News> = [] }
+  where mix.labels.size <= max_labels and do_notices_fit(receipts.size, news.size)
+
+pub fn do_notices_fit(receipts: Size, news: Size) -> Bool {
+  if news == 0 { receipts <= max_receipts } else { receipts + news <= max_news }
+}
 
 pub type Frame =
-  | hello(Station)              // The station has started, or got a mix that it couldn't decode.
+  | hello(Station)              // The station has started, been silent, or couldn't decode a mix.
   | holding(Station, PacketId)  // From the packet's destination, this is the acknowledgment.
   | offer(Offer)
   | broadcast(Broadcast)
+  | ask(Question)
 
 // Returns none for a relay's frame.
 pub fn Frame.sender(self) -> Station? {
   match self {
     :hello(station) | :holding(station, _) => station
     :offer(offer) => offer.packet.id.from
+    :ask(question) => question.station
     :broadcast(_) => none
   }
 }
 
 type Malformed {}
 
-pub fn broadcast_size(labels: u8, receipts: u8, mixed_bytes: PayloadSize) -> Size {
-  7 + 12 * Int(labels) + 10 * Int(receipts) + mixed_bytes
+pub fn broadcast_size(labels: u8, notices: NoticeBytes, mixed_bytes: PayloadSize) -> Size {
+  7 + 12 * Int(labels) + notices + mixed_bytes
+}
+
+// Returns what receipts and news add to a frame.
+pub fn notice_bytes(receipts: Size, news: Size) -> NoticeBytes {
+  require do_notices_fit(receipts, news)
+
+  10 * receipts + if news == 0 { 0 } else { 1 + 11 * news }
 }
 
 pub fn Broadcast.size(self) -> Size {
-  broadcast_size(u8(@mix.labels.size), u8(@receipts.size), @mix.bytes.size)
+  broadcast_size(u8(@mix.labels.size), notice_bytes(@receipts.size, @news.size), @mix.bytes.size)
 }
 
 pub spec fn Broadcast.ids(self) -> [PacketId] { @mix.labels.map(label => label.id) }
@@ -72,6 +104,18 @@ spec fn label_bytes(label: Label) -> List<u8> {
   id_bytes(label.id) + big_endian_bytes(label.size, 2)
 }
 
+spec fn news_bytes(news: News) -> List<u8> {
+  claim result.size == 11
+
+  id_bytes(news.id) + [u8(Int(news.fate))]
+}
+
+spec fn question_bytes(question: Question) -> List<u8> {
+  station_bytes(question.station)
+    + [if question.is_known_held { 1 } else { 0 }, u8(question.ids.size)]
+    + question.ids.flat_map(id_bytes)
+}
+
 spec fn offer_bytes(offer: Offer) -> List<u8> {
   id_bytes(offer.packet.id) + big_endian_bytes(Int(offer.max_wait_ms), 2) + offer.packet.payload
 }
@@ -87,8 +131,12 @@ spec fn body_bytes(frame: Frame) -> List<u8> {
   match frame {
     :hello(station) => [1] + station_bytes(station)
     :holding(station, id) => [2] + station_bytes(station) + id_bytes(id)
-    :offer(offer) => [3] + offer_bytes(offer)
-    :broadcast(broadcast) => [4] + broadcast_bytes(broadcast)
+    :offer(offer) => [if offer.is_tracked { 5 } else { 3 }] + offer_bytes(offer)
+    :broadcast(broadcast) if broadcast.news.size == 0 => [4] + broadcast_bytes(broadcast)
+    :broadcast(broadcast) => [6, u8(broadcast.news.size)]
+      + broadcast.news.flat_map(news_bytes)
+      + broadcast_bytes(broadcast)
+    :ask(question) => [7] + question_bytes(question)
   }
 }
 
@@ -131,9 +179,29 @@ fn put_ids(edit out: List<u8>, ids: [PacketId]) {
   for id in ids { put_id(edit out, id) }
 }
 
+fn put_news(edit out: List<u8>, items: [News]) {
+  claim out == old out + items.flat_map(news_bytes)
+  claim out.size == old out.size + 11 * items.size
+
+  for news in items {
+    put_id(edit out, news.id)
+    out.push(u8(Int(news.fate)))
+  }
+}
+
+fn put_question(edit out: List<u8>, question: Question) {
+  claim out == old out + question_bytes(question)
+  claim out.size == old out.size + 7 + 10 * question.ids.size
+
+  put_station(edit out, question.station)
+  out.push(if question.is_known_held { 1 } else { 0 })
+  out.push(u8(question.ids.size))
+  put_ids(edit out, question.ids)
+}
+
 fn put_broadcast(edit out: List<u8>, broadcast: Broadcast) {
   claim out == old out + broadcast_bytes(broadcast)
-  claim out.size == old out.size + broadcast.size() - 5
+  claim out.size == old out.size + broadcast.size() - 5 - notice_bytes(0, broadcast.news.size)
 
   out.push(u8(broadcast.mix.labels.size))
   out.push(u8(broadcast.receipts.size))
@@ -163,14 +231,25 @@ pub fn encode(frame: Frame) -> List<u8> {
       put_id(edit out, id)
     }
     :offer(offer) => {
-      out.push(3)
+      out.push(if offer.is_tracked { 5 } else { 3 })
       put_id(edit out, offer.packet.id)
       out.put_be16(offer.max_wait_ms)
       out.extend(offer.packet.payload)
     }
     :broadcast(broadcast) => {
-      out.push(4)
+      if broadcast.news.is_empty() {
+        out.push(4)
+      } else {
+        out.push(6)
+        out.push(u8(broadcast.news.size))
+        put_news(edit out, broadcast.news)
+      }
+
       put_broadcast(edit out, broadcast)
+    }
+    :ask(question) => {
+      out.push(7)
+      put_question(edit out, question)
     }
   }
 
@@ -256,37 +335,87 @@ fn read_ids(edit input: Cursor, count: u8) -> List<PacketId> {
   found
 }
 
+fn read_news_item(edit input: Cursor) -> News {
+  claim every news: News {
+    if (old input.rest).starts_with(news_bytes(news)) {
+      succeeds and result == news and old input.rest == news_bytes(news) + input.rest
+    }
+  }
+
+  id = read_id(edit input)
+  News { id, fate: Fate.all.get(input.u8()) else fail Malformed {} }
+}
+
+fn read_news(edit input: Cursor, count: u8) -> List<News> {
+  claim if succeeds { result.size == count }
+  claim every items: List<News> {
+    if items.size == count and (old input.rest).starts_with(items.flat_map(news_bytes)) {
+      succeeds and result == items and old input.rest == items.flat_map(news_bytes) + input.rest
+    }
+  }
+
+  var found = List<News>()
+  for done in 0..count {
+    invariant found.size == done
+    invariant every items: List<News> {
+      if items.size == count and (old input.rest).starts_with(items.flat_map(news_bytes)) {
+        found == items[..done] and old input.rest == items[..done].flat_map(news_bytes) + input.rest
+      }
+    }
+
+    found.push(read_news_item(edit input))
+  }
+
+  found
+}
+
+fn read_question(edit input: Cursor) -> Question {
+  claim every question: Question {
+    if old input.rest == question_bytes(question) {
+      succeeds and result == question and input.is_at_end()
+    }
+  }
+
+  station = read_station(edit input)
+  known_held = input.u8()
+  count = input.u8()
+  if known_held > 1 or count > max_questions { fail Malformed {} }
+  Question { station, is_known_held: known_held == 1, ids: read_ids(edit input, count) }
+}
+
 fn read_payload(edit input: Cursor) -> Payload {
   if input.remaining() > max_payload_bytes { fail Malformed {} }
   copy input.bytes(input.remaining())
 }
 
-fn read_offer(edit input: Cursor) -> Offer {
+fn read_offer(edit input: Cursor, is_tracked: Bool) -> Offer {
   claim every offer: Offer {
-    if old input.rest == offer_bytes(offer) { succeeds and result == offer and input.is_at_end() }
+    if old input.rest == offer_bytes(offer) and offer.is_tracked == is_tracked {
+      succeeds and result == offer and input.is_at_end()
+    }
   }
 
   id = read_id(edit input)
   max_wait_ms = input.be16()
-  Offer { packet: Packet { id, payload: read_payload(edit input) }, max_wait_ms }
+  Offer { packet: Packet { id, payload: read_payload(edit input) }, max_wait_ms, is_tracked }
 }
 
-fn read_broadcast(edit input: Cursor) -> Broadcast {
+fn read_broadcast(edit input: Cursor, news: [News]) -> Broadcast {
   claim every broadcast: Broadcast {
-    if old input.rest == broadcast_bytes(broadcast) {
+    if old input.rest == broadcast_bytes(broadcast) and broadcast.news == news {
       succeeds and result == broadcast and input.is_at_end()
     }
   }
 
   label_count = input.u8()
   receipt_count = input.u8()
-  if label_count > max_labels or receipt_count > max_receipts { fail Malformed {} }
+  if label_count > max_labels or not do_notices_fit(receipt_count, news.size) { fail Malformed {} }
 
   labels = read_labels(edit input, label_count)
   receipts = read_ids(edit input, receipt_count)
   bytes = read_payload(edit input)
   if labels.any(label => label.size > bytes.size) { fail Malformed {} }
-  Broadcast { mix: Mix { labels, bytes }, receipts }
+  Broadcast { mix: Mix { labels, bytes }, receipts, news }
 }
 
 fn read_frame(edit input: Cursor) -> Frame {
@@ -297,8 +426,15 @@ fn read_frame(edit input: Cursor) -> Frame {
   match input.u8() {
     1 => :hello(read_station(edit input))
     2 => :holding(read_station(edit input), read_id(edit input))
-    3 => :offer(read_offer(edit input))
-    4 => :broadcast(read_broadcast(edit input))
+    3 => :offer(read_offer(edit input, false))
+    4 => :broadcast(read_broadcast(edit input, []))
+    5 => :offer(read_offer(edit input, true))
+    6 => {
+      count = input.u8()
+      news = read_news(edit input, count)
+      :broadcast(read_broadcast(edit input, news))
+    }
+    7 => :ask(read_question(edit input))
     else => fail Malformed {}
   }
 }

@@ -58,3 +58,43 @@ test "a good checksum doesn't excuse a malformed frame" {
   expect decode(with_checksum(concat([[4, 1, 0], id, [4, 1], [u8(0); 1024]]))) is none
   expect decode(with_checksum(concat([[4, 0, 17], [u8(0); 170]]))) is none
 }
+
+test "the frames for tracking have the documented layout" {
+  (id, its_bytes) = (sample(1, 2, number: 9).id, [u8(1), 0, 0, 0, 7, 2, 0, 0, 0, 9])
+  offer = Offer { packet: Packet { id, payload: "hi" }, max_wait_ms: 258, is_tracked: true }
+  expect encode(:offer(offer)) == with_checksum(concat([[5], its_bytes, [1, 2], "hi"]))
+
+  news: List<News> = [News { id, fate: :given_up }]
+  expect encode(:broadcast(Broadcast { mix: Mix.of([]), receipts: [id], news }))
+    == with_checksum(concat([[6, 1], its_bytes, [2, 0, 1], its_bytes]))
+  expect encode(:ask(Question { station: station(1), is_known_held: true, ids: [id] }))
+    == with_checksum(concat([[7, 1, 0, 0, 0, 7, 1, 1], its_bytes]))
+}
+
+test "news and questions read back as they were written" (items: List<News>, question: Question) {
+  frame = each(
+    Frame.broadcast(Broadcast { mix: Mix.of([]), receipts: [], news: items.first_items(max_news) }),
+    Frame.ask(question),
+  )
+
+  expect decode(encode(frame)) == frame
+}
+
+test "news and questions don't make the largest frame any larger" {
+  packets = List.filled(max_labels, sample(1, 2, List.filled(max_payload_bytes, u8(1))))
+  news = List.filled(max_news, News { id: packets[0].id, fate: :unknown })
+  ids = List.filled(max_questions, packets[0].id)
+  frame = each(
+    Frame.broadcast(Broadcast { mix: Mix.of(packets), receipts: [], news }),
+    Frame.ask(Question { station: station(1), is_known_held: false, ids }),
+  )
+
+  expect encode(frame).size <= 1383 and decode(encode(frame)) == frame
+}
+
+test "malformed news and questions are dropped" {
+  expect decode(with_checksum(concat([[6, 1], [u8(1); 10], [4, 0, 0]]))) is none
+  expect decode(with_checksum(concat([[6, 14], [u8(0); 154], [0, 1], [u8(0); 10]]))) is none
+  expect decode(with_checksum([7, 1, 0, 0, 0, 7, 2, 0])) is none
+  expect decode(with_checksum(concat([[7, 1, 0, 0, 0, 7, 0, 129], [u8(0); 1290]]))) is none
+}
