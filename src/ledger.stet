@@ -14,7 +14,7 @@ const slots_per_period = 1000
 pub data Spent { end: Duration, length: Duration } where length >= 0s
 
 // How a packet was taken.
-pub data Intake { id: PacketId, taken: Duration }
+pub data Intake { id: PacketId, taken: Duration, is_tracked: Bool = false }
 
 // A village's silence, as it's saved.
 pub data Unanswered { broadcasts: Size, last_end: Duration, is_away: Bool }
@@ -113,7 +113,13 @@ fn Ledger.count_attempt(edit self, packets: [Packet], intakes: [Intake]) {
       retry.was_held = false
     } else {
       intake = intakes.first_where(other => other.id == packet.id)
-      @unfinished[packet.id] = Retry { packet, attempts: 1, mixed_with: ids, taken: intake?.taken }
+      @unfinished[packet.id] = Retry {
+        packet,
+        attempts: 1,
+        mixed_with: ids,
+        taken: intake?.taken,
+        is_tracked: intake?.is_tracked else false,
+      }
     }
   }
 }

@@ -3,6 +3,7 @@ part proofs/relay
 
 import ./absences { Absences, Silence }
 import ./airtime { Airtime, Allowance, Burst, micros, time_on_air }
+import ./fates { Fates }
 import ./holdings { Heard, Holdings, is_vouched_for }
 import ./mix { Mix }
 import ./packet { Packet, PacketId, VillageId }
@@ -11,7 +12,10 @@ import ./plan { can_go }
 import ./queues { Patience, Queues, Waiting, max_queue_size }
 import ./schedule { Schedule }
 import ./seen { Seen }
-import ./wire { Broadcast, Frame, Offer, broadcast_size, max_labels, max_receipts, notice_bytes }
+import ./wire {
+  Broadcast, Frame, News, NoticeBytes, Offer, broadcast_size, do_notices_fit, max_labels, max_news,
+  max_receipts, notice_bytes,
+}
 
 const sweep_interval = 1m
 
@@ -56,6 +60,7 @@ pub data Retry {
   mixed_with: List<PacketId>,
   taken: Duration? = none,  // from the start of the run. Older versions didn't save it.
   was_held: Bool = false,   // since its last broadcast
+  is_tracked: Bool = false,
 } where attempts > 0 or (attempts == 0 and was_held)
 
 // The packet as it's queued at the start of a run. `hold` holds it again if its village is away.
@@ -69,6 +74,12 @@ fn Retry.due_at(self, start: MonotonicTime) -> Waiting {
     standing: if @was_held { :backlog } else { :ordinary },
   }
 }
+
+// What a frame tells senders.
+data Notices { receipts: List<PacketId> = [], news: List<News> = [] }
+  where do_notices_fit(receipts.size, news.size)
+
+fn Notices.size(self) -> NoticeBytes { notice_bytes(@receipts.size, @news.size) }
 
 fn time_alone(packet: Packet, allowance: Allowance) -> Duration {
   time_on_air(broadcast_size(1, 0, packet.payload.size), allowance.bit_rate)
@@ -89,6 +100,7 @@ pub type Relay {
   pub readonly schedule: Schedule = Schedule.new(),
   pub readonly holdings: Holdings = Holdings.new(),
   pub readonly absences: Absences = Absences.new(),
+  pub readonly fates: Fates = Fates.new(),
   pub readonly totals: Totals = Totals {},
   taken: Seen = Seen.new(),
   owed_receipts: List<PacketId> = [],
@@ -228,6 +240,7 @@ pub fn Relay.resume(
 
     // allow(slow-guard): it searches one sender's runs, as adding the id has to anyway
     relay.requeue(retry.due_at(now))
+    if retry.is_tracked { relay.fates.track(retry.packet.id, retry.was_held) }
   }
 
   relay
@@ -278,23 +291,27 @@ pub fn Relay.hear(edit self, frame: Frame, now: MonotonicTime) {
 
   if now >= @next_sweep {
     @holdings.forget_expired(now)
+    @fates.forget_expired(now)
     @next_sweep = now + sweep_interval
   }
 
   @holdings.hear(frame, now)
   if frame.sender() is some(station) { @absences.heard_from(station.village) }
   match frame {
-    :holding(station, id) if station.village == id.to => @acknowledge(id)
+    :holding(station, id) if station.village == id.to => @acknowledge(id, now)
     :offer(offer) => @consider(offer, now)
-    :hello(_) | :holding(_, _) | :ask(_) => {}
+    :ask(question) => for id in question.ids { @fates.answer(id, question.is_known_held, now) }
+    :hello(_) | :holding(_, _) => {}
     :broadcast(_) => {}  // Its own echo, or another relay.
   }
 }
 
-fn Relay.acknowledge(edit self, id: PacketId) {
+fn Relay.acknowledge(edit self, id: PacketId, now: MonotonicTime) {
   proof @any_may_leave()
   @schedule.remove(id)
-  if @queues.remove(id) { @totals.delivered += 1 }
+  if not @queues.remove(id) { return }
+  @totals.delivered += 1
+  @fates.end(id, :delivered, now)
 }
 
 fn Relay.consider(edit self, offer: Offer, now: MonotonicTime) {
@@ -312,6 +329,7 @@ fn Relay.consider(edit self, offer: Offer, now: MonotonicTime) {
     // Hearing its packet in a broadcast is the sender's usual receipt, and costs no airtime.
     is_new = @queues.find(id) is some(waiting) and waiting.is_new()
     if not is_new { @owed_receipts.push_unique(id) }
+    if offer.is_tracked { @fates.answer(id, false, now) }
     return
   }
 
@@ -322,12 +340,13 @@ fn Relay.consider(edit self, offer: Offer, now: MonotonicTime) {
     @schedule.add(id, now + limit - margin, time_alone(offer.packet, @airtime.allowance) + margin)
     _ = @taken.add(id)
     @totals.taken += 1
+    if offer.is_tracked { @fates.track(id, false) }
   }
 }
 
-fn Relay.length_of(self, group: [Waiting], receipts: Size) -> Duration {
+fn Relay.length_of(self, group: [Waiting], notices: NoticeBytes) -> Duration {
   mixed_bytes = group.map(waiting => waiting.packet.payload.size).max() else 0
-  size = broadcast_size(u8(group.size), notice_bytes(receipts, 0), mixed_bytes)
+  size = broadcast_size(u8(group.size), notices, mixed_bytes)
   time_on_air(size, @airtime.allowance.bit_rate)
 }
 
@@ -357,6 +376,7 @@ fn Relay.hold_for(edit self, village: VillageId) -> List<PacketId> {
   unsent = held.filter(id => @queues.find(id)?.attempts == 0)
   @schedule.remove_all(unsent)
   @owed_receipts.append(unsent)
+  for id in held { @fates.note_held(id) }
   held
 }
 
@@ -405,16 +425,15 @@ pub fn Relay.give_up(edit self, now: MonotonicTime) -> List<PacketId> {
 
   ids = @queues.give_up(@policy.patience(), now)
   @totals.given_up += ids.size
+  for id in ids { @fates.end(id, :given_up, now) }
   ids
 }
 
 // Says whether this frame would leave every packet that has waited time to start by its limit.
-fn Relay.has_room_for(self, group: [Waiting], receipts: Size, now: MonotonicTime) -> Bool {
-  claim if result and group.size <= max_labels and receipts <= max_receipts {
-    @is_harmless(group, receipts, now)
-  }
+fn Relay.has_room_for(self, group: [Waiting], notices: NoticeBytes, now: MonotonicTime) -> Bool {
+  claim if result and group.size <= max_labels { @is_harmless(group, notices, now) }
 
-  length = @length_of(group, receipts)
+  length = @length_of(group, notices)
   proof @slack_is_harmless(group.map(waiting => waiting.packet.id), Burst { start: now, length })
   @schedule.has_room_for(group.map(waiting => waiting.packet.id), length, @airtime, now)
 }
@@ -438,9 +457,15 @@ fn Relay.with_partners(self, at_risk: PacketId?, now: MonotonicTime) -> List<Wai
   partners.gather(lead, @queues, @holdings, now)
 }
 
-// An empty group stands for a frame of receipts, so those can't be left out of it.
-fn Relay.receipts_alone(self, group: [Waiting]) -> Size {
-  if group.is_empty() { min(@owed_receipts.size, max_receipts) } else { 0 }
+// Returns as many as fit in a frame. Receipts come first, since they let senders take more input.
+fn Relay.owed_notices(self) -> Notices {
+  receipts = @owed_receipts.first_items(max_receipts)
+  Notices { receipts, news: @fates.next_news(max(max_news - receipts.size, 0)) }
+}
+
+// An empty group stands for a frame of notices, so those can't be left out of it.
+fn Relay.notices_alone(self, group: [Waiting]) -> NoticeBytes {
+  if group.is_empty() { @owed_notices().size() } else { 0 }
 }
 
 // Returns the group, unless it would make a packet that has waited late. The first of those then
@@ -448,7 +473,7 @@ fn Relay.receipts_alone(self, group: [Waiting]) -> Size {
 fn Relay.give_way(self, take group: List<Waiting>, now: MonotonicTime) -> List<Waiting> {
   proved require @may_send(group, now)
   claim @may_send(result, now)
-  claim if @has_room_for(old group, @receipts_alone(old group), now) {
+  claim if @has_room_for(old group, @notices_alone(old group), now) {
     result == old group
   } else {
     result.size > 0
@@ -456,23 +481,23 @@ fn Relay.give_way(self, take group: List<Waiting>, now: MonotonicTime) -> List<W
       and (result.size == 1 or @has_room_for(result, 0, now))
   }
 
-  if @has_room_for(group, @receipts_alone(group), now) { return group }
+  if @has_room_for(group, @notices_alone(group), now) { return group }
 
   var instead = @with_partners(@schedule.first_that_waited(), now)
   if not @has_room_for(instead, 0, now) { instead.truncate(1) }
   instead
 }
 
-// Receipts lengthen a frame, so they may have to stay for a later one.
-fn Relay.receipts_for(self, group: [Waiting], now: MonotonicTime) -> List<PacketId> {
-  owed = @owed_receipts.first_items(max_receipts)
-  if owed.is_empty() or @has_room_for(group, owed.size, now) { copy owed } else { [] }
+// Notices lengthen a frame, so they may have to stay for a later one.
+fn Relay.notices_for(self, group: [Waiting], now: MonotonicTime) -> Notices {
+  owed = @owed_notices()
+  if owed.size() == 0 or @has_room_for(group, owed.size(), now) { owed } else { Notices {} }
 }
 
 // Returns the packets to send on a free radio, or none if it's better to wait.
 fn Relay.next_group(self, now: MonotonicTime) -> List<Waiting>? {
   var wanted = partners.choose(@queues, @holdings, now)
-  if wanted.is_empty() and @owed_receipts.is_empty() {
+  if wanted.is_empty() and @owed_notices().size() == 0 {
     if @schedule.may_wait(@airtime, now) { return none }
     wanted = @with_partners(@schedule.first(), now)
   }
@@ -486,7 +511,7 @@ pub fn Relay.upcoming(self, now: MonotonicTime) -> Outgoing? {
   group = try @next_group(now)
   Outgoing {
     packets: group.map(waiting => waiting.packet),
-    length: @length_of(group, @receipts_for(group, now).size),
+    length: @length_of(group, @notices_for(group, now).size()),
   }
 }
 
@@ -598,6 +623,7 @@ pub fn Relay.transmit(edit self, now: MonotonicTime) -> Broadcast? {
     )
       or (sent.mix.labels.size == 1
         and sent.receipts.is_empty()
+        and sent.news.is_empty()
         and (old @schedule).first_that_waited() == sent.mix.labels[0].id)
   }
 
@@ -628,25 +654,22 @@ pub fn Relay.transmit(edit self, now: MonotonicTime) -> Broadcast? {
     return none
   }
 
-  receipts = @receipts_for(group, now)
+  notices = @notices_for(group, now)
   proof @first_may_go(group, now)
-  @owed_receipts.remove_range(0, receipts.size)
-  @send(group, receipts, now)
+  @owed_receipts.remove_range(0, notices.receipts.size)
+  @fates.note_told(notices.news.size)
+  @send(group, notices, now)
 }
 
 // Builds the frame, and counts it as sent.
-fn Relay.send(
-  edit self,
-  group: [Waiting],
-  take receipts: List<PacketId>,
-  now: MonotonicTime,
-) -> Broadcast {
+fn Relay.send(edit self, group: [Waiting], notices: Notices, now: MonotonicTime) -> Broadcast {
   proved require @may_send(group, now)
-  proved require receipts.size <= max_receipts and @is_harmless(group, receipts.size, now)
+  proved require @is_harmless(group, notices.size(), now)
   claim @wakes == Wakes { ..old @wakes, asked: now } and not @airtime.is_free(now)
   spec ids = group.map(waiting => waiting.packet.id)
   claim result.mix.is_mix_of(group.map(waiting => waiting.packet))
-    and result.receipts == old receipts
+    and result.receipts == notices.receipts
+    and result.news == notices.news
   claim result.ids() == ids and @carried == old @carried + [ids]
   claim result.mix.bytes.size == (group.map(waiting => waiting.packet.payload.size).max() else 0)
   claim @airtime.history
@@ -667,7 +690,8 @@ fn Relay.send(
     }
   }
 
-  broadcast = Broadcast { mix: Mix.of(group.map(waiting => waiting.packet)), receipts }
+  mix = Mix.of(group.map(waiting => waiting.packet))
+  broadcast = Broadcast { mix, receipts: notices.receipts, news: notices.news }
   carried = group.map(waiting => waiting.packet.id)
   @carried = proof_only(@carried + [carried])
   @wakes = proof_only(Wakes { ..@wakes, asked: now })

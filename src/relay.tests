@@ -1,5 +1,6 @@
 import ./packet { Packet, Station }
 import ./samples { at, sample, station }
+import ./wire { Fate, Question }
 
 // A byte takes a millisecond, so a broadcast of one sample takes 24 ms.
 fn new_relay(allowed: Duration = 1m, wake_margin: Margin = 0s, hold: Hold? = none) -> Relay {
@@ -323,4 +324,75 @@ test "an earlier run's held packet stays held, unless this run holds nothing" {
   } else {
     expect relay.transmit(at(0s)) is none and relay.next_hold_change(at(0s)) == at(20s)
   }
+}
+
+fn Relay.offer_tracked(edit self, offered: Packet, elapsed: Duration = 0s) {
+  @hear(:offer(Offer { packet: offered, max_wait_ms: 0, is_tracked: true }), at(elapsed))
+}
+
+fn Relay.ask(edit self, id: PacketId, elapsed: Duration, is_known_held: Bool = false) {
+  @hear(:ask(Question { station: id.from, is_known_held, ids: [id] }), at(elapsed))
+}
+
+fn Relay.tells(edit self, elapsed: Duration, id: PacketId, fate: Fate) -> Bool {
+  @transmit(at(elapsed)) == Broadcast { mix: Mix.of([]), receipts: [], news: [News { id, fate }] }
+}
+
+test "a tracked packet's ending is told once, and then on request for an hour" {
+  var relay = new_relay()
+  id = sample(1, 2).id
+  relay.offer_tracked(sample(1, 2))
+  expect relay.sends(0s, [sample(1, 2)])
+  relay.hear(:holding(station(3), id), at(1s))
+  relay.ask(id, 1s)
+  expect relay.transmit(at(1s)) is none
+
+  relay.hear(:holding(station(2), id), at(2s))
+  expect relay.tells(2s, id, :delivered) and relay.transmit(at(3s)) is none
+  relay.ask(id, 1h + 1s)
+  expect relay.tells(1h + 1s, id, :delivered)
+  relay.ask(id, 1h + 2m)
+  expect relay.tells(1h + 2m, id, :unknown) and relay.fates.known.is_empty()
+  expect relay.totals.receipt_frames == 3 and relay.totals.broadcasts == 1
+}
+
+test "a sender that knows its packet is held hears nothing more until it ends" {
+  var relay = holding_relay()
+  id = sample(3, 2).id
+  relay.offer_tracked(sample(3, 2), 3s)
+  _ = relay.hold(at(3s))
+  expect relay.transmit(at(3s))?.news == [News { id, fate: :held }]
+  relay.ask(id, 4s)
+  expect relay.tells(4s, id, :held)
+  relay.ask(id, 5s, is_known_held: true)
+  expect relay.transmit(at(5s)) is none
+
+  expect relay.give_up(at(63s)).has(id) and relay.tells(63s, id, :given_up)
+  relay.hear(:holding(station(2), id), at(64s))
+  relay.ask(id, 64s, is_known_held: true)
+  expect relay.tells(64s, id, :given_up)
+}
+
+test "news rides with a packet, in the room that receipts leave" {
+  var relay = new_relay()
+  packets = List.filled_by(16, number => sample(1, 2, number: u32(number)))
+  for packet in packets {
+    relay.offer_tracked(packet)
+    relay.hear(:holding(station(2), packet.id), at(0s))
+  }
+
+  relay.offer_tracked(packets[0])
+  relay.offer(sample(3, 4), max_wait_ms: 0)
+  news = packets.map(packet => News { id: packet.id, fate: :delivered })
+  expect relay.transmit(at(0s))
+    == Broadcast { mix: Mix.of([sample(3, 4)]), receipts: [packets[0].id], news: news[..13] }
+  expect relay.transmit(at(1s))?.news == news[13..]
+}
+
+test "news doesn't hold up a packet that has waited" {
+  var relay = new_relay()
+  relay.offer(sample(1, 2))
+  expect relay.transmit(at(0s)) is none
+  relay.ask(sample(3, 4).id, 490ms)
+  expect relay.transmit(at(490ms))?.mix == Mix.of([sample(1, 2)])
 }

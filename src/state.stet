@@ -72,7 +72,7 @@ pub fn State.plan(edit self, relay: Relay, now: MonotonicTime) {
 
 fn State.intake(self, relay: Relay, id: PacketId) -> Intake {
   waiting = relay.queues.find(id) else panic("only queued packets are saved")
-  Intake { id, taken: waiting.taken_at - @started }
+  Intake { id, taken: waiting.taken_at - @started, is_tracked: relay.fates.is_tracked(id) }
 }
 
 // The packets have just been held. Their senders mustn't be told until they've been saved.
@@ -80,8 +80,8 @@ pub fn State.note_held(edit self, relay: Relay, ids: [PacketId]) {
   for id in ids {
     Waiting { packet, attempts, mixed_with, .. } =
       relay.queues.find(id) else panic("a packet that has just been held is queued")
-    intake = @intake(relay, id)
-    @note(:unfinished(Retry { packet, attempts, mixed_with, taken: intake.taken, was_held: true }))
+    Intake { taken, is_tracked, .. } = @intake(relay, id)
+    @note(:unfinished(Retry { packet, attempts, mixed_with, taken, is_tracked, was_held: true }))
   }
 }
 

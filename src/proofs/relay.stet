@@ -11,10 +11,15 @@ spec fn Relay.can_follow(self, carried: [PacketId], frame: Burst, late_micros: I
   can_go(@schedule.left_by(carried), past, @airtime.allowance, micros(frame.start), late_micros)
 }
 
-// They can still go in time after a frame with this group and these receipts.
-spec fn Relay.is_harmless(self, group: [Waiting], receipts: Size, now: MonotonicTime) -> Bool {
-  if group.size > max_labels or receipts > max_receipts { return false }
-  frame = Burst { start: now, length: @length_of(group, receipts) }
+// They can still go in time after a frame with this group and these notices.
+spec fn Relay.is_harmless(
+  self,
+  group: [Waiting],
+  notices: NoticeBytes,
+  now: MonotonicTime,
+) -> Bool {
+  if group.size > max_labels { return false }
+  frame = Burst { start: now, length: @length_of(group, notices) }
   @can_follow(group.map(waiting => waiting.packet.id), frame, @wakes.late_micros)
 }
 
