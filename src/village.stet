@@ -13,7 +13,12 @@ const max_backoff = 8
 const sweep_interval = 1m
 
 // A line of the village's input.
-pub data Message { to: VillageId, payload: Payload, max_wait_ms: u16 = u16.max_value() }
+pub data Message {
+  to: VillageId,
+  payload: Payload,
+  max_wait_ms: u16 = u16.max_value(),
+  is_tracked: Bool = false,
+}
 
 // A packet that the relay isn't yet known to have forwarded.
 pub data Unconfirmed { offer: Offer, offer_at: MonotonicTime, backoff: Int = 1 }
@@ -55,22 +60,32 @@ pub fn Village.new(station: Station, resend_after: Duration) -> Village {
 
 pub fn Village.has_room(self) -> Bool { @unconfirmed.size < max_unconfirmed }
 
+pub fn Village.is_confirmed(self, id: PacketId) -> Bool {
+  @unconfirmed.all(pending => pending.offer.packet.id != id)
+}
+
+// Returns the id that the next packet for this destination will have.
+pub fn Village.next_id(self, to: VillageId) -> PacketId {
+  PacketId { from: @station, to, number: @next_numbers.get(to) else 0 }
+}
+
 pub fn Village.submit(edit self, message: Message, now: MonotonicTime) {
   // The message becomes one more packet, which is due to be offered at once.
   claim @unconfirmed.last() is some(added)
     and @unconfirmed == old @unconfirmed + [added]
-    and added.offer.packet.id.to == message.to
+    and added.offer.packet.id == (old self).next_id(message.to)
     and added.offer.packet.payload == message.payload
     and added.offer.max_wait_ms == message.max_wait_ms
+    and added.offer.is_tracked == message.is_tracked
     and added.offer_at == now
 
-  edit number = @next_numbers.get_or_insert(message.to, 0)
-  id = PacketId { from: @station, to: message.to, number }
-  number += 1
+  id = @next_id(message.to)
+  @next_numbers[message.to] = id.number + 1
 
   offer = Offer {
     packet: Packet { id, payload: message.payload },
     max_wait_ms: message.max_wait_ms,
+    is_tracked: message.is_tracked,
   }
 
   @unconfirmed.push(Unconfirmed { offer, offer_at: now })
@@ -126,6 +141,7 @@ spec fn confirms(frame: Frame, id: PacketId) -> Bool {
     :holding(station, held) => held == id and station.village == id.to
     :broadcast(broadcast) => broadcast.receipts.has(id)
       or any label in broadcast.mix.labels { label.id == id }
+      or any news in broadcast.news { news.id == id and news.fate is not :unknown }
     :hello(_) | :offer(_) | :ask(_) => false
   }
 }
@@ -199,11 +215,12 @@ pub fn Village.hear(edit self, frame: Frame, now: MonotonicTime) -> Reaction {
       Reaction {}
     }
     :broadcast(broadcast) => {
+      known = broadcast.news.filter(news => news.fate is not :unknown).map(news => news.id)
       prove every id: PacketId {
-        confirms(frame, id) == (broadcast.ids() + broadcast.receipts).has(id)
+        confirms(frame, id) == (broadcast.ids() + broadcast.receipts + known).has(id)
       }
 
-      @confirm(broadcast.mix.labels.map(label => label.id) + broadcast.receipts)
+      @confirm(broadcast.mix.labels.map(label => label.id) + broadcast.receipts + known)
       @decode(broadcast.mix, now)
     }
     :hello(_) | :holding(_, _) | :offer(_) | :ask(_) => Reaction {}

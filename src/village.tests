@@ -1,5 +1,5 @@
 import ./samples { at, sample, station }
-import ./wire { Broadcast }
+import ./wire { Broadcast, Fate, News }
 
 fn new_village(id: VillageId) -> Village { Village.new(station(id), 5s) }
 
@@ -75,4 +75,12 @@ test "a village has room for 16 unconfirmed packets" {
   while village.has_room() { village.submit(Message { to: 2, payload: [] }, at(0s)) }
   expect village.transmit(at(0s)).map(offer => Int(offer.packet.id.number))
     == List.filled_by(16, i => i)
+}
+
+test "news of a packet ends the offers, unless the relay doesn't know of it" {
+  var village = sender()
+  (id, fate) = (sample(1, 2).id, each(Fate.all))
+  frame = Frame.broadcast(Broadcast { mix: Mix.of([]), receipts: [], news: [News { id, fate }] })
+  expect village.hear(frame, at(1s)) == Reaction {}
+  expect village.is_confirmed(id) == (fate is not :unknown)
 }
