@@ -183,6 +183,18 @@ test "two villages exchange packets in one broadcast, even after their input has
   })
 }
 
+test "the example in the README prints the totals that it shows" {
+  in_valley(() => {
+    (relay, first, second) = (start_relay(), start_village(1), start_village(2))
+    first.type_text("2 Is the pass open?\n")
+    second.type_text("1 Send rice\n")
+    wait(1s)
+    expect stop(relay)
+      == "saved=1 carried=2 broadcasts=1 receipt_frames=0 airtime=40ms taken=2"
+        + " delivered=2 given_up=0 queued=0\n"
+  })
+}
+
 test "villages that overhear their neighbors share a broadcast" {
   in_valley(() => {
     relay = start_relay()

@@ -7,6 +7,7 @@ import tasks
 import ./lines
 import ./packet { Station, VillageId }
 import ./radio { Addresses, Interval, Radio }
+import ./tracker { Tracker }
 import ./village { Message, Village }
 import ./wire { Frame }
 
@@ -16,6 +17,7 @@ pub data Options {
   in_range: Addresses,          // a numeric address that hears this village. Give one for each
   resend_after: Interval = 5s,  // when to first repeat a packet that the relay hasn't forwarded
   hello_every: Interval = 1m,   // how long to be silent before telling the relay that it's here
+  track: Bool,                  // log when each line is held, and how it ends
 }
 
 pub Options is cli.Cli
@@ -95,9 +97,25 @@ fn react(edit village: Village, radio: Radio, frame: Frame) -> Bool {
   reaction.reply is not none
 }
 
+fn submit(edit village: Village, edit tracker: Tracker?, line: Line, now: MonotonicTime) {
+  if edit tracker is some(tracking) {
+    tracking.track(village.next_id(line.message.to), line.number, now)
+  }
+
+  village.submit(Message { ..line.message, is_tracked: tracker is not none }, now)
+}
+
+// Returns the offers and questions that are due.
+fn due_frames(edit village: Village, edit tracker: Tracker?, now: MonotonicTime) -> List<Frame> {
+  offers = village.transmit(now).map(offer => Frame.offer(offer))
+  edit tracking = tracker else return offers
+  offers + tracking.ask(id => village.is_confirmed(id), now).map(question => Frame.ask(question))
+}
+
 // Runs until it's canceled, since packets may arrive long after the input has ended.
 fn exchange(
   edit village: Village,
+  edit tracker: Tracker?,
   radio: Radio,
   hello_every: Duration,
   messages: concurrent fn(take queue.Request<Line>) -> queue.Response<Line>,
@@ -122,24 +140,32 @@ fn exchange(
   var last_sent = Clock.monotonic()
   while not tasks.is_canceled() {
     if village.has_room() and queue.try_pop(messages) is :ok(line) {
-      village.submit(line.message, Clock.monotonic())
+      submit(edit village, edit tracker, line, Clock.monotonic())
     }
 
     now = Clock.monotonic()
-    var frames = village.transmit(now).map(offer => Frame.offer(offer))
+    var frames = due_frames(edit village, edit tracker, now)
     if frames.is_empty() and now >= last_sent + hello_every { frames.push(:hello(village.station)) }
-    for frame in frames { radio.send(frame) }
+    for outgoing in frames { radio.send(outgoing) }
     if not frames.is_empty() { last_sent = now }
+
+    var wake = min(village.next_wake(), last_sent + hello_every)
+    if tracker is some(tracking) { wake = min(wake, tracking.next_ask) }
 
     has_room = village.has_room()
     heard = tasks.cancel_when(
-      () => radio.receive(min(village.next_wake(), last_sent + hello_every)),
+      () => radio.receive(wake),
       () => {
         if has_room { _ = queue.wait_for_item(messages) } else { _ = tasks.sleep(forever) }
       },
     )
 
-    if heard is some(frame) and react(edit village, radio, frame) { last_sent = Clock.monotonic() }
+    frame = heard else continue
+    if edit tracker is some(tracking) {
+      for update in tracking.hear(frame) { Log.line("{update}") }
+    }
+
+    if react(edit village, radio, frame) { last_sent = Clock.monotonic() }
   }
 }
 
@@ -154,10 +180,19 @@ fn report_unsent(village: Village, left_over: [Line]) -> Bool {
   unconfirmed > 0 or not left_over.is_empty()
 }
 
-// Returns the exit code, which is 1 if some of the input may not have been sent.
+// Says how many lines hadn't ended, and returns true unless they were all delivered.
+fn report_undelivered(tracker: Tracker?) -> Bool {
+  tracking = tracker else return false
+  Log.line("it stopped with {tracking.on_their_way.size} of the packets still on their way")
+  not tracking.has_delivered_all()
+}
+
+// Returns the exit code, which is 1 if some of the input may not have been sent, or with --track,
+// delivered.
 pub fn run(options: Options) -> u8 {
   station = Station { village: options.id, session: u32(Random.below(1 << 32)) }
   var village = Village.new(station, options.resend_after)
+  var tracker: Tracker? = if options.track { Tracker.new(station) } else { none }
   radio = Radio.open(options.listen, options.in_range)
   Log.line("village {options.id} is listening on {options.listen}")
 
@@ -165,17 +200,19 @@ pub fn run(options: Options) -> u8 {
   queue.Queue<Line>.new(1).with_handle(messages => {
     // After a cancel, the first line that wasn't submitted has to be left in the queue.
     (_, refused) = tasks.all(
-      () => exchange(edit village, radio, options.hello_every, messages),
+      () => exchange(edit village, edit tracker, radio, options.hello_every, messages),
       () => read_messages(
         options.id,
         line => queue.put(messages, line) or queue.try_put(messages, line),
       ),
     ) catch e {
       _ = report_unsent(village, queue.drain(messages))
+      _ = report_undelivered(tracker)
       fail e
     }
 
     has_unsent = report_unsent(village, queue.drain(messages))
-    if refused > 0 or has_unsent { 1 } else { 0 }
+    has_undelivered = report_undelivered(tracker)
+    if refused > 0 or has_unsent or has_undelivered { 1 } else { 0 }
   })
 }
