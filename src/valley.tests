@@ -3,8 +3,9 @@
 import random
 import ./airtime { Allowance, BitRate }
 import ./packet { Packet, PacketId, Station, VillageId }
-import ./relay { Margin, Outgoing, Policy, Relay }
+import ./relay { Hold, Margin, Outgoing, Policy, Relay }
 import ./samples { at }
+import ./tracker { Tracker, Update }
 import ./village { Message, Village }
 import ./wire { Broadcast, Frame }
 
@@ -16,6 +17,7 @@ data Conditions {
   overhearing: Percent = 0,  // the chance that one village hears another's frame
   delays: Percent = 0,       // the chance that a frame arrives late, and so perhaps out of order
   echoes: Percent = 0,       // the chance that it arrives again, later
+  tracking: Percent = 0,     // the chance that a packet is tracked
   longest_delay: Duration = 1s,
   off: VillageId? = none,  // a village that hears nothing
   policy: Policy = Policy { max_wait: 2s, ack_timeout: 1s, max_attempts: 4, wake_margin: 0s },
@@ -44,6 +46,10 @@ type Run {
   waited: Set<PacketId> = Set(),                 // for a partner, while it could have sent them
   given_up: Set<PacketId> = Set(),
   transmissions: List<Transmission> = [],
+  taken_at: Map<PacketId, MonotonicTime> = Map(),
+  unanswered: Map<VillageId, List<Transmission>> = Map(),  // since each village was last heard
+  away: Set<VillageId> = Set(),
+  was_held: Set<PacketId> = Set(),  // since its last broadcast
 }
 
 type Valley {
@@ -51,6 +57,8 @@ type Valley {
   rng: random.Rng,
   relay: Relay,
   villages: List<Village>,
+  trackers: List<Tracker>,
+  cut_off: Set<Int> = Set(),  // These villages neither hear nor are heard.
   now: MonotonicTime = at(0s),
   asked: MonotonicTime = at(0s),  // when the relay last asked to be woken
   late_frames: List<LateFrame> = [],
@@ -60,6 +68,11 @@ type Valley {
   printed: Set<PacketId> = Set(),
   printed_by: Set<(Station, PacketId)> = Set(),
   excused: Set<PacketId> = Set(),  // NOTES.md lets a restart lose these.
+  tracked: List<PacketId> = [],    // by line
+  updates: List<Update> = [],
+  ever_held: Set<PacketId> = Set(),
+  ever_given_up: Set<PacketId> = Set(),
+  relay_restarts: Int = 0,
 
   // The mixes that each station has to be able to decode, whenever they arrive.
   decodable: Set<(Station, List<PacketId>)> = Set(),
@@ -75,7 +88,8 @@ fn start_village(village: Int, session: u32) -> Village {
 
 fn Valley.new(conditions: Conditions, seed: u64) -> Valley {
   villages = List.filled_by(conditions.villages, village => start_village(village, 1))
-  Valley { conditions, rng: random.new(seed), relay: conditions.start_relay(), villages }
+  trackers = villages.map(village => Tracker.new(village.station))
+  Valley { conditions, rng: random.new(seed), relay: conditions.start_relay(), villages, trackers }
 }
 
 fn Valley.restart_village(edit self, village: Int) {
@@ -84,12 +98,15 @@ fn Valley.restart_village(edit self, village: Int) {
   stopped = replace(edit @villages[village], start_village(village, session))
   for pending in stopped.unconfirmed { _ = @excused.add(pending.offer.packet.id) }
   @stopped.push(stopped)
+  @trackers[village] = Tracker.new(@villages[village].station)
   @village_sends(village, :hello(@villages[village].station))
 }
 
 fn Valley.restart_relay(edit self) {
   @judge_totals()
   @excused.extend(@run.transmissions.flat_map(sent => sent.ids))
+  @excused.add_all(@run.was_held)
+  @relay_restarts += 1
   @relay = @conditions.start_relay()
   @run = Run {}
 }
@@ -104,6 +121,16 @@ fn Valley.broadcasts_of(self, id: PacketId) -> List<Transmission> {
 fn Valley.due(self, id: PacketId) -> MonotonicTime {
   last = @run.transmissions.last_where(sent => sent.ids.has(id)) else return @run.limits[id]
   last.end() + @conditions.policy.ack_timeout
+}
+
+fn Valley.is_held(self, id: PacketId) -> Bool {
+  @run.away.has(id.to) and not (@run.waited.has(id) and @broadcasts_of(id).is_empty())
+}
+
+fn Valley.is_in_backlog(self, id: PacketId) -> Bool {
+  @run.was_held.has(id)
+    and not @is_held(id)
+    and @broadcasts_of(id).size < @conditions.policy.max_attempts
 }
 
 fn Valley.carry(edit self, frame: Frame, listener: Listener) {
@@ -124,6 +151,7 @@ fn Valley.arrive(edit self, frame: Frame, listener: Listener) {
 }
 
 fn Valley.village_sends(edit self, from: Int, frame: Frame) {
+  if @cut_off.has(from) { return }
   if not @happens(@conditions.loss) { @carry(frame, :relay) }
   for to in 0..@villages.size {
     if to != from and @happens(@conditions.overhearing) { @carry(frame, :village(to)) }
@@ -132,6 +160,7 @@ fn Valley.village_sends(edit self, from: Int, frame: Frame) {
 
 fn Valley.relay_hears(edit self, frame: Frame) {
   @relay.hear(frame, @now)
+  if frame.sender() is some(station) { _ = @run.unanswered.swap_remove(station.village) }
   match frame {
     :hello(station) => @run.stations.push_unique(station)
     :ask(question) => @run.stations.push_unique(question.station)
@@ -144,6 +173,7 @@ fn Valley.relay_hears(edit self, frame: Frame) {
       @run.stations.push_unique(id.from)
       if @run.limits.has(id) { return }
       @run.limits[id] = @now + min(@conditions.policy.max_wait, Int(offer.max_wait_ms) * 1ms)
+      @run.taken_at[id] = @now
       _ = @run.owed.add(id)
     }
     :broadcast(_) => {}
@@ -151,7 +181,8 @@ fn Valley.relay_hears(edit self, frame: Frame) {
 }
 
 fn Valley.village_hears(edit self, village: Int, frame: Frame) {
-  if @conditions.off == u8(village) { return }
+  if @conditions.off == u8(village) or @cut_off.has(village) { return }
+  for update in @trackers[village].hear(frame) { @judge_update(update) }
   station = @villages[village].station
   reaction = @villages[village].hear(frame, @now)
   if reaction.delivery is some(delivery) {
@@ -168,6 +199,33 @@ fn Valley.village_hears(edit self, village: Int, frame: Frame) {
   }
 
   if reaction.reply is some(reply) { @village_sends(village, reply) }
+}
+
+fn Valley.judge_update(edit self, update: Update) {
+  // Only a hold may come before it, and only one.
+  expect @updates.all(earlier => {
+    earlier.line != update.line or (earlier.fate is :held and update.fate is not :held)
+  })
+
+  @updates.push(update)
+  id = @tracked[update.line]
+  match update.fate {
+    :held => expect @ever_held.has(id)
+    :delivered => expect @printed.has(id)
+    :given_up => expect @ever_given_up.has(id)
+    :unknown => expect @relay_restarts > 0 or @now >= @run.taken_at[id] + 1h
+  }
+}
+
+// A backlog goes oldest first, and only leads a frame when no other packet is due.
+fn Valley.judge_backlog(self, id: PacketId, is_lead: Bool) {
+  for other in @run.owed {
+    if @is_in_backlog(other) {
+      if is_lead or other.to == id.to { expect @run.taken_at[id] <= @run.taken_at[other] }
+    } else if is_lead and not @is_held(other) {
+      expect @now < @due(other)
+    }
+  }
 }
 
 // The receiver has to hold the other packets. The one excuse is a restart that the relay hasn't
@@ -192,22 +250,35 @@ fn Valley.relay_sends(edit self, broadcast: Broadcast) {
   ids = broadcast.mix.labels.map(label => label.id)
   for id in ids {
     @judge_mix(id, ids)
-    expect @run.owed.has(id)
+    expect @run.owed.has(id) and not @is_held(id)
     earlier = @broadcasts_of(id)
     if earlier.is_empty() and @run.waited.has(id) { expect @now <= @run.limits[id] }
-    if not earlier.is_empty() { expect @now >= @due(id) }
+    if @is_in_backlog(id) {
+      @judge_backlog(id, id == ids[0])
+    } else if not earlier.is_empty() {
+      expect @now >= @due(id)
+    }
+
     expect earlier.size < @conditions.policy.max_attempts
     expect earlier.all(sent => sent.ids.count(other => ids.has(other)) == 1)
   }
 
-  // A receipt makes the sender forget a packet, so it mustn't come before the packet's first try.
+  // A receipt makes the sender forget a packet, so it mustn't come before the packet's first try
+  // or its hold.
   for id in broadcast.receipts {
-    expect @run.limits.has(id) and not (@run.owed.has(id) and @broadcasts_of(id).is_empty())
+    expect @run.limits.has(id)
+    expect @run.was_held.has(id) or not (@run.owed.has(id) and @broadcasts_of(id).is_empty())
   }
 
   bytes = wire.encode(:broadcast(broadcast))
   length = @conditions.length_of(bytes.size)
-  @run.transmissions.push(Transmission { start: @now, length, ids })
+  sent = Transmission { start: @now, length, ids }
+  @run.transmissions.push(sent)
+  for id in ids {
+    @run.unanswered.get_or_insert(id.to, []).push(sent)
+    _ = @run.was_held.swap_remove(id)
+  }
+
   expect @airtime_since(@now + length - @conditions.period) <= @conditions.allowed
 
   frame = wire.decode(bytes) else panic("the frame was just encoded")
@@ -226,6 +297,39 @@ fn Valley.could_transmit(self, time: MonotonicTime) -> Bool {
       <= @conditions.allowed
 }
 
+fn Valley.hold(edit self) {
+  changes = @relay.hold(@now)
+  hold = @conditions.policy.hold else return
+  away = @run.unanswered.filter_map((village, sent) => {
+    last = try sent.get(hold.away_after - 1)
+    if @now >= last.end() + @conditions.policy.ack_timeout { village } else { none }
+  })
+
+  expect Set.of(changes.away) == Set.of(away).difference(@run.away)
+  expect Set.of(changes.back) == @run.away.difference(Set.of(away))
+  @run.away = Set.of(away)
+
+  held = @run.owed.filter(id => @is_held(id))
+  expect @relay.queues.count_held() == held.size
+  for id in held { _ = (@run.was_held.add(id), @ever_held.add(id)) }
+}
+
+fn Valley.is_hopeless(self, id: PacketId) -> Bool {
+  policy = @conditions.policy
+  (@broadcasts_of(id).size == policy.max_attempts and @now >= @due(id))
+    or (@is_held(id) and policy.hold is some(hold) and @now >= @run.taken_at[id] + hold.limit)
+}
+
+fn Valley.give_up(edit self) {
+  for id in @relay.give_up(@now) {
+    expect @run.owed.has(id) and @is_hopeless(id)
+    _ = @run.owed.swap_remove(id)
+    _ = (@run.given_up.add(id), @ever_given_up.add(id))
+  }
+
+  expect @run.owed.all(id => not (@is_held(id) and @is_hopeless(id)))
+}
+
 // Does all that's due now, and returns when something will next be.
 fn Valley.step(edit self) -> MonotonicTime {
   while @late_frames.find_where(late => late.arrives <= @now) is some(position) {
@@ -238,15 +342,14 @@ fn Valley.step(edit self) -> MonotonicTime {
       @offered[offer.packet.id] = offer.packet
       @village_sends(village, :offer(offer))
     }
+
+    for question in @trackers[village].ask(id => @villages[village].is_confirmed(id), @now) {
+      @village_sends(village, :ask(question))
+    }
   }
 
-  for id in @relay.give_up(@now) {
-    expect @broadcasts_of(id).size == @conditions.policy.max_attempts and @now >= @due(id)
-    expect @run.owed.has(id)
-    _ = @run.owed.swap_remove(id)
-    _ = @run.given_up.add(id)
-  }
-
+  @hold()
+  @give_up()
   expect @relay.queues.size() == @run.owed.size
   upcoming = @relay.upcoming(@now)
   if @relay.transmit(@now) is some(broadcast) {
@@ -256,16 +359,19 @@ fn Valley.step(edit self) -> MonotonicTime {
     }
 
     @relay_sends(broadcast)
+    @hold()
+    @give_up()
   } else {
     expect upcoming is none
     @judge_silence(@now)
   }
 
-  @asked = @relay.next_wake(@now)
+  @asked = min(@relay.next_wake(@now), @relay.next_hold_change(@now))
   expect @asked > @now
 
   var wake = @asked + @oversleep()
   for village in @villages { wake = min(wake, village.next_wake()) }
+  for tracker in @trackers { wake = min(wake, tracker.next_ask) }
   for late in @late_frames { wake = min(wake, late.arrives) }
   expect wake > @now
   wake
@@ -286,11 +392,12 @@ fn Valley.run_for(edit self, time: Duration) {
 }
 
 // If the radio stood idle, every packet that's yet to go was waiting for a partner. No packet may
-// have been past its limit, or due to be retried or given up.
+// have been past its limit, due to be retried or given up, or in a backlog, unless it was held.
 fn Valley.judge_silence(edit self, time: MonotonicTime) {
   if not @could_transmit(time) { return }
   for id in @run.owed {
-    expect time < @due(id)
+    if @is_held(id) { continue }
+    expect time < @due(id) and not @is_in_backlog(id)
     if @broadcasts_of(id).is_empty() { _ = @run.waited.add(id) }
   }
 }
@@ -300,6 +407,13 @@ fn Valley.send_at_random(edit self, size: Int) {
   to = VillageId((from + 1 + @rng.below(@villages.size - 1)) % @villages.size)
   var message = Message { to, payload: List.filled_by(size, _ => u8(@rng.below(3))) }
   if @happens(20) { message.max_wait_ms = u16(@rng.below(3000)) }
+  if @conditions.tracking > 0 and @happens(@conditions.tracking) {
+    message.is_tracked = true
+    id = @villages[from].next_id(to)
+    @trackers[from].track(id, @tracked.size, @now)
+    @tracked.push(id)
+  }
+
   @villages[from].submit(message, @now)
 }
 
@@ -307,6 +421,7 @@ fn Valley.finish(edit self) {
   @run_for(24h)
   expect @villages.all(village => village.unconfirmed.is_empty()) and @relay.queues.size() == 0
   expect @offered.all((id, _) => @printed.has(id) or @run.given_up.has(id) or @excused.has(id))
+  expect @trackers.all(tracker => tracker.on_their_way.is_empty())
   @judge_totals()
 }
 
@@ -460,6 +575,45 @@ test "the rules hold when villages and the relay restart" (
   }
 
   valley.finish()
+}
+
+table Holding | hold: Hold? {
+  without     | none
+  instant     | Hold { limit: 0s, away_after: 3 }
+  brief       | Hold { limit: 20s, away_after: 1 }
+  long        | Hold { limit: 2h, away_after: 2 }
+}
+
+test "the rules hold when villages come and go, and their senders track their packets" (
+  seed: u64,
+  weather: Weather,
+  holding: Holding,
+  tracking: Percent,
+  has_restarts: Bool,
+) {
+  var conditions = Conditions { ..weather.conditions(), tracking }
+  conditions.policy.hold = holding.hold
+  var valley = Valley.new(conditions, seed)
+  for _ in 0..30 {
+    valley.send_and_pause()
+    village = valley.rng.below(weather.villages)
+    if valley.cut_off.has(village) {
+      if valley.happens(50) { valley.reconnect(village) }
+    } else if valley.happens(30) {
+      _ = valley.cut_off.add(village)
+    }
+
+    if has_restarts and valley.happens(10) { valley.restart_village(village) }
+    if has_restarts and valley.happens(4) { valley.restart_relay() }
+  }
+
+  for village in valley.cut_off.keys() { valley.reconnect(village) }
+  valley.finish()
+}
+
+fn Valley.reconnect(edit self, village: Int) {
+  _ = @cut_off.swap_remove(village)
+  @village_sends(village, :hello(@villages[village].station))
 }
 
 test "an even exchange between two villages takes half the transmissions" {
