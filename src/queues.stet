@@ -209,6 +209,15 @@ fn Queues.mark_one(edit self, id: PacketId, ids: [PacketId], retry_at: Monotonic
   waiting.standing = :ordinary
 }
 
+spec fn Waiting.as_held(self, spared: [PacketId]) -> Waiting {
+  if spared.has(@packet.id) { self } else { Waiting { ..self, standing: :held } }
+}
+
+spec fn Waiting.as_released(self, max_attempts: Int, now: MonotonicTime) -> Waiting {
+  if @standing is not :held { return self }
+  Waiting { ..self, standing: :backlog, due: @due_on_release(max_attempts, now) }
+}
+
 // Holds the village's packets, apart from those that are spared. Returns the ones that had been
 // ordinary until now.
 pub fn Queues.hold(edit self, village: VillageId, spared: [PacketId]) -> List<PacketId> {
@@ -223,13 +232,18 @@ pub fn Queues.hold(edit self, village: VillageId, spared: [PacketId]) -> List<Pa
   }
 
   edit queue = @by_destination.get(village) else return []
+  spec earlier = queue
   ids = queue
     .filter(waiting => waiting.standing is :ordinary and not spared.has(waiting.packet.id))
     .map(waiting => waiting.packet.id)
-  for edit waiting in queue {
+  for done, edit waiting in queue {
+    invariant every i in 0..done { queue[i] == earlier[i].as_held(spared) }
+    invariant every i in done..queue.size { queue[i] == earlier[i] }
+
     if not spared.has(waiting.packet.id) { waiting.standing = :held }
   }
 
+  proof same_places(earlier, queue)
   ids
 }
 
@@ -246,10 +260,32 @@ pub fn Queues.release(edit self, village: VillageId, max_attempts: Int, now: Mon
   }
 
   edit queue = @by_destination.get(village) else return
-  for edit waiting in queue {
+  spec earlier = queue
+  for done, edit waiting in queue {
+    invariant every i in 0..done { queue[i] == earlier[i].as_released(max_attempts, now) }
+    invariant every i in done..queue.size { queue[i] == earlier[i] }
+
     if waiting.standing is not :held { continue }
     waiting.due = waiting.due_on_release(max_attempts, now)
     waiting.standing = :backlog
+  }
+
+  proof same_places(earlier, queue)
+}
+
+// If a queue's packets are edited in place, each id is found where it was.
+proof fn same_places(before: [Waiting], after: [Waiting]) {
+  require after.size == before.size
+    and every i in 0..after.size { after[i].packet.id == before[i].packet.id }
+
+  claim every id: PacketId {
+    if before.first_where(waiting => waiting.packet.id == id) is some(found) {
+      any i in 0..after.size {
+        before[i] == found and after.first_where(waiting => waiting.packet.id == id) == after[i]
+      }
+    } else {
+      after.first_where(waiting => waiting.packet.id == id) is none
+    }
   }
 }
 

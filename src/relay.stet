@@ -374,6 +374,7 @@ fn Relay.hold_for(edit self, village: VillageId) -> List<PacketId> {
 
   // Those that have been broadcast have had their usual receipt.
   unsent = held.filter(id => @queues.find(id)?.attempts == 0)
+  prove @schedule.left_by(unsent) == @schedule.waited()
   @schedule.remove_all(unsent)
   @owed_receipts.append(unsent)
   for id in held { @fates.note_held(id) }

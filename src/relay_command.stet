@@ -64,6 +64,8 @@ fn given_up_in(reports: [Report]) -> List<PacketId> {
 
 // Holds and releases packets, and says who has come and gone.
 fn hold(edit relay: Relay, edit state: State?, now: MonotonicTime, report: fn(take Report)) {
+  claim (state is none) == (old state is none)
+
   changes = relay.hold(now)
   if edit state is some(kept) {
     kept.note_held(relay, changes.held)
@@ -127,6 +129,8 @@ fn forward(
 
   var next_report = Clock.monotonic() + report_every
   while not tasks.is_canceled() {
+    invariant (state is none) == (old state is none)
+
     now = Clock.monotonic()
     hold(edit relay, edit state, now, report)
     given_up = relay.give_up(now)
@@ -137,10 +141,11 @@ fn forward(
     reported = given_up_in(queue.drain(printed))
     if edit state is some(kept) {
       kept.finish(reported)
-      kept.plan(relay, now)
+      kept.plan(relay, relay.upcoming(now))
+      prove kept.ledger.planned == relay.upcoming(now)
 
       // Saving takes time, so afterward the rules choose again, as they would after a late wake.
-      if not kept.is_saved() or now >= kept.save_by(relay) {
+      if now >= kept.save_by(relay) or not kept.is_saved() {
         kept.save()
         continue
       }

@@ -6,7 +6,7 @@ import ./journal { Damaged, Journal }
 import ./ledger { Entry, Intake, Ledger, Record, Unanswered }
 import ./packet { PacketId }
 import ./queues { Waiting }
-import ./relay { Policy, Relay, Retry }
+import ./relay { Outgoing, Policy, Relay, Retry }
 import ./wire { Frame }
 
 // Below this size, the journal isn't worth rewriting.
@@ -58,10 +58,9 @@ fn State.note(edit self, take entry: Entry) {
 }
 
 // Says which frame is to go next, if any. It mustn't go until it has been saved.
-pub fn State.plan(edit self, relay: Relay, now: MonotonicTime) {
-  claim @ledger.planned == relay.upcoming(now)
+pub fn State.plan(edit self, relay: Relay, take frame: Outgoing?) {
+  claim @ledger.planned == old frame
 
-  frame = relay.upcoming(now)
   if frame == @ledger.planned { return }
   if frame is some(next) {
     @note(:intakes(next.packets.map(packet => @intake(relay, packet.id))))
