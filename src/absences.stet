@@ -43,6 +43,9 @@ pub fn Absences.heard_from(edit self, village: VillageId) {
     @silences.get(other) == if other == village { none } else { (old @silences).get(other) }
   }
 
+  claim @returned
+    == if (old self).is_away(village) { old @returned + [village] } else { old @returned }
+
   if @silences.swap_remove(village) is some(silence) and silence.is_away { @returned.push(village) }
 }
 

@@ -143,6 +143,17 @@ pub type Relay {
 
   claim @totals.taken == @totals.delivered + @totals.given_up + @queues.count()
 
+  // A packet is only held for a village that's away, or that `hold` has yet to see come back.
+  claim every id: PacketId {
+    if @queues.get(id)?.standing == :held {
+      @absences.is_away(id.to) or @absences.returned.has(id.to)
+    }
+  }
+
+  claim @policy.hold is not none
+    or (@absences.returned.size == 0
+      and every village: VillageId { not @absences.is_away(village) })
+
   // No receipt is owed for a packet that's yet to go, unless it has been held.
   claim every id in @owed_receipts { @taken.has(id) and @schedule.get(id) is none }
 
@@ -247,7 +258,7 @@ pub fn Relay.resume(
 }
 
 fn Relay.requeue(edit self, take waiting: Waiting) {
-  require not @taken.has(waiting.packet.id), not waiting.is_new()
+  require not @taken.has(waiting.packet.id), not waiting.is_new(), waiting.standing is not :held
   claim @totals == Totals { ..old @totals, taken: old @totals.taken + 1 }
   claim every id: PacketId {
     @queues.get(id)
@@ -284,6 +295,12 @@ pub fn Relay.hear(edit self, frame: Frame, now: MonotonicTime) {
       @taken.has(id) == (old @taken).has(id)
         and @queues.get(id) == if acknowledges(frame, id) { none } else { (old @queues).get(id) }
     }
+  }
+
+  // Any frame brings its village back, and no other.
+  claim every village: VillageId {
+    @absences.is_away(village)
+      == ((old @absences).is_away(village) and frame.sender()?.village != village)
   }
 
   claim @totals.given_up == old @totals.given_up
@@ -356,20 +373,83 @@ pub data HoldChanges {
   held: List<PacketId> = [],  // These have to be saved before the next frame, which confirms them.
 }
 
+// All the village's packets are held, apart from any that has waited for a partner.
+spec fn Relay.holds_all_for(self, village: VillageId) -> Bool {
+  every id: PacketId {
+    if id.to == village and @queues.get(id) is some(waiting) {
+      waiting.standing is :held or @schedule.get(id)?.has_waited == true
+    }
+  }
+}
+
+// As `hold` leaves it.
+pub spec fn Relay.has_held(self) -> Bool {
+  every village: VillageId { not @absences.is_away(village) or @holds_all_for(village) }
+}
+
 // Releases the packets of villages that are back, and holds those of villages that are away. Call
 // this before `give_up`.
 pub fn Relay.hold(edit self, now: MonotonicTime) -> HoldChanges {
+  claim @has_held()
+
+  // No packet is left held for a village that's there.
+  claim every id: PacketId {
+    if @queues.get(id)?.standing == :held { @absences.is_away(id.to) }
+  }
+
+  // It returns every packet that has to be saved, now that it's held.
+  claim every id: PacketId {
+    result.held.has(id)
+      == ((old @queues).get(id)?.standing == :ordinary and @queues.get(id)?.standing == :held)
+  }
+
   hold = @policy.hold else return HoldChanges {}
   back = @absences.take_returned()
-  for village in back { @queues.release(village, @policy.max_attempts, now) }
+  for done, village in back {
+    invariant every id: PacketId {
+      if @queues.get(id)?.standing == :held { @absences.is_away(id.to) or back[done..].has(id.to) }
+    }
+
+    @queues.release(village, @policy.max_attempts, now)
+  }
 
   away = @absences.judge(hold.away_after, @policy.ack_timeout, now)
   var held = List<PacketId>()
-  for village in @absences.away() { held.append(@hold_for(village)) }
+  villages = @absences.away()
+  for done, village in villages {
+    invariant every other in villages[..done] { @holds_all_for(other) }
+    invariant every id: PacketId {
+      held.has(id)
+        == ((old @queues).get(id)?.standing == :ordinary and @queues.get(id)?.standing == :held)
+    }
+
+    invariant every id: PacketId {
+      @queues.get(id)?.standing == :held
+        or (@queues.get(id)?.standing == :ordinary)
+          == ((old @queues).get(id)?.standing == :ordinary)
+    }
+
+    held.append(@hold_for(village))
+  }
+
   HoldChanges { back, away, held }
 }
 
 fn Relay.hold_for(edit self, village: VillageId) -> List<PacketId> {
+  proved require @absences.is_away(village)
+  claim every id: PacketId {
+    if id.to == village
+        and (old @schedule).get(id)?.has_waited != true
+        and (old @queues).get(id) is some(before) {
+      @queues.get(id) == Waiting { ..before, standing: :held }
+        and result.has(id) == (before.standing is :ordinary)
+    } else {
+      @queues.get(id) == (old @queues).get(id)
+        and @schedule.get(id) == (old @schedule).get(id)
+        and not result.has(id)
+    }
+  }
+
   held = @queues.hold(village, @schedule.all_that_waited())
 
   // Those that have been broadcast have had their usual receipt.
@@ -553,6 +633,13 @@ pub fn Relay.transmit(edit self, now: MonotonicTime) -> Broadcast? {
           == now + time_on_air(sent.size(), @airtime.allowance.bit_rate) + @policy.ack_timeout
     } else {
       @queues.get(id) == (old @queues).get(id)
+    }
+  }
+
+  // After `hold`, no packet goes to a village that's away, unless it has waited for a partner.
+  claim if result is some(sent) and (old self).has_held() {
+    every id in sent.ids() {
+      not (old @absences).is_away(id.to) or (old @schedule).get(id)?.has_waited == true
     }
   }
 

@@ -66,6 +66,16 @@ fn given_up_in(reports: [Report]) -> List<PacketId> {
 fn hold(edit relay: Relay, edit state: State?, now: MonotonicTime, report: fn(take Report)) {
   claim (state is none) == (old state is none)
 
+  // Each packet that it holds is noted in the ledger, so it's saved before the next frame.
+  claim if succeeds and state is some(kept) {
+    every id: PacketId {
+      if (old relay).queues.get(id)?.standing == :ordinary
+          and relay.queues.get(id)?.standing == :held {
+        kept.ledger.unfinished.has(id)
+      }
+    }
+  }
+
   changes = relay.hold(now)
   if edit state is some(kept) {
     kept.note_held(relay, changes.held)
@@ -109,6 +119,9 @@ fn forward(
   }
 
   claim before Radio.send(_, _) { State.save never failed }
+
+  // The packets of villages that are away have been held.
+  claim before Relay.transmit(rules, _) { rules.has_held() }
 
   // No packet that has used up its attempts is broadcast again.
   claim before Relay.transmit(rules, now) {

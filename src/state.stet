@@ -76,6 +76,8 @@ fn State.intake(self, relay: Relay, id: PacketId) -> Intake {
 
 // The packets have just been held. Their senders mustn't be told until they've been saved.
 pub fn State.note_held(edit self, relay: Relay, ids: [PacketId]) {
+  claim every id in ids { @ledger.unfinished.has(id) }
+
   for id in ids {
     Waiting { packet, attempts, mixed_with, .. } =
       relay.queues.find(id) else panic("a packet that has just been held is queued")
@@ -85,6 +87,8 @@ pub fn State.note_held(edit self, relay: Relay, ids: [PacketId]) {
 }
 
 pub fn State.note_absences(edit self, absences: Absences) {
+  claim identical(@ledger.unfinished, old @ledger.unfinished)
+
   for village in @ledger.unanswered.keys() {
     if not absences.silences.has(village) { @note(:unanswered(village, none)) }
   }
