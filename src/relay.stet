@@ -13,8 +13,8 @@ import ./queues { Patience, Queues, Waiting, max_queue_size }
 import ./schedule { Schedule }
 import ./seen { Seen }
 import ./wire {
-  Broadcast, Frame, News, NoticeBytes, Offer, broadcast_size, do_notices_fit, max_labels, max_news,
-  max_receipts, notice_bytes,
+  Broadcast, Fate, Frame, News, NoticeBytes, Offer, broadcast_size, do_notices_fit, max_labels,
+  max_news, max_receipts, notice_bytes,
 }
 
 const sweep_interval = 1m
@@ -157,6 +157,16 @@ pub type Relay {
   // No receipt is owed for a packet that's yet to go, unless it has been held.
   claim every id in @owed_receipts { @taken.has(id) and @schedule.get(id) is none }
 
+  // Nor is any news that would confirm one.
+  claim every id: PacketId, fate: Fate {
+    if @fates.may_tell(id, fate) and fate is not :unknown {
+      @taken.has(id) and @schedule.get(id) is none
+    }
+  }
+
+  // A packet only counts as delivered if its destination has been heard to acknowledge it.
+  claim every id: PacketId { not @fates.may_tell(id, :delivered) or @was_acknowledged(id) }
+
   // The schedule has just the queued packets that are yet to go, and were never held. Their limits
   // and lengths each allow for a late wake.
   claim every id: PacketId {
@@ -274,6 +284,10 @@ spec fn acknowledges(frame: Frame, id: PacketId) -> Bool {
   frame is :holding(station, held) and held == id and station.village == id.to
 }
 
+spec fn Relay.was_acknowledged(self, id: PacketId) -> Bool {
+  any heard in @holdings.frames { acknowledges(heard.frame, id) }
+}
+
 // An offer is taken unless it has been before, or its queue is full.
 spec fn Relay.accepts(self, id: PacketId) -> Bool {
   not @taken.has(id) and (@queues.by_destination.get(id.to)?.size else 0) < max_queue_size
@@ -324,6 +338,8 @@ pub fn Relay.hear(edit self, frame: Frame, now: MonotonicTime) {
 }
 
 fn Relay.acknowledge(edit self, id: PacketId, now: MonotonicTime) {
+  proved require @was_acknowledged(id)
+
   proof @any_may_leave()
   @schedule.remove(id)
   if not @queues.remove(id) { return }
@@ -663,6 +679,15 @@ pub fn Relay.transmit(edit self, now: MonotonicTime) -> Broadcast? {
   // or has neither broadcast nor held.
   claim if result is some(sent) {
     every id in sent.receipts { @taken.has(id) and (old @queues).get(id)?.is_new() != true }
+  }
+
+  // Nor is news, and none says that a packet was delivered unless its destination has said so.
+  claim if result is some(sent) {
+    every news in sent.news {
+      (news.fate is :unknown
+          or (@taken.has(news.id) and (old @queues).get(news.id)?.is_new() != true))
+        and (news.fate is not :delivered or @was_acknowledged(news.id))
+    }
   }
 
   // Every frame is charged to the allowance.

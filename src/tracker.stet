@@ -38,10 +38,32 @@ pub fn Tracker.track(edit self, id: PacketId, line: Int, now: MonotonicTime) {
 
 pub fn Tracker.has_delivered_all(self) -> Bool { @on_their_way.is_empty() and not @has_failures }
 
+// The packet's destination has acknowledged it, or the relay says that it has.
+spec fn says_delivered(frame: Frame, id: PacketId) -> Bool {
+  (frame is :holding(station, held) and held == id and station.village == id.to)
+    or (frame is :broadcast(broadcast) and broadcast.news.has(News { id, fate: :delivered }))
+}
+
 // Returns what the frame adds to what was known.
 pub fn Tracker.hear(edit self, frame: Frame) -> List<Update> {
+  claim every update in result {
+    update.fate is not :delivered or any id: PacketId {
+      (old @on_their_way).get(id)?.line == update.line and says_delivered(frame, id)
+    }
+  }
+
   var updates = List<Update>()
   for news in news_in(frame) {
+    invariant every id, tracked in @on_their_way {
+      (old @on_their_way).get(id)?.line == tracked.line
+    }
+
+    invariant every update in updates {
+      update.fate is not :delivered or any id: PacketId {
+        (old @on_their_way).get(id)?.line == update.line and says_delivered(frame, id)
+      }
+    }
+
     if @learn(news) is some(update) { updates.push(update) }
   }
 
