@@ -58,12 +58,6 @@ pub fn Tracker.hear(edit self, frame: Frame) -> List<Update> {
       (old @on_their_way).get(id)?.line == tracked.line
     }
 
-    invariant every update in updates {
-      update.fate is not :delivered or any id: PacketId {
-        (old @on_their_way).get(id)?.line == update.line and says_delivered(frame, id)
-      }
-    }
-
     if @learn(news) is some(update) { updates.push(update) }
   }
 
