@@ -104,6 +104,25 @@ test "a village's unanswered broadcasts count across a restart" {
   })
 }
 
+test "a backlog keeps its order and still gives way after a restart" {
+  in_scene((edit scene) => {
+    options = "--hold 1h --state ridge --airtime 1m"
+    (relay, first, third) = (scene.relay(options), scene.village(1), scene.village(3))
+    texts = List.filled_by(8, n => "{n}{"x".repeat(1023)}")
+    for text in texts { first.type_text("2 {text}\n") }
+    scene.run_until(10s)
+    second = scene.village(2)
+    scene.run_until(11s)
+    kill(relay)
+    _ = scene.relay(options)
+    frames = scene.sent.size
+    third.type_text("1/0 water\n")
+    scene.run_until(30s)
+    expect scene.sent[frames].broadcast.mix.bytes == "water".bytes
+    expect second.stdout() == texts.map(text => "1 {text}\n").join("")
+  })
+}
+
 test "a run without --hold sends the held packets, and forgets who was away" {
   in_scene((edit scene) => {
     (relay, first) = (scene.relay(), scene.village(1))
