@@ -80,9 +80,9 @@ None.
   charged from the next start. Saved frames may count for up to a thousandth of a period too long.
   The same time counts toward `--hold`. While a packet is held, the relay saves at least once a
   minute, and more often just after it starts, so that a clock that goes back can't hold it forever.
-- A packet that's queued again is due at once, even in a full queue, and counts as `taken` in that
-  run's totals. If it has had all its attempts, it's given up at once. One that was yet to go, and
-  was never held, is left to its sender's repeats.
+- A packet that's queued again is due at once unless it's held, even in a full queue, and counts as
+  `taken` in that run's totals. If it has had all its attempts, it's given up at once. One that was
+  yet to go, and was never held, is left to its sender's repeats.
 - A restarted relay counts on nothing that villages held, and doesn't remember finished packets. If
   a sender is still repeating one, it's taken as new.
 - Saved airtime and attempts are judged by the new run's options. Frames that were over a period old
@@ -99,9 +99,9 @@ None.
   minutes after a new one appears, a frame from an earlier one stops all mixes for that village
   until the new one is heard again. A late frame from a session that the relay had never heard looks
   like a restart, so it may cost an undecodable mix, and up to 5 minutes without mixes.
-- A village repeats a packet until it hears it forwarded, acknowledged or receipted, after
-  `--resend-after` and then at doubling intervals of up to 8 times that. It reads no further input
-  while 16 packets are unconfirmed.
+- A village repeats a packet until it hears it forwarded, acknowledged or receipted, or learns its
+  fate, after `--resend-after` and then at doubling intervals of up to 8 times that. It reads no
+  further input while 16 packets are unconfirmed.
 - A village says hello when it starts, and whenever it has sent no frame for `--hello-every`.
 - One run of a village sends at most 2^32 packets to a destination.
 - A destination's queue holds 1,024 packets. One that doesn't fit stays with its sender.
@@ -113,7 +113,8 @@ None.
   on their way, even if that's none. Those include the held and the unconfirmed.
 - Reports that can't be printed don't stop the relay. If 1,024 are unread, newer ones are dropped.
   Packets that are given up together make one report for every 256. With `--state`, a packet whose
-  report wasn't printed stays saved, and the next run reports it.
+  report wasn't printed stays saved, and the next run reports it. If only its hold had run out, and
+  that run has a longer one, none, or finds its village back, it's kept or sent instead.
 - A log that isn't being read stops neither the relay nor a village. Lines are dropped once 1 MB of
   them is unread. A village whose packets aren't being read does wait, and acknowledges none.
 - The exit code is 2 for bad options, and 1 if the socket fails, a village can't read its input or

@@ -3,7 +3,8 @@
 A relay forwards packets among villages that can't reach one another. When each village already
 holds the packets meant for the others, having sent or overheard them, the relay combines them by
 exclusive-or into one broadcast. It waits briefly for such partners, retries what isn't acknowledged
-in new combinations, keeps to an airtime allowance, and reports how many transmissions it saved.
+in new combinations, keeps to an airtime allowance, and reports how many transmissions it saved. It
+can hold packets for a village that's away, and tell their sender how they end.
 
 ## Running it
 Build it with `stet release -o out/mixer`. `mixer relay` runs on the ridge and `mixer village` in
@@ -36,25 +37,64 @@ Village 1 prints `2 Send rice`, village 2 prints `1 Is the pass open?`, and the 
   alone. One that has only waited for the radio or for airtime may be late. The relay allows for the
   system to wake it 5 ms late each time, so raise `--wake-margin` on a slow or busy machine.
 - **In the totals,** `saved` is `carried` less `broadcasts`, with retries counted in both.
-  `receipt_frames` carried no packet, and only told a sender to stop repeating one.
+  `receipt_frames` carried no packet, and only told a sender to stop repeating one, or gave it news.
 
 src/wire.stet describes the frames, and NOTES.md has the finer rules.
+
+## Villages that are away
+**Give a real relay `--hold 1h`,** or as long as a village may be off, along with `--state DIR`.
+Without it, a village that's off for half a minute loses its packets, and the retries use up airtime
+that others need.
+
+- **Away.** Once a village has left 3 broadcasts unanswered (`--away-after`), the relay prints
+  `village 2 is away`. It holds that village's packets, and confirms them, so their senders can be
+  switched off. The totals end with `held=N`, which is a part of `queued`.
+- **Back.** At any frame from it, the relay prints `village 2 is back` and sends them, oldest first,
+  giving way to other traffic. A village says hello when it starts, and after each silent minute
+  (`--hello-every`).
+- **Given up.** A held packet is given up once `--hold` has passed since the relay took it, counting
+  time spent off, or when its `--attempts` are used up.
+- **A village's queue takes 1,024 packets.** More stay with their sender, which reads no further
+  input once it has 16 of those.
+
+## Tracking
+A village with `--track` logs what becomes of each line on standard error, with or without `--hold`:
+
+| It logs | When |
+|-|-|
+| `line 3 is held` | The destination is away. This may be skipped if the packet ends first. |
+| `line 3 was delivered` | The destination has printed and acknowledged it. |
+| `line 3 was given up` | The relay has stopped trying. |
+| `line 3 has an unknown fate` | The relay confirmed it, and has restarted or forgotten since. It remembers an ending for an hour. |
+
+A line gets only one of the last three. **A packet that was given up may still have arrived,** if
+its acknowledgments were lost. When the village stops, it logs how many lines were still on their
+way, and exits with 1 unless they were all delivered.
+
+Each piece of news costs the relay 11 bytes of airtime, or 19 in a frame of its own. Upgrade every
+station before any uses `--track`, since older versions drop the frames that it needs, along with
+any packets in them.
 
 ## Restarts
 **Give a real relay `--state DIR`.** Without it nothing is saved, so each start has a fresh
 allowance and loses the packets that were waiting for an acknowledgment. With it, however the last
-run ended, its airtime still counts, and each packet that it had broadcast is retried until it's
-acknowledged or reported as given up. The relay makes the folder if it's missing, and doesn't grow
-it with traffic that's finished.
+run ended, its airtime still counts, and each packet that it had broadcast or held is kept until
+it's acknowledged or reported as given up. A village that was away still is, and a run without
+`--hold` sends its packets. The relay makes the folder if it's missing, and doesn't grow it with
+traffic that's finished. Folders from before `--hold` still open, but that version can't read this
+one's.
 
 - **A clock that jumps forward** looks like time spent off, if it does so between the relay's last
-  save and its next start. The relay may then exceed its allowance in that period. On a machine that
-  boots without the time, set the clock before you start the relay.
+  save and its next start. The relay may then exceed its allowance in that period, and give up on
+  held packets early. On a machine that boots without the time, set the clock before you start the
+  relay.
 - **A slow disk** makes packets late, though it can't break the allowance. The relay syncs before
-  and after each frame, and after each acknowledgment, and that time counts as a late wake. Raise
-  `--wake-margin` by the time of three syncs. At each start, and now and then, it also rewrites all
-  the unacknowledged packets, which took 0.4 s for 100,000 full ones on a quick disk. The disk has
-  to keep what it has synced, and should have a journaling file system, which FAT isn't.
+  and after each frame, and after each acknowledgment, and that time counts as a late wake. With
+  `--hold`, it also syncs when it holds a packet or hears a silent village, and once a minute while
+  any is held. Raise `--wake-margin` by the time of three syncs. At each start, and now and then, it
+  also rewrites all the unacknowledged packets, which took 0.4 s for 100,000 full ones on a quick
+  disk. The disk has to keep what it has synced, and should have a journaling file system, which FAT
+  isn't.
 - **An ill-timed cut** may charge airtime and an attempt for a frame that never went, resend an
   acknowledged packet, or repeat a report.
 - **If the state is damaged** in some other way, the relay says so on standard error, starts with no
@@ -75,31 +115,43 @@ These are about one run of the relay or of a village.
   original bytes and length, and it does deliver whenever it holds the rest of a mix. No datagram
   can crash the code that reads frames. Reading and writing lines of text is only tested.
 - **Waiting.** A packet's deadline is the earlier of the relay's limit and its own, and stays as it
-  was set until the packet is broadcast. If the relay is silent when it could transmit, every packet
-  that's yet to go counts as having waited. Each of those starts by its deadline, whatever competes
-  for the radio and the allowance, if every wake comes within `--wake-margin`. Otherwise it's late
-  by no more than the wakes have overrun that, in all, since the relay last chose to wait. The relay
-  never sleeps for longer than its rules ask, but how promptly the system wakes it isn't proved.
-- **No idling.** Once a deadline has passed, the relay sends packets whenever the radio is free, and
-  never asks to sleep past that time. The radio is free as soon as its frame has ended and the
-  allowance has room for the largest one. The earliest deadline goes first, unless the schedule says
-  that this would make a packet that has waited late. That it says so no more often than it has to
-  is only tested.
+  was set until the packet is broadcast or held. If the relay is silent when it could transmit,
+  every packet that's yet to go, and was never held, counts as having waited. Each of those starts
+  by its deadline, even if its village goes away and whatever competes for the radio and the
+  allowance, if every wake comes within `--wake-margin`. Otherwise it's late by no more than the
+  wakes have overrun that, in all, since the relay last chose to wait. The relay never sleeps for
+  longer than these rules ask, but how promptly the system wakes it isn't proved.
+- **No idling.** Once the deadline of a packet that isn't held has passed, the relay sends packets
+  whenever the radio is free, and never asks to sleep past that time. The radio is free as soon as
+  its frame has ended and the allowance has room for the largest one. The earliest deadline goes
+  first, and a backlog after any other that's due, unless the schedule says that this would make a
+  packet that has waited late. That it says so no more often than it has to is only tested.
+- **Holding.** No packet is broadcast for a village that the relay has found to be away, except one
+  that had waited for a partner. Any frame from the village ends that, and no packet is left held
+  for a village that isn't away. Counting unanswered broadcasts, waking when a village is due to be
+  away or a hold runs out, and the backlog's order are only tested.
+- **Tracking.** The relay says that a packet was delivered only if it has heard the destination
+  acknowledge it. A sender counts a line as delivered only on that news, or on the acknowledgment
+  itself. Matching packets to line numbers, the other three fates, and that each line gets exactly
+  one ending are only tested.
 - **Airtime.** Each frame is charged for all its bytes, and no period, wherever it starts, is
   charged more than the allowance. That counts the frames of earlier runs that the rules are given.
   If those alone overfill a period, as they may under a lowered `--airtime`, this run adds nothing
   to it. The rules also check on every call that the radio is free.
 - **Retries.** A packet is taken once, and stays queued until its destination acknowledges it or
-  it's given up. It's due again `--ack-timeout` after each broadcast, and is given up only when its
-  last attempt has gone unanswered. No two packets share more than one broadcast. A village keeps a
-  packet to offer until it hears it broadcast, acknowledged or receipted, and no receipt is for a
-  packet that's yet to go. That each give-up is printed is only tested.
+  it's given up. It's due again `--ack-timeout` after each broadcast, unless it's held first. It's
+  given up only when its last attempt has gone unanswered, or it's held and `--hold` has passed
+  since it was taken. No two packets share more than one broadcast. A village keeps a packet to
+  offer until it hears it broadcast or acknowledged, or gets a receipt or news that the relay knows
+  of it. Neither of those is sent for a queued packet before it has been broadcast or held. That
+  each give-up is printed is only tested.
 - **Saving.** With `--state`, no frame goes until its packets and length are noted as the next, and
-  a save has succeeded since. The ledger that's saved keeps a packet from when it's noted as sent
-  until it's noted as finished. Given saved packets, the rules queue each one, due at once and with
-  its attempts, never mix it with an old partner, and know nothing of what villages hold. That those
-  two notes are made at the right times, what's on the disk after a cut, reading it back and the
-  time spent off are only tested. So the allowance and the packets are only tested across a restart.
+  a save has succeeded since. A packet is noted as soon as it's held. The ledger that's saved keeps
+  a packet from when it's noted as sent or held until it's noted as finished. Given saved packets,
+  the rules queue each one, due at once and with its attempts, never mix it with an old partner, and
+  know nothing of what villages hold. That it's noted as sent and as finished at the right times,
+  what's on the disk after a cut, reading it back and the time spent off are only tested. So the
+  allowance and the packets, held or not, are only tested across a restart.
 - **Delivery.** A village delivers only its own packets and none of them twice, and prints each
   before it acknowledges it.
 - **Totals.** `saved` is the packets carried less the broadcasts that carried them, and every packet
@@ -114,13 +166,15 @@ stays within its range of thousands of years, which is checked as the relay runs
 That partners are found at all, that a sender's repeats and the relay's receipts get every packet
 through in the end, and all that spans several stations or a restart. src/valley.tests judges the
 rules from what's on the air and what the villages really hold, with frames lost, late, repeated and
-out of order, with the relay woken late, and with villages and the relay restarting.
-src/schedule.tests compares the schedule with a slow model, and src/main.tests runs the commands
-together. src/restarts.tests runs the relay with `--state`, and judges its airtime and its packets
-over all its runs: stopped, killed and cut off from power at drawn times and at each write, with its
-disk slow or failing, its clock set back and its output closed. src/journal.tests tears and damages
-the saved file.
+out of order, with the relay woken late, with villages coming and going and tracking their lines,
+and with villages and the relay restarting. src/schedule.tests compares the schedule with a slow
+model. src/main.tests, src/holds.tests and src/tracking.tests run the commands together.
+src/restarts.tests runs the relay with `--state`, with and without `--hold`, and judges its airtime
+and its packets over all its runs: stopped, killed and cut off from power at drawn times and at each
+write, with its disk slow, its clock set back and its output closed. Without `--hold`, the disk also
+fails. src/journal.tests tears and damages the saved file.
 
 On real sockets, test/run.sh sends 6,000 of the largest packets, and test/cuts.sh sends 1,500
-through a relay that keeps being killed. test/unread.sh runs both commands with output that nobody
-reads, and test/long_line.sh measures a village's memory on a line of 500 MB.
+through a relay that keeps being killed. test/hold.sh holds and tracks three full queues through two
+kills. test/unread.sh runs both commands with output that nobody reads, and test/long_line.sh
+measures a village's memory on a line of 500 MB.
