@@ -179,11 +179,12 @@ pub type Relay {
     }
   }
 
-  // A packet that has waited counts as such until it's broadcast or acknowledged.
+  // A packet that has waited counts as such until it's broadcast or acknowledged, so it's never
+  // held before that.
   claim every method {
     every id: PacketId {
-      if (old @schedule).get(id) is some(before) and @schedule.get(id) is some(after) {
-        after.has_waited or not before.has_waited
+      if (old @schedule).get(id)?.has_waited == true and @queues.get(id)?.attempts == 0 {
+        @schedule.get(id)?.has_waited == true
       }
     }
   }
@@ -413,6 +414,13 @@ pub fn Relay.hold(edit self, now: MonotonicTime) -> HoldChanges {
     if @queues.get(id)?.standing == :held { @absences.is_away(id.to) }
   }
 
+  // Any other packet is left as it was, unless it has just been released.
+  claim every id: PacketId {
+    @queues.get(id) == (old @queues).get(id)
+      or @queues.get(id)?.standing == :held
+      or (old @queues).get(id)?.standing == :held
+  }
+
   // It returns every packet that has to be saved, now that it's held.
   claim every id: PacketId {
     result.held.has(id)
@@ -424,6 +432,11 @@ pub fn Relay.hold(edit self, now: MonotonicTime) -> HoldChanges {
   for done, village in back {
     invariant every id: PacketId {
       if @queues.get(id)?.standing == :held { @absences.is_away(id.to) or back[done..].has(id.to) }
+    }
+
+    invariant every id: PacketId {
+      @queues.get(id) == (old @queues).get(id)
+        or ((old @queues).get(id)?.standing == :held and @queues.get(id)?.standing == :backlog)
     }
 
     @queues.release(village, @policy.max_attempts, now)
@@ -441,8 +454,8 @@ pub fn Relay.hold(edit self, now: MonotonicTime) -> HoldChanges {
 
     invariant every id: PacketId {
       @queues.get(id)?.standing == :held
-        or (@queues.get(id)?.standing == :ordinary)
-          == ((old @queues).get(id)?.standing == :ordinary)
+        or @queues.get(id) == (old @queues).get(id)
+        or ((old @queues).get(id)?.standing == :held and @queues.get(id)?.standing == :backlog)
     }
 
     held.append(@hold_for(village))
