@@ -1,7 +1,12 @@
 # Notes
 
 ## Open questions
-None.
+- Does the license allow the call sign to be late? The ticket has it go as soon as it can, but
+  doesn't name the rules below, so they win. It waits for the allowance (4, 9), which on a busy
+  relay may take up to a `--period`. It lets a packet that has waited keep its limit (3). And it
+  takes turns with packets where it would otherwise use up all the airtime (5, 13).
+- Should a bad `--identify-every` be refused without `--call-sign`, where it does nothing? It is,
+  since the ticket has the relay exit with 2 if either is bad.
 
 ## Rules that must always hold
 1. Packets are combined only when each receiver is known to hold all the others in the mix.
@@ -23,6 +28,8 @@ None.
     partner.
 13. Every held packet is in the end delivered or reported as given up, however often the relay
     restarts.
+14. A relay that has a call sign keeps sending it for as long as it runs, and never before it's due.
+15. Without `--call-sign`, the relay sends no call sign, and its totals don't mention any.
 
 ## Other rules
 - UDP stands for the radio. Frames have a checksum but no signature, so every station in range is
@@ -75,6 +82,14 @@ None.
   answers if it has news. A sender that overhears the acknowledgment takes that as delivery.
 - The relay remembers how a tracked packet ended for an hour, or until it restarts. After that, its
   fate is unknown.
+- The call sign is due when the relay starts, and `--identify-every` after its last frame began. It
+  goes ahead of packets, receipts and news, in a frame that carries nothing else. Like any frame, it
+  waits until the allowance has room for the largest, and for the silence after damage. It's charged
+  to the allowance and to `airtime`, and with `--state` it's saved before it goes.
+- If the call sign would make a packet that has waited late, the first of those goes instead. No
+  packet waits for a partner while the call sign is due, so they run out.
+- If the call sign is due again before the radio has been free for anything else, one other frame
+  goes first, if any is ready. Each run starts with the call sign's turn.
 - With `--state`, the time spent off runs from the relay's last save to its next start, by the
   system's clock, and is none if that has gone back. A frame that was about to go at a cut is
   charged from the next start. Saved frames may count for up to a thousandth of a period too long.
