@@ -15,7 +15,7 @@ spec fn Heard.sighting(self) -> Sighting? {
     :hello(station) | :holding(station, _) => Sighting { station, time: @time }
     :offer(offer) => Sighting { station: offer.packet.id.from, time: @time }
     :ask(question) => Sighting { station: question.station, time: @time }
-    :broadcast(_) => none
+    :broadcast(_) | :call_sign(_) => none
   }
 }
 
@@ -25,7 +25,7 @@ pub spec fn is_promise(frame: Frame, station: Station, id: PacketId) -> Bool {
   match frame {
     :offer(offer) => offer.packet.id == id and id.from == station
     :holding(holder, held) => holder == station and held == id and id.to != station.village
-    :hello(_) | :ask(_) | :broadcast(_) => false
+    :hello(_) | :ask(_) | :broadcast(_) | :call_sign(_) => false
   }
 }
 
@@ -102,7 +102,7 @@ pub fn Holdings.hear(edit self, frame: Frame, now: MonotonicTime) {
       @sessions.heard_from(id.from, now)
       @trusted_until[(id.from, id)] = now + trust_time
     }
-    :broadcast(_) => {}
+    :broadcast(_) | :call_sign(_) => {}
   }
 }
 

@@ -334,7 +334,7 @@ pub fn Relay.hear(edit self, frame: Frame, now: MonotonicTime) {
     :offer(offer) => @consider(offer, now)
     :ask(question) => for id in question.ids { @fates.answer(id, question.is_known_held, now) }
     :hello(_) | :holding(_, _) => {}
-    :broadcast(_) => {}  // Its own echo, or another relay.
+    :broadcast(_) | :call_sign(_) => {}  // Its own echo, or another relay.
   }
 }
 

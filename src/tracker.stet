@@ -68,7 +68,7 @@ fn news_in(frame: Frame) -> List<News> {
   match frame {
     :holding(station, id) if station.village == id.to => [News { id, fate: :delivered }]
     :broadcast(broadcast) => broadcast.news
-    :hello(_) | :holding(_, _) | :offer(_) | :ask(_) => []
+    :hello(_) | :holding(_, _) | :offer(_) | :ask(_) | :call_sign(_) => []
   }
 }
 

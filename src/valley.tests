@@ -176,7 +176,7 @@ fn Valley.relay_hears(edit self, frame: Frame) {
       @run.taken_at[id] = @now
       _ = @run.owed.add(id)
     }
-    :broadcast(_) => {}
+    :broadcast(_) | :call_sign(_) => {}
   }
 }
 

@@ -142,7 +142,7 @@ spec fn confirms(frame: Frame, id: PacketId) -> Bool {
     :broadcast(broadcast) => broadcast.receipts.has(id)
       or any label in broadcast.mix.labels { label.id == id }
       or any news in broadcast.news { news.id == id and news.fate is not :unknown }
-    :hello(_) | :offer(_) | :ask(_) => false
+    :hello(_) | :offer(_) | :ask(_) | :call_sign(_) => false
   }
 }
 
@@ -151,7 +151,7 @@ spec fn is_faithful(frame: Frame, originals: Originals) -> Bool {
   match frame {
     :offer(offer) => originals.get(offer.packet.id) == offer.packet.payload
     :broadcast(broadcast) => broadcast.mix.is_of_originals(originals)
-    :hello(_) | :holding(_, _) | :ask(_) => true
+    :hello(_) | :holding(_, _) | :ask(_) | :call_sign(_) => true
   }
 }
 
@@ -198,7 +198,7 @@ pub fn Village.hear(edit self, frame: Frame, now: MonotonicTime) -> Reaction {
     some(:holding(station, id)) => station == @station
       and if id.to == @station.village { @delivered.has(id) } else { @pool.promises(id, now) }
     some(:hello(station)) => station == @station
-    some(:offer(_) | :broadcast(_) | :ask(_)) => false
+    some(:offer(_) | :broadcast(_) | :ask(_) | :call_sign(_)) => false
     none => true
   }
 
@@ -223,7 +223,7 @@ pub fn Village.hear(edit self, frame: Frame, now: MonotonicTime) -> Reaction {
       @confirm(broadcast.mix.labels.map(label => label.id) + broadcast.receipts + known)
       @decode(broadcast.mix, now)
     }
-    :hello(_) | :holding(_, _) | :offer(_) | :ask(_) => Reaction {}
+    :hello(_) | :holding(_, _) | :offer(_) | :ask(_) | :call_sign(_) => Reaction {}
   }
 }
 

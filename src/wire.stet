@@ -7,12 +7,14 @@
 //   tracked    5, the rest of an offer
 //   news       6, count (1), an id and a fate (1) each, the rest of a broadcast
 //   ask        7, station, whether they're known to be held (1), count (1), ids
+//   call sign  8, the call sign in ASCII
 //
 // A station is its village (1) and session (4). An id is the sender's station, the destination (1)
 // and a number (4). A label is an id and a size (2). Numbers are big-endian, and each frame ends
 // with a CRC-32 of the rest.
 import crc
 import cursor { Cursor }
+import ./identity { CallSign, is_call_sign }
 import ./mix { Label, Mix }
 import ./packet { Packet, PacketId, Payload, PayloadSize, Station, max_payload_bytes }
 
@@ -54,6 +56,7 @@ pub type Frame =
   | offer(Offer)
   | broadcast(Broadcast)
   | ask(Question)
+  | call_sign(CallSign)
 
 // Returns none for a relay's frame.
 pub fn Frame.sender(self) -> Station? {
@@ -61,7 +64,7 @@ pub fn Frame.sender(self) -> Station? {
     :hello(station) | :holding(station, _) => station
     :offer(offer) => offer.packet.id.from
     :ask(question) => question.station
-    :broadcast(_) => none
+    :broadcast(_) | :call_sign(_) => none
   }
 }
 
@@ -137,6 +140,7 @@ spec fn body_bytes(frame: Frame) -> List<u8> {
       + broadcast.news.flat_map(news_bytes)
       + broadcast_bytes(broadcast)
     :ask(question) => [7] + question_bytes(question)
+    :call_sign(call_sign) => [8] + call_sign.bytes
   }
 }
 
@@ -250,6 +254,10 @@ pub fn encode(frame: Frame) -> List<u8> {
     :ask(question) => {
       out.push(7)
       put_question(edit out, question)
+    }
+    :call_sign(call_sign) => {
+      out.push(8)
+      out.extend(call_sign)
     }
   }
 
@@ -418,6 +426,16 @@ fn read_broadcast(edit input: Cursor, news: [News]) -> Broadcast {
   Broadcast { mix: Mix { labels, bytes }, receipts, news }
 }
 
+fn read_call_sign(edit input: Cursor) -> CallSign {
+  claim every call_sign: CallSign {
+    if old input.rest == call_sign.bytes { succeeds and result == call_sign and input.is_at_end() }
+  }
+
+  text = input.bytes(input.remaining()).utf8() else fail Malformed {}
+  if not is_call_sign(text.bytes) { fail Malformed {} }
+  copy text
+}
+
 fn read_frame(edit input: Cursor) -> Frame {
   claim every frame: Frame {
     if old input.rest == body_bytes(frame) { succeeds and result == frame and input.is_at_end() }
@@ -435,6 +453,7 @@ fn read_frame(edit input: Cursor) -> Frame {
       :broadcast(read_broadcast(edit input, news))
     }
     7 => :ask(read_question(edit input))
+    8 => :call_sign(read_call_sign(edit input))
     else => fail Malformed {}
   }
 }

@@ -98,3 +98,22 @@ test "malformed news and questions are dropped" {
   expect decode(with_checksum([7, 1, 0, 0, 0, 7, 2, 0])) is none
   expect decode(with_checksum(concat([[7, 1, 0, 0, 0, 7, 0, 129], [u8(0); 1290]]))) is none
 }
+
+test "a call sign's frame has the documented layout" {
+  expect encode(:call_sign("9N1RA")) == [0x08, 0x39, 0x4e, 0x31, 0x52, 0x41, 0x26, 0x94, 0x17, 0x40]
+}
+
+test "a call sign is read only if it has 1 to 16 characters" {
+  size = each(0..20)
+  bytes = with_checksum(concat([[8], "A".repeat(size)]))
+  expect decode(bytes) == if 1 <= size <= 16 { Frame.call_sign("A".repeat(size)) } else { none }
+}
+
+test "a call sign is read only if each character is allowed" {
+  for code in 0..256 {
+    is_allowed = "ABCDEFGHIJKLMNOPQRSTUVWXYZ0123456789/-".bytes.has(u8(code))
+    expect (decode(with_checksum([8, '9', u8(code), 'A'])) is not none) == is_allowed
+  }
+
+  expect decode(with_checksum(concat([[8], "9N१"]))) is none
+}
