@@ -258,6 +258,21 @@ test "a village says hello whenever it has been silent for long enough" {
   })
 }
 
+test "a village logs a call sign when it differs from the last, and doesn't print or answer it" {
+  in_valley(() => {
+    village = start_village(1)
+    udp_listen_at("air", 7000)
+    udp_connect_to("air", 7001)
+    for call_sign in ["9N1RA", "9N1RA", "-/0", "-/0", "9N1RA"] {
+      expect send(:call_sign(call_sign)) is none
+    }
+
+    expect stop(village) == ""
+    expect village.stderr()
+      .ends_with("7001\nthe relay is 9N1RA\nthe relay is -/0\nthe relay is 9N1RA\n")
+  })
+}
+
 test "a packet that can't be printed isn't acknowledged" {
   in_valley(() => {
     (_, first, second) = (start_relay(), start_village(1), start_village(2))

@@ -1,5 +1,6 @@
 // A village's rules: it offers packets to the relay, keeps what it overhears, and decodes mixes.
 // The caller passes in each frame and the time, and does the transmitting.
+import ./identity { CallSign }
 import ./mix { Mix, extracts_original }
 import ./packet { Originals, Packet, PacketId, Payload, Station, VillageId }
 import ./pool { Pool }
@@ -24,13 +25,18 @@ pub data Message {
 pub data Unconfirmed { offer: Offer, offer_at: MonotonicTime, backoff: Int = 1 }
 
 // The delivery has to be handed over before the reply is sent, since that acknowledges it.
-pub data Reaction { delivery: Packet? = none, reply: Frame? = none }
+pub data Reaction {
+  delivery: Packet? = none,
+  reply: Frame? = none,
+  new_call_sign: CallSign? = none,
+}
 
 pub type Village {
   pub readonly station: Station,
   pub readonly unconfirmed: List<Unconfirmed> = [],
   pub readonly pool: Pool = Pool.new(),
   pub readonly delivered: Seen = Seen.new(),
+  pub readonly last_call_sign: CallSign? = none,
   resend_after: Duration,
   next_numbers: Map<VillageId, u32> = Map(),
   next_sweep: MonotonicTime = MonotonicTime.distant_past(),
@@ -222,6 +228,10 @@ pub fn Village.hear(edit self, frame: Frame, now: MonotonicTime) -> Reaction {
 
       @confirm(broadcast.mix.labels.map(label => label.id) + broadcast.receipts + known)
       @decode(broadcast.mix, now)
+    }
+    :call_sign(call_sign) if @last_call_sign != call_sign => {
+      @last_call_sign = call_sign
+      Reaction { new_call_sign: call_sign }
     }
     :hello(_) | :holding(_, _) | :offer(_) | :ask(_) | :call_sign(_) => Reaction {}
   }

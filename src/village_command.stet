@@ -90,6 +90,7 @@ fn react(edit village: Village, radio: Radio, frame: Frame) -> Bool {
   }
 
   reaction = village.hear(frame, Clock.monotonic())
+  if reaction.new_call_sign is some(call_sign) { Log.line("the relay is {call_sign}") }
 
   // If the packet can't be printed, this fails, and it's never acknowledged.
   if reaction.delivery is some(packet) { io.write_stdout(lines.format(packet)) }
