@@ -626,9 +626,9 @@ pub fn Relay.upcoming(self, now: MonotonicTime) -> Outgoing? {
 }
 
 // Returns the frame to put on the air now, if there is one, and counts it as sent.
-pub fn Relay.transmit(edit self, now: MonotonicTime) -> Broadcast? {
+pub fn Relay.transmit(edit self, now: MonotonicTime) -> Frame? {
   // Each receiver is known to hold all the other packets, because it has said so itself.
-  claim if result is some(sent) {
+  claim if result is some(:broadcast(sent)) {
     every i in 0..sent.mix.labels.size, j in 0..sent.mix.labels.size {
       i == j
         or (@holdings.holds(sent.mix.labels[i].id.to, sent.mix.labels[j].id, now)
@@ -642,7 +642,7 @@ pub fn Relay.transmit(edit self, now: MonotonicTime) -> Broadcast? {
   }
 
   // What's sent is a mix of queued packets, which is what `mix.decoding_is_exact` is about.
-  claim if result is some(sent) {
+  claim if result is some(:broadcast(sent)) {
     any chosen: [Waiting] {
       sent.mix.is_mix_of(chosen.map(waiting => waiting.packet))
         and every waiting in chosen { (old @queues).has(waiting) }
@@ -652,7 +652,7 @@ pub fn Relay.transmit(edit self, now: MonotonicTime) -> Broadcast? {
   // Every packet stays queued. One that's sent wasn't held or waiting for an acknowledgment, and is
   // due again when the time for that has run out.
   claim every id: PacketId {
-    if result is some(sent) and sent.ids().has(id) {
+    if result is some(:broadcast(sent)) and sent.ids().has(id) {
       (old @queues).get(id) is some(before)
         and before.standing is not :held
         and (before.attempts == 0 or before.due <= now)
@@ -666,23 +666,24 @@ pub fn Relay.transmit(edit self, now: MonotonicTime) -> Broadcast? {
   }
 
   // After `hold`, no packet goes to a village that's away, unless it has waited for a partner.
-  claim if result is some(sent) and (old self).has_held() {
+  claim if result is some(:broadcast(sent)) and (old self).has_held() {
     every id in sent.ids() {
       not (old @absences).is_away(id.to) or (old @schedule).get(id)?.has_waited == true
     }
   }
 
-  claim @carried == if result is some(sent) { old @carried + [sent.ids()] } else { old @carried }
+  claim @carried
+    == if result is some(:broadcast(sent)) { old @carried + [sent.ids()] } else { old @carried }
 
   // It's the frame that `upcoming` foretold, so what's saved is what's sent.
-  claim if result is some(sent) {
+  claim if result is some(:broadcast(sent)) {
     (old self).upcoming(now) is some(frame)
       and sent.mix.is_mix_of(frame.packets)
       and frame.length == time_on_air(sent.size(), @airtime.allowance.bit_rate)
   }
 
   // No packet meets an old partner, even one from an earlier run.
-  claim if result is some(sent) {
+  claim if result is some(:broadcast(sent)) {
     every a in sent.ids(), b in sent.ids() {
       a == b or ((old @queues).get(a) is some(before) and not before.mixed_with.has(b))
     }
@@ -690,12 +691,12 @@ pub fn Relay.transmit(edit self, now: MonotonicTime) -> Broadcast? {
 
   // A receipt makes the sender forget a packet, so it's never for one that the relay hasn't taken,
   // or has neither broadcast nor held.
-  claim if result is some(sent) {
+  claim if result is some(:broadcast(sent)) {
     every id in sent.receipts { @taken.has(id) and (old @queues).get(id)?.is_new() != true }
   }
 
   // Nor is news, and none says that a packet was delivered unless its destination has said so.
-  claim if result is some(sent) {
+  claim if result is some(:broadcast(sent)) {
     every news in sent.news {
       (news.fate is :unknown
           or (@taken.has(news.id) and (old @queues).get(news.id)?.is_new() != true))
@@ -704,7 +705,7 @@ pub fn Relay.transmit(edit self, now: MonotonicTime) -> Broadcast? {
   }
 
   // Every frame is charged to the allowance.
-  claim if result is some(sent) {
+  claim if result is some(:broadcast(sent)) {
     @airtime.history
       == old @airtime.history
         + [Burst { start: now, length: time_on_air(sent.size(), @airtime.allowance.bit_rate) }]
@@ -715,7 +716,7 @@ pub fn Relay.transmit(edit self, now: MonotonicTime) -> Broadcast? {
   claim every _, queue in old @queues.by_destination {
     every waiting in queue {
       if waiting.standing is not :held and waiting.due <= now and (old @airtime).is_free(now) {
-        result is some(sent) and sent.mix.labels.size > 0 and any lead: Waiting {
+        result is some(:broadcast(sent)) and sent.mix.labels.size > 0 and any lead: Waiting {
           (old @queues).has(lead)
             and (waiting.standing is :backlog
               or (lead.standing is :ordinary and lead.due <= waiting.due)
@@ -728,7 +729,9 @@ pub fn Relay.transmit(edit self, now: MonotonicTime) -> Broadcast? {
 
   // The usual choice is only set aside if it would make a packet that has waited late.
   spec usual = partners.choose(old @queues, old @holdings, now)
-  claim if result is some(sent) and usual.size > 0 and (old self).has_room_for(usual, 0, now) {
+  claim if result is some(:broadcast(sent))
+      and usual.size > 0
+      and (old self).has_room_for(usual, 0, now) {
     sent.ids() == usual.map(waiting => waiting.packet.id)
   }
 
@@ -742,7 +745,7 @@ pub fn Relay.transmit(edit self, now: MonotonicTime) -> Broadcast? {
 
   // No frame keeps the radio past the limit of a packet that has waited, unless it only carries the
   // first of those. That one's time was set aside when the relay chose to wait.
-  claim if result is some(sent) {
+  claim if result is some(:broadcast(sent)) {
     (old @schedule).is_cleared_by(
       sent.ids(),
       now + time_on_air(sent.size(), @airtime.allowance.bit_rate),
@@ -760,7 +763,7 @@ pub fn Relay.transmit(edit self, now: MonotonicTime) -> Broadcast? {
 
   // A broadcast saves a transmission for each packet after its first.
   claim @totals.saved() - (old @totals).saved()
-    == if result is some(sent) { max(sent.mix.labels.size - 1, 0) } else { 0 }
+    == if result is some(:broadcast(sent)) { max(sent.mix.labels.size - 1, 0) } else { 0 }
 
   // The plan allowed for this wake to be late, so it's only put off by what overran the margin.
   spec late_micros = @wakes.late_micros_at(now, @policy.wake_margin)
@@ -784,7 +787,7 @@ pub fn Relay.transmit(edit self, now: MonotonicTime) -> Broadcast? {
   proof @first_may_go(group, now)
   @owed_receipts.remove_range(0, notices.receipts.size)
   @fates.note_told(notices.news.size)
-  @send(group, notices, now)
+  :broadcast(@send(group, notices, now))
 }
 
 // Builds the frame, and counts it as sent.

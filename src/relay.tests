@@ -12,8 +12,12 @@ fn Relay.offer(edit self, offered: Packet, elapsed: Duration = 0s, max_wait_ms: 
   @hear(:offer(Offer { packet: offered, max_wait_ms }), at(elapsed))
 }
 
+fn Relay.broadcast_at(edit self, elapsed: Duration) -> Broadcast? {
+  if @transmit(at(elapsed)) is some(:broadcast(broadcast)) { broadcast } else { none }
+}
+
 fn Relay.sends(edit self, elapsed: Duration, packets: [Packet]) -> Bool {
-  @transmit(at(elapsed)) == Broadcast { mix: Mix.of(packets), receipts: [] }
+  @broadcast_at(elapsed) == Broadcast { mix: Mix.of(packets), receipts: [] }
 }
 
 test "two packets that cross take one broadcast" {
@@ -103,7 +107,7 @@ test "a sender that missed the broadcast gets a receipt, and its packet isn't fo
   expect relay.sends(500ms, [sample(1, 2)])
   relay.hear(:holding(station(2), sample(1, 2).id), at(600ms))
   relay.offer(sample(1, 2), 5s)
-  expect relay.transmit(at(5s)) == Broadcast { mix: Mix.of([]), receipts: [sample(1, 2).id] }
+  expect relay.broadcast_at(5s) == Broadcast { mix: Mix.of([]), receipts: [sample(1, 2).id] }
   expect relay.transmit(at(6s)) is none and relay.totals.receipt_frames == 1
 }
 
@@ -138,7 +142,7 @@ test "a receipt doesn't hold up a packet that has waited, by itself or in anothe
   // A receipt takes 17 ms by itself, and adds 10 ms to a packet's frame.
   relay.offer(sample(5, 6), 1467ms)
   expect relay.sends(1467ms, [sample(1, 2)])
-  expect relay.transmit(at(1491ms))
+  expect relay.broadcast_at(1491ms)
     == Broadcast { mix: Mix.of([sample(3, 4)]), receipts: [sample(5, 6).id] }
 }
 
@@ -203,7 +207,7 @@ test "packets from an earlier run are queued even past the limit, and aren't tak
   var relay = Relay.resume(fresh.policy, fresh.airtime.allowance, [], retries, at(0s))
   relay.offer(sample(1, 2))
   expect relay.totals.taken == 1025 and relay.queues.size() == 1025
-  expect relay.transmit(at(0s))
+  expect relay.broadcast_at(0s)
     == Broadcast { mix: Mix.of([sample(1, 2)]), receipts: [sample(1, 2).id] }
 }
 
@@ -270,9 +274,9 @@ test "a new packet for an away village is held whatever its limit, and confirmed
   expect relay.hold(at(4s)) == HoldChanges { held: [new.id] }
 
   receipt = Broadcast { mix: Mix.of([]), receipts: [new.id] }
-  expect relay.transmit(at(4s)) == receipt and relay.transmit(at(5s)) is none
+  expect relay.broadcast_at(4s) == receipt and relay.transmit(at(5s)) is none
   relay.offer(new, 9s)
-  expect relay.transmit(at(9s)) == receipt
+  expect relay.broadcast_at(9s) == receipt
 }
 
 test "a packet that has waited for a partner still goes by its limit, and is then held" {
@@ -335,7 +339,7 @@ fn Relay.ask(edit self, id: PacketId, elapsed: Duration, is_known_held: Bool = f
 }
 
 fn Relay.tells(edit self, elapsed: Duration, id: PacketId, fate: Fate) -> Bool {
-  @transmit(at(elapsed)) == Broadcast { mix: Mix.of([]), receipts: [], news: [News { id, fate }] }
+  @broadcast_at(elapsed) == Broadcast { mix: Mix.of([]), receipts: [], news: [News { id, fate }] }
 }
 
 test "a tracked packet's ending is told once, and then on request for an hour" {
@@ -361,7 +365,7 @@ test "a sender that knows its packet is held hears nothing more until it ends" {
   id = sample(3, 2).id
   relay.offer_tracked(sample(3, 2), 3s)
   _ = relay.hold(at(3s))
-  expect relay.transmit(at(3s))?.news == [News { id, fate: :held }]
+  expect relay.broadcast_at(3s)?.news == [News { id, fate: :held }]
   relay.ask(id, 4s)
   expect relay.tells(4s, id, :held)
   relay.ask(id, 5s, is_known_held: true)
@@ -384,9 +388,9 @@ test "news rides with a packet, in the room that receipts leave" {
   relay.offer_tracked(packets[0])
   relay.offer(sample(3, 4), max_wait_ms: 0)
   news = packets.map(packet => News { id: packet.id, fate: :delivered })
-  expect relay.transmit(at(0s))
+  expect relay.broadcast_at(0s)
     == Broadcast { mix: Mix.of([sample(3, 4)]), receipts: [packets[0].id], news: news[..13] }
-  expect relay.transmit(at(1s))?.news == news[13..]
+  expect relay.broadcast_at(1s)?.news == news[13..]
 }
 
 test "news doesn't hold up a packet that has waited" {
@@ -394,5 +398,5 @@ test "news doesn't hold up a packet that has waited" {
   relay.offer(sample(1, 2))
   expect relay.transmit(at(0s)) is none
   relay.ask(sample(3, 4).id, 490ms)
-  expect relay.transmit(at(490ms))?.mix == Mix.of([sample(1, 2)])
+  expect relay.broadcast_at(490ms)?.mix == Mix.of([sample(1, 2)])
 }

@@ -10,7 +10,7 @@ import ./queues { max_queue_size }
 import ./radio { Addresses, Interval, Radio }
 import ./relay { Attempts, Hold, Margin, Policy, Relay }
 import ./state { State }
-import ./wire { Frame, max_frame_bytes }
+import ./wire { max_frame_bytes }
 
 const max_unread_reports = 1024
 
@@ -105,9 +105,7 @@ fn forward(
   // They hear just what the radio received, and the radio sends just what they returned.
   claim before Relay.hear(_, frame, _) { last Radio.receive returned heard and heard == frame }
   claim after Radio.receive(_, _) returned some(_) { Relay.hear called }
-  claim before Radio.send(_, frame) {
-    last Relay.transmit returned some(broadcast) and frame == Frame.broadcast(broadcast)
-  }
+  claim before Radio.send(_, frame) { last Relay.transmit returned some(sent) and frame == sent }
 
   claim before Radio.send(_, _) { Radio.send.calls.size < Relay.transmit.calls.size }
   claim after Relay.transmit(_, _) returned some(_) { Radio.send called }
@@ -164,8 +162,8 @@ fn forward(
       }
     }
 
-    if relay.transmit(now) is some(broadcast) {
-      radio.send(:broadcast(broadcast))
+    if relay.transmit(now) is some(outgoing) {
+      radio.send(outgoing)
       if edit state is some(kept) {
         kept.note_sent(now)
         kept.note_absences(relay.absences)

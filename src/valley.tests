@@ -352,7 +352,7 @@ fn Valley.step(edit self) -> MonotonicTime {
   @give_up()
   expect @relay.queues.size() == @run.owed.size
   upcoming = @relay.upcoming(@now)
-  if @relay.transmit(@now) is some(broadcast) {
+  if @relay.transmit(@now) is some(:broadcast(broadcast)) {
     expect upcoming == Outgoing {
       packets: broadcast.mix.labels.map(label => @offered[label.id]),
       length: @conditions.length_of(wire.encode(:broadcast(broadcast)).size),
