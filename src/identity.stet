@@ -8,3 +8,6 @@ pub fn is_call_sign(bytes: [u8]) -> Bool {
 
 pub type CallSign = Text
   where is_call_sign(it.bytes), "has to be 1 to 16 characters, each from A to Z, 0 to 9, / or -"
+
+// The call sign is due at each start, and again `interval` after it last went.
+pub data Identity { call_sign: CallSign, interval: Duration }

@@ -5,6 +5,7 @@ import ./absences { Absences, Silence }
 import ./airtime { Airtime, Allowance, Burst, micros, time_on_air }
 import ./fates { Fates }
 import ./holdings { Heard, Holdings, is_vouched_for }
+import ./identity { CallSign, Identity }
 import ./mix { Mix }
 import ./packet { Packet, PacketId, VillageId }
 import ./partners
@@ -13,8 +14,8 @@ import ./queues { Patience, Queues, Waiting, max_queue_size }
 import ./schedule { Schedule }
 import ./seen { Seen }
 import ./wire {
-  Broadcast, Fate, Frame, News, NoticeBytes, Offer, broadcast_size, do_notices_fit, max_labels,
-  max_news, max_receipts, notice_bytes,
+  Broadcast, Fate, Frame, News, NoticeBytes, Offer, broadcast_size, call_sign_size, do_notices_fit,
+  max_labels, max_news, max_receipts, notice_bytes,
 }
 
 const sweep_interval = 1m
@@ -31,6 +32,7 @@ pub data Policy {
   max_attempts: Attempts,
   wake_margin: Margin,  // how late the system may wake the relay, each time
   hold: Hold? = none,
+  identity: Identity? = none,
 }
 
 fn Policy.patience(self) -> Patience {
@@ -44,6 +46,7 @@ pub data Totals {
   carried: Size = 0,     // A packet counts once for each broadcast that it's in.
   broadcasts: Size = 0,  // those that carried packets
   receipt_frames: Size = 0,
+  call_signs: Size = 0,
   airtime: Duration = 0s,
 }
 
@@ -81,8 +84,15 @@ data Notices { receipts: List<PacketId> = [], news: List<News> = [] }
 
 fn Notices.size(self) -> NoticeBytes { notice_bytes(@receipts.size, @news.size) }
 
+// What to put on a free radio. An empty group stands for a frame of notices.
+type Choice = call_sign(Identity) | group(List<Waiting>)
+
 fn time_alone(packet: Packet, allowance: Allowance) -> Duration {
   time_on_air(broadcast_size(1, 0, packet.payload.size), allowance.bit_rate)
+}
+
+fn time_to_identify(call_sign: CallSign, allowance: Allowance) -> Duration {
+  time_on_air(call_sign_size(call_sign), allowance.bit_rate)
 }
 
 // For claims: when the relay asked to be woken, and by how much its wakes have overrun the margin
@@ -102,6 +112,7 @@ pub type Relay {
   pub readonly absences: Absences = Absences.new(),
   pub readonly fates: Fates = Fates.new(),
   pub readonly totals: Totals = Totals {},
+  pub readonly call_sign_due: MonotonicTime = MonotonicTime.distant_past(),  // if there is one
   taken: Seen = Seen.new(),
   owed_receipts: List<PacketId> = [],
   next_sweep: MonotonicTime = MonotonicTime.distant_past(),
@@ -578,6 +589,13 @@ fn Relay.notices_alone(self, group: [Waiting]) -> NoticeBytes {
   if group.is_empty() { @owed_notices().size() } else { 0 }
 }
 
+// Returns the first packet that has waited, with its partners unless they'd make another late.
+fn Relay.first_in_line(self, now: MonotonicTime) -> List<Waiting> {
+  var group = @with_partners(@schedule.first_that_waited(), now)
+  if not @has_room_for(group, 0, now) { group.truncate(1) }
+  group
+}
+
 // Returns the group, unless it would make a packet that has waited late. The first of those then
 // goes instead, and alone if it has to.
 fn Relay.give_way(self, take group: List<Waiting>, now: MonotonicTime) -> List<Waiting> {
@@ -591,11 +609,7 @@ fn Relay.give_way(self, take group: List<Waiting>, now: MonotonicTime) -> List<W
       and (result.size == 1 or @has_room_for(result, 0, now))
   }
 
-  if @has_room_for(group, @notices_alone(group), now) { return group }
-
-  var instead = @with_partners(@schedule.first_that_waited(), now)
-  if not @has_room_for(instead, 0, now) { instead.truncate(1) }
-  instead
+  if @has_room_for(group, @notices_alone(group), now) { group } else { @first_in_line(now) }
 }
 
 // Notices lengthen a frame, so they may have to stay for a later one.
@@ -615,13 +629,29 @@ fn Relay.next_group(self, now: MonotonicTime) -> List<Waiting>? {
   @give_way(wanted, now)
 }
 
+// The call sign goes ahead of all else, unless it would make a packet that has waited late.
+fn Relay.next_choice(self, now: MonotonicTime) -> Choice? {
+  if @policy.identity is some(identity) and now >= @call_sign_due {
+    length = time_to_identify(identity.call_sign, @airtime.allowance)
+    if @schedule.has_room_for([], length, @airtime, now) { return :call_sign(identity) }
+    return :group(@first_in_line(now))
+  }
+
+  :group(try @next_group(now))
+}
+
 // Returns what `transmit` would send now, so that it can be saved first.
 pub fn Relay.upcoming(self, now: MonotonicTime) -> Outgoing? {
   if not @airtime.is_free(now) { return none }
-  group = try @next_group(now)
-  Outgoing {
-    packets: group.map(waiting => waiting.packet),
-    length: @length_of(group, @notices_for(group, now).size()),
+  match try @next_choice(now) {
+    :call_sign(identity) => Outgoing {
+      packets: [],
+      length: time_to_identify(identity.call_sign, @airtime.allowance),
+    }
+    :group(group) => Outgoing {
+      packets: group.map(waiting => waiting.packet),
+      length: @length_of(group, @notices_for(group, now).size()),
+    }
   }
 }
 
@@ -776,18 +806,32 @@ pub fn Relay.transmit(edit self, now: MonotonicTime) -> Frame? {
     return none
   }
 
-  group = @next_group(now) else {
+  choice = @next_choice(now) else {
     @schedule.wait(@airtime, now)
     prove @schedule.waited() == @schedule.departures
     @wakes = proof_only(Wakes { asked: now, late_micros: 0 })
     return none
   }
 
-  notices = @notices_for(group, now)
-  proof @first_may_go(group, now)
-  @owed_receipts.remove_range(0, notices.receipts.size)
-  @fates.note_told(notices.news.size)
-  :broadcast(@send(group, notices, now))
+  match choice {
+    :call_sign(identity) => @identify(identity, now)
+    :group(group) => {
+      notices = @notices_for(group, now)
+      proof @first_may_go(group, now)
+      @owed_receipts.remove_range(0, notices.receipts.size)
+      @fates.note_told(notices.news.size)
+      :broadcast(@send(group, notices, now))
+    }
+  }
+}
+
+// Builds the call sign's frame, and counts it as sent.
+fn Relay.identify(edit self, identity: Identity, now: MonotonicTime) -> Frame {
+  @wakes = proof_only(Wakes { ..@wakes, asked: now })
+  @totals.airtime += @airtime.spend(call_sign_size(identity.call_sign), now)
+  @totals.call_signs += 1
+  @call_sign_due = now + identity.interval
+  :call_sign(identity.call_sign)
 }
 
 // Builds the frame, and counts it as sent.
@@ -872,7 +916,8 @@ fn Relay.wake_time(self, now: MonotonicTime) -> MonotonicTime {
   if not @airtime.is_free(now) { return @airtime.free_at }
   leave_by = @schedule.leave_by(@airtime.allowance)
   next = @queues.most_urgent(waiting => waiting.standing is not :held)
-  wake = min(next?.due else leave_by, leave_by)
+  var wake = min(next?.due else leave_by, leave_by)
+  if @policy.identity is not none { wake = min(wake, @call_sign_due) }
   proof @may_sleep_while_waiting(now, wake, leave_by)
   wake
 }

@@ -3,8 +3,13 @@ import ./samples { at, sample, station }
 import ./wire { Fate, Question }
 
 // A byte takes a millisecond, so a broadcast of one sample takes 24 ms.
-fn new_relay(allowed: Duration = 1m, wake_margin: Margin = 0s, hold: Hold? = none) -> Relay {
-  policy = Policy { max_wait: 500ms, ack_timeout: 2s, max_attempts: 3, wake_margin, hold }
+fn new_relay(
+  allowed: Duration = 1m,
+  wake_margin: Margin = 0s,
+  hold: Hold? = none,
+  identity: Identity? = none,
+) -> Relay {
+  policy = Policy { max_wait: 500ms, ack_timeout: 2s, max_attempts: 3, wake_margin, hold, identity }
   Relay.new(policy, Allowance { airtime: allowed, period: 1m, bit_rate: 8000 })
 }
 
@@ -399,4 +404,61 @@ test "news doesn't hold up a packet that has waited" {
   expect relay.transmit(at(0s)) is none
   relay.ask(sample(3, 4).id, 490ms)
   expect relay.broadcast_at(490ms)?.mix == Mix.of([sample(1, 2)])
+}
+
+fn Relay.identifies(edit self, elapsed: Duration) -> Bool {
+  @upcoming(at(elapsed)) == Outgoing { packets: [], length: 10ms }
+    and @transmit(at(elapsed)) == Frame.call_sign("9N1RA")
+}
+
+// It has sent its call sign, which takes 10 ms, and that's next due at 4 s.
+fn identified_relay(allowed: Duration = 1m) -> Relay {
+  var relay = new_relay(allowed, identity: Identity { call_sign: "9N1RA", interval: 4s })
+  expect relay.identifies(0s) and relay.next_wake(at(0s)) == at(10ms)
+  expect relay.transmit(at(10ms)) is none
+  relay
+}
+
+test "the call sign is due at the start, and then an interval after it last went" {
+  var relay = identified_relay()
+  expect relay.next_wake(at(10ms)) == at(4s) and relay.transmit(at(4s - 1us)) is none
+  expect relay.identifies(1m) and relay.transmit(at(61s)) is none
+  expect relay.next_wake(at(61s)) == at(64s)
+  expect relay.totals == Totals { call_signs: 2, airtime: 20ms }
+}
+
+test "a call sign that the relay hears changes nothing, even if it's its own" {
+  var relay = identified_relay()
+  relay.hear(:call_sign(each("9N1RA", "9N2XY")), at(3s))
+  expect relay.transmit(at(3s)) is none and relay.identifies(4s)
+}
+
+test "the call sign goes ahead of a mix, a retry and a receipt" {
+  var relay = identified_relay()
+  relay.offer(sample(5, 6), 1s, max_wait_ms: 0)
+  expect relay.sends(1s, [sample(5, 6)])
+  for packet in [sample(5, 6), sample(1, 2), sample(2, 1)] { relay.offer(packet, 4s) }
+  expect relay.identifies(4s) and relay.transmit(at(4009ms)) is none
+  expect relay.broadcast_at(4010ms)?.receipts == [sample(5, 6).id]
+}
+
+test "the call sign gives way to a packet that has waited only if it would make it late" {
+  var relay = identified_relay()
+  has_room = each(true, false)
+  relay.offer(sample(1, 2), if has_room { 3510ms } else { 3509ms })
+  expect relay.transmit(at(3510ms)) is none
+  if has_room {
+    expect relay.identifies(4s) and relay.sends(4010ms, [sample(1, 2)])
+  } else {
+    expect relay.sends(4s, [sample(1, 2)]) and relay.identifies(4024ms)
+  }
+}
+
+test "the call sign doesn't spend the airtime that a packet has waited for, and waits for its own" {
+  // The largest frame leaves room for one call sign.
+  var relay = identified_relay(allowed: 1393ms)
+  relay.offer(sample(1, 2), 3.9s)
+  expect relay.transmit(at(3.9s)) is none and relay.sends(4s, [sample(1, 2)])
+  expect relay.next_wake(at(4s)) == at(64_024ms) and relay.transmit(at(64_023ms)) is none
+  expect relay.identifies(64_024ms)
 }

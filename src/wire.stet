@@ -85,6 +85,8 @@ pub fn Broadcast.size(self) -> Size {
   broadcast_size(u8(@mix.labels.size), notice_bytes(@receipts.size, @news.size), @mix.bytes.size)
 }
 
+pub fn call_sign_size(call_sign: CallSign) -> Size { 5 + call_sign.size }
+
 pub spec fn Broadcast.ids(self) -> [PacketId] { @mix.labels.map(label => label.id) }
 
 // These give the layout above. Each writer claims to append its part, and each reader claims that
