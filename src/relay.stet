@@ -113,6 +113,7 @@ pub type Relay {
   pub readonly fates: Fates = Fates.new(),
   pub readonly totals: Totals = Totals {},
   pub readonly call_sign_due: MonotonicTime = MonotonicTime.distant_past(),  // if there is one
+  has_just_identified: Bool = false,  // The call sign went the last time that the radio was free.
   taken: Seen = Seen.new(),
   owed_receipts: List<PacketId> = [],
   next_sweep: MonotonicTime = MonotonicTime.distant_past(),
@@ -629,9 +630,17 @@ fn Relay.next_group(self, now: MonotonicTime) -> List<Waiting>? {
   @give_way(wanted, now)
 }
 
-// The call sign goes ahead of all else, unless it would make a packet that has waited late.
+// The call sign doesn't take two turns running while anything else is ready. If airtime is short,
+// it may be due every time that the radio is free, and then no packet would ever go.
+fn Relay.is_call_signs_turn(self, now: MonotonicTime) -> Bool {
+  if now < @call_sign_due { return false }
+  not @has_just_identified
+    or (partners.choose(@queues, @holdings, now).is_empty() and @owed_notices().size() == 0)
+}
+
+// In its turn, the call sign goes unless it would make a packet that has waited late.
 fn Relay.next_choice(self, now: MonotonicTime) -> Choice? {
-  if @policy.identity is some(identity) and now >= @call_sign_due {
+  if @policy.identity is some(identity) and @is_call_signs_turn(now) {
     length = time_to_identify(identity.call_sign, @airtime.allowance)
     if @schedule.has_room_for([], length, @airtime, now) { return :call_sign(identity) }
     return :group(@first_in_line(now))
@@ -807,12 +816,14 @@ pub fn Relay.transmit(edit self, now: MonotonicTime) -> Frame? {
   }
 
   choice = @next_choice(now) else {
+    @has_just_identified = false
     @schedule.wait(@airtime, now)
     prove @schedule.waited() == @schedule.departures
     @wakes = proof_only(Wakes { asked: now, late_micros: 0 })
     return none
   }
 
+  @has_just_identified = choice is :call_sign(_)
   match choice {
     :call_sign(identity) => @identify(identity, now)
     :group(group) => {

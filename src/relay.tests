@@ -462,3 +462,18 @@ test "the call sign doesn't spend the airtime that a packet has waited for, and 
   expect relay.next_wake(at(4s)) == at(64_024ms) and relay.transmit(at(64_023ms)) is none
   expect relay.identifies(64_024ms)
 }
+
+test "the call sign takes turns with packets and receipts if it would use up all the airtime" {
+  // Any frame keeps the radio for a minute.
+  var relay = new_relay(1383ms, identity: Identity { call_sign: "9N1RA", interval: 4s })
+  packets = [sample(1, 2), sample(3, 4)]
+  for packet in packets { relay.offer(packet) }
+  for turn, packet in packets {
+    expect relay.identifies(turn * 4m) and relay.sends(turn * 4m + 2m, [packet])
+    relay.hear(:holding(station(packet.id.to), packet.id), at(turn * 4m + 2m))
+  }
+
+  relay.offer(packets[0], 7m)
+  expect relay.identifies(8m) and relay.broadcast_at(10m)?.receipts == [packets[0].id]
+  expect relay.identifies(12m) and relay.identifies(14m)
+}
