@@ -5,6 +5,7 @@ import net
 import queue
 import tasks
 import ./airtime { Allowance, BitRate, time_on_air }
+import ./identity { CallSign, Identity }
 import ./packet { PacketId }
 import ./queues { max_queue_size }
 import ./radio { Addresses, Interval, Radio }
@@ -22,6 +23,7 @@ const max_lines_per_report = (256 * max_queue_size).ceil_div(max_unread_reports)
 type Wait = Duration where 0s <= it <= 1m, "has to be from 0s to 1m"
 
 type HoldTime = Duration where it >= 0s, "can't be negative"
+type IdentifyInterval = Duration where it >= 1s, "has to be at least 1s"
 
 pub data Options {
   listen: net.Address,  // where frames arrive
@@ -37,6 +39,8 @@ pub data Options {
   state: cli.File?,  // a folder for the airtime and the retries, so that they outlast a restart
   hold: HoldTime?,  // how long to keep a packet for a village that's away. This needs --state
   away_after: Int = 3,  // with --hold, how many unanswered broadcasts mean that a village is away
+  call_sign: CallSign?,  // what the relay identifies itself as on the air
+  identify_every: IdentifyInterval = 10m,  // with --call-sign, how often to send it
 }
   where airtime <= period, "--airtime is longer than --period",
     time_on_air(max_frame_bytes, bit_rate) <= airtime,
@@ -45,14 +49,17 @@ pub data Options {
     hold is none or 1 <= away_after < attempts,
     "with --hold, --away-after has to be at least 1 and less than --attempts"
 
-pub Options is cli.Cli { state as "--state DIR", hold as "--hold TIME" }
+pub Options is cli.Cli {
+  state as "--state DIR", hold as "--hold TIME", call_sign as "--call-sign TEXT"
+}
 
 fn summary(relay: Relay) -> Text {
   totals = relay.totals
   "saved={totals.saved()} carried={totals.carried} broadcasts={totals.broadcasts}"
     + " receipt_frames={totals.receipt_frames} airtime={totals.airtime} taken={totals.taken}"
     + " delivered={totals.delivered} given_up={totals.given_up} queued={relay.queues.size()}"
-    + if relay.policy.hold is none { "" } else { " held={relay.queues.count_held()}" }
+    + (if relay.policy.hold is none { "" } else { " held={relay.queues.count_held()}" })
+    + (if relay.policy.identity is none { "" } else { " call_signs={totals.call_signs}" })
 }
 
 // Lines to print, and the packets that they give up on.
@@ -212,6 +219,10 @@ pub fn run(options: Options) {
     max_attempts: attempts,
     wake_margin,
     hold: options.hold.map(limit => Hold { limit, away_after: options.away_after }),
+    identity: options.call_sign.map(call_sign => Identity {
+      call_sign,
+      interval: options.identify_every,
+    }),
   }
 
   allowance = Allowance { airtime, period, bit_rate }

@@ -3,12 +3,13 @@ import net
 import tasks
 import server/scenarios { HostProcess, start_command }
 import ./main
-import ./wire { Broadcast }
+import ./wire { Broadcast, Frame }
 
 // The relay is station 0, and village N is station N. Each listens on port 7000 + N.
 const village_count = 4
 
 pub data Transmission { start: Duration, broadcast: Broadcast }
+pub data Identification { start: Duration, call_sign: Text }
 
 // Villages hear only the relay. Times count from the start of the scene.
 pub type Scene {
@@ -17,6 +18,8 @@ pub type Scene {
   pub unheard: List<Int> = [],  // The relay hears nothing from these villages.
   pub deaf: List<Int> = [],     // These hear nothing.
   pub readonly sent: List<Transmission> = [],
+  pub readonly call_signs: List<Identification> = [],
+  pub readonly from_villages: List<Frame> = [],
 }
 
 pub fn in_scene(play: fn(edit Scene)) {
@@ -37,18 +40,23 @@ pub fn Scene.run_until(edit self, time: Duration) {
     ) else return
 
     frame = wire.decode(bytes) else panic("stations only send frames")
-    if frame is :broadcast(broadcast) {
-      @sent.push(Transmission { start: @now(), broadcast })
+    if frame is :broadcast(broadcast) { @sent.push(Transmission { start: @now(), broadcast }) }
+    if frame is :call_sign(call_sign) {
+      @call_signs.push(Identification { start: @now(), call_sign })
+    }
+
+    if frame.sender() is some(station) {
+      @from_villages.push(frame)
+      if not @unheard.has(station.village) { @carry(bytes, 0) }
+    } else {
       for village in 1..=village_count {
         if not @deaf.has(village) { @carry(bytes, village) }
       }
-    } else if frame.sender() is some(station) and not @unheard.has(station.village) {
-      @carry(bytes, 0)
     }
   }
 }
 
-fn Scene.carry(self, bytes: [u8], station: Int) {
+pub fn Scene.carry(self, bytes: [u8], station: Int) {
   _ = Udp.send(@socket, "127.0.0.1", net.Port(7000 + station), bytes)
 }
 
