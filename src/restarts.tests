@@ -68,13 +68,15 @@ fn Air.run_for(edit self, time: Duration) {
       () => { _ = Timer.sleep(end - Clock.monotonic()) },
     ) else return
 
-    some(:broadcast(broadcast)) = wire.decode(bytes) else panic("a relay only sends broadcasts")
-    @sent.push(Transmission {
-      start: Clock.monotonic(),
-      length: (bytes.size * 8_000_000).ceil_div(9600) * 1us,
-      ids: broadcast.mix.labels.map(label => label.id),
-    })
+    (start, length) = (Clock.monotonic(), (bytes.size * 8_000_000).ceil_div(9600) * 1us)
+    frame = wire.decode(bytes)
+    if frame is some(:call_sign(_)) {
+      @sent.push(Transmission { start, length, ids: [] })
+      continue
+    }
 
+    some(:broadcast(broadcast)) = frame else panic("a relay only sends broadcasts and call signs")
+    @sent.push(Transmission { start, length, ids: broadcast.mix.labels.map(label => label.id) })
     @receipted.extend(broadcast.receipts)
     for village in @in_reach { @send(7000 + village, :broadcast(broadcast)) }
     for label in broadcast.mix.labels {
@@ -209,6 +211,7 @@ fn Air.judge_airtime(self) {
 
 // A run that holds packets, in which each of them is soon given up if its village isn't heard.
 const holding = "{tight} --away-after 1 --hold 30s"
+const identifying = "{holding} --call-sign ABCDEFGHIJKLM/-0 --identify-every 8s"
 
 // A sender forgets a packet at its first broadcast or receipt, so from then on the relay has to see
 // it through.
@@ -279,7 +282,9 @@ fn Air.play(edit self, seed: u64, options: Str) {
   @end(relay, :kill)
   relay = start_relay(options)
   @run_for(20m)
-  expect stop(relay).ends_with(if options == holding { "queued=0 held=0\n" } else { "queued=0\n" })
+  (totals, call_signs) = stop(relay).trim_end().cut_text(" call_signs=")
+  expect totals.ends_with(if options == tight { "queued=0" } else { "queued=0 held=0" })
+  expect (call_signs is not none) == (options == identifying)
 }
 
 test "the rules hold however the relay is restarted, and however slow its disk" (seed: u64) {
@@ -301,6 +306,36 @@ test "no held packet is lost, however the relay is restarted" (seed: u64) {
     air.judge_airtime()
     air.judge_packets(since.output())
     expect not since.was_logged("damaged")
+  })
+}
+
+test "the rules hold for a relay that sends its call sign, however it's restarted" (seed: u64) {
+  in_valley(() => {
+    var air = Air.new()
+    since = checkpoint()
+    air.play(seed, identifying)
+    air.judge_airtime()
+    air.judge_packets(since.output())
+    expect not since.was_logged("damaged")
+  })
+}
+
+test "each call sign counts against the allowance, whichever write is cut short" {
+  in_valley(() => {
+    var air = Air.new()
+
+    // After one call sign, the largest frame doesn't fit for a period.
+    main_host().start_service(
+      relay_line("--call-sign 9N1RA --identify-every 1s --airtime 1160ms --period 10s")
+    )
+
+    _ = tasks.all(
+      () => air.run_for(3m),
+      () => simulate(only: [:crash, :power_loss], () => wait(25s)),
+    )
+
+    for i in 1..air.sent.size { expect air.sent[i].start - air.sent[i - 1].start > 10s }
+    expect air.sent.last() is some(last) and Clock.monotonic() - last.start < 11s
   })
 }
 

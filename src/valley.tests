@@ -2,6 +2,7 @@
 // It judges the rules by what's on the air and what the villages really hold.
 import random
 import ./airtime { Allowance, BitRate }
+import ./identity { Identity }
 import ./packet { Packet, PacketId, Station, VillageId }
 import ./relay { Hold, Margin, Outgoing, Policy, Relay }
 import ./samples { at }
@@ -50,6 +51,8 @@ type Run {
   unanswered: Map<VillageId, List<Transmission>> = Map(),  // since each village was last heard
   away: Set<VillageId> = Set(),
   was_held: Set<PacketId> = Set(),  // since its last broadcast
+  call_signs: List<MonotonicTime> = [],
+  is_turn_owed: Bool = false,  // The radio hasn't been free for anything since the last call sign.
 }
 
 type Valley {
@@ -270,7 +273,31 @@ fn Valley.relay_sends(edit self, broadcast: Broadcast) {
     expect @run.was_held.has(id) or not (@run.owed.has(id) and @broadcasts_of(id).is_empty())
   }
 
-  bytes = wire.encode(:broadcast(broadcast))
+  // A call sign that's due only gives way for one turn, and then to packets that have waited.
+  if @is_call_sign_due(@now) and not @run.is_turn_owed {
+    expect ids.first() is some(lead) and @run.waited.has(lead) and @broadcasts_of(lead).is_empty()
+  }
+
+  @run.is_turn_owed = false
+  @put_on_air(:broadcast(broadcast), ids)
+}
+
+fn Valley.is_call_sign_due(self, time: MonotonicTime) -> Bool {
+  identity = @conditions.policy.identity else return false
+  last = @run.call_signs.last() else return true
+  time >= last + identity.interval
+}
+
+fn Valley.relay_identifies(edit self, call_sign: Text) {
+  expect @is_call_sign_due(@now) and @conditions.policy.identity?.call_sign == call_sign
+  if @run.is_turn_owed { expect @run.owed.all(id => @is_held(id) or @now < @due(id)) }
+  @run.call_signs.push(@now)
+  @run.is_turn_owed = true
+  @put_on_air(:call_sign(call_sign), [])
+}
+
+fn Valley.put_on_air(edit self, outgoing: Frame, ids: [PacketId]) {
+  bytes = wire.encode(outgoing)
   length = @conditions.length_of(bytes.size)
   sent = Transmission { start: @now, length, ids }
   @run.transmissions.push(sent)
@@ -352,13 +379,21 @@ fn Valley.step(edit self) -> MonotonicTime {
   @give_up()
   expect @relay.queues.size() == @run.owed.size
   upcoming = @relay.upcoming(@now)
-  if @relay.transmit(@now) is some(:broadcast(broadcast)) {
-    expect upcoming == Outgoing {
-      packets: broadcast.mix.labels.map(label => @offered[label.id]),
-      length: @conditions.length_of(wire.encode(:broadcast(broadcast)).size),
+  if @relay.transmit(@now) is some(frame) {
+    length = @conditions.length_of(wire.encode(frame).size)
+    match frame {
+      :broadcast(broadcast) => {
+        packets = broadcast.mix.labels.map(label => @offered[label.id])
+        expect upcoming == Outgoing { packets, length }
+        @relay_sends(broadcast)
+      }
+      :call_sign(call_sign) => {
+        expect upcoming == Outgoing { packets: [], length }
+        @relay_identifies(call_sign)
+      }
+      else => panic("a relay only sends broadcasts and call signs")
     }
 
-    @relay_sends(broadcast)
     @hold()
     @give_up()
   } else {
@@ -395,6 +430,8 @@ fn Valley.run_for(edit self, time: Duration) {
 // have been past its limit, due to be retried or given up, or in a backlog, unless it was held.
 fn Valley.judge_silence(edit self, time: MonotonicTime) {
   if not @could_transmit(time) { return }
+  expect not @is_call_sign_due(time)
+  @run.is_turn_owed = false
   for id in @run.owed {
     if @is_held(id) { continue }
     expect time < @due(id) and not @is_in_backlog(id)
@@ -417,11 +454,16 @@ fn Valley.send_at_random(edit self, size: Int) {
   @villages[from].submit(message, @now)
 }
 
+fn Valley.is_settled(self) -> Bool {
+  @villages.all(village => village.unconfirmed.is_empty())
+    and @relay.queues.size() == 0
+    and @offered.all((id, _) => @printed.has(id) or @run.given_up.has(id) or @excused.has(id))
+    and @trackers.all(tracker => tracker.on_their_way.is_empty())
+}
+
 fn Valley.finish(edit self) {
   @run_for(24h)
-  expect @villages.all(village => village.unconfirmed.is_empty()) and @relay.queues.size() == 0
-  expect @offered.all((id, _) => @printed.has(id) or @run.given_up.has(id) or @excused.has(id))
-  expect @trackers.all(tracker => tracker.on_their_way.is_empty())
+  expect @is_settled()
   @judge_totals()
 }
 
@@ -430,7 +472,7 @@ fn Valley.judge_totals(self) {
   expect totals.taken == @run.limits.size and totals.given_up == @run.given_up.size
   expect totals.taken == totals.delivered + totals.given_up + @run.owed.size
   expect totals.saved() == @run.transmissions.sum(sent => max(sent.ids.size - 1, 0))
-  expect totals.airtime == @airtime_since(at(0s))
+  expect totals.airtime == @airtime_since(at(0s)) and totals.call_signs == @run.call_signs.size
 }
 
 type VillageCount = Int where 2 <= it <= 6
@@ -609,6 +651,40 @@ test "the rules hold when villages come and go, and their senders track their pa
 
   for village in valley.cut_off.keys() { valley.reconnect(village) }
   valley.finish()
+}
+
+table Identifying | identity: Identity {
+  constant        | Identity { call_sign: "ABCDEFGHIJKLM/-0", interval: 1s }
+  frequent        | Identity { call_sign: "A", interval: 3s }
+  seldom          | Identity { call_sign: "9N1RA", interval: 1m }
+}
+
+test "the rules hold while the relay sends its call sign, and that never stops" (
+  seed: u64,
+  weather: Weather,
+  identifying: Identifying,
+  has_hold: Bool,
+  tracking: Percent,
+) {
+  var conditions = Conditions { ..weather.conditions(), tracking }
+  conditions.policy.identity = identifying.identity
+  if has_hold { conditions.policy.hold = Holding.brief.hold }
+  var valley = Valley.new(conditions, seed)
+  for _ in 0..20 {
+    valley.send_and_pause()
+    if valley.happens(4) { valley.restart_relay() }
+  }
+
+  // A whole day of call signs would take too long, so this stops once the packets have ended.
+  while not valley.is_settled() {
+    expect valley.now < at(24h)
+    valley.run_for(10s)
+  }
+
+  valley.judge_totals()
+  sent = valley.run.call_signs.size
+  valley.run_for(identifying.identity.interval + 2 * conditions.period)
+  expect valley.run.call_signs.size > sent
 }
 
 fn Valley.reconnect(edit self, village: Int) {
