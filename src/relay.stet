@@ -113,11 +113,11 @@ pub type Relay {
   pub readonly fates: Fates = Fates.new(),
   pub readonly totals: Totals = Totals {},
   pub readonly call_sign_due: MonotonicTime = MonotonicTime.distant_past(),  // if there is one
-  has_just_identified: Bool = false,  // The call sign went the last time that the radio was free.
+  pub readonly has_just_identified: Bool = false,  // the last time that the radio was free
   taken: Seen = Seen.new(),
   owed_receipts: List<PacketId> = [],
   next_sweep: MonotonicTime = MonotonicTime.distant_past(),
-  pub readonly carried: ProofOnly<List<List<PacketId>>> = proof_only([]),  // by each frame so far
+  pub readonly carried: ProofOnly<List<List<PacketId>>> = proof_only([]),  // by each Broadcast
   pub readonly wakes: ProofOnly<Wakes> =
     proof_only(Wakes { asked: MonotonicTime.distant_future(), late_micros: 0 }),
 }
@@ -214,7 +214,7 @@ pub type Relay {
 
   // Every frame is still on the allowance's books, and the saving is counted over all of them.
   claim every pub method except [transmit] { @carried == old @carried }
-  claim @airtime.history.size == @airtime.earlier.size + @carried.size
+  claim @airtime.history.size == @airtime.earlier.size + @carried.size + @totals.call_signs
   claim @totals.carried == @carried.sum(ids => ids.size)
   claim @totals.broadcasts == @carried.count(ids => ids.size > 0)
 
@@ -592,6 +592,11 @@ fn Relay.notices_alone(self, group: [Waiting]) -> NoticeBytes {
 
 // Returns the first packet that has waited, with its partners unless they'd make another late.
 fn Relay.first_in_line(self, now: MonotonicTime) -> List<Waiting> {
+  proved require @schedule.first_that_waited() is some(id) and @schedule.get(id) is not none
+  claim @may_send(result, now) and result.size > 0
+  claim @schedule.first_that_waited() == result[0].packet.id
+  claim result.size == 1 or @has_room_for(result, 0, now)
+
   var group = @with_partners(@schedule.first_that_waited(), now)
   if not @has_room_for(group, 0, now) { group.truncate(1) }
   group
@@ -630,6 +635,10 @@ fn Relay.next_group(self, now: MonotonicTime) -> List<Waiting>? {
   @give_way(wanted, now)
 }
 
+pub spec fn Relay.is_call_sign_due(self, now: MonotonicTime) -> Bool {
+  @policy.identity is not none and now >= @call_sign_due
+}
+
 // The call sign doesn't take two turns running while anything else is ready. If airtime is short,
 // it may be due every time that the radio is free, and then no packet would ever go.
 fn Relay.is_call_signs_turn(self, now: MonotonicTime) -> Bool {
@@ -638,11 +647,14 @@ fn Relay.is_call_signs_turn(self, now: MonotonicTime) -> Bool {
     or (partners.choose(@queues, @holdings, now).is_empty() and @owed_notices().size() == 0)
 }
 
+fn Relay.has_room_to_identify(self, call_sign: CallSign, now: MonotonicTime) -> Bool {
+  @schedule.has_room_for([], time_to_identify(call_sign, @airtime.allowance), @airtime, now)
+}
+
 // In its turn, the call sign goes unless it would make a packet that has waited late.
 fn Relay.next_choice(self, now: MonotonicTime) -> Choice? {
   if @policy.identity is some(identity) and @is_call_signs_turn(now) {
-    length = time_to_identify(identity.call_sign, @airtime.allowance)
-    if @schedule.has_room_for([], length, @airtime, now) { return :call_sign(identity) }
+    if @has_room_to_identify(identity.call_sign, now) { return :call_sign(identity) }
     return :group(@first_in_line(now))
   }
 
@@ -744,34 +756,56 @@ pub fn Relay.transmit(edit self, now: MonotonicTime) -> Frame? {
   }
 
   // Every frame is charged to the allowance.
+  claim result is none | some(:broadcast(_) | :call_sign(_))
   claim if result is some(:broadcast(sent)) {
     @airtime.history
       == old @airtime.history
         + [Burst { start: now, length: time_on_air(sent.size(), @airtime.allowance.bit_rate) }]
   }
 
+  claim if result is some(:call_sign(call_sign)) {
+    length = time_on_air(call_sign_size(call_sign), @airtime.allowance.bit_rate)
+    @airtime.history == old @airtime.history + [Burst { start: now, length }]
+      and (old self).upcoming(now) == Outgoing { packets: [], length }
+      and (old @schedule).is_cleared_by([], now + length)
+  }
+
   // Once any packet's wait has ended, it goes if the radio is free, or one that's as late does, or
-  // the first of those that have waited for a partner. A backlog gives way to any other.
+  // the first of those that have waited for a partner. A backlog gives way to any other. The call
+  // sign may go first, but never twice running.
   claim every _, queue in old @queues.by_destination {
     every waiting in queue {
       if waiting.standing is not :held and waiting.due <= now and (old @airtime).is_free(now) {
-        result is some(:broadcast(sent)) and sent.mix.labels.size > 0 and any lead: Waiting {
-          (old @queues).has(lead)
-            and (waiting.standing is :backlog
-              or (lead.standing is :ordinary and lead.due <= waiting.due)
-              or (old @schedule).first_that_waited() == lead.packet.id)
-            and sent.mix.labels[0].id == lead.packet.id
+        if result is some(:call_sign(_)) {
+          not old @has_just_identified
+        } else {
+          result is some(:broadcast(sent)) and sent.mix.labels.size > 0 and any lead: Waiting {
+            (old @queues).has(lead)
+              and (waiting.standing is :backlog
+                or (lead.standing is :ordinary and lead.due <= waiting.due)
+                or (old @schedule).first_that_waited() == lead.packet.id)
+              and sent.mix.labels[0].id == lead.packet.id
+          }
         }
       }
     }
   }
 
-  // The usual choice is only set aside if it would make a packet that has waited late.
+  claim @has_just_identified
+    == if (old @airtime).is_free(now) {
+      result is some(:call_sign(_))
+    } else {
+      old @has_just_identified
+    }
+
+  // The usual choice is only set aside if it would make a packet that has waited late, or to make
+  // way for the call sign.
   spec usual = partners.choose(old @queues, old @holdings, now)
   claim if result is some(:broadcast(sent))
       and usual.size > 0
       and (old self).has_room_for(usual, 0, now) {
     sent.ids() == usual.map(waiting => waiting.packet.id)
+      or ((old self).is_call_sign_due(now) and (old @schedule).first_that_waited() == sent.ids()[0])
   }
 
   claim @has_acted_at(now)
@@ -838,6 +872,11 @@ pub fn Relay.transmit(edit self, now: MonotonicTime) -> Frame? {
 
 // Builds the call sign's frame, and counts it as sent.
 fn Relay.identify(edit self, identity: Identity, now: MonotonicTime) -> Frame {
+  proved require @has_room_to_identify(identity.call_sign, now)
+
+  spec length = time_to_identify(identity.call_sign, @airtime.allowance)
+  proof @slack_is_harmless([], Burst { start: now, length })
+  prove @schedule.left_by([]) == @schedule.waited()
   @wakes = proof_only(Wakes { ..@wakes, asked: now })
   @totals.airtime += @airtime.spend(call_sign_size(identity.call_sign), now)
   @totals.call_signs += 1

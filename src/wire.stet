@@ -224,6 +224,7 @@ pub fn encode(frame: Frame) -> List<u8> {
 
   // The relay is charged airtime for every byte that it sends.
   claim if frame is :broadcast(broadcast) { result.size == broadcast.size() }
+  claim if frame is :call_sign(call_sign) { result.size == call_sign_size(call_sign) }
 
   var out = List<u8>()
   match frame {
