@@ -218,6 +218,14 @@ pub type Relay {
   claim @totals.carried == @carried.sum(ids => ids.size)
   claim @totals.broadcasts == @carried.count(ids => ids.size > 0)
 
+  // Nothing that it hears, holds or gives up brings the call sign forward or puts it off.
+  claim every pub method except [transmit] {
+    @call_sign_due == old @call_sign_due
+      and @has_just_identified == old @has_just_identified
+      and @totals.call_signs == old @totals.call_signs
+      and @turns_ahead_of_call_sign() <= (old self).turns_ahead_of_call_sign()
+  }
+
   // No two packets ever share more than one broadcast.
   claim every i in 0..@carried.size, j in 0..i {
     every a in @carried[i], b in @carried[i] {
@@ -237,6 +245,7 @@ pub type Relay {
 pub fn Relay.new(policy: Policy, allowance: Allowance) -> Relay {
   claim result.policy == policy and result.airtime.allowance == allowance
   claim result.holdings.frames == [] and result.carried == [] and result.totals == Totals {}
+  claim result.call_sign_due == MonotonicTime.distant_past() and not result.has_just_identified
 
   Relay { policy, airtime: Airtime.new(allowance) }
 }
@@ -254,6 +263,7 @@ pub fn Relay.resume(
   claim result.airtime.history == earlier
   claim result.holdings.frames == [] and result.carried == []
   claim result.totals == Totals { taken: retries.size }
+  claim result.call_sign_due == MonotonicTime.distant_past() and not result.has_just_identified
 
   // Each packet is due at once, with the attempts and the partners that it has had.
   claim every retry in retries { result.queues.get(retry.packet.id) == retry.due_at(now) }
@@ -458,6 +468,7 @@ pub fn Relay.hold(edit self, now: MonotonicTime) -> HoldChanges {
   var held = List<PacketId>()
   villages = @absences.away()
   for done, village in villages {
+    invariant @schedule.waited() == (old @schedule).waited()
     invariant every other in villages[..done] { @holds_all_for(other) }
     invariant every id: PacketId {
       held.has(id)
@@ -478,6 +489,7 @@ pub fn Relay.hold(edit self, now: MonotonicTime) -> HoldChanges {
 
 fn Relay.hold_for(edit self, village: VillageId) -> List<PacketId> {
   proved require @absences.is_away(village)
+  claim @schedule.waited() == (old @schedule).waited()
   claim every id: PacketId {
     if id.to == village
         and (old @schedule).get(id)?.has_waited != true
@@ -639,6 +651,11 @@ pub spec fn Relay.is_call_sign_due(self, now: MonotonicTime) -> Bool {
   @policy.identity is not none and now >= @call_sign_due
 }
 
+// The most frames that may go before a call sign that's due.
+pub spec fn Relay.turns_ahead_of_call_sign(self) -> Int {
+  @schedule.waited().size + if @has_just_identified { 1 } else { 0 }
+}
+
 // The call sign doesn't take two turns running while anything else is ready. If airtime is short,
 // it may be due every time that the radio is free, and then no packet would ever go.
 fn Relay.is_call_signs_turn(self, now: MonotonicTime) -> Bool {
@@ -770,6 +787,27 @@ pub fn Relay.transmit(edit self, now: MonotonicTime) -> Frame? {
       and (old @schedule).is_cleared_by([], now + length)
   }
 
+  // It sends only its own call sign, and only when that's due, which is next an interval later.
+  claim if result is some(:call_sign(call_sign)) {
+    @policy.identity is some(identity)
+      and call_sign == identity.call_sign
+      and now >= old @call_sign_due
+      and @call_sign_due == now + identity.interval
+      and @totals.call_signs == old @totals.call_signs + 1
+  } else {
+    @call_sign_due == old @call_sign_due and @totals.call_signs == old @totals.call_signs
+  }
+
+  // No traffic can keep the call sign off the air. Once it's due, a free radio sends it, or else a
+  // frame that brings its turn nearer.
+  claim if (old self).is_call_sign_due(now) and result is not some(:call_sign(_)) {
+    if (old @airtime).is_free(now) {
+      result is not none and @turns_ahead_of_call_sign() < (old self).turns_ahead_of_call_sign()
+    } else {
+      @turns_ahead_of_call_sign() == (old self).turns_ahead_of_call_sign()
+    }
+  }
+
   // Once any packet's wait has ended, it goes if the radio is free, or one that's as late does, or
   // the first of those that have waited for a partner. A backlog gives way to any other. The call
   // sign may go first, but never twice running.
@@ -899,6 +937,11 @@ fn Relay.send(edit self, group: [Waiting], notices: Notices, now: MonotonicTime)
     == old @airtime.history
       + [Burst { start: now, length: time_on_air(result.size(), @airtime.allowance.bit_rate) }]
   claim @totals.saved() == (old @totals).saved() + max(group.size - 1, 0)
+  claim @schedule.waited().size <= (old @schedule).waited().size
+  claim if group.size > 0 and (old @schedule).first_that_waited() == group[0].packet.id {
+    @schedule.waited().size < (old @schedule).waited().size
+  }
+
   claim every id: PacketId {
     if ids.has(id) {
       (old @queues).get(id) is some(before)
@@ -920,6 +963,7 @@ fn Relay.send(edit self, group: [Waiting], notices: Notices, now: MonotonicTime)
   @wakes = proof_only(Wakes { ..@wakes, asked: now })
   length = @airtime.spend(broadcast.size(), now)
   @queues.mark_sent(carried, now + length + @policy.ack_timeout)
+  proof @schedule.leaves_fewer(carried)
   @schedule.remove_all(carried)
   if @policy.hold is some(hold) {
     for id in carried { @absences.count(id.to, now + length, hold.away_after) }
@@ -944,6 +988,9 @@ pub fn Relay.next_wake(edit self, now: MonotonicTime) -> MonotonicTime {
       waiting.standing is :held or result <= max(waiting.due, @airtime.free_at)
     }
   }
+
+  // Nor does it sleep through the time for its call sign.
+  claim @policy.identity is none or result <= max(@call_sign_due, @airtime.free_at)
 
   // It's back as soon as the radio is, so that no packet waits without being marked.
   claim if not @airtime.is_free(now) { result == @airtime.free_at }

@@ -59,6 +59,7 @@ pub type Village {
   // `hear` and `transmit` have their own claims about these.
   claim every pub method except [hear, transmit] { identical(@pool, old @pool) }
   claim every pub method except [hear] { identical(@delivered, old @delivered) }
+  claim every pub method except [hear] { @last_call_sign == old @last_call_sign }
 
 pub fn Village.new(station: Station, resend_after: Duration) -> Village {
   Village { station, resend_after }
@@ -209,6 +210,19 @@ pub fn Village.hear(edit self, frame: Frame, now: MonotonicTime) -> Reaction {
   }
 
   claim @pool.honors(old @pool, now)
+
+  // A call sign is passed on just when it differs from the last, and isn't delivered or answered.
+  claim if frame is :call_sign(heard) {
+    @last_call_sign == heard
+      and result
+        == if old @last_call_sign == heard {
+          Reaction {}
+        } else {
+          Reaction { new_call_sign: heard }
+        }
+  } else {
+    @last_call_sign == old @last_call_sign and result.new_call_sign is none
+  }
 
   // It goes on offering a packet until it hears that the packet has got further.
   claim @unconfirmed

@@ -129,3 +129,11 @@ pub proof fn Schedule.after_first(self, id: PacketId) {
       == @departures[first + 1..].filter(other => other.has_waited and not [id].has(other.id))
   }
 }
+
+// A frame leaves no more packets that have waited than there were, and fewer if it has the first.
+pub proof fn Schedule.leaves_fewer(self, carried: [PacketId]) {
+  claim @left_by(carried).size <= @waited().size
+  claim if @first_that_waited() is some(id) and carried.has(id) {
+    @left_by(carried).size < @waited().size
+  }
+}
