@@ -3,7 +3,7 @@
 ## Open questions
 - Does the license allow the call sign to be late? The ticket has it go as soon as it can, but
   doesn't name the rules below, so they win. It waits for the allowance (4, 9), which on a busy
-  relay may take up to a `--period`. It lets a packet that has waited keep its limit (3). And it
+  relay may take a `--period`. It lets a packet that has waited keep its limit (3). And it
   takes turns with packets where it would otherwise use up all the airtime (5, 13).
 - Should a bad `--identify-every` be refused without `--call-sign`, where it does nothing? It is,
   since the ticket has the relay exit with 2 if either is bad.
@@ -89,7 +89,8 @@
 - If the call sign would make a packet that has waited late, the first of those goes instead. No
   packet waits for a partner while the call sign is due, so they run out.
 - If the call sign is due again before the radio has been free for anything else, one other frame
-  goes first, if any is ready. Each run starts with the call sign's turn.
+  goes first, if any is ready. Each run starts with the call sign's turn. So if call signs alone
+  use up the allowance, packets wait for a run that lasts until its second turn.
 - With `--state`, the time spent off runs from the relay's last save to its next start, by the
   system's clock, and is none if that has gone back. A frame that was about to go at a cut is
   charged from the next start. Saved frames may count for up to a thousandth of a period too long.

@@ -4,7 +4,7 @@ A relay forwards packets among villages that can't reach one another. When each 
 holds the packets meant for the others, having sent or overheard them, the relay combines them by
 exclusive-or into one broadcast. It waits briefly for such partners, retries what isn't acknowledged
 in new combinations, keeps to an airtime allowance, and reports how many transmissions it saved. It
-can hold packets for a village that's away, and tell their sender how they end.
+can hold packets for a village that's away, tell their sender how they end, and send its call sign.
 
 ## Running it
 Build it with `stet release -o out/mixer`. `mixer relay` runs on the ridge and `mixer village` in
@@ -40,6 +40,26 @@ Village 1 prints `2 Send rice`, village 2 prints `1 Is the pass open?`, and the 
   `receipt_frames` carried no packet, and only told a sender to stop repeating one, or gave it news.
 
 src/wire.stet describes the frames, and NOTES.md has the finer rules.
+
+## The call sign
+If the relay's license says that it has to identify itself, give it `--call-sign`:
+
+```sh
+out/mixer relay --listen 127.0.0.1:7000 --in-range 127.0.0.1:7001 \
+  --call-sign 9N1RA --identify-every 8m
+```
+
+- **A call sign** has 1 to 16 characters, from `A` to `Z`, digits, `/` and `-`. Write one that
+  begins with `-` as `--call-sign=-A`. Its frame is the byte 8, the call sign and the checksum.
+- **It's due** when the relay starts, and again `--identify-every` after it last went. That's 10m by
+  default, and at least 1s.
+- **It goes ahead of the queues,** but keeps to the allowance, and doesn't make a packet that has
+  waited for a partner late. A relay that's short of airtime may send it a `--period` late, and later
+  if a packet has to go first, so **set `--identify-every` well below what the license asks.**
+- **The totals** end with `call_signs=N`. Call signs count in `airtime`, and not in `broadcasts` or
+  `receipt_frames`.
+- **A village** logs `the relay is 9N1RA` on standard error when it first hears a call sign, and
+  whenever that changes. Older versions just drop the frame.
 
 ## Villages that are away
 **Give a real relay `--hold 1h`,** or as long as a village may be off, along with `--state DIR`.
@@ -121,11 +141,17 @@ These are about one run of the relay or of a village.
   allowance, if every wake comes within `--wake-margin`. Otherwise it's late by no more than the
   wakes have overrun that, in all, since the relay last chose to wait. The relay never sleeps for
   longer than these rules ask, but how promptly the system wakes it isn't proved.
-- **No idling.** Once the deadline of a packet that isn't held has passed, the relay sends packets
-  whenever the radio is free, and never asks to sleep past that time. The radio is free as soon as
-  its frame has ended and the allowance has room for the largest one. The earliest deadline goes
-  first, and a backlog after any other that's due, unless the schedule says that this would make a
-  packet that has waited late. That it says so no more often than it has to is only tested.
+- **No idling.** Once the deadline of a packet that isn't held has passed, the relay sends packets or
+  its call sign whenever the radio is free, but never the call sign twice running, and never asks to
+  sleep past that time. The radio is free as soon as its frame has ended and the allowance has room
+  for the largest one. The earliest deadline goes first, and a backlog after any other that's due,
+  unless the schedule says that this would make a packet that has waited late, or one of those is
+  making way for the call sign. That it says so no more often than it has to is only tested.
+- **The call sign.** The relay sends only its own, never before it's due, and none if it has none.
+  It's due at the start and an interval after it last went, and the relay never asks to sleep past
+  that while the radio is free. Once it's due, the relay uses every free moment, and sends no more
+  frames ahead of it than there are packets that have waited, plus one if the call sign had the last
+  turn. That those packets only go first when they have to, and what a village logs, is only tested.
 - **Holding.** No packet is broadcast for a village that the relay has found to be away, except one
   that had waited for a partner. Any frame from the village ends that, and no packet is left held
   for a village that isn't away. Counting unanswered broadcasts, waking when a village is due to be
@@ -167,14 +193,16 @@ That partners are found at all, that a sender's repeats and the relay's receipts
 through in the end, and all that spans several stations or a restart. src/valley.tests judges the
 rules from what's on the air and what the villages really hold, with frames lost, late, repeated and
 out of order, with the relay woken late, with villages coming and going and tracking their lines,
-and with villages and the relay restarting. src/schedule.tests compares the schedule with a slow
-model. src/main.tests, src/holds.tests and src/tracking.tests run the commands together.
-src/restarts.tests runs the relay with `--state`, with and without `--hold`, and judges its airtime
-and its packets over all its runs: stopped, killed and cut off from power at drawn times and at each
-write, with its disk slow, its clock set back and its output closed. Without `--hold`, the disk also
-fails. src/journal.tests tears and damages the saved file.
+with the relay sending its call sign, and with villages and the relay restarting. src/schedule.tests
+compares the schedule with a slow model. src/main.tests, src/holds.tests, src/tracking.tests and
+src/call_signs.tests run the commands together. src/restarts.tests runs the relay with `--state`,
+with and without `--hold` and `--call-sign`, and judges its airtime and its packets over all its
+runs: stopped, killed and cut off from power at drawn times and at each write, with its disk slow,
+its clock set back and its output closed. With neither, the disk also fails. src/journal.tests tears
+and damages the saved file.
 
 On real sockets, test/run.sh sends 6,000 of the largest packets, and test/cuts.sh sends 1,500
 through a relay that keeps being killed. test/hold.sh holds and tracks three full queues through two
-kills. test/unread.sh runs both commands with output that nobody reads, and test/long_line.sh
-measures a village's memory on a line of 500 MB.
+kills. test/call_sign.sh has a busy relay send its call sign every second. test/unread.sh runs both
+commands with output that nobody reads, and test/long_line.sh measures a village's memory on a line
+of 500 MB.
