@@ -35,7 +35,8 @@ Village 1 prints `2 Send rice`, village 2 prints `1 Is the pass open?`, and the 
   the rest. It prints its totals every minute and when it stops.
 - **A packet that has waited for a partner** starts by its limit, even if it has to leave early and
   alone. One that has only waited for the radio or for airtime may be late. The relay allows for the
-  system to wake it 5 ms late each time, so raise `--wake-margin` on a slow or busy machine.
+  system to wake it 5 ms late each time, so raise `--wake-margin` on a slow or busy machine, or with
+  a `--max-wait` over 5s.
 - **In the totals,** `saved` is `carried` less `broadcasts`, with retries counted in both.
   `receipt_frames` carried no packet, and only told a sender to stop repeating one, or gave it news.
 
@@ -122,71 +123,75 @@ one's.
   relay is using it, the relay says why and exits with 1.
 
 ## What's proved
-These are about one run of the relay or of a village.
+The proofs are about one run of the relay or of a village, and mostly about its *rules*: the code
+that's given each frame and the time, and decides what to send. It's proved that both commands give
+their rules the time as they last read it, and that the relay passes frames unchanged between its
+rules and its radio. The options, the sockets, the timers, the log, the relay's reports, the exit
+codes and reading and writing lines of text are only tested. So is the rest of a village's loop,
+apart from printing packets.
 
-- **Mixing.** Packets are combined only if each receiver has itself offered or reported all the
-  others, in frames that the relay heard in the last five minutes. The session that said so is the
-  last one heard from that village, and no newer one had appeared in the five minutes before. A
-  village keeps what it offers or reports for ten minutes. So a receiver really holds the others
-  unless it has restarted unnoticed, or the report and the mix took over five minutes to cross the
-  air. That last step, across the air, is only tested.
-- **Decoding.** Each broadcast is a mix of packets as they were offered, and every frame survives
-  being written and read. A village that hears only true packets and mixes of them delivers the
-  original bytes and length, and it does deliver whenever it holds the rest of a mix. No datagram
-  can crash the code that reads frames. Reading and writing lines of text is only tested.
-- **Waiting.** A packet's deadline is the earlier of the relay's limit and its own, and stays as it
-  was set until the packet is broadcast or held. If the relay is silent when it could transmit,
-  every packet that's yet to go, and was never held, counts as having waited. Each of those starts
-  by its deadline, even if its village goes away and whatever competes for the radio and the
-  allowance, if every wake comes within `--wake-margin`. Otherwise it's late by no more than the
-  wakes have overrun that, in all, since the relay last chose to wait. The relay never sleeps for
-  longer than these rules ask, but how promptly the system wakes it isn't proved.
-- **No idling.** Once the deadline of a packet that isn't held has passed, the relay sends packets or
-  its call sign whenever the radio is free, but never the call sign twice running, and never asks to
-  sleep past that time. The radio is free as soon as its frame has ended and the allowance has room
-  for the largest one. The earliest deadline goes first, and a backlog after any other that's due,
-  unless the schedule says that this would make a packet that has waited late, or one of those is
-  making way for the call sign. That it says so no more often than it has to is only tested.
+Below, the radio is *free* when its last frame has ended and the allowance has room for the largest
+frame. A packet *has waited* if the relay was ever silent on a free radio between taking it and
+first broadcasting or holding it.
+
+- **Mixing.** Packets are combined only if each receiver has told the relay, in the last five
+  minutes, that it holds all the others. The relay believes only the run of a village that it last
+  heard, and not if a newer run had appeared in the five minutes before that. A village keeps what
+  it says it holds for ten minutes. That this covers the time to cross the air is only tested, and a
+  village that has restarted unnoticed may get a mix that it can't decode.
+- **Decoding.** Each broadcast is a mix of packets as they were offered. A village that holds the
+  rest of a mix gets its own packet, with the original bytes and length, provided that no frame it
+  heard was forged. Every frame reads back as it was written, and no datagram can crash the code
+  that reads frames.
+- **Delivery.** A village delivers only its own packets and none of them twice, and prints each
+  before it acknowledges it.
+- **Waiting.** A packet's deadline is the earlier of the relay's limit and its own. A packet that
+  has waited starts by its deadline, whatever else happens, if the relay always acts within
+  `--wake-margin` of when it asked to wake. Otherwise it's late by no more than those overruns add
+  up to, since the relay last chose to wait. That the relay does act in time isn't proved. Even an
+  idle machine may overrun the default margin with a `--max-wait` over 5s, or with tens of thousands
+  of packets held (see REVIEWS.md).
+- **No idling.** While a packet is past its deadline and isn't held, the relay uses every moment
+  that the radio is free, and doesn't send its call sign twice running. The earliest deadline goes
+  first, and a backlog after the other packets that are due. But a packet that has waited may go
+  ahead, to stay on time or to make way for the call sign. That it only does so when it has to is
+  only tested.
 - **The call sign.** The relay sends only its own, never before it's due, and none if it has none.
-  It's due at the start and an interval after it last went, and the relay never asks to sleep past
-  that while the radio is free. Once it's due, the relay uses every free moment, and sends no more
-  frames ahead of it than there are packets that have waited, plus one if the call sign had the last
-  turn. That those packets only go first when they have to, and what a village logs, is only tested.
+  It's due at the start, and `--identify-every` after it last went. From then on the relay uses
+  every moment that the radio is free. It sends at most one frame first for each packet that has
+  waited, and one more if the call sign had the last turn. That limits the frames ahead of it, and
+  not how late it is.
 - **Holding.** No packet is broadcast for a village that the relay has found to be away, except one
-  that had waited for a partner. Any frame from the village ends that, and no packet is left held
-  for a village that isn't away. Counting unanswered broadcasts, waking when a village is due to be
-  away or a hold runs out, and the backlog's order are only tested.
+  that had waited. No packet stays held once the relay finds that its village is back. Finding that
+  a village is away or back, sending its backlog at once and in order, and waking when a hold runs
+  out are only tested.
 - **Tracking.** The relay says that a packet was delivered only if it has heard the destination
-  acknowledge it. A sender counts a line as delivered only on that news, or on the acknowledgment
-  itself. Matching packets to line numbers, the other three fates, and that each line gets exactly
+  acknowledge it. A sender reports a line as delivered only on that news, or on the acknowledgment
+  itself. Matching packets to line numbers, the other three reports, and that each line gets exactly
   one ending are only tested.
 - **Airtime.** Each frame is charged for all its bytes, and no period, wherever it starts, is
-  charged more than the allowance. That counts the frames of earlier runs that the rules are given.
-  If those alone overfill a period, as they may under a lowered `--airtime`, this run adds nothing
-  to it. The rules also check on every call that the radio is free.
+  charged more than the allowance. That includes whatever airtime was read back from earlier runs.
+  If that alone overfills a period, as it may under a lowered `--airtime`, this run adds nothing to
+  it. The rules also check before every frame that the radio is free.
 - **Retries.** A packet is taken once, and stays queued until its destination acknowledges it or
   it's given up. It's due again `--ack-timeout` after each broadcast, unless it's held first. It's
   given up only when its last attempt has gone unanswered, or it's held and `--hold` has passed
-  since it was taken. No two packets share more than one broadcast. A village keeps a packet to
-  offer until it hears it broadcast or acknowledged, or gets a receipt or news that the relay knows
-  of it. Neither of those is sent for a queued packet before it has been broadcast or held. That
-  each give-up is printed is only tested.
-- **Saving.** With `--state`, no frame goes until its packets and length are noted as the next, and
-  a save has succeeded since. A packet is noted as soon as it's held. The ledger that's saved keeps
-  a packet from when it's noted as sent or held until it's noted as finished. Given saved packets,
-  the rules queue each one, due at once and with its attempts, never mix it with an old partner, and
-  know nothing of what villages hold. That it's noted as sent and as finished at the right times,
-  what's on the disk after a cut, reading it back and the time spent off are only tested. So the
-  allowance and the packets, held or not, are only tested across a restart.
-- **Delivery.** A village delivers only its own packets and none of them twice, and prints each
-  before it acknowledges it.
+  since it was taken. No two packets share more than one broadcast.
+- **Confirming.** A village keeps a packet to offer until it hears it broadcast or acknowledged, or
+  the relay confirms it by a receipt or by news. The relay doesn't confirm a queued packet until it
+  has broadcast or held it.
+- **Saving.** With `--state`, no frame goes until it's noted in the relay's ledger and a save has
+  succeeded since. A packet is noted as soon as it's held, and a packet that's noted as sent or held
+  stays in the ledger until it's noted as finished. A restarted relay queues each packet that it
+  reads back, and counts on nothing that villages held. The rest is only tested: that packets are
+  noted as sent and finished at the right times, what a save writes, reading it back, the time spent
+  off, and that a packet comes back due at once, with its bytes, attempts and old partners. **So
+  keeping the packets and the allowance across a restart isn't proved.**
 - **Totals.** `saved` is the packets carried less the broadcasts that carried them, and every packet
-  that was taken is delivered, given up or queued. Printing them is only tested.
+  that was taken is delivered, given up or queued.
 
-The relay's loop is proved to pass on just the frames that its radio and its rules return, and both
-loops to tell their rules the time as they last read it. The sockets, the options, the log, and the
-rest of a village's loop apart from its printing are only tested. The proofs take it that the clock
-stays within its range of thousands of years, which is checked as the relay runs.
+The proofs assume that the clock stays within its range of thousands of years, which is checked as
+the relay runs.
 
 ## What's only tested
 That partners are found at all, that a sender's repeats and the relay's receipts get every packet
