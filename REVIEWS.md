@@ -1,5 +1,71 @@
 # Reviews
 
+## 2027-01-09, second review, of f300f3f
+This looked where the review below didn't, on the release build and real sockets. It found two bugs,
+both with `--state`, and worst on a slow disk. The disk was slowed by running the relay under this,
+here for 20 ms a sync, with `--wake-margin` raised by three syncs as README.md asks:
+
+    strace -f --seccomp-bpf -o sync.log -e trace=fsync -e inject=fsync:delay_exit=20000
+
+"A quick disk" below is the same command with a delay of 1 microsecond.
+
+These all did as documented: 62 runs with a full disk, a failed sync, or a kill at a write, sync,
+rename or send; journals torn as by a power cut; a clock moved forward or back between runs; folders
+to and from 024e06e and 83f829c; 16 villages that overhear, with mixes of up to 14 packets; a relay
+paused for 400 s; two relays in one valley; IPv6; `nohup`; and Nepali text. The cuts and the clock
+were imitated by editing the journal. A real power cut and a suspended machine weren't tried.
+
+### Bug 1: a busy relay retries and gives up packets that were acknowledged at once
+- **Input.** Run `mixer relay --state DIR --bit-rate 57600 --wake-margin 65ms`, with syncs of 20 ms.
+  Villages 1 to 10 have `--track` and hear only the relay, and the air loses nothing. Give each 50
+  short lines at once for the next village, as `2 line 0` to `2 line 49`, with 10 writing to 1.
+- **Right answer.** About 500 broadcasts, and every line reported as delivered, since each broadcast
+  is acknowledged at once. NOTES.md's rule 5 has a packet retried until it's acknowledged. README.md
+  has a slow disk make packets late, and an arrived packet given up only "if its acknowledgments
+  were lost". On a quick disk it took 500 broadcasts and 3 s, and every village exited with 0.
+- **What it did.** All 500 lines were printed, but the totals had `broadcasts=2546 delivered=303
+  given_up=197`, after 122 s and four times the airtime. Senders logged `was given up` for 197 lines
+  that had arrived, and all ten exited with 1. A second run gave up 199. The relay logged no warning.
+- **Other sizes.** The relay's own socket overflowed in those runs, but it doesn't have to. With no
+  datagram dropped anywhere, five villages with 100 lines each had 50 given up, and three with 167
+  each took 1,288 broadcasts. At the default bit rate with syncs of 50 ms, the ten took 597.
+- **With `--hold 1h`,** it also printed `village 2 is away` of a village that was answering.
+- **It shows without a slowed disk too.** With `--bit-rate 1000000 --hold 1h`, holding and then
+  delivering 1,000 lines for one village took 1,122 broadcasts in a valley of two, and about 1,840
+  if 18 more villages merely listened. None was given up.
+
+### Bug 2: while holds run out one after another, the relay neither sends nor hears
+- **Input.** Run `mixer relay --state DIR --hold 20s --wake-margin 100ms --airtime 1m`. Send village
+  3, which is off, one line, and wait for `village 3 is away`. From 0 s, village 1 sends it 300
+  lines, 20 ms apart. At 7 s, restart the relay with syncs of 30 ms. At 19.8 s village 2 sends
+  `1 urgent`, and at 21 s village 3 is switched on.
+- **Right answer.** `urgent` goes within 500 ms, by SPEC.md and NOTES.md's rules 3 and 8, since the
+  radio is free and the margin covers three syncs. Village 3 is back at its hello, and gets the 250
+  packets that are still held, since "any frame from a village brings it back". On a quick disk it
+  did both.
+- **What it did.** `urgent` went after 4.4 to 6.3 s, in four runs. The relay went on giving up
+  village 3's packets for 5 s after its hello, and printed `village 3 is back` at 26.1 s, once the
+  last was gone. **Village 3 got none of the 250.**
+- **It needs no restart.** With syncs of 30 ms throughout and `--hold 30s --wake-margin 100ms
+  --airtime 30s`, five villages took turns to send an absent one 80 lines of 1,000 bytes, 20 ms
+  apart. A packet offered at 29.8 s went after 1.15 to 1.19 s, and after 0.4 s on a quick disk.
+
+### For the owner to decide
+README.md or NOTES.md allows each of these, but they could hurt a user.
+
+1. **Steady traffic keeps a backlog waiting without end.** With the default radio and `--hold 1m`,
+   village 1 sent `3 medicine` while village 3 was off, and then 100 lines of 1,000 bytes to village
+   2. Seven minutes after `village 3 is back`, 42 of the later lines had arrived, and `medicine` was
+   neither sent nor given up. Its sender still had it as held. A backlog is meant to give way, but
+   then rule 13 only holds if the other traffic lets up.
+2. **A clock that's set forward between runs gives up the held packets.** Two hours did so for all
+   of them under `--hold 1h`, and renewed an allowance that had just been spent.
+3. **Going back to a version from before `--hold` loses the saved packets,** even if `--hold` was
+   never used. It calls the folder damaged, and starts with none.
+4. **An `--in-range` address that can never work is accepted.** With an IPv4 `--listen` and an IPv6
+   `--in-range`, the relay logged `couldn't send` eight times, counted eight broadcasts, and gave the
+   packet up. The relay and the untracked sender both exited with 0.
+
 ## 2027-01-09, of 02760cc
 Tried on the built program, over real sockets: the edges of the options and the call sign; odd lines,
 escapes and frames; closed, full and endless input and output; a village piped into itself; a journal
