@@ -1,6 +1,9 @@
 // Runs the real commands, with a relay whose --state is on a slow disk.
 import server/scenarios { set_disk_fault }
-import ./scenes { events, in_scene, stop }
+import ./packet { Packet, PacketId }
+import ./samples { sample, station }
+import ./scenes { Scene, events, in_scene, stop }
+import ./wire { Frame, Offer }
 
 with scenarios
 
@@ -38,5 +41,78 @@ test "while holds run out one after another, the relay goes on sending and heari
     expect third.stdout() == List.filled_by(300 - lost, n => "1 line {lost + n}\n").join("")
     expect events(restarted)
       == List.filled_by(1 + lost, n => "gave up on packet {n} from 1 to 3") + ["village 3 is back"]
+  })
+}
+
+type SyncMillis = Int where 1 <= it <= 4000
+
+// How long it is from one event to the next, as a percentage of a save.
+type Pace = Int where 20 <= it <= 300
+
+fn Scene.tell_relay(self, frame: Frame) { @carry(wire.encode(frame), 0) }
+
+fn Scene.offer(self, packet: Packet) { @tell_relay(:offer(Offer { packet, max_wait_ms: 0 })) }
+
+// The packet has been broadcast, or has had a receipt.
+fn Scene.has_confirmed(self, id: PacketId) -> Bool {
+  @sent.any(sent => {
+    sent.broadcast.receipts.has(id) or sent.broadcast.mix.labels.any(label => label.id == id)
+  })
+}
+
+// What keeps the relay saving: packets for this village are given up one after another.
+table Chore        | village: u8 {
+  holds_run_out    | 3
+  attempts_run_out | 5
+}
+
+// What it has to send meanwhile: a packet from village 5 to this village, or a receipt for that.
+table Errand     | village: u8 {
+  lone_packet    | 2
+  mixable_packet | 1
+  receipt        | 3
+}
+
+test "whatever keeps it saving, the relay hears and sends within a few saves" (
+  sync_millis: SyncMillis,
+  pace: Pace,
+  chore: Chore,
+  errand: Errand,
+) {
+  in_scene((edit scene) => {
+    save_millis = sync_millis + 4  // The simulated disk takes that long to write.
+    gap = (save_millis * pace).ceil_div(100) * 1ms
+    patience = 100 * gap + 1s
+    relay = scene.relay(
+      "--state ridge --bit-rate 1000000 --airtime 1m --hold {patience * 2} --away-after 1"
+        + " --attempts 2 --ack-timeout {patience} --report-every 24h"
+    )
+
+    // Villages 3 and 4 are away, and village 5 is heard but never acknowledges anything.
+    for village in [u8(3), 4] { scene.offer(sample(1, village)) }
+    scene.run_for(patience + 1s)
+    expect events(relay) == ["village 3 is away", "village 4 is away"]
+
+    start = scene.now()
+    for number in 1..=100 {
+      scene.offer(sample(1, chore.village, number: u32(number)))
+      scene.run_for(gap)
+    }
+
+    for time in [patience - 500ms, 2 * patience - 500ms] {
+      scene.run_until(start + time)
+      scene.tell_relay(:hello(station(5)))
+    }
+
+    scene.run_until(start + 2 * patience)
+    set_disk_fault(:slow(sync_millis * 1ms))
+    scene.run_for(20 * gap)
+    expect events(relay).has("gave up on packet 1 from 1 to {chore.village}")
+
+    packet = sample(5, errand.village)
+    scene.offer(packet)
+    scene.tell_relay(:hello(station(4)))
+    scene.run_for(6 * save_millis * 1ms)
+    expect scene.has_confirmed(packet.id) and events(relay).has("village 4 is back")
   })
 }
