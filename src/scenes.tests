@@ -6,7 +6,7 @@ import ./main
 import ./wire { Broadcast, Frame }
 
 // The relay is station 0, and village N is station N. Each listens on port 7000 + N.
-const village_count = 4
+const village_count = 10
 
 pub data Transmission { start: Duration, broadcast: Broadcast }
 pub data Identification { start: Duration, call_sign: Text }
@@ -63,7 +63,8 @@ pub fn Scene.carry(self, bytes: [u8], station: Int) {
 pub fn Scene.run_for(edit self, time: Duration) { @run_until(@now() + time) }
 
 fn Scene.start(edit self, command: Str, station: Int) -> HostProcess {
-  process = start_command("{command} --listen 127.0.0.1:700{station} --in-range 127.0.0.1:7100")
+  process =
+    start_command("{command} --listen 127.0.0.1:{7000 + station} --in-range 127.0.0.1:7100")
   @run_for(10ms)
   process
 }

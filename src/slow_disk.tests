@@ -1,8 +1,8 @@
 // Runs the real commands, with a relay whose --state is on a slow disk.
-import server/scenarios { set_disk_fault }
+import server/scenarios { HostProcess, set_disk_fault }
 import ./packet { Packet, PacketId }
 import ./samples { sample, station }
-import ./scenes { Scene, events, in_scene, stop }
+import ./scenes { Scene, events, in_scene, last_totals, stop }
 import ./wire { Frame, Offer }
 
 with scenarios
@@ -114,5 +114,43 @@ test "whatever keeps it saving, the relay hears and sends within a few saves" (
     scene.tell_relay(:hello(station(4)))
     scene.run_for(6 * save_millis * 1ms)
     expect scene.has_confirmed(packet.id) and events(relay).has("village 4 is back")
+  })
+}
+
+// Each village tracks as many lines for the next, and the last writes to the first.
+fn Scene.start_ring(edit self, size: Int, lines: Int, options: Str = "") -> List<HostProcess> {
+  villages = List.filled_by(size, i => @village(i + 1, "--track {options}"))
+  for i, village in villages {
+    village.type_text(List.filled_by(lines, n => "{(i + 1) % size + 1} line {n}\n").join(""))
+  }
+
+  villages
+}
+
+// Stops them all. Each line has to have been broadcast just once, and reported as delivered.
+fn judge_ring(relay: HostProcess, villages: [HostProcess], lines: Int) {
+  count = villages.size * lines
+  relay.signal(:term)
+  expect relay.wait_for_exit(1m) == 0 and events(relay).is_empty()
+  expect last_totals(relay).contains(" carried={count} ")
+  expect last_totals(relay).contains("taken={count} delivered={count} given_up=0 queued=0")
+  for village in villages {
+    expect stop(village) == 0 and village.stdout().lines().size == lines
+    expect village.stderr().count("was delivered") == lines
+  }
+}
+
+test "a busy relay on a slow disk doesn't retry or give up what was acknowledged at once" {
+  in_scene((edit scene) => {
+    (options, sync, time) = each(
+      ("--bit-rate 57600 --wake-margin 65ms", 20ms, 90s),
+      ("--bit-rate 57600 --wake-margin 65ms --hold 1h", 20ms, 90s),
+      ("--wake-margin 155ms", 50ms, 10m),
+    )
+    relay = scene.relay("--state ridge {options}")
+    set_disk_fault(:slow(sync))
+    villages = scene.start_ring(10, 50)
+    scene.run_for(time)
+    judge_ring(relay, villages, 50)
   })
 }
