@@ -154,3 +154,36 @@ test "a busy relay on a slow disk doesn't retry or give up what was acknowledged
     judge_ring(relay, villages, 50)
   })
 }
+
+type RingSize = Int where 2 <= it <= 6
+type LineCount = Int where 1 <= it <= 6
+type TimeoutMillis = Int where 5 <= it <= 3000
+
+table Persistence | options: Str {
+  one_attempt     | "--attempts 1"
+  retrying        | "--attempts 8"
+  holding         | "--attempts 2 --hold 0s --away-after 1"
+}
+
+test "an acknowledgment that comes in time counts, however slow the disk and busy the air" (
+  sync_millis: SyncMillis,
+  pace: Pace,
+  timeout_millis: TimeoutMillis,
+  persistence: Persistence,
+  size: RingSize,
+  lines: LineCount,
+) {
+  in_scene((edit scene) => {
+    save = (sync_millis + 4) * 1ms
+    relay = scene.relay(
+      "--state ridge --bit-rate 1000000 --airtime 1m --ack-timeout {timeout_millis}ms"
+        + " {persistence.options}"
+    )
+
+    set_disk_fault(:slow(sync_millis * 1ms))
+    chatter = save * pace / 100
+    villages = scene.start_ring(size, lines, "--resend-after {chatter} --hello-every {chatter * 4}")
+    scene.run_for(1s + save * (10 + 4 * size * lines))
+    judge_ring(relay, villages, lines)
+  })
+}
