@@ -1,4 +1,7 @@
 // Chooses the packets for the next broadcast.
+//
+// The relay has heard all that arrived by `heard_until`. A retry isn't ready until it was due by
+// then, since an acknowledgment that came in time may be among the rest.
 import ./holdings { Holdings }
 import ./queues { Queues, Waiting }
 import ./wire { max_labels }
@@ -38,16 +41,16 @@ pub spec fn is_sendable(group: [Waiting], now: MonotonicTime) -> Bool {
 // backlog.
 fn first_partner(
   queue: [Waiting],
-  now: MonotonicTime,
+  heard_until: MonotonicTime,
   suits: fn(Waiting) -> Bool,
 ) -> read Waiting? {
   claim if result is some(partner) {
-    queue.has(partner) and partner.is_ready(now) and suits(partner)
+    queue.has(partner) and partner.is_ready(heard_until) and suits(partner)
   }
 
   var is_backlog_blocked = false
   for waiting in queue {
-    if not waiting.is_ready(now) { continue }
+    if not waiting.is_ready(heard_until) { continue }
     if waiting.standing is :backlog and replace(edit is_backlog_blocked, true) { continue }
     if suits(waiting) { return waiting }
   }
@@ -61,23 +64,24 @@ pub fn gather(
   lead: Waiting,
   queues: Queues,
   holdings: Holdings,
+  heard_until: MonotonicTime,
   now: MonotonicTime,
 ) -> List<Waiting> {
   claim every i in 1..result.size { queues.has(result[i]) }
   claim 1 <= result.size <= max_labels and result[0] == lead
   claim is_decodable(result, holdings, now) and is_new_combination(result)
-  claim if lead.is_ready(now) { is_sendable(result, now) }
+  claim if lead.is_ready(heard_until) { is_sendable(result, heard_until) }
 
   var group: List<Waiting> = [lead]
   for destination, queue in queues.by_destination {
     invariant is_decodable(group, holdings, now) and is_new_combination(group)
-    invariant if lead.is_ready(now) { is_sendable(group, now) }
+    invariant if lead.is_ready(heard_until) { is_sendable(group, heard_until) }
 
     if group.size == max_labels { break }
 
     // Most villages don't hold the lead, and then their queues needn't be searched.
     if not holdings.holds(destination, lead.packet.id, now) { continue }
-    partner = first_partner(queue, now, waiting => {
+    partner = first_partner(queue, heard_until, waiting => {
       group.all(member => can_mix(member, waiting, holdings, now))
     }) else continue
 
@@ -107,16 +111,21 @@ fn oldest_in_backlog(queues: Queues, now: MonotonicTime) -> read Waiting? {
 }
 
 // Returns the packets to send now, or an empty list if it's better to wait.
-pub fn choose(queues: Queues, holdings: Holdings, now: MonotonicTime) -> List<Waiting> {
+pub fn choose(
+  queues: Queues,
+  holdings: Holdings,
+  heard_until: MonotonicTime,
+  now: MonotonicTime,
+) -> List<Waiting> {
   claim result.size <= max_labels and every member in result { queues.has(member) }
   claim is_decodable(result, holdings, now) and is_new_combination(result)
-  claim is_sendable(result, now)
+  claim is_sendable(result, heard_until)
 
   // Once any packet's wait has ended, it goes, or else one whose wait ended no later. A backlog
   // gives way to the others.
   claim every _, queue in queues.by_destination {
     every waiting in queue {
-      if waiting.due <= now and waiting.standing is not :held {
+      if waiting.due <= now and waiting.is_ready(heard_until) {
         result.size > 0
           and if waiting.standing is :ordinary {
             result[0].standing is :ordinary and result[0].due <= waiting.due
@@ -125,18 +134,19 @@ pub fn choose(queues: Queues, holdings: Holdings, now: MonotonicTime) -> List<Wa
     }
   }
 
-  if queues.most_urgent(waiting => waiting.standing is :ordinary) is some(lead)
-      and lead.due <= now {
-    return gather(lead, queues, holdings, now)
+  urgent =
+    queues.most_urgent(waiting => waiting.standing is :ordinary and waiting.is_ready(heard_until))
+  if urgent is some(lead) and lead.due <= now {
+    return gather(lead, queues, holdings, heard_until, now)
   }
 
   // The oldest new packet in a queue leaves early if it has a partner.
   for _, queue in queues.by_destination {
     lead = queue.first_where(waiting => waiting.is_new()) else continue
-    group = gather(lead, queues, holdings, now)
+    group = gather(lead, queues, holdings, heard_until, now)
     if group.size > 1 { return group }
   }
 
-  lead = oldest_in_backlog(queues, now) else return []
-  gather(lead, queues, holdings, now)
+  lead = oldest_in_backlog(queues, heard_until) else return []
+  gather(lead, queues, holdings, heard_until, now)
 }

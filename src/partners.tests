@@ -19,7 +19,7 @@ fn Scene.overhear(edit self, village: VillageId, heard: Packet) {
 }
 
 fn Scene.chosen(self, elapsed: Duration) -> List<Packet> {
-  choose(@queues, @holdings, at(elapsed)).map(waiting => waiting.packet)
+  choose(@queues, @holdings, at(elapsed), at(elapsed)).map(waiting => waiting.packet)
 }
 
 test "a packet with no partner waits exactly until its limit" {

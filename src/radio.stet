@@ -4,7 +4,11 @@ import error
 import net
 import settings
 import tasks
+import ./holdings { Heard }
 import ./wire { Frame }
+
+// This is more datagrams than the socket can hold.
+const max_waiting = 4096
 
 fn is_numeric(host: Str) -> Bool { addr.parse(host) is not none }
 
@@ -51,4 +55,22 @@ pub fn Radio.receive(self, deadline: MonotonicTime) -> Frame? {
     :refused | :timed_out | :canceled => none
     :closed | :malformed => fail error.other("the socket has failed")
   }
+}
+
+// Returns the frames that have arrived, without waiting. A flood can't keep it reading.
+pub fn Radio.receive_all(self) -> List<Heard> {
+  var heard = List<Heard>()
+  for _ in 0..max_waiting {
+    var bytes = List<u8>()
+    match Udp.receive_now(@socket, edit bytes, wire.max_frame_bytes) {
+      :ok(_, _) => if wire.decode(bytes) is some(frame) {
+        heard.push(Heard { frame, time: Clock.monotonic() })
+      }
+      :refused => {}
+      :empty => break
+      :closed => fail error.other("the socket has failed")
+    }
+  }
+
+  heard
 }

@@ -114,6 +114,7 @@ pub type Relay {
   pub readonly totals: Totals = Totals {},
   pub readonly call_sign_due: MonotonicTime = MonotonicTime.distant_past(),  // if there is one
   pub readonly has_just_identified: Bool = false,  // the last time that the radio was free
+  pub readonly judged_at: MonotonicTime? = none,  // the last time given to `give_up`
   taken: Seen = Seen.new(),
   owed_receipts: List<PacketId> = [],
   next_sweep: MonotonicTime = MonotonicTime.distant_past(),
@@ -540,7 +541,8 @@ pub fn Relay.next_hold_change(self, now: MonotonicTime) -> MonotonicTime {
   next
 }
 
-// Drops the packets that have used up their attempts or their hold. Call this before `transmit`.
+// Drops the packets that have used up their attempts or their hold. Call this before `transmit`,
+// once every frame that arrived by `now` has been heard.
 pub fn Relay.give_up(edit self, now: MonotonicTime) -> List<PacketId> {
   // It's just those whose last attempt has gone unanswered, or that are held and were taken too
   // long ago, and it returns each of them once.
@@ -556,11 +558,18 @@ pub fn Relay.give_up(edit self, now: MonotonicTime) -> List<PacketId> {
   }
 
   claim queues.are_distinct(result) and @totals.given_up == old @totals.given_up + result.size
+  claim @judged_at == now
 
+  @judged_at = now
   ids = @queues.give_up(@policy.patience(), now)
   @totals.given_up += ids.size
   for id in ids { @fates.end(id, :given_up, now) }
   ids
+}
+
+// If a packet's `ack_timeout` has run out since this time, its acknowledgment may yet be heard.
+pub fn Relay.heard_until(self, now: MonotonicTime) -> MonotonicTime {
+  min(@judged_at else now, now)
 }
 
 // Says whether this frame would leave every packet that has waited time to start by its limit.
@@ -575,7 +584,7 @@ fn Relay.has_room_for(self, group: [Waiting], notices: NoticeBytes, now: Monoton
 // A group that may be broadcast now.
 spec fn Relay.may_send(self, group: [Waiting], now: MonotonicTime) -> Bool {
   group.size <= max_labels
-    and partners.is_sendable(group, now)
+    and partners.is_sendable(group, @heard_until(now))
     and partners.is_decodable(group, @holdings, now)
     and partners.is_new_combination(group)
     and every member in group { @queues.has(member) }
@@ -588,7 +597,12 @@ fn Relay.with_partners(self, at_risk: PacketId?, now: MonotonicTime) -> List<Wai
 
   id = at_risk else panic("only a packet in the schedule can be at risk")
   lead = @queues.find(id) else panic("a packet in the schedule is queued")
-  partners.gather(lead, @queues, @holdings, now)
+  partners.gather(lead, @queues, @holdings, @heard_until(now), now)
+}
+
+// Returns the packets to send now, if no packet that has waited stands in the way.
+fn Relay.usual_group(self, now: MonotonicTime) -> List<Waiting> {
+  partners.choose(@queues, @holdings, @heard_until(now), now)
 }
 
 // Returns as many as fit in a frame. Receipts come first, since they let senders take more input.
@@ -638,7 +652,7 @@ fn Relay.notices_for(self, group: [Waiting], now: MonotonicTime) -> Notices {
 
 // Returns the packets to send on a free radio, or none if it's better to wait.
 fn Relay.next_group(self, now: MonotonicTime) -> List<Waiting>? {
-  var wanted = partners.choose(@queues, @holdings, now)
+  var wanted = @usual_group(now)
   if wanted.is_empty() and @owed_notices().size() == 0 {
     if @schedule.may_wait(@airtime, now) { return none }
     wanted = @with_partners(@schedule.first(), now)
@@ -660,8 +674,7 @@ pub spec fn Relay.turns_ahead_of_call_sign(self) -> Int {
 // it may be due every time that the radio is free, and then no packet would ever go.
 fn Relay.is_call_signs_turn(self, now: MonotonicTime) -> Bool {
   if now < @call_sign_due { return false }
-  not @has_just_identified
-    or (partners.choose(@queues, @holdings, now).is_empty() and @owed_notices().size() == 0)
+  not @has_just_identified or (@usual_group(now).is_empty() and @owed_notices().size() == 0)
 }
 
 fn Relay.has_room_to_identify(self, call_sign: CallSign, now: MonotonicTime) -> Bool {
@@ -723,7 +736,7 @@ pub fn Relay.transmit(edit self, now: MonotonicTime) -> Frame? {
     if result is some(:broadcast(sent)) and sent.ids().has(id) {
       (old @queues).get(id) is some(before)
         and before.standing is not :held
-        and (before.attempts == 0 or before.due <= now)
+        and (before.attempts == 0 or before.due <= (old self).heard_until(now))
         and @queues.get(id) is some(after)
         and after.attempts == before.attempts + 1
         and after.due
@@ -810,10 +823,13 @@ pub fn Relay.transmit(edit self, now: MonotonicTime) -> Frame? {
 
   // Once any packet's wait has ended, it goes if the radio is free, or one that's as late does, or
   // the first of those that have waited for a partner. A backlog gives way to any other. The call
-  // sign may go first, but never twice running.
+  // sign may go first, but never twice running. The wait for an acknowledgment only ends once all
+  // that arrived during it has been heard.
   claim every _, queue in old @queues.by_destination {
     every waiting in queue {
-      if waiting.standing is not :held and waiting.due <= now and (old @airtime).is_free(now) {
+      if waiting.is_ready((old self).heard_until(now))
+          and waiting.due <= now
+          and (old @airtime).is_free(now) {
         if result is some(:call_sign(_)) {
           not old @has_just_identified
         } else {
@@ -838,7 +854,7 @@ pub fn Relay.transmit(edit self, now: MonotonicTime) -> Frame? {
 
   // The usual choice is only set aside if it would make a packet that has waited late, or to make
   // way for the call sign.
-  spec usual = partners.choose(old @queues, old @holdings, now)
+  spec usual = (old self).usual_group(now)
   claim if result is some(:broadcast(sent))
       and usual.size > 0
       and (old self).has_room_for(usual, 0, now) {

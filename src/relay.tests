@@ -82,6 +82,16 @@ test "a packet is given up after its last attempt" {
   expect relay.totals.given_up == 1 and relay.totals.saved() == 0
 }
 
+test "a packet isn't retried until the relay has heard all that came before its timeout" {
+  var relay = new_relay()
+  relay.offer(sample(1, 2))
+  expect relay.sends(500ms, [sample(1, 2)]) and relay.give_up(at(2523ms)).is_empty()
+  relay.offer(sample(2, 1), 3s, max_wait_ms: 0)
+  expect relay.sends(3s, [sample(2, 1)]) and relay.transmit(at(4s)) is none
+  expect relay.next_wake(at(4s)) <= at(4s)
+  expect relay.give_up(at(4s)).is_empty() and relay.sends(4s, [sample(1, 2)])
+}
+
 test "a village that has restarted gets no mix of its old packets" {
   var relay = new_relay()
   relay.offer(sample(1, 2))

@@ -5,6 +5,7 @@ import net
 import queue
 import tasks
 import ./airtime { Allowance, BitRate, time_on_air }
+import ./holdings { Heard }
 import ./identity { CallSign, Identity }
 import ./packet { PacketId }
 import ./queues { max_queue_size }
@@ -67,6 +68,15 @@ data Report { text: Text, given_up: List<PacketId> = [] }
 
 fn given_up_in(reports: [Report]) -> List<PacketId> {
   reports.flat_map(report => copy report.given_up)
+}
+
+fn hear(edit relay: Relay, edit state: State?, frames: [Heard]) {
+  claim (state is none) == (old state is none)
+
+  for heard in frames {
+    relay.hear(heard.frame, heard.time)
+    if edit state is some(kept) { kept.hear(heard.frame) }
+  }
 }
 
 // Holds and releases packets, and says who has come and gone.
@@ -149,14 +159,17 @@ fn forward(
   while not tasks.is_canceled() {
     invariant (state is none) == (old state is none)
 
-    now = Clock.monotonic()
-    hold(edit relay, edit state, now, report)
-    given_up = relay.give_up(now)
+    // An acknowledgment or a hello that has arrived counts, however long it lay in the socket.
+    heard_until = Clock.monotonic()
+    hear(edit relay, edit state, radio.receive_all())
+    hold(edit relay, edit state, heard_until, report)
+    given_up = relay.give_up(heard_until)
     for ids in given_up.chunks(max_lines_per_report) {
       report(Report { text: ids.map(id => "gave up on {id}").join("\n"), given_up: copy ids })
     }
 
     reported = given_up_in(queue.drain(printed))
+    now = Clock.monotonic()
     if edit state is some(kept) {
       kept.finish(reported)
       kept.plan(relay, relay.upcoming(now))
@@ -194,8 +207,7 @@ fn forward(
     }
 
     frame = heard else continue
-    relay.hear(frame, Clock.monotonic())
-    if edit state is some(kept) { kept.hear(frame) }
+    hear(edit relay, edit state, [Heard { frame, time: Clock.monotonic() }])
   }
 }
 

@@ -63,8 +63,7 @@ pub fn Scene.carry(self, bytes: [u8], station: Int) {
 pub fn Scene.run_for(edit self, time: Duration) { @run_until(@now() + time) }
 
 fn Scene.start(edit self, command: Str, station: Int) -> HostProcess {
-  process =
-    start_command("{command} --listen 127.0.0.1:{7000 + station} --in-range 127.0.0.1:7100")
+  process = start_command("{command} --listen 127.0.0.1:{7000 + station} --in-range 127.0.0.1:7100")
   @run_for(10ms)
   process
 }
