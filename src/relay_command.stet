@@ -156,7 +156,7 @@ fn forward(
   claim before Relay.next_wake(rules, now) { rules.has_acted_at(now) }
 
   var next_report = Clock.monotonic() + report_every
-  while not tasks.is_canceled() {
+  while tasks.yield_now() {
     invariant (state is none) == (old state is none)
 
     // An acknowledgment or a hello that has arrived counts, however long it lay in the socket.
@@ -169,16 +169,20 @@ fn forward(
     }
 
     reported = given_up_in(queue.drain(printed))
-    now = Clock.monotonic()
+    var now = Clock.monotonic()
     if edit state is some(kept) {
       kept.finish(reported)
       kept.plan(relay, relay.upcoming(now))
       prove kept.ledger.planned == relay.upcoming(now)
 
-      // Saving takes time, so afterward the rules choose again, as they would after a late wake.
       if now >= kept.save_by(relay) or not kept.is_saved() {
         kept.save()
-        continue
+        if not tasks.yield_now() { break }
+
+        // Saving takes time, so the rules choose again, as they would after a late wake. They hear
+        // and give up nothing first, or there might always be something more to save.
+        now = Clock.monotonic()
+        if relay.upcoming(now) != kept.ledger.planned { continue }
       }
     }
 

@@ -78,6 +78,7 @@ test "whatever keeps it saving, the relay hears and sends within a few saves" (
   pace: Pace,
   chore: Chore,
   errand: Errand,
+  has_more_to_hold: Bool,
 ) {
   in_scene((edit scene) => {
     save_millis = sync_millis + 4  // The simulated disk takes that long to write.
@@ -112,7 +113,12 @@ test "whatever keeps it saving, the relay hears and sends within a few saves" (
     packet = sample(5, errand.village)
     scene.offer(packet)
     scene.tell_relay(:hello(station(4)))
-    scene.run_for(6 * save_millis * 1ms)
+    end = scene.now() + 6 * save_millis * 1ms
+    while scene.now() < end {
+      if has_more_to_hold { scene.offer(sample(6, 3, number: u32(scene.now().ms()))) }
+      scene.run_until(min(scene.now() + gap, end))
+    }
+
     expect scene.has_confirmed(packet.id) and events(relay).has("village 4 is back")
   })
 }
