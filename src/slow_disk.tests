@@ -193,3 +193,33 @@ test "an acknowledgment that comes in time counts, however slow the disk and bus
     judge_ring(relay, villages, lines)
   })
 }
+
+test "an acknowledgment counts though the socket filled up while its packet was being saved" {
+  in_scene((edit scene) => {
+    (relay, _) = (scene.relay("--state ridge --attempts 1"), scene.village(2))
+    set_disk_fault(:slow(2s))
+    scene.offer(sample(1, 2))
+    scene.run_for(1s)
+    for _ in 0..5000 { scene.tell_relay(:hello(station(5))) }
+    scene.run_until(61s)
+    expect last_totals(relay).ends_with("taken=1 delivered=1 given_up=0 queued=0")
+  })
+}
+
+test "an acknowledgment counts though the relay is stopped before it has finished saving" {
+  in_scene((edit scene) => {
+    options = "--state ridge --attempts 1"
+    (relay, second) = (scene.relay(options), scene.village(2))
+    set_disk_fault(:slow(1s))
+    scene.offer(sample(1, 2))
+    scene.run_for(1.5s)
+    expect second.stdout() == "1 hello\n"
+    relay.signal(:term)
+    expect relay.wait_for_exit(5s) == 0
+    expect last_totals(relay).ends_with("taken=1 delivered=1 given_up=0 queued=0")
+
+    restarted = scene.relay(options)
+    scene.run_for(30s)
+    expect events(restarted).is_empty()
+  })
+}
