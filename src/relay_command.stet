@@ -156,12 +156,16 @@ fn forward(
   claim before Relay.next_wake(rules, now) { rules.has_acted_at(now) }
 
   var next_report = Clock.monotonic() + report_every
-  while tasks.yield_now() {
+  var unheard = List<Heard>()
+  loop {
     invariant (state is none) == (old state is none)
 
     // An acknowledgment or a hello that has arrived counts, however long it lay in the socket.
     heard_until = Clock.monotonic()
-    hear(edit relay, edit state, radio.receive_all())
+    unheard.append(radio.receive_all())
+    hear(edit relay, edit state, replace(edit unheard, []))
+    if not tasks.yield_now() { return }
+
     hold(edit relay, edit state, heard_until, report)
     given_up = relay.give_up(heard_until)
     for ids in given_up.chunks(max_lines_per_report) {
@@ -177,7 +181,8 @@ fn forward(
 
       if now >= kept.save_by(relay) or not kept.is_saved() {
         kept.save()
-        if not tasks.yield_now() { break }
+        unheard = radio.receive_all()  // The socket needs room for the answers to this frame.
+        if not tasks.yield_now() { continue }
 
         // Saving takes time, so the rules choose again, as they would after a late wake. They hear
         // and give up nothing first, or there might always be something more to save.
@@ -200,6 +205,7 @@ fn forward(
       next_report = now + report_every
     }
 
+    if not unheard.is_empty() { continue }
     var deadline = min(relay.next_wake(now), min(relay.next_hold_change(now), next_report))
     if state is some(kept) { deadline = min(deadline, kept.save_by(relay)) }
 
@@ -210,8 +216,7 @@ fn forward(
       tasks.cancel_when(() => radio.receive(deadline), () => { _ = queue.wait_for_item(printed) })
     }
 
-    frame = heard else continue
-    hear(edit relay, edit state, [Heard { frame, time: Clock.monotonic() }])
+    if heard is some(frame) { unheard.push(Heard { frame, time: Clock.monotonic() }) }
   }
 }
 
