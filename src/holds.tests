@@ -123,6 +123,45 @@ test "a backlog keeps its order and still gives way after a restart" {
   })
 }
 
+fn long_lines(village: Int, count: Int) -> Text {
+  List.filled_by(count, n => "{village} {n.zero_pad(3)}{"x".repeat(997)}\n").join("")
+}
+
+test "steady traffic doesn't keep a backlog waiting" {
+  in_scene((edit scene) => {
+    (relay, first, _) =
+      (scene.relay("--hold 1m --state ridge"), scene.village(1, "--track"), scene.village(2))
+    first.type_text("3 medicine\n")
+    scene.run_until(10s)
+    expect events(relay) == ["village 3 is away"]
+    first.type_text(long_lines(2, 100))
+    scene.run_until(20s)
+    earlier = scene.destinations().size
+    third = scene.village(3)
+    scene.run_until(90s)
+    expect scene.destinations()[earlier..earlier + 5] == [2, 2, 2, 2, 3]
+    expect third.stdout() == "1 medicine\n" and first.stderr().contains("line 1 was delivered")
+  })
+}
+
+test "a backlog takes every fifth broadcast from a busy relay" {
+  in_scene((edit scene) => {
+    relay = scene.relay("--hold 1h --state ridge --max-wait 0s --airtime 1m")
+    (first, second) = (scene.village(1), scene.village(2))
+    first.type_text("3 a\n3 b\n3 c\n3 d\n3 e\n")
+    scene.run_until(10s)
+    expect events(relay) == ["village 3 is away"]
+    first.type_text(long_lines(2, 30))
+    scene.run_until(12s)
+    earlier = scene.destinations().size
+    third = scene.village(3)
+    scene.run_until(1m)
+    expect scene.destinations()[earlier..earlier + 25]
+      == List.filled_by(25, n => if n % 5 == 4 { 3 } else { 2 })
+    expect third.stdout() == "1 a\n1 b\n1 c\n1 d\n1 e\n" and second.stdout() == long_lines(1, 30)
+  })
+}
+
 test "a run without --hold sends the held packets, and forgets who was away" {
   in_scene((edit scene) => {
     (relay, first) = (scene.relay(), scene.village(1))

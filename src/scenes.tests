@@ -81,6 +81,11 @@ pub fn Scene.broadcast_seconds(self) -> List<Int> {
   @sent.filter(sent => not sent.broadcast.mix.labels.is_empty()).map(sent => sent.start.seconds())
 }
 
+// Returns the village that each frame with packets was first for.
+pub fn Scene.destinations(self) -> List<Int> {
+  @sent.filter_map(sent => sent.broadcast.mix.labels.first().map(label => Int(label.id.to)))
+}
+
 pub fn kill(process: HostProcess) {
   process.signal(:kill)
   expect process.wait_for_exit(1s) is not none
