@@ -320,6 +320,58 @@ test "the rules hold for a relay that sends its call sign, however it's restarte
   })
 }
 
+// There's room for one frame in each period.
+const starved = "--airtime 1153ms --period 3s"
+
+// Keeps a packet for village 2 on offer while the relay is restarted again and again. Returns when
+// each run began.
+fn Air.pester(edit self, seed: u64, take relay: HostProcess, options: Str) -> List<MonotonicTime> {
+  var rng = random.new(seed), packet = sample(1, 2), starts = List<MonotonicTime>()
+  for _ in 0..40 {
+    for _ in 0..=rng.below(20) {
+      if @has_delivered(packet.id) { packet.id.number += 1 }
+      @answers_on[packet.id] = 1
+      @send(7000, :offer(Offer { packet, max_wait_ms: 0 }))
+      @run_for((100 + rng.below(100)) * 1ms)
+    }
+
+    @end(relay, Ending.all[rng.below(3)])
+    starts.push(Clock.monotonic())
+    relay = start_relay(options)
+    @run_for(5ms)
+  }
+
+  starts
+}
+
+test "a backlog has its turn on a busy relay, however that's restarted" (seed: u64) {
+  in_valley(() => {
+    var air = Air.new()
+    options = "{starved} --hold 1h --away-after 1"
+    relay = start_relay(options)
+    air.run_for(5ms)
+    held = List.filled_by(3, number => sample(1, 3, number: u32(number)))
+    for packet in held { air.send(7000, :offer(Offer { packet, max_wait_ms: 0 })) }
+    air.run_for(5s)
+    expect relay.stdout() == "village 3 is away\n"
+
+    earlier = air.sent.size
+    for packet in held { air.answers_on[packet.id] = air.broadcasts_of(packet.id) + 1 }
+    air.send(7000, :hello(station(3)))
+    _ = air.pester(seed, relay, options)
+
+    var backlog = held.map(packet => packet.id), passes = 0
+    for sent in air.sent[earlier..] {
+      oldest = backlog.first() else break
+      passes = if sent.ids.has(oldest) { 0 } else { passes + 1 }
+      expect passes <= 4
+      backlog.retain(id => not sent.ids.has(id))
+    }
+
+    expect backlog.size < held.size
+  })
+}
+
 test "each call sign counts against the allowance, whichever write is cut short" {
   in_valley(() => {
     var air = Air.new()
