@@ -6,7 +6,7 @@ import bytes { Bytes }
 import ./absences { Silence }
 import ./airtime { Allowance, Burst }
 import ./packet { Packet, PacketId, VillageId }
-import ./relay { Outgoing, Retry }
+import ./relay { Outgoing, Retry, Turns }
 
 // Frames that end in the same thousandth of a period are saved as one, which ends with the last.
 const slots_per_period = 1000
@@ -32,6 +32,7 @@ pub type Entry =
   | unfinished(Retry)  // So does this. It's also how a packet is saved when it's held.
   | intakes(List<Intake>)  // of the planned frame's packets
   | unanswered(VillageId, Unanswered?)  // With none, the village has been heard.
+  | turns(Turns)  // This stands for the frames that were sent, when the journal is rewritten.
 
 // What's saved at one time.
 pub data Record { uptime: Duration, date: Moment, entries: List<Entry> }
@@ -43,6 +44,7 @@ pub type Ledger {
   pub readonly planned: Outgoing? = none,
   pub readonly unfinished: Map<PacketId, Retry> = Map(),
   pub readonly unanswered: Map<VillageId, Unanswered> = Map(),
+  pub readonly turns: Turns = Turns {},  // as the last frame left them
   intakes: List<Intake> = [],
   spent: Deque<Spent> = Deque(),
 }
@@ -94,6 +96,7 @@ pub fn Ledger.apply(edit self, entry: Entry) {
       frame = @planned.take() else return
       @charge(Spent { end: start + frame.length, length: frame.length })
       @count_attempt(frame.packets, replace(edit @intakes, []))
+      @turns = frame.turns
     }
     :finished(id) => _ = @unfinished.swap_remove(id)
     :spent(spent) => @spent.push_back(spent)
@@ -101,6 +104,7 @@ pub fn Ledger.apply(edit self, entry: Entry) {
     :intakes(intakes) => @intakes = intakes
     :unanswered(village, some(unanswered)) => @unanswered[village] = unanswered
     :unanswered(village, none) => _ = @unanswered.swap_remove(village)
+    :turns(turns) => @turns = turns
   }
 }
 
@@ -142,7 +146,7 @@ pub fn Ledger.entries(self) -> List<Entry> {
   @spent.map(spent => Entry.spent(spent))
     + @unfinished.map((_, retry) => Entry.unfinished(retry))
     + @unanswered.map((village, unanswered) => Entry.unanswered(village, unanswered))
-    + [Entry.planned(@planned), Entry.intakes(@intakes)]
+    + [Entry.planned(@planned), Entry.intakes(@intakes), Entry.turns(@turns)]
 }
 
 // Returns the oldest first. The clock may not tell a sender's packets apart, but their numbers do.

@@ -42,7 +42,7 @@ test "a fast radio's frames are all charged, in about a thousand entries" {
     ledger.apply(:sent(number * 1ms))
   }
 
-  expect ledger.entries().size <= 1003
+  expect ledger.entries().size <= 1004
   charged = ledger.bursts(at(0s)).sum(burst => burst.length.micros()) * 1us
   expect 6s <= charged <= 6007ms
 }
@@ -81,4 +81,16 @@ test "a village's silence lasts until it's heard, even through a rewrite" {
   var rewritten = Ledger.new(1m)
   for entry in ledger.entries() { rewritten.apply(entry) }
   expect rewritten == ledger
+}
+
+test "the turns are as the last frame left them, even through a rewrite" {
+  (first, second) = (Turns { backlog_passes: 3 }, Turns { backlog_passes: 4 })
+  frames = [first, second].map(turns => Entry.planned(Outgoing { packets: [], length: 1s, turns }))
+  expect resumed([frames[0], :sent(1s), frames[1], :planned(none)], noon).turns == first
+
+  // A frame that was planned last may have gone.
+  ledger = resumed([frames[0], :sent(1s), frames[1]], noon)
+  var rewritten = Ledger.new(1m)
+  for entry in ledger.entries() { rewritten.apply(entry) }
+  expect ledger.turns == second and rewritten == ledger
 }

@@ -91,7 +91,7 @@ pub fn gather(
   group
 }
 
-fn oldest_in_backlog(queues: Queues, now: MonotonicTime) -> read Waiting? {
+pub fn oldest_in_backlog(queues: Queues, now: MonotonicTime) -> read Waiting? {
   claim if result is some(oldest) { queues.has(oldest) and oldest.is_ready(now) }
   claim every _, queue in queues.by_destination {
     every waiting in queue {

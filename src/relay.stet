@@ -19,6 +19,7 @@ import ./wire {
 }
 
 const sweep_interval = 1m
+const max_backlog_passes = 4
 
 pub type Attempts = Int where it >= 1
 pub type Margin = Duration where 0s <= it <= 1m, "has to be from 0s to 1m"
@@ -53,8 +54,14 @@ pub data Totals {
 // Without mixing, each packet that was carried would have needed a broadcast of its own.
 pub fn Totals.saved(self) -> Int { @carried - @broadcasts }
 
-// A frame that's about to go: the packets in it, and how long it takes.
-pub data Outgoing { packets: List<Packet>, length: Duration } where length >= 0s
+// What decides whose turn it is on the radio. It's kept from one run to the next.
+pub data Turns {
+  backlog_passes: Size = 0,  // how many broadcasts running the backlog has given way to
+}
+
+// A frame that's about to go: the packets in it, how long it takes, and the turns once it has gone.
+pub data Outgoing { packets: List<Packet>, length: Duration, turns: Turns = Turns {} }
+  where length >= 0s
 
 // A packet that has been broadcast or held, as it's kept from one run to the next.
 pub data Retry {
@@ -114,6 +121,7 @@ pub type Relay {
   pub readonly totals: Totals = Totals {},
   pub readonly call_sign_due: MonotonicTime = MonotonicTime.distant_past(),  // if there is one
   pub readonly has_just_identified: Bool = false,  // the last time that the radio was free
+  pub readonly turns: Turns = Turns {},
   pub readonly judged_at: MonotonicTime? = none,  // the last time given to `give_up`
   taken: Seen = Seen.new(),
   owed_receipts: List<PacketId> = [],
@@ -219,9 +227,11 @@ pub type Relay {
   claim @totals.carried == @carried.sum(ids => ids.size)
   claim @totals.broadcasts == @carried.count(ids => ids.size > 0)
 
-  // Nothing that it hears, holds or gives up brings the call sign forward or puts it off.
+  // Nothing that it hears, holds or gives up brings the call sign or a turn forward, or puts it
+  // off.
   claim every pub method except [transmit] {
     @call_sign_due == old @call_sign_due
+      and @turns == old @turns
       and @has_just_identified == old @has_just_identified
       and @totals.call_signs == old @totals.call_signs
       and @turns_ahead_of_call_sign() <= (old self).turns_ahead_of_call_sign()
@@ -259,11 +269,12 @@ pub fn Relay.resume(
   retries: [Retry],
   now: MonotonicTime,
   silences: Map<VillageId, Silence> = Map(),
+  turns: Turns = Turns {},
 ) -> Relay {
   claim result.policy == policy and result.airtime.allowance == allowance
   claim result.airtime.history == earlier
   claim result.holdings.frames == [] and result.carried == []
-  claim result.totals == Totals { taken: retries.size }
+  claim result.totals == Totals { taken: retries.size } and result.turns == turns
   claim result.call_sign_due == MonotonicTime.distant_past() and not result.has_just_identified
 
   // Each packet is due at once, with the attempts and the partners that it has had.
@@ -276,7 +287,7 @@ pub fn Relay.resume(
   }
 
   absences = if policy.hold is none { Absences.new() } else { Absences.new(silences) }
-  var relay = Relay { policy, airtime: Airtime.resume(allowance, earlier), absences }
+  var relay = Relay { policy, airtime: Airtime.resume(allowance, earlier), absences, turns }
   for done, retry in retries {
     invariant relay.totals == Totals { taken: done }
     invariant every queued in retries[..done] {
@@ -590,18 +601,42 @@ spec fn Relay.may_send(self, group: [Waiting], now: MonotonicTime) -> Bool {
     and every member in group { @queues.has(member) }
 }
 
-fn Relay.with_partners(self, at_risk: PacketId?, now: MonotonicTime) -> List<Waiting> {
-  proved require at_risk is some(scheduled) and @schedule.get(scheduled) is not none
-  claim never panics
-  claim @may_send(result, now) and result.size > 0 and result[0].packet.id == at_risk
-
-  id = at_risk else panic("only a packet in the schedule can be at risk")
-  lead = @queues.find(id) else panic("a packet in the schedule is queued")
-  partners.gather(lead, @queues, @holdings, @heard_until(now), now)
+spec fn Relay.may_lead(self, lead: PacketId?, now: MonotonicTime) -> Bool {
+  lead is some(id) and @queues.get(id) is some(waiting) and waiting.is_ready(@heard_until(now))
 }
 
-// Returns the packets to send now, if no packet that has waited stands in the way.
+fn Relay.with_partners(self, lead: PacketId?, now: MonotonicTime) -> List<Waiting> {
+  proved require @may_lead(lead, now)
+  claim never panics
+  claim @may_send(result, now) and result.size > 0 and result[0].packet.id == lead
+
+  id = lead else panic("a group has a lead")
+  waiting = @queues.find(id) else panic("the lead is queued")
+  partners.gather(waiting, @queues, @holdings, @heard_until(now), now)
+}
+
+// Returns the lead, with its partners unless they'd make a packet that has waited late.
+fn Relay.with_harmless_partners(self, lead: PacketId?, now: MonotonicTime) -> List<Waiting> {
+  proved require @may_lead(lead, now)
+  claim @may_send(result, now) and result.size > 0 and result[0].packet.id == lead
+  claim result.size == 1 or @has_room_for(result, 0, now)
+
+  var group = @with_partners(lead, now)
+  if not @has_room_for(group, 0, now) { group.truncate(1) }
+  group
+}
+
+pub fn Relay.oldest_in_backlog(self, now: MonotonicTime) -> PacketId? {
+  partners.oldest_in_backlog(@queues, @heard_until(now))?.packet.id
+}
+
+// Returns the packets to send now, if no packet that has waited stands in the way. A backlog leaves
+// its partners behind, if need be, so as not to miss its turn.
 fn Relay.usual_group(self, now: MonotonicTime) -> List<Waiting> {
+  if @turns.backlog_passes >= max_backlog_passes and @oldest_in_backlog(now) is some(oldest) {
+    return @with_harmless_partners(oldest, now)
+  }
+
   partners.choose(@queues, @holdings, @heard_until(now), now)
 }
 
@@ -623,9 +658,7 @@ fn Relay.first_in_line(self, now: MonotonicTime) -> List<Waiting> {
   claim @schedule.first_that_waited() == result[0].packet.id
   claim result.size == 1 or @has_room_for(result, 0, now)
 
-  var group = @with_partners(@schedule.first_that_waited(), now)
-  if not @has_room_for(group, 0, now) { group.truncate(1) }
-  group
+  @with_harmless_partners(@schedule.first_that_waited(), now)
 }
 
 // Returns the group, unless it would make a packet that has waited late. The first of those then
@@ -691,17 +724,33 @@ fn Relay.next_choice(self, now: MonotonicTime) -> Choice? {
   :group(try @next_group(now))
 }
 
+// The backlog's count starts afresh when its oldest packet goes, or if there's no backlog.
+fn Relay.turns_after(self, choice: Choice, now: MonotonicTime) -> Turns {
+  var backlog_passes = @turns.backlog_passes
+  if choice is :group(group) and not group.is_empty() {
+    is_passed =
+      @oldest_in_backlog(now) is some(oldest) and group.all(waiting => waiting.packet.id != oldest)
+    backlog_passes = if is_passed { min(backlog_passes + 1, max_backlog_passes) } else { 0 }
+  }
+
+  Turns { backlog_passes }
+}
+
 // Returns what `transmit` would send now, so that it can be saved first.
 pub fn Relay.upcoming(self, now: MonotonicTime) -> Outgoing? {
   if not @airtime.is_free(now) { return none }
-  match try @next_choice(now) {
+  choice = try @next_choice(now)
+  turns = @turns_after(choice, now)
+  match choice {
     :call_sign(identity) => Outgoing {
       packets: [],
       length: time_to_identify(identity.call_sign, @airtime.allowance),
+      turns,
     }
     :group(group) => Outgoing {
       packets: group.map(waiting => waiting.packet),
       length: @length_of(group, @notices_for(group, now).size()),
+      turns,
     }
   }
 }
@@ -760,6 +809,7 @@ pub fn Relay.transmit(edit self, now: MonotonicTime) -> Frame? {
   claim if result is some(:broadcast(sent)) {
     (old self).upcoming(now) is some(frame)
       and sent.mix.is_mix_of(frame.packets)
+      and frame.turns == @turns
       and frame.length == time_on_air(sent.size(), @airtime.allowance.bit_rate)
   }
 
@@ -796,7 +846,7 @@ pub fn Relay.transmit(edit self, now: MonotonicTime) -> Frame? {
   claim if result is some(:call_sign(call_sign)) {
     length = time_on_air(call_sign_size(call_sign), @airtime.allowance.bit_rate)
     @airtime.history == old @airtime.history + [Burst { start: now, length }]
-      and (old self).upcoming(now) == Outgoing { packets: [], length }
+      and (old self).upcoming(now) == Outgoing { packets: [], length, turns: @turns }
       and (old @schedule).is_cleared_by([], now + length)
   }
 
@@ -822,9 +872,9 @@ pub fn Relay.transmit(edit self, now: MonotonicTime) -> Frame? {
   }
 
   // Once any packet's wait has ended, it goes if the radio is free, or one that's as late does, or
-  // the first of those that have waited for a partner. A backlog gives way to any other. The call
-  // sign may go first, but never twice running. The wait for an acknowledgment only ends once all
-  // that arrived during it has been heard.
+  // the first of those that have waited for a partner. A backlog gives way to any other until it's
+  // its turn. The call sign may go first, but never twice running. The wait for an acknowledgment
+  // only ends once all that arrived during it has been heard.
   claim every _, queue in old @queues.by_destination {
     every waiting in queue {
       if waiting.is_ready((old self).heard_until(now))
@@ -837,7 +887,9 @@ pub fn Relay.transmit(edit self, now: MonotonicTime) -> Frame? {
             (old @queues).has(lead)
               and (waiting.standing is :backlog
                 or (lead.standing is :ordinary and lead.due <= waiting.due)
-                or (old @schedule).first_that_waited() == lead.packet.id)
+                or (old @schedule).first_that_waited() == lead.packet.id
+                or (old @turns.backlog_passes >= 4
+                  and (old self).oldest_in_backlog(now) == lead.packet.id))
               and sent.mix.labels[0].id == lead.packet.id
           }
         }
@@ -905,6 +957,7 @@ pub fn Relay.transmit(edit self, now: MonotonicTime) -> Frame? {
 
   choice = @next_choice(now) else {
     @has_just_identified = false
+    @turns = Turns {}
     @schedule.wait(@airtime, now)
     prove @schedule.waited() == @schedule.departures
     @wakes = proof_only(Wakes { asked: now, late_micros: 0 })
@@ -912,6 +965,7 @@ pub fn Relay.transmit(edit self, now: MonotonicTime) -> Frame? {
   }
 
   @has_just_identified = choice is :call_sign(_)
+  @turns = @turns_after(choice, now)
   match choice {
     :call_sign(identity) => @identify(identity, now)
     :group(group) => {

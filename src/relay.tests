@@ -487,3 +487,71 @@ test "the call sign takes turns with packets and receipts if it would use up all
   expect relay.identifies(8m) and relay.broadcast_at(10m)?.receipts == [packets[0].id]
   expect relay.identifies(12m) and relay.identifies(14m)
 }
+
+// The packets are a backlog, which has given way to this many broadcasts.
+fn relay_with_backlog(
+  packets: [Packet],
+  backlog_passes: Size,
+  identity: Identity? = none,
+) -> Relay {
+  retries = List.filled_by(packets.size, i => {
+    Retry { packet: packets[i], attempts: 0, mixed_with: [], taken: i * 1ms - 1s, was_held: true }
+  })
+
+  fresh = new_relay(identity: identity)
+  turns = Turns { backlog_passes }
+  Relay.resume(fresh.policy, fresh.airtime.allowance, [], retries, at(0s), turns: turns)
+}
+
+// Keeps a packet for village 9 due, and returns whom each of the next broadcasts is first for.
+fn Relay.leads_under_load(edit self, from: Duration, count: Int) -> List<Int> {
+  for number in 0..count {
+    @offer(sample(8, 9, number: u32(100 + number)), from, max_wait_ms: 0)
+  }
+
+  List.filled_by(count, n => {
+    sent = @broadcast_at(from + n * 50ms) else panic("a packet is due")
+    Int(sent.mix.labels[0].id.to)
+  })
+}
+
+test "the backlogs of all villages share one turn in five" {
+  var relay = relay_with_backlog([sample(1, 3), sample(1, 2), sample(4, 3)], 0)
+  expect relay.leads_under_load(0s, 16) == [9, 9, 9, 9, 3, 9, 9, 9, 9, 2, 9, 9, 9, 9, 3, 9]
+}
+
+test "a backlog's count starts afresh if its oldest packet is a partner, but not if another is" {
+  (oldest, other) = (sample(1, 2), sample(1, 3))
+  (partner, leads) = each((oldest, [9, 9, 9, 9, 3]), (other, [9, 2, 9, 9, 9]))
+  var relay = relay_with_backlog([oldest, other], 2)
+  lead = sample(partner.id.to, 1)
+  relay.hear(:holding(station(1), partner.id), at(0s))
+  relay.offer(lead, max_wait_ms: 0)
+  expect relay.sends(0s, [lead, partner]) and relay.leads_under_load(100ms, 5) == leads[..]
+}
+
+test "the call sign goes ahead of a backlog whose turn it is, and isn't counted" {
+  (passes, leads) = each((3, [9, 2]), (4, [2, 9]))
+  var relay = relay_with_backlog([sample(1, 2)], passes, Identity { call_sign: "A", interval: 1m })
+  expect relay.transmit(at(0s)) == Frame.call_sign("A")
+  expect relay.leads_under_load(100ms, 2) == leads[..]
+}
+
+test "in its turn, a backlog gives way only to keep the limit of a packet that has waited" {
+  (size, is_first) = each((5, true), (1024, false))
+  (held, waited) = (sample(1, 2, List.filled(size, u8(0)), 1), sample(3, 4))
+  var relay = holding_relay()
+  relay.hear(:holding(station(2), sample(1, 2).id), at(1s))
+  relay.offer(held, 1s, max_wait_ms: 0)
+  expect relay.sends(1s, [held]) and relay.hold(at(5s)).away == [2]
+  relay.offer(waited, 5s)
+  expect relay.transmit(at(5s)) is none
+
+  // Its partner is too long to go ahead of that packet.
+  relay.hear(:hello(station(2)), at(5s))
+  expect relay.hold(at(5s)).back == [2] and relay.leads_under_load(5s, 4) == [9; 4]
+  partner = sample(2, 1, List.filled(1024, u8(0)))
+  relay.offer(partner, 5.2s)
+  expect relay.sends(5.2s, [if is_first { held } else { waited }])
+  if not is_first { expect relay.sends(5.3s, [held, partner]) }
+}

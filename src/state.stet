@@ -49,7 +49,7 @@ pub fn State.open(folder: Path, allowance: Allowance) -> State {
 
 pub fn State.resume_relay(self, policy: Policy, allowance: Allowance) -> Relay {
   (bursts, silences) = (@ledger.bursts(@started), @ledger.silences(@started))
-  Relay.resume(policy, allowance, bursts, @ledger.retries(), @started, silences)
+  Relay.resume(policy, allowance, bursts, @ledger.retries(), @started, silences, @ledger.turns)
 }
 
 fn State.note(edit self, take entry: Entry) {

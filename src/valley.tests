@@ -404,11 +404,11 @@ fn Valley.step(edit self) -> MonotonicTime {
     match frame {
       :broadcast(broadcast) => {
         packets = broadcast.mix.labels.map(label => @offered[label.id])
-        expect upcoming == Outgoing { packets, length }
+        expect upcoming == Outgoing { packets, length, turns: @relay.turns }
         @relay_sends(broadcast)
       }
       :call_sign(call_sign) => {
-        expect upcoming == Outgoing { packets: [], length }
+        expect upcoming == Outgoing { packets: [], length, turns: @relay.turns }
         @relay_identifies(call_sign)
       }
       else => panic("a relay only sends broadcasts and call signs")
