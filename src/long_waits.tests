@@ -1,0 +1,42 @@
+// Runs the real main as a relay, with timers that overrun as a real machine's do.
+import net
+import tasks
+import server/scenarios { start_command, wait }
+import ./main
+import ./samples { sample }
+import ./wire { Offer }
+
+with scenarios
+
+// Linux lets a wait run over by a thousandth of its length.
+data SlackTimer { divisor: Int = 1000 }
+
+SlackTimer is Timer {
+  fn sleep(self, time: Duration) -> Timer.sleep { Timer.sleep(time + time / @divisor) }
+  forward block_core
+}
+
+// Returns how long the relay keeps a packet that finds no partner.
+fn lone_wait(timer: SlackTimer, options: Str) -> Duration {
+  var waited = forever
+  scenarios.run(() => with Timer = timer { main.main() }, autostart: false, () => {
+    air = net.listen_udp("127.0.0.1", 7100)
+    _ = start_command("relay --listen 127.0.0.1:7000 --in-range 127.0.0.1:7100 {options}")
+    wait(100ms)
+
+    offered = Clock.monotonic()
+    offer = Offer { packet: sample(1, 2), max_wait_ms: u16.max_value() }
+    _ = Udp.send(air, "127.0.0.1", 7000, wire.encode(:offer(offer)))
+    var bytes = List<u8>()
+    expect tasks.limit_waits(2m, () => Udp.receive(air, edit bytes, wire.max_frame_bytes))
+      is :ok(_, _)
+    waited = Clock.monotonic() - offered
+  })
+
+  waited
+}
+
+test "a long wait for a partner ends just before its limit" {
+  limit = each(30s, 50s)
+  expect limit - 100ms <= lone_wait(SlackTimer {}, "--max-wait {limit} --report-every 1h") <= limit
+}
