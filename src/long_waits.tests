@@ -8,7 +8,7 @@ import ./wire { Offer }
 
 with scenarios
 
-// Linux lets a wait run over by a thousandth of its length.
+// Linux lets a wait run over by a thousandth of its length, or five under `nice`.
 data SlackTimer { divisor: Int = 1000 }
 
 SlackTimer is Timer {
@@ -39,4 +39,17 @@ fn lone_wait(timer: SlackTimer, options: Str) -> Duration {
 test "a long wait for a partner ends just before its limit" {
   limit = each(30s, 50s)
   expect limit - 100ms <= lone_wait(SlackTimer {}, "--max-wait {limit} --report-every 1h") <= limit
+}
+
+type LimitSeconds = Int where 0 <= it <= 59
+type Millis = Int where 0 <= it <= 1000
+
+test "any wait that's allowed ends within the margin before its limit" (
+  seconds: LimitSeconds,
+  millis: Millis,
+  is_nice: Bool,
+) {
+  limit = seconds * 1s + millis * 1ms
+  timer = SlackTimer { divisor: if is_nice { 200 } else { 1000 } }
+  expect limit - 5ms <= lone_wait(timer, "--max-wait {limit} --report-every 1h") <= limit
 }
