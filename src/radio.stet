@@ -40,6 +40,18 @@ pub fn Radio.send(self, frame: Frame) {
   }
 }
 
+// Linux lets a sleep overrun by up to half a percent. So a long one stops short, and a shorter one
+// follows.
+fn sleep_until(deadline: MonotonicTime) {
+  loop {
+    left = deadline - Clock.monotonic()
+    is_last = left <= 100ms
+    if Timer.sleep(if is_last { left } else { left - left / 100 }) is not :woke or is_last {
+      return
+    }
+  }
+}
+
 // Returns none at the deadline, after a cancel, or if what arrived isn't a frame.
 pub fn Radio.receive(self, deadline: MonotonicTime) -> Frame? {
   var bytes = List<u8>()
@@ -47,7 +59,7 @@ pub fn Radio.receive(self, deadline: MonotonicTime) -> Frame? {
   // A task's own deadline may be a millisecond late, which adds up over frames sent back to back.
   outcome = tasks.cancel_when(
     () => Udp.receive(@socket, edit bytes, wire.max_frame_bytes),
-    () => { _ = Timer.sleep(deadline - Clock.monotonic()) },
+    () => sleep_until(deadline),
   )
 
   match outcome {
