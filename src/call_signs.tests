@@ -168,3 +168,22 @@ test "an earlier run's call sign counts against the allowance" {
     expect call_sign_tenths(scene) == [0, 50]
   })
 }
+
+test "call signs don't keep a packet off the air when the relay keeps losing power" {
+  in_scene((edit scene) => {
+    (first, second) = (scene.village(1, "--resend-after 50ms"), scene.village(2))
+    for run in 1..=20 {
+      relay = scene.relay("--call-sign 9N1RA --state ridge --airtime 1153ms --period 3s")
+      scene.run_for(50ms)
+      if run == 1 { first.type_text("2 salt\n") }
+      scene.run_until(run * 2s)
+      if run >= 5 { expect second.stdout() == "1 salt\n" }
+      kill(relay)
+    }
+
+    starts =
+      (scene.call_signs.map(sent => sent.start) + scene.sent.map(sent => sent.start)).sorted()
+    expect scene.call_signs.size >= 10
+    for i in 1..starts.size { expect starts[i] - starts[i - 1] > 3s }
+  })
+}
