@@ -372,6 +372,25 @@ test "a backlog has its turn on a busy relay, however that's restarted" (seed: u
   })
 }
 
+test "call signs and packets take turns, however the relay is restarted" (seed: u64) {
+  in_valley(() => {
+    var air = Air.new()
+    options = "{starved} --call-sign 9N1RA --identify-every 1s"
+    starts = air.pester(seed, start_relay(options), options)
+    expect air.sent.size > 5
+    for i in 1..air.sent.size {
+      (last, next) = (air.sent[i - 1], air.sent[i])
+
+      // A cut may have spent a turn on a frame that never went.
+      if next.start - last.start >= 6s { continue }
+
+      // A run that has only just begun may have no packet yet.
+      is_early = starts.any(start => start <= next.start < start + 20ms)
+      expect next.ids.is_empty() != last.ids.is_empty() or (next.ids.is_empty() and is_early)
+    }
+  })
+}
+
 test "each call sign counts against the allowance, whichever write is cut short" {
   in_valley(() => {
     var air = Air.new()
