@@ -84,7 +84,7 @@ test "a village's silence lasts until it's heard, even through a rewrite" {
 }
 
 test "the turns are as the last frame left them, even through a rewrite" {
-  (first, second) = (Turns { backlog_passes: 3 }, Turns { backlog_passes: 4 })
+  (first, second) = (Turns { backlog_passes: 3 }, Turns { has_just_identified: true })
   frames = [first, second].map(turns => Entry.planned(Outgoing { packets: [], length: 1s, turns }))
   expect resumed([frames[0], :sent(1s), frames[1], :planned(none)], noon).turns == first
 

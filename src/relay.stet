@@ -56,7 +56,8 @@ pub fn Totals.saved(self) -> Int { @carried - @broadcasts }
 
 // What decides whose turn it is on the radio. It's kept from one run to the next.
 pub data Turns {
-  backlog_passes: Size = 0,  // how many broadcasts running the backlog has given way to
+  backlog_passes: Size = 0,           // how many broadcasts running the backlog has given way to
+  has_just_identified: Bool = false,  // The call sign took the last turn.
 }
 
 // A frame that's about to go: the packets in it, how long it takes, and the turns once it has gone.
@@ -120,7 +121,6 @@ pub type Relay {
   pub readonly fates: Fates = Fates.new(),
   pub readonly totals: Totals = Totals {},
   pub readonly call_sign_due: MonotonicTime = MonotonicTime.distant_past(),  // if there is one
-  pub readonly has_just_identified: Bool = false,  // the last time that the radio was free
   pub readonly turns: Turns = Turns {},
   pub readonly judged_at: MonotonicTime? = none,  // the last time given to `give_up`
   taken: Seen = Seen.new(),
@@ -232,7 +232,6 @@ pub type Relay {
   claim every pub method except [transmit] {
     @call_sign_due == old @call_sign_due
       and @turns == old @turns
-      and @has_just_identified == old @has_just_identified
       and @totals.call_signs == old @totals.call_signs
       and @turns_ahead_of_call_sign() <= (old self).turns_ahead_of_call_sign()
   }
@@ -256,7 +255,7 @@ pub type Relay {
 pub fn Relay.new(policy: Policy, allowance: Allowance) -> Relay {
   claim result.policy == policy and result.airtime.allowance == allowance
   claim result.holdings.frames == [] and result.carried == [] and result.totals == Totals {}
-  claim result.call_sign_due == MonotonicTime.distant_past() and not result.has_just_identified
+  claim result.call_sign_due == MonotonicTime.distant_past() and result.turns == Turns {}
 
   Relay { policy, airtime: Airtime.new(allowance) }
 }
@@ -274,8 +273,8 @@ pub fn Relay.resume(
   claim result.policy == policy and result.airtime.allowance == allowance
   claim result.airtime.history == earlier
   claim result.holdings.frames == [] and result.carried == []
-  claim result.totals == Totals { taken: retries.size } and result.turns == turns
-  claim result.call_sign_due == MonotonicTime.distant_past() and not result.has_just_identified
+  claim result.totals == Totals { taken: retries.size }
+  claim result.call_sign_due == MonotonicTime.distant_past() and result.turns == turns
 
   // Each packet is due at once, with the attempts and the partners that it has had.
   claim every retry in retries { result.queues.get(retry.packet.id) == retry.due_at(now) }
@@ -700,14 +699,14 @@ pub spec fn Relay.is_call_sign_due(self, now: MonotonicTime) -> Bool {
 
 // The most frames that may go before a call sign that's due.
 pub spec fn Relay.turns_ahead_of_call_sign(self) -> Int {
-  @schedule.waited().size + if @has_just_identified { 1 } else { 0 }
+  @schedule.waited().size + if @turns.has_just_identified { 1 } else { 0 }
 }
 
 // The call sign doesn't take two turns running while anything else is ready. If airtime is short,
 // it may be due every time that the radio is free, and then no packet would ever go.
 fn Relay.is_call_signs_turn(self, now: MonotonicTime) -> Bool {
   if now < @call_sign_due { return false }
-  not @has_just_identified or (@usual_group(now).is_empty() and @owed_notices().size() == 0)
+  not @turns.has_just_identified or (@usual_group(now).is_empty() and @owed_notices().size() == 0)
 }
 
 fn Relay.has_room_to_identify(self, call_sign: CallSign, now: MonotonicTime) -> Bool {
@@ -733,7 +732,7 @@ fn Relay.turns_after(self, choice: Choice, now: MonotonicTime) -> Turns {
     backlog_passes = if is_passed { min(backlog_passes + 1, max_backlog_passes) } else { 0 }
   }
 
-  Turns { backlog_passes }
+  Turns { backlog_passes, has_just_identified: choice is :call_sign(_) }
 }
 
 // Returns what `transmit` would send now, so that it can be saved first.
@@ -881,7 +880,7 @@ pub fn Relay.transmit(edit self, now: MonotonicTime) -> Frame? {
           and waiting.due <= now
           and (old @airtime).is_free(now) {
         if result is some(:call_sign(_)) {
-          not old @has_just_identified
+          not old @turns.has_just_identified
         } else {
           result is some(:broadcast(sent)) and sent.mix.labels.size > 0 and any lead: Waiting {
             (old @queues).has(lead)
@@ -897,11 +896,11 @@ pub fn Relay.transmit(edit self, now: MonotonicTime) -> Frame? {
     }
   }
 
-  claim @has_just_identified
+  claim @turns.has_just_identified
     == if (old @airtime).is_free(now) {
       result is some(:call_sign(_))
     } else {
-      old @has_just_identified
+      old @turns.has_just_identified
     }
 
   // The usual choice is only set aside if it would make a packet that has waited late, or to make
@@ -956,7 +955,6 @@ pub fn Relay.transmit(edit self, now: MonotonicTime) -> Frame? {
   }
 
   choice = @next_choice(now) else {
-    @has_just_identified = false
     @turns = Turns {}
     @schedule.wait(@airtime, now)
     prove @schedule.waited() == @schedule.departures
@@ -964,7 +962,6 @@ pub fn Relay.transmit(edit self, now: MonotonicTime) -> Frame? {
     return none
   }
 
-  @has_just_identified = choice is :call_sign(_)
   @turns = @turns_after(choice, now)
   match choice {
     :call_sign(identity) => @identify(identity, now)

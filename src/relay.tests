@@ -417,7 +417,8 @@ test "news doesn't hold up a packet that has waited" {
 }
 
 fn Relay.identifies(edit self, elapsed: Duration) -> Bool {
-  @upcoming(at(elapsed)) == Outgoing { packets: [], length: 10ms }
+  turns = Turns { has_just_identified: true }
+  @upcoming(at(elapsed)) == Outgoing { packets: [], length: 10ms, turns }
     and @transmit(at(elapsed)) == Frame.call_sign("9N1RA")
 }
 
