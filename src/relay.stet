@@ -124,6 +124,7 @@ pub type Relay {
   pub readonly turns: Turns = Turns {},
   pub readonly judged_at: MonotonicTime? = none,  // the last time given to `give_up`
   taken: Seen = Seen.new(),
+  last_taken_at: MonotonicTime = MonotonicTime.distant_past(),
   owed_receipts: List<PacketId> = [],
   next_sweep: MonotonicTime = MonotonicTime.distant_past(),
   pub readonly carried: ProofOnly<List<List<PacketId>>> = proof_only([]),  // by each Broadcast
@@ -336,7 +337,7 @@ pub fn Relay.hear(edit self, frame: Frame, now: MonotonicTime) {
     if frame is :offer(offer) and offer.packet.id == id and (old self).accepts(id) {
       @queues.get(id) == Waiting {
         packet: offer.packet,
-        taken_at: now,
+        taken_at: max(now, old @last_taken_at + 1us),
         due: min(now + @policy.max_wait, now + Int(offer.max_wait_ms) * 1ms),
       }
     } else {
@@ -401,11 +402,15 @@ fn Relay.consider(edit self, offer: Offer, now: MonotonicTime) {
   }
 
   limit = min(@policy.max_wait, Int(offer.max_wait_ms) * 1ms)
-  if @queues.add(offer.packet, now, now + limit) {
+
+  // A backlog goes by these times, and several frames may be read within one tick of the clock.
+  taken_at = max(now, @last_taken_at + 1us)
+  if @queues.add(offer.packet, taken_at, now + limit) {
     // The wake for this packet may come late, and then its frame ends that much later too.
     margin = @policy.wake_margin
     @schedule.add(id, now + limit - margin, time_alone(offer.packet, @airtime.allowance) + margin)
     _ = @taken.add(id)
+    @last_taken_at = taken_at
     @totals.taken += 1
     if offer.is_tracked { @fates.track(id, false) }
   }

@@ -556,3 +556,15 @@ test "in its turn, a backlog gives way only to keep the limit of a packet that h
   expect relay.sends(5.2s, [if is_first { held } else { waited }])
   if not is_first { expect relay.sends(5.3s, [held, partner]) }
 }
+
+test "a backlog keeps the order of packets that were heard within one tick of the clock" {
+  var relay = holding_relay()
+  relay.offer(sample(1, 3), 1s, max_wait_ms: 0)
+  expect relay.sends(1s, [sample(1, 3)]) and relay.hold(at(4s)).away == [2, 3]
+  for number, to in [u8(3), 2, 3, 2] { relay.offer(sample(4, to, number: u32(number)), 4s) }
+  _ = relay.hold(at(4s))
+  for village in [u8(2), 3] { relay.hear(:hello(station(village)), at(5s)) }
+  _ = relay.hold(at(5s))
+  expect List.filled_by(6, n => relay.broadcast_at(5s + n * 100ms)?.mix.labels[0].id.to else 0)
+    == [2, 3, 3, 2, 3, 2]
+}

@@ -51,11 +51,7 @@ type Run {
   unanswered: Map<VillageId, List<Transmission>> = Map(),  // since each village was last heard
   away: Set<VillageId> = Set(),
   was_held: Set<PacketId> = Set(),  // since its last broadcast
-
-  // Broadcasts that a backlog has waited through. Packets that were taken at the same time are all
-  // its oldest, so the first count may be too low, and the second too high.
-  since_oldest_went: Int = 0,
-  since_backlog_led: Int = 0,
+  backlog_passes: Int = 0,  // broadcasts running that haven't carried the backlog's oldest packet
   call_signs: List<MonotonicTime> = [],
   is_turn_owed: Bool = false,  // The radio hasn't been free for anything since the last call sign.
 }
@@ -181,7 +177,7 @@ fn Valley.relay_hears(edit self, frame: Frame) {
       @run.stations.push_unique(id.from)
       if @run.limits.has(id) { return }
       @run.limits[id] = @now + min(@conditions.policy.max_wait, Int(offer.max_wait_ms) * 1ms)
-      @run.taken_at[id] = @now
+      @run.taken_at[id] = max(@now, (@run.taken_at.values().max() else at(-1s)) + 1us)
       _ = @run.owed.add(id)
     }
     :broadcast(_) | :call_sign(_) => {}
@@ -231,7 +227,7 @@ fn Valley.judge_backlog(self, id: PacketId, is_lead: Bool) {
     if @is_in_backlog(other) {
       if is_lead or other.to == id.to { expect @run.taken_at[id] <= @run.taken_at[other] }
     } else if is_lead and not @is_held(other) {
-      expect @now < @due(other) or @run.since_backlog_led >= 4
+      expect @now < @due(other) or @run.backlog_passes >= 4
     }
   }
 }
@@ -239,15 +235,10 @@ fn Valley.judge_backlog(self, id: PacketId, is_lead: Bool) {
 // After four broadcasts, only a packet that has waited may go ahead of the backlog's oldest.
 fn Valley.judge_backlogs_turn(edit self, ids: [PacketId]) {
   lead = ids.first() else return
-  oldest = @run.owed.filter(id => @is_in_backlog(id)).map(id => @run.taken_at[id]).min()
-  @run.since_backlog_led = if @is_in_backlog(lead) { 0 } else { @run.since_backlog_led + 1 }
-  if oldest is none or ids.any(id => @is_in_backlog(id) and @run.taken_at[id] == oldest) {
-    @run.since_oldest_went = 0
-    return
-  }
-
-  @run.since_oldest_went += 1
-  expect @run.since_oldest_went <= 4 or (@run.waited.has(lead) and @broadcasts_of(lead).is_empty())
+  backlog = @run.owed.keys().filter(id => @is_in_backlog(id))
+  is_passed = backlog.min_by(id => @run.taken_at[id]) is some(oldest) and not ids.has(oldest)
+  @run.backlog_passes = if is_passed { @run.backlog_passes + 1 } else { 0 }
+  expect @run.backlog_passes <= 4 or (@run.waited.has(lead) and @broadcasts_of(lead).is_empty())
 }
 
 // The receiver has to hold the other packets. The one excuse is a restart that the relay hasn't
@@ -452,7 +443,7 @@ fn Valley.judge_silence(edit self, time: MonotonicTime) {
   if not @could_transmit(time) { return }
   expect not @is_call_sign_due(time)
   @run.is_turn_owed = false
-  (@run.since_oldest_went, @run.since_backlog_led) = (0, 0)
+  @run.backlog_passes = 0
   for id in @run.owed {
     if @is_held(id) { continue }
     expect time < @due(id) and not @is_in_backlog(id)
