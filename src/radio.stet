@@ -71,12 +71,16 @@ pub fn Radio.receive(self, deadline: MonotonicTime) -> Frame? {
 
 // Returns the frames that have arrived, without waiting. A flood can't keep it reading.
 pub fn Radio.receive_all(self) -> List<Heard> {
-  var heard = List<Heard>()
+  claim if succeeds {
+    every heard in result { Clock.monotonic returned heard.time }
+  }
+
+  var frames = List<Heard>()
   for _ in 0..max_waiting {
     var bytes = List<u8>()
     match Udp.receive_now(@socket, edit bytes, wire.max_frame_bytes) {
       :ok(_, _) => if wire.decode(bytes) is some(frame) {
-        heard.push(Heard { frame, time: Clock.monotonic() })
+        frames.push(Heard { frame, time: Clock.monotonic() })
       }
       :refused => {}
       :empty => break
@@ -84,5 +88,5 @@ pub fn Radio.receive_all(self) -> List<Heard> {
     }
   }
 
-  heard
+  frames
 }

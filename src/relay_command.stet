@@ -70,13 +70,31 @@ fn given_up_in(reports: [Report]) -> List<PacketId> {
   reports.flat_map(report => copy report.given_up)
 }
 
-fn hear(edit relay: Relay, edit state: State?, frames: [Heard]) {
+// Hears these frames, and then those in the socket. Returns a time by which no other had arrived.
+fn catch_up(
+  edit relay: Relay,
+  edit state: State?,
+  radio: Radio,
+  unheard: [Heard],
+) -> MonotonicTime {
   claim (state is none) == (old state is none)
+  claim before Radio.receive_all(_) { Clock.monotonic called }
+  claim if succeeds { Clock.monotonic.calls[0].result == result }
+  claim if succeeds {
+    last Radio.receive_all returned rest
+      and relay.holdings.frames == old relay.holdings.frames + unheard + rest
+  }
 
-  for heard in frames {
+  heard_until = Clock.monotonic()
+  frames = unheard + radio.receive_all()
+  for done, heard in frames {
+    invariant relay.holdings.frames == old relay.holdings.frames + frames[..done]
+
     relay.hear(heard.frame, heard.time)
     if edit state is some(kept) { kept.hear(heard.frame) }
   }
+
+  heard_until
 }
 
 // Holds and releases packets, and says who has come and gone.
@@ -104,6 +122,22 @@ fn hold(edit relay: Relay, edit state: State?, now: MonotonicTime, report: fn(ta
   if not lines.is_empty() { report(Report { text: lines.join("\n") }) }
 }
 
+// The radio has returned the frame, and the clock has shown its time.
+spec fn was_received(heard: Heard) -> Bool {
+  (any Radio.receive(_, _) returned frame { frame == heard.frame }
+      and any Clock.monotonic() returned time { time == heard.time })
+    or any Radio.receive_all(_) returned frames { frames.has(heard) }
+}
+
+spec fn has_all_received(frames: [Heard]) -> Bool {
+  (every Radio.receive(_, _) returned one {
+    one is none or any heard in frames { heard.frame == one }
+  })
+    and every Radio.receive_all(_) returned all {
+      every heard in all { frames.has(heard) }
+    }
+}
+
 // Runs until it's canceled. A report comes back in `printed` once it has been printed.
 fn forward(
   edit relay: Relay,
@@ -113,15 +147,22 @@ fn forward(
   report: fn(take Report),
   printed: concurrent fn(take queue.Request<Report>) -> queue.Response<Report>,
 ) {
-  // The rules are told the time as it was last read.
-  claim before Relay.hear(_, _, time) { last Clock.monotonic returned read_at and read_at == time }
-  claim before Relay.hold(_, time) { last Clock.monotonic returned read_at and read_at == time }
-  claim before Relay.give_up(_, time) { last Clock.monotonic returned read_at and read_at == time }
+  // The rules find villages away, give up and retry only as of a time by which they've heard all.
+  claim before Relay.hold(_, time) { last catch_up returned until and until == time }
+  claim before Relay.give_up(_, time) { last catch_up returned until and until == time }
+  claim before Relay.transmit(rules, _) {
+    last catch_up returned until and rules.judged_at == until
+  }
+
+  claim before Relay.hold(rules, _) { has_all_received(rules.holdings.frames) }
+  claim before Relay.give_up(rules, _) { has_all_received(rules.holdings.frames) }
+
+  // They transmit at the time as it was last read.
   claim before Relay.transmit(_, time) { last Clock.monotonic returned read_at and read_at == time }
 
   // They hear just what the radio received, and the radio sends just what they returned.
-  claim before Relay.hear(_, frame, _) { last Radio.receive returned heard and heard == frame }
-  claim after Radio.receive(_, _) returned some(_) { Relay.hear called }
+  claim before Relay.hear(_, frame, time) { was_received(Heard { frame, time }) }
+  claim if succeeds { has_all_received(relay.holdings.frames) }
   claim before Radio.send(_, frame) { last Relay.transmit returned some(sent) and frame == sent }
 
   claim before Radio.send(_, _) { Radio.send.calls.size < Relay.transmit.calls.size }
@@ -141,7 +182,7 @@ fn forward(
   // No packet that has used up its attempts is broadcast again.
   claim before Relay.transmit(rules, now) {
     every id: PacketId {
-      if rules.queues.get(id) is some(waiting) and waiting.due <= now {
+      if rules.queues.get(id) is some(waiting) and waiting.due <= rules.heard_until(now) {
         waiting.attempts < rules.policy.max_attempts
       }
     }
@@ -159,11 +200,11 @@ fn forward(
   var unheard = List<Heard>()
   loop {
     invariant (state is none) == (old state is none)
+    invariant every heard in unheard { was_received(heard) }
+    invariant has_all_received(relay.holdings.frames + unheard)
 
     // An acknowledgment or a hello that has arrived counts, however long it lay in the socket.
-    heard_until = Clock.monotonic()
-    unheard.append(radio.receive_all())
-    hear(edit relay, edit state, replace(edit unheard, []))
+    heard_until = catch_up(edit relay, edit state, radio, replace(edit unheard, []))
     if not tasks.yield_now() { return }
 
     hold(edit relay, edit state, heard_until, report)
@@ -187,7 +228,7 @@ fn forward(
         // Saving takes time, so the rules choose again, as they would after a late wake. They hear
         // and give up nothing first, or there might always be something more to save.
         now = Clock.monotonic()
-        if relay.upcoming(now) != kept.ledger.planned { continue }
+        if not kept.has_saved(relay.upcoming(now)) { continue }
       }
     }
 

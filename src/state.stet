@@ -114,6 +114,9 @@ pub fn State.hear(edit self, frame: Frame) {
 
 pub fn State.is_saved(self) -> Bool { @unsaved.is_empty() }
 
+// Says whether this frame may go.
+pub fn State.has_saved(self, frame: Outgoing?) -> Bool { @is_saved() and @ledger.planned == frame }
+
 // If the clock goes back between runs, a hold only counts the time up to the last save. So the time
 // is saved now and then while packets are held, and soon enough for a short run to count too.
 pub fn State.save_by(self, relay: Relay) -> MonotonicTime {
