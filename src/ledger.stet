@@ -86,6 +86,13 @@ pub fn Ledger.apply(edit self, entry: Entry) {
   claim if entry is :unfinished(retry) { @unfinished.get(retry.packet.id) == retry }
   claim every id, _ in old @unfinished { @unfinished.has(id) or entry == :finished(id) }
 
+  // The turns are as the last frame left them.
+  claim if entry is :sent(_) and old @planned is some(frame) {
+    @turns == frame.turns
+  } else {
+    @turns == old @turns or entry == :turns(@turns)
+  }
+
   match entry {
     :planned(frame) => @planned = frame
     :sent(start) => {

@@ -92,7 +92,10 @@ pub fn gather(
 }
 
 pub fn oldest_in_backlog(queues: Queues, now: MonotonicTime) -> read Waiting? {
-  claim if result is some(oldest) { queues.has(oldest) and oldest.is_ready(now) }
+  claim if result is some(oldest) {
+    queues.has(oldest) and oldest.standing is :backlog and oldest.is_ready(now)
+  }
+
   claim every _, queue in queues.by_destination {
     every waiting in queue {
       if waiting.standing is :backlog and waiting.is_ready(now) { result is not none }

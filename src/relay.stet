@@ -630,7 +630,16 @@ fn Relay.with_harmless_partners(self, lead: PacketId?, now: MonotonicTime) -> Li
   group
 }
 
-pub fn Relay.oldest_in_backlog(self, now: MonotonicTime) -> PacketId? {
+fn Relay.oldest_in_backlog(self, now: MonotonicTime) -> PacketId? {
+  claim if result is some(id) { @queues.get(id)?.standing == :backlog }
+  claim every id: PacketId {
+    if @queues.get(id) is some(waiting)
+        and waiting.standing is :backlog
+        and waiting.is_ready(@heard_until(now)) {
+      result is not none
+    }
+  }
+
   partners.oldest_in_backlog(@queues, @heard_until(now))?.packet.id
 }
 
@@ -907,6 +916,22 @@ pub fn Relay.transmit(edit self, now: MonotonicTime) -> Frame? {
     } else {
       old @turns.has_just_identified
     }
+
+  // No traffic can keep a backlog off the air. Each broadcast that passes it is counted, and after
+  // four, only a packet that has waited may.
+  claim if (old self).oldest_in_backlog(now) is some(oldest) {
+    if result is some(:broadcast(sent)) and sent.ids().size > 0 {
+      if sent.ids().has(oldest) {
+        @turns.backlog_passes == 0
+      } else {
+        @turns.backlog_passes == min(old @turns.backlog_passes + 1, 4)
+          and (old @turns.backlog_passes < 4
+            or (old @schedule).first_that_waited() == sent.ids()[0])
+      }
+    } else {
+      @turns.backlog_passes == old @turns.backlog_passes
+    }
+  }
 
   // The usual choice is only set aside if it would make a packet that has waited late, or to make
   // way for the call sign.
