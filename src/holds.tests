@@ -222,3 +222,27 @@ test "a folder from before --hold still opens, and its packets can be held" {
     expect second.stdout() == "1 salt\n"
   })
 }
+
+// The version before turns were saved wrote this, with `2 salt` and `2 rice` held.
+const journal_without_turns = "bWl4ZXIgMQoAAAAAAAACOQgRNeMAAAAAAAAAGYMcACsIq+0BHpPiDZShZAZiwXro"
+  + "4MG7ZmBS67P/AAAAAAAAACODHAArCKvtGSsBHr3jDZShZAZiwbtmYMF66IICY8W1YBmOIMz1HgEAAAAAAAAAGYMcACsI"
+  + "q+0ZtgEeSeQNlKFkBmHBHs0ZbQEgoTRmAAAAAAAAAGGDHAArCKvtGiybBx6+fRWUoWQGYsG7ZqEDBE/YXZ+XGfUMg2EK"
+  + "uBV2awKCeV2ojwEb7FaoTgAAwXroggJjxbWhAqpE2F1Ec2FsdINhCrgVdmsCgnldqI8BG+xWqE4AGd9KdIqkVAAAAAAA"
+  + "AAAsgxwAKwir7RqDnQceFoAVlKFkBmLBHs0aCp0HwvWxAoMMH6hxRXQAARrp5wfRoKwHAAAAAAAAAG6DHAArCKvtGsf1"
+  + "Ch5Z2BiUoWQGYsEE74ZzG84mBE9nVYmLn5cBgqpE2F1Ec2FsdINhCrgVdmsCgnldqI8BG+xWqE4AGfUMoQNhCrgVdmsC"
+  + "gnldqI8BG+xWqE4AAQDC9bECgwwfqHFFdAEBGunnBwl0eKMAAAAAAAAAWoMcACsIq+0abVEPHgA0HZShZAZjwQTvhnMb"
+  + "ziYET2dViYuflwCCqkTYXURyaWNlg2EKuBV2awKCeV2ojwEb7FaoTgEaLVEPYAEAwbtmYMF66IICY8W1YBlXN87g+lgA"
+  + "AAAAAAAAG4McACsIq+0aZVQPHvc2HZShZAZhwR7NGvpTDyBWkdU="
+
+test "a folder from before turns were saved still opens, and the call sign goes first" {
+  in_scene((edit scene) => {
+    move_clock(Moment.from_seconds(1_700_000_000) - Clock.now())
+    journal = codec.from_base64(journal_without_turns) else panic("it's in base64")
+    write_file("ridge/journal", journal)
+    second = scene.village(2)
+    relay = scene.relay("--state ridge --call-sign 9N1RA")
+    scene.run_until(1s)
+    expect second.stdout() == "1 salt\n1 rice\n" and not relay.stderr().contains("damaged")
+    expect scene.call_signs[0].start < scene.sent[0].start
+  })
+}
