@@ -1,20 +1,18 @@
 # Notes
 
 ## Open questions
-- Does the license allow the call sign to be late? The ticket has it go as soon as it can, but
-  doesn't name the rules below, so they win. It waits for the allowance (4, 9), which on a busy
-  relay may take a `--period`. It lets a packet that has waited keep its limit (3). And it
-  takes turns with packets where it would otherwise use up all the airtime (5, 13).
-- Should a bad `--identify-every` be refused without `--call-sign`, where it does nothing? It is,
-  since the ticket has the relay exit with 2 if either is bad.
+- Should a new run wait a moment for a packet before it sends its call sign again? It doesn't, since
+  only a frame that's ready may go ahead, and a packet that was never broadcast or held isn't saved.
+  So if every run starts with just enough airtime for one frame, and ends before it has more, the
+  call sign takes them all, and such a packet stays with its sender.
 
 ## Rules that must always hold
 1. Packets are combined only when each receiver is known to hold all the others in the mix.
 2. Decoding gives back the original bytes and length exactly.
-3. A packet that has waited for a partner starts by its limit, whatever arrives later, as long as
-   the system wakes the relay within `--wake-margin` each time, counting any time spent saving. It
-   has waited if, between taking it and first broadcasting it, the relay ever chose to be silent
-   when the radio was free and the allowance let it transmit.
+3. A packet that has waited for a partner starts by its limit, however long that is and whatever
+   arrives later, as long as the system wakes the relay within `--wake-margin` each time, counting
+   any time spent saving. It has waited if, between taking it and first broadcasting it, the relay
+   ever chose to be silent when the radio was free and the allowance let it transmit.
 4. The relay never uses more than its allowance of airtime, in any period.
 5. A packet that the relay takes is retried until it's acknowledged or reported as given up, and a
    retry never repeats a combination: no two packets share more than one broadcast.
@@ -26,10 +24,12 @@
 11. A sender is told that a line was delivered only if its destination has printed it.
 12. No packet is broadcast for a village that's away, except one that had already waited for a
     partner.
-13. Every held packet is in the end delivered or reported as given up, however often the relay
-    restarts.
+13. Every held packet is in the end delivered or reported as given up, however busy the relay is and
+    however often it restarts.
 14. A relay that has a call sign keeps sending it for as long as it runs, and never before it's due.
 15. Without `--call-sign`, the relay sends no call sign, and its totals don't mention any.
+16. However slow its disk, the relay goes on both hearing and sending, and an acknowledgment that
+    reached it in time counts.
 
 ## Other rules
 - UDP stands for the radio. Frames have a checksum but no signature, so every station in range is
@@ -43,8 +43,13 @@
 - If a mix, a retry, a newcomer or a frame of receipts would make a packet that has waited late, the
   one with the earliest limit among those that have waited goes instead. It goes alone if its
   partners would make another late, and receipts stay for a later frame if they would.
-- A packet's wait is counted from when the relay first takes it, and a retry doesn't wait again. One
-  with no new partner goes alone, however often it has before.
+- A packet's wait is counted from when the relay first reads it from its socket and takes it, and a
+  retry doesn't wait again. One with no new partner goes alone, however often it has before.
+- Before the relay retries, finds a village away, gives up or stops, it hears all that's in its
+  socket. So a frame that came late may count too, and a timeout that ends during a save takes
+  effect after it. A flood is read 4,096 datagrams at a time, which counts as a late wake.
+- With `--state`, a frame goes as soon as it's saved, without regard to what arrived meanwhile. If
+  the passing of time alone has changed what should go, the relay saves that instead.
 - The relay plans to start each packet `--wake-margin` early, and for its frame to take that much
   longer, on the radio and from the allowance. Only its real length is charged. So no more than
   limit / margin packets wait at once, and a packet whose limit is within the margin doesn't wait.
@@ -71,10 +76,15 @@
 - The backlog goes in the order that the relay took it, over all villages. It gives way to any other
   packet that's due or has a partner, even one for the same village. Only a village's oldest may
   join another's broadcast. Once broadcast, a packet is retried like any other.
-- A restart keeps who is away, the backlog, and the count of each village's unanswered broadcasts.
-  It doesn't print `is away` again. A run without `--hold` forgets who was away, and sends their
-  packets as a backlog. A packet saved by a version without `--hold` counts as taken at that
-  version's last save.
+- After giving way to four broadcasts running, the backlog's oldest packet goes. The count is one
+  for all villages, and frames with no packet leave it alone. It starts afresh when a broadcast
+  carries that packet, even as a partner, or when the radio is free and there's no backlog. The call
+  sign still goes ahead. So does a packet that has waited, if the backlog's would make it late even
+  without its partners.
+- A restart keeps who is away, the backlog and its count, and the count of each village's unanswered
+  broadcasts. It doesn't print `is away` again. A run without `--hold` forgets who was away, and
+  sends their packets as a backlog. A packet saved by a version without `--hold` counts as taken at
+  that version's last save.
 - A tracked packet's sender is told once when it's first held, and once when it ends. The news rides
   with packets where it can, after any receipts, and gives way as receipts do. An acknowledgment
   that comes after the packet was given up changes nothing.
@@ -89,8 +99,11 @@
 - If the call sign would make a packet that has waited late, the first of those goes instead. No
   packet waits for a partner while the call sign is due, so they run out.
 - If the call sign is due again before the radio has been free for anything else, one other frame
-  goes first, if any is ready. Each run starts with the call sign's turn. So if call signs alone
-  use up the allowance, packets wait for a run that lasts until its second turn.
+  goes first, if any is ready. With `--state`, so does one at the start of a run, if the call sign
+  was the last frame to go. Otherwise a run starts with the call sign's turn. A frame that was about
+  to go at a cut counts as having had its turn.
+- So the call sign may be late for the allowance, for a packet that has waited, and for another
+  frame's turn. A bad `--identify-every` is refused even without `--call-sign`.
 - With `--state`, the time spent off runs from the relay's last save to its next start, by the
   system's clock, and is none if that has gone back. A frame that was about to go at a cut is
   charged from the next start. Saved frames may count for up to a thousandth of a period too long.

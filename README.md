@@ -35,8 +35,7 @@ Village 1 prints `2 Send rice`, village 2 prints `1 Is the pass open?`, and the 
   the rest. It prints its totals every minute and when it stops.
 - **A packet that has waited for a partner** starts by its limit, even if it has to leave early and
   alone. One that has only waited for the radio or for airtime may be late. The relay allows for the
-  system to wake it 5 ms late each time, so raise `--wake-margin` on a slow or busy machine, or with
-  a `--max-wait` over 5s.
+  system to wake it 5 ms late each time, so raise `--wake-margin` on a slow or busy machine.
 - **In the totals,** `saved` is `carried` less `broadcasts`, with retries counted in both.
   `receipt_frames` carried no packet, and only told a sender to stop repeating one, or gave it news.
 
@@ -57,6 +56,8 @@ out/mixer relay --listen 127.0.0.1:7000 --in-range 127.0.0.1:7001 \
 - **It goes ahead of the queues,** but keeps to the allowance, and doesn't make a packet that has
   waited for a partner late. A relay that's short of airtime may send it a `--period` late, and later
   if a packet has to go first, so **set `--identify-every` well below what the license asks.**
+- **It takes turns.** If it's due again before anything else has gone, one other frame that's ready
+  goes first. With `--state`, that holds across restarts too.
 - **The totals** end with `call_signs=N`. Call signs count in `airtime`, and not in `broadcasts` or
   `receipt_frames`.
 - **A village** logs `the relay is 9N1RA` on standard error when it first hears a call sign, and
@@ -71,7 +72,8 @@ that others need.
   `village 2 is away`. It holds that village's packets, and confirms them, so their senders can be
   switched off. The totals end with `held=N`, which is a part of `queued`.
 - **Back.** At any frame from it, the relay prints `village 2 is back` and sends them, oldest first,
-  giving way to other traffic. A village says hello when it starts, and after each silent minute
+  giving way to at most four other broadcasts running, or more only to keep the limit of a packet
+  that has waited. A village says hello when it starts, and after each silent minute
   (`--hello-every`).
 - **Given up.** A held packet is given up once `--hold` has passed since the relay took it, counting
   time spent off, or when its `--attempts` are used up.
@@ -102,19 +104,26 @@ allowance and loses the packets that were waiting for an acknowledgment. With it
 run ended, its airtime still counts, and each packet that it had broadcast or held is kept until
 it's acknowledged or reported as given up. A village that was away still is, and a run without
 `--hold` sends its packets. The relay makes the folder if it's missing, and doesn't grow it with
-traffic that's finished. Folders from before `--hold` still open, but that version can't read this
-one's.
+traffic that's finished. Folders from older versions still open, but those versions take this one's
+for damaged.
 
 - **A clock that jumps forward** looks like time spent off, if it does so between the relay's last
   save and its next start. The relay may then exceed its allowance in that period, and give up on
   held packets early. On a machine that boots without the time, set the clock before you start the
   relay.
-- **A slow disk** makes packets late, though it can't break the allowance. The relay syncs before
-  and after each frame, and after each acknowledgment, and that time counts as a late wake. With
-  `--hold`, it also syncs when it holds a packet or hears a silent village, and once a minute while
-  any is held. Raise `--wake-margin` by the time of three syncs. At each start, and now and then, it
-  also rewrites all the unacknowledged packets, which took 0.4 s for 100,000 full ones on a quick
-  disk. The disk has to keep what it has synced, and should have a journaling file system, which FAT
+- **A slow disk** costs time. The relay goes on hearing and sending, keeps to its allowance, and
+  counts every acknowledgment that reached it in time. But:
+  - It sends at most one frame for every two syncs, since it syncs before and after each. With syncs
+    of 20 ms, 500 short lines at 57,600 bits a second took 22 s, where a quick disk took 3 s.
+  - It also syncs after acknowledgments, and with `--hold`, when it holds a packet or hears a silent
+    village, and once a minute while any is held. All that counts as a late wake, so **raise
+    `--wake-margin` by the time of three syncs.** Packets then wait less for partners.
+  - Frames that arrive during a save lie in the socket until it ends, and a packet's limit only
+    starts then. If the socket fills up, the rest are lost, as they might be on the air. Senders
+    that have to wait may repeat themselves, which can cost a receipt.
+  - At each start, and now and then, it rewrites all the unacknowledged packets, which took 0.4 s
+    for 100,000 full ones on a quick disk.
+- **The disk** has to keep what it has synced, and should have a journaling file system, which FAT
   isn't.
 - **An ill-timed cut** may charge airtime and an attempt for a frame that never went, resend an
   acknowledged packet, or repeat a report.
@@ -124,11 +133,11 @@ one's.
 
 ## What's proved
 The proofs are about one run of the relay or of a village, and mostly about its *rules*: the code
-that's given each frame and the time, and decides what to send. It's proved that both commands give
-their rules the time as they last read it, and that the relay passes frames unchanged between its
-rules and its radio. The options, the sockets, the timers, the log, the relay's reports, the exit
-codes and reading and writing lines of text are only tested. So is the rest of a village's loop,
-apart from printing packets.
+that's given each frame and the time, and decides what to send. It's proved that a village gives its
+rules the time as it last read it, and that the relay does when they transmit. The relay passes
+frames unchanged between its rules and its radio, each with a time that it has read. The options,
+the sockets, the timers, the log, the relay's reports, the exit codes and reading and writing lines
+of text are only tested. So is the rest of a village's loop, apart from printing packets.
 
 Below, the radio is *free* when its last frame has ended and the allowance has room for the largest
 frame. A packet *has waited* if the relay was ever silent on a free radio between taking it and
@@ -149,11 +158,15 @@ first broadcasting or holding it.
   has waited starts by its deadline, whatever else happens, if the relay always acts within
   `--wake-margin` of when it asked to wake. Otherwise it's late by no more than those overruns add
   up to, since the relay last chose to wait. That the relay does act in time isn't proved. Even an
-  idle machine may overrun the default margin with a `--max-wait` over 5s, or with tens of thousands
-  of packets held (see REVIEWS.md).
+  idle machine may overrun the default margin with tens of thousands of packets held (see
+  REVIEWS.md).
+- **Hearing.** The relay finds a village away, gives up and retries only as of a time after which it
+  has read its socket, and its rules have heard every frame that it read. That this read empties the
+  socket, and that a slow disk never stops the relay sending, are only tested.
 - **No idling.** While a packet is past its deadline and isn't held, the relay uses every moment
-  that the radio is free, and doesn't send its call sign twice running. The earliest deadline goes
-  first, and a backlog after the other packets that are due. But a packet that has waited may go
+  that the radio is free, and doesn't send its call sign twice running. A retry only counts once the
+  relay has heard up to its deadline. The earliest deadline goes first, and a backlog after the
+  other packets that are due, until it's the backlog's turn. But a packet that has waited may go
   ahead, to stay on time or to make way for the call sign. That it only does so when it has to is
   only tested.
 - **The call sign.** The relay sends only its own, never before it's due, and none if it has none.
@@ -162,9 +175,10 @@ first broadcasting or holding it.
   waited, and one more if the call sign had the last turn. That limits the frames ahead of it, and
   not how late it is.
 - **Holding.** No packet is broadcast for a village that the relay has found to be away, except one
-  that had waited. No packet stays held once the relay finds that its village is back. Finding that
-  a village is away or back, sending its backlog at once and in order, and waking when a hold runs
-  out are only tested.
+  that had waited. No packet stays held once the relay finds that its village is back. Once four
+  broadcasts running have passed the packet that's next in a backlog, only one that's led by a
+  packet that has waited may pass it. Finding that a village is away or back, that its backlog is
+  due at once, that the oldest is next, and waking when a hold runs out are only tested.
 - **Tracking.** The relay says that a packet was delivered only if it has heard the destination
   acknowledge it. A sender reports a line as delivered only on that news, or on the acknowledgment
   itself. Matching packets to line numbers, the other three reports, and that each line gets exactly
@@ -183,10 +197,12 @@ first broadcasting or holding it.
 - **Saving.** With `--state`, no frame goes until it's noted in the relay's ledger and a save has
   succeeded since. A packet is noted as soon as it's held, and a packet that's noted as sent or held
   stays in the ledger until it's noted as finished. A restarted relay queues each packet that it
-  reads back, and counts on nothing that villages held. The rest is only tested: that packets are
-  noted as sent and finished at the right times, what a save writes, reading it back, the time spent
-  off, and that a packet comes back due at once, with its bytes, attempts and old partners. **So
-  keeping the packets and the allowance across a restart isn't proved.**
+  reads back, and counts on nothing that villages held. A frame is noted with whose turn it leaves
+  next, and the rules of a new run start with the turns that they're given. The rest is only tested:
+  that packets are noted as sent and finished at the right times, what a save writes, reading it
+  back, the time spent off, and that a packet comes back due at once, with its bytes, attempts and
+  old partners. **So keeping the packets, the allowance and the turns across a restart isn't
+  proved.**
 - **Totals.** `saved` is the packets carried less the broadcasts that carried them, and every packet
   that was taken is delivered, given up or queued.
 
@@ -203,11 +219,15 @@ compares the schedule with a slow model. src/main.tests, src/holds.tests, src/tr
 src/call_signs.tests run the commands together. src/restarts.tests runs the relay with `--state`,
 with and without `--hold` and `--call-sign`, and judges its airtime and its packets over all its
 runs: stopped, killed and cut off from power at drawn times and at each write, with its disk slow,
-its clock set back and its output closed. With neither, the disk also fails. src/journal.tests tears
-and damages the saved file.
+its clock set back and its output closed. With neither, the disk also fails. It also judges the
+turns of a backlog and of the call sign across restarts. src/slow_disk.tests draws syncs of up to
+4 s, and judges that the relay still sends, hears and counts acknowledgments. src/long_waits.tests
+draws the limit, with timers that overrun as Linux's do. src/journal.tests tears and damages the
+saved file.
 
 On real sockets, test/run.sh sends 6,000 of the largest packets, and test/cuts.sh sends 1,500
 through a relay that keeps being killed. test/hold.sh holds and tracks three full queues through two
-kills. test/call_sign.sh has a busy relay send its call sign every second. test/unread.sh runs both
+kills. test/call_sign.sh has a busy relay send its call sign every second. test/slow_disk.sh has ten
+villages share a relay whose syncs take 20 ms. test/unread.sh runs both
 commands with output that nobody reads, and test/long_line.sh measures a village's memory on a line
 of 500 MB.
