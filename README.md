@@ -1,16 +1,21 @@
 # Two Way Relay Mixer
 
-A relay forwards packets among villages that can't reach one another. When each village already
-holds the packets meant for the others, having sent or overheard them, the relay combines them by
-exclusive-or into one broadcast. It waits briefly for such partners, retries what isn't acknowledged
-in new combinations, keeps to an airtime allowance, and reports how many transmissions it saved. It
-can hold packets for a village that's away, tell their sender how they end, and send its call sign.
+This program runs a radio relay that forwards packets among villages that can't reach one another,
+and it saves the relay's airtime. When each village already has the packets that are meant for the
+others, because it sent or overheard them, the relay combines them by exclusive-or into one
+broadcast, and each village decodes its own.
+
+The relay waits briefly for such partners, retries what isn't acknowledged in new combinations,
+keeps to an allowance of airtime, and reports how many transmissions it saved. It can also hold
+packets for a village that's away, tell their senders how they end, and send its call sign.
 
 ## Running it
-Build it with `stet release -o out/mixer`. `mixer relay` runs on the ridge and `mixer village` in
-each village, until they get Ctrl-C or SIGTERM. The radio is UDP: each frame goes to every
-`--in-range` address, which may be a modem's bridge or another station. It has to be numeric, IPv4
-or IPv6, since looking up a name could make a packet late. This runs a valley on one machine:
+Build the program with `stet release -o out/mixer`. Then run `mixer relay` on the ridge and
+`mixer village` in each village. They run until they get Ctrl-C, SIGTERM or SIGHUP.
+
+UDP stands for the radio. A station sends each frame to every `--in-range` address, which may be a
+modem's bridge or another station. The address has to be numeric, since looking up a name could make
+a packet late. This example runs a relay and two villages on one machine:
 
 ```sh
 out/mixer relay --listen 127.0.0.1:7000 --in-range 127.0.0.1:7001 --in-range 127.0.0.1:7002 &
@@ -23,65 +28,69 @@ first=$!
 sleep 2; kill $relay $first $!
 ```
 
-Village 1 prints `2 Send rice`, village 2 prints `1 Is the pass open?`, and the relay prints:
+Village 1 prints `2 Send rice`, village 2 prints `1 Is the pass open?`, and the relay prints its
+totals:
 
     saved=1 carried=2 broadcasts=1 receipt_frames=0 airtime=40ms taken=2 delivered=2 given_up=0 queued=0
 
-- **A village** reads lines of `TO TEXT`, and prints `FROM TEXT`. Villages are numbered 0 to 255, and
-  a packet has up to 1,024 bytes. `\xNN` stands for any byte, and `\\` for a backslash. `2/50 TEXT`
-  waits at most 50 ms for a partner. To let a neighbor overhear, add it as another `--in-range`.
-- **The relay** by default waits 500 ms for a partner (`--max-wait`), and transmits for at most 6 s in
-  any minute at 9,600 bits a second (`--airtime`, `--period`, `--bit-rate`). `mixer relay --help` has
-  the rest. It prints its totals every minute and when it stops.
-- **A packet that has waited for a partner** starts by its limit, even if it has to leave early and
-  alone. One that has only waited for the radio or for airtime may be late. The relay allows for the
-  system to wake it 5 ms late each time, so raise `--wake-margin` on a slow or busy machine.
-- **In the totals,** `saved` is `carried` less `broadcasts`, with retries counted in both.
-  `receipt_frames` carried no packet, and only told a sender to stop repeating one, or gave it news.
+The two packets took one broadcast, so one was saved. In general, `saved` is `carried` less
+`broadcasts`, with retries counted in both. The `receipt_frames` carried no packet, and only told a
+sender to stop repeating one, or gave it news. The relay prints its totals every minute and when it
+stops.
+
+**A village** reads lines of `TO TEXT`, and prints lines of `FROM TEXT`. Villages are numbered from
+0 to 255, and a packet has up to 1,024 bytes. In the text, `\xNN` stands for any byte, and `\\` for
+a backslash. The line `2/50 TEXT` waits at most 50 ms for a partner. To let a neighbor overhear a
+village, add it as another `--in-range`.
+
+**The relay** by default lets a packet wait 500 ms for a partner (`--max-wait`), and transmits for
+at most 6 s in any minute, at 9,600 bits a second (`--airtime`, `--period` and `--bit-rate`). It
+gives a packet up after 8 unanswered broadcasts (`--attempts`), and reports that. Run
+`mixer relay --help` for the other options.
+
+A packet that has waited for a partner starts by its limit, even if it has to leave early and alone.
+One that has only waited for the radio or for airtime may be late. The relay allows for the system
+to wake it 5 ms late each time, so raise `--wake-margin` on a slow or busy machine.
 
 src/wire.stet describes the frames, and NOTES.md has the finer rules.
 
-## The call sign
-If the relay's license says that it has to identify itself, give it `--call-sign`:
+## Running a real relay
+A real relay should have `--state`, so that it survives a restart, and `--hold`, so that a village
+can be switched off. It may need a call sign too:
 
 ```sh
 out/mixer relay --listen 127.0.0.1:7000 --in-range 127.0.0.1:7001 \
-  --call-sign 9N1RA --identify-every 8m
+  --state ridge --hold 24h --call-sign 9N1RA --identify-every 8m
 ```
 
-- **A call sign** has 1 to 16 characters, from `A` to `Z`, digits, `/` and `-`. Write one that
-  begins with `-` as `--call-sign=-A`. Its frame is the byte 8, the call sign and the checksum.
-- **It's due** when the relay starts, and again `--identify-every` after it last went. That's 10m by
-  default, and at least 1s.
-- **It goes ahead of the queues,** but keeps to the allowance, and doesn't make a packet that has
-  waited for a partner late. A relay that's short of airtime may send it a `--period` late, and later
-  if a packet has to go first, so **set `--identify-every` well below what the license asks.**
-- **It takes turns.** If it's due again before anything else has gone, one other frame that's ready
-  goes first. With `--state`, that holds across restarts too.
-- **The totals** end with `call_signs=N`. Call signs count in `airtime`, and not in `broadcasts` or
-  `receipt_frames`.
-- **A village** logs `the relay is 9N1RA` on standard error when it first hears a call sign, and
-  whenever that changes. Older versions just drop the frame.
+### Restarts
+With `--state DIR`, the relay's airtime still counts after a restart, however the last run ended.
+Each packet that it had broadcast or held is kept until it's acknowledged or reported as given up,
+and a village that was away still is. Any other packet is left to its sender, which repeats it.
+Without `--state`, each start has a fresh allowance, and loses the packets that were waiting for an
+acknowledgment.
 
-## Villages that are away
-**Give a real relay `--hold 1h`,** or as long as a village may be off, along with `--state DIR`.
-Without it, a village that's off for half a minute loses its packets, and the retries use up airtime
-that others need.
+The relay makes the folder if it's missing, and doesn't grow it with traffic that's finished. If the
+folder can't be made or written, or another relay is using it, the relay says why and exits with 1.
+Folders from older versions still open, but a version from before the turns of the backlog and the
+call sign were saved takes a newer folder for damaged.
 
-- **Away.** Once a village has left 3 broadcasts unanswered (`--away-after`), the relay prints
-  `village 2 is away`. It holds that village's packets, and confirms them, so their senders can be
-  switched off. The totals end with `held=N`, which is a part of `queued`.
-- **Back.** At any frame from it, the relay prints `village 2 is back` and sends them, oldest first,
-  giving way to at most four other broadcasts running, or more only to keep the limit of a packet
-  that has waited. A village says hello when it starts, and after each silent minute
-  (`--hello-every`).
-- **Given up.** A held packet is given up once `--hold` has passed since the relay took it, counting
-  time spent off, or when its `--attempts` are used up.
-- **A village's queue takes 1,024 packets.** More stay with their sender, which reads no further
-  input once it has 16 of those.
+### Villages that are away
+Without `--hold`, a village that's off for half a minute loses its packets, and the retries use up
+airtime that others need. With it, the relay prints `village 2 is away` once that village has left 3
+broadcasts unanswered (`--away-after`). It then holds the village's packets, and confirms them, so
+that their senders can be switched off. The totals gain `held=N`, which is a part of `queued`.
 
-## Tracking
-A village with `--track` logs what becomes of each line on standard error, with or without `--hold`:
+At any frame from the village, the relay prints `village 2 is back`. The held packets become a
+*backlog*, which it sends oldest first, taking turns with other traffic. A village says hello when
+it starts, and after each minute in which it has sent nothing (`--hello-every`).
+
+A held packet is given up once `--hold` has passed since the relay first took it, or when its
+`--attempts` are used up, counting those before and after the hold.
+
+### Tracking
+A village with `--track` logs what becomes of each line on standard error, whether or not the relay
+has `--hold`. No other sender is told that its packet was given up.
 
 | It logs | When |
 |-|-|
@@ -90,29 +99,57 @@ A village with `--track` logs what becomes of each line on standard error, with 
 | `line 3 was given up` | The relay has stopped trying. |
 | `line 3 has an unknown fate` | The relay confirmed it, and has restarted or forgotten since. It remembers an ending for an hour. |
 
-A line gets only one of the last three. **A packet that was given up may still have arrived,** if
-its acknowledgments were lost. When the village stops, it logs how many lines were still on their
-way, and exits with 1 unless they were all delivered.
+A line gets only one of the last three. A packet that was given up may still have arrived, if its
+acknowledgments were lost. When the village stops, it logs how many lines were still on their way,
+and exits with 1 unless they were all delivered.
 
 Each piece of news costs the relay 11 bytes of airtime, or 19 in a frame of its own. Upgrade every
 station before any uses `--track`, since older versions drop the frames that it needs, along with
 any packets in them.
 
-## Restarts
-**Give a real relay `--state DIR`.** Without it nothing is saved, so each start has a fresh
-allowance and loses the packets that were waiting for an acknowledgment. With it, however the last
-run ended, its airtime still counts, and each packet that it had broadcast or held is kept until
-it's acknowledged or reported as given up. A village that was away still is, and a run without
-`--hold` sends its packets. The relay makes the folder if it's missing, and doesn't grow it with
-traffic that's finished. Folders from older versions still open, but those versions take this one's
-for damaged.
+### The call sign
+If the relay's license says that it has to identify itself, give it `--call-sign`. A call sign has 1
+to 16 characters, from `A` to `Z`, digits, `/` and `-`. Write one that begins with `-` as
+`--call-sign=-A`.
 
-- **A clock that jumps forward** looks like time spent off, if it does so between the relay's last
+The call sign is due when the relay starts, and again `--identify-every` after it last went. That's
+10m by default, and at least 1s. It goes ahead of the queues, but it keeps to the allowance, takes
+turns with other frames, and doesn't make a packet that has waited for a partner late. A relay
+that's short of airtime may send it a `--period` late, and later if a packet has to go first, so
+**set `--identify-every` well below what the license asks.**
+
+With a call sign, the totals end with `call_signs=N`. Call signs count in `airtime`, and not in
+`broadcasts` or `receipt_frames`. A village logs `the relay is 9N1RA` on standard error when it
+first hears a call sign, and whenever that changes. Older versions just drop the frame.
+
+## Limits
+- **The relay's own time off counts toward `--hold`.** So a hold should outlast the relay's night as
+  well as a village's absence. With `--hold 1h`, a relay that's off overnight gives up all its held
+  packets as it starts.
+- **One damaged byte can lose every saved packet.** The relay then says that its state was damaged,
+  starts with no packets, and is silent for one `--period`. It saves to a file named `journal` in
+  the `--state` folder, and overwrites any other file of that name, so give it a folder of its own.
+- **A village that's heard but can't hear uses up a held packet's attempts.** Each hello brings it
+  back, so the packet may be given up long before `--hold` has passed.
+- **Every station in range is trusted.** Frames have a checksum but no signature, so any station can
+  acknowledge for another. The relay then drops the packet, and says that it was delivered.
+- **An IPv6 `--in-range` never works with an IPv4 `--listen`.** The pair is accepted, but each frame
+  only logs `couldn't send`.
+- **Tens of thousands of held packets can make others late,** even on an idle machine. With 51,200
+  held, a packet that had waited for a partner was up to 2.5 ms late, and with 109,568, up to 9 ms.
+- **If every run has airtime for only one frame, call signs can take them all.** A packet that was
+  never broadcast or held isn't saved, so it isn't ready when the next run starts. It stays with its
+  sender until a run lasts long enough for a second frame.
+- **A village's queue at the relay takes 1,024 packets.** More stay with their sender, which reads
+  no further input once it has 16 of those, even for other villages.
+- **A clock that jumps forward looks like time spent off,** if it does so between the relay's last
   save and its next start. The relay may then exceed its allowance in that period, and give up on
-  held packets early. On a machine that boots without the time, set the clock before you start the
-  relay.
-- **A slow disk** costs time. The relay goes on hearing and sending, keeps to its allowance, and
-  counts every acknowledgment that reached it in time. But:
+  held packets early. On a machine that boots without the time, set the clock first.
+- **An ill-timed power cut** may charge airtime and an attempt for a frame that never went, resend
+  an acknowledged packet, or repeat a report. The disk has to keep what it has synced, and should
+  have a journaling file system, which FAT isn't.
+- **A slow disk costs time,** though the relay goes on hearing and sending, keeps to its allowance,
+  and counts every acknowledgment that reached it in time.
   - It sends at most one frame for every two syncs, since it syncs before and after each. With syncs
     of 20 ms, 500 short lines at 57,600 bits a second took 22 s, where a quick disk took 3 s.
   - It also syncs after acknowledgments, and with `--hold`, when it holds a packet or hears a silent
@@ -123,13 +160,6 @@ for damaged.
     that have to wait may repeat themselves, which can cost a receipt.
   - At each start, and now and then, it rewrites all the unacknowledged packets, which took 0.4 s
     for 100,000 full ones on a quick disk.
-- **The disk** has to keep what it has synced, and should have a journaling file system, which FAT
-  isn't.
-- **An ill-timed cut** may charge airtime and an attempt for a frame that never went, resend an
-  acknowledged packet, or repeat a report.
-- **If the state is damaged** in some other way, the relay says so on standard error, starts with no
-  packets, and is silent for one `--period`. If the folder can't be made or written, or another
-  relay is using it, the relay says why and exits with 1.
 
 ## What's proved
 The proofs are about one run of the relay or of a village, and mostly about its *rules*: the code
@@ -158,8 +188,7 @@ first broadcasting or holding it.
   has waited starts by its deadline, whatever else happens, if the relay always acts within
   `--wake-margin` of when it asked to wake. Otherwise it's late by no more than those overruns add
   up to, since the relay last chose to wait. That the relay does act in time isn't proved. Even an
-  idle machine may overrun the default margin with tens of thousands of packets held (see
-  REVIEWS.md).
+  idle machine may overrun the default margin with tens of thousands of packets held.
 - **Hearing.** The relay finds a village away, gives up and retries only as of a time after which it
   has read its socket, and its rules have heard every frame that it read. That this read empties the
   socket, and that a slow disk never stops the relay sending, are only tested.
