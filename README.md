@@ -162,76 +162,45 @@ first hears a call sign, and whenever that changes. Older versions just drop the
     for 100,000 full ones on a quick disk.
 
 ## What's proved
-The proofs are about one run of the relay or of a village, and mostly about its *rules*: the code
-that's given each frame and the time, and decides what to send. It's proved that a village gives its
-rules the time as it last read it, and that the relay does when they transmit. The relay passes
-frames unchanged between its rules and its radio, each with a time that it has read. The options,
-the sockets, the timers, the log, the relay's reports, the exit codes and reading and writing lines
-of text are only tested. So is the rest of a village's loop, apart from printing packets.
-
-Below, the radio is *free* when its last frame has ended and the allowance has room for the largest
-frame. A packet *has waited* if the relay was ever silent on a free radio between taking it and
-first broadcasting or holding it.
+`stet prove` proves these things of one run of the relay or of a village, for any frames that it
+hears. They're about the code that's given each frame and the time, and decides what to send. The
+radio is *free* when its last frame has ended and the allowance has room for the largest frame. A
+packet *has waited* if the relay was ever silent on a free radio between taking it and first
+broadcasting or holding it.
 
 - **Mixing.** Packets are combined only if each receiver has told the relay, in the last five
-  minutes, that it holds all the others. The relay believes only the run of a village that it last
-  heard, and not if a newer run had appeared in the five minutes before that. A village keeps what
-  it says it holds for ten minutes. That this covers the time to cross the air is only tested, and a
-  village that has restarted unnoticed may get a mix that it can't decode.
-- **Decoding.** Each broadcast is a mix of packets as they were offered. A village that holds the
-  rest of a mix gets its own packet, with the original bytes and length, provided that no frame it
-  heard was forged. Every frame reads back as it was written, and no datagram can crash the code
-  that reads frames.
-- **Delivery.** A village delivers only its own packets and none of them twice, and prints each
-  before it acknowledges it.
+  minutes, that it has all the others. A village keeps such a packet for ten minutes. The relay
+  believes only the run of a village that it last heard, and not if a newer run had appeared in the
+  five minutes before that.
+- **Decoding.** A village that has the rest of a mix gets its own packet, with the original bytes
+  and length, provided that no frame it heard was forged. Every frame reads back as it was written,
+  and no datagram can crash the code that reads frames.
+- **Delivery.** A village prints only its own packets, prints none twice, and prints each before it
+  acknowledges it. A sender keeps a packet to offer until it hears that the packet was broadcast,
+  acknowledged or confirmed, and the relay confirms a queued packet only once it has broadcast or
+  held it. Neither says that a packet was delivered unless its destination has acknowledged it.
 - **Waiting.** A packet's deadline is the earlier of the relay's limit and its own. A packet that
-  has waited starts by its deadline, whatever else happens, if the relay always acts within
-  `--wake-margin` of when it asked to wake. Otherwise it's late by no more than those overruns add
-  up to, since the relay last chose to wait. That the relay does act in time isn't proved. Even an
-  idle machine may overrun the default margin with tens of thousands of packets held.
-- **Hearing.** The relay finds a village away, gives up and retries only as of a time after which it
-  has read its socket, and its rules have heard every frame that it read. That this read empties the
-  socket, and that a slow disk never stops the relay sending, are only tested.
-- **No idling.** While a packet is past its deadline and isn't held, the relay uses every moment
-  that the radio is free, and doesn't send its call sign twice running. A retry only counts once the
-  relay has heard up to its deadline. The earliest deadline goes first, and a backlog after the
-  other packets that are due, until it's the backlog's turn. But a packet that has waited may go
-  ahead, to stay on time or to make way for the call sign. That it only does so when it has to is
-  only tested.
-- **The call sign.** The relay sends only its own, never before it's due, and none if it has none.
-  It's due at the start, and `--identify-every` after it last went. From then on the relay uses
-  every moment that the radio is free. It sends at most one frame first for each packet that has
-  waited, and one more if the call sign had the last turn. That limits the frames ahead of it, and
-  not how late it is.
-- **Holding.** No packet is broadcast for a village that the relay has found to be away, except one
-  that had waited. No packet stays held once the relay finds that its village is back. Once four
-  broadcasts running have passed the packet that's next in a backlog, only one that's led by a
-  packet that has waited may pass it. Finding that a village is away or back, that its backlog is
-  due at once, that the oldest is next, and waking when a hold runs out are only tested.
-- **Tracking.** The relay says that a packet was delivered only if it has heard the destination
-  acknowledge it. A sender reports a line as delivered only on that news, or on the acknowledgment
-  itself. Matching packets to line numbers, the other three reports, and that each line gets exactly
-  one ending are only tested.
+  has waited starts by its deadline, if the relay always acts within `--wake-margin` of when it
+  asked to wake. Otherwise it's late by no more than those overruns add up to.
+- **Taking turns.** The relay never leaves a free radio idle while its call sign is due, or while a
+  packet that isn't held is due. The earliest deadline goes first, and a backlog last, until four
+  broadcasts running have passed it. Apart from the call sign, only a packet that has waited may go
+  ahead of that order.
 - **Airtime.** Each frame is charged for all its bytes, and no period, wherever it starts, is
-  charged more than the allowance. That includes whatever airtime was read back from earlier runs.
-  If that alone overfills a period, as it may under a lowered `--airtime`, this run adds nothing to
-  it. The rules also check before every frame that the radio is free.
-- **Retries.** A packet is taken once, and stays queued until its destination acknowledges it or
-  it's given up. It's due again `--ack-timeout` after each broadcast, unless it's held first. It's
-  given up only when its last attempt has gone unanswered, or it's held and `--hold` has passed
-  since it was taken. No two packets share more than one broadcast.
-- **Confirming.** A village keeps a packet to offer until it hears it broadcast or acknowledged, or
-  the relay confirms it by a receipt or by news. The relay doesn't confirm a queued packet until it
-  has broadcast or held it.
-- **Saving.** With `--state`, no frame goes until it's noted in the relay's ledger and a save has
-  succeeded since. A packet is noted as soon as it's held, and a packet that's noted as sent or held
-  stays in the ledger until it's noted as finished. A restarted relay queues each packet that it
-  reads back, and counts on nothing that villages held. A frame is noted with whose turn it leaves
-  next, and the rules of a new run start with the turns that they're given. The rest is only tested:
-  that packets are noted as sent and finished at the right times, what a save writes, reading it
-  back, the time spent off, and that a packet comes back due at once, with its bytes, attempts and
-  old partners. **So keeping the packets, the allowance and the turns across a restart isn't
-  proved.**
+  charged more than the allowance. That includes any airtime that was read back from earlier runs.
+  If that alone overfills a period, this run adds nothing to it.
+- **Retries.** A packet is taken once, and stays queued until it's acknowledged or given up. It's
+  given up only when its last attempt has gone unanswered or its hold has run out. No two packets
+  share more than one broadcast. The relay retries, gives up and finds a village away only as of a
+  time after which it has read its socket and heard all that it read.
+- **Holding.** No packet is broadcast for a village that the relay has found to be away, except one
+  that had waited. No packet stays held once the relay finds that its village is back.
+- **The call sign.** The relay sends only its own, and never before it's due. Once it's due, at most
+  one frame goes first for each packet that has waited, and one more if the call sign had the last
+  turn. It doesn't go twice running while a packet is due.
+- **Saving.** With `--state`, no frame goes until it has been noted for saving and a save has
+  succeeded since. A packet is noted as soon as it's held. A restarted relay queues each packet that
+  it reads back, and counts on nothing that villages had.
 - **Totals.** `saved` is the packets carried less the broadcasts that carried them, and every packet
   that was taken is delivered, given up or queued.
 
@@ -239,24 +208,21 @@ The proofs assume that the clock stays within its range of thousands of years, w
 the relay runs.
 
 ## What's only tested
-That partners are found at all, that a sender's repeats and the relay's receipts get every packet
-through in the end, and all that spans several stations or a restart. src/valley.tests judges the
-rules from what's on the air and what the villages really hold, with frames lost, late, repeated and
-out of order, with the relay woken late, with villages coming and going and tracking their lines,
-with the relay sending its call sign, and with villages and the relay restarting. src/schedule.tests
-compares the schedule with a slow model. src/main.tests, src/holds.tests, src/tracking.tests and
-src/call_signs.tests run the commands together. src/restarts.tests runs the relay with `--state`,
-with and without `--hold` and `--call-sign`, and judges its airtime and its packets over all its
-runs: stopped, killed and cut off from power at drawn times and at each write, with its disk slow,
-its clock set back and its output closed. With neither, the disk also fails. It also judges the
-turns of a backlog and of the call sign across restarts. src/slow_disk.tests draws syncs of up to
-4 s, and judges that the relay still sends, hears and counts acknowledgments. src/long_waits.tests
-draws the limit, with timers that overrun as Linux's do. src/journal.tests tears and damages the
-saved file.
+- **Getting through.** It's only tested that partners are found at all, and that repeats, retries
+  and receipts get every packet through in the end. So is all else that spans several stations. A
+  village that has restarted unnoticed may get a mix that it can't decode, and then needs a retry.
+- **Restarts.** It isn't proved that the packets, the allowance and the turns survive a restart.
+  What a save writes, reading it back and the time spent off are only tested.
+- **Real time.** It's only tested that the relay wakes in time, that it empties its socket, and that
+  a slow disk never stops it sending. So is how late the call sign can be, and that a packet that
+  has waited goes ahead of the order only when it has to.
+- **Villages that come and go.** Finding that a village is away or back is only tested. So are
+  sending a backlog at once and oldest first, and waking when a hold runs out.
+- **Tracking.** It's only tested that packets are matched to their lines, that each line gets
+  exactly one ending, and that the reports other than `was delivered` are right.
+- **The commands.** The options, the sockets, the log, the relay's reports, the exit codes and
+  reading and writing lines of text are only tested. So is most of a village's loop.
 
-On real sockets, test/run.sh sends 6,000 of the largest packets, and test/cuts.sh sends 1,500
-through a relay that keeps being killed. test/hold.sh holds and tracks three full queues through two
-kills. test/call_sign.sh has a busy relay send its call sign every second. test/slow_disk.sh has ten
-villages share a relay whose syncs take 20 ms. test/unread.sh runs both
-commands with output that nobody reads, and test/long_line.sh measures a village's memory on a line
-of 500 MB.
+`stet test --thorough --scripts` runs the tests. Most use a simulated valley, where frames are lost,
+late and repeated, and the relay is killed, loses power and has a slow or failing disk. The scripts
+in test/ send thousands of the largest packets through the built program on real sockets.
