@@ -2,25 +2,13 @@
 # Has a relay of the built program, $PROGRAM, send the longest call sign as often as it may, while
 # the largest packets keep its radio busy for over four seconds.
 set -eu
+. "$(dirname "$0")/helpers.sh"
 
 count=1024
 call_sign=ABCDEFGHIJKLM/-0
 relay_address=127.0.0.1:$PORT
 first_address=127.0.0.1:$((PORT + 1))
 second_address=127.0.0.1:$((PORT + 2))
-
-# wait_for TEST...: waits up to a minute for the test to pass.
-wait_for() {
-  for _ in $(seq 600); do
-    if "$@"; then return; fi
-    sleep 0.1
-  done
-  echo "still not true: $*"
-  exit 1
-}
-
-# packets VILLAGE: prints lines that begin with that village and have 1,024 bytes after it.
-packets() { seq -f "$1 %08g$(printf '%1016s' '' | tr ' ' a)" $count; }
 
 packets 2 > first.in
 "$PROGRAM" village --id 2 --listen $second_address --in-range $relay_address \

@@ -2,21 +2,12 @@
 # Sends 1,500 packets of the largest size through a relay of the built program, $PROGRAM,
 # which has --state and is killed again and again.
 set -eu
+. "$(dirname "$0")/helpers.sh"
 
 count=1500
 relay_address=127.0.0.1:$PORT
 first_address=127.0.0.1:$((PORT + 1))
 second_address=127.0.0.1:$((PORT + 2))
-
-# wait_for TEST...: waits up to a minute for the test to pass.
-wait_for() {
-  for _ in $(seq 600); do
-    if "$@"; then return; fi
-    sleep 0.1
-  done
-  echo "still not true: $*"
-  exit 1
-}
 
 start_relay() {
   "$PROGRAM" relay --listen $relay_address --in-range $first_address --in-range $second_address \
@@ -36,9 +27,6 @@ cut_relay() {
 
 has_all_lines() { [ "$(wc -l < second.out)" -ge $count ]; }
 is_settled() { tail -n 1 report | grep -q "given_up=0 queued=0"; }
-
-# packets VILLAGE: prints lines that begin with that village and have 1,024 bytes after it.
-packets() { seq -f "$1 %08g$(printf '%1016s' '' | tr ' ' a)" $count; }
 
 packets 2 > first.in
 touch second.out

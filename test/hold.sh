@@ -2,21 +2,12 @@
 # Has a relay of the built program, $PROGRAM, hold a full queue of the largest packets for each of
 # three villages. It's killed twice, and their sender tracks them all.
 set -eu
+. "$(dirname "$0")/helpers.sh"
 
 count=1024
 relay_address=127.0.0.1:$PORT
 first_address=127.0.0.1:$((PORT + 1))
 second_address=127.0.0.1:$((PORT + 2))
-
-# wait_for TEST...: waits up to a minute for the test to pass.
-wait_for() {
-  for _ in $(seq 600); do
-    if "$@"; then return; fi
-    sleep 0.1
-  done
-  echo "still not true: $*"
-  exit 1
-}
 
 # start_relay HOLD
 start_relay() {
@@ -33,9 +24,6 @@ cut_relay() {
 
 # has_logged COUNT WORDS
 has_logged() { [ "$(grep -c "^line [0-9]* $2\$" first.log)" = "$1" ]; }
-
-# packets VILLAGE: prints lines that begin with that village and have 1,024 bytes after it.
-packets() { seq -f "$1 %08g$(printf '%1016s' '' | tr ' ' a)" $count; }
 
 for village in 2 3 4; do packets $village; done > first.in
 touch first.log

@@ -1,19 +1,10 @@
 #!/bin/sh
 # Gives a village of the built program, $PROGRAM, a line of 500 MB and then a good one.
 set -eu
+. "$(dirname "$0")/helpers.sh"
 
 first_address=127.0.0.1:$PORT
 second_address=127.0.0.1:$((PORT + 1))
-
-# wait_for TEST...: waits up to a minute for the test to pass.
-wait_for() {
-  for _ in $(seq 600); do
-    if "$@"; then return; fi
-    sleep 0.1
-  done
-  echo "still not true: $*"
-  exit 1
-}
 
 "$PROGRAM" village --id 2 --listen $second_address --in-range $first_address \
   < /dev/null > second.out 2> second.log &

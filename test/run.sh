@@ -2,27 +2,15 @@
 # Runs a relay and two villages of the built program, $PROGRAM, on real sockets. Each village sends
 # the other thousands of packets of the largest size.
 set -eu
+. "$(dirname "$0")/helpers.sh"
 
 count=3000
 relay_address=127.0.0.1:$PORT
 first_address=127.0.0.1:$((PORT + 1))
 second_address=127.0.0.1:$((PORT + 2))
 
-# wait_for TEST...: waits up to a minute for the test to pass.
-wait_for() {
-  for _ in $(seq 600); do
-    if "$@"; then return; fi
-    sleep 0.1
-  done
-  echo "still not true: $*"
-  exit 1
-}
-
 has_all_lines() { [ "$(wc -l < "$1")" -ge $count ]; }
 is_settled() { tail -n 1 report | grep -q "delivered=$((count * 2)) given_up=0 queued=0"; }
-
-# packets VILLAGE FILLER: prints lines that begin with that village and have 1,024 bytes after it.
-packets() { seq -f "$1 %08g$(printf '%1016s' '' | tr ' ' "$2")" $count; }
 
 packets 2 a > first.in
 packets 1 b > second.in

@@ -2,6 +2,8 @@
 # Has ten villages each track 50 lines through a relay of the built program, $PROGRAM, whose syncs
 # take 20 ms.
 set -eu
+. "$(dirname "$0")/helpers.sh"
+wait_seconds=90
 
 villages=$(seq 10)
 count=50
@@ -15,16 +17,6 @@ if ! (slowly true) 2> /dev/null; then
   echo "strace can't slow the disk here" > "$SKIP_FILE"
   exit 0
 fi
-
-# wait_for TEST...: waits up to a minute and a half for the test to pass.
-wait_for() {
-  for _ in $(seq 900); do
-    if "$@"; then return; fi
-    sleep 0.1
-  done
-  echo "still not true: $*"
-  exit 1
-}
 
 # Other scripts have the next ports, so each village has a loopback address of its own.
 address_of() { echo "127.0.0.$(($1 + 1)):$PORT"; }

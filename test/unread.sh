@@ -1,21 +1,13 @@
 #!/bin/sh
 # Runs the built program, $PROGRAM, with its output going to a full pipe that nobody is reading.
 set -eu
+. "$(dirname "$0")/helpers.sh"
+wait_seconds=20
 
 relay_address=127.0.0.1:$PORT
 first_address=127.0.0.1:$((PORT + 1))
 second_address=127.0.0.1:$((PORT + 2))
 unreachable="[::1]:$PORT"  # Each frame for this address makes a line in the log.
-
-# wait_for TEST...: waits up to 20 seconds for the test to pass.
-wait_for() {
-  for _ in $(seq 200); do
-    if "$@"; then return; fi
-    sleep 0.1
-  done
-  echo "still not true: $*"
-  exit 1
-}
 
 # stop PROCESS CODE: stops the process, which has to exit with that code.
 stop() {
