@@ -2,6 +2,7 @@
 import crc
 import server/scenarios { HostProcess }
 import ./scenes { Scene, in_scene, kill, last_totals, stop }
+import ./wire { Frame }
 
 with scenarios
 
@@ -15,7 +16,7 @@ fn with_stations(options: Str, play: fn(edit Scene, HostProcess, HostProcess, Ho
 
 // Returns when each call sign started, in tenths of a second.
 fn call_sign_tenths(scene: Scene) -> List<Int> {
-  scene.call_signs.map(sent => sent.start.ms() / 100)
+  scene.call_signs().map(sent => sent.start.ms() / 100)
 }
 
 fn logged_call_signs(village: HostProcess) -> List<Text> {
@@ -32,8 +33,8 @@ fn final_totals(relay: HostProcess) -> Text {
 test "a relay with no traffic sends its call sign regularly, and villages log it once" {
   with_stations("--call-sign 9N1RA --identify-every 4s", (edit scene, relay, first, second) => {
     scene.run_until(10s)
-    expect call_sign_tenths(scene) == [0, 40, 80] and scene.sent.is_empty()
-    expect scene.call_signs.all(sent => sent.call_sign == "9N1RA")
+    expect call_sign_tenths(scene) == [0, 40, 80] and scene.broadcasts().is_empty()
+    expect scene.call_signs().all(sent => sent.frame == :call_sign("9N1RA"))
     expect scene.from_villages is [:hello(_), :hello(_)]
     expect final_totals(relay)
       == "saved=0 carried=0 broadcasts=0 receipt_frames=0 airtime=25.002ms taken=0"
@@ -73,7 +74,7 @@ test "a busy relay sends its call sign between packets" {
     for text in texts { first.type_text("2 {text}\n") }
     scene.run_until(11s)
     expect call_sign_tenths(scene) == [0, 36, 70, 100]
-    expect scene.call_signs.map(next => scene.sent.count(sent => sent.start < next.start))
+    expect scene.call_signs().map(next => scene.broadcasts().count(sent => sent.start < next.start))
       == [0, 3, 7, 8]
     expect second.stdout() == texts.map(text => "1 {text}\n").join("")
   })
@@ -130,7 +131,8 @@ test "the shortest and longest call signs and intervals are taken" {
     )
     relay = scene.relay("--call-sign={call_sign} {option}")
     scene.run_until(2.5s)
-    expect scene.call_signs.map(sent => sent.call_sign) == List.filled(count, "{call_sign}")
+    expect scene.call_signs().map(sent => sent.frame)
+      == List.filled(count, Frame.call_sign("{call_sign}"))
     expect stop(relay) == 0
   })
 }
@@ -142,7 +144,7 @@ test "a relay without a call sign sends none, and a village drops one that isn't
     body = concat([[8], "9n1ra"])
     scene.carry(concat([body, crc.crc32(0, body).be_bytes()]), 1)
     scene.run_until(3s)
-    expect scene.call_signs.is_empty() and scene.sent.is_empty()
+    expect scene.sent.is_empty()
     expect logged_call_signs(first).is_empty() and final_totals(relay).ends_with("queued=0")
   })
 }
@@ -152,7 +154,7 @@ test "packets and call signs both keep going when there's only airtime for one f
   with_stations(options, (edit scene, _, first, second) => {
     first.type_text("2 salt\n2 rice\n")
     scene.run_until(28s)
-    expect scene.call_signs.map(sent => sent.start.seconds()) == [0, 10, 20, 25]
+    expect scene.call_signs().map(sent => sent.start.seconds()) == [0, 10, 20, 25]
     expect scene.broadcast_seconds() == [5, 15] and second.stdout() == "1 salt\n1 rice\n"
   })
 }
@@ -181,9 +183,8 @@ test "call signs don't keep a packet off the air when the relay keeps losing pow
       kill(relay)
     }
 
-    starts =
-      (scene.call_signs.map(sent => sent.start) + scene.sent.map(sent => sent.start)).sorted()
-    expect scene.call_signs.size >= 10
+    starts = scene.sent.map(sent => sent.start)
+    expect scene.call_signs().size >= 10
     for i in 1..starts.size { expect starts[i] - starts[i - 1] > 3s }
   })
 }

@@ -32,7 +32,7 @@ test "a dead village's packets don't starve others, and arrive in order when it'
     frames = scene.sent.size
     third.type_text("4/0 water\n")
     scene.run_until(132s)
-    expect scene.sent[frames].broadcast.mix.bytes == "water".bytes
+    expect scene.sent[frames].broadcast()?.mix.bytes == "water".bytes
     expect fourth.stdout() == "3 help\n3 water\n"
 
     scene.run_until(6m)
@@ -118,7 +118,7 @@ test "a backlog keeps its order and still gives way after a restart" {
     frames = scene.sent.size
     third.type_text("1/0 water\n")
     scene.run_until(30s)
-    expect scene.sent[frames].broadcast.mix.bytes == "water".bytes
+    expect scene.sent[frames].broadcast()?.mix.bytes == "water".bytes
     expect second.stdout() == texts.map(text => "1 {text}\n").join("")
   })
 }
@@ -243,6 +243,6 @@ test "a folder from before turns were saved still opens, and the call sign goes 
     relay = scene.relay("--state ridge --call-sign 9N1RA")
     scene.run_until(1s)
     expect second.stdout() == "1 salt\n1 rice\n" and not relay.stderr().contains("damaged")
-    expect scene.call_signs[0].start < scene.sent[0].start
+    expect scene.call_signs()[0].start < scene.broadcasts()[0].start
   })
 }

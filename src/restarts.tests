@@ -1,207 +1,125 @@
 // Runs the real main as a relay with --state, and restarts it.
-import net
 import random
 import tasks
 import server/scenarios {
   DiskFault, HostProcess, checkpoint, main_host, move_clock, power_loss, read_file, read_file_bytes,
   remove_file, run_command, set_disk_fault, start_command, wait, write_file,
 }
-import ./main
-import ./packet { PacketId }
 import ./samples { sample, station }
-import ./wire { Frame, Offer }
+import ./scenes { Scene, final_output, in_scene, kill, relay_line }
 
 with scenarios
 
-fn in_valley(scene: fn()) { scenarios.run(main.main, autostart: false, scene) }
-
+const with_state = "--state ridge/state"
 const journal_path = "ridge/state/journal"
-
-fn relay_line(options: Str, port: Int = 7000) -> Text {
-  "relay --listen 127.0.0.1:{port} --in-range 127.0.0.1:7100 --state ridge/state {options}"
-}
-
-fn start_relay(options: Str = "") -> HostProcess { start_command(relay_line(options)) }
-
-fn start_village(id: Int) -> HostProcess {
-  village = start_command("village --id {id} --listen 127.0.0.1:700{id} --in-range 127.0.0.1:7000")
-  wait(10ms)
-  village
-}
-
-fn kill(process: HostProcess) {
-  process.signal(:kill)
-  expect process.wait_for_exit(1s) is not none
-}
-
-// A frame of the relay's, at the default bit rate.
-data Transmission { start: MonotonicTime, length: Duration, ids: List<PacketId> }
-
-// Hears all that the relay sends, and passes it on to the villages that are in reach.
-type Air {
-  socket: net.Socket,
-  in_reach: List<Int> = [1, 2],
-  answers_on: Map<PacketId, Int> = Map(),  // It acknowledges these itself, from that broadcast on.
-  sent: List<Transmission> = [],
-  receipted: Set<PacketId> = Set(),
-}
-
-fn Air.broadcasts_of(self, id: PacketId) -> Int { @sent.count(sent => sent.ids.has(id)) }
-
-fn Air.has_delivered(self, id: PacketId) -> Bool {
-  @answers_on.get(id) is some(count) and @broadcasts_of(id) >= count
-}
-
-fn Air.new() -> Air { Air { socket: net.listen_udp("127.0.0.1", 7100) } }
-
-// The relay listens on port 7000, and village N on 700N.
-fn Air.send(self, port: Int, frame: Frame) {
-  _ = Udp.send(@socket, "127.0.0.1", net.Port(port), wire.encode(frame))
-}
-
-fn Air.run_for(edit self, time: Duration) {
-  end = Clock.monotonic() + time
-  loop {
-    var bytes = List<u8>()
-    :ok(_, _) = tasks.cancel_when(
-      () => Udp.receive(@socket, edit bytes, wire.max_frame_bytes),
-      () => { _ = Timer.sleep(end - Clock.monotonic()) },
-    ) else return
-
-    (start, length) = (Clock.monotonic(), (bytes.size * 8_000_000).ceil_div(9600) * 1us)
-    frame = wire.decode(bytes)
-    if frame is some(:call_sign(_)) {
-      @sent.push(Transmission { start, length, ids: [] })
-      continue
-    }
-
-    some(:broadcast(broadcast)) = frame else panic("a relay only sends broadcasts and call signs")
-    @sent.push(Transmission { start, length, ids: broadcast.mix.labels.map(label => label.id) })
-    @receipted.extend(broadcast.receipts)
-    for village in @in_reach { @send(7000 + village, :broadcast(broadcast)) }
-    for label in broadcast.mix.labels {
-      if @has_delivered(label.id) { @send(7000, :holding(station(label.id.to), label.id)) }
-    }
-  }
-}
-
 const long = "x".repeat(1024)
 
 test "the airtime of earlier runs counts against the allowance" {
-  in_valley(() => {
-    var air = Air.new(), relay = start_relay()
-    (first, second) = (start_village(1), start_village(2))
+  in_scene((edit scene) => {
+    var relay = scene.relay(with_state)
+    (first, second) = (scene.village(1), scene.village(2))
     texts = List.filled_by(16, n => "{n.zero_pad(2)}{long[2..]}")
     for text in texts { first.type_text("2 {text}\n") }
     for running in [10s, 15s] {
-      air.run_for(running)
+      scene.run_for(running)
       kill(relay)
-      relay = start_relay()
+      relay = scene.relay(with_state)
     }
 
-    air.run_for(25s)
-    expect air.sent.map(sent => sent.length.ms()) == [869; 6]
-    air.run_for(3m)
+    scene.run_for(25s)
+    expect scene.sent.map(sent => sent.length.ms()) == [869; 6]
+    scene.run_for(3m)
     expect second.stdout().lines().sorted().join("\n") == texts.map(text => "1 {text}").join("\n")
   })
 }
 
 test "the time spent off counts, unless the clock has gone back" {
-  in_valley(() => {
+  in_scene((edit scene) => {
     (clock_change, earliest, latest) = each((0s, 0s, 50ms), (-1h, 10s, 11s))
-    options = "--airtime 2s --period 10s"
-    var air = Air.new()
-    (relay, first, second) = (start_relay(options), start_village(1), start_village(2))
+    options = "{with_state} --airtime 2s --period 10s"
+    (relay, first, second) = (scene.relay(options), scene.village(1), scene.village(2))
     first.type_text("2/0 {long}\n")
-    air.run_for(900ms)
+    scene.run_for(900ms)
     expect second.stdout() == "1 {long}\n"
     kill(relay)
-    air.run_for(12s)
+    scene.run_for(12s)
     move_clock(clock_change)
 
-    started = Clock.monotonic()
-    _ = start_relay(options)
-    wait(10ms)
+    started = scene.now()
+    _ = scene.relay(options)
     first.type_text("2/0 help\n")
-    air.run_for(15s)
-    expect air.sent.size == 2 and earliest <= air.sent[1].start - started <= latest
+    scene.run_for(15s)
+    expect scene.sent.size == 2 and earliest <= scene.sent[1].start - started <= latest
     expect second.stdout() == "1 {long}\n1 help\n"
   })
 }
 
-// Returns all that the relay printed.
-fn stop(relay: HostProcess) -> Text {
-  relay.signal(:term)
-  expect relay.wait_for_exit(1s) == 0
-  relay.stdout()
-}
-
 test "a packet that its village missed is sent again at once after a restart" {
-  in_valley(() => {
-    var air = Air.new(), relay = start_relay()
-    start_village(1).type_text("2 send rice\n")
-    air.run_for(1s)
+  in_scene((edit scene) => {
+    var relay = scene.relay(with_state)
+    scene.village(1).type_text("2 send rice\n")
+    scene.run_for(1s)
     kill(relay)
-    second = start_village(2)
-    relay = start_relay()
-    air.run_for(100ms)
+    second = scene.village(2)
+    relay = scene.relay(with_state)
+    scene.run_for(100ms)
     expect second.stdout() == "1 send rice\n"
-    expect stop(relay)
+    expect final_output(relay)
       == "saved=0 carried=1 broadcasts=1 receipt_frames=0 airtime=23.334ms taken=1"
         + " delivered=1 given_up=0 queued=0\n"
 
-    relay = start_relay()
-    air.run_for(30s)
-    expect air.sent.size == 2 and stop(relay).contains("taken=0")
+    relay = scene.relay(with_state)
+    scene.run_for(30s)
+    expect scene.sent.size == 2 and final_output(relay).contains("taken=0")
   })
 }
 
 test "a packet's attempts count across a restart, and it's reported once" {
-  in_valley(() => {
-    var air = Air.new(), relay = start_relay("--attempts 3")
-    start_village(1).type_text("2 salt\n")
-    air.run_for(5s)
-    expect air.sent.size == 2
+  in_scene((edit scene) => {
+    var relay = scene.relay("{with_state} --attempts 3")
+    scene.village(1).type_text("2 salt\n")
+    scene.run_for(5s)
+    expect scene.sent.size == 2
     kill(relay)
-    relay = start_relay("--attempts 3")
-    air.run_for(3s)
-    expect air.sent.size == 3 and relay.stdout() == ""
-    air.run_for(100ms)
+    relay = scene.relay("{with_state} --attempts 3")
+    scene.run_for(3s)
+    expect scene.sent.size == 3 and relay.stdout() == ""
+    scene.run_for(100ms)
     expect relay.stdout() == "gave up on packet 0 from 1 to 2\n"
 
     kill(relay)
-    relay = start_relay("--attempts 3")
-    air.run_for(30s)
-    expect air.sent.size == 3 and stop(relay).contains("taken=0")
+    relay = scene.relay("{with_state} --attempts 3")
+    scene.run_for(30s)
+    expect scene.sent.size == 3 and final_output(relay).contains("taken=0")
   })
 }
 
 test "a restarted relay doesn't count on what villages held before" {
-  in_valley(() => {
-    var air = Air.new(), first = start_village(1)
-    (relay, second) = (start_relay(), start_village(2))
-    air.in_reach = [1]
+  in_scene((edit scene) => {
+    var first = scene.village(1)
+    (relay, second) = (scene.relay(with_state), scene.village(2))
+    scene.deaf = [2]
     first.type_text("2 salt\n")
-    air.run_for(1s)
-    air.in_reach = [2]
+    scene.run_for(1s)
+    scene.deaf = [1]
     second.type_text("1 rice\n")
-    air.run_for(1s)
+    scene.run_for(1s)
     kill(relay)
     kill(first)
 
-    air.in_reach = [1, 2]
-    first = start_village(1)
-    _ = start_relay()
-    air.run_for(10s)
-    expect air.sent.map(sent => sent.ids.size) == [1, 1, 1, 1]
+    scene.deaf = []
+    first = scene.village(1)
+    _ = scene.relay(with_state)
+    scene.run_for(10s)
+    expect scene.sent.map(sent => sent.ids().size) == [1, 1, 1, 1]
     expect first.stdout() == "2 rice\n" and second.stdout() == "1 salt\n"
   })
 }
 
 // No period may have more than this, whichever runs the frames were from.
-const tight = "--airtime 2s --period 10s --ack-timeout 1s --attempts 3"
+const tight = "{with_state} --airtime 2s --period 10s --ack-timeout 1s --attempts 3"
 
-fn Air.judge_airtime(self) {
+fn Scene.judge_airtime(self) {
   for i, last in @sent {
     since = last.start + last.length - 10s
     counted = @sent[..i + 1].filter(sent => sent.start + sent.length > since)
@@ -215,18 +133,18 @@ const identifying = "{holding} --call-sign ABCDEFGHIJKLM/-0 --identify-every 8s"
 
 // A sender forgets a packet at its first broadcast or receipt, so from then on the relay has to see
 // it through.
-fn Air.judge_packets(self, printed: Str) {
-  for id in @receipted {
-    expect @has_delivered(id) or printed.contains("gave up on {id}\n")
+fn Scene.judge_packets(self, printed: Str) {
+  for id in @receipts() {
+    expect @has_answered(id) or printed.contains("gave up on {id}\n")
   }
 
   for i, sent in @sent {
-    for id in sent.ids {
-      expect @has_delivered(id) or printed.contains("gave up on {id}\n")
+    for id in sent.ids() {
+      expect @has_answered(id) or printed.contains("gave up on {id}\n")
       expect @broadcasts_of(id) <= 3
     }
 
-    expect @sent[..i].all(earlier => earlier.ids.count(id => sent.ids.has(id)) <= 1)
+    expect @sent[..i].all(earlier => earlier.ids().count(id => sent.ids().has(id)) <= 1)
   }
 }
 
@@ -236,15 +154,15 @@ fn some_time(edit rng: random.Rng) -> Duration {
   (1 + rng.below([2, 300, 3000, 12_000][rng.below(4)])) * 1ms
 }
 
-fn Air.offer_at_random(edit self, edit rng: random.Rng, number: Int) {
+fn Scene.offer_at_random(edit self, edit rng: random.Rng, number: Int) {
   from = u8(1 + rng.below(2))
   payload = List.filled([5, 300, 1024][rng.below(3)], u8(number))
   packet = sample(from, 3 - from, payload, u32(number))
   @answers_on[packet.id] = 1 + rng.below(5)
-  @send(7000, :offer(Offer { packet, max_wait_ms: 2000 }))
+  @offer(packet, max_wait_ms: 2000)
 }
 
-fn Air.end(edit self, relay: HostProcess, ending: Ending) {
+fn Scene.end(edit self, relay: HostProcess, ending: Ending) {
   match ending {
     :stop => relay.signal(:term)
     :kill => relay.signal(:kill)
@@ -256,19 +174,18 @@ fn Air.end(edit self, relay: HostProcess, ending: Ending) {
 
 // Mixes traffic with mishaps, and then lets a last run finish, with a quick disk and its output
 // read.
-fn Air.play(edit self, seed: u64, options: Str) {
-  var rng = random.new(seed), relay = start_relay(options)
+fn Scene.play(edit self, seed: u64, options: Str) {
+  var rng = random.new(seed), relay = @relay(options, warm_up: 0s)
   for number in 0..40 {
     @run_for(some_time(edit rng))
     match rng.below(10) {
       0 | 1 => {
         @end(relay, Ending.all[rng.below(3)])
         @run_for(some_time(edit rng))
-        relay = start_relay(options)
-        @run_for(5ms)
+        relay = @relay(options, warm_up: 5ms)
 
         // Senders say what they hold, which acknowledges nothing but lets old partners meet again.
-        for id in @answers_on.keys() { @send(7000, :holding(id.from, id)) }
+        for id in @answers_on.keys() { @tell_relay(:holding(id.from, id)) }
       }
       2 => move_clock(-some_time(edit rng))
       3 => set_disk_fault(:slow(some_time(edit rng) / 8), optional: true)
@@ -280,92 +197,89 @@ fn Air.play(edit self, seed: u64, options: Str) {
   set_disk_fault(:ok)
   @run_for(some_time(edit rng) * 20)
   @end(relay, :kill)
-  relay = start_relay(options)
+  relay = @relay(options)
   @run_for(20m)
-  (totals, call_signs) = stop(relay).trim_end().cut_text(" call_signs=")
+  (totals, call_signs) = final_output(relay).trim_end().cut_text(" call_signs=")
   expect totals.ends_with(if options == tight { "queued=0" } else { "queued=0 held=0" })
   expect (call_signs is not none) == (options == identifying)
 }
 
 test "the rules hold however the relay is restarted, and however slow its disk" (seed: u64) {
-  in_valley(() => {
-    var air = Air.new()
+  in_scene((edit scene) => {
     since = checkpoint()
-    air.play(seed, tight)
-    air.judge_airtime()
-    air.judge_packets(since.output())
+    scene.play(seed, tight)
+    scene.judge_airtime()
+    scene.judge_packets(since.output())
     expect not since.was_logged("damaged")
   })
 }
 
 test "no held packet is lost, however the relay is restarted" (seed: u64) {
-  in_valley(() => {
-    var air = Air.new()
+  in_scene((edit scene) => {
     since = checkpoint()
-    air.play(seed, holding)
-    air.judge_airtime()
-    air.judge_packets(since.output())
+    scene.play(seed, holding)
+    scene.judge_airtime()
+    scene.judge_packets(since.output())
     expect not since.was_logged("damaged")
   })
 }
 
 test "the rules hold for a relay that sends its call sign, however it's restarted" (seed: u64) {
-  in_valley(() => {
-    var air = Air.new()
+  in_scene((edit scene) => {
     since = checkpoint()
-    air.play(seed, identifying)
-    air.judge_airtime()
-    air.judge_packets(since.output())
+    scene.play(seed, identifying)
+    scene.judge_airtime()
+    scene.judge_packets(since.output())
     expect not since.was_logged("damaged")
   })
 }
 
 // There's room for one frame in each period.
-const starved = "--airtime 1153ms --period 3s"
+const starved = "{with_state} --airtime 1153ms --period 3s"
 
 // Keeps a packet for village 2 on offer while the relay is restarted again and again. Returns when
 // each run began.
-fn Air.pester(edit self, seed: u64, take relay: HostProcess, options: Str) -> List<MonotonicTime> {
-  var rng = random.new(seed), packet = sample(1, 2), starts = List<MonotonicTime>()
+fn Scene.pester(edit self, seed: u64, take relay: HostProcess, options: Str) -> List<Duration> {
+  var rng = random.new(seed), packet = sample(1, 2), starts = List<Duration>()
   for _ in 0..40 {
     for _ in 0..=rng.below(20) {
-      if @has_delivered(packet.id) { packet.id.number += 1 }
+      if @has_answered(packet.id) { packet.id.number += 1 }
       @answers_on[packet.id] = 1
-      @send(7000, :offer(Offer { packet, max_wait_ms: 0 }))
+      @offer(packet)
       @run_for((100 + rng.below(100)) * 1ms)
     }
 
     @end(relay, Ending.all[rng.below(3)])
-    starts.push(Clock.monotonic())
-    relay = start_relay(options)
-    @run_for(5ms)
+    starts.push(@now())
+    relay = @relay(options, warm_up: 5ms)
   }
 
   starts
 }
 
 test "a backlog has its turn on a busy relay, however that's restarted" (seed: u64) {
-  in_valley(() => {
-    var air = Air.new()
+  in_scene((edit scene) => {
     options = "{starved} --hold 1h --away-after 1"
-    relay = start_relay(options)
-    air.run_for(5ms)
+    relay = scene.relay(options, warm_up: 5ms)
     held = List.filled_by(3, number => sample(1, 3, number: u32(number)))
-    for packet in held { air.send(7000, :offer(Offer { packet, max_wait_ms: 0 })) }
-    air.run_for(5s)
+    for packet in held { scene.offer(packet) }
+    scene.run_for(5s)
     expect relay.stdout() == "village 3 is away\n"
 
-    earlier = air.sent.size
-    for packet in held { air.answers_on[packet.id] = air.broadcasts_of(packet.id) + 1 }
-    air.send(7000, :hello(station(3)))
-    _ = air.pester(seed, relay, options)
+    earlier = scene.sent.size
+    for packet in held {
+      scene.answers_on[packet.id] = scene.broadcasts_of(packet.id) + 1
+    }
+
+    scene.tell_relay(:hello(station(3)))
+    _ = scene.pester(seed, relay, options)
 
     var backlog = held.map(packet => packet.id), passes = 0
-    for sent in air.sent[earlier..] {
+    for sent in scene.sent[earlier..] {
       oldest = backlog.first() else break
-      passes = if sent.ids.has(oldest) { 0 } else { passes + 1 }
+      passes = if sent.ids().has(oldest) { 0 } else { passes + 1 }
       expect passes <= 4
-      backlog.retain(id => not sent.ids.has(id))
+      backlog.retain(id => not sent.ids().has(id))
     }
 
     expect backlog.size < held.size
@@ -373,64 +287,61 @@ test "a backlog has its turn on a busy relay, however that's restarted" (seed: u
 }
 
 test "call signs and packets take turns, however the relay is restarted" (seed: u64) {
-  in_valley(() => {
-    var air = Air.new()
+  in_scene((edit scene) => {
     options = "{starved} --call-sign 9N1RA --identify-every 1s"
-    starts = air.pester(seed, start_relay(options), options)
-    expect air.sent.size > 5
-    for i in 1..air.sent.size {
-      (last, next) = (air.sent[i - 1], air.sent[i])
+    relay = scene.relay(options, warm_up: 0s)
+    starts = scene.pester(seed, relay, options)
+    expect scene.sent.size > 5
+    for i in 1..scene.sent.size {
+      (last, next) = (scene.sent[i - 1], scene.sent[i])
 
       // A cut may have spent a turn on a frame that never went.
       if next.start - last.start >= 6s { continue }
 
       // A run that has only just begun may have no packet yet.
       is_early = starts.any(start => start <= next.start < start + 20ms)
-      expect next.ids.is_empty() != last.ids.is_empty() or (next.ids.is_empty() and is_early)
+      expect next.ids().is_empty() != last.ids().is_empty() or (next.ids().is_empty() and is_early)
     }
   })
 }
 
 test "each call sign counts against the allowance, whichever write is cut short" {
-  in_valley(() => {
-    var air = Air.new()
-
+  in_scene((edit scene) => {
     // After one call sign, the largest frame doesn't fit for a period.
     main_host().start_service(
-      relay_line("--call-sign 9N1RA --identify-every 1s --airtime 1160ms --period 10s")
+      relay_line("{with_state} --call-sign 9N1RA --identify-every 1s --airtime 1160ms --period 10s")
     )
 
     _ = tasks.all(
-      () => air.run_for(3m),
+      () => scene.run_for(3m),
       () => simulate(only: [:crash, :power_loss], () => wait(25s)),
     )
 
-    for i in 1..air.sent.size { expect air.sent[i].start - air.sent[i - 1].start > 10s }
-    expect air.sent.last() is some(last) and Clock.monotonic() - last.start < 11s
+    for i in 1..scene.sent.size { expect scene.sent[i].start - scene.sent[i - 1].start > 10s }
+    expect scene.sent.last() is some(last) and scene.now() - last.start < 11s
   })
 }
 
 test "no held packet is lost, whichever write is cut short" {
-  in_valley(() => {
-    var air = Air.new()
+  in_scene((edit scene) => {
     since = checkpoint()
     main_host().start_service(relay_line(holding))
-    air.send(7000, :offer(Offer { packet: sample(1, 2), max_wait_ms: 0 }))
-    air.run_for(2s)
+    scene.offer(sample(1, 2))
+    scene.run_for(2s)
     packets = [sample(3, 2), sample(4, 2)]
-    air.answers_on[packets[0].id] = 1
+    scene.answers_on[packets[0].id] = 1
 
     // The senders repeat until they get a receipt, and then village 2 comes back for a moment.
     _ = tasks.all(
       () => {
-        while packets.first_where(packet => not air.receipted.has(packet.id)) is some(packet) {
-          air.send(7000, :offer(Offer { packet, max_wait_ms: 0 }))
-          air.run_for(1s)
+        while packets.first_where(packet => not scene.receipts().has(packet.id)) is some(packet) {
+          scene.offer(packet)
+          scene.run_for(1s)
         }
 
-        expect air.sent.count(sent => not sent.ids.is_empty()) == 1
-        air.send(7000, :hello(station(2)))
-        air.run_for(3m)
+        expect scene.sent.count(sent => not sent.ids().is_empty()) == 1
+        scene.tell_relay(:hello(station(2)))
+        scene.run_for(3m)
       },
       () => simulate(only: [:crash, :power_loss], () => wait(40s)),
     )
@@ -438,33 +349,32 @@ test "no held packet is lost, whichever write is cut short" {
     // A report that couldn't be printed is left to the next run.
     main_host().kill()
     main_host().start()
-    air.run_for(1s)
-    air.judge_airtime()
-    air.judge_packets(since.output())
+    scene.run_for(1s)
+    scene.judge_airtime()
+    scene.judge_packets(since.output())
   })
 }
 
 test "the rules hold whichever write is cut short or fails" {
-  in_valley(() => {
-    var air = Air.new()
+  in_scene((edit scene) => {
     since = checkpoint()
     main_host().start_service(relay_line(tight))
     packets = [sample(1, 2, long), sample(2, 1), sample(3, 4, long)]
-    air.answers_on[packets[1].id] = 2
-    for packet in packets { air.send(7000, :offer(Offer { packet, max_wait_ms: 100 })) }
+    scene.answers_on[packets[1].id] = 2
+    for packet in packets { scene.offer(packet, max_wait_ms: 100) }
 
     // The air has to go on timing frames while `simulate` clears its faults.
     _ = tasks.all(
-      () => air.run_for(5m),
+      () => scene.run_for(5m),
       () => simulate(only: [:crash, :power_loss, :error, :slow], () => wait(80s)),
     )
 
     // A report that couldn't be printed is left to the next run.
     main_host().kill()
     main_host().start()
-    air.run_for(1s)
-    air.judge_airtime()
-    air.judge_packets(since.output())
+    scene.run_for(1s)
+    scene.judge_airtime()
+    scene.judge_packets(since.output())
 
     // The only damage here is a journal that the disk keeps failing to read.
     failed_reads = Fs.read.calls.count(call => call.result is :failed(:other))
@@ -473,138 +383,133 @@ test "the rules hold whichever write is cut short or fails" {
 }
 
 test "after damage the relay says so, and is silent for a period even if it restarts again" {
-  in_valley(() => {
-    var air = Air.new(), relay = start_relay("--period 10s"), rng = random.new(1)
-    (first, second) = (start_village(1), start_village(2))
+  in_scene((edit scene) => {
+    var relay = scene.relay("{with_state} --period 10s"), rng = random.new(1)
+    (first, second) = (scene.village(1), scene.village(2))
     first.type_text("2 salt\n")
-    air.run_for(1s)
-    air.end(relay, :stop)
+    scene.run_for(1s)
+    scene.end(relay, :stop)
     write_file(journal_path, List.filled_by(100, _ => u8(rng.below(256))))
 
-    started = Clock.monotonic()
-    relay = start_relay("--period 10s")
-    air.run_for(1s)
+    started = scene.now()
+    relay = scene.relay("{with_state} --period 10s")
+    scene.run_for(1s)
     expect relay.stderr().contains("state was damaged")
     first.type_text("2 help\n")
-    air.run_for(1s)
+    scene.run_for(1s)
     if each(false, true) {
       kill(relay)
-      relay = start_relay("--period 10s")
+      relay = scene.relay("{with_state} --period 10s")
     }
 
-    air.run_for(9s)
-    expect air.sent.size == 2 and 10s <= air.sent[1].start - started <= 10.1s
+    scene.run_for(9s)
+    expect scene.sent.size == 2 and 10s <= scene.sent[1].start - started <= 10.1s
     expect second.stdout() == "1 salt\n1 help\n"
   })
 }
 
 test "a relay that can't save says why and exits with 1, and sends nothing" {
-  in_valley(() => {
+  in_scene((edit scene) => {
     (fault, is_from_start) = (each(DiskFault.full, DiskFault.error), each(true, false))
-    var air = Air.new()
     if is_from_start { set_disk_fault(fault) }
-    relay = start_relay()
-    air.run_for(1s)
+    relay = scene.relay(with_state)
+    scene.run_for(1s)
     expect relay.exit_code() == if is_from_start { 1 } else { none }
 
     set_disk_fault(fault, optional: true)
-    air.send(7000, :offer(Offer { packet: sample(1, 2), max_wait_ms: 0 }))
-    air.run_for(1s)
-    expect relay.exit_code() == 1 and relay.stderr().contains("ridge") and air.sent.is_empty()
+    scene.offer(sample(1, 2))
+    scene.run_for(1s)
+    expect relay.exit_code() == 1 and relay.stderr().contains("ridge") and scene.sent.is_empty()
   })
 }
 
 test "packets that have waited keep their limits on a slow disk, if the margin allows for it" {
-  in_valley(() => {
-    var air = Air.new()
-    _ = start_relay("--max-wait 2s --wake-margin 100ms")
-    air.run_for(1s)
+  in_scene((edit scene) => {
+    _ = scene.relay("{with_state} --max-wait 2s --wake-margin 100ms")
+    scene.run_for(1s)
     set_disk_fault(:slow(30ms))
-    offered = Clock.monotonic()
+    offered = scene.now()
     for number in 0..16 {
       packet = sample(1, 2, number: u32(number))
-      air.answers_on[packet.id] = 1
-      air.send(7000, :offer(Offer { packet, max_wait_ms: 60_000 }))
+      scene.answers_on[packet.id] = 1
+      scene.offer(packet, max_wait_ms: 60_000)
     }
 
-    air.run_for(5s)
-    expect air.sent.size == 16
-    expect air.sent.all(sent => offered + 100ms < sent.start <= offered + 2s)
+    scene.run_for(5s)
+    expect scene.sent.size == 16
+    expect scene.sent.all(sent => offered + 100ms < sent.start <= offered + 2s)
   })
 }
 
 test "a stop signal in the middle of a save exits with 0, and the frame isn't counted" {
-  in_valley(() => {
-    var air = Air.new(), relay = start_relay()
+  in_scene((edit scene) => {
+    var relay = scene.relay(with_state, warm_up: 0s)
     if each(true, false) {
-      air.run_for(1s)
-      air.send(7000, :offer(Offer { packet: sample(1, 2), max_wait_ms: 0 }))
+      scene.run_for(1s)
+      scene.offer(sample(1, 2))
     }
 
     set_disk_fault(:slow(100ms))
-    air.run_for(50ms)
-    air.end(relay, :stop)
+    scene.run_for(50ms)
+    scene.end(relay, :stop)
     expect relay.exit_code() == 0
 
-    relay = start_relay()
-    air.run_for(5s)
-    expect air.sent.is_empty() and stop(relay).contains("taken=0")
+    relay = scene.relay(with_state)
+    scene.run_for(5s)
+    expect scene.sent.is_empty() and final_output(relay).contains("taken=0")
   })
 }
 
 test "the folder doesn't grow with packets that are finished" {
-  in_valley(() => {
-    var air = Air.new()
-    _ = start_relay("--bit-rate 1000000 --attempts 1 --ack-timeout 5s")
-    air.run_for(1s)
+  in_scene((edit scene) => {
+    _ = scene.relay("{with_state} --bit-rate 1000000 --attempts 1 --ack-timeout 5s")
+    scene.run_for(1s)
     is_acknowledged = each(true, false)
     for number in 0..200 {
       packet = sample(1, 2, long, u32(number))
-      if is_acknowledged { air.answers_on[packet.id] = 1 }
-      air.send(7000, :offer(Offer { packet, max_wait_ms: 0 }))
-      air.run_for(30ms)
+      if is_acknowledged { scene.answers_on[packet.id] = 1 }
+      scene.offer(packet)
+      scene.run_for(30ms)
     }
 
-    air.run_for(10s)
-    expect air.sent.size == 200
+    scene.run_for(10s)
+    expect scene.sent.size == 200
     expect read_file_bytes(journal_path) is some(journal) and journal.size < 20_000
   })
 }
 
 test "a journal that's removed under a running relay is written again" {
-  in_valley(() => {
-    var air = Air.new()
-    relay = start_relay(tight)
-    air.run_for(1s)
+  in_scene((edit scene) => {
+    relay = scene.relay(tight)
+    scene.run_for(1s)
     remove_file(journal_path)
-    air.send(7000, :offer(Offer { packet: sample(1, 2, long), max_wait_ms: 0 }))
-    air.run_for(1s)
+    scene.offer(sample(1, 2, long))
+    scene.run_for(1s)
     kill(relay)
-    restarted = start_relay(tight)
-    air.run_for(1s)
-    air.send(7000, :offer(Offer { packet: sample(3, 4), max_wait_ms: 0 }))
-    air.run_for(5s)
-    expect air.sent.size == 1 and not restarted.stderr().contains("damaged")
+    restarted = scene.relay(tight)
+    scene.run_for(1s)
+    scene.offer(sample(3, 4))
+    scene.run_for(5s)
+    expect scene.sent.size == 1 and not restarted.stderr().contains("damaged")
   })
 }
 
 test "a second relay can't have the folder until the first has gone" {
-  in_valley(() => {
-    first = start_command(relay_line(""))
-    wait(100ms)
-    second = run_command(relay_line("", port: 7050))
+  in_scene((edit scene) => {
+    first = scene.relay(with_state, warm_up: 100ms)
+    second = run_command(relay_line(with_state, station: 50))
     expect second.exit_code == 1 and second.stderr.contains("another relay is using")
     expect first.exit_code() is none
 
     first.signal(:kill)
-    expect start_command(relay_line("", port: 7050)).wait_for_exit(1s) is none
+    expect start_command(relay_line(with_state, station: 50)).wait_for_exit(1s) is none
   })
 }
 
 test "a plain file in place of the folder is refused, and left as it was" {
-  in_valley(() => {
+  in_scene((edit _) => {
     write_file("ridge/state", "a list of stores")
-    result = run_command(relay_line(""))
+    result = run_command(relay_line(with_state))
     expect result.exit_code == 1 and result.stderr.contains("ridge/state")
     expect read_file("ridge/state") == "a list of stores"
   })

@@ -1,9 +1,7 @@
 // Runs the real commands, with a relay whose --state is on a slow disk.
 import server/scenarios { HostProcess, set_disk_fault }
-import ./packet { Packet, PacketId }
 import ./samples { sample, station }
 import ./scenes { Scene, events, in_scene, last_totals, stop }
-import ./wire { Frame, Offer }
 
 with scenarios
 
@@ -48,17 +46,6 @@ type SyncMillis = Int where 1 <= it <= 4000
 
 // How long it is from one event to the next, as a percentage of a save.
 type Pace = Int where 20 <= it <= 300
-
-fn Scene.tell_relay(self, frame: Frame) { @carry(wire.encode(frame), 0) }
-
-fn Scene.offer(self, packet: Packet) { @tell_relay(:offer(Offer { packet, max_wait_ms: 0 })) }
-
-// The packet has been broadcast, or has had a receipt.
-fn Scene.has_confirmed(self, id: PacketId) -> Bool {
-  @sent.any(sent => {
-    sent.broadcast.receipts.has(id) or sent.broadcast.mix.labels.any(label => label.id == id)
-  })
-}
 
 // What keeps the relay saving: packets for this village are given up one after another.
 table Chore        | village: u8 {
@@ -119,7 +106,8 @@ test "whatever keeps it saving, the relay hears and sends within a few saves" (
       scene.run_until(min(scene.now() + gap, end))
     }
 
-    expect scene.has_confirmed(packet.id) and events(relay).has("village 4 is back")
+    expect scene.broadcasts_of(packet.id) > 0 or scene.receipts().has(packet.id)
+    expect events(relay).has("village 4 is back")
   })
 }
 
