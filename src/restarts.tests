@@ -131,6 +131,12 @@ fn Scene.judge_airtime(self) {
 const holding = "{tight} --away-after 1 --hold 30s"
 const identifying = "{holding} --call-sign ABCDEFGHIJKLM/-0 --identify-every 8s"
 
+table Setup      | options: Str | totals_end: Str   | counts_call_signs: Bool {
+  plain          | tight        | "queued=0"        | false
+  with_hold      | holding      | "queued=0 held=0" | false
+  with_call_sign | identifying  | "queued=0 held=0" | true
+}
+
 // A sender forgets a packet at its first broadcast or receipt, so from then on the relay has to see
 // it through.
 fn Scene.judge_packets(self, printed: Str) {
@@ -174,15 +180,15 @@ fn Scene.end(edit self, relay: HostProcess, ending: Ending) {
 
 // Mixes traffic with mishaps, and then lets a last run finish, with a quick disk and its output
 // read.
-fn Scene.play(edit self, seed: u64, options: Str) {
-  var rng = random.new(seed), relay = @relay(options, warm_up: 0s)
+fn Scene.play(edit self, seed: u64, setup: Setup) {
+  var rng = random.new(seed), relay = @relay(setup.options, warm_up: 0s)
   for number in 0..40 {
     @run_for(some_time(edit rng))
     match rng.below(10) {
       0 | 1 => {
         @end(relay, Ending.all[rng.below(3)])
         @run_for(some_time(edit rng))
-        relay = @relay(options, warm_up: 5ms)
+        relay = @relay(setup.options, warm_up: 5ms)
 
         // Senders say what they hold, which acknowledges nothing but lets old partners meet again.
         for id in @answers_on.keys() { @tell_relay(:holding(id.from, id)) }
@@ -197,37 +203,17 @@ fn Scene.play(edit self, seed: u64, options: Str) {
   set_disk_fault(:ok)
   @run_for(some_time(edit rng) * 20)
   @end(relay, :kill)
-  relay = @relay(options)
+  relay = @relay(setup.options)
   @run_for(20m)
   (totals, call_signs) = final_output(relay).trim_end().cut_text(" call_signs=")
-  expect totals.ends_with(if options == tight { "queued=0" } else { "queued=0 held=0" })
-  expect (call_signs is not none) == (options == identifying)
+  expect totals.ends_with(setup.totals_end)
+  expect (call_signs is not none) == setup.counts_call_signs
 }
 
-test "the rules hold however the relay is restarted, and however slow its disk" (seed: u64) {
+test "the rules hold however the relay is restarted, and however slow its disk" (seeds: [u64; 2]) {
   in_scene((edit scene) => {
     since = checkpoint()
-    scene.play(seed, tight)
-    scene.judge_airtime()
-    scene.judge_packets(since.output())
-    expect not since.was_logged("damaged")
-  })
-}
-
-test "no held packet is lost, however the relay is restarted" (seed: u64) {
-  in_scene((edit scene) => {
-    since = checkpoint()
-    scene.play(seed, holding)
-    scene.judge_airtime()
-    scene.judge_packets(since.output())
-    expect not since.was_logged("damaged")
-  })
-}
-
-test "the rules hold for a relay that sends its call sign, however it's restarted" (seed: u64) {
-  in_scene((edit scene) => {
-    since = checkpoint()
-    scene.play(seed, identifying)
+    scene.play(each(seeds), each(Setup.all))
     scene.judge_airtime()
     scene.judge_packets(since.output())
     expect not since.was_logged("damaged")
