@@ -1,10 +1,8 @@
 // Runs the real main as a relay, with timers that overrun as a real machine's do.
-import net
-import tasks
-import server/scenarios { start_command, wait }
+import server/scenarios
 import ./main
 import ./samples { sample }
-import ./wire { Offer }
+import ./scenes { Scene }
 
 with scenarios
 
@@ -20,17 +18,12 @@ SlackTimer is Timer {
 fn lone_wait(timer: SlackTimer, options: Str) -> Duration {
   var waited = forever
   scenarios.run(() => with Timer = timer { main.main() }, autostart: false, () => {
-    air = net.listen_udp("127.0.0.1", 7100)
-    _ = start_command("relay --listen 127.0.0.1:7000 --in-range 127.0.0.1:7100 {options}")
-    wait(100ms)
-
-    offered = Clock.monotonic()
-    offer = Offer { packet: sample(1, 2), max_wait_ms: u16.max_value() }
-    _ = Udp.send(air, "127.0.0.1", 7000, wire.encode(:offer(offer)))
-    var bytes = List<u8>()
-    expect tasks.limit_waits(2m, () => Udp.receive(air, edit bytes, wire.max_frame_bytes))
-      is :ok(_, _)
-    waited = Clock.monotonic() - offered
+    var scene = Scene.new()
+    _ = scene.relay(options)
+    offered = scene.now()
+    scene.offer(sample(1, 2), u16.max_value())
+    expect scene.next_frame(2m) is not none
+    waited = scene.now() - offered
   })
 
   waited

@@ -25,7 +25,7 @@ pub fn Transmission.ids(self) -> List<PacketId> {
   broadcast.mix.labels.map(label => label.id)
 }
 
-// Villages hear only the relay. Times count from the start of the scene.
+// Times count from the start of the scene.
 pub type Scene {
   socket: net.Socket,
   started: MonotonicTime,
@@ -96,11 +96,21 @@ pub fn Scene.run_until(edit self, time: Duration) {
 
 pub fn Scene.run_for(edit self, time: Duration) { @run_until(@now() + time) }
 
+// Runs on, and returns the frames that any station sent meanwhile.
+pub fn Scene.listen(edit self, time: Duration) -> List<Frame> {
+  end = @now() + time
+  var frames = List<Frame>()
+  while @next_frame(end) is some(frame) { frames.push(frame) }
+  frames
+}
+
 pub fn Scene.carry(self, bytes: [u8], station: Int) {
   _ = Udp.send(@socket, "127.0.0.1", net.Port(first_port + station), bytes)
 }
 
 pub fn Scene.tell_relay(self, frame: Frame) { @carry(wire.encode(frame), 0) }
+
+pub fn Scene.tell_village(self, id: Int, frame: Frame) { @carry(wire.encode(frame), id) }
 
 pub fn Scene.offer(self, packet: Packet, max_wait_ms: u16 = 0) {
   @tell_relay(:offer(Offer { packet, max_wait_ms }))
@@ -123,9 +133,11 @@ pub fn Scene.relay(
   relay
 }
 
-pub fn Scene.village(edit self, id: Int, options: Str = "") -> HostProcess {
+// Its neighbors hear it directly, and not across the scene's air.
+pub fn Scene.village(edit self, id: Int, options: Str = "", neighbors: [Int] = []) -> HostProcess {
   @villages.push_unique(id)
-  village = start_command("village --id {id} {options} {addresses(id)}")
+  in_range = neighbors.map(other => " --in-range 127.0.0.1:{first_port + other}").join("")
+  village = start_command("village --id {id} {options} {addresses(id)}{in_range}")
   @run_for(10ms)
   village
 }
