@@ -1,6 +1,7 @@
 // Runs the real commands, with a relay that has --call-sign.
 import crc
-import server/scenarios { HostProcess }
+import server/scenarios { HostProcess, write_file }
+import ./samples
 import ./scenes { Scene, in_scene, kill, last_totals, stop }
 import ./wire { Frame }
 
@@ -186,5 +187,42 @@ test "call signs don't keep a packet off the air when the relay keeps losing pow
     starts = scene.sent.map(sent => sent.start)
     expect scene.call_signs().size >= 10
     for i in 1..starts.size { expect starts[i] - starts[i - 1] > 3s }
+  })
+}
+
+// Returns what each of the relay's frames has carried.
+fn contents(scene: Scene) -> List<Text> {
+  scene.sent.map(sent => match sent.frame {
+    :call_sign(call_sign) => "{call_sign}"
+    :broadcast(broadcast) => "{broadcast.mix.bytes.utf8_lossy()}"
+    else => panic("a relay sends no other frames")
+  })
+}
+
+test "call signs take every run that has airtime for only one frame" {
+  in_scene((edit scene) => {
+    options = "--call-sign 9N1RA --state ridge --airtime 1153ms --period 3s"
+    (first, second) = (scene.village(1, "--resend-after 50ms"), scene.village(2))
+    first.type_text("2 salt\n")
+    scene.run_for(100ms)
+    for run in 1..=3 {
+      relay = scene.relay(options, warm_up: 1s)
+      kill(relay)
+      scene.run_for(3s)
+      expect contents(scene) == List.filled(run, "9N1RA")
+    }
+
+    _ = scene.relay(options, warm_up: 4s)
+    expect contents(scene)[3..] == ["9N1RA", "salt"] and second.stdout() == "1 salt\n"
+  })
+}
+
+test "a folder that was saved just after a call sign gives the first turn to a packet" {
+  in_scene((edit scene) => {
+    write_file("ridge/journal", samples.held_journal)
+    second = scene.village(2)
+    relay = scene.relay("--state ridge --call-sign 9N1RA", warm_up: 1s)
+    expect contents(scene) == ["salt", "9N1RA", "rice"] and second.stdout() == "1 salt\n1 rice\n"
+    expect not relay.stderr().contains("damaged")
   })
 }

@@ -162,6 +162,23 @@ test "a backlog takes every fifth broadcast from a busy relay" {
   })
 }
 
+test "a full queue for a village that's away stops its sender's other lines" {
+  in_scene((edit scene) => {
+    relay = scene.relay("--hold 1h --state ridge --bit-rate 1000000")
+    (first, second) = (scene.village(1), scene.village(2))
+    first.type_text("3 n1\n")
+    scene.run_until(10s)
+    expect events(relay) == ["village 3 is away"]
+    first.type_text(List.filled_by(1039, n => "3 n{n + 2}\n").join("") + "2 salt\n")
+    scene.run_for(30s)
+    expect stop(relay) == 0 and stop(first) == 1 and stop(second) == 0 and second.stdout() == ""
+    expect last_totals(relay).ends_with("taken=1024 delivered=0 given_up=0 queued=1024 held=1024")
+    expect first.stderr().ends_with(
+      "the relay hadn't confirmed 16 of the packets\nnothing was sent from line 1041 on\n"
+    )
+  })
+}
+
 test "a run without --hold sends the held packets, and forgets who was away" {
   in_scene((edit scene) => {
     (relay, first) = (scene.relay(), scene.village(1))

@@ -1,4 +1,8 @@
-import ./samples { at, sample }
+import system { FakeDisk }
+import ./journal { Journal }
+import ./samples { at, held_journal, sample }
+
+with Fs, Disk, FileInfo, FileControl = FakeDisk.new()
 
 const noon = Moment.from_seconds(1_800_000_000)
 
@@ -93,4 +97,14 @@ test "the turns are as the last frame left them, even through a rewrite" {
   var rewritten = Ledger.new(1m)
   for entry in ledger.entries() { rewritten.apply(entry) }
   expect ledger.turns == second and rewritten == ledger
+}
+
+// If this fails, the version that saved them may not open this one's folders.
+test "an earlier version's records are written back as they were" {
+  Fs.files["ridge/journal"] = held_journal
+  records = Journal.open("ridge").read()
+  expect records.size > 20
+  for saved in records {
+    expect bytes.try_decode<Record>(saved) is some(record) and bytes.encode(record) == saved
+  }
 }

@@ -174,6 +174,21 @@ test "the example in the README prints the totals that it shows" {
   })
 }
 
+test "an empty packet mixes like any other, and SIGHUP stops the relay" {
+  in_scene((edit scene) => {
+    (relay, first, second) = (scene.relay(""), scene.village(1), scene.village(2))
+    first.type_text("2\n")
+    second.type_text("1 rice\n")
+    scene.run_for(1s)
+    expect second.stdout() == "1 \n" and first.stdout() == "2 rice\n"
+    relay.signal(:hup)
+    expect relay.wait_for_exit(1s) == 0
+    expect relay.stdout()
+      == "saved=1 carried=2 broadcasts=1 receipt_frames=0 airtime=29.167ms taken=2"
+        + " delivered=2 given_up=0 queued=0\n"
+  })
+}
+
 test "villages that overhear their neighbors share a broadcast" {
   in_scene((edit scene) => {
     relay = scene.relay("")

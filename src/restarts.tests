@@ -94,6 +94,22 @@ test "a packet's attempts count across a restart, and it's reported once" {
   })
 }
 
+test "a packet that has had more attempts than the new run allows is given up at once" {
+  in_scene((edit scene) => {
+    var relay = scene.relay(with_state)
+    scene.village(1).type_text("2 salt\n")
+    scene.run_until(5s)
+    kill(relay)
+    relay = scene.relay("{with_state} --attempts 2", warm_up: 50ms)
+    expect relay.stdout() == "gave up on packet 0 from 1 to 2\n"
+    scene.run_for(10s)
+    expect scene.sent.size == 2
+    expect final_output(relay)
+      == "gave up on packet 0 from 1 to 2\nsaved=0 carried=0 broadcasts=0 receipt_frames=0"
+        + " airtime=0s taken=1 delivered=0 given_up=1 queued=0\n"
+  })
+}
+
 test "a restarted relay doesn't count on what villages held before" {
   in_scene((edit scene) => {
     var first = scene.village(1)

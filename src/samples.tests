@@ -8,3 +8,7 @@ pub fn station(village: VillageId) -> Station { Station { village, session: 7 } 
 pub fn sample(from: VillageId, to: VillageId, payload: [u8] = "hello", number: u32 = 0) -> Packet {
   Packet { id: PacketId { from: station(from), to, number }, payload }
 }
+
+// A relay with `--hold 1h --call-sign 9N1RA --identify-every 1s` saved this. It held `2 salt`,
+// which it had broadcast, and `2 rice`, which it hadn't, and its last frame was a call sign.
+pub const held_journal: [u8] = embed "golden/held.journal"

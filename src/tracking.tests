@@ -118,3 +118,33 @@ test "tracking doesn't hold up the input, and a village that stops counts what's
     expect first.stderr().ends_with("it stopped with 41 of the packets still on their way\n")
   })
 }
+
+test "a sender that hears the acknowledgment itself needs no relay" {
+  in_scene((edit scene) => {
+    first = scene.village(1, "--track", neighbors: [2])
+    second = scene.village(2, neighbors: [1])
+    first.type_text("2 salt\n")
+    scene.run_for(1s)
+    expect second.stdout() == "1 salt\n" and fates(first) == ["line 1 was delivered"]
+    expect stop(first) == 0
+    expect first.stderr().ends_with("it stopped with 0 of the packets still on their way\n")
+  })
+}
+
+test "a hold that ran out while the relay was off ends its packet, though the village is on" {
+  in_scene((edit scene) => {
+    options = "--hold 20s --state ridge"
+    (relay, first) = (scene.relay(options), scene.village(1, "--track"))
+    first.type_text("2 salt\n")
+    scene.run_until(12s)
+    expect stop(relay) == 0
+    scene.run_until(15s)
+    second = scene.village(2)
+    scene.run_until(25s)
+    restarted = scene.relay(options)
+    scene.run_until(26s)
+    expect events(restarted) == ["gave up on packet 0 from 1 to 2"]
+    expect fates(first) == ["line 1 is held", "line 1 was given up"] and stop(first) == 1
+    expect second.stdout() == ""
+  })
+}
