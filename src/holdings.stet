@@ -12,7 +12,9 @@ pub data Heard { frame: Frame, time: MonotonicTime }
 
 spec fn Heard.sighting(self) -> Sighting? {
   match @frame {
-    :hello(station) | :holding(station, _) => Sighting { station, time: @time }
+    :hello(station) => Sighting { station, time: @time }
+    :ack(ack) => Sighting { station: ack.station, time: @time }
+    :overheard(overheard) => Sighting { station: overheard.station, time: @time }
     :offer(offer) => Sighting { station: offer.packet.id.from, time: @time }
     :ask(question) => Sighting { station: question.station, time: @time }
     :broadcast(_) | :call_sign(_) => none
@@ -24,8 +26,8 @@ spec fn Heard.sighting(self) -> Sighting? {
 pub spec fn is_promise(frame: Frame, station: Station, id: PacketId) -> Bool {
   match frame {
     :offer(offer) => offer.packet.id == id and id.from == station
-    :holding(holder, held) => holder == station and held == id and id.to != station.village
-    :hello(_) | :ask(_) | :broadcast(_) | :call_sign(_) => false
+    :overheard(overheard) => overheard.station == station and overheard.id == id
+    :hello(_) | :ack(_) | :ask(_) | :broadcast(_) | :call_sign(_) => false
   }
 }
 
@@ -90,19 +92,11 @@ pub fn Holdings.hear(edit self, frame: Frame, now: MonotonicTime) {
   }
 
   @frames = proof_only(@frames + [Heard { frame, time: now }])
+  if frame.sender() is some(station) { @sessions.heard_from(station, now) }
   match frame {
-    :hello(station) => @sessions.heard_from(station, now)
-    :ask(question) => @sessions.heard_from(question.station, now)
-    :holding(station, id) => {
-      @sessions.heard_from(station, now)
-      if station.village != id.to { @trusted_until[(station, id)] = now + trust_time }
-    }
-    :offer(offer) => {
-      id = offer.packet.id
-      @sessions.heard_from(id.from, now)
-      @trusted_until[(id.from, id)] = now + trust_time
-    }
-    :broadcast(_) | :call_sign(_) => {}
+    :offer(offer) => @trusted_until[(offer.packet.id.from, offer.packet.id)] = now + trust_time
+    :overheard(overheard) => @trusted_until[(overheard.station, overheard.id)] = now + trust_time
+    :hello(_) | :ack(_) | :ask(_) | :broadcast(_) | :call_sign(_) => {}
   }
 }
 

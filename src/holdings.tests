@@ -1,10 +1,10 @@
-import ./samples { at, sample, station }
+import ./samples { ack_of, at, overheard_by, sample }
 
 const id = sample(1, 2).id
 
 fn after_village_3_reports() -> Holdings {
   var holdings = Holdings.new()
-  holdings.hear(:holding(station(3), id), at(0s))
+  holdings.hear(overheard_by(3, id), at(0s))
   holdings
 }
 
@@ -31,6 +31,6 @@ test "a village that has restarted holds nothing" {
 
 test "an acknowledgment doesn't say that its village holds the packet" {
   var holdings = Holdings.new()
-  holdings.hear(:holding(station(2), id), at(0s))
+  holdings.hear(ack_of(id), at(0s))
   expect not holdings.holds(2, id, at(0s))
 }

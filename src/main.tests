@@ -2,7 +2,7 @@
 import server/scenarios { HostProcess, start_command }
 import ./mix { Mix }
 import ./packet { Packet }
-import ./samples { sample, station }
+import ./samples { ack_of, sample }
 import ./scenes { final_output, in_scene, kill, stop }
 import ./wire { Broadcast, Frame }
 
@@ -22,7 +22,7 @@ test "the relay mixes packets that cross, and reports the saving when it stops" 
     expect scene.listen(10ms) == []
     scene.offer(sample(2, 1), patient_ms)
     expect scene.listen(100ms) == [broadcast_of([sample(1, 2), sample(2, 1)])]
-    scene.tell_relay(:holding(station(2), sample(1, 2).id))
+    scene.tell_relay(ack_of(sample(1, 2).id))
     expect scene.listen(10ms) == []
     expect final_output(relay)
       == "saved=1 carried=2 broadcasts=1 receipt_frames=0 airtime=30ms taken=2"
@@ -91,7 +91,7 @@ test "the relay is silent while its allowance is spent" {
     _ = scene.relay("--max-wait 0s --airtime 1160ms --period 30s")
     scene.offer(sample(1, 2), patient_ms)
     expect scene.listen(100ms) == [broadcast_of([sample(1, 2)])]
-    scene.tell_relay(:holding(station(2), sample(1, 2).id))
+    scene.tell_relay(ack_of(sample(1, 2).id))
     expect scene.listen(10ms) == []
     scene.offer(sample(3, 4), patient_ms)
     expect scene.listen(29s) == [] and scene.listen(2s) == [broadcast_of([sample(3, 4)])]
@@ -244,7 +244,7 @@ test "a village says hello whenever it has been silent for long enough" {
     scene.run_for(10s)
     if each(true, false) {
       scene.tell_village(1, broadcast_of([sample(2, 1)]))
-      expect scene.listen(10ms) is [:holding(_, _)]
+      expect scene.listen(10ms) is [:ack(_)]
     } else {
       village.type_text("2 salt\n")
       [:offer(offer)] = scene.listen(10ms) else panic("a line is offered at once")

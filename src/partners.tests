@@ -1,5 +1,6 @@
 import ./packet { Packet, VillageId }
 import ./samples { at, sample, station }
+import ./wire
 
 type Scene { queues: Queues, holdings: Holdings }
 
@@ -15,7 +16,7 @@ fn scene_with(packets: [Packet]) -> Scene {
 }
 
 fn Scene.overhear(edit self, village: VillageId, heard: Packet) {
-  @holdings.hear(:holding(station(village), heard.id), at(0s))
+  @holdings.hear(wire.arrival(station(village), heard.id), at(0s))
 }
 
 fn Scene.chosen(self, elapsed: Duration) -> List<Packet> {

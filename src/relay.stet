@@ -316,7 +316,7 @@ fn Relay.requeue(edit self, take waiting: Waiting) {
 }
 
 spec fn acknowledges(frame: Frame, id: PacketId) -> Bool {
-  frame is :holding(station, held) and held == id and station.village == id.to
+  frame is :ack(ack) and ack.id == id and ack.station.village == id.to
 }
 
 spec fn Relay.was_acknowledged(self, id: PacketId) -> Bool {
@@ -364,10 +364,10 @@ pub fn Relay.hear(edit self, frame: Frame, now: MonotonicTime) {
   @holdings.hear(frame, now)
   if frame.sender() is some(station) { @absences.heard_from(station.village) }
   match frame {
-    :holding(station, id) if station.village == id.to => @acknowledge(id, now)
+    :ack(ack) => @acknowledge(ack.id, now)
     :offer(offer) => @consider(offer, now)
     :ask(question) => for id in question.ids { @fates.answer(id, question.is_known_held, now) }
-    :hello(_) | :holding(_, _) => {}
+    :hello(_) | :overheard(_) => {}
     :broadcast(_) | :call_sign(_) => {}  // Its own echo, or another relay.
   }
 }

@@ -1,5 +1,5 @@
 import ./packet { Packet, Station }
-import ./samples { at, sample, station }
+import ./samples { ack_of, at, overheard_by, sample, station }
 import ./wire { Fate, Question }
 
 // A byte takes a millisecond, so a broadcast of one sample takes 24 ms.
@@ -32,8 +32,8 @@ test "two packets that cross take one broadcast" {
   relay.offer(sample(2, 1), 100ms)
   expect relay.sends(100ms, [sample(1, 2), sample(2, 1)])
 
-  relay.hear(:holding(station(2), sample(1, 2).id), at(200ms))
-  relay.hear(:holding(station(1), sample(2, 1).id), at(200ms))
+  relay.hear(ack_of(sample(1, 2).id), at(200ms))
+  relay.hear(ack_of(sample(2, 1).id), at(200ms))
   expect relay.totals == Totals { taken: 2, delivered: 2, carried: 2, broadcasts: 1, airtime: 36ms }
   expect relay.totals.saved() == 1
   expect relay.next_wake(at(200ms)) == MonotonicTime.distant_future()
@@ -56,7 +56,7 @@ test "offering a packet again doesn't queue it twice or extend its wait" {
 test "only its destination can acknowledge a packet" {
   var relay = new_relay()
   relay.offer(sample(1, 2))
-  relay.hear(:holding(station(3), sample(1, 2).id), at(0s))
+  relay.hear(overheard_by(3, sample(1, 2).id), at(0s))
   expect relay.sends(500ms, [sample(1, 2)])
 }
 
@@ -65,7 +65,7 @@ test "the unacknowledged half of a mix is retried with a new partner" {
   relay.offer(sample(1, 2))
   relay.offer(sample(2, 1))
   expect relay.sends(0s, [sample(1, 2), sample(2, 1)])
-  relay.hear(:holding(station(1), sample(2, 1).id), at(100ms))
+  relay.hear(ack_of(sample(2, 1).id), at(100ms))
   relay.offer(sample(2, 1, number: 1), 2s)
   expect relay.next_wake(at(2s)) == at(2036ms)
   expect relay.sends(2036ms, [sample(1, 2), sample(2, 1, number: 1)])
@@ -103,8 +103,8 @@ test "a village that has restarted gets no mix of its old packets" {
 test "a late frame from before a restart doesn't bring the old packets back into a mix" {
   late = each(
     Frame.hello(station(1)),
-    Frame.holding(station(1), sample(3, 4).id),
-    Frame.holding(station(1), sample(3, 1).id),
+    overheard_by(1, sample(3, 4).id),
+    ack_of(sample(3, 1).id),
     Frame.offer(Offer { packet: sample(1, 2), max_wait_ms: 60_000 }),
   )
 
@@ -120,7 +120,7 @@ test "a sender that missed the broadcast gets a receipt, and its packet isn't fo
   var relay = new_relay()
   relay.offer(sample(1, 2))
   expect relay.sends(500ms, [sample(1, 2)])
-  relay.hear(:holding(station(2), sample(1, 2).id), at(600ms))
+  relay.hear(ack_of(sample(1, 2).id), at(600ms))
   relay.offer(sample(1, 2), 5s)
   expect relay.broadcast_at(5s) == Broadcast { mix: Mix.of([]), receipts: [sample(1, 2).id] }
   expect relay.transmit(at(6s)) is none and relay.totals.receipt_frames == 1
@@ -130,7 +130,7 @@ test "packets that wait for airtime are mixed when it comes back" {
   var relay = new_relay(allowed: 1400ms)
   relay.offer(sample(3, 4), max_wait_ms: 0)
   expect relay.sends(0s, [sample(3, 4)])
-  relay.hear(:holding(station(4), sample(3, 4).id), at(100ms))
+  relay.hear(ack_of(sample(3, 4).id), at(100ms))
   relay.offer(sample(1, 2), 1s)
   relay.offer(sample(2, 1), 30s)
   expect relay.transmit(at(60s)) is none and relay.next_wake(at(60s)) == at(60_024ms)
@@ -141,7 +141,7 @@ test "a packet that found its queue full is taken when it's offered again" {
   var relay = new_relay()
   for number in 0..=1024 { relay.offer(sample(1, 2, number: u32(number))) }
   expect relay.totals.taken == 1024
-  relay.hear(:holding(station(2), sample(1, 2).id), at(0s))
+  relay.hear(ack_of(sample(1, 2).id), at(0s))
   relay.offer(sample(1, 2, number: 1024))
   expect relay.totals.taken == 1025
 }
@@ -186,7 +186,7 @@ test "a packet that its destination overheard no longer hurries the others" {
   relay.offer(sample(1, 2))
   relay.offer(sample(3, 4))
   expect relay.transmit(at(0s)) is none and relay.next_wake(at(0s)) == at(476ms)
-  relay.hear(:holding(station(4), sample(3, 4).id), at(100ms))
+  relay.hear(ack_of(sample(3, 4).id), at(100ms))
   expect relay.transmit(at(100ms)) is none and relay.next_wake(at(100ms)) == at(500ms)
 }
 
@@ -234,14 +234,14 @@ test "packets that shared a broadcast in an earlier run aren't mixed again" {
 
   fresh = new_relay()
   var relay = Relay.resume(fresh.policy, fresh.airtime.allowance, [], retries, at(0s))
-  relay.hear(:holding(station(1), there.id), at(0s))
-  relay.hear(:holding(station(2), back.id), at(0s))
+  relay.hear(overheard_by(1, there.id), at(0s))
+  relay.hear(overheard_by(2, back.id), at(0s))
   expect relay.sends(0s, [there]) and relay.sends(24ms, [back])
 }
 
 test "the relay frees a village's reports once it no longer trusts them" {
   var relay = new_relay()
-  relay.hear(:holding(station(3), sample(1, 2).id), at(0s))
+  relay.hear(overheard_by(3, sample(1, 2).id), at(0s))
   expect relay.holdings.trusted_until.size == 1
   relay.hear(:hello(station(3)), at(6m))
   expect relay.holdings.trusted_until.is_empty()
@@ -269,7 +269,7 @@ test "a village is away once its broadcasts have gone unanswered, and later ones
 test "any frame from a village keeps it from being away, or brings it back" {
   frame = each(
     Frame.hello(station(2)),
-    Frame.holding(station(2), sample(3, 4).id),
+    overheard_by(2, sample(3, 4).id),
     Frame.offer(Offer { packet: sample(2, 4), max_wait_ms: 60_000 }),
   )
 
@@ -362,11 +362,11 @@ test "a tracked packet's ending is told once, and then on request for an hour" {
   id = sample(1, 2).id
   relay.offer_tracked(sample(1, 2))
   expect relay.sends(0s, [sample(1, 2)])
-  relay.hear(:holding(station(3), id), at(1s))
+  relay.hear(overheard_by(3, id), at(1s))
   relay.ask(id, 1s)
   expect relay.transmit(at(1s)) is none
 
-  relay.hear(:holding(station(2), id), at(2s))
+  relay.hear(ack_of(id), at(2s))
   expect relay.tells(2s, id, :delivered) and relay.transmit(at(3s)) is none
   relay.ask(id, 1h + 1s)
   expect relay.tells(1h + 1s, id, :delivered)
@@ -387,7 +387,7 @@ test "a sender that knows its packet is held hears nothing more until it ends" {
   expect relay.transmit(at(5s)) is none
 
   expect relay.give_up(at(63s)).has(id) and relay.tells(63s, id, :given_up)
-  relay.hear(:holding(station(2), id), at(64s))
+  relay.hear(ack_of(id), at(64s))
   relay.ask(id, 64s, is_known_held: true)
   expect relay.tells(64s, id, :given_up)
 }
@@ -397,7 +397,7 @@ test "news rides with a packet, in the room that receipts leave" {
   packets = List.filled_by(16, number => sample(1, 2, number: u32(number)))
   for packet in packets {
     relay.offer_tracked(packet)
-    relay.hear(:holding(station(2), packet.id), at(0s))
+    relay.hear(ack_of(packet.id), at(0s))
   }
 
   relay.offer_tracked(packets[0])
@@ -481,7 +481,7 @@ test "the call sign takes turns with packets and receipts if it would use up all
   for packet in packets { relay.offer(packet) }
   for turn, packet in packets {
     expect relay.identifies(turn * 4m) and relay.sends(turn * 4m + 2m, [packet])
-    relay.hear(:holding(station(packet.id.to), packet.id), at(turn * 4m + 2m))
+    relay.hear(ack_of(packet.id), at(turn * 4m + 2m))
   }
 
   relay.offer(packets[0], 7m)
@@ -526,7 +526,7 @@ test "a backlog's count starts afresh if its oldest packet is a partner, but not
   (partner, leads) = each((oldest, [9, 9, 9, 9, 3]), (other, [9, 2, 9, 9, 9]))
   var relay = relay_with_backlog([oldest, other], 2)
   lead = sample(partner.id.to, 1)
-  relay.hear(:holding(station(1), partner.id), at(0s))
+  relay.hear(overheard_by(1, partner.id), at(0s))
   relay.offer(lead, max_wait_ms: 0)
   expect relay.sends(0s, [lead, partner]) and relay.leads_under_load(100ms, 5) == leads[..]
 }
@@ -542,7 +542,7 @@ test "in its turn, a backlog gives way only to keep the limit of a packet that h
   (size, is_first) = each((5, true), (1024, false))
   (held, waited) = (sample(1, 2, List.filled(size, u8(0)), 1), sample(3, 4))
   var relay = holding_relay()
-  relay.hear(:holding(station(2), sample(1, 2).id), at(1s))
+  relay.hear(ack_of(sample(1, 2).id), at(1s))
   relay.offer(held, 1s, max_wait_ms: 0)
   expect relay.sends(1s, [held]) and relay.hold(at(5s)).away == [2]
   relay.offer(waited, 5s)

@@ -5,7 +5,7 @@ import server/scenarios {
   DiskFault, HostProcess, checkpoint, main_host, move_clock, power_loss, read_file, read_file_bytes,
   remove_file, run_command, set_disk_fault, start_command, wait, write_file,
 }
-import ./samples { sample, station }
+import ./samples { overheard_by, sample, station }
 import ./scenes { Scene, final_output, in_scene, kill, relay_line }
 
 with scenarios
@@ -207,7 +207,7 @@ fn Scene.play(edit self, seed: u64, setup: Setup) {
         relay = @relay(setup.options, warm_up: 5ms)
 
         // Senders say what they hold, which acknowledges nothing but lets old partners meet again.
-        for id in @answers_on.keys() { @tell_relay(:holding(id.from, id)) }
+        for id in @answers_on.keys() { @tell_relay(overheard_by(id.from.village, id)) }
       }
       2 => move_clock(-some_time(edit rng))
       3 => set_disk_fault(:slow(some_time(edit rng) / 8), optional: true)

@@ -5,7 +5,7 @@ import tasks
 import server/scenarios { HostProcess, start_command }
 import ./main
 import ./packet { Packet, PacketId }
-import ./samples
+import ./samples { ack_of }
 import ./wire { Broadcast, Frame, Offer }
 
 // The relay is station 0, and village N is station N. Each listens on this port plus its number.
@@ -86,7 +86,7 @@ fn Scene.carry_from_relay(edit self, frame: Frame, bytes: [u8]) {
   }
 
   for id in sent.ids() {
-    if @has_answered(id) { @tell_relay(:holding(samples.station(id.to), id)) }
+    if @has_answered(id) { @tell_relay(ack_of(id)) }
   }
 }
 

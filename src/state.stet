@@ -109,7 +109,7 @@ pub fn State.finish(edit self, ids: [PacketId]) {
 }
 
 pub fn State.hear(edit self, frame: Frame) {
-  if frame is :holding(station, id) and station.village == id.to { @finish([id]) }
+  if frame is :ack(ack) { @finish([ack.id]) }
 }
 
 pub fn State.is_saved(self) -> Bool { @unsaved.is_empty() }

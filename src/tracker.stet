@@ -40,7 +40,7 @@ pub fn Tracker.has_delivered_all(self) -> Bool { @on_their_way.is_empty() and no
 
 // The packet's destination has acknowledged it, or the relay says that it has.
 spec fn says_delivered(frame: Frame, id: PacketId) -> Bool {
-  (frame is :holding(station, held) and held == id and station.village == id.to)
+  (frame is :ack(ack) and ack.id == id and ack.station.village == id.to)
     or (frame is :broadcast(broadcast) and broadcast.news.has(News { id, fate: :delivered }))
 }
 
@@ -66,9 +66,9 @@ pub fn Tracker.hear(edit self, frame: Frame) -> List<Update> {
 
 fn news_in(frame: Frame) -> List<News> {
   match frame {
-    :holding(station, id) if station.village == id.to => [News { id, fate: :delivered }]
+    :ack(ack) => [News { id: ack.id, fate: :delivered }]
     :broadcast(broadcast) => broadcast.news
-    :hello(_) | :holding(_, _) | :offer(_) | :ask(_) | :call_sign(_) => []
+    :hello(_) | :overheard(_) | :offer(_) | :ask(_) | :call_sign(_) => []
   }
 }
 

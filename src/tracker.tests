@@ -1,5 +1,5 @@
 import ./mix { Mix }
-import ./samples { at, sample, station }
+import ./samples { ack_of, at, overheard_by, sample, station }
 import ./wire { Broadcast }
 
 fn id_of(line: Int) -> PacketId { sample(1, 2, number: u32(line)).id }
@@ -26,9 +26,9 @@ test "a line is held at most once, and has one ending" {
 
 test "only its destination's acknowledgment says that a line was delivered" {
   var tracker = tracking(1)
-  expect tracker.hear(:holding(station(3), id_of(1))).is_empty()
+  expect tracker.hear(overheard_by(3, id_of(1))).is_empty()
   expect tracker.hear(:broadcast(Broadcast { mix: Mix.of([]), receipts: [id_of(1)] })).is_empty()
-  expect tracker.hear(:holding(station(2), id_of(1))) == [Update { line: 1, fate: :delivered }]
+  expect tracker.hear(ack_of(id_of(1))) == [Update { line: 1, fate: :delivered }]
 }
 
 test "a village asks about the confirmed lines that haven't ended, and says which are held" {

@@ -168,9 +168,11 @@ fn Valley.relay_hears(edit self, frame: Frame) {
   match frame {
     :hello(station) => @run.stations.push_unique(station)
     :ask(question) => @run.stations.push_unique(question.station)
-    :holding(station, id) => {
-      @run.stations.push_unique(station)
-      if station.village == id.to { _ = @run.owed.swap_remove(id) }
+    :overheard(overheard) => @run.stations.push_unique(overheard.station)
+    :ack(ack) => {
+      expect ack.station.village == ack.id.to
+      @run.stations.push_unique(ack.station)
+      _ = @run.owed.swap_remove(ack.id)
     }
     :offer(offer) => {
       id = offer.packet.id

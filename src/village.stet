@@ -5,7 +5,7 @@ import ./mix { Mix, extracts_original }
 import ./packet { Originals, Packet, PacketId, Payload, Station, VillageId }
 import ./pool { Pool }
 import ./seen { Seen }
-import ./wire { Frame, Offer }
+import ./wire { Ack, Frame, Offer }
 
 // A village takes no more input while this many packets are unconfirmed, so that it doesn't run
 // ahead of the relay's airtime.
@@ -145,11 +145,11 @@ pub fn Village.next_wake(self) -> MonotonicTime {
 
 spec fn confirms(frame: Frame, id: PacketId) -> Bool {
   match frame {
-    :holding(station, held) => held == id and station.village == id.to
+    :ack(ack) => ack.id == id and ack.station.village == id.to
     :broadcast(broadcast) => broadcast.receipts.has(id)
       or any label in broadcast.mix.labels { label.id == id }
       or any news in broadcast.news { news.id == id and news.fate is not :unknown }
-    :hello(_) | :offer(_) | :ask(_) | :call_sign(_) => false
+    :hello(_) | :overheard(_) | :offer(_) | :ask(_) | :call_sign(_) => false
   }
 }
 
@@ -158,7 +158,7 @@ spec fn is_faithful(frame: Frame, originals: Originals) -> Bool {
   match frame {
     :offer(offer) => originals.get(offer.packet.id) == offer.packet.payload
     :broadcast(broadcast) => broadcast.mix.is_of_originals(originals)
-    :hello(_) | :holding(_, _) | :ask(_) | :call_sign(_) => true
+    :hello(_) | :ack(_) | :overheard(_) | :ask(_) | :call_sign(_) => true
   }
 }
 
@@ -186,7 +186,10 @@ pub fn Village.hear(edit self, frame: Frame, now: MonotonicTime) -> Reaction {
   claim if frame is :broadcast(broadcast) {
     every own, label in broadcast.mix.labels {
       if (old self).can_decode(broadcast.mix, own) {
-        @delivered.has(label.id) and result.reply == Frame.holding(@station, label.id)
+        @delivered.has(label.id)
+          and result.reply is some(:ack(ack))
+          and ack.station == @station
+          and ack.id == label.id
       }
     }
   }
@@ -202,8 +205,8 @@ pub fn Village.hear(edit self, frame: Frame, now: MonotonicTime) -> Reaction {
 
   // It only acknowledges what it has delivered, and only reports what it will keep.
   claim match result.reply {
-    some(:holding(station, id)) => station == @station
-      and if id.to == @station.village { @delivered.has(id) } else { @pool.promises(id, now) }
+    some(:ack(ack)) => ack.station == @station and @delivered.has(ack.id)
+    some(:overheard(kept)) => kept.station == @station and @pool.promises(kept.id, now)
     some(:hello(station)) => station == @station
     some(:offer(_) | :broadcast(_) | :ask(_) | :call_sign(_)) => false
     none => true
@@ -230,8 +233,8 @@ pub fn Village.hear(edit self, frame: Frame, now: MonotonicTime) -> Reaction {
 
   match frame {
     :offer(offer) if offer.packet.id.from != @station => @receive(offer.packet, now)
-    :holding(station, id) if station.village == id.to => {
-      @confirm([id])
+    :ack(ack) => {
+      @confirm([ack.id])
       Reaction {}
     }
     :broadcast(broadcast) => {
@@ -247,7 +250,7 @@ pub fn Village.hear(edit self, frame: Frame, now: MonotonicTime) -> Reaction {
       @last_call_sign = call_sign
       Reaction { new_call_sign: call_sign }
     }
-    :hello(_) | :holding(_, _) | :offer(_) | :ask(_) | :call_sign(_) => Reaction {}
+    :hello(_) | :overheard(_) | :offer(_) | :ask(_) | :call_sign(_) => Reaction {}
   }
 }
 
@@ -268,7 +271,9 @@ fn Village.decode(edit self, mix: Mix, now: MonotonicTime) -> Reaction {
 
   if mix.labels.find_where(label => label.id.to == @station.village) is some(own) {
     id = mix.labels[own].id
-    if @delivered.has(id) { return Reaction { reply: :holding(@station, id) } }
+    if @delivered.has(id) {
+      return Reaction { reply: :ack(Ack { station: @station, id }) }
+    }
 
     // The relay can only be wrong about what this village holds if it has missed a restart.
     packet = mix.extract(own, @pool) else return Reaction { reply: :hello(@station) }
@@ -282,7 +287,7 @@ fn Village.decode(edit self, mix: Mix, now: MonotonicTime) -> Reaction {
 }
 
 fn Village.receive(edit self, packet: Packet, now: MonotonicTime) -> Reaction {
-  var reaction = Reaction { reply: :holding(@station, packet.id) }
+  var reaction = Reaction { reply: wire.arrival(@station, packet.id) }
   if packet.id.to != @station.village {
     @pool.keep(packet, now)
   } else if @delivered.add(packet.id) {

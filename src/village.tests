@@ -1,4 +1,4 @@
-import ./samples { at, sample, station }
+import ./samples { ack_of, at, overheard_by, sample, station }
 import ./wire { Broadcast, Fate, News }
 
 fn new_village(id: VillageId) -> Village { Village.new(station(id), 5s) }
@@ -21,7 +21,7 @@ test "a village decodes with what it sent, and acknowledges a repeat without del
   var village = sender()
   answer = sample(2, 1, "namaste")
   frame = broadcast_of([sample(1, 2), answer])
-  reply = Frame.holding(station(1), answer.id)
+  reply = ack_of(answer.id)
   expect village.hear(frame, at(1s)) == Reaction { delivery: answer, reply }
   expect village.hear(frame, at(3s)) == Reaction { reply }
 }
@@ -29,7 +29,7 @@ test "a village decodes with what it sent, and acknowledges a repeat without del
 test "a village reports what it overhears, and decodes with that" {
   var village = new_village(4)
   heard = each(offer_of(sample(1, 2)), broadcast_of([sample(1, 2)]))
-  expect village.hear(heard, at(0s)) == Reaction { reply: :holding(station(4), sample(1, 2).id) }
+  expect village.hear(heard, at(0s)) == Reaction { reply: overheard_by(4, sample(1, 2).id) }
   expect village.hear(broadcast_of([sample(1, 2), sample(3, 4, "x")]), at(1s)).delivery
     == sample(3, 4, "x")
 }
@@ -61,11 +61,11 @@ test "an offer is repeated less and less often, and the packet stays held" {
 test "a broadcast, a receipt or the destination's acknowledgment ends the offers" {
   var village = sender()
   id = sample(1, 2).id
-  _ = village.hear(:holding(station(3), id), at(1s))
+  _ = village.hear(overheard_by(3, id), at(1s))
   expect village.hear(offer_of(sample(1, 2)), at(1s)) == Reaction {}
   expect village.unconfirmed.size == 1
 
-  news = each(broadcast_of([sample(1, 2)]), broadcast_of([], [id]), Frame.holding(station(2), id))
+  news = each(broadcast_of([sample(1, 2)]), broadcast_of([], [id]), ack_of(id))
   expect village.hear(news, at(1s)) == Reaction {}
   expect village.transmit(at(1h)).is_empty() and not village.pool.has(id)
 }

@@ -1,7 +1,8 @@
 // The frames that go on the air, and their bytes. Every byte costs airtime, so fields have no tags.
 //
 //   hello      1, station
-//   holding    2, station, id
+//   ack        2, station, id of a packet that's for its village
+//   overheard  2, station, id of a packet that's for another
 //   offer      3, id, wait limit in ms (2), payload
 //   broadcast  4, label count (1), receipt count (1), labels, receipts (an id each), mixed bytes
 //   tracked    5, the rest of an offer
@@ -30,6 +31,12 @@ const max_notice_bytes = 10 * max_receipts
 
 pub type NoticeBytes = Int where 0 <= it <= max_notice_bytes
 
+// The packet's destination has printed it.
+pub data Ack { station: Station, id: PacketId } where station.village == id.to
+
+// Another village has the packet, and promises to keep it.
+pub data Overheard { station: Station, id: PacketId } where station.village != id.to
+
 // A packet on its way to the relay, and how long its sender lets it wait there for a partner.
 pub data Offer { packet: Packet, max_wait_ms: u16, is_tracked: Bool = false }
 
@@ -51,8 +58,9 @@ pub fn do_notices_fit(receipts: Size, news: Size) -> Bool {
 }
 
 pub type Frame =
-  | hello(Station)              // The station has started, been silent, or couldn't decode a mix.
-  | holding(Station, PacketId)  // From the packet's destination, this is the acknowledgment.
+  | hello(Station)  // The station has started, been silent, or couldn't decode a mix.
+  | ack(Ack)
+  | overheard(Overheard)
   | offer(Offer)
   | broadcast(Broadcast)
   | ask(Question)
@@ -61,10 +69,21 @@ pub type Frame =
 // Returns none for a relay's frame.
 pub fn Frame.sender(self) -> Station? {
   match self {
-    :hello(station) | :holding(station, _) => station
+    :hello(station) => station
+    :ack(ack) => ack.station
+    :overheard(overheard) => overheard.station
     :offer(offer) => offer.packet.id.from
     :ask(question) => question.station
     :broadcast(_) | :call_sign(_) => none
+  }
+}
+
+// Returns the frame by which the station says that the packet has reached it.
+pub fn arrival(station: Station, id: PacketId) -> Frame {
+  if station.village == id.to {
+    :ack(Ack { station, id })
+  } else {
+    :overheard(Overheard { station, id })
   }
 }
 
@@ -135,7 +154,8 @@ spec fn broadcast_bytes(broadcast: Broadcast) -> List<u8> {
 spec fn body_bytes(frame: Frame) -> List<u8> {
   match frame {
     :hello(station) => [1] + station_bytes(station)
-    :holding(station, id) => [2] + station_bytes(station) + id_bytes(id)
+    :ack(Ack { station, id }) | :overheard(Overheard { station, id }) =>
+      [2] + station_bytes(station) + id_bytes(id)
     :offer(offer) => [if offer.is_tracked { 5 } else { 3 }] + offer_bytes(offer)
     :broadcast(broadcast) if broadcast.news.size == 0 => [4] + broadcast_bytes(broadcast)
     :broadcast(broadcast) => [6, u8(broadcast.news.size)]
@@ -232,7 +252,7 @@ pub fn encode(frame: Frame) -> List<u8> {
       out.push(1)
       put_station(edit out, station)
     }
-    :holding(station, id) => {
+    :ack(Ack { station, id }) | :overheard(Overheard { station, id }) => {
       out.push(2)
       put_station(edit out, station)
       put_id(edit out, id)
@@ -446,7 +466,7 @@ fn read_frame(edit input: Cursor) -> Frame {
 
   match input.u8() {
     1 => :hello(read_station(edit input))
-    2 => :holding(read_station(edit input), read_id(edit input))
+    2 => arrival(read_station(edit input), read_id(edit input))
     3 => :offer(read_offer(edit input, false))
     4 => :broadcast(read_broadcast(edit input, []))
     5 => :offer(read_offer(edit input, true))

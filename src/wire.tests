@@ -1,4 +1,4 @@
-import ./samples { sample, station }
+import ./samples { ack_of, overheard_by, sample, station }
 
 fn with_checksum(body: [u8]) -> List<u8> { concat([body, crc.crc32(0, body).be_bytes()]) }
 
@@ -9,7 +9,9 @@ fn sample_broadcast() -> Frame {
 
 test "frames have the documented layout" {
   expect encode(:hello(station(3))) == with_checksum([1, 3, 0, 0, 0, 7])
-  expect encode(:holding(station(3), sample(1, 2, number: 9).id))
+  expect encode(ack_of(sample(1, 2, number: 9).id))
+    == with_checksum([2, 2, 0, 0, 0, 7, 1, 0, 0, 0, 7, 2, 0, 0, 0, 9])
+  expect encode(overheard_by(3, sample(1, 2, number: 9).id))
     == with_checksum([2, 3, 0, 0, 0, 7, 1, 0, 0, 0, 7, 2, 0, 0, 0, 9])
   expect encode(:offer(Offer { packet: sample(1, 2, "hi"), max_wait_ms: 258 }))
     == with_checksum([3, 1, 0, 0, 0, 7, 2, 0, 0, 0, 0, 1, 2, 'h', 'i'])
@@ -23,8 +25,14 @@ test "frames have the documented layout" {
 }
 
 test "a village's frames read back as they were written" (from: Station, offer: Offer) {
-  frame = each(Frame.hello(from), Frame.holding(from, offer.packet.id), Frame.offer(offer))
+  frame = each(Frame.hello(from), arrival(from, offer.packet.id), Frame.offer(offer))
   expect decode(encode(frame)) == frame
+}
+
+test "a frame is an acknowledgment only if it's from the packet's destination" {
+  id = sample(1, 2, number: 9).id
+  (village, frame) = each((u8(2), ack_of(id)), (u8(3), overheard_by(3, id)))
+  expect decode(with_checksum([2, village, 0, 0, 0, 7, 1, 0, 0, 0, 7, 2, 0, 0, 0, 9])) == frame
 }
 
 test "a broadcast reads back as it was written" (packets: List<Packet>, ids: List<PacketId>) {
