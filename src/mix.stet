@@ -65,7 +65,7 @@ pub fn Mix.extract(self, wanted: Size, pool: Pool) -> Packet? {
     packet.id == @labels[wanted].id
       and packet.payload.size == @labels[wanted].size
       and every at in 0..packet.payload.size {
-        packet.payload[at] == @bytes[at] ^ @held_column(wanted, pool, @labels.size, at)
+        packet.payload[at] == @bytes[at] ^ @known_column(wanted, pool, @labels.size, at)
       }
   }
 
@@ -74,7 +74,7 @@ pub fn Mix.extract(self, wanted: Size, pool: Pool) -> Packet? {
     invariant payload.size == @labels[wanted].size
     invariant every i in 0..done { i == wanted or pool.has(@labels[i].id) }
     invariant every at in 0..payload.size {
-      payload[at] == @bytes[at] ^ @held_column(wanted, pool, done, at)
+      payload[at] == @bytes[at] ^ @known_column(wanted, pool, done, at)
     }
 
     if done != wanted { xor_into(edit payload, try pool.payload(label.id)) }
@@ -84,27 +84,27 @@ pub fn Mix.extract(self, wanted: Size, pool: Pool) -> Packet? {
 }
 
 // Like `column`, but over the pool's copies, and leaving out the packet at `wanted`.
-spec fn Mix.held_column(self, wanted: Int, pool: Pool, count: Int, at: Int) -> u8 {
+spec fn Mix.known_column(self, wanted: Int, pool: Pool, count: Int, at: Int) -> u8 {
   if count <= 0 or count > @labels.size { return 0 }
-  before = @held_column(wanted, pool, count - 1, at)
+  before = @known_column(wanted, pool, count - 1, at)
   kept = pool.kept.get(@labels[count - 1].id) else return before
   if count - 1 == wanted { before } else { before ^ padded(kept.payload, at) }
 }
 
-spec fn holds_all_but(pool: Pool, packets: [Packet], wanted: Int) -> Bool {
+spec fn has_all_but(pool: Pool, packets: [Packet], wanted: Int) -> Bool {
   every i in 0..packets.size {
     i == wanted
       or (pool.kept.get(packets[i].id) is some(kept) and kept.payload == packets[i].payload)
   }
 }
 
-// Whoever holds the other packets in a mix gets back the original, with its exact bytes and length.
+// Whoever has the other packets in a mix gets back the original, with its exact bytes and length.
 pub proof fn decoding_is_exact(mix: Mix, packets: [Packet], wanted: Size, pool: Pool) {
-  require mix.is_mix_of(packets), wanted < packets.size, holds_all_but(pool, packets, wanted)
+  require mix.is_mix_of(packets), wanted < packets.size, has_all_but(pool, packets, wanted)
   claim mix.extract(wanted, pool) == packets[wanted]
 
   prove every at in 0..mix.bytes.size {
-    mix.bytes[at] ^ mix.held_column(wanted, pool, packets.size, at)
+    mix.bytes[at] ^ mix.known_column(wanted, pool, packets.size, at)
       == padded(packets[wanted].payload, at)
   } by {
     others_cancel(mix, packets, wanted, pool, packets.size, at)
@@ -117,7 +117,7 @@ pub proof fn extracts_original(mix: Mix, wanted: Size, pool: Pool, originals: Or
   claim if mix.extract(wanted, pool) is some(packet) { originals.get(packet.id) == packet.payload }
 
   prove every packets: [Packet] {
-    if mix.is_mix_of(packets) and holds_all_but(pool, packets, wanted) {
+    if mix.is_mix_of(packets) and has_all_but(pool, packets, wanted) {
       mix.extract(wanted, pool) == packets[wanted]
     }
   } by {
@@ -126,16 +126,16 @@ pub proof fn extracts_original(mix: Mix, wanted: Size, pool: Pool, originals: Or
 }
 
 proof fn others_cancel(mix: Mix, packets: [Packet], wanted: Int, pool: Pool, count: Int, at: Int) {
-  require mix.is_mix_of(packets), holds_all_but(pool, packets, wanted)
+  require mix.is_mix_of(packets), has_all_but(pool, packets, wanted)
   require 0 <= wanted, 0 <= count <= packets.size
-  claim column(packets, count, at) ^ mix.held_column(wanted, pool, count, at)
+  claim column(packets, count, at) ^ mix.known_column(wanted, pool, count, at)
     == if wanted < count { padded(packets[wanted].payload, at) } else { 0 }
 
   if count > 0 {
     others_cancel(mix, packets, wanted, pool, count - 1, at)
     xor_cancels(
       column(packets, count - 1, at),
-      mix.held_column(wanted, pool, count - 1, at),
+      mix.known_column(wanted, pool, count - 1, at),
       padded(packets[count - 1].payload, at),
     )
   }

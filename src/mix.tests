@@ -2,7 +2,7 @@ import ./samples { at, sample }
 
 fn pool_of(packets: [Packet]) -> Pool {
   var pool = Pool.new()
-  for held in packets { pool.keep(held, at(0s)) }
+  for kept in packets { pool.keep(kept, at(0s)) }
   pool
 }
 
@@ -18,7 +18,7 @@ test "a packet's own trailing zeros are kept, and the padding isn't" {
   expect Mix.of([short, long]).extract(1, pool_of([short])) == long
 }
 
-test "nothing comes out unless all the other packets are held" {
+test "nothing comes out unless all the other packets are kept" {
   packets = [sample(1, 2), sample(2, 3), sample(3, 1)]
   expect Mix.of(packets).extract(0, pool_of([packets[each(1, 2)]])) is none
 }

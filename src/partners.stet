@@ -2,23 +2,23 @@
 //
 // The relay has heard all that arrived by `heard_until`. A retry isn't ready until it was due by
 // then, since an acknowledgment that came in time may be among the rest.
-import ./holdings { Holdings }
+import ./inventory { Inventory }
 import ./queues { Queues, Waiting }
 import ./wire { max_labels }
 
 // Packets that were broadcast together aren't mixed again. The mix may be why one didn't arrive.
-fn can_mix(a: Waiting, b: Waiting, holdings: Holdings, now: MonotonicTime) -> Bool {
+fn can_mix(a: Waiting, b: Waiting, inventory: Inventory, now: MonotonicTime) -> Bool {
   a.packet.id.to != b.packet.id.to
-    and holdings.holds(a.packet.id.to, b.packet.id, now)
-    and holdings.holds(b.packet.id.to, a.packet.id, now)
+    and inventory.has(a.packet.id.to, b.packet.id, now)
+    and inventory.has(b.packet.id.to, a.packet.id, now)
     and not a.mixed_with.has(b.packet.id)
     and not b.mixed_with.has(a.packet.id)
 }
 
-// Each receiver is known to hold all the other packets.
-pub spec fn is_decodable(group: [Waiting], holdings: Holdings, now: MonotonicTime) -> Bool {
+// Each receiver is known to have all the other packets.
+pub spec fn is_decodable(group: [Waiting], inventory: Inventory, now: MonotonicTime) -> Bool {
   every i in 0..group.size, j in 0..group.size {
-    i == j or holdings.holds(group[i].packet.id.to, group[j].packet.id, now)
+    i == j or inventory.has(group[i].packet.id.to, group[j].packet.id, now)
   }
 }
 
@@ -63,26 +63,26 @@ fn first_partner(
 pub fn gather(
   lead: Waiting,
   queues: Queues,
-  holdings: Holdings,
+  inventory: Inventory,
   heard_until: MonotonicTime,
   now: MonotonicTime,
 ) -> List<Waiting> {
   claim every i in 1..result.size { queues.has(result[i]) }
   claim 1 <= result.size <= max_labels and result[0] == lead
-  claim is_decodable(result, holdings, now) and is_new_combination(result)
+  claim is_decodable(result, inventory, now) and is_new_combination(result)
   claim if lead.is_ready(heard_until) { is_sendable(result, heard_until) }
 
   var group: List<Waiting> = [lead]
   for destination, queue in queues.by_destination {
-    invariant is_decodable(group, holdings, now) and is_new_combination(group)
+    invariant is_decodable(group, inventory, now) and is_new_combination(group)
     invariant if lead.is_ready(heard_until) { is_sendable(group, heard_until) }
 
     if group.size == max_labels { break }
 
-    // Most villages don't hold the lead, and then their queues needn't be searched.
-    if not holdings.holds(destination, lead.packet.id, now) { continue }
+    // Most villages don't have the lead, and then their queues needn't be searched.
+    if not inventory.has(destination, lead.packet.id, now) { continue }
     partner = first_partner(queue, heard_until, waiting => {
-      group.all(member => can_mix(member, waiting, holdings, now))
+      group.all(member => can_mix(member, waiting, inventory, now))
     }) else continue
 
     group.push(partner)
@@ -116,12 +116,12 @@ pub fn oldest_in_backlog(queues: Queues, now: MonotonicTime) -> read Waiting? {
 // Returns the packets to send now, or an empty list if it's better to wait.
 pub fn choose(
   queues: Queues,
-  holdings: Holdings,
+  inventory: Inventory,
   heard_until: MonotonicTime,
   now: MonotonicTime,
 ) -> List<Waiting> {
   claim result.size <= max_labels and every member in result { queues.has(member) }
-  claim is_decodable(result, holdings, now) and is_new_combination(result)
+  claim is_decodable(result, inventory, now) and is_new_combination(result)
   claim is_sendable(result, heard_until)
 
   // Once any packet's wait has ended, it goes, or else one whose wait ended no later. A backlog
@@ -140,16 +140,16 @@ pub fn choose(
   urgent =
     queues.most_urgent(waiting => waiting.standing is :ordinary and waiting.is_ready(heard_until))
   if urgent is some(lead) and lead.due <= now {
-    return gather(lead, queues, holdings, heard_until, now)
+    return gather(lead, queues, inventory, heard_until, now)
   }
 
   // The oldest new packet in a queue leaves early if it has a partner.
   for _, queue in queues.by_destination {
     lead = queue.first_where(waiting => waiting.is_new()) else continue
-    group = gather(lead, queues, holdings, heard_until, now)
+    group = gather(lead, queues, inventory, heard_until, now)
     if group.size > 1 { return group }
   }
 
   lead = oldest_in_backlog(queues, heard_until) else return []
-  gather(lead, queues, holdings, heard_until, now)
+  gather(lead, queues, inventory, heard_until, now)
 }

@@ -2,11 +2,11 @@ import ./packet { Packet, VillageId }
 import ./samples { at, sample, station }
 import ./wire
 
-type Scene { queues: Queues, holdings: Holdings }
+type Scene { queues: Queues, inventory: Inventory }
 
-// Each packet is held by its sender, and may wait until 1 s.
+// Each packet is kept by its sender, and may wait until 1 s.
 fn scene_with(packets: [Packet]) -> Scene {
-  var scene = Scene { queues: Queues.new(), holdings: Holdings.new() }
+  var scene = Scene { queues: Queues.new(), inventory: Inventory.new() }
   for sent in packets {
     expect scene.queues.add(sent, at(0s), at(1s))
     scene.overhear(sent.id.from.village, sent)
@@ -16,11 +16,11 @@ fn scene_with(packets: [Packet]) -> Scene {
 }
 
 fn Scene.overhear(edit self, village: VillageId, heard: Packet) {
-  @holdings.hear(wire.arrival(station(village), heard.id), at(0s))
+  @inventory.hear(wire.arrival(station(village), heard.id), at(0s))
 }
 
 fn Scene.chosen(self, elapsed: Duration) -> List<Packet> {
-  choose(@queues, @holdings, at(elapsed), at(elapsed)).map(waiting => waiting.packet)
+  choose(@queues, @inventory, at(elapsed), at(elapsed)).map(waiting => waiting.packet)
 }
 
 test "a packet with no partner waits exactly until its limit" {

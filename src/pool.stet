@@ -1,7 +1,7 @@
 // The packets that a village has sent or overheard, which it keeps to decode mixes with.
 import ./packet { Originals, Packet, PacketId, Payload }
 
-// A village that says it holds a packet promises to keep it for this long.
+// A village that says it has a packet promises to keep it for this long.
 pub const keep_time = 10m
 
 pub data Kept { payload: Payload, until: MonotonicTime }
@@ -12,7 +12,7 @@ pub fn Pool.new() -> Pool { Pool {} }
 
 pub fn Pool.has(self, id: PacketId) -> Bool { @kept.has(id) }
 
-// The packet is held, and won't be forgotten by this time.
+// The packet is here, and won't be forgotten by this time.
 pub spec fn Pool.keeps(self, id: PacketId, time: MonotonicTime) -> Bool {
   @kept.get(id) is some(kept) and time < kept.until
 }

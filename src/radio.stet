@@ -4,7 +4,7 @@ import error
 import net
 import settings
 import tasks
-import ./holdings { Heard }
+import ./inventory { Heard }
 import ./wire { Frame }
 
 // This is more datagrams than the socket can hold.

@@ -4,7 +4,7 @@ part proofs/relay
 import ./absences { Absences, Silence }
 import ./airtime { Airtime, Allowance, Burst, micros, time_on_air }
 import ./fates { Fates }
-import ./holdings { Heard, Holdings, is_vouched_for }
+import ./inventory { Heard, Inventory, is_vouched_for }
 import ./identity { CallSign, Identity }
 import ./mix { Mix }
 import ./packet { Packet, PacketId, VillageId }
@@ -116,7 +116,7 @@ pub type Relay {
   pub readonly airtime: Airtime,
   pub readonly queues: Queues = Queues.new(),
   pub readonly schedule: Schedule = Schedule.new(),
-  pub readonly holdings: Holdings = Holdings.new(),
+  pub readonly inventory: Inventory = Inventory.new(),
   pub readonly absences: Absences = Absences.new(),
   pub readonly fates: Fates = Fates.new(),
   pub readonly totals: Totals = Totals {},
@@ -135,8 +135,8 @@ pub type Relay {
     @policy == old @policy and @airtime.allowance == old @airtime.allowance
   }
 
-  // It learns what villages hold only from the frames that it hears.
-  claim every method except [hear] { identical(@holdings, old @holdings) }
+  // It learns what villages have only from the frames that it hears.
+  claim every method except [hear] { identical(@inventory, old @inventory) }
 
   // A packet is only ever taken once.
   claim every id: PacketId { @queues.get(id) is none or @taken.has(id) }
@@ -255,7 +255,7 @@ pub type Relay {
 
 pub fn Relay.new(policy: Policy, allowance: Allowance) -> Relay {
   claim result.policy == policy and result.airtime.allowance == allowance
-  claim result.holdings.frames == [] and result.carried == [] and result.totals == Totals {}
+  claim result.inventory.frames == [] and result.carried == [] and result.totals == Totals {}
   claim result.call_sign_due == MonotonicTime.distant_past() and result.turns == Turns {}
 
   Relay { policy, airtime: Airtime.new(allowance) }
@@ -273,7 +273,7 @@ pub fn Relay.resume(
 ) -> Relay {
   claim result.policy == policy and result.airtime.allowance == allowance
   claim result.airtime.history == earlier
-  claim result.holdings.frames == [] and result.carried == []
+  claim result.inventory.frames == [] and result.carried == []
   claim result.totals == Totals { taken: retries.size }
   claim result.call_sign_due == MonotonicTime.distant_past() and result.turns == turns
 
@@ -320,7 +320,7 @@ spec fn acknowledges(frame: Frame, id: PacketId) -> Bool {
 }
 
 spec fn Relay.was_acknowledged(self, id: PacketId) -> Bool {
-  any heard in @holdings.frames { acknowledges(heard.frame, id) }
+  any heard in @inventory.frames { acknowledges(heard.frame, id) }
 }
 
 // An offer is taken unless it has been before, or its queue is full.
@@ -329,7 +329,7 @@ spec fn Relay.accepts(self, id: PacketId) -> Bool {
 }
 
 pub fn Relay.hear(edit self, frame: Frame, now: MonotonicTime) {
-  claim @holdings.frames == old @holdings.frames + [Heard { frame, time: now }]
+  claim @inventory.frames == old @inventory.frames + [Heard { frame, time: now }]
 
   // A packet joins its queue with the earlier of the two limits, and leaves when its destination
   // acknowledges it. No frame changes the queues in any other way.
@@ -356,12 +356,12 @@ pub fn Relay.hear(edit self, frame: Frame, now: MonotonicTime) {
   claim @totals.delivered - old @totals.delivered == max((old @queues).count() - @queues.count(), 0)
 
   if now >= @next_sweep {
-    @holdings.forget_expired(now)
+    @inventory.forget_expired(now)
     @fates.forget_expired(now)
     @next_sweep = now + sweep_interval
   }
 
-  @holdings.hear(frame, now)
+  @inventory.hear(frame, now)
   if frame.sender() is some(station) { @absences.heard_from(station.village) }
   match frame {
     :ack(ack) => @acknowledge(ack.id, now)
@@ -600,7 +600,7 @@ fn Relay.has_room_for(self, group: [Waiting], notices: NoticeBytes, now: Monoton
 spec fn Relay.may_send(self, group: [Waiting], now: MonotonicTime) -> Bool {
   group.size <= max_labels
     and partners.is_sendable(group, @heard_until(now))
-    and partners.is_decodable(group, @holdings, now)
+    and partners.is_decodable(group, @inventory, now)
     and partners.is_new_combination(group)
     and every member in group { @queues.has(member) }
 }
@@ -616,7 +616,7 @@ fn Relay.with_partners(self, lead: PacketId?, now: MonotonicTime) -> List<Waitin
 
   id = lead else panic("a group has a lead")
   waiting = @queues.find(id) else panic("the lead is queued")
-  partners.gather(waiting, @queues, @holdings, @heard_until(now), now)
+  partners.gather(waiting, @queues, @inventory, @heard_until(now), now)
 }
 
 // Returns the lead, with its partners unless they'd make a packet that has waited late.
@@ -650,7 +650,7 @@ fn Relay.usual_group(self, now: MonotonicTime) -> List<Waiting> {
     return @with_harmless_partners(oldest, now)
   }
 
-  partners.choose(@queues, @holdings, @heard_until(now), now)
+  partners.choose(@queues, @inventory, @heard_until(now), now)
 }
 
 // Returns as many as fit in a frame. Receipts come first, since they let senders take more input.
@@ -770,13 +770,13 @@ pub fn Relay.upcoming(self, now: MonotonicTime) -> Outgoing? {
 
 // Returns the frame to put on the air now, if there is one, and counts it as sent.
 pub fn Relay.transmit(edit self, now: MonotonicTime) -> Frame? {
-  // Each receiver is known to hold all the other packets, because it has said so itself.
+  // Each receiver is known to have all the other packets, because it has said so itself.
   claim if result is some(:broadcast(sent)) {
     every i in 0..sent.mix.labels.size, j in 0..sent.mix.labels.size {
       i == j
-        or (@holdings.holds(sent.mix.labels[i].id.to, sent.mix.labels[j].id, now)
+        or (@inventory.has(sent.mix.labels[i].id.to, sent.mix.labels[j].id, now)
           and is_vouched_for(
-            @holdings.frames,
+            @inventory.frames,
             sent.mix.labels[i].id.to,
             sent.mix.labels[j].id,
             now,

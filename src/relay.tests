@@ -242,9 +242,9 @@ test "packets that shared a broadcast in an earlier run aren't mixed again" {
 test "the relay frees a village's reports once it no longer trusts them" {
   var relay = new_relay()
   relay.hear(overheard_by(3, sample(1, 2).id), at(0s))
-  expect relay.holdings.trusted_until.size == 1
+  expect relay.inventory.trusted_until.size == 1
   relay.hear(:hello(station(3)), at(6m))
-  expect relay.holdings.trusted_until.is_empty()
+  expect relay.inventory.trusted_until.is_empty()
 }
 
 // Village 2 has left one broadcast unanswered, and will be away at 2,024 ms.

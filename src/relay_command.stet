@@ -5,7 +5,7 @@ import net
 import queue
 import tasks
 import ./airtime { Allowance, BitRate, time_on_air }
-import ./holdings { Heard }
+import ./inventory { Heard }
 import ./identity { CallSign, Identity }
 import ./packet { PacketId }
 import ./queues { max_queue_size }
@@ -82,13 +82,13 @@ fn catch_up(
   claim if succeeds { Clock.monotonic.calls[0].result == result }
   claim if succeeds {
     last Radio.receive_all returned rest
-      and relay.holdings.frames == old relay.holdings.frames + unheard + rest
+      and relay.inventory.frames == old relay.inventory.frames + unheard + rest
   }
 
   heard_until = Clock.monotonic()
   frames = unheard + radio.receive_all()
   for done, heard in frames {
-    invariant relay.holdings.frames == old relay.holdings.frames + frames[..done]
+    invariant relay.inventory.frames == old relay.inventory.frames + frames[..done]
 
     relay.hear(heard.frame, heard.time)
     if edit state is some(kept) { kept.hear(heard.frame) }
@@ -154,15 +154,15 @@ fn forward(
     last catch_up returned until and rules.judged_at == until
   }
 
-  claim before Relay.hold(rules, _) { has_all_received(rules.holdings.frames) }
-  claim before Relay.give_up(rules, _) { has_all_received(rules.holdings.frames) }
+  claim before Relay.hold(rules, _) { has_all_received(rules.inventory.frames) }
+  claim before Relay.give_up(rules, _) { has_all_received(rules.inventory.frames) }
 
   // They transmit at the time as it was last read.
   claim before Relay.transmit(_, time) { last Clock.monotonic returned read_at and read_at == time }
 
   // They hear just what the radio received, and the radio sends just what they returned.
   claim before Relay.hear(_, frame, time) { was_received(Heard { frame, time }) }
-  claim if succeeds { has_all_received(relay.holdings.frames) }
+  claim if succeeds { has_all_received(relay.inventory.frames) }
   claim before Radio.send(_, frame) { last Relay.transmit returned some(sent) and frame == sent }
 
   claim before Radio.send(_, _) { Radio.send.calls.size < Relay.transmit.calls.size }
@@ -201,7 +201,7 @@ fn forward(
   loop {
     invariant (state is none) == (old state is none)
     invariant every heard in unheard { was_received(heard) }
-    invariant has_all_received(relay.holdings.frames + unheard)
+    invariant has_all_received(relay.inventory.frames + unheard)
 
     // An acknowledgment or a hello that has arrived counts, however long it lay in the socket.
     heard_until = catch_up(edit relay, edit state, radio, replace(edit unheard, []))
@@ -289,13 +289,13 @@ pub fn run(options: Options) {
 
   allowance = Allowance { airtime, period, bit_rate }
 
-  // The socket comes first, so that it holds what arrives while the state is being read.
+  // The socket comes first, so that it keeps what arrives while the state is being read.
   radio = Radio.open(options.listen, options.in_range)
   var state = options.state.map(folder => as_cleanup(() => State.open(folder.path(), allowance)))
   var relay = state?.resume_relay(policy, allowance) else Relay.new(policy, allowance)
   Log.line("the relay is listening on {options.listen}")
 
-  // Reports are printed by a task of their own, so that a slow reader can't hold up a packet. If
+  // Reports are printed by a task of their own, so that a slow reader can't delay a packet. If
   // they pile up, the newest are dropped, and the next totals still count everything.
   (unprinted, reported) = queue.Queue<Report>.new(max_unread_reports).with_handle(reports => {
     queue.Queue<Report>.new(max_unread_reports + 1).with_handle(printed => {

@@ -110,7 +110,7 @@ test "a packet that has had more attempts than the new run allows is given up at
   })
 }
 
-test "a restarted relay doesn't count on what villages held before" {
+test "a restarted relay doesn't count on what villages had before" {
   in_scene((edit scene) => {
     var first = scene.village(1)
     (relay, second) = (scene.relay(with_state), scene.village(2))
@@ -206,7 +206,7 @@ fn Scene.play(edit self, seed: u64, setup: Setup) {
         @run_for(some_time(edit rng))
         relay = @relay(setup.options, warm_up: 5ms)
 
-        // Senders say what they hold, which acknowledges nothing but lets old partners meet again.
+        // Senders say what they have, which acknowledges nothing but lets old partners meet again.
         for id in @answers_on.keys() { @tell_relay(overheard_by(id.from.village, id)) }
       }
       2 => move_clock(-some_time(edit rng))

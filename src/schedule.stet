@@ -1,7 +1,7 @@
 // Looks ahead, so that a packet that has waited for a partner starts by its limit.
 //
 // The plan is always to send the packets alone, in order of their limits. It never counts on a mix,
-// since a village may restart and forget what it held. The relay may be silent only while every
+// since a village may restart and forget what it had. The relay may be silent only while every
 // packet can still keep to that plan, and may send a frame only if those that have waited can.
 part proofs/schedule
 

@@ -1,4 +1,4 @@
-// The ids that a station has already dealt with. They never expire, since a retry can be held up
+// The ids that a station has already dealt with. They never expire, since a retry can be delayed
 // for any time. Consecutive numbers are kept as one run, so this grows only with gaps and restarts.
 import ./packet { PacketId, Station, VillageId }
 

@@ -1,5 +1,5 @@
 // Runs a relay and its villages, with restarts, on a radio that loses, delays and repeats frames.
-// It judges the rules by what's on the air and what the villages really hold.
+// It judges the rules by what's on the air and what the villages really have.
 import random
 import ./airtime { Allowance, BitRate }
 import ./identity { Identity }
@@ -243,8 +243,8 @@ fn Valley.judge_backlogs_turn(edit self, ids: [PacketId]) {
   expect @run.backlog_passes <= 4 or (@run.waited.has(lead) and @broadcasts_of(lead).is_empty())
 }
 
-// The receiver has to hold the other packets. The one excuse is a restart that the relay hasn't
-// heard of, or has heard out of order, and then a run that it did hear has to have held them.
+// The receiver has to have the other packets. The one excuse is a restart that the relay hasn't
+// heard of, or has heard out of order, and then a run that it did hear has to have had them.
 fn Valley.judge_mix(edit self, id: PacketId, ids: [PacketId]) {
   others = ids.filter(other => other != id)
   receiver = @villages[id.to]

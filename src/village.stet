@@ -132,7 +132,7 @@ pub fn Village.transmit(edit self, now: MonotonicTime) -> List<Offer> {
     if pending.offer_at > now { continue }
     pending.offer_at = now + @resend_after * pending.backoff
     pending.backoff = min(pending.backoff * 2, max_backoff)
-    @pool.keep(pending.offer.packet, now)  // Each offer renews the promise to hold the packet.
+    @pool.keep(pending.offer.packet, now)  // Each offer renews the promise to keep the packet.
     offers.push(pending.offer)
   }
 
@@ -162,7 +162,7 @@ spec fn is_faithful(frame: Frame, originals: Originals) -> Bool {
   }
 }
 
-// The label is the mix's only one for this village, which holds all the others.
+// The label is the mix's only one for this village, which has all the others.
 spec fn Village.can_decode(self, mix: Mix, own: Int) -> Bool {
   0 <= own < mix.labels.size and every i, label in mix.labels {
     if i == own {
@@ -182,7 +182,7 @@ pub fn Village.hear(edit self, frame: Frame, now: MonotonicTime) -> Reaction {
     }
   }
 
-  // If it holds the rest of a mix, it does deliver its packet, and acknowledges it.
+  // If it has the rest of a mix, it does deliver its packet, and acknowledges it.
   claim if frame is :broadcast(broadcast) {
     every own, label in broadcast.mix.labels {
       if (old self).can_decode(broadcast.mix, own) {
@@ -275,7 +275,7 @@ fn Village.decode(edit self, mix: Mix, now: MonotonicTime) -> Reaction {
       return Reaction { reply: :ack(Ack { station: @station, id }) }
     }
 
-    // The relay can only be wrong about what this village holds if it has missed a restart.
+    // The relay can only be wrong about what this village has if it has missed a restart.
     packet = mix.extract(own, @pool) else return Reaction { reply: :hello(@station) }
     return @receive(packet, now)
   }

@@ -47,7 +47,7 @@ test "a mix that can't be decoded makes its receiver say hello, and a bystander 
   expect bystander.hear(frame, at(0s)) == Reaction {}
 }
 
-test "an offer is repeated less and less often, and the packet stays held" {
+test "an offer is repeated less and less often, and the packet is still kept" {
   var village = sender()
   for seconds in [5, 15, 35, 75, 115] {
     expect village.next_wake() == at(seconds * 1s)

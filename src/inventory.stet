@@ -1,4 +1,4 @@
-// What the relay knows that each village holds. It goes by what the village itself has said, and
+// What the relay knows that each village has. It goes by what the village itself has said, and
 // never guesses that a packet was overheard.
 import ./packet { PacketId, Station, VillageId }
 import ./pool { keep_time }
@@ -49,7 +49,7 @@ pub spec fn is_vouched_for(
   }
 }
 
-pub type Holdings {
+pub type Inventory {
   pub readonly sessions: Sessions = Sessions.new(),
   pub readonly trusted_until: Map<(Station, PacketId), MonotonicTime> = Map(),
   pub readonly frames: ProofOnly<List<Heard>> = proof_only([]),
@@ -63,24 +63,24 @@ pub type Holdings {
     }
   }
 
-pub fn Holdings.new() -> Holdings { Holdings {} }
+pub fn Inventory.new() -> Inventory { Inventory {} }
 
-pub fn Holdings.holds(self, village: VillageId, id: PacketId, now: MonotonicTime) -> Bool {
+pub fn Inventory.has(self, village: VillageId, id: PacketId, now: MonotonicTime) -> Bool {
   claim if result { is_vouched_for(@frames, village, id, now) }
 
   session = @sessions.running.get(village) else return false
   @trusted_until.get((Station { village, session }, id)) is some(until) and now < until
 }
 
-pub fn Holdings.hear(edit self, frame: Frame, now: MonotonicTime) {
+pub fn Inventory.hear(edit self, frame: Frame, now: MonotonicTime) {
   claim @frames == old @frames + [Heard { frame, time: now }]
 
   // A running station's promise is believed, but not for as long as the village keeps the packet.
   claim every station: Station, id: PacketId {
     if is_promise(frame, station, id) {
-      not @holds(station.village, id, now + keep_time)
+      not @has(station.village, id, now + keep_time)
         and if is_running(@sessions.sightings, station) and now < MonotonicTime.distant_future() {
-          @holds(station.village, id, now)
+          @has(station.village, id, now)
         }
     }
   }
@@ -100,7 +100,7 @@ pub fn Holdings.hear(edit self, frame: Frame, now: MonotonicTime) {
   }
 }
 
-pub fn Holdings.forget_expired(edit self, now: MonotonicTime) {
+pub fn Inventory.forget_expired(edit self, now: MonotonicTime) {
   claim @frames == old @frames
 
   @trusted_until.retain((_, until) => now < until)
