@@ -31,8 +31,9 @@ test "a packet keeps its attempts and its partners until it's finished, even thr
   mix = Entry.planned(Outgoing { packets: [salt, rice], length: 1s })
   retry = Entry.planned(Outgoing { packets: [salt], length: 1s })
   ledger = resumed([mix, :sent(1s), :finished(rice.id), retry], noon)
-  expect ledger.unfinished.values()
-    == [Retry { packet: salt, attempts: 2, mixed_with: [salt.id, rice.id, salt.id], taken: 0s }]
+  expect ledger.unfinished.values() == [
+    Unfinished { packet: salt, taken_at: 0s, attempts: 2, mixed_with: [salt.id, rice.id, salt.id] },
+  ]
 
   var rewritten = Ledger.new(1m)
   for entry in ledger.entries() { rewritten.apply(entry) }
@@ -54,22 +55,33 @@ test "a fast radio's frames are all charged, in about a thousand entries" {
 test "a packet ages by the time spent off, or from the last save if its intake wasn't saved" {
   (date, off) = each((noon + 30s, 30s), (noon - 1h, 0s))
   (salt, rice) = (sample(1, 2, "salt"), sample(2, 1, "rice"))
-  intakes = Entry.intakes([Intake { id: rice.id, taken: 3s }])
+  intakes = Entry.intakes([Intake { id: rice.id, taken_at: 3s }])
   ledger = resumed([intakes, :planned(Outgoing { packets: [salt, rice], length: 1s })], date)
-  expect ledger.retries().map(retry => (retry.packet, retry.taken))
-    == [(rice, some(-7s - off)), (salt, some(-off))]
+  expect ledger.packets().map(kept => (kept.packet, kept.taken_at))
+    == [(rice, -7s - off), (salt, -off)]
+}
+
+test "a packet that was saved whole before --hold counts as taken at the last save" {
+  old_entry = Entry.unfinished(SavedPacket { packet: sample(1, 2), attempts: 1, mixed_with: [] })
+  expect resumed([old_entry], noon + 30s).packets().map(kept => kept.taken_at) == [-30s]
 }
 
 test "held packets keep their order, and one counts as held until it's broadcast" {
   packets = List.filled_by(4, number => sample(1, 2, number: u32(number)))
   held = packets.map(packet => {
-    Entry.unfinished(Retry { packet, attempts: 0, mixed_with: [], taken: 1s, was_held: true })
+    Entry.unfinished(SavedPacket {
+      packet,
+      attempts: 0,
+      mixed_with: [],
+      taken_at: 1s,
+      was_held: true,
+    })
   })
 
   next = Entry.planned(Outgoing { packets: [packets[1]], length: 1s })
-  retries = resumed(held + [:finished(packets[0].id), next], noon).retries()
-  expect retries.map(retry => retry.packet) == packets[1..]
-  expect retries.map(retry => retry.was_held) == [false, true, true]
+  kept = resumed(held + [:finished(packets[0].id), next], noon).packets()
+  expect kept.map(one => one.packet) == packets[1..]
+  expect kept.map(one => one.was_held) == [false, true, true]
 }
 
 test "a village's silence lasts until it's heard, even through a rewrite" {

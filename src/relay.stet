@@ -13,6 +13,7 @@ import ./plan { can_go }
 import ./queues { Patience, Queues, Waiting, max_queue_size }
 import ./schedule { Schedule }
 import ./seen { Seen }
+import ./unfinished { Unfinished }
 import ./wire {
   Broadcast, Fate, Frame, News, NoticeBytes, Offer, broadcast_size, call_sign_size, do_notices_fit,
   max_labels, max_news, max_receipts, notice_bytes,
@@ -64,28 +65,6 @@ pub data Turns {
 pub data Outgoing { packets: List<Packet>, length: Duration, turns: Turns = Turns {} }
   where length >= 0s
 
-// A packet that has been broadcast or held, as it's kept from one run to the next.
-pub data Retry {
-  packet: Packet,
-  attempts: Int,
-  mixed_with: List<PacketId>,
-  taken: Duration? = none,  // from the start of the run. Older versions didn't save it.
-  was_held: Bool = false,   // since its last broadcast
-  is_tracked: Bool = false,
-} where attempts > 0 or (attempts == 0 and was_held)
-
-// The packet as it's queued at the start of a run. `hold` holds it again if its village is away.
-fn Retry.due_at(self, start: MonotonicTime) -> Waiting {
-  Waiting {
-    packet: @packet,
-    taken_at: start + (@taken else 0s),
-    due: start,
-    attempts: @attempts,
-    mixed_with: @mixed_with,
-    standing: if @was_held { :backlog } else { :ordinary },
-  }
-}
-
 // What a frame tells senders.
 data Notices { receipts: List<PacketId> = [], news: List<News> = [] }
   where do_notices_fit(receipts.size, news.size)
@@ -123,7 +102,7 @@ pub type Relay {
   pub readonly call_sign_due: MonotonicTime = MonotonicTime.distant_past(),  // if there is one
   pub readonly turns: Turns = Turns {},
   pub readonly judged_at: MonotonicTime? = none,  // the last time given to `give_up`
-  taken: Seen = Seen.new(),
+  ever_taken: Seen = Seen.new(),
   last_taken_at: MonotonicTime = MonotonicTime.distant_past(),
   owed_receipts: List<PacketId> = [],
   next_sweep: MonotonicTime = MonotonicTime.distant_past(),
@@ -139,9 +118,9 @@ pub type Relay {
   claim every method except [hear] { identical(@inventory, old @inventory) }
 
   // A packet is only ever taken once.
-  claim every id: PacketId { @queues.get(id) is none or @taken.has(id) }
+  claim every id: PacketId { @queues.get(id) is none or @ever_taken.has(id) }
   claim every method {
-    every id: PacketId { @taken.has(id) or not (old @taken).has(id) }
+    every id: PacketId { @ever_taken.has(id) or not (old @ever_taken).has(id) }
   }
 
   // A queued packet keeps its bytes, and its deadline stays as it was set until it's broadcast or
@@ -177,12 +156,12 @@ pub type Relay {
       and every village: VillageId { not @absences.is_away(village) })
 
   // No receipt is owed for a packet that's yet to go, unless it has been held.
-  claim every id in @owed_receipts { @taken.has(id) and @schedule.get(id) is none }
+  claim every id in @owed_receipts { @ever_taken.has(id) and @schedule.get(id) is none }
 
   // Nor is any news that would confirm one.
   claim every id: PacketId, fate: Fate {
     if @fates.may_tell(id, fate) and fate is not :unknown {
-      @taken.has(id) and @schedule.get(id) is none
+      @ever_taken.has(id) and @schedule.get(id) is none
     }
   }
 
@@ -246,7 +225,7 @@ pub type Relay {
 
   claim every ids in @carried {
     every id in ids {
-      @taken.has(id)
+      @ever_taken.has(id)
         and if @queues.get(id) is some(waiting) {
           every other in ids { waiting.mixed_with.has(other) }
         }
@@ -266,7 +245,7 @@ pub fn Relay.resume(
   policy: Policy,
   allowance: Allowance,
   earlier: [Burst],
-  retries: [Retry],
+  packets: [Unfinished],
   now: MonotonicTime,
   silences: Map<VillageId, Silence> = Map(),
   turns: Turns = Turns {},
@@ -274,11 +253,11 @@ pub fn Relay.resume(
   claim result.policy == policy and result.airtime.allowance == allowance
   claim result.airtime.history == earlier
   claim result.inventory.frames == [] and result.carried == []
-  claim result.totals == Totals { taken: retries.size }
+  claim result.totals == Totals { taken: packets.size }
   claim result.call_sign_due == MonotonicTime.distant_past() and result.turns == turns
 
   // Each packet is due at once, with the attempts and the partners that it has had.
-  claim every retry in retries { result.queues.get(retry.packet.id) == retry.due_at(now) }
+  claim every kept in packets { result.queues.get(kept.packet.id) == kept.due_at(now) }
 
   // A village that was away still is, unless nothing is to be held.
   claim every village: VillageId {
@@ -288,29 +267,31 @@ pub fn Relay.resume(
 
   absences = if policy.hold is none { Absences.new() } else { Absences.new(silences) }
   var relay = Relay { policy, airtime: Airtime.resume(allowance, earlier), absences, turns }
-  for done, retry in retries {
+  for done, kept in packets {
     invariant relay.totals == Totals { taken: done }
-    invariant every queued in retries[..done] {
+    invariant every queued in packets[..done] {
       relay.queues.get(queued.packet.id) == queued.due_at(now)
     }
 
     // allow(slow-guard): it searches one sender's runs, as adding the id has to anyway
-    relay.requeue(retry.due_at(now))
-    if retry.is_tracked { relay.fates.track(retry.packet.id, retry.was_held) }
+    relay.requeue(kept.due_at(now))
+    if kept.is_tracked { relay.fates.track(kept.packet.id, kept.was_held) }
   }
 
   relay
 }
 
 fn Relay.requeue(edit self, take waiting: Waiting) {
-  require not @taken.has(waiting.packet.id), not waiting.is_new(), waiting.standing is not :held
+  require not @ever_taken.has(waiting.packet.id),
+    not waiting.is_new(),
+    waiting.standing is not :held
   claim @totals == Totals { ..old @totals, taken: old @totals.taken + 1 }
   claim every id: PacketId {
     @queues.get(id)
       == if id == (old waiting).packet.id { old waiting } else { (old @queues).get(id) }
   }
 
-  _ = @taken.add(waiting.packet.id)
+  _ = @ever_taken.add(waiting.packet.id)
   @queues.restore(waiting)
   @totals.taken += 1
 }
@@ -325,7 +306,7 @@ spec fn Relay.was_acknowledged(self, id: PacketId) -> Bool {
 
 // An offer is taken unless it has been before, or its queue is full.
 spec fn Relay.accepts(self, id: PacketId) -> Bool {
-  not @taken.has(id) and (@queues.by_destination.get(id.to)?.size else 0) < max_queue_size
+  not @ever_taken.has(id) and (@queues.by_destination.get(id.to)?.size else 0) < max_queue_size
 }
 
 pub fn Relay.hear(edit self, frame: Frame, now: MonotonicTime) {
@@ -341,7 +322,7 @@ pub fn Relay.hear(edit self, frame: Frame, now: MonotonicTime) {
         due: min(now + @policy.max_wait, now + Int(offer.max_wait_ms) * 1ms),
       }
     } else {
-      @taken.has(id) == (old @taken).has(id)
+      @ever_taken.has(id) == (old @ever_taken).has(id)
         and @queues.get(id) == if acknowledges(frame, id) { none } else { (old @queues).get(id) }
     }
   }
@@ -393,7 +374,7 @@ fn Relay.consider(edit self, offer: Offer, now: MonotonicTime) {
   }
 
   id = offer.packet.id
-  if @taken.has(id) {
+  if @ever_taken.has(id) {
     // Hearing its packet in a broadcast is the sender's usual receipt, and costs no airtime.
     is_new = @queues.find(id) is some(waiting) and waiting.is_new()
     if not is_new { @owed_receipts.push_unique(id) }
@@ -409,7 +390,7 @@ fn Relay.consider(edit self, offer: Offer, now: MonotonicTime) {
     // The wake for this packet may come late, and then its frame ends that much later too.
     margin = @policy.wake_margin
     @schedule.add(id, now + limit - margin, time_alone(offer.packet, @airtime.allowance) + margin)
-    _ = @taken.add(id)
+    _ = @ever_taken.add(id)
     @last_taken_at = taken_at
     @totals.taken += 1
     if offer.is_tracked { @fates.track(id, false) }
@@ -836,14 +817,16 @@ pub fn Relay.transmit(edit self, now: MonotonicTime) -> Frame? {
   // A receipt makes the sender forget a packet, so it's never for one that the relay hasn't taken,
   // or has neither broadcast nor held.
   claim if result is some(:broadcast(sent)) {
-    every id in sent.receipts { @taken.has(id) and (old @queues).get(id)?.is_new() != true }
+    every id in sent.receipts {
+      @ever_taken.has(id) and (old @queues).get(id)?.is_new() != true
+    }
   }
 
   // Nor is news, and none says that a packet was delivered unless its destination has said so.
   claim if result is some(:broadcast(sent)) {
     every news in sent.news {
       (news.fate is :unknown
-          or (@taken.has(news.id) and (old @queues).get(news.id)?.is_new() != true))
+          or (@ever_taken.has(news.id) and (old @queues).get(news.id)?.is_new() != true))
         and (news.fate is not :delivered or @was_acknowledged(news.id))
     }
   }

@@ -214,12 +214,17 @@ test "packets start by their limits though the system wakes the relay a little l
 }
 
 test "packets from an earlier run are queued even past the limit, and aren't taken twice" {
-  retries = List.filled_by(1025, number => {
-    Retry { packet: sample(1, 2, number: u32(number)), attempts: 1, mixed_with: [] }
+  kept = List.filled_by(1025, number => {
+    Unfinished {
+      packet: sample(1, 2, number: u32(number)),
+      taken_at: 0s,
+      attempts: 1,
+      mixed_with: [],
+    }
   })
 
   fresh = new_relay()
-  var relay = Relay.resume(fresh.policy, fresh.airtime.allowance, [], retries, at(0s))
+  var relay = Relay.resume(fresh.policy, fresh.airtime.allowance, [], kept, at(0s))
   relay.offer(sample(1, 2))
   expect relay.totals.taken == 1025 and relay.queues.size() == 1025
   expect relay.broadcast_at(0s)
@@ -228,12 +233,12 @@ test "packets from an earlier run are queued even past the limit, and aren't tak
 
 test "packets that shared a broadcast in an earlier run aren't mixed again" {
   (there, back) = (sample(1, 2), sample(2, 1))
-  retries = [there, back].map(sent => {
-    Retry { packet: sent, attempts: 1, mixed_with: [there.id, back.id] }
+  kept = [there, back].map(sent => {
+    Unfinished { packet: sent, taken_at: 0s, attempts: 1, mixed_with: [there.id, back.id] }
   })
 
   fresh = new_relay()
-  var relay = Relay.resume(fresh.policy, fresh.airtime.allowance, [], retries, at(0s))
+  var relay = Relay.resume(fresh.policy, fresh.airtime.allowance, [], kept, at(0s))
   relay.hear(overheard_by(1, there.id), at(0s))
   relay.hear(overheard_by(2, back.id), at(0s))
   expect relay.sends(0s, [there]) and relay.sends(24ms, [back])
@@ -333,10 +338,17 @@ test "a held packet that has used up its attempts is given up, even if its villa
 
 test "an earlier run's held packet stays held, unless this run holds nothing" {
   hold = each(some(Hold { limit: 1m, away_after: 1 }), none)
-  retry = Retry { packet: sample(1, 2), attempts: 0, mixed_with: [], taken: -40s, was_held: true }
+  kept = Unfinished {
+    packet: sample(1, 2),
+    attempts: 0,
+    mixed_with: [],
+    taken_at: -40s,
+    was_held: true,
+  }
+
   silences = Map.of_pairs([(u8(2), Silence { broadcasts: 1, last_end: at(-30s), is_away: true })])
   fresh = new_relay(hold: hold)
-  var relay = Relay.resume(fresh.policy, fresh.airtime.allowance, [], [retry], at(0s), silences)
+  var relay = Relay.resume(fresh.policy, fresh.airtime.allowance, [], [kept], at(0s), silences)
   expect relay.hold(at(0s)) == HoldChanges {}
   if hold is none {
     expect relay.sends(0s, [sample(1, 2)])
@@ -495,13 +507,19 @@ fn relay_with_backlog(
   backlog_passes: Size,
   identity: Identity? = none,
 ) -> Relay {
-  retries = List.filled_by(packets.size, i => {
-    Retry { packet: packets[i], attempts: 0, mixed_with: [], taken: i * 1ms - 1s, was_held: true }
+  kept = List.filled_by(packets.size, i => {
+    Unfinished {
+      packet: packets[i],
+      attempts: 0,
+      mixed_with: [],
+      taken_at: i * 1ms - 1s,
+      was_held: true,
+    }
   })
 
   fresh = new_relay(identity: identity)
   turns = Turns { backlog_passes }
-  Relay.resume(fresh.policy, fresh.airtime.allowance, [], retries, at(0s), turns: turns)
+  Relay.resume(fresh.policy, fresh.airtime.allowance, [], kept, at(0s), turns: turns)
 }
 
 // Keeps a packet for village 9 due, and returns whom each of the next broadcasts is first for.

@@ -3,10 +3,11 @@ import bytes
 import ./absences { Absences }
 import ./airtime { Allowance }
 import ./journal { Damaged, Journal }
-import ./ledger { Entry, Intake, Ledger, Record, Unanswered }
+import ./ledger { Entry, Ledger, Record, Unanswered }
 import ./packet { PacketId }
 import ./queues { Waiting }
-import ./relay { Outgoing, Policy, Relay, Retry }
+import ./relay { Outgoing, Policy, Relay }
+import ./unfinished { Intake, SavedPacket }
 import ./wire { Frame }
 
 // Below this size, the journal isn't worth rewriting.
@@ -49,7 +50,7 @@ pub fn State.open(folder: Path, allowance: Allowance) -> State {
 
 pub fn State.resume_relay(self, policy: Policy, allowance: Allowance) -> Relay {
   (bursts, silences) = (@ledger.bursts(@started), @ledger.silences(@started))
-  Relay.resume(policy, allowance, bursts, @ledger.retries(), @started, silences, @ledger.turns)
+  Relay.resume(policy, allowance, bursts, @ledger.packets(), @started, silences, @ledger.turns)
 }
 
 fn State.note(edit self, take entry: Entry) {
@@ -63,15 +64,17 @@ pub fn State.plan(edit self, relay: Relay, take frame: Outgoing?) {
 
   if frame == @ledger.planned { return }
   if frame is some(next) {
-    @note(:intakes(next.packets.map(packet => @intake(relay, packet.id))))
+    @note(:intakes(next.packets.map(packet => {
+      @intake(relay, relay.queues.find(packet.id) else panic("only queued packets are planned"))
+    })))
   }
 
   @note(:planned(frame))
 }
 
-fn State.intake(self, relay: Relay, id: PacketId) -> Intake {
-  waiting = relay.queues.find(id) else panic("only queued packets are saved")
-  Intake { id, taken: waiting.taken_at - @started, is_tracked: relay.fates.is_tracked(id) }
+fn State.intake(self, relay: Relay, waiting: Waiting) -> Intake {
+  id = waiting.packet.id
+  Intake { id, taken_at: waiting.taken_at - @started, is_tracked: relay.fates.is_tracked(id) }
 }
 
 // The packets have just been held. Their senders mustn't be told until they've been saved.
@@ -79,10 +82,8 @@ pub fn State.note_held(edit self, relay: Relay, ids: [PacketId]) {
   claim every id in ids { @ledger.unfinished.has(id) }
 
   for id in ids {
-    Waiting { packet, attempts, mixed_with, .. } =
-      relay.queues.find(id) else panic("a packet that has just been held is queued")
-    Intake { taken, is_tracked, .. } = @intake(relay, id)
-    @note(:unfinished(Retry { packet, attempts, mixed_with, taken, is_tracked, was_held: true }))
+    waiting = relay.queues.find(id) else panic("a packet that has just been held is queued")
+    @note(:unfinished(SavedPacket.held(waiting, @intake(relay, waiting))))
   }
 }
 
