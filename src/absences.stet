@@ -56,18 +56,18 @@ pub fn Absences.judge(
   edit self,
   away_after: Int,
   ack_timeout: Duration,
-  now: MonotonicTime,
+  heard_until: MonotonicTime,
 ) -> List<VillageId> {
   claim every village: VillageId {
     @is_away(village)
       == ((old @silences).get(village) is some(silence)
         and (silence.is_away
-          or (silence.broadcasts >= away_after and silence.last_end + ack_timeout <= now)))
+          or (silence.broadcasts >= away_after and silence.last_end + ack_timeout <= heard_until)))
   }
 
   var gone = List<VillageId>()
   for village, edit silence in @silences {
-    if silence.away_at(away_after, ack_timeout) is some(time) and time <= now {
+    if silence.away_at(away_after, ack_timeout) is some(time) and time <= heard_until {
       silence.is_away = true
       gone.push(village)
     }

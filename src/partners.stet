@@ -29,10 +29,10 @@ pub spec fn is_new_combination(group: [Waiting]) -> Bool {
 }
 
 // Each packet is for a different village, and none is held or still waiting to be acknowledged.
-pub spec fn is_sendable(group: [Waiting], now: MonotonicTime) -> Bool {
+pub spec fn is_sendable(group: [Waiting], heard_until: MonotonicTime) -> Bool {
   every i in 0..group.size {
     group[i].standing is not :held
-      and (group[i].attempts == 0 or group[i].due <= now)
+      and (group[i].attempts == 0 or group[i].due <= heard_until)
       and every j in 0..i { group[i].packet.id.to != group[j].packet.id.to }
   }
 }
@@ -91,21 +91,22 @@ pub fn gather(
   group
 }
 
-pub fn oldest_in_backlog(queues: Queues, now: MonotonicTime) -> read Waiting? {
+pub fn oldest_in_backlog(queues: Queues, heard_until: MonotonicTime) -> read Waiting? {
   claim if result is some(oldest) {
-    queues.has(oldest) and oldest.standing is :backlog and oldest.is_ready(now)
+    queues.has(oldest) and oldest.standing is :backlog and oldest.is_ready(heard_until)
   }
 
   claim every _, queue in queues.by_destination {
     every waiting in queue {
-      if waiting.standing is :backlog and waiting.is_ready(now) { result is not none }
+      if waiting.standing is :backlog and waiting.is_ready(heard_until) { result is not none }
     }
   }
 
   var oldest: read Waiting? = none
   for _, queue in queues.by_destination {
-    first = queue.first_where(waiting => waiting.standing is :backlog and waiting.is_ready(now))
-      else continue
+    first = queue.first_where(
+      waiting => waiting.standing is :backlog and waiting.is_ready(heard_until)
+    ) else continue
     if oldest is some(earlier) and earlier.taken_at <= first.taken_at { continue }
     oldest = first
   }

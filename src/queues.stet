@@ -22,16 +22,16 @@ pub data Waiting {
 pub fn Waiting.is_new(self) -> Bool { @attempts == 0 and @standing is :ordinary }
 
 // A packet that has been broadcast isn't sent again while its acknowledgment may be on the way.
-pub fn Waiting.is_ready(self, now: MonotonicTime) -> Bool {
-  @standing is not :held and (@attempts == 0 or @due <= now)
+pub fn Waiting.is_ready(self, heard_until: MonotonicTime) -> Bool {
+  @standing is not :held and (@attempts == 0 or @due <= heard_until)
 }
 
 // How long a packet is persevered with.
 pub data Patience { max_attempts: Int, max_hold: Duration = forever }
 
-pub fn Waiting.is_hopeless(self, patience: Patience, now: MonotonicTime) -> Bool {
-  (@attempts >= patience.max_attempts and @due <= now)
-    or (@standing is :held and @taken_at + patience.max_hold <= now)
+pub fn Waiting.is_hopeless(self, patience: Patience, heard_until: MonotonicTime) -> Bool {
+  (@attempts >= patience.max_attempts and @due <= heard_until)
+    or (@standing is :held and @taken_at + patience.max_hold <= heard_until)
 }
 
 // Returns when a held packet is to be given up.
@@ -41,8 +41,12 @@ pub fn Waiting.held_until(self, patience: Patience) -> MonotonicTime {
 }
 
 // A packet that has no attempts left only waits for the answer to its last one.
-pub fn Waiting.due_on_release(self, max_attempts: Int, now: MonotonicTime) -> MonotonicTime {
-  if @attempts < max_attempts { now } else { @due }
+pub fn Waiting.due_on_release(
+  self,
+  max_attempts: Int,
+  heard_until: MonotonicTime,
+) -> MonotonicTime {
+  if @attempts < max_attempts { heard_until } else { @due }
 }
 
 // The packet as it is after one more broadcast.
@@ -213,9 +217,9 @@ spec fn Waiting.as_held(self, spared: [PacketId]) -> Waiting {
   if spared.has(@packet.id) { self } else { Waiting { ..self, standing: :held } }
 }
 
-spec fn Waiting.as_released(self, max_attempts: Int, now: MonotonicTime) -> Waiting {
+spec fn Waiting.as_released(self, max_attempts: Int, heard_until: MonotonicTime) -> Waiting {
   if @standing is not :held { return self }
-  Waiting { ..self, standing: :backlog, due: @due_on_release(max_attempts, now) }
+  Waiting { ..self, standing: :backlog, due: @due_on_release(max_attempts, heard_until) }
 }
 
 // Holds the village's packets, apart from those that are spared. Returns the ones that had been
@@ -248,12 +252,20 @@ pub fn Queues.hold(edit self, village: VillageId, spared: [PacketId]) -> List<Pa
 }
 
 // Turns the village's held packets into a backlog.
-pub fn Queues.release(edit self, village: VillageId, max_attempts: Int, now: MonotonicTime) {
+pub fn Queues.release(
+  edit self,
+  village: VillageId,
+  max_attempts: Int,
+  heard_until: MonotonicTime,
+) {
   claim @count() == (old self).count()
   claim every id: PacketId {
     if id.to == village and (old self).get(id) is some(before) and before.standing is :held {
-      @get(id)
-        == Waiting { ..before, standing: :backlog, due: before.due_on_release(max_attempts, now) }
+      @get(id) == Waiting {
+        ..before,
+        standing: :backlog,
+        due: before.due_on_release(max_attempts, heard_until),
+      }
     } else {
       @get(id) == (old self).get(id)
     }
@@ -262,11 +274,14 @@ pub fn Queues.release(edit self, village: VillageId, max_attempts: Int, now: Mon
   edit queue = @by_destination.get(village) else return
   spec earlier = queue
   for done, edit waiting in queue {
-    invariant every i in 0..done { queue[i] == earlier[i].as_released(max_attempts, now) }
+    invariant every i in 0..done {
+      queue[i] == earlier[i].as_released(max_attempts, heard_until)
+    }
+
     invariant every i in done..queue.size { queue[i] == earlier[i] }
 
     if waiting.standing is not :held { continue }
-    waiting.due = waiting.due_on_release(max_attempts, now)
+    waiting.due = waiting.due_on_release(max_attempts, heard_until)
     waiting.standing = :backlog
   }
 
@@ -305,17 +320,18 @@ pub fn Queues.remove(edit self, id: PacketId) -> Bool {
 
 // Removes the packets whose last attempt has gone unanswered or whose hold has run out, and returns
 // their ids.
-pub fn Queues.give_up(edit self, patience: Patience, now: MonotonicTime) -> List<PacketId> {
+pub fn Queues.give_up(edit self, patience: Patience, heard_until: MonotonicTime) -> List<PacketId> {
   claim are_distinct(result) and @count() == (old self).count() - result.size
   claim every id: PacketId {
-    result.has(id) == ((old self).get(id) is some(waiting) and waiting.is_hopeless(patience, now))
+    result.has(id)
+      == ((old self).get(id) is some(waiting) and waiting.is_hopeless(patience, heard_until))
   }
 
   claim every id: PacketId {
     @get(id) == if result.has(id) { none } else { (old self).get(id) }
   }
 
-  ids = @hopeless(patience, now)
+  ids = @hopeless(patience, heard_until)
   for done, id in ids {
     invariant @count() == (old self).count() - done
     invariant every other: PacketId {
@@ -328,10 +344,10 @@ pub fn Queues.give_up(edit self, patience: Patience, now: MonotonicTime) -> List
   ids
 }
 
-fn Queues.hopeless(self, patience: Patience, now: MonotonicTime) -> List<PacketId> {
+fn Queues.hopeless(self, patience: Patience, heard_until: MonotonicTime) -> List<PacketId> {
   claim are_distinct(result)
   claim every id: PacketId {
-    result.has(id) == (@get(id) is some(waiting) and waiting.is_hopeless(patience, now))
+    result.has(id) == (@get(id) is some(waiting) and waiting.is_hopeless(patience, heard_until))
   }
 
   var ids = List<PacketId>()
@@ -341,7 +357,7 @@ fn Queues.hopeless(self, patience: Patience, now: MonotonicTime) -> List<PacketI
       ids.has(id)
         == (not _rest.has(id.to)
           and @get(id) is some(waiting)
-          and waiting.is_hopeless(patience, now))
+          and waiting.is_hopeless(patience, heard_until))
     }
 
     spec before = ids
@@ -349,11 +365,11 @@ fn Queues.hopeless(self, patience: Patience, now: MonotonicTime) -> List<PacketI
       invariant every id: PacketId {
         ids.has(id)
           == (before.has(id) or any other in queue[..done] {
-            other.packet.id == id and other.is_hopeless(patience, now)
+            other.packet.id == id and other.is_hopeless(patience, heard_until)
           })
       }
 
-      if waiting.is_hopeless(patience, now) { ids.push(waiting.packet.id) }
+      if waiting.is_hopeless(patience, heard_until) { ids.push(waiting.packet.id) }
     }
   }
 

@@ -1,4 +1,8 @@
 // The relay's rules. The caller passes in each frame and the time, and does the transmitting.
+//
+// It gives two times. `now` is when a frame would start. `heard_until` is no later, and the rules
+// have heard every frame that arrived by then. They judge a village's silence only up to that time,
+// since an acknowledgment or a hello that came after it may still be in the socket.
 part proofs/relay
 
 import ./absences { Absences, Silence }
@@ -101,7 +105,6 @@ pub type Relay {
   pub readonly totals: Totals = Totals {},
   pub readonly call_sign_due: MonotonicTime = MonotonicTime.distant_past(),  // if there is one
   pub readonly turns: Turns = Turns {},
-  pub readonly judged_at: MonotonicTime? = none,  // the last time given to `give_up`
   ever_taken: Seen = Seen.new(),
   last_taken_at: MonotonicTime = MonotonicTime.distant_past(),
   owed_receipts: List<PacketId> = [],
@@ -425,7 +428,7 @@ pub spec fn Relay.has_held(self) -> Bool {
 
 // Releases the packets of villages that are back, and holds those of villages that are away. Call
 // this before `give_up`.
-pub fn Relay.hold(edit self, now: MonotonicTime) -> HoldChanges {
+pub fn Relay.hold(edit self, heard_until: MonotonicTime) -> HoldChanges {
   claim @has_held()
 
   // No packet is left held for a village that's there.
@@ -458,10 +461,10 @@ pub fn Relay.hold(edit self, now: MonotonicTime) -> HoldChanges {
         or ((old @queues).get(id)?.standing == :held and @queues.get(id)?.standing == :backlog)
     }
 
-    @queues.release(village, @policy.max_attempts, now)
+    @queues.release(village, @policy.max_attempts, heard_until)
   }
 
-  away = @absences.judge(hold.away_after, @policy.ack_timeout, now)
+  away = @absences.judge(hold.away_after, @policy.ack_timeout, heard_until)
   var held = List<PacketId>()
   villages = @absences.away()
   for done, village in villages {
@@ -537,16 +540,15 @@ pub fn Relay.next_hold_change(self, now: MonotonicTime) -> MonotonicTime {
   next
 }
 
-// Drops the packets that have used up their attempts or their hold. Call this before `transmit`,
-// once every frame that arrived by `now` has been heard.
-pub fn Relay.give_up(edit self, now: MonotonicTime) -> List<PacketId> {
+// Drops the packets that have used up their attempts or their hold. Call this before `transmit`.
+pub fn Relay.give_up(edit self, heard_until: MonotonicTime) -> List<PacketId> {
   // It's just those whose last attempt has gone unanswered, or that are held and were taken too
   // long ago, and it returns each of them once.
   claim every id: PacketId {
     if (old @queues).get(id) is some(waiting)
-        and ((waiting.attempts >= @policy.max_attempts and waiting.due <= now)
+        and ((waiting.attempts >= @policy.max_attempts and waiting.due <= heard_until)
           or (waiting.standing is :held
-            and waiting.taken_at + (@policy.hold?.limit else forever) <= now)) {
+            and waiting.taken_at + (@policy.hold?.limit else forever) <= heard_until)) {
       result.has(id) and @queues.get(id) is none
     } else {
       not result.has(id) and @queues.get(id) == (old @queues).get(id)
@@ -554,18 +556,11 @@ pub fn Relay.give_up(edit self, now: MonotonicTime) -> List<PacketId> {
   }
 
   claim queues.are_distinct(result) and @totals.given_up == old @totals.given_up + result.size
-  claim @judged_at == now
 
-  @judged_at = now
-  ids = @queues.give_up(@policy.patience(), now)
+  ids = @queues.give_up(@policy.patience(), heard_until)
   @totals.given_up += ids.size
-  for id in ids { @fates.end(id, :given_up, now) }
+  for id in ids { @fates.end(id, :given_up, heard_until) }
   ids
-}
-
-// If a packet's `ack_timeout` has run out since this time, its acknowledgment may yet be heard.
-pub fn Relay.heard_until(self, now: MonotonicTime) -> MonotonicTime {
-  min(@judged_at else now, now)
 }
 
 // Says whether this frame would leave every packet that has waited time to start by its limit.
@@ -578,60 +573,76 @@ fn Relay.has_room_for(self, group: [Waiting], notices: NoticeBytes, now: Monoton
 }
 
 // A group that may be broadcast now.
-spec fn Relay.may_send(self, group: [Waiting], now: MonotonicTime) -> Bool {
+spec fn Relay.may_send(
+  self,
+  group: [Waiting],
+  heard_until: MonotonicTime,
+  now: MonotonicTime,
+) -> Bool {
   group.size <= max_labels
-    and partners.is_sendable(group, @heard_until(now))
+    and partners.is_sendable(group, heard_until)
     and partners.is_decodable(group, @inventory, now)
     and partners.is_new_combination(group)
     and every member in group { @queues.has(member) }
 }
 
-spec fn Relay.may_lead(self, lead: PacketId?, now: MonotonicTime) -> Bool {
-  lead is some(id) and @queues.get(id) is some(waiting) and waiting.is_ready(@heard_until(now))
+spec fn Relay.may_lead(self, lead: PacketId?, heard_until: MonotonicTime) -> Bool {
+  lead is some(id) and @queues.get(id) is some(waiting) and waiting.is_ready(heard_until)
 }
 
-fn Relay.with_partners(self, lead: PacketId?, now: MonotonicTime) -> List<Waiting> {
-  proved require @may_lead(lead, now)
+fn Relay.with_partners(
+  self,
+  lead: PacketId?,
+  heard_until: MonotonicTime,
+  now: MonotonicTime,
+) -> List<Waiting> {
+  proved require @may_lead(lead, heard_until)
   claim never panics
-  claim @may_send(result, now) and result.size > 0 and result[0].packet.id == lead
+  claim @may_send(result, heard_until, now) and result.size > 0 and result[0].packet.id == lead
 
   id = lead else panic("a group has a lead")
   waiting = @queues.find(id) else panic("the lead is queued")
-  partners.gather(waiting, @queues, @inventory, @heard_until(now), now)
+  partners.gather(waiting, @queues, @inventory, heard_until, now)
 }
 
 // Returns the lead, with its partners unless they'd make a packet that has waited late.
-fn Relay.with_harmless_partners(self, lead: PacketId?, now: MonotonicTime) -> List<Waiting> {
-  proved require @may_lead(lead, now)
-  claim @may_send(result, now) and result.size > 0 and result[0].packet.id == lead
+fn Relay.with_harmless_partners(
+  self,
+  lead: PacketId?,
+  heard_until: MonotonicTime,
+  now: MonotonicTime,
+) -> List<Waiting> {
+  proved require @may_lead(lead, heard_until)
+  claim @may_send(result, heard_until, now) and result.size > 0 and result[0].packet.id == lead
   claim result.size == 1 or @has_room_for(result, 0, now)
 
-  var group = @with_partners(lead, now)
+  var group = @with_partners(lead, heard_until, now)
   if not @has_room_for(group, 0, now) { group.truncate(1) }
   group
 }
 
-fn Relay.oldest_in_backlog(self, now: MonotonicTime) -> PacketId? {
+fn Relay.oldest_in_backlog(self, heard_until: MonotonicTime) -> PacketId? {
   claim if result is some(id) { @queues.get(id)?.standing == :backlog }
   claim every id: PacketId {
     if @queues.get(id) is some(waiting)
         and waiting.standing is :backlog
-        and waiting.is_ready(@heard_until(now)) {
+        and waiting.is_ready(heard_until) {
       result is not none
     }
   }
 
-  partners.oldest_in_backlog(@queues, @heard_until(now))?.packet.id
+  partners.oldest_in_backlog(@queues, heard_until)?.packet.id
 }
 
 // Returns the packets to send now, if no packet that has waited stands in the way. A backlog leaves
 // its partners behind, if need be, so as not to miss its turn.
-fn Relay.usual_group(self, now: MonotonicTime) -> List<Waiting> {
-  if @turns.backlog_passes >= max_backlog_passes and @oldest_in_backlog(now) is some(oldest) {
-    return @with_harmless_partners(oldest, now)
+fn Relay.usual_group(self, heard_until: MonotonicTime, now: MonotonicTime) -> List<Waiting> {
+  if @turns.backlog_passes >= max_backlog_passes
+      and @oldest_in_backlog(heard_until) is some(oldest) {
+    return @with_harmless_partners(oldest, heard_until, now)
   }
 
-  partners.choose(@queues, @inventory, @heard_until(now), now)
+  partners.choose(@queues, @inventory, heard_until, now)
 }
 
 // Returns as many as fit in a frame. Receipts come first, since they let senders take more input.
@@ -646,20 +657,25 @@ fn Relay.notices_alone(self, group: [Waiting]) -> NoticeBytes {
 }
 
 // Returns the first packet that has waited, with its partners unless they'd make another late.
-fn Relay.first_in_line(self, now: MonotonicTime) -> List<Waiting> {
+fn Relay.first_in_line(self, heard_until: MonotonicTime, now: MonotonicTime) -> List<Waiting> {
   proved require @schedule.first_that_waited() is some(id) and @schedule.get(id) is not none
-  claim @may_send(result, now) and result.size > 0
+  claim @may_send(result, heard_until, now) and result.size > 0
   claim @schedule.first_that_waited() == result[0].packet.id
   claim result.size == 1 or @has_room_for(result, 0, now)
 
-  @with_harmless_partners(@schedule.first_that_waited(), now)
+  @with_harmless_partners(@schedule.first_that_waited(), heard_until, now)
 }
 
 // Returns the group, unless it would make a packet that has waited late. The first of those then
 // goes instead, and alone if it has to.
-fn Relay.give_way(self, take group: List<Waiting>, now: MonotonicTime) -> List<Waiting> {
-  proved require @may_send(group, now)
-  claim @may_send(result, now)
+fn Relay.give_way(
+  self,
+  take group: List<Waiting>,
+  heard_until: MonotonicTime,
+  now: MonotonicTime,
+) -> List<Waiting> {
+  proved require @may_send(group, heard_until, now)
+  claim @may_send(result, heard_until, now)
   claim if @has_room_for(old group, @notices_alone(old group), now) {
     result == old group
   } else {
@@ -668,7 +684,11 @@ fn Relay.give_way(self, take group: List<Waiting>, now: MonotonicTime) -> List<W
       and (result.size == 1 or @has_room_for(result, 0, now))
   }
 
-  if @has_room_for(group, @notices_alone(group), now) { group } else { @first_in_line(now) }
+  if @has_room_for(group, @notices_alone(group), now) {
+    group
+  } else {
+    @first_in_line(heard_until, now)
+  }
 }
 
 // Notices lengthen a frame, so they may have to stay for a later one.
@@ -678,14 +698,14 @@ fn Relay.notices_for(self, group: [Waiting], now: MonotonicTime) -> Notices {
 }
 
 // Returns the packets to send on a free radio, or none if it's better to wait.
-fn Relay.next_group(self, now: MonotonicTime) -> List<Waiting>? {
-  var wanted = @usual_group(now)
+fn Relay.next_group(self, heard_until: MonotonicTime, now: MonotonicTime) -> List<Waiting>? {
+  var wanted = @usual_group(heard_until, now)
   if wanted.is_empty() and @owed_notices().size() == 0 {
     if @schedule.may_wait(@airtime, now) { return none }
-    wanted = @with_partners(@schedule.first(), now)
+    wanted = @with_partners(@schedule.first(), heard_until, now)
   }
 
-  @give_way(wanted, now)
+  @give_way(wanted, heard_until, now)
 }
 
 pub spec fn Relay.is_call_sign_due(self, now: MonotonicTime) -> Bool {
@@ -699,9 +719,10 @@ pub spec fn Relay.turns_ahead_of_call_sign(self) -> Int {
 
 // The call sign doesn't take two turns running while anything else is ready. If airtime is short,
 // it may be due every time that the radio is free, and then no packet would ever go.
-fn Relay.is_call_signs_turn(self, now: MonotonicTime) -> Bool {
+fn Relay.is_call_signs_turn(self, heard_until: MonotonicTime, now: MonotonicTime) -> Bool {
   if now < @call_sign_due { return false }
-  not @turns.has_just_identified or (@usual_group(now).is_empty() and @owed_notices().size() == 0)
+  not @turns.has_just_identified
+    or (@usual_group(heard_until, now).is_empty() and @owed_notices().size() == 0)
 }
 
 fn Relay.has_room_to_identify(self, call_sign: CallSign, now: MonotonicTime) -> Bool {
@@ -709,21 +730,21 @@ fn Relay.has_room_to_identify(self, call_sign: CallSign, now: MonotonicTime) -> 
 }
 
 // In its turn, the call sign goes unless it would make a packet that has waited late.
-fn Relay.next_choice(self, now: MonotonicTime) -> Choice? {
-  if @policy.identity is some(identity) and @is_call_signs_turn(now) {
+fn Relay.next_choice(self, heard_until: MonotonicTime, now: MonotonicTime) -> Choice? {
+  if @policy.identity is some(identity) and @is_call_signs_turn(heard_until, now) {
     if @has_room_to_identify(identity.call_sign, now) { return :call_sign(identity) }
-    return :group(@first_in_line(now))
+    return :group(@first_in_line(heard_until, now))
   }
 
-  :group(try @next_group(now))
+  :group(try @next_group(heard_until, now))
 }
 
 // The backlog's count starts afresh when its oldest packet goes, or if there's no backlog.
-fn Relay.turns_after(self, choice: Choice, now: MonotonicTime) -> Turns {
+fn Relay.turns_after(self, choice: Choice, heard_until: MonotonicTime) -> Turns {
   var backlog_passes = @turns.backlog_passes
   if choice is :group(group) and not group.is_empty() {
-    is_passed =
-      @oldest_in_backlog(now) is some(oldest) and group.all(waiting => waiting.packet.id != oldest)
+    is_passed = @oldest_in_backlog(heard_until) is some(oldest)
+      and group.all(waiting => waiting.packet.id != oldest)
     backlog_passes = if is_passed { min(backlog_passes + 1, max_backlog_passes) } else { 0 }
   }
 
@@ -731,10 +752,10 @@ fn Relay.turns_after(self, choice: Choice, now: MonotonicTime) -> Turns {
 }
 
 // Returns what `transmit` would send now, so that it can be saved first.
-pub fn Relay.upcoming(self, now: MonotonicTime) -> Outgoing? {
+pub fn Relay.upcoming(self, heard_until: MonotonicTime, now: MonotonicTime) -> Outgoing? {
   if not @airtime.is_free(now) { return none }
-  choice = try @next_choice(now)
-  turns = @turns_after(choice, now)
+  choice = try @next_choice(heard_until, now)
+  turns = @turns_after(choice, heard_until)
   match choice {
     :call_sign(identity) => Outgoing {
       packets: [],
@@ -750,7 +771,9 @@ pub fn Relay.upcoming(self, now: MonotonicTime) -> Outgoing? {
 }
 
 // Returns the frame to put on the air now, if there is one, and counts it as sent.
-pub fn Relay.transmit(edit self, now: MonotonicTime) -> Frame? {
+pub fn Relay.transmit(edit self, heard_until: MonotonicTime, now: MonotonicTime) -> Frame? {
+  require heard_until <= now
+
   // Each receiver is known to have all the other packets, because it has said so itself.
   claim if result is some(:broadcast(sent)) {
     every i in 0..sent.mix.labels.size, j in 0..sent.mix.labels.size {
@@ -779,7 +802,7 @@ pub fn Relay.transmit(edit self, now: MonotonicTime) -> Frame? {
     if result is some(:broadcast(sent)) and sent.ids().has(id) {
       (old @queues).get(id) is some(before)
         and before.standing is not :held
-        and (before.attempts == 0 or before.due <= (old self).heard_until(now))
+        and (before.attempts == 0 or before.due <= heard_until)
         and @queues.get(id) is some(after)
         and after.attempts == before.attempts + 1
         and after.due
@@ -801,7 +824,7 @@ pub fn Relay.transmit(edit self, now: MonotonicTime) -> Frame? {
 
   // It's the frame that `upcoming` foretold, so what's saved is what's sent.
   claim if result is some(:broadcast(sent)) {
-    (old self).upcoming(now) is some(frame)
+    (old self).upcoming(heard_until, now) is some(frame)
       and sent.mix.is_mix_of(frame.packets)
       and frame.turns == @turns
       and frame.length == time_on_air(sent.size(), @airtime.allowance.bit_rate)
@@ -842,7 +865,7 @@ pub fn Relay.transmit(edit self, now: MonotonicTime) -> Frame? {
   claim if result is some(:call_sign(call_sign)) {
     length = time_on_air(call_sign_size(call_sign), @airtime.allowance.bit_rate)
     @airtime.history == old @airtime.history + [Burst { start: now, length }]
-      and (old self).upcoming(now) == Outgoing { packets: [], length, turns: @turns }
+      and (old self).upcoming(heard_until, now) == Outgoing { packets: [], length, turns: @turns }
       and (old @schedule).is_cleared_by([], now + length)
   }
 
@@ -873,9 +896,7 @@ pub fn Relay.transmit(edit self, now: MonotonicTime) -> Frame? {
   // only ends once all that arrived during it has been heard.
   claim every _, queue in old @queues.by_destination {
     every waiting in queue {
-      if waiting.is_ready((old self).heard_until(now))
-          and waiting.due <= now
-          and (old @airtime).is_free(now) {
+      if waiting.is_ready(heard_until) and waiting.due <= now and (old @airtime).is_free(now) {
         if result is some(:call_sign(_)) {
           not old @turns.has_just_identified
         } else {
@@ -885,7 +906,7 @@ pub fn Relay.transmit(edit self, now: MonotonicTime) -> Frame? {
                 or (lead.standing is :ordinary and lead.due <= waiting.due)
                 or (old @schedule).first_that_waited() == lead.packet.id
                 or (old @turns.backlog_passes >= 4
-                  and (old self).oldest_in_backlog(now) == lead.packet.id))
+                  and (old self).oldest_in_backlog(heard_until) == lead.packet.id))
               and sent.mix.labels[0].id == lead.packet.id
           }
         }
@@ -902,7 +923,7 @@ pub fn Relay.transmit(edit self, now: MonotonicTime) -> Frame? {
 
   // No traffic can keep a backlog off the air. Each broadcast that passes it is counted, and after
   // four, only a packet that has waited may.
-  claim if (old self).oldest_in_backlog(now) is some(oldest) {
+  claim if (old self).oldest_in_backlog(heard_until) is some(oldest) {
     if result is some(:broadcast(sent)) and sent.ids().size > 0 {
       if sent.ids().has(oldest) {
         @turns.backlog_passes == 0
@@ -918,7 +939,7 @@ pub fn Relay.transmit(edit self, now: MonotonicTime) -> Frame? {
 
   // The usual choice is only set aside if it would make a packet that has waited late, or to make
   // way for the call sign.
-  spec usual = (old self).usual_group(now)
+  spec usual = (old self).usual_group(heard_until, now)
   claim if result is some(:broadcast(sent))
       and usual.size > 0
       and (old self).has_room_for(usual, 0, now) {
@@ -967,7 +988,7 @@ pub fn Relay.transmit(edit self, now: MonotonicTime) -> Frame? {
     return none
   }
 
-  choice = @next_choice(now) else {
+  choice = @next_choice(heard_until, now) else {
     @turns = Turns {}
     @schedule.wait(@airtime, now)
     prove @schedule.waited() == @schedule.departures
@@ -975,15 +996,15 @@ pub fn Relay.transmit(edit self, now: MonotonicTime) -> Frame? {
     return none
   }
 
-  @turns = @turns_after(choice, now)
+  @turns = @turns_after(choice, heard_until)
   match choice {
     :call_sign(identity) => @identify(identity, now)
     :group(group) => {
       notices = @notices_for(group, now)
-      proof @first_may_go(group, now)
+      proof @first_may_go(group, heard_until, now)
       @owed_receipts.remove_range(0, notices.receipts.size)
       @fates.note_told(notices.news.size)
-      :broadcast(@send(group, notices, now))
+      :broadcast(@send(group, notices, heard_until, now))
     }
   }
 }
@@ -1003,8 +1024,14 @@ fn Relay.identify(edit self, identity: Identity, now: MonotonicTime) -> Frame {
 }
 
 // Builds the frame, and counts it as sent.
-fn Relay.send(edit self, group: [Waiting], notices: Notices, now: MonotonicTime) -> Broadcast {
-  proved require @may_send(group, now)
+fn Relay.send(
+  edit self,
+  group: [Waiting],
+  notices: Notices,
+  heard_until: MonotonicTime,
+  now: MonotonicTime,
+) -> Broadcast {
+  proved require @may_send(group, heard_until, now)
   proved require @is_harmless(group, notices.size(), now)
   claim @wakes == Wakes { ..old @wakes, asked: now } and not @airtime.is_free(now)
   spec ids = group.map(waiting => waiting.packet.id)

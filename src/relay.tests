@@ -17,8 +17,11 @@ fn Relay.offer(edit self, offered: Packet, elapsed: Duration = 0s, max_wait_ms: 
   @hear(:offer(Offer { packet: offered, max_wait_ms }), at(elapsed))
 }
 
+// The relay has heard all that arrived by then.
+fn Relay.frame_at(edit self, elapsed: Duration) -> Frame? { @transmit(at(elapsed), at(elapsed)) }
+
 fn Relay.broadcast_at(edit self, elapsed: Duration) -> Broadcast? {
-  if @transmit(at(elapsed)) is some(:broadcast(broadcast)) { broadcast } else { none }
+  if @frame_at(elapsed) is some(:broadcast(broadcast)) { broadcast } else { none }
 }
 
 fn Relay.sends(edit self, elapsed: Duration, packets: [Packet]) -> Bool {
@@ -28,7 +31,7 @@ fn Relay.sends(edit self, elapsed: Duration, packets: [Packet]) -> Bool {
 test "two packets that cross take one broadcast" {
   var relay = new_relay()
   relay.offer(sample(1, 2))
-  expect relay.transmit(at(0s)) is none
+  expect relay.frame_at(0s) is none
   relay.offer(sample(2, 1), 100ms)
   expect relay.sends(100ms, [sample(1, 2), sample(2, 1)])
 
@@ -78,17 +81,19 @@ test "a packet is given up after its last attempt" {
     expect relay.give_up(at(elapsed)).is_empty() and relay.sends(elapsed, [sample(1, 2)])
   }
 
-  expect relay.give_up(at(6572ms)) == [sample(1, 2).id] and relay.transmit(at(6572ms)) is none
+  expect relay.give_up(at(6572ms)) == [sample(1, 2).id] and relay.frame_at(6572ms) is none
   expect relay.totals.given_up == 1 and relay.totals.saved() == 0
 }
 
 test "a packet isn't retried until the relay has heard all that came before its timeout" {
   var relay = new_relay()
   relay.offer(sample(1, 2))
-  expect relay.sends(500ms, [sample(1, 2)]) and relay.give_up(at(2523ms)).is_empty()
+  heard_until = at(2523ms)
+  expect relay.sends(500ms, [sample(1, 2)]) and relay.give_up(heard_until).is_empty()
   relay.offer(sample(2, 1), 3s, max_wait_ms: 0)
-  expect relay.sends(3s, [sample(2, 1)]) and relay.transmit(at(4s)) is none
-  expect relay.next_wake(at(4s)) <= at(4s)
+  expect relay.transmit(heard_until, at(3s))
+    == Frame.broadcast(Broadcast { mix: Mix.of([sample(2, 1)]), receipts: [] })
+  expect relay.transmit(heard_until, at(4s)) is none and relay.next_wake(at(4s)) <= at(4s)
   expect relay.give_up(at(4s)).is_empty() and relay.sends(4s, [sample(1, 2)])
 }
 
@@ -97,7 +102,7 @@ test "a village that has restarted gets no mix of its old packets" {
   relay.offer(sample(1, 2))
   relay.hear(:hello(Station { village: 1, session: 8 }), at(0s))
   relay.offer(sample(2, 1))
-  expect relay.transmit(at(0s)) is none and relay.sends(500ms, [sample(1, 2)])
+  expect relay.frame_at(0s) is none and relay.sends(500ms, [sample(1, 2)])
 }
 
 test "a late frame from before a restart doesn't bring the old packets back into a mix" {
@@ -113,7 +118,7 @@ test "a late frame from before a restart doesn't bring the old packets back into
   relay.hear(:hello(Station { village: 1, session: 8 }), at(10ms))
   relay.hear(late, at(20ms))
   relay.offer(sample(2, 1), 30ms)
-  expect relay.transmit(at(30ms)) is none and relay.sends(500ms, [sample(1, 2)])
+  expect relay.frame_at(30ms) is none and relay.sends(500ms, [sample(1, 2)])
 }
 
 test "a sender that missed the broadcast gets a receipt, and its packet isn't forwarded again" {
@@ -123,7 +128,7 @@ test "a sender that missed the broadcast gets a receipt, and its packet isn't fo
   relay.hear(ack_of(sample(1, 2).id), at(600ms))
   relay.offer(sample(1, 2), 5s)
   expect relay.broadcast_at(5s) == Broadcast { mix: Mix.of([]), receipts: [sample(1, 2).id] }
-  expect relay.transmit(at(6s)) is none and relay.totals.receipt_frames == 1
+  expect relay.frame_at(6s) is none and relay.totals.receipt_frames == 1
 }
 
 test "packets that wait for airtime are mixed when it comes back" {
@@ -133,7 +138,7 @@ test "packets that wait for airtime are mixed when it comes back" {
   relay.hear(ack_of(sample(3, 4).id), at(100ms))
   relay.offer(sample(1, 2), 1s)
   relay.offer(sample(2, 1), 30s)
-  expect relay.transmit(at(60s)) is none and relay.next_wake(at(60s)) == at(60_024ms)
+  expect relay.frame_at(60s) is none and relay.next_wake(at(60s)) == at(60_024ms)
   expect relay.sends(60_024ms, [sample(1, 2), sample(2, 1)])
 }
 
@@ -152,7 +157,7 @@ test "a receipt doesn't hold up a packet that has waited, by itself or in anothe
   expect relay.sends(0s, [sample(5, 6)])
   relay.offer(sample(1, 2), 1s)
   relay.offer(sample(3, 4), 1s)
-  expect relay.transmit(at(1s)) is none and relay.next_wake(at(1s)) == at(1476ms)
+  expect relay.frame_at(1s) is none and relay.next_wake(at(1s)) == at(1476ms)
 
   // A receipt takes 17 ms by itself, and adds 10 ms to a packet's frame.
   relay.offer(sample(5, 6), 1467ms)
@@ -167,7 +172,7 @@ test "a packet leaves without its partner only if the mix would make another lat
   var relay = new_relay()
   relay.offer(sample(1, 2))
   relay.offer(sample(3, 4))
-  expect relay.transmit(at(0s)) is none
+  expect relay.frame_at(0s) is none
   relay.offer(partner, 100ms)
   expect relay.sends(100ms, if is_mixed { [sample(1, 2), partner] } else { [sample(1, 2)] })
 }
@@ -175,7 +180,7 @@ test "a packet leaves without its partner only if the mix would make another lat
 test "a packet that goes ahead of a newcomer takes its partner along" {
   var relay = new_relay()
   relay.offer(sample(1, 2))
-  expect relay.transmit(at(0s)) is none
+  expect relay.frame_at(0s) is none
   relay.offer(sample(3, 4, List.filled(1024, u8(0))), 100ms, max_wait_ms: 0)
   relay.offer(sample(2, 1), 100ms)
   expect relay.sends(100ms, [sample(1, 2), sample(2, 1)])
@@ -185,16 +190,16 @@ test "a packet that its destination overheard no longer hurries the others" {
   var relay = new_relay()
   relay.offer(sample(1, 2))
   relay.offer(sample(3, 4))
-  expect relay.transmit(at(0s)) is none and relay.next_wake(at(0s)) == at(476ms)
+  expect relay.frame_at(0s) is none and relay.next_wake(at(0s)) == at(476ms)
   relay.hear(ack_of(sample(3, 4).id), at(100ms))
-  expect relay.transmit(at(100ms)) is none and relay.next_wake(at(100ms)) == at(500ms)
+  expect relay.frame_at(100ms) is none and relay.next_wake(at(100ms)) == at(500ms)
 }
 
 test "after a late wake, the packets that have waited still go first" {
   var relay = new_relay()
   relay.offer(sample(1, 2))
   relay.offer(sample(3, 4))
-  expect relay.transmit(at(0s)) is none
+  expect relay.frame_at(0s) is none
   relay.offer(sample(5, 6), 480ms, max_wait_ms: 0)
   expect relay.sends(510ms, [sample(1, 2)]) and relay.sends(534ms, [sample(3, 4)])
   expect relay.sends(558ms, [sample(5, 6)])
@@ -204,7 +209,7 @@ test "packets start by their limits though the system wakes the relay a little l
   count = each(1, 16)
   var relay = new_relay(wake_margin: 1ms), now = at(0s)
   for number in 0..count { relay.offer(sample(1, 2, number: u32(number))) }
-  expect relay.transmit(now) is none
+  expect relay.transmit(now, now) is none
 
   for number in 0..count {
     now = relay.next_wake(now) + 1ms
@@ -267,7 +272,7 @@ test "a village is away once its broadcasts have gone unanswered, and later ones
   expect relay.sends(1s, [later]) and relay.next_hold_change(at(1s)) == at(2024ms)
   expect relay.hold(at(2023ms)) == HoldChanges {}
   expect relay.hold(at(2024ms)) == HoldChanges { away: [2], held: [sample(1, 2).id, later.id] }
-  expect relay.transmit(at(4s)) is none
+  expect relay.frame_at(4s) is none
   expect relay.next_wake(at(4s)) == MonotonicTime.distant_future()
 }
 
@@ -294,7 +299,7 @@ test "a new packet for an away village is held whatever its limit, and confirmed
   expect relay.hold(at(4s)) == HoldChanges { held: [new.id] }
 
   receipt = Broadcast { mix: Mix.of([]), receipts: [new.id] }
-  expect relay.broadcast_at(4s) == receipt and relay.transmit(at(5s)) is none
+  expect relay.broadcast_at(4s) == receipt and relay.frame_at(5s) is none
   relay.offer(new, 9s)
   expect relay.broadcast_at(9s) == receipt
 }
@@ -303,12 +308,12 @@ test "a packet that has waited for a partner still goes by its limit, and is the
   var relay = holding_relay()
   waited = sample(3, 2)
   relay.offer(waited, 2s)
-  expect relay.transmit(at(2s)) is none
+  expect relay.frame_at(2s) is none
   expect relay.hold(at(2024ms)) == HoldChanges { away: [2], held: [sample(1, 2).id] }
-  expect relay.transmit(at(2024ms)) is none and relay.next_wake(at(2024ms)) == at(2500ms)
+  expect relay.frame_at(2024ms) is none and relay.next_wake(at(2024ms)) == at(2500ms)
   expect relay.sends(2500ms, [waited]) and relay.next_hold_change(at(2500ms)) == at(2500ms)
   expect relay.hold(at(2500ms)) == HoldChanges { held: [waited.id] }
-  expect relay.transmit(at(10s)) is none
+  expect relay.frame_at(10s) is none
 }
 
 test "a held packet is given up when its hold runs out" {
@@ -333,7 +338,7 @@ test "a held packet that has used up its attempts is given up, even if its villa
     expect relay.hold(at(7s)).back == [2] and relay.sends(7s, [sample(3, 2)])
   }
 
-  expect relay.transmit(at(8s)) is none and relay.give_up(at(8024ms)) == [sample(1, 2).id]
+  expect relay.frame_at(8s) is none and relay.give_up(at(8024ms)) == [sample(1, 2).id]
 }
 
 test "an earlier run's held packet stays held, unless this run holds nothing" {
@@ -353,7 +358,7 @@ test "an earlier run's held packet stays held, unless this run holds nothing" {
   if hold is none {
     expect relay.sends(0s, [sample(1, 2)])
   } else {
-    expect relay.transmit(at(0s)) is none and relay.next_hold_change(at(0s)) == at(20s)
+    expect relay.frame_at(0s) is none and relay.next_hold_change(at(0s)) == at(20s)
   }
 }
 
@@ -376,10 +381,10 @@ test "a tracked packet's ending is told once, and then on request for an hour" {
   expect relay.sends(0s, [sample(1, 2)])
   relay.hear(overheard_by(3, id), at(1s))
   relay.ask(id, 1s)
-  expect relay.transmit(at(1s)) is none
+  expect relay.frame_at(1s) is none
 
   relay.hear(ack_of(id), at(2s))
-  expect relay.tells(2s, id, :delivered) and relay.transmit(at(3s)) is none
+  expect relay.tells(2s, id, :delivered) and relay.frame_at(3s) is none
   relay.ask(id, 1h + 1s)
   expect relay.tells(1h + 1s, id, :delivered)
   relay.ask(id, 1h + 2m)
@@ -396,7 +401,7 @@ test "a sender that knows its packet is held hears nothing more until it ends" {
   relay.ask(id, 4s)
   expect relay.tells(4s, id, :held)
   relay.ask(id, 5s, is_known_held: true)
-  expect relay.transmit(at(5s)) is none
+  expect relay.frame_at(5s) is none
 
   expect relay.give_up(at(63s)).has(id) and relay.tells(63s, id, :given_up)
   relay.hear(ack_of(id), at(64s))
@@ -423,29 +428,29 @@ test "news rides with a packet, in the room that receipts leave" {
 test "news doesn't hold up a packet that has waited" {
   var relay = new_relay()
   relay.offer(sample(1, 2))
-  expect relay.transmit(at(0s)) is none
+  expect relay.frame_at(0s) is none
   relay.ask(sample(3, 4).id, 490ms)
   expect relay.broadcast_at(490ms)?.mix == Mix.of([sample(1, 2)])
 }
 
 fn Relay.identifies(edit self, elapsed: Duration) -> Bool {
   turns = Turns { has_just_identified: true }
-  @upcoming(at(elapsed)) == Outgoing { packets: [], length: 10ms, turns }
-    and @transmit(at(elapsed)) == Frame.call_sign("9N1RA")
+  @upcoming(at(elapsed), at(elapsed)) == Outgoing { packets: [], length: 10ms, turns }
+    and @frame_at(elapsed) == Frame.call_sign("9N1RA")
 }
 
 // It has sent its call sign, which takes 10 ms, and that's next due at 4 s.
 fn identified_relay(allowed: Duration = 1m) -> Relay {
   var relay = new_relay(allowed, identity: Identity { call_sign: "9N1RA", interval: 4s })
   expect relay.identifies(0s) and relay.next_wake(at(0s)) == at(10ms)
-  expect relay.transmit(at(10ms)) is none
+  expect relay.frame_at(10ms) is none
   relay
 }
 
 test "the call sign is due at the start, and then an interval after it last went" {
   var relay = identified_relay()
-  expect relay.next_wake(at(10ms)) == at(4s) and relay.transmit(at(4s - 1us)) is none
-  expect relay.identifies(1m) and relay.transmit(at(61s)) is none
+  expect relay.next_wake(at(10ms)) == at(4s) and relay.frame_at(4s - 1us) is none
+  expect relay.identifies(1m) and relay.frame_at(61s) is none
   expect relay.next_wake(at(61s)) == at(64s)
   expect relay.totals == Totals { call_signs: 2, airtime: 20ms }
 }
@@ -453,7 +458,7 @@ test "the call sign is due at the start, and then an interval after it last went
 test "a call sign that the relay hears changes nothing, even if it's its own" {
   var relay = identified_relay()
   relay.hear(:call_sign(each("9N1RA", "9N2XY")), at(3s))
-  expect relay.transmit(at(3s)) is none and relay.identifies(4s)
+  expect relay.frame_at(3s) is none and relay.identifies(4s)
 }
 
 test "the call sign goes ahead of a mix, a retry and a receipt" {
@@ -461,7 +466,7 @@ test "the call sign goes ahead of a mix, a retry and a receipt" {
   relay.offer(sample(5, 6), 1s, max_wait_ms: 0)
   expect relay.sends(1s, [sample(5, 6)])
   for packet in [sample(5, 6), sample(1, 2), sample(2, 1)] { relay.offer(packet, 4s) }
-  expect relay.identifies(4s) and relay.transmit(at(4009ms)) is none
+  expect relay.identifies(4s) and relay.frame_at(4009ms) is none
   expect relay.broadcast_at(4010ms)?.receipts == [sample(5, 6).id]
 }
 
@@ -469,7 +474,7 @@ test "the call sign gives way to a packet that has waited only if it would make 
   var relay = identified_relay()
   has_room = each(true, false)
   relay.offer(sample(1, 2), if has_room { 3510ms } else { 3509ms })
-  expect relay.transmit(at(3510ms)) is none
+  expect relay.frame_at(3510ms) is none
   if has_room {
     expect relay.identifies(4s) and relay.sends(4010ms, [sample(1, 2)])
   } else {
@@ -481,8 +486,8 @@ test "the call sign doesn't spend the airtime that a packet has waited for, and 
   // The largest frame leaves room for one call sign.
   var relay = identified_relay(allowed: 1393ms)
   relay.offer(sample(1, 2), 3.9s)
-  expect relay.transmit(at(3.9s)) is none and relay.sends(4s, [sample(1, 2)])
-  expect relay.next_wake(at(4s)) == at(64_024ms) and relay.transmit(at(64_023ms)) is none
+  expect relay.frame_at(3.9s) is none and relay.sends(4s, [sample(1, 2)])
+  expect relay.next_wake(at(4s)) == at(64_024ms) and relay.frame_at(64_023ms) is none
   expect relay.identifies(64_024ms)
 }
 
@@ -552,7 +557,7 @@ test "a backlog's count starts afresh if its oldest packet is a partner, but not
 test "the call sign goes ahead of a backlog whose turn it is, and isn't counted" {
   (passes, leads) = each((3, [9, 2]), (4, [2, 9]))
   var relay = relay_with_backlog([sample(1, 2)], passes, Identity { call_sign: "A", interval: 1m })
-  expect relay.transmit(at(0s)) == Frame.call_sign("A")
+  expect relay.frame_at(0s) == Frame.call_sign("A")
   expect relay.leads_under_load(100ms, 2) == leads[..]
 }
 
@@ -564,7 +569,7 @@ test "in its turn, a backlog gives way only to keep the limit of a packet that h
   relay.offer(held, 1s, max_wait_ms: 0)
   expect relay.sends(1s, [held]) and relay.hold(at(5s)).away == [2]
   relay.offer(waited, 5s)
-  expect relay.transmit(at(5s)) is none
+  expect relay.frame_at(5s) is none
 
   // Its partner is too long to go ahead of that packet.
   relay.hear(:hello(station(2)), at(5s))

@@ -98,7 +98,12 @@ fn catch_up(
 }
 
 // Holds and releases packets, and says who has come and gone.
-fn hold(edit relay: Relay, edit state: State?, now: MonotonicTime, report: fn(take Report)) {
+fn hold(
+  edit relay: Relay,
+  edit state: State?,
+  heard_until: MonotonicTime,
+  report: fn(take Report),
+) {
   claim (state is none) == (old state is none)
 
   // Each packet that it holds is noted in the ledger, so it's saved before the next frame.
@@ -111,7 +116,7 @@ fn hold(edit relay: Relay, edit state: State?, now: MonotonicTime, report: fn(ta
     }
   }
 
-  changes = relay.hold(now)
+  changes = relay.hold(heard_until)
   if edit state is some(kept) {
     kept.note_held(relay, changes.held)
     kept.note_absences(relay.absences)
@@ -150,15 +155,15 @@ fn forward(
   // The rules find villages away, give up and retry only as of a time by which they've heard all.
   claim before Relay.hold(_, time) { last catch_up returned until and until == time }
   claim before Relay.give_up(_, time) { last catch_up returned until and until == time }
-  claim before Relay.transmit(rules, _) {
-    last catch_up returned until and rules.judged_at == until
-  }
+  claim before Relay.transmit(_, time, _) { last catch_up returned until and until == time }
 
   claim before Relay.hold(rules, _) { has_all_received(rules.inventory.frames) }
   claim before Relay.give_up(rules, _) { has_all_received(rules.inventory.frames) }
 
   // They transmit at the time as it was last read.
-  claim before Relay.transmit(_, time) { last Clock.monotonic returned read_at and read_at == time }
+  claim before Relay.transmit(_, _, time) {
+    last Clock.monotonic returned read_at and read_at == time
+  }
 
   // They hear just what the radio received, and the radio sends just what they returned.
   claim before Relay.hear(_, frame, time) { was_received(Heard { frame, time }) }
@@ -166,23 +171,24 @@ fn forward(
   claim before Radio.send(_, frame) { last Relay.transmit returned some(sent) and frame == sent }
 
   claim before Radio.send(_, _) { Radio.send.calls.size < Relay.transmit.calls.size }
-  claim after Relay.transmit(_, _) returned some(_) { Radio.send called }
+  claim after Relay.transmit(_, _, _) returned some(_) { Radio.send called }
 
   // With --state, no frame goes until it has been saved as the next one.
-  claim before Relay.transmit(rules, now) {
+  claim before Relay.transmit(rules, heard_until, now) {
     old state is none
-      or (last State.is_saved(kept) returned true and kept.ledger.planned == rules.upcoming(now))
+      or (last State.is_saved(kept) returned true
+        and kept.ledger.planned == rules.upcoming(heard_until, now))
   }
 
   claim before Radio.send(_, _) { State.save never failed }
 
   // The packets of villages that are away have been held.
-  claim before Relay.transmit(rules, _) { rules.has_held() }
+  claim before Relay.transmit(rules, _, _) { rules.has_held() }
 
   // No packet that has used up its attempts is broadcast again.
-  claim before Relay.transmit(rules, now) {
+  claim before Relay.transmit(rules, heard_until, _) {
     every id: PacketId {
-      if rules.queues.get(id) is some(waiting) and waiting.due <= rules.heard_until(now) {
+      if rules.queues.get(id) is some(waiting) and waiting.due <= heard_until {
         waiting.attempts < rules.policy.max_attempts
       }
     }
@@ -217,8 +223,8 @@ fn forward(
     var now = Clock.monotonic()
     if edit state is some(kept) {
       kept.finish(reported)
-      kept.plan(relay, relay.upcoming(now))
-      prove kept.ledger.planned == relay.upcoming(now)
+      kept.plan(relay, relay.upcoming(heard_until, now))
+      prove kept.ledger.planned == relay.upcoming(heard_until, now)
 
       if now >= kept.save_by(relay) or not kept.is_saved() {
         kept.save()
@@ -228,11 +234,11 @@ fn forward(
         // Saving takes time, so the rules choose again, as they would after a late wake. They hear
         // and give up nothing first, or there might always be something more to save.
         now = Clock.monotonic()
-        if not kept.has_saved(relay.upcoming(now)) { continue }
+        if not kept.has_saved(relay.upcoming(heard_until, now)) { continue }
       }
     }
 
-    if relay.transmit(now) is some(outgoing) {
+    if relay.transmit(heard_until, now) is some(outgoing) {
       radio.send(outgoing)
       if edit state is some(kept) {
         kept.note_sent(now)

@@ -391,8 +391,8 @@ fn Valley.step(edit self) -> MonotonicTime {
   @hold()
   @give_up()
   expect @relay.queues.size() == @run.owed.size
-  upcoming = @relay.upcoming(@now)
-  if @relay.transmit(@now) is some(frame) {
+  upcoming = @relay.upcoming(@now, @now)
+  if @relay.transmit(@now, @now) is some(frame) {
     length = @conditions.length_of(wire.encode(frame).size)
     match frame {
       :broadcast(broadcast) => {

@@ -49,8 +49,13 @@ proof fn Relay.any_may_leave(self) {
 }
 
 // The first packet that has waited is the first in the plan, so it can always go alone.
-proof fn Relay.first_may_go(self, group: [Waiting], now: MonotonicTime) {
-  require @wakes.asked == now - @policy.wake_margin and @may_send(group, now)
+proof fn Relay.first_may_go(
+  self,
+  group: [Waiting],
+  heard_until: MonotonicTime,
+  now: MonotonicTime,
+) {
+  require @wakes.asked == now - @policy.wake_margin and @may_send(group, heard_until, now)
   claim if group.size == 1 and @schedule.first_that_waited() == group[0].packet.id {
     @is_harmless(group, 0, now)
   }
