@@ -5,8 +5,8 @@ import net
 import queue
 import tasks
 import ./airtime { Allowance, BitRate, time_on_air }
-import ./inventory { Heard }
 import ./identity { CallSign, Identity }
+import ./inventory { Heard }
 import ./packet { PacketId }
 import ./queues { max_queue_size }
 import ./radio { Addresses, Interval, Radio }
