@@ -114,25 +114,29 @@ pub fn oldest_in_backlog(queues: Queues, heard_until: MonotonicTime) -> read Wai
   oldest
 }
 
-// Returns the packets to send now, or an empty list if it's better to wait.
+// Returns the packets to send now, or none if it's better to wait.
 pub fn choose(
   queues: Queues,
   inventory: Inventory,
   heard_until: MonotonicTime,
   now: MonotonicTime,
-) -> List<Waiting> {
-  claim result.size <= max_labels and every member in result { queues.has(member) }
-  claim is_decodable(result, inventory, now) and is_new_combination(result)
-  claim is_sendable(result, heard_until)
+) -> List<Waiting>? {
+  claim if result is some(group) {
+    1 <= group.size <= max_labels
+      and is_decodable(group, inventory, now)
+      and is_new_combination(group)
+      and is_sendable(group, heard_until)
+      and every member in group { queues.has(member) }
+  }
 
   // Once any packet's wait has ended, it goes, or else one whose wait ended no later. A backlog
   // gives way to the others.
   claim every _, queue in queues.by_destination {
     every waiting in queue {
       if waiting.due <= now and waiting.is_ready(heard_until) {
-        result.size > 0
+        result is some(group)
           and if waiting.standing is :ordinary {
-            result[0].standing is :ordinary and result[0].due <= waiting.due
+            group[0].standing is :ordinary and group[0].due <= waiting.due
           }
       }
     }
@@ -151,6 +155,6 @@ pub fn choose(
     if group.size > 1 { return group }
   }
 
-  lead = oldest_in_backlog(queues, heard_until) else return []
+  lead = try oldest_in_backlog(queues, heard_until)
   gather(lead, queues, inventory, heard_until, now)
 }

@@ -20,7 +20,9 @@ fn Scene.overhear(edit self, village: VillageId, heard: Packet) {
 }
 
 fn Scene.chosen(self, elapsed: Duration) -> List<Packet> {
-  choose(@queues, @inventory, at(elapsed), at(elapsed)).map(waiting => waiting.packet)
+  group = choose(@queues, @inventory, at(elapsed), at(elapsed)) else return []
+  expect not group.is_empty()
+  group.map(waiting => waiting.packet)
 }
 
 test "a packet with no partner waits exactly until its limit" {

@@ -1,7 +1,14 @@
-// Which frame goes next.
+// Which frame goes next. `wanted` finds the first thing in order of priority, and `next_choice`
+// lets it go unless it would make a packet that has waited late.
 part of relay
 
 const max_backlog_passes = 4
+
+// What to put on a free radio.
+type Choice =
+  | call_sign(Identity)
+  | packets(List<Waiting>)  // one or more, with any notices that there's room for
+  | notices
 
 // What a frame tells senders.
 data Notices { receipts: List<PacketId> = [], news: List<News> = [] }
@@ -9,22 +16,77 @@ data Notices { receipts: List<PacketId> = [], news: List<News> = [] }
 
 fn Notices.size(self) -> NoticeBytes { notice_bytes(@receipts.size, @news.size) }
 
-// What to put on a free radio. An empty group stands for a frame of notices.
-type Choice = call_sign(Identity) | group(List<Waiting>)
+// Returns none if it's better to wait.
+fn Relay.next_choice(self, heard_until: MonotonicTime, now: MonotonicTime) -> Choice? {
+  claim if result is some(:packets(group)) { group.size > 0 and @may_send(group, heard_until, now) }
+  claim if @wanted(heard_until, now) is some(choice) and not @can_go_first(choice, now) {
+    result is some(:packets(group))
+      and @schedule.first_that_waited() == group[0].packet.id
+      and (group.size == 1 or @has_room_for(group, 0, now))
+  } else {
+    result == @wanted(heard_until, now)
+  }
 
-fn Relay.length_of(self, group: [Waiting], notices: NoticeBytes) -> Duration {
-  mixed_bytes = group.map(waiting => waiting.packet.payload.size).max() else 0
-  size = broadcast_size(u8(group.size), notices, mixed_bytes)
-  time_on_air(size, @airtime.allowance.bit_rate)
+  choice = try @wanted(heard_until, now)
+  if @can_go_first(choice, now) { return choice }
+  :packets(@with_harmless_partners(@schedule.first_that_waited(), heard_until, now))
 }
 
-// Says whether this frame would leave every packet that has waited time to start by its limit.
+// The call sign doesn't take two turns running while anything else is ready. If airtime is short,
+// it may be due every time that the radio is free, and then no packet would ever go.
+fn Relay.wanted(self, heard_until: MonotonicTime, now: MonotonicTime) -> Choice? {
+  claim if result is some(:packets(group)) { group.size > 0 and @may_send(group, heard_until, now) }
+
+  due_identity = if now >= @call_sign_due { @policy.identity } else { none }
+  if due_identity is some(identity) and not @turns.has_just_identified {
+    return :call_sign(identity)
+  }
+
+  if @ready_packets(heard_until, now) is some(group) { return :packets(group) }
+  if @owed_notices().size() > 0 { return :notices }
+  if due_identity is some(identity) { return :call_sign(identity) }
+  if @schedule.may_wait(@airtime, now) { return none }
+
+  // The first new packet leaves early, so that the others can follow by their limits.
+  :packets(@with_partners(@schedule.first(), heard_until, now))
+}
+
+// Returns packets that have nothing more to wait for. In its turn a backlog comes first, and leaves
+// its partners behind if it would otherwise miss that turn.
+fn Relay.ready_packets(self, heard_until: MonotonicTime, now: MonotonicTime) -> List<Waiting>? {
+  if @turns.backlog_passes >= max_backlog_passes
+      and @oldest_in_backlog(heard_until) is some(oldest) {
+    return @with_harmless_partners(oldest, heard_until, now)
+  }
+
+  partners.choose(@queues, @inventory, heard_until, now)
+}
+
+// Says whether every packet that has waited could still start by its limit after this.
+fn Relay.can_go_first(self, choice: Choice, now: MonotonicTime) -> Bool {
+  match choice {
+    :call_sign(identity) => @has_room_to_identify(identity.call_sign, now)
+    :packets(group) => @has_room_for(group, 0, now)
+    :notices => @has_room_for([], @owed_notices().size(), now)
+  }
+}
+
+fn Relay.has_room_to_identify(self, call_sign: CallSign, now: MonotonicTime) -> Bool {
+  @schedule.has_room_for([], time_to_identify(call_sign, @airtime.allowance), @airtime, now)
+}
+
 fn Relay.has_room_for(self, group: [Waiting], notices: NoticeBytes, now: MonotonicTime) -> Bool {
   claim if result and group.size <= max_labels { @is_harmless(group, notices, now) }
 
   length = @length_of(group, notices)
   proof @slack_is_harmless(group.map(waiting => waiting.packet.id), Burst { start: now, length })
   @schedule.has_room_for(group.map(waiting => waiting.packet.id), length, @airtime, now)
+}
+
+fn Relay.length_of(self, group: [Waiting], notices: NoticeBytes) -> Duration {
+  mixed_bytes = group.map(waiting => waiting.packet.payload.size).max() else 0
+  size = broadcast_size(u8(group.size), notices, mixed_bytes)
+  time_on_air(size, @airtime.allowance.bit_rate)
 }
 
 // A group that may be broadcast now.
@@ -89,61 +151,10 @@ fn Relay.oldest_in_backlog(self, heard_until: MonotonicTime) -> PacketId? {
   partners.oldest_in_backlog(@queues, heard_until)?.packet.id
 }
 
-// Returns the packets to send now, if no packet that has waited stands in the way. A backlog leaves
-// its partners behind, if need be, so as not to miss its turn.
-fn Relay.usual_group(self, heard_until: MonotonicTime, now: MonotonicTime) -> List<Waiting> {
-  if @turns.backlog_passes >= max_backlog_passes
-      and @oldest_in_backlog(heard_until) is some(oldest) {
-    return @with_harmless_partners(oldest, heard_until, now)
-  }
-
-  partners.choose(@queues, @inventory, heard_until, now)
-}
-
 // Returns as many as fit in a frame. Receipts come first, since they let senders take more input.
 fn Relay.owed_notices(self) -> Notices {
   receipts = @owed_receipts.first_items(max_receipts)
   Notices { receipts, news: @fates.next_news(max(max_news - receipts.size, 0)) }
-}
-
-// An empty group stands for a frame of notices, so those can't be left out of it.
-fn Relay.notices_alone(self, group: [Waiting]) -> NoticeBytes {
-  if group.is_empty() { @owed_notices().size() } else { 0 }
-}
-
-// Returns the first packet that has waited, with its partners unless they'd make another late.
-fn Relay.first_in_line(self, heard_until: MonotonicTime, now: MonotonicTime) -> List<Waiting> {
-  proved require @schedule.first_that_waited() is some(id) and @schedule.get(id) is not none
-  claim @may_send(result, heard_until, now) and result.size > 0
-  claim @schedule.first_that_waited() == result[0].packet.id
-  claim result.size == 1 or @has_room_for(result, 0, now)
-
-  @with_harmless_partners(@schedule.first_that_waited(), heard_until, now)
-}
-
-// Returns the group, unless it would make a packet that has waited late. The first of those then
-// goes instead, and alone if it has to.
-fn Relay.give_way(
-  self,
-  take group: List<Waiting>,
-  heard_until: MonotonicTime,
-  now: MonotonicTime,
-) -> List<Waiting> {
-  proved require @may_send(group, heard_until, now)
-  claim @may_send(result, heard_until, now)
-  claim if @has_room_for(old group, @notices_alone(old group), now) {
-    result == old group
-  } else {
-    result.size > 0
-      and @schedule.first_that_waited() == result[0].packet.id
-      and (result.size == 1 or @has_room_for(result, 0, now))
-  }
-
-  if @has_room_for(group, @notices_alone(group), now) {
-    group
-  } else {
-    @first_in_line(heard_until, now)
-  }
 }
 
 // Notices lengthen a frame, so they may have to stay for a later one.
@@ -152,52 +163,10 @@ fn Relay.notices_for(self, group: [Waiting], now: MonotonicTime) -> Notices {
   if owed.size() == 0 or @has_room_for(group, owed.size(), now) { owed } else { Notices {} }
 }
 
-// Returns the packets to send on a free radio, or none if it's better to wait.
-fn Relay.next_group(self, heard_until: MonotonicTime, now: MonotonicTime) -> List<Waiting>? {
-  var wanted = @usual_group(heard_until, now)
-  if wanted.is_empty() and @owed_notices().size() == 0 {
-    if @schedule.may_wait(@airtime, now) { return none }
-    wanted = @with_partners(@schedule.first(), heard_until, now)
-  }
-
-  @give_way(wanted, heard_until, now)
-}
-
-pub spec fn Relay.is_call_sign_due(self, now: MonotonicTime) -> Bool {
-  @policy.identity is not none and now >= @call_sign_due
-}
-
-// The most frames that may go before a call sign that's due.
-pub spec fn Relay.turns_ahead_of_call_sign(self) -> Int {
-  @schedule.waited().size + if @turns.has_just_identified { 1 } else { 0 }
-}
-
-// The call sign doesn't take two turns running while anything else is ready. If airtime is short,
-// it may be due every time that the radio is free, and then no packet would ever go.
-fn Relay.is_call_signs_turn(self, heard_until: MonotonicTime, now: MonotonicTime) -> Bool {
-  if now < @call_sign_due { return false }
-  not @turns.has_just_identified
-    or (@usual_group(heard_until, now).is_empty() and @owed_notices().size() == 0)
-}
-
-fn Relay.has_room_to_identify(self, call_sign: CallSign, now: MonotonicTime) -> Bool {
-  @schedule.has_room_for([], time_to_identify(call_sign, @airtime.allowance), @airtime, now)
-}
-
-// In its turn, the call sign goes unless it would make a packet that has waited late.
-fn Relay.next_choice(self, heard_until: MonotonicTime, now: MonotonicTime) -> Choice? {
-  if @policy.identity is some(identity) and @is_call_signs_turn(heard_until, now) {
-    if @has_room_to_identify(identity.call_sign, now) { return :call_sign(identity) }
-    return :group(@first_in_line(heard_until, now))
-  }
-
-  :group(try @next_group(heard_until, now))
-}
-
 // The backlog's count starts afresh when its oldest packet goes, or if there's no backlog.
 fn Relay.turns_after(self, choice: Choice, heard_until: MonotonicTime) -> Turns {
   var backlog_passes = @turns.backlog_passes
-  if choice is :group(group) and not group.is_empty() {
+  if choice is :packets(group) {
     is_passed = @oldest_in_backlog(heard_until) is some(oldest)
       and group.all(waiting => waiting.packet.id != oldest)
     backlog_passes = if is_passed { min(backlog_passes + 1, max_backlog_passes) } else { 0 }
@@ -217,10 +186,11 @@ pub fn Relay.upcoming(self, heard_until: MonotonicTime, now: MonotonicTime) -> O
       length: time_to_identify(identity.call_sign, @airtime.allowance),
       turns,
     }
-    :group(group) => Outgoing {
+    :packets(group) => Outgoing {
       packets: group.map(waiting => waiting.packet),
       length: @length_of(group, @notices_for(group, now).size()),
       turns,
     }
+    :notices => Outgoing { packets: [], length: @length_of([], @owed_notices().size()), turns }
   }
 }

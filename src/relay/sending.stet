@@ -1,6 +1,15 @@
 // Putting the chosen frame on the air, and all that is claimed of each frame.
 part of relay
 
+pub spec fn Relay.is_call_sign_due(self, now: MonotonicTime) -> Bool {
+  @policy.identity is not none and now >= @call_sign_due
+}
+
+// The most frames that may go before a call sign that's due.
+pub spec fn Relay.turns_ahead_of_call_sign(self) -> Int {
+  @schedule.waited().size + if @turns.has_just_identified { 1 } else { 0 }
+}
+
 // Returns the frame to put on the air now, if there is one, and counts it as sent.
 pub fn Relay.transmit(edit self, heard_until: MonotonicTime, now: MonotonicTime) -> Frame? {
   require heard_until <= now
@@ -170,9 +179,8 @@ pub fn Relay.transmit(edit self, heard_until: MonotonicTime, now: MonotonicTime)
 
   // The usual choice is only set aside if it would make a packet that has waited late, or to make
   // way for the call sign.
-  spec usual = (old self).usual_group(heard_until, now)
   claim if result is some(:broadcast(sent))
-      and usual.size > 0
+      and (old self).ready_packets(heard_until, now) is some(usual)
       and (old self).has_room_for(usual, 0, now) {
     sent.ids() == usual.map(waiting => waiting.packet.id)
       or ((old self).is_call_sign_due(now) and (old @schedule).first_that_waited() == sent.ids()[0])
@@ -230,13 +238,11 @@ pub fn Relay.transmit(edit self, heard_until: MonotonicTime, now: MonotonicTime)
   @turns = @turns_after(choice, heard_until)
   match choice {
     :call_sign(identity) => @identify(identity, now)
-    :group(group) => {
-      notices = @notices_for(group, now)
+    :packets(group) => {
       proof @first_may_go(group, heard_until, now)
-      @owed_receipts.remove_range(0, notices.receipts.size)
-      @fates.note_told(notices.news.size)
-      :broadcast(@send(group, notices, heard_until, now))
+      :broadcast(@send(group, @notices_for(group, now), heard_until, now))
     }
+    :notices => :broadcast(@send([], @owed_notices(), heard_until, now))
   }
 }
 
@@ -307,6 +313,8 @@ fn Relay.send(
     for id in carried { @absences.count(id.to, now + length, hold.away_after) }
   }
 
+  @owed_receipts.remove_range(0, notices.receipts.size)
+  @fates.note_told(notices.news.size)
   @totals.airtime += length
   @totals.carried += group.size
   if group.is_empty() { @totals.receipt_frames += 1 } else { @totals.broadcasts += 1 }
