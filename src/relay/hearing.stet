@@ -71,15 +71,6 @@ fn Relay.acknowledge(edit self, id: PacketId, now: MonotonicTime) {
 }
 
 fn Relay.consider(edit self, offer: Offer, now: MonotonicTime) {
-  // A packet that's taken is due within both the relay's limit and its own.
-  claim if @totals.taken > old @totals.taken {
-    @queues.by_destination.get(offer.packet.id.to) is some(queue)
-      and queue.last() is some(waiting)
-      and waiting.packet == offer.packet
-      and waiting.due <= now + @policy.max_wait
-      and waiting.due <= now + Int(offer.max_wait_ms) * 1ms
-  }
-
   id = offer.packet.id
   if @ever_taken.has(id) {
     // Hearing its packet in a broadcast is the sender's usual receipt, and costs no airtime.

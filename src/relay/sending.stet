@@ -1,6 +1,14 @@
 // Putting the chosen frame on the air, and all that is claimed of each frame.
 part of relay
 
+spec fn Relay.time_for(self, broadcast: Broadcast) -> Duration {
+  time_on_air(broadcast.size(), @airtime.allowance.bit_rate)
+}
+
+spec fn Relay.time_for_call_sign(self, call_sign: CallSign) -> Duration {
+  time_on_air(call_sign_size(call_sign), @airtime.allowance.bit_rate)
+}
+
 pub spec fn Relay.is_call_sign_due(self, now: MonotonicTime) -> Bool {
   @policy.identity is not none and now >= @call_sign_due
 }
@@ -13,6 +21,25 @@ pub spec fn Relay.turns_ahead_of_call_sign(self) -> Int {
 // Returns the frame to put on the air now, if there is one, and counts it as sent.
 pub fn Relay.transmit(edit self, heard_until: MonotonicTime, now: MonotonicTime) -> Frame? {
   require heard_until <= now
+
+  // ---- What the frame is ----
+
+  claim result is none | some(:broadcast(_) | :call_sign(_))
+
+  // It's the frame that `upcoming` foretold, so what's saved is what's sent.
+  claim if result is some(:broadcast(sent)) {
+    (old self).upcoming(heard_until, now) is some(frame)
+      and sent.mix.is_mix_of(frame.packets)
+      and frame.turns == @turns
+      and frame.length == @time_for(sent)
+  }
+
+  claim if result is some(:call_sign(call_sign)) {
+    (old self).upcoming(heard_until, now)
+      == Outgoing { packets: [], length: @time_for_call_sign(call_sign), turns: @turns }
+  }
+
+  // ---- Mixing ----
 
   // Each receiver is known to have all the other packets, because it has said so itself.
   claim if result is some(:broadcast(sent)) {
@@ -36,6 +63,22 @@ pub fn Relay.transmit(edit self, heard_until: MonotonicTime, now: MonotonicTime)
     }
   }
 
+  // No packet meets an old partner, even one from an earlier run.
+  claim if result is some(:broadcast(sent)) {
+    every a in sent.ids(), b in sent.ids() {
+      a == b or ((old @queues).get(a) is some(before) and not before.mixed_with.has(b))
+    }
+  }
+
+  claim @carried
+    == if result is some(:broadcast(sent)) { old @carried + [sent.ids()] } else { old @carried }
+
+  // A broadcast saves a transmission for each packet after its first.
+  claim @totals.saved() - (old @totals).saved()
+    == if result is some(:broadcast(sent)) { max(sent.mix.labels.size - 1, 0) } else { 0 }
+
+  // ---- Retries and holds ----
+
   // Every packet stays queued. One that's sent wasn't held or waiting for an acknowledgment, and is
   // due again when the time for that has run out.
   claim every id: PacketId {
@@ -45,8 +88,7 @@ pub fn Relay.transmit(edit self, heard_until: MonotonicTime, now: MonotonicTime)
         and (before.attempts == 0 or before.due <= heard_until)
         and @queues.get(id) is some(after)
         and after.attempts == before.attempts + 1
-        and after.due
-          == now + time_on_air(sent.size(), @airtime.allowance.bit_rate) + @policy.ack_timeout
+        and after.due == now + @time_for(sent) + @policy.ack_timeout
     } else {
       @queues.get(id) == (old @queues).get(id)
     }
@@ -59,23 +101,7 @@ pub fn Relay.transmit(edit self, heard_until: MonotonicTime, now: MonotonicTime)
     }
   }
 
-  claim @carried
-    == if result is some(:broadcast(sent)) { old @carried + [sent.ids()] } else { old @carried }
-
-  // It's the frame that `upcoming` foretold, so what's saved is what's sent.
-  claim if result is some(:broadcast(sent)) {
-    (old self).upcoming(heard_until, now) is some(frame)
-      and sent.mix.is_mix_of(frame.packets)
-      and frame.turns == @turns
-      and frame.length == time_on_air(sent.size(), @airtime.allowance.bit_rate)
-  }
-
-  // No packet meets an old partner, even one from an earlier run.
-  claim if result is some(:broadcast(sent)) {
-    every a in sent.ids(), b in sent.ids() {
-      a == b or ((old @queues).get(a) is some(before) and not before.mixed_with.has(b))
-    }
-  }
+  // ---- Receipts and news ----
 
   // A receipt makes the sender forget a packet, so it's never for one that the relay hasn't taken,
   // or has neither broadcast nor held.
@@ -94,20 +120,19 @@ pub fn Relay.transmit(edit self, heard_until: MonotonicTime, now: MonotonicTime)
     }
   }
 
+  // ---- Airtime ----
+
   // Every frame is charged to the allowance.
-  claim result is none | some(:broadcast(_) | :call_sign(_))
   claim if result is some(:broadcast(sent)) {
-    @airtime.history
-      == old @airtime.history
-        + [Burst { start: now, length: time_on_air(sent.size(), @airtime.allowance.bit_rate) }]
+    @airtime.history == old @airtime.history + [Burst { start: now, length: @time_for(sent) }]
   }
 
   claim if result is some(:call_sign(call_sign)) {
-    length = time_on_air(call_sign_size(call_sign), @airtime.allowance.bit_rate)
-    @airtime.history == old @airtime.history + [Burst { start: now, length }]
-      and (old self).upcoming(heard_until, now) == Outgoing { packets: [], length, turns: @turns }
-      and (old @schedule).is_cleared_by([], now + length)
+    @airtime.history
+      == old @airtime.history + [Burst { start: now, length: @time_for_call_sign(call_sign) }]
   }
+
+  // ---- The call sign ----
 
   // It sends only its own call sign, and only when that's due, which is next an interval later.
   claim if result is some(:call_sign(call_sign)) {
@@ -129,6 +154,15 @@ pub fn Relay.transmit(edit self, heard_until: MonotonicTime, now: MonotonicTime)
       @turns_ahead_of_call_sign() == (old self).turns_ahead_of_call_sign()
     }
   }
+
+  claim @turns.has_just_identified
+    == if (old @airtime).is_free(now) {
+      result is some(:call_sign(_))
+    } else {
+      old @turns.has_just_identified
+    }
+
+  // ---- Which packets go first ----
 
   // Once any packet's wait has ended, it goes if the radio is free, or one that's as late does, or
   // the first of those that have waited for a partner. A backlog gives way to any other until it's
@@ -153,13 +187,6 @@ pub fn Relay.transmit(edit self, heard_until: MonotonicTime, now: MonotonicTime)
       }
     }
   }
-
-  claim @turns.has_just_identified
-    == if (old @airtime).is_free(now) {
-      result is some(:call_sign(_))
-    } else {
-      old @turns.has_just_identified
-    }
 
   // No traffic can keep a backlog off the air. Each broadcast that passes it is counted, and after
   // four, only a packet that has waited may.
@@ -186,25 +213,20 @@ pub fn Relay.transmit(edit self, heard_until: MonotonicTime, now: MonotonicTime)
       or ((old self).is_call_sign_due(now) and (old @schedule).first_that_waited() == sent.ids()[0])
   }
 
-  claim @has_acted_at(now)
-  claim @wakes.late_micros
-    == if result is none and (old @airtime).is_free(now) {
-      0
-    } else {
-      (old @wakes).late_micros_at(now, @policy.wake_margin)
-    }
+  // ---- Packets that have waited ----
 
   // No frame keeps the radio past the limit of a packet that has waited, unless it only carries the
   // first of those. That one's time was set aside when the relay chose to wait.
   claim if result is some(:broadcast(sent)) {
-    (old @schedule).is_cleared_by(
-      sent.ids(),
-      now + time_on_air(sent.size(), @airtime.allowance.bit_rate),
-    )
+    (old @schedule).is_cleared_by(sent.ids(), now + @time_for(sent))
       or (sent.mix.labels.size == 1
         and sent.receipts.is_empty()
         and sent.news.is_empty()
         and (old @schedule).first_that_waited() == sent.mix.labels[0].id)
+  }
+
+  claim if result is some(:call_sign(call_sign)) {
+    (old @schedule).is_cleared_by([], now + @time_for_call_sign(call_sign))
   }
 
   // If it's silent when it could transmit, every packet in the schedule counts as having waited.
@@ -212,9 +234,14 @@ pub fn Relay.transmit(edit self, heard_until: MonotonicTime, now: MonotonicTime)
     every departure in @schedule.departures { departure.has_waited }
   }
 
-  // A broadcast saves a transmission for each packet after its first.
-  claim @totals.saved() - (old @totals).saved()
-    == if result is some(:broadcast(sent)) { max(sent.mix.labels.size - 1, 0) } else { 0 }
+  // `keeps_limits` goes by how late its wakes have been since it last chose to wait.
+  claim @has_acted_at(now)
+  claim @wakes.late_micros
+    == if result is none and (old @airtime).is_free(now) {
+      0
+    } else {
+      (old @wakes).late_micros_at(now, @policy.wake_margin)
+    }
 
   // The plan allowed for this wake to be late, so it's only put off by what overran the margin.
   spec late_micros = @wakes.late_micros_at(now, @policy.wake_margin)
@@ -277,9 +304,7 @@ fn Relay.send(
     and result.news == notices.news
   claim result.ids() == ids and @carried == old @carried + [ids]
   claim result.mix.bytes.size == (group.map(waiting => waiting.packet.payload.size).max() else 0)
-  claim @airtime.history
-    == old @airtime.history
-      + [Burst { start: now, length: time_on_air(result.size(), @airtime.allowance.bit_rate) }]
+  claim @airtime.history == old @airtime.history + [Burst { start: now, length: @time_for(result) }]
   claim @totals.saved() == (old @totals).saved() + max(group.size - 1, 0)
   claim @schedule.waited().size <= (old @schedule).waited().size
   claim if group.size > 0 and (old @schedule).first_that_waited() == group[0].packet.id {
@@ -290,11 +315,7 @@ fn Relay.send(
     if ids.has(id) {
       (old @queues).get(id) is some(before)
         and @queues.get(id) is some(after)
-        and after.follows(
-          before,
-          ids,
-          now + time_on_air(result.size(), @airtime.allowance.bit_rate) + @policy.ack_timeout,
-        )
+        and after.follows(before, ids, now + @time_for(result) + @policy.ack_timeout)
     } else {
       @queues.get(id) == (old @queues).get(id)
     }

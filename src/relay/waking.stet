@@ -29,7 +29,8 @@ pub fn Relay.next_wake(edit self, now: MonotonicTime) -> MonotonicTime {
   // It's back as soon as the radio is, so that no packet waits without being marked.
   claim if not @airtime.is_free(now) { result == @airtime.free_at }
 
-  // That's early enough for all the packets that have waited, by the first claim on Relay.
+  // That's early enough for all the packets that have waited, since Relay claims that they
+  // `can_go` from the time in `wakes.asked`.
   claim if (old self).has_acted_at(now) { @wakes.asked == max(now, result) }
   claim @wakes.late_micros == old @wakes.late_micros
   claim identical(self, Relay { ..old self, wakes: @wakes })
