@@ -71,13 +71,8 @@ fn given_up_in(reports: [Report]) -> List<PacketId> {
 }
 
 // Hears these frames, and then those in the socket. Returns a time by which no other had arrived.
-fn catch_up(
-  edit relay: Relay,
-  edit state: State?,
-  radio: Radio,
-  unheard: [Heard],
-) -> MonotonicTime {
-  claim (state is none) == (old state is none)
+fn catch_up(edit relay: Relay, edit state: State, radio: Radio, unheard: [Heard]) -> MonotonicTime {
+  claim state.has_folder() == (old state).has_folder()
   claim before Radio.receive_all(_) { Clock.monotonic called }
   claim if succeeds { Clock.monotonic.calls[0].result == result }
   claim if succeeds {
@@ -91,36 +86,29 @@ fn catch_up(
     invariant relay.inventory.frames == old relay.inventory.frames + frames[..done]
 
     relay.hear(heard.frame, heard.time)
-    if edit state is some(kept) { kept.hear(heard.frame) }
+    state.hear(heard.frame)
   }
 
   heard_until
 }
 
 // Holds and releases packets, and says who has come and gone.
-fn hold(
-  edit relay: Relay,
-  edit state: State?,
-  heard_until: MonotonicTime,
-  report: fn(take Report),
-) {
-  claim (state is none) == (old state is none)
+fn hold(edit relay: Relay, edit state: State, heard_until: MonotonicTime, report: fn(take Report)) {
+  claim state.has_folder() == (old state).has_folder()
 
   // Each packet that it holds is noted in the ledger, so it's saved before the next frame.
-  claim if succeeds and state is some(kept) {
+  claim if succeeds and state.has_folder() {
     every id: PacketId {
       if (old relay).queues.get(id)?.standing == :ordinary
           and relay.queues.get(id)?.standing == :held {
-        kept.ledger.unfinished.has(id)
+        state.ledger.unfinished.has(id)
       }
     }
   }
 
   changes = relay.hold(heard_until)
-  if edit state is some(kept) {
-    kept.note_held(relay, changes.held)
-    kept.note_absences(relay.absences)
-  }
+  state.note_held(relay, changes.held)
+  state.note_absences(relay.absences)
 
   lines = changes.back.map(village => "village {village} is back")
     + changes.away.map(village => "village {village} is away")
@@ -146,7 +134,7 @@ spec fn has_all_received(frames: [Heard]) -> Bool {
 // Runs until it's canceled. A report comes back in `printed` once it has been printed.
 fn forward(
   edit relay: Relay,
-  edit state: State?,
+  edit state: State,
   radio: Radio,
   report_every: Duration,
   report: fn(take Report),
@@ -175,7 +163,7 @@ fn forward(
 
   // With --state, no frame goes until it has been saved as the next one.
   claim before Relay.transmit(rules, heard_until, now) {
-    old state is none
+    not (old state).has_folder()
       or (last State.is_saved(kept) returned true
         and kept.ledger.planned == rules.upcoming(heard_until, now))
   }
@@ -205,7 +193,7 @@ fn forward(
   var next_report = Clock.monotonic() + report_every
   var unheard = List<Heard>()
   loop {
-    invariant (state is none) == (old state is none)
+    invariant state.has_folder() == (old state).has_folder()
     invariant every heard in unheard { was_received(heard) }
     invariant has_all_received(relay.inventory.frames + unheard)
 
@@ -221,30 +209,24 @@ fn forward(
 
     reported = given_up_in(queue.drain(printed))
     var now = Clock.monotonic()
-    if edit state is some(kept) {
-      kept.finish(reported)
-      kept.plan(relay, relay.upcoming(heard_until, now))
-      prove kept.ledger.planned == relay.upcoming(heard_until, now)
+    state.finish(reported)
+    state.plan(relay, heard_until, now)
+    if now >= state.save_by(relay) or not state.is_saved() {
+      state.save()
+      unheard = radio.receive_all()  // The socket needs room for the answers to this frame.
+      if not tasks.yield_now() { continue }
 
-      if now >= kept.save_by(relay) or not kept.is_saved() {
-        kept.save()
-        unheard = radio.receive_all()  // The socket needs room for the answers to this frame.
-        if not tasks.yield_now() { continue }
-
-        // Saving takes time, so the rules choose again, as they would after a late wake. They hear
-        // and give up nothing first, or there might always be something more to save.
-        now = Clock.monotonic()
-        if not kept.has_saved(relay.upcoming(heard_until, now)) { continue }
-      }
+      // Saving takes time, so the rules choose again, as they would after a late wake. They hear
+      // and give up nothing first, or there might always be something more to save.
+      now = Clock.monotonic()
+      if not state.has_saved(relay.upcoming(heard_until, now)) { continue }
     }
 
     if relay.transmit(heard_until, now) is some(outgoing) {
       radio.send(outgoing)
-      if edit state is some(kept) {
-        kept.note_sent(now)
-        kept.note_absences(relay.absences)
-        kept.save()
-      }
+      state.note_sent(now)
+      state.note_absences(relay.absences)
+      state.save()
     }
 
     if now >= next_report {
@@ -254,10 +236,10 @@ fn forward(
 
     if not unheard.is_empty() { continue }
     var deadline = min(relay.next_wake(now), min(relay.next_hold_change(now), next_report))
-    if state is some(kept) { deadline = min(deadline, kept.save_by(relay)) }
+    deadline = min(deadline, state.save_by(relay))
 
     // A report that has been printed wakes it too, so that a later cut doesn't repeat the report.
-    heard = if state is none {
+    heard = if not state.has_folder() {
       radio.receive(deadline)
     } else {
       tasks.cancel_when(() => radio.receive(deadline), () => { _ = queue.wait_for_item(printed) })
@@ -298,7 +280,8 @@ pub fn run(options: Options) {
   // The socket comes first, so that it keeps what arrives while the state is being read.
   radio = Radio.open(options.listen, options.in_range)
   var state = options.state.map(folder => as_cleanup(() => State.open(folder.path(), allowance)))
-  var relay = state?.resume_relay(policy, allowance) else Relay.new(policy, allowance)
+    else State.without_folder(allowance)
+  var relay = state.resume_relay(policy, allowance)
   Log.line("the relay is listening on {options.listen}")
 
   // Reports are printed by a task of their own, so that a slow reader can't delay a packet. If
@@ -319,8 +302,8 @@ pub fn run(options: Options) {
     })
   })
 
-  if edit state is some(kept) { kept.close(reported) }
+  state.close(reported)
   last_lines = unprinted.map(report => copy report.text) + [summary(relay)]
   as_cleanup(() => io.write_stdout("{last_lines.join("\n")}\n"))
-  if edit state is some(kept) and not unprinted.is_empty() { kept.close(given_up_in(unprinted)) }
+  if not unprinted.is_empty() { state.close(given_up_in(unprinted)) }
 }

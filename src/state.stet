@@ -1,4 +1,5 @@
-// The relay's --state folder: a ledger, and the journal that it's saved in.
+// The relay's --state folder: a ledger, and the journal that it's saved in. Without --state there's
+// no journal, so nothing is noted, and there's never anything to save.
 import bytes
 import ./absences { Absences }
 import ./airtime { Allowance }
@@ -14,7 +15,7 @@ import ./wire { Frame }
 const small_journal_bytes = 16 * 1024
 
 pub type State {
-  journal: Journal,
+  journal: Journal?,
   pub readonly ledger: Ledger,
   started: MonotonicTime,
   saved_at: MonotonicTime,
@@ -22,10 +23,16 @@ pub type State {
   rewritten_size: Size = 0,  // the journal's, when it was last rewritten
   rewritten_packets: Size = 0,
 }
+  claim every method { @has_folder() == (old self).has_folder() }
+
   // Nothing counts as saved until `save` has been called since the ledger changed.
   claim every pub method except [save, close] {
     if @is_saved() { (old self).is_saved() and identical(@ledger, old @ledger) }
   }
+
+fn encode(take entries: List<Entry>, started: MonotonicTime) -> List<u8> {
+  bytes.encode(Record { uptime: Clock.monotonic() - started, date: Clock.now(), entries })
+}
 
 fn decode(record: [u8]) -> Record { bytes.try_decode<Record>(record) else fail Damaged {} }
 
@@ -48,20 +55,30 @@ pub fn State.open(folder: Path, allowance: Allowance) -> State {
   state
 }
 
+pub fn State.without_folder(allowance: Allowance) -> State {
+  started = Clock.monotonic()
+  State { journal: none, ledger: Ledger.new(allowance.period), started, saved_at: started }
+}
+
+pub fn State.has_folder(self) -> Bool { @journal is not none }
+
 pub fn State.resume_relay(self, policy: Policy, allowance: Allowance) -> Relay {
   (bursts, silences) = (@ledger.bursts(@started), @ledger.silences(@started))
   Relay.resume(policy, allowance, bursts, @ledger.packets(), @started, silences, @ledger.turns)
 }
 
 fn State.note(edit self, take entry: Entry) {
+  if not @has_folder() { return }
   @ledger.apply(entry)
   @unsaved.push(entry)
 }
 
-// Says which frame is to go next, if any. It mustn't go until it has been saved.
-pub fn State.plan(edit self, relay: Relay, take frame: Outgoing?) {
-  claim @ledger.planned == old frame
+// Notes which frame is to go next, if any. It mustn't go until it has been saved.
+pub fn State.plan(edit self, relay: Relay, heard_until: MonotonicTime, now: MonotonicTime) {
+  claim if @has_folder() { @ledger.planned == relay.upcoming(heard_until, now) }
 
+  if not @has_folder() { return }
+  frame = relay.upcoming(heard_until, now)
   if frame == @ledger.planned { return }
   if frame is some(next) {
     @note(:intakes(next.packets.map(packet => {
@@ -79,7 +96,9 @@ fn State.intake(self, relay: Relay, waiting: Waiting) -> Intake {
 
 // The packets have just been held. Their senders mustn't be told until they've been saved.
 pub fn State.note_held(edit self, relay: Relay, ids: [PacketId]) {
-  claim every id in ids { @ledger.unfinished.has(id) }
+  claim if @has_folder() {
+    every id in ids { @ledger.unfinished.has(id) }
+  }
 
   for id in ids {
     waiting = relay.queues.find(id) else panic("a packet that has just been held is queued")
@@ -125,28 +144,27 @@ pub fn State.save_by(self, relay: Relay) -> MonotonicTime {
   @saved_at + (@saved_at - @started).clamp(1s, 1m)
 }
 
-fn State.record(self, take entries: List<Entry>) -> List<u8> {
-  bytes.encode(Record { uptime: Clock.monotonic() - @started, date: Clock.now(), entries })
-}
-
 // A rewrite takes longer than an append, so it waits until no frame is about to go.
 fn State.is_rewrite_due(self) -> Bool {
   @ledger.planned is none
-    and @journal.size > small_journal_bytes
-    and (@journal.size > 2 * @rewritten_size or 2 * @ledger.unfinished.size < @rewritten_packets)
+    and @journal is some(journal)
+    and journal.size > small_journal_bytes
+    and (journal.size > 2 * @rewritten_size or 2 * @ledger.unfinished.size < @rewritten_packets)
 }
 
 // A stop signal doesn't cut this short.
 pub fn State.save(edit self) {
-  claim if succeeds { Journal.append returned _ or Journal.rewrite returned _ }
+  claim if succeeds and @has_folder() { Journal.append returned _ or Journal.rewrite returned _ }
 
+  is_rewrite_due = @is_rewrite_due()
+  edit journal = @journal else return
   as_cleanup(() => {
     unsaved = replace(edit @unsaved, [])
-    if @is_rewrite_due() or not @journal.can_append() {
-      @journal.rewrite(@record(@ledger.entries()))
-      (@rewritten_size, @rewritten_packets) = (@journal.size, @ledger.unfinished.size)
+    if is_rewrite_due or not journal.can_append() {
+      journal.rewrite(encode(@ledger.entries(), @started))
+      (@rewritten_size, @rewritten_packets) = (journal.size, @ledger.unfinished.size)
     } else {
-      @journal.append(@record(unsaved))
+      journal.append(encode(unsaved, @started))
     }
   })
 
