@@ -8,17 +8,11 @@ import ./airtime { Allowance, BitRate, time_on_air }
 import ./identity { CallSign, Identity }
 import ./inventory { Heard }
 import ./packet { PacketId }
-import ./queues { max_queue_size }
 import ./radio { Addresses, Interval, Radio }
 import ./relay { Attempts, Hold, Margin, Policy, Relay }
+import ./reports { Report, given_up_in, max_unread_reports, print_report, summary }
 import ./state { State }
 import ./wire { max_frame_bytes }
-
-const max_unread_reports = 1024
-
-// Nothing is printed until the relay next waits, so there has to be room to give up on every packet
-// in all 256 queues at once.
-const max_lines_per_report = (256 * max_queue_size).ceil_div(max_unread_reports)
 
 // A packet that sets no limit of its own carries one of about 65 s.
 type Wait = Duration where 0s <= it <= 1m, "has to be from 0s to 1m"
@@ -52,22 +46,6 @@ pub data Options {
 
 pub Options is cli.Cli {
   state as "--state DIR", hold as "--hold TIME", call_sign as "--call-sign TEXT"
-}
-
-fn summary(relay: Relay) -> Text {
-  totals = relay.totals
-  "saved={totals.saved()} carried={totals.carried} broadcasts={totals.broadcasts}"
-    + " receipt_frames={totals.receipt_frames} airtime={totals.airtime} taken={totals.taken}"
-    + " delivered={totals.delivered} given_up={totals.given_up} queued={relay.queues.size()}"
-    + (if relay.policy.hold is none { "" } else { " held={relay.queues.count_held()}" })
-    + (if relay.policy.identity is none { "" } else { " call_signs={totals.call_signs}" })
-}
-
-// Lines to print, and the packets that they give up on.
-data Report { text: Text, given_up: List<PacketId> = [] }
-
-fn given_up_in(reports: [Report]) -> List<PacketId> {
-  reports.flat_map(report => copy report.given_up)
 }
 
 // Hears these frames, and then those in the socket. Returns a time by which no other had arrived.
@@ -110,9 +88,7 @@ fn hold(edit relay: Relay, edit state: State, heard_until: MonotonicTime, report
   state.note_held(relay, changes.held)
   state.note_absences(relay.absences)
 
-  lines = changes.back.map(village => "village {village} is back")
-    + changes.away.map(village => "village {village} is away")
-  if not lines.is_empty() { report(Report { text: lines.join("\n") }) }
+  if reports.comings_and_goings(changes) is some(lines) { report(lines) }
 }
 
 // The radio has returned the frame, and the clock has shown its time.
@@ -202,10 +178,7 @@ fn forward(
     if not tasks.yield_now() { return }
 
     hold(edit relay, edit state, heard_until, report)
-    given_up = relay.give_up(heard_until)
-    for ids in given_up.chunks(max_lines_per_report) {
-      report(Report { text: ids.map(id => "gave up on {id}").join("\n"), given_up: copy ids })
-    }
+    for lines in reports.giving_up(relay.give_up(heard_until)) { report(lines) }
 
     reported = given_up_in(queue.drain(printed))
     var now = Clock.monotonic()
@@ -249,16 +222,6 @@ fn forward(
   }
 }
 
-// Returns false if the report was lost, which is no reason to stop forwarding.
-fn print_report(report: Report) -> Bool {
-  io.write_stdout("{report.text}\n") catch e {
-    Log.line("a report was lost: {e}")
-    return false
-  }
-
-  true
-}
-
 pub fn run(options: Options) {
   claim never uses Udp.send except [forward]
 
@@ -286,19 +249,19 @@ pub fn run(options: Options) {
 
   // Reports are printed by a task of their own, so that a slow reader can't delay a packet. If
   // they pile up, the newest are dropped, and the next totals still count everything.
-  (unprinted, reported) = queue.Queue<Report>.new(max_unread_reports).with_handle(reports => {
+  (unprinted, reported) = queue.Queue<Report>.new(max_unread_reports).with_handle(unread => {
     queue.Queue<Report>.new(max_unread_reports + 1).with_handle(printed => {
       _ = tasks.all(
         () => forward(edit relay, edit state, radio, options.report_every, report => {
-          _ = queue.try_put(reports, report)
+          _ = queue.try_put(unread, report)
         }, printed),
         () => {
-          while queue.pop(reports) is :ok(report) {
+          while queue.pop(unread) is :ok(report) {
             if print_report(report) { _ = queue.try_put(printed, report) }
           }
         },
       )
-      (queue.drain(reports), given_up_in(queue.drain(printed)))
+      (queue.drain(unread), given_up_in(queue.drain(printed)))
     })
   })
 
