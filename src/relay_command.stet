@@ -48,25 +48,31 @@ pub Options is cli.Cli {
   state as "--state DIR", hold as "--hold TIME", call_sign as "--call-sign TEXT"
 }
 
-// Hears these frames, and then those in the socket. Returns a time by which no other had arrived.
-fn catch_up(edit relay: Relay, edit state: State, radio: Radio, unheard: [Heard]) -> MonotonicTime {
+fn hear(edit relay: Relay, edit state: State, frames: [Heard]) {
   claim state.has_folder() == (old state).has_folder()
-  claim before Radio.receive_all(_) { Clock.monotonic called }
-  claim if succeeds { Clock.monotonic.calls[0].result == result }
-  claim if succeeds {
-    last Radio.receive_all returned rest
-      and relay.inventory.frames == old relay.inventory.frames + unheard + rest
-  }
+  claim relay.inventory.frames == old relay.inventory.frames + frames
 
-  heard_until = Clock.monotonic()
-  frames = unheard + radio.receive_all()
   for done, heard in frames {
     invariant relay.inventory.frames == old relay.inventory.frames + frames[..done]
 
     relay.hear(heard.frame, heard.time)
     state.hear(heard.frame)
   }
+}
 
+// Hears the frames in the socket, so that an acknowledgment or a hello counts however long it lay
+// there. Returns a time by which no other had arrived.
+fn catch_up(edit relay: Relay, edit state: State, radio: Radio) -> MonotonicTime {
+  claim state.has_folder() == (old state).has_folder()
+  claim before Radio.receive_all(_) { Clock.monotonic called }
+  claim if succeeds { Clock.monotonic.calls[0].result == result }
+  claim if succeeds {
+    last Radio.receive_all returned frames
+      and relay.inventory.frames == old relay.inventory.frames + frames
+  }
+
+  heard_until = Clock.monotonic()
+  hear(edit relay, edit state, radio.receive_all())
   heard_until
 }
 
@@ -89,6 +95,70 @@ fn hold(edit relay: Relay, edit state: State, heard_until: MonotonicTime, report
   state.note_absences(relay.absences)
 
   if reports.comings_and_goings(changes) is some(lines) { report(lines) }
+}
+
+// Saves what has changed, with the frame that's to go next. Returns the time at which the rules may
+// transmit, or none if they have to start again, and the frames that arrived during the save.
+fn save_next_frame(
+  relay: Relay,
+  edit state: State,
+  radio: Radio,
+  heard_until: MonotonicTime,
+) -> (MonotonicTime?, List<Heard>) {
+  planned_at = Clock.monotonic()
+  state.plan(relay, heard_until, planned_at)
+  if planned_at < state.save_by(relay) and state.is_saved() { return (planned_at, []) }
+
+  state.save()
+
+  // The socket needs room for the answers to this frame. But the rules hear nothing more until it
+  // has gone, or there might always be something more to save.
+  arrived = radio.receive_all()
+
+  // A stop signal doesn't cut a save short, so one may have come, and then no frame is to go.
+  if not tasks.yield_now() { return (none, arrived) }
+
+  // Saving takes time, so the rules choose again, as they would after a late wake.
+  now = Clock.monotonic()
+  (if state.has_saved(relay.upcoming(heard_until, now)) { now } else { none }, arrived)
+}
+
+// Puts the rules' next frame on the air, if they have one, and saves that it has gone.
+fn transmit(
+  edit relay: Relay,
+  edit state: State,
+  radio: Radio,
+  heard_until: MonotonicTime,
+  now: MonotonicTime,
+) {
+  frame = relay.transmit(heard_until, now) else return
+  radio.send(frame)
+  state.note_sent(now)
+  state.note_absences(relay.absences)
+  state.save()
+}
+
+// Waits until there's something to do, and returns the frame that ended the wait, if one did.
+fn sleep(
+  edit relay: Relay,
+  state: State,
+  radio: Radio,
+  now: MonotonicTime,
+  next_report: MonotonicTime,
+  printed: concurrent fn(take queue.Request<Report>) -> queue.Response<Report>,
+) -> List<Heard> {
+  rules_wake = min(relay.next_wake(now), relay.next_hold_change(now))
+  deadline = min(rules_wake, min(next_report, state.save_by(relay)))
+
+  // A report that has been printed has to be saved, so that a later cut doesn't repeat it.
+  received = if state.has_folder() {
+    tasks.cancel_when(() => radio.receive(deadline), () => { _ = queue.wait_for_item(printed) })
+  } else {
+    radio.receive(deadline)
+  }
+
+  frame = received else return []
+  [Heard { frame, time: Clock.monotonic() }]
 }
 
 // The radio has returned the frame, and the clock has shown its time.
@@ -167,58 +237,34 @@ fn forward(
   claim before Relay.next_wake(rules, now) { rules.has_acted_at(now) }
 
   var next_report = Clock.monotonic() + report_every
-  var unheard = List<Heard>()
   loop {
     invariant state.has_folder() == (old state).has_folder()
-    invariant every heard in unheard { was_received(heard) }
-    invariant has_all_received(relay.inventory.frames + unheard)
+    invariant has_all_received(relay.inventory.frames)
 
-    // An acknowledgment or a hello that has arrived counts, however long it lay in the socket.
-    heard_until = catch_up(edit relay, edit state, radio, replace(edit unheard, []))
+    heard_until = catch_up(edit relay, edit state, radio)
+
+    // This lets reports be printed however busy the relay is. It's also the only place to stop,
+    // since every acknowledgment that has arrived has just been counted.
     if not tasks.yield_now() { return }
 
     hold(edit relay, edit state, heard_until, report)
     for lines in reports.giving_up(relay.give_up(heard_until)) { report(lines) }
+    state.finish(given_up_in(queue.drain(printed)))
 
-    reported = given_up_in(queue.drain(printed))
-    var now = Clock.monotonic()
-    state.finish(reported)
-    state.plan(relay, heard_until, now)
-    if now >= state.save_by(relay) or not state.is_saved() {
-      state.save()
-      unheard = radio.receive_all()  // The socket needs room for the answers to this frame.
-      if not tasks.yield_now() { continue }
+    var (start, arrived) = save_next_frame(relay, edit state, radio, heard_until)
+    if start is some(now) {
+      transmit(edit relay, edit state, radio, heard_until, now)
+      if now >= next_report {
+        report(Report { text: summary(relay) })
+        next_report = now + report_every
+      }
 
-      // Saving takes time, so the rules choose again, as they would after a late wake. They hear
-      // and give up nothing first, or there might always be something more to save.
-      now = Clock.monotonic()
-      if not state.has_saved(relay.upcoming(heard_until, now)) { continue }
+      if arrived.is_empty() {
+        arrived = sleep(edit relay, state, radio, now, next_report, printed)
+      }
     }
 
-    if relay.transmit(heard_until, now) is some(outgoing) {
-      radio.send(outgoing)
-      state.note_sent(now)
-      state.note_absences(relay.absences)
-      state.save()
-    }
-
-    if now >= next_report {
-      report(Report { text: summary(relay) })
-      next_report = now + report_every
-    }
-
-    if not unheard.is_empty() { continue }
-    var deadline = min(relay.next_wake(now), min(relay.next_hold_change(now), next_report))
-    deadline = min(deadline, state.save_by(relay))
-
-    // A report that has been printed wakes it too, so that a later cut doesn't repeat the report.
-    heard = if not state.has_folder() {
-      radio.receive(deadline)
-    } else {
-      tasks.cancel_when(() => radio.receive(deadline), () => { _ = queue.wait_for_item(printed) })
-    }
-
-    if heard is some(frame) { unheard.push(Heard { frame, time: Clock.monotonic() }) }
+    hear(edit relay, edit state, arrived)
   }
 }
 
