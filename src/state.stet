@@ -47,6 +47,8 @@ fn read_ledger(journal: Journal, allowance: Allowance) -> Ledger {
 
 // Fails if the folder can't be written, so that the relay doesn't find out only at its first frame.
 pub fn State.open(folder: Path, allowance: Allowance) -> State {
+  claim if succeeds { result.has_folder() }
+
   journal = Journal.open(folder)
   ledger = read_ledger(journal, allowance)
   started = Clock.monotonic()
@@ -77,8 +79,12 @@ fn State.note(edit self, take entry: Entry) {
 pub fn State.plan(edit self, relay: Relay, heard_until: MonotonicTime, now: MonotonicTime) {
   claim if @has_folder() { @ledger.planned == relay.upcoming(heard_until, now) }
 
-  if not @has_folder() { return }
-  frame = relay.upcoming(heard_until, now)
+  if @has_folder() { @note_planned(relay, relay.upcoming(heard_until, now)) }
+}
+
+fn State.note_planned(edit self, relay: Relay, take frame: Outgoing?) {
+  claim if @has_folder() { @ledger.planned == old frame }
+
   if frame == @ledger.planned { return }
   if frame is some(next) {
     @note(:intakes(next.packets.map(packet => {

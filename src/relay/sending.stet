@@ -276,8 +276,13 @@ pub fn Relay.transmit(edit self, heard_until: MonotonicTime, now: MonotonicTime)
 // Builds the call sign's frame, and counts it as sent.
 fn Relay.identify(edit self, identity: Identity, now: MonotonicTime) -> Frame {
   proved require @has_room_to_identify(identity.call_sign, now)
+  spec length = (old self).time_for_call_sign(identity.call_sign)
+  claim result == Frame.call_sign(identity.call_sign) and @call_sign_due == now + identity.interval
+  claim @wakes == Wakes { ..old @wakes, asked: now } and not @airtime.is_free(now)
+  claim @airtime.history == old @airtime.history + [Burst { start: now, length }]
+  claim @totals.call_signs == old @totals.call_signs + 1
+    and @totals.saved() == (old @totals).saved()
 
-  spec length = time_to_identify(identity.call_sign, @airtime.allowance)
   proof @slack_is_harmless([], Burst { start: now, length })
   prove @schedule.left_by([]) == @schedule.waited()
   @wakes = proof_only(Wakes { ..@wakes, asked: now })
