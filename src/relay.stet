@@ -215,15 +215,7 @@ pub type Relay {
     }
   }
 
-pub fn Relay.new(policy: Policy, allowance: Allowance) -> Relay {
-  claim result.policy == policy and result.airtime.allowance == allowance
-  claim result.inventory.frames == [] and result.carried == [] and result.totals == Totals {}
-  claim result.call_sign_due == MonotonicTime.distant_past() and result.turns == Turns {}
-
-  Relay { policy, airtime: Airtime.new(allowance) }
-}
-
-// Carries on from earlier runs. It counts on nothing that villages told those.
+// Carries on from any earlier runs. It counts on nothing that villages told those.
 pub fn Relay.resume(
   policy: Policy,
   allowance: Allowance,

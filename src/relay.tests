@@ -10,7 +10,7 @@ fn new_relay(
   identity: Identity? = none,
 ) -> Relay {
   policy = Policy { max_wait: 500ms, ack_timeout: 2s, max_attempts: 3, wake_margin, hold, identity }
-  Relay.new(policy, Allowance { airtime: allowed, period: 1m, bit_rate: 8000 })
+  Relay.resume(policy, Allowance { airtime: allowed, period: 1m, bit_rate: 8000 }, [], [], at(0s))
 }
 
 fn Relay.offer(edit self, offered: Packet, elapsed: Duration = 0s, max_wait_ms: u16 = 60_000) {

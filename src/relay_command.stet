@@ -93,7 +93,6 @@ fn hold(edit relay: Relay, edit state: State, heard_until: MonotonicTime, report
   changes = relay.hold(heard_until)
   state.note_held(relay, changes.held)
   state.note_absences(relay.absences)
-
   if reports.comings_and_goings(changes) is some(lines) { report(lines) }
 }
 

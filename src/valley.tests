@@ -83,7 +83,8 @@ type Valley {
 }
 
 fn Conditions.start_relay(self) -> Relay {
-  Relay.new(@policy, Allowance { airtime: @allowed, period: @period, bit_rate: @bit_rate })
+  allowance = Allowance { airtime: @allowed, period: @period, bit_rate: @bit_rate }
+  Relay.resume(@policy, allowance, [], [], at(0s))
 }
 
 fn start_village(village: Int, session: u32) -> Village {
