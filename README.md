@@ -56,7 +56,7 @@ src/wire.stet describes the frames, and NOTES.md has the finer rules.
 
 ## Running a real relay
 A real relay should have `--state`, so that it survives a restart, and `--hold`, so that a village
-can be switched off. It may need a call sign too:
+can be switched off. `--hold` needs `--state`. This relay has a call sign too:
 
 ```sh
 out/mixer relay --listen 127.0.0.1:7000 --in-range 127.0.0.1:7001 \
@@ -178,14 +178,17 @@ broadcasting or holding it.
 - **Delivery.** A village prints only its own packets, prints none twice, and prints each before it
   acknowledges it. A sender keeps a packet to offer until it hears that the packet was broadcast,
   acknowledged or confirmed, and the relay confirms a queued packet only once it has broadcast or
-  held it. Neither says that a packet was delivered unless its destination has acknowledged it.
+  held it.
+- **Tracking.** The relay says that a packet was delivered only if it has heard the destination
+  acknowledge it. A sender believes that only on such news, or on the acknowledgment itself.
 - **Waiting.** A packet's deadline is the earlier of the relay's limit and its own. A packet that
   has waited starts by its deadline, if the relay always acts within `--wake-margin` of when it
   asked to wake. Otherwise it's late by no more than those overruns add up to.
-- **Taking turns.** The relay never leaves a free radio idle while its call sign is due, or while a
-  packet that isn't held is due. The earliest deadline goes first, and a backlog last, until four
-  broadcasts running have passed it. Apart from the call sign, only a packet that has waited may go
-  ahead of that order.
+- **Taking turns.** The relay never leaves a free radio idle while its call sign is due, or a packet
+  that isn't held. A retry counts as due once the relay has heard up to its deadline. Of the packets
+  that are due, the one with the earliest deadline leads the next broadcast, and a backlog comes
+  last, until four broadcasts running have passed it. Only the call sign or a packet that has waited
+  may go ahead of that order.
 - **Airtime.** Each frame is charged for all its bytes, and no period, wherever it starts, is
   charged more than the allowance. That includes any airtime that was read back from earlier runs.
   If that alone overfills a period, this run adds nothing to it.
@@ -197,7 +200,7 @@ broadcasting or holding it.
   that had waited. No packet stays held once the relay finds that its village is back.
 - **The call sign.** The relay sends only its own, and never before it's due. Once it's due, at most
   one frame goes first for each packet that has waited, and one more if the call sign had the last
-  turn. It doesn't go twice running while a packet is due.
+  turn. It doesn't go twice running while a packet that isn't held is due.
 - **Saving.** With `--state`, no frame goes until it has been noted for saving and a save has
   succeeded since. A packet is noted as soon as it's held. A restarted relay queues each packet that
   it reads back, and counts on nothing that villages had.

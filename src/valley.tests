@@ -71,7 +71,7 @@ type Valley {
   offered: Map<PacketId, Packet> = Map(),
   printed: Set<PacketId> = Set(),
   printed_by: Set<(Station, PacketId)> = Set(),
-  excused: Set<PacketId> = Set(),  // NOTES.md lets a restart lose these.
+  excused: Set<PacketId> = Set(),  // README.md lets a restart lose these.
   tracked: List<PacketId> = [],    // by line
   updates: List<Update> = [],
   ever_held: Set<PacketId> = Set(),
