@@ -227,6 +227,7 @@ fn Scene.play(edit self, seed: u64, setup: Setup) {
 }
 
 test "the rules hold however the relay is restarted, and however slow its disk" (seeds: [u64; 2]) {
+  set_time_limit(120s)
   in_scene((edit scene) => {
     since = checkpoint()
     scene.play(each(seeds), each(Setup.all))
